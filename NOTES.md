@@ -1,0 +1,13 @@
+# Notes
+
+## Open questions
+- What is a key after a join where no branch finishes? Read to the letter, "every finishing branch has it definitely set" is then true of every key, even one that has no value to give. Here the keys stay as they were before the fork, and the branch around the fork is dead too, so it adds nothing to its own join.
+
+## Rules that must always hold
+1. A key is definitely set after a join exactly when every finishing branch has it definitely set. It's unset exactly when they all have it unset, and otherwise it's possibly set.
+2. Nothing that I do in a dead branch shows after the join.
+3. A branch never sees another's edits, however deeply the forks nest.
+4. My joining function is never called for a key that no branch touched, and such a key comes out as it went in.
+5. The loop helper says that a pass changed something exactly when it did.
+6. If a key is only possibly set, I'm told a branch that goes without it, and no branch is blamed wrongly.
+7. Forking and joining take time for the keys that the branches touched, and not for the rest of the map.
