@@ -1,0 +1,91 @@
+type Answers = ForkMap<Text, Text, Text>
+
+// The result shows each call of the rule, and the order of its arguments.
+fn both(_key: Text, a: Text, b: Text) -> Text { "({a} {b})" }
+
+test "without a fork, it's a plain map" {
+  var map = Answers.new()
+  map.set("name", "Ann")
+  map.set("age", "30")
+  map.set("town", "Ely")
+  map.unset("age")
+  expect map.get("name") == :definitely_set("Ann") and map.get("name").value() == "Ann"
+  expect map.get("age") == :unset and map.get("pet").value() is none
+  expect map.keys() == ["name", "town"]
+}
+
+test "a key is definitely set only if every branch has it" {
+  var map = Answers.new()
+  for key in ["untouched", "changed", "removed once", "removed twice"] { map.set(key, "old") }
+
+  map.fork("if")
+  for key in ["changed", "set once", "set twice"] { map.set(key, "if") }
+  map.unset("removed twice")
+  map.next_branch("else")
+  map.set("set twice", "else")
+  for key in ["removed once", "removed twice"] { map.unset(key) }
+  examined = map.join(both)
+
+  expect map.get("untouched") == :definitely_set("old")
+  expect map.get("changed") == :definitely_set("(old if)")
+  expect map.get("set twice") == :definitely_set("(if else)")
+  expect map.get("set once") == :possibly_set("if")
+  expect map.get("removed once") == :possibly_set("old")
+  expect map.get("removed twice") == :unset
+  expect examined == ["changed", "set once", "set twice", "removed twice", "removed once"]
+}
+
+test "a branch starts from the map as it was at the fork" {
+  var map = Answers.new()
+  map.set("name", "Ann")
+  map.fork("if")
+  map.unset("name")
+  map.set("pet", "cat")
+  map.next_branch("else")
+  expect map.get("name") == :definitely_set("Ann") and map.keys() == ["name"]
+}
+
+test "the rule gets the old value first and once, and then the branches' values in order" {
+  var map = Answers.new()
+  map.set("size", "old")
+  map.fork("small")
+  map.set("size", "s")
+  map.next_branch("no answer")
+  map.next_branch("large")
+  map.set("size", "l")
+  map.next_branch("refused")
+  map.join(both)
+  expect map.get("size") == :definitely_set("((old s) l)")
+}
+
+test "what an inner join leaves possibly set stays that way in the outer join" {
+  var map = Answers.new()
+  map.fork("adult")
+  map.fork("employed")
+  expect map.depth() == 2
+  map.set("income", "wage")
+  map.next_branch("not employed")
+  map.join(both)
+  map.next_branch("child")
+  map.set("income", "pocket money")
+  map.join(both)
+  expect map.get("income") == :possibly_set("(wage pocket money)") and map.depth() == 0
+}
+
+data Conflict { key: Text }
+
+fn must_agree(key: Text, a: Text, b: Text) -> Text {
+  if a != b { fail Conflict { key } }
+  a
+}
+
+test "if the rule fails, the map is as it was before the fork" {
+  var map = Answers.new()
+  map.set("age", "number")
+  map.fork("if")
+  map.set("name", "text")
+  map.set("age", "text")
+  map.next_branch("else")
+  expect map.join(must_agree) fails Conflict { key: "age" }
+  expect map.depth() == 0 and map.keys() == ["age"] and map.get("age") == :definitely_set("number")
+}
