@@ -11,3 +11,7 @@
 5. The loop helper says that a pass changed something exactly when it did.
 6. If a key is only possibly set, I'm told a branch that goes without it, and no branch is blamed wrongly.
 7. Forking and joining take time for the keys that the branches touched, and not for the rest of the map.
+
+## Other rules
+- Setting or unsetting a key touches it, even if that leaves it as it was.
+- Every branch of a fork inside a dead branch is dead.

@@ -15,6 +15,8 @@ pub type Status<V> = status.Status<V>
 type Fork<K: Key + Copy + Owned, V: Copy + Owned, Label: Key + Copy + Owned> {
   // The branch that the map is in.
   current: Label,
+  // Whether the fork is inside a dead branch, which makes all of its own branches dead.
+  is_in_dead_branch: Bool,
   finished: List<Label> = [],
   // For each key that a finished branch touched, how each branch that touched it left it.
   outcomes: Map<K, List<Status<V>>> = Map(),
@@ -25,9 +27,13 @@ pub type ForkMap<K: Key + Copy + Owned, V: Copy + Owned, Label: Key + Copy + Own
   // It has a checkpoint for each open fork.
   known: UndoMap<K, Status<V>>,
   forks: List<Fork<K, V, Label>>,
+  // Whether nothing that enters the current branch gets to its end.
+  pub readonly is_dead: Bool,
 }
 
-pub fn ForkMap.new() -> ForkMap<K, V, Label> { ForkMap { known: UndoMap.new(), forks: [] } }
+pub fn ForkMap.new() -> ForkMap<K, V, Label> {
+  ForkMap { known: UndoMap.new(), forks: [], is_dead: false }
+}
 
 // Returns what the current branch knows about a key.
 pub fn ForkMap.get(self, key: K) -> Status<V> { @known.entries.get(key) else :unset }
@@ -41,13 +47,17 @@ pub fn ForkMap.set(edit self, key: K, take value: V) { @known.put(key, :definite
 
 pub fn ForkMap.unset(edit self, key: K) { @known.put(key, :unset) }
 
+// Says that the current branch never finishes, as after a `return`. It can still be read, edited
+// and forked, but none of that reaches its join.
+pub fn ForkMap.mark_dead(edit self) { @is_dead = true }
+
 // Returns the number of forks that haven't been joined yet.
 pub fn ForkMap.depth(self) -> Size { @forks.size }
 
 // Starts a decision, and enters its first branch.
 pub fn ForkMap.fork(edit self, take label: Label) {
   @known.add_checkpoint()
-  @forks.push(Fork { current: label })
+  @forks.push(Fork { current: label, is_in_dead_branch: @is_dead })
 }
 
 // Ends the current branch, and enters another that starts from the map as it was at the fork.
@@ -60,8 +70,9 @@ pub fn ForkMap.next_branch(edit self, take label: Label) {
   @forks.push(fork)
 }
 
-// Ends the current branch, and joins it with the others of its fork. Returns the keys that they
-// touched, which are the only ones that it examines.
+// Ends the current branch, and joins those of its fork that finish. Returns the keys that they
+// touched, which are the only ones that it examines. If none finishes, the keys are as they were
+// before the fork, and the branch around it is dead.
 //
 // If a key has several values, `rule` combines them two at a time. The value from before the fork
 // comes first, and only once, if any branch kept it. The others follow in their branches' order.
@@ -80,18 +91,24 @@ pub fn ForkMap.join<K, V, Label, E>(edit self, rule: fn(K, V, V) -> V fails E) -
   }
 
   for (key, status) in take joined.into_list() { @known.put(key, status) }
+  if fork.finished.is_empty() { @mark_dead() }
   fork.outcomes.keys()
 }
 
 // Puts the map back as it was before the innermost fork, and returns that fork with the current
-// branch added to it.
+// branch added to it, unless that's dead.
 fn ForkMap.end_branch(edit self) -> Fork<K, V, Label> {
   var fork = @forks.remove(@forks.size - 1)
-  for (key, status) in take @known.roll_back().into_list() {
-    fork.outcomes.get_or_insert(key, []).push(status)
+  touched = @known.roll_back()
+  if not @is_dead {
+    for (key, status) in take touched.into_list() {
+      fork.outcomes.get_or_insert(key, []).push(status)
+    }
+
+    fork.finished.push(fork.current)
   }
 
-  fork.finished.push(fork.current)
+  @is_dead = fork.is_in_dead_branch
   fork
 }
 

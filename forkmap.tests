@@ -89,3 +89,50 @@ test "if the rule fails, the map is as it was before the fork" {
   expect map.join(must_agree) fails Conflict { key: "age" }
   expect map.depth() == 0 and map.keys() == ["age"] and map.get("age") == :definitely_set("number")
 }
+
+test "a dead branch contributes nothing, whether its edits come before or after the mark" {
+  var map = Answers.new()
+  map.set("name", "Ann")
+  map.fork("refuses")
+  map.unset("name")
+  map.mark_dead()
+  map.set("age", "unknown")
+  map.set("reason", "private")
+  expect map.is_dead and map.get("reason") == :definitely_set("private")
+  map.next_branch("answers")
+  expect not map.is_dead
+  map.set("age", "30")
+
+  expect map.join(both) == ["age"]
+  expect map.get("age") == :definitely_set("30") and map.get("name") == :definitely_set("Ann")
+  expect map.get("reason") == :unset and not map.is_dead
+}
+
+test "if no branch finishes, the branch around them is dead" {
+  var map = Answers.new()
+  map.fork("outer if")
+  map.fork("inner if")
+  map.set("age", "inner")
+  map.mark_dead()
+  map.next_branch("inner else")
+  map.mark_dead()
+  expect map.join(both).is_empty()
+  expect map.is_dead and map.get("age") == :unset
+
+  map.next_branch("outer else")
+  map.set("age", "outer")
+  map.join(both)
+  expect not map.is_dead and map.get("age") == :definitely_set("outer")
+}
+
+test "a fork inside a dead branch doesn't revive it, or call the rule" {
+  var map = Answers.new()
+  map.mark_dead()
+  map.fork("if")
+  map.set("age", "number")
+  map.next_branch("else")
+  expect map.is_dead
+  map.set("age", "text")
+  map.join(must_agree)
+  expect map.is_dead and map.get("age") == :unset
+}
