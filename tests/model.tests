@@ -1,0 +1,137 @@
+// Compares the package with a model that never joins anything: it follows every way through the
+// script separately, and a key's status is whatever those runs have in common.
+import forkmap { ForkMap, Status }
+import random
+
+// With so few names and types, branches often touch the same key.
+type Name = a | b | c
+type Kind = number | text | date
+type Step = set(Name, Kind) | unset(Name) | fork | next_branch | mark_dead | join
+
+// A value is the kinds that a name may have, with a bit for each.
+type Kinds = u8
+
+fn only(kind: Kind) -> Kinds { u8(1 << Int(kind)) }
+
+// The kind of each name, on one way through the script.
+type Run = [Kinds?; 3]
+
+// One of a script's branches, as far as it has got. No run gets through a dead one.
+data Branch { runs: Set<Run>, touched: Set<Name> = Set() }
+
+data Decision { before: Branch, finished: List<Branch> = [] }
+
+data Model { branch: Branch, decisions: List<Decision> = [] }
+
+fn Model.assign(edit self, name: Name, kinds: Kinds?) {
+  @branch.touched.add(name)
+  @branch.runs = Set.of(@branch.runs.map(run => {
+    var changed = run
+    changed[Int(name)] = kinds
+    changed
+  }))
+}
+
+fn Model.fork(edit self) {
+  @decisions.push(Decision { before: @branch })
+  @branch.touched = Set()
+}
+
+fn Model.next_branch(edit self) {
+  edit decision = @decisions[@decisions.size - 1]
+  if not @branch.runs.is_empty() { decision.finished.push(@branch) }
+  @branch = Branch { runs: decision.before.runs }
+}
+
+// Returns the names that the finishing branches touched.
+fn Model.join(edit self) -> Set<Name> {
+  @next_branch()
+  decision = @decisions.remove(@decisions.size - 1)
+  touched = Set.of(decision.finished.flat_map(branch => branch.touched.keys()))
+  @branch = Branch {
+    runs: Set.of(decision.finished.flat_map(branch => branch.runs.keys())),
+    touched: decision.before.touched.union(touched),
+  }
+
+  touched
+}
+
+fn Model.status(self, name: Name) -> Status<Kinds> {
+  found = @branch.runs.filter_map(run => run[Int(name)])
+  if found.is_empty() { return :unset }
+
+  var kinds: Kinds = 0
+  for kind in found { kinds |= kind }
+  if found.size == @branch.runs.size { :definitely_set(kinds) } else { :possibly_set(kinds) }
+}
+
+type Checked = ForkMap<Name, Kinds, Int>
+
+// A branch's label is the number of the step that enters it.
+fn take_step(edit map: Checked, edit model: Model, label: Int, step: Step) {
+  match step {
+    :set(name, kind) => {
+      map.set(name, only(kind))
+      model.assign(name, only(kind))
+    }
+    :unset(name) => {
+      map.unset(name)
+      model.assign(name, none)
+    }
+    :fork => {
+      map.fork(label)
+      model.fork()
+    }
+    :next_branch => if map.depth() > 0 {
+      map.next_branch(label)
+      model.next_branch()
+    }
+    // Outside any fork, this would leave nothing to compare for the rest of the script.
+    :mark_dead => if map.depth() > 0 {
+      map.mark_dead()
+      model.branch.runs = Set()
+    }
+    :join => if map.depth() > 0 {
+      touched = model.join()
+      examined = map.join((name, a, b) => {
+        expect touched.has(name)
+        a | b
+      })
+
+      expect Set.of(examined) == touched and examined.size == touched.size
+    }
+  }
+}
+
+fn compare(steps: [Step]) {
+  var map = Checked.new(), model = Model { branch: Branch { runs: Set.of([[none; 3]]) } }
+  for label, step in steps + List.filled(steps.count(step => step is :fork), Step.join) {
+    take_step(edit map, edit model, label, step)
+    expect map.depth() == model.decisions.size
+    expect map.is_dead == model.branch.runs.is_empty()
+    if map.is_dead { continue }
+
+    for name in Name.all {
+      expect map.get(name) == model.status(name)
+      expect map.keys().has(name) == (model.status(name) is not :unset)
+    }
+  }
+}
+
+test "it agrees with following every way through a script" (steps: List<Step>) { compare(steps) }
+
+// Generated lists are short, and many of their branches are dead.
+test "it agrees on long scripts whose branches mostly finish" (seed: u32) {
+  var rng = random.new(seed)
+  compare(List.filled_by(150, _ => {
+    name = Name.all[rng.below(3)]
+    match rng.below(24) {
+      0..=4 => Step.set(name, Kind.all[rng.below(3)])
+      5..=7 => :unset(name)
+      8..=12 => :fork
+      13..=17 => :next_branch
+      18 => :mark_dead
+      else => :join
+    }
+  }))
+}
