@@ -6,46 +6,75 @@
 
 pub module
 
+import ./history { Branch, History, Join }
 import ./status { either }
 import ./undo_map { UndoMap }
 
 pub type Status<V> = status.Status<V>
+pub type Blame<Label: Owned> = history.Blame<Label>
+
+// What's known about a key, and why.
+type Fact<V: Owned, Label: Owned> { status: Status<V>, history: History<Label> }
+
+// How a branch that touched a key left it.
+type Outcome<V: Owned, Label: Owned> { branch_number: Size, fact: Fact<V, Label> }
 
 // A decision that hasn't been joined yet.
 type Fork<K: Key + Copy + Owned, V: Copy + Owned, Label: Key + Copy + Owned> {
   // The branch that the map is in.
-  current: Label,
+  current: Frozen<Branch<Label>>,
   // Whether the fork is inside a dead branch, which makes all of its own branches dead.
   is_in_dead_branch: Bool,
-  finished: List<Label> = [],
-  // For each key that a finished branch touched, how each branch that touched it left it.
-  outcomes: Map<K, List<Status<V>>> = Map(),
+  finished: List<Frozen<Branch<Label>>> = [],
+  // This only has the keys that some finished branch touched.
+  outcomes: Map<K, List<Outcome<V, Label>>> = Map(),
 }
 
 // A Label names a branch. It can be a text, a line number or a node's id.
 pub type ForkMap<K: Key + Copy + Owned, V: Copy + Owned, Label: Key + Copy + Owned> {
   // It has a checkpoint for each open fork.
-  known: UndoMap<K, Status<V>>,
+  known: UndoMap<K, Fact<V, Label>>,
   forks: List<Fork<K, V, Label>>,
+  branch_count: Size,
   // Whether nothing that enters the current branch gets to its end.
   pub readonly is_dead: Bool,
 }
 
 pub fn ForkMap.new() -> ForkMap<K, V, Label> {
-  ForkMap { known: UndoMap.new(), forks: [], is_dead: false }
+  ForkMap { known: UndoMap.new(), forks: [], branch_count: 0, is_dead: false }
 }
 
 // Returns what the current branch knows about a key.
-pub fn ForkMap.get(self, key: K) -> Status<V> { @known.entries.get(key) else :unset }
+pub fn ForkMap.get(self, key: K) -> Status<V> { @known.entries.get(key)?.status else :unset }
+
+// Returns the branches that are responsible for a key's status, however deeply they were nested or
+// long ago they were joined. An edit outside any fork has no branch to name.
+pub fn ForkMap.blame(self, key: K) -> Blame<Label> { @fact(key).history.blame() }
 
 // Returns the keys that are definitely or possibly set, in the order that they were first touched.
 pub fn ForkMap.keys(self) -> List<K> {
-  @known.entries.filter_map((key, status) => if status is :unset { none } else { key })
+  @known.entries.filter_map((key, fact) => if fact.status is :unset { none } else { key })
 }
 
-pub fn ForkMap.set(edit self, key: K, take value: V) { @known.put(key, :definitely_set(value)) }
+pub fn ForkMap.set(edit self, key: K, take value: V) {
+  history: History<Label> = if @forks.last() is some(fork) {
+    :set_in(fork.current)
+  } else {
+    :outside_branches
+  }
 
-pub fn ForkMap.unset(edit self, key: K) { @known.put(key, :unset) }
+  @known.put(key, Fact { status: :definitely_set(value), history })
+}
+
+pub fn ForkMap.unset(edit self, key: K) {
+  history: History<Label> = if @forks.last() is some(fork) {
+    :unset_in(fork.current)
+  } else {
+    :outside_branches
+  }
+
+  @known.put(key, Fact { status: :unset, history })
+}
 
 // Says that the current branch never finishes, as after a `return`. It can still be read, edited
 // and forked, but none of that reaches its join.
@@ -56,8 +85,9 @@ pub fn ForkMap.depth(self) -> Size { @forks.size }
 
 // Starts a decision, and enters its first branch.
 pub fn ForkMap.fork(edit self, take label: Label) {
+  current = @new_branch(label)
   @known.add_checkpoint()
-  @forks.push(Fork { current: label, is_in_dead_branch: @is_dead })
+  @forks.push(Fork { current, is_in_dead_branch: @is_dead })
 }
 
 // Ends the current branch, and enters another that starts from the map as it was at the fork.
@@ -65,7 +95,7 @@ pub fn ForkMap.next_branch(edit self, take label: Label) {
   require @depth() > 0
 
   var fork = @end_branch()
-  fork.current = label
+  fork.current = @new_branch(label)
   @known.add_checkpoint()
   @forks.push(fork)
 }
@@ -82,17 +112,30 @@ pub fn ForkMap.join<K, V, Label, E>(edit self, rule: fn(K, V, V) -> V fails E) -
   require @depth() > 0
 
   fork = @end_branch()
+  branches = Frozen.of(fork.finished)
 
   // Nothing is stored until the rule can no longer fail.
-  var joined = Map<K, Status<V>>()
+  var joined = Map<K, Fact<V, Label>>()
   for key, outcomes in fork.outcomes {
-    inherited = if outcomes.size < fork.finished.size { some(@get(key)) } else { none }
-    joined[key] = join_key(key, inherited, outcomes, rule)
+    inherited = if outcomes.size < fork.finished.size { some(@fact(key)) } else { none }
+    joined[key] = Fact {
+      status: join_statuses(key, inherited?.status, outcomes, rule),
+      history: join_histories(branches, inherited, outcomes),
+    }
   }
 
-  for (key, status) in take joined.into_list() { @known.put(key, status) }
+  for (key, fact) in take joined.into_list() { @known.put(key, fact) }
   if fork.finished.is_empty() { @mark_dead() }
   fork.outcomes.keys()
+}
+
+fn ForkMap.fact(self, key: K) -> Fact<V, Label> {
+  @known.entries.get(key) else Fact { status: :unset, history: :outside_branches }
+}
+
+fn ForkMap.new_branch(edit self, take label: Label) -> Frozen<Branch<Label>> {
+  @branch_count += 1
+  Frozen.of(Branch { number: @branch_count, label })
 }
 
 // Puts the map back as it was before the innermost fork, and returns that fork with the current
@@ -101,8 +144,9 @@ fn ForkMap.end_branch(edit self) -> Fork<K, V, Label> {
   var fork = @forks.remove(@forks.size - 1)
   touched = @known.roll_back()
   if not @is_dead {
-    for (key, status) in take touched.into_list() {
-      fork.outcomes.get_or_insert(key, []).push(status)
+    for (key, fact) in take touched.into_list() {
+      fork.outcomes.get_or_insert(key, [])
+        .push(Outcome { branch_number: fork.current.number, fact })
     }
 
     fork.finished.push(fork.current)
@@ -113,19 +157,35 @@ fn ForkMap.end_branch(edit self) -> Fork<K, V, Label> {
 }
 
 // `inherited` is the key's status from before the fork, if any finishing branch left it alone.
-fn join_key<K, V: Copy + Owned, E>(
+fn join_statuses<K, V: Copy + Owned, Label: Owned, E>(
   key: K,
   inherited: Status<V>?,
-  outcomes: [Status<V>],
+  outcomes: [Outcome<V, Label>],
   rule: fn(K, V, V) -> V fails E,
 ) -> Status<V> fails E {
   var joined = inherited
   for outcome in outcomes {
     joined = match take joined {
-      some(earlier) => either(earlier, outcome, (a, b) => rule(key, a, b))
-      none => outcome
+      some(earlier) => either(earlier, outcome.fact.status, (a, b) => rule(key, a, b))
+      none => outcome.fact.status
     }
   }
 
   joined else panic("a key is only joined if a branch touched it")
+}
+
+fn join_histories<V: Owned, Label: Owned>(
+  branches: Frozen<List<Frozen<Branch<Label>>>>,
+  inherited: Fact<V, Label>?,
+  outcomes: [Outcome<V, Label>],
+) -> History<Label> {
+  var sources = outcomes.map(outcome => outcome.fact.history)
+  if inherited is some(fact) { sources.push(fact.history) }
+
+  :joined(Frozen.of(Join {
+    branches,
+    touched_by: outcomes.map(outcome => outcome.branch_number),
+    are_others_missing: inherited is some(fact) and fact.status is not :definitely_set(_),
+    sources,
+  }))
 }

@@ -16,8 +16,16 @@ fn only(kind: Kind) -> Kinds { u8(1 << Int(kind)) }
 // The kind of each name, on one way through the script.
 type Run = [Kinds?; 3]
 
+// That the branch with this label is responsible for a name being set, or being missing.
+data Reason { name: Name, is_set: Bool, label: Int }
+
 // One of a script's branches, as far as it has got. No run gets through a dead one.
-data Branch { runs: Set<Run>, touched: Set<Name> = Set() }
+data Branch {
+  label: Int? = none,
+  runs: Set<Run>,
+  reasons: Set<Reason> = Set(),
+  touched: Set<Name> = Set(),
+}
 
 data Decision { before: Branch, finished: List<Branch> = [] }
 
@@ -25,6 +33,11 @@ data Model { branch: Branch, decisions: List<Decision> = [] }
 
 fn Model.assign(edit self, name: Name, kinds: Kinds?) {
   @branch.touched.add(name)
+  @branch.reasons.retain(reason => reason.name != name)
+  if @branch.label is some(label) {
+    @branch.reasons.add(Reason { name, is_set: kinds is not none, label })
+  }
+
   @branch.runs = Set.of(@branch.runs.map(run => {
     var changed = run
     changed[Int(name)] = kinds
@@ -32,23 +45,36 @@ fn Model.assign(edit self, name: Name, kinds: Kinds?) {
   }))
 }
 
-fn Model.fork(edit self) {
+fn Model.fork(edit self, label: Int) {
   @decisions.push(Decision { before: @branch })
-  @branch.touched = Set()
+  @branch = Branch { ..@branch, label, touched: Set() }
 }
 
-fn Model.next_branch(edit self) {
+fn Model.next_branch(edit self, label: Int?) {
   edit decision = @decisions[@decisions.size - 1]
   if not @branch.runs.is_empty() { decision.finished.push(@branch) }
-  @branch = Branch { runs: decision.before.runs }
+  @branch = Branch { ..decision.before, label, touched: Set() }
 }
 
 // Returns the names that the finishing branches touched.
 fn Model.join(edit self) -> Set<Name> {
-  @next_branch()
+  @next_branch(none)
   decision = @decisions.remove(@decisions.size - 1)
   touched = Set.of(decision.finished.flat_map(branch => branch.touched.keys()))
+
+  var reasons = Set<Reason>()
+  for branch in decision.finished {
+    reasons.add_all(branch.reasons)
+    for name in touched.difference(branch.touched) {
+      if branch.label is some(label) and branch.runs.any(run => run[Int(name)] is none) {
+        reasons.add(Reason { name, is_set: false, label })
+      }
+    }
+  }
+
   @branch = Branch {
+    label: decision.before.label,
+    reasons,
     runs: Set.of(decision.finished.flat_map(branch => branch.runs.keys())),
     touched: decision.before.touched.union(touched),
   }
@@ -63,6 +89,11 @@ fn Model.status(self, name: Name) -> Status<Kinds> {
   var kinds: Kinds = 0
   for kind in found { kinds |= kind }
   if found.size == @branch.runs.size { :definitely_set(kinds) } else { :possibly_set(kinds) }
+}
+
+fn Model.labels(self, name: Name, is_set: Bool) -> List<Int> {
+  reasons = @branch.reasons.keys().filter(reason => reason.name == name and reason.is_set == is_set)
+  reasons.map(reason => reason.label).sorted()
 }
 
 type Checked = ForkMap<Name, Kinds, Int>
@@ -80,11 +111,11 @@ fn take_step(edit map: Checked, edit model: Model, label: Int, step: Step) {
     }
     :fork => {
       map.fork(label)
-      model.fork()
+      model.fork(label)
     }
     :next_branch => if map.depth() > 0 {
       map.next_branch(label)
-      model.next_branch()
+      model.next_branch(label)
     }
     // Outside any fork, this would leave nothing to compare for the rest of the script.
     :mark_dead => if map.depth() > 0 {
@@ -114,6 +145,15 @@ fn compare(steps: [Step]) {
     for name in Name.all {
       expect map.get(name) == model.status(name)
       expect map.keys().has(name) == (model.status(name) is not :unset)
+
+      blame = map.blame(name)
+      expect blame.set_by == model.labels(name, is_set: true)
+      expect blame.missing_in == model.labels(name, is_set: false)
+      match map.get(name) {
+        :definitely_set(_) => expect blame.missing_in.is_empty()
+        :possibly_set(_) => expect not blame.missing_in.is_empty()
+        :unset => expect blame.set_by.is_empty()
+      }
     }
   }
 }
