@@ -15,3 +15,4 @@
 ## Other rules
 - Setting or unsetting a key touches it, even if that leaves it as it was.
 - Every branch of a fork inside a dead branch is dead.
+- A loop's pass has changed something if a key's status or value differs. A change in who's blamed doesn't count.

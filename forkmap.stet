@@ -112,21 +112,35 @@ pub fn ForkMap.join<K, V, Label, E>(edit self, rule: fn(K, V, V) -> V fails E) -
   require @depth() > 0
 
   fork = @end_branch()
-  branches = Frozen.of(fork.finished)
-
-  // Nothing is stored until the rule can no longer fail.
-  var joined = Map<K, Fact<V, Label>>()
-  for key, outcomes in fork.outcomes {
-    inherited = if outcomes.size < fork.finished.size { some(@fact(key)) } else { none }
-    joined[key] = Fact {
-      status: join_statuses(key, inherited?.status, outcomes, rule),
-      history: join_histories(branches, inherited, outcomes),
-    }
-  }
-
-  for (key, fact) in take joined.into_list() { @known.put(key, fact) }
+  @store(@joined_facts(fork, rule))
   if fork.finished.is_empty() { @mark_dead() }
   fork.outcomes.keys()
+}
+
+// Ends a pass through a loop whose body is the innermost fork. The body may not run, so this joins
+// it with an empty branch, which has the label `skipped`. Returns whether that changed any key's
+// status or value. If not, another pass would find nothing new.
+//
+//     loop {
+//       map.fork("loop body")
+//       check(body, edit map)
+//       if not map.join_pass("loop skipped", rule) { break }
+//     }
+//
+// Such a loop ends as long as `rule` only widens a value, and can't widen it forever.
+pub fn ForkMap.join_pass<K, V: Copy + Owned + Equal, Label, E>(
+  edit self,
+  take skipped: Label,
+  rule: fn(K, V, V) -> V fails E,
+) -> Bool fails E {
+  require @depth() > 0
+
+  @next_branch(skipped)
+  fork = @end_branch()
+  joined = @joined_facts(fork, rule)
+  has_changed = joined.any((key, fact) => fact.status != @get(key))
+  @store(joined)
+  has_changed
 }
 
 fn ForkMap.fact(self, key: K) -> Fact<V, Label> {
@@ -154,6 +168,30 @@ fn ForkMap.end_branch(edit self) -> Fork<K, V, Label> {
 
   @is_dead = fork.is_in_dead_branch
   fork
+}
+
+// Works out the keys that a fork's branches touched, from the map as it was before the fork. It
+// stores nothing, since the rule may fail partway.
+fn ForkMap.joined_facts<K, V, Label, E>(
+  self,
+  fork: Fork<K, V, Label>,
+  rule: fn(K, V, V) -> V fails E,
+) -> Map<K, Fact<V, Label>> fails E {
+  branches = Frozen.of(fork.finished)
+  var joined = Map<K, Fact<V, Label>>()
+  for key, outcomes in fork.outcomes {
+    inherited = if outcomes.size < fork.finished.size { some(@fact(key)) } else { none }
+    joined[key] = Fact {
+      status: join_statuses(key, inherited?.status, outcomes, rule),
+      history: join_histories(branches, inherited, outcomes),
+    }
+  }
+
+  joined
+}
+
+fn ForkMap.store(edit self, take facts: Map<K, Fact<V, Label>>) {
+  for (key, fact) in take facts.into_list() { @known.put(key, fact) }
 }
 
 // `inherited` is the key's status from before the fork, if any finishing branch left it alone.

@@ -136,3 +136,49 @@ test "a fork inside a dead branch doesn't revive it, or call the rule" {
   map.join(must_agree)
   expect map.is_dead and map.get("age") == :unset
 }
+
+fn larger(_key: Text, a: Int, b: Int) -> Int { max(a, b) }
+
+test "a loop takes as many passes as a value needs to spread, and one more to see that it has" {
+  var map = ForkMap<Text, Int, Text>.new(), changes = List<Bool>()
+  for (key, value) in [("a", 0), ("b", 0), ("c", 7)] { map.set(key, value) }
+  for _ in 0..4 {
+    map.fork("body")
+    map.set("a", map.get("b").value() else panic("b is set"))
+    map.set("b", map.get("c").value() else panic("c is set"))
+    map.set("local", 1)
+    changes.push(map.join_pass("skipped", larger))
+  }
+
+  expect changes == [true, true, false, false]
+  expect map.get("a") == :definitely_set(7) and map.get("local") == :possibly_set(1)
+  expect map.blame("local") == Blame { set_by: ["body"], missing_in: ["skipped"] }
+}
+
+test "a pass that only makes a key less certain has changed something" {
+  var map = Answers.new()
+  map.set("name", "Ann")
+  map.fork("body")
+  map.unset("name")
+  expect map.join_pass("skipped", both)
+  expect map.get("name") == :possibly_set("Ann")
+}
+
+test "a pass that never finishes changes nothing, and the code after the loop is still reached" {
+  var map = Answers.new()
+  map.fork("body")
+  map.set("name", "Ann")
+  map.mark_dead()
+  expect not map.join_pass("skipped", both)
+  expect not map.is_dead and map.get("name") == :unset
+}
+
+test "if the rule fails in a pass, the map is as it was before that pass" {
+  var map = Answers.new()
+  map.set("age", "number")
+  map.fork("body")
+  map.set("name", "text")
+  map.set("age", "text")
+  expect map.join_pass("skipped", must_agree) fails Conflict { key: "age" }
+  expect map.depth() == 0 and map.keys() == ["age"] and map.get("age") == :definitely_set("number")
+}

@@ -6,7 +6,7 @@ import random
 // With so few names and types, branches often touch the same key.
 type Name = a | b | c
 type Kind = number | text | date
-type Step = set(Name, Kind) | unset(Name) | fork | next_branch | mark_dead | join
+type Step = set(Name, Kind) | unset(Name) | fork | next_branch | mark_dead | join | join_pass
 
 // A value is the kinds that a name may have, with a bit for each.
 type Kinds = u8
@@ -131,6 +131,17 @@ fn take_step(edit map: Checked, edit model: Model, label: Int, step: Step) {
 
       expect Set.of(examined) == touched and examined.size == touched.size
     }
+    :join_pass => if map.depth() > 0 {
+      model.next_branch(label)
+      before = Name.all.map(name => model.status(name))
+      touched = model.join()
+      has_changed = map.join_pass(label, (name, a, b) => {
+        expect touched.has(name)
+        a | b
+      })
+
+      expect has_changed == (Name.all.map(name => model.status(name)) != before)
+    }
   }
 }
 
@@ -165,12 +176,13 @@ test "it agrees on long scripts whose branches mostly finish" (seed: u32) {
   var rng = random.new(seed)
   compare(List.filled_by(150, _ => {
     name = Name.all[rng.below(3)]
-    match rng.below(24) {
+    match rng.below(25) {
       0..=4 => Step.set(name, Kind.all[rng.below(3)])
       5..=7 => :unset(name)
       8..=12 => :fork
       13..=17 => :next_branch
       18 => :mark_dead
+      19 => :join_pass
       else => :join
     }
   }))
