@@ -16,3 +16,4 @@
 - Setting or unsetting a key touches it, even if that leaves it as it was.
 - Every branch of a fork inside a dead branch is dead.
 - A loop's pass has changed something if a key's status or value differs. A change in who's blamed doesn't count.
+- A branch that jumps to an outer join is dead in its own fork, and counts as a finishing branch of the outer one. SPEC.md has no jumps, but without them a loop with a `break` couldn't be checked soundly.

@@ -77,8 +77,20 @@ pub fn ForkMap.unset(edit self, key: K) {
 }
 
 // Says that the current branch never finishes, as after a `return`. It can still be read, edited
-// and forked, but none of that reaches its join.
+// and forked, but none of that reaches its join. For a `break` or a `continue`, use `jump_to_join`.
 pub fn ForkMap.mark_dead(edit self) { @is_dead = true }
+
+// Says that the current branch goes straight to the join of a fork around it, as a `break` or a
+// `continue` does. `depth` is what `depth()` returned in that fork. What's known here becomes one
+// more of its branches, with this label, and the current branch is then dead.
+pub fn ForkMap.jump_to_join(edit self, depth: Size, take label: Label) {
+  require 1 <= depth <= @depth()
+
+  if @is_dead { return }
+  branch = @new_branch(label)
+  @forks[depth - 1].add_finished(branch, @known.changes_since(depth - 1))
+  @mark_dead()
+}
 
 // Returns the number of forks that haven't been joined yet.
 pub fn ForkMap.depth(self) -> Size { @forks.size }
@@ -157,17 +169,21 @@ fn ForkMap.new_branch(edit self, take label: Label) -> Frozen<Branch<Label>> {
 fn ForkMap.end_branch(edit self) -> Fork<K, V, Label> {
   var fork = @forks.remove(@forks.size - 1)
   touched = @known.roll_back()
-  if not @is_dead {
-    for (key, fact) in take touched.into_list() {
-      fork.outcomes.get_or_insert(key, [])
-        .push(Outcome { branch_number: fork.current.number, fact })
-    }
-
-    fork.finished.push(fork.current)
-  }
-
+  if not @is_dead { fork.add_finished(fork.current, touched) }
   @is_dead = fork.is_in_dead_branch
   fork
+}
+
+fn Fork.add_finished(
+  edit self,
+  take branch: Frozen<Branch<Label>>,
+  take touched: Map<K, Fact<V, Label>>,
+) {
+  for (key, fact) in take touched.into_list() {
+    @outcomes.get_or_insert(key, []).push(Outcome { branch_number: branch.number, fact })
+  }
+
+  @finished.push(branch)
 }
 
 // Works out the keys that a fork's branches touched, from the map as it was before the fork. It

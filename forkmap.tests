@@ -182,3 +182,39 @@ test "if the rule fails in a pass, the map is as it was before that pass" {
   expect map.join_pass("skipped", must_agree) fails Conflict { key: "age" }
   expect map.depth() == 0 and map.keys() == ["age"] and map.get("age") == :definitely_set("number")
 }
+
+test "a break carries the edits of every branch around it to the end of the loop" {
+  var map = ForkMap<Text, Int, Text>.new()
+  map.set("lock", 1)
+  map.fork("loop")
+  end_of_loop = map.depth()
+  loop {
+    map.fork("body")
+    map.unset("lock")
+    map.fork("if")
+    map.set("error", 1)
+    map.jump_to_join(end_of_loop, "break")
+    expect map.is_dead
+    map.next_branch("else")
+    map.join(larger)
+    expect map.get("error") == :unset
+    map.set("lock", 1)
+    if not map.join_pass("skipped", larger) { break }
+  }
+
+  expect map.get("lock") == :definitely_set(1)
+  map.join(larger)
+  expect map.get("lock") == :possibly_set(1) and map.get("error") == :possibly_set(1)
+  expect map.blame("lock").missing_in == ["body"]
+}
+
+test "a jump from a dead branch contributes nothing" {
+  var map = Answers.new()
+  map.fork("if")
+  map.set("name", "Ann")
+  map.mark_dead()
+  map.jump_to_join(1, "break")
+  map.next_branch("else")
+  map.join(both)
+  expect map.get("name") == :unset
+}

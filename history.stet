@@ -16,7 +16,7 @@ pub type History<Label: Owned> =
 pub data Join<Label: Owned> {
   // The finishing branches. There's at least one, and all of the join's keys share the list.
   branches: Frozen<List<Frozen<Branch<Label>>>>,
-  // The numbers of those that touched the key, in order.
+  // The numbers of those that touched the key.
   touched_by: List<Size>,
   // Whether the others may be without the key, since it wasn't definitely set at the fork.
   are_others_missing: Bool,

@@ -24,6 +24,18 @@ pub fn UndoMap.put(edit self, key: K, take value: T) {
 
 pub fn UndoMap.add_checkpoint(edit self) { @checkpoints.push(Checkpoint { replaced: Map() }) }
 
+// Returns the entries that rolling back to `depth` checkpoints would undo.
+pub fn UndoMap.changes_since<K, T: Copy + Owned>(self, depth: Size) -> Map<K, T> {
+  require depth <= @depth()
+
+  var changes = Map<K, T>()
+  for checkpoint in @checkpoints[depth..] {
+    for key, _ in checkpoint.replaced { changes[key] = @entries[key] }
+  }
+
+  changes
+}
+
 // Goes back to the latest checkpoint and removes it. Returns the entries that were put since, in
 // the order that their keys were first put.
 pub fn UndoMap.roll_back(edit self) -> Map<K, T> {

@@ -6,7 +6,16 @@ import random
 // With so few names and types, branches often touch the same key.
 type Name = a | b | c
 type Kind = number | text | date
-type Step = set(Name, Kind) | unset(Name) | fork | next_branch | mark_dead | join | join_pass
+
+type Step =
+  | set(Name, Kind)
+  | unset(Name)
+  | fork
+  | next_branch
+  | mark_dead
+  | jump(u8)  // The number picks one of the open forks.
+  | join
+  | join_pass
 
 // A value is the kinds that a name may have, with a bit for each.
 type Kinds = u8
@@ -54,6 +63,13 @@ fn Model.next_branch(edit self, label: Int?) {
   edit decision = @decisions[@decisions.size - 1]
   if not @branch.runs.is_empty() { decision.finished.push(@branch) }
   @branch = Branch { ..decision.before, label, touched: Set() }
+}
+
+fn Model.jump(edit self, depth: Int, label: Int) {
+  var jumper = Branch { ..@branch, label }
+  for decision in @decisions[depth..] { jumper.touched.add_all(decision.before.touched) }
+  if not jumper.runs.is_empty() { @decisions[depth - 1].finished.push(jumper) }
+  @branch.runs = Set()
 }
 
 // Returns the names that the finishing branches touched.
@@ -122,6 +138,11 @@ fn take_step(edit map: Checked, edit model: Model, label: Int, step: Step) {
       map.mark_dead()
       model.branch.runs = Set()
     }
+    :jump(pick) => if map.depth() > 0 {
+      depth = Int(pick) % map.depth() + 1
+      map.jump_to_join(depth, label)
+      model.jump(depth, label)
+    }
     :join => if map.depth() > 0 {
       touched = model.join()
       examined = map.join((name, a, b) => {
@@ -176,13 +197,14 @@ test "it agrees on long scripts whose branches mostly finish" (seed: u32) {
   var rng = random.new(seed)
   compare(List.filled_by(150, _ => {
     name = Name.all[rng.below(3)]
-    match rng.below(25) {
+    match rng.below(26) {
       0..=4 => Step.set(name, Kind.all[rng.below(3)])
       5..=7 => :unset(name)
       8..=12 => :fork
       13..=17 => :next_branch
       18 => :mark_dead
       19 => :join_pass
+      20 => :jump(u8(rng.below(256)))
       else => :join
     }
   }))
