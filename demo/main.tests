@@ -1,0 +1,19 @@
+import system { FakeStdout }
+
+test "the report names each doubtful answer, and the branches behind it" {
+  var stdout = FakeStdout.new()
+  with Console = edit stdout { main() }
+  expect stdout.out.utf8_lossy().lines() == [
+    "name: always answered, as text",
+    "id: its kind differs between adult and not adult",
+    "income: may be missing (if not employed)",
+    "species: may be missing (if no pet)",
+    "phone: never answered",
+  ]
+}
+
+test "a loop's body is reported once, with what earlier passes may have done" {
+  var answers = Answers.new()
+  steps: List<Step> = [:repeat("pet", [:show("species"), :ask("species", :text)])]
+  expect check(steps, edit answers) == ["species: may be missing (if no pet)"]
+}
