@@ -6,18 +6,13 @@
 
 pub module
 
-import ./history { Branch, History, Join }
-import ./status { either }
+import ./finished { Fact, Finished, fact_of, status_of }
+import ./history { Branch, History }
+import ./status
 import ./undo_map { UndoMap }
 
 pub type Status<V> = status.Status<V>
 pub type Blame<Label: Owned> = history.Blame<Label>
-
-// What's known about a key, and why.
-type Fact<V: Owned, Label: Owned> { status: Status<V>, history: History<Label> }
-
-// How a branch that touched a key left it.
-type Outcome<V: Owned, Label: Owned> { branch_number: Size, fact: Fact<V, Label> }
 
 // A decision that hasn't been joined yet.
 type Fork<K: Key + Copy + Owned, V: Copy + Owned, Label: Key + Copy + Owned> {
@@ -25,9 +20,7 @@ type Fork<K: Key + Copy + Owned, V: Copy + Owned, Label: Key + Copy + Owned> {
   current: Frozen<Branch<Label>>,
   // Whether the fork is inside a dead branch, which makes all of its own branches dead.
   is_in_dead_branch: Bool,
-  finished: List<Frozen<Branch<Label>>> = [],
-  // This only has the keys that some finished branch touched.
-  outcomes: Map<K, List<Outcome<V, Label>>> = Map(),
+  finished: Finished<K, V, Label>,
 }
 
 // A Label names a branch. It can be a text, a line number or a node's id.
@@ -45,11 +38,11 @@ pub fn ForkMap.new() -> ForkMap<K, V, Label> {
 }
 
 // Returns what the current branch knows about a key.
-pub fn ForkMap.get(self, key: K) -> Status<V> { @known.entries.get(key)?.status else :unset }
+pub fn ForkMap.get(self, key: K) -> Status<V> { status_of(@known.entries, key) }
 
 // Returns the branches that are responsible for a key's status, however deeply they were nested or
 // long ago they were joined. An edit outside any fork has no branch to name.
-pub fn ForkMap.blame(self, key: K) -> Blame<Label> { @fact(key).history.blame() }
+pub fn ForkMap.blame(self, key: K) -> Blame<Label> { fact_of(@known.entries, key).history.blame() }
 
 // Returns the keys that are definitely or possibly set, in the order that they were first touched.
 pub fn ForkMap.keys(self) -> List<K> {
@@ -88,7 +81,7 @@ pub fn ForkMap.jump_to_join(edit self, depth: Size, take label: Label) {
 
   if @is_dead { return }
   branch = @new_branch(label)
-  @forks[depth - 1].add_finished(branch, @known.changes_since(depth - 1))
+  @forks[depth - 1].finished.add(branch, @known.changes_since(depth - 1))
   @mark_dead()
 }
 
@@ -99,7 +92,7 @@ pub fn ForkMap.depth(self) -> Size { @forks.size }
 pub fn ForkMap.fork(edit self, take label: Label) {
   current = @new_branch(label)
   @known.add_checkpoint()
-  @forks.push(Fork { current, is_in_dead_branch: @is_dead })
+  @forks.push(Fork { current, is_in_dead_branch: @is_dead, finished: Finished.new() })
 }
 
 // Ends the current branch, and enters another that starts from the map as it was at the fork.
@@ -124,9 +117,9 @@ pub fn ForkMap.join<K, V, Label, E>(edit self, rule: fn(K, V, V) -> V fails E) -
   require @depth() > 0
 
   fork = @end_branch()
-  @store(@joined_facts(fork, rule))
+  @store(fork.finished.join(@known.entries, rule))
   if fork.finished.is_empty() { @mark_dead() }
-  fork.outcomes.keys()
+  fork.finished.touched_keys()
 }
 
 // Ends a pass through a loop whose body is the innermost fork. The body may not run, so this joins
@@ -149,14 +142,10 @@ pub fn ForkMap.join_pass<K, V: Copy + Owned + Equal, Label, E>(
 
   @next_branch(skipped)
   fork = @end_branch()
-  joined = @joined_facts(fork, rule)
+  joined = fork.finished.join(@known.entries, rule)
   has_changed = joined.any((key, fact) => fact.status != @get(key))
   @store(joined)
   has_changed
-}
-
-fn ForkMap.fact(self, key: K) -> Fact<V, Label> {
-  @known.entries.get(key) else Fact { status: :unset, history: :outside_branches }
 }
 
 fn ForkMap.new_branch(edit self, take label: Label) -> Frozen<Branch<Label>> {
@@ -169,77 +158,11 @@ fn ForkMap.new_branch(edit self, take label: Label) -> Frozen<Branch<Label>> {
 fn ForkMap.end_branch(edit self) -> Fork<K, V, Label> {
   var fork = @forks.remove(@forks.size - 1)
   touched = @known.roll_back()
-  if not @is_dead { fork.add_finished(fork.current, touched) }
+  if not @is_dead { fork.finished.add(fork.current, touched) }
   @is_dead = fork.is_in_dead_branch
   fork
 }
 
-fn Fork.add_finished(
-  edit self,
-  take branch: Frozen<Branch<Label>>,
-  take touched: Map<K, Fact<V, Label>>,
-) {
-  for (key, fact) in take touched.into_list() {
-    @outcomes.get_or_insert(key, []).push(Outcome { branch_number: branch.number, fact })
-  }
-
-  @finished.push(branch)
-}
-
-// Works out the keys that a fork's branches touched, from the map as it was before the fork. It
-// stores nothing, since the rule may fail partway.
-fn ForkMap.joined_facts<K, V, Label, E>(
-  self,
-  fork: Fork<K, V, Label>,
-  rule: fn(K, V, V) -> V fails E,
-) -> Map<K, Fact<V, Label>> fails E {
-  branches = Frozen.of(fork.finished)
-  var joined = Map<K, Fact<V, Label>>()
-  for key, outcomes in fork.outcomes {
-    inherited = if outcomes.size < fork.finished.size { some(@fact(key)) } else { none }
-    joined[key] = Fact {
-      status: join_statuses(key, inherited?.status, outcomes, rule),
-      history: join_histories(branches, inherited, outcomes),
-    }
-  }
-
-  joined
-}
-
 fn ForkMap.store(edit self, take facts: Map<K, Fact<V, Label>>) {
   for (key, fact) in take facts.into_list() { @known.put(key, fact) }
-}
-
-// `inherited` is the key's status from before the fork, if any finishing branch left it alone.
-fn join_statuses<K, V: Copy + Owned, Label: Owned, E>(
-  key: K,
-  inherited: Status<V>?,
-  outcomes: [Outcome<V, Label>],
-  rule: fn(K, V, V) -> V fails E,
-) -> Status<V> fails E {
-  var joined = inherited
-  for outcome in outcomes {
-    joined = match take joined {
-      some(earlier) => either(earlier, outcome.fact.status, (a, b) => rule(key, a, b))
-      none => outcome.fact.status
-    }
-  }
-
-  joined else panic("a key is only joined if a branch touched it")
-}
-
-fn join_histories<V: Owned, Label: Owned>(
-  branches: Frozen<List<Frozen<Branch<Label>>>>,
-  inherited: Fact<V, Label>?,
-  outcomes: [Outcome<V, Label>],
-) -> History<Label> {
-  var sources = outcomes.map(outcome => outcome.fact.history)
-  if inherited is some(fact) { sources.push(fact.history) }
-
-  :joined(Frozen.of(Join {
-    branches,
-    touched_by: outcomes.map(outcome => outcome.branch_number),
-    are_others_missing: inherited is some(fact) and fact.status is not :definitely_set(_),
-    sources,
-  }))
 }
