@@ -9,49 +9,170 @@ type Checkpoint<K: Key + Copy + Owned, T: Owned> {
 pub type UndoMap<K: Key + Copy + Owned, T: Owned> {
   pub readonly entries: Map<K, T>,
   checkpoints: List<Checkpoint<K, T>>,
+  // The whole map as it was at each checkpoint.
+  pub readonly saved: ProofOnly<List<Map<K, T>>>,
 }
+  claim @saved.size == @checkpoints.size
+  claim every level in 0..@checkpoints.size {
+    undoes(@checkpoints[level].replaced, @version(level + 1), @saved[level])
+  }
 
-pub fn UndoMap.new() -> UndoMap<K, T> { UndoMap { entries: Map(), checkpoints: [] } }
+pub fn UndoMap.new() -> UndoMap<K, T> {
+  UndoMap { entries: Map(), checkpoints: [], saved: proof_only([]) }
+}
 
 pub fn UndoMap.depth(self) -> Size { @checkpoints.size }
 
 pub fn UndoMap.put(edit self, key: K, take value: T) {
+  claim identical(@entries.get(key), some(old value))
+  claim every other: K {
+    other == key or identical(@entries.get(other), (old @entries).get(other))
+  }
+
+  claim identical(@saved, old @saved)
+  claim every level in 0..@depth() {
+    every other: K {
+      @was_put(level, other)
+        == ((old self).was_put(level, other) or (level == @depth() - 1 and other == key))
+    }
+  }
+
   previous = @entries.put(key, value)
   if edit @checkpoints.last() is some(checkpoint) and not checkpoint.replaced.has(key) {
     checkpoint.replaced[key] = previous
   }
 }
 
-pub fn UndoMap.add_checkpoint(edit self) { @checkpoints.push(Checkpoint { replaced: Map() }) }
+pub fn UndoMap.add_checkpoint(edit self) {
+  @saved = proof_only(@saved + [@entries])
+  @checkpoints.push(Checkpoint { replaced: Map() })
+}
 
 // Returns the entries that rolling back to `depth` checkpoints would undo.
 pub fn UndoMap.changes_since<K, T: Copy + Owned>(self, depth: Size) -> Map<K, T> {
-  require depth <= @depth()
+  require depth < @depth()
+  claim are_changes(result, @saved[depth], @entries)
+  claim every key: K {
+    result.has(key) == any level in depth..@depth() { @was_put(level, key) }
+  }
 
   var changes = Map<K, T>()
-  for checkpoint in @checkpoints[depth..] {
-    for key, _ in checkpoint.replaced { changes[key] = @entries[key] }
+  for level in depth..@depth() {
+    invariant every key, value in changes { identical(@entries.get(key), some(value)) }
+    invariant every key: K {
+      changes.has(key) == any earlier in depth..level { @was_put(earlier, key) }
+    }
+
+    invariant every key: K {
+      changes.has(key) or identical(@saved[depth].get(key), @version(level).get(key))
+    }
+
+    @copy_changes(level, edit changes)
   }
 
   changes
+}
+
+fn UndoMap.copy_changes<K, T: Copy + Owned>(self, level: Size, edit changes: Map<K, T>) {
+  require level < @depth()
+  claim every key: K {
+    if @was_put(level, key) {
+      changes.has(key) and identical(changes.get(key), @entries.get(key))
+    } else {
+      identical(changes.get(key), (old changes).get(key))
+    }
+  }
+
+  for key, _ in @checkpoints[level].replaced { changes[key] = @entries[key] }
 }
 
 // Goes back to the latest checkpoint and removes it. Returns the entries that were put since, in
 // the order that their keys were first put.
 pub fn UndoMap.roll_back(edit self) -> Map<K, T> {
   require @depth() > 0
+  spec at_checkpoint = (old @saved)[(old self).depth() - 1]
+  claim every key: K { identical(@entries.get(key), at_checkpoint.get(key)) }
+  claim identical(@saved, (old @saved)[..@depth()]) and @depth() == (old self).depth() - 1
+  claim are_changes(result, at_checkpoint, old @entries)
+  claim every key: K { result.has(key) == (old self).was_put(@depth(), key) }
+  claim every level in 0..@depth() {
+    every key: K { @was_put(level, key) == (old self).was_put(level, key) }
+  }
 
   checkpoint = @checkpoints.remove(@checkpoints.size - 1)
+  @saved = proof_only(@saved[..@checkpoints.size])
+  undo(edit @entries, checkpoint.replaced)
+}
+
+fn undo<K: Key + Copy + Owned, T: Owned>(
+  edit entries: Map<K, T>,
+  take replaced: Map<K, T?>,
+) -> Map<K, T> {
+  claim every key: K {
+    if (old replaced).get(key) is some(previous) {
+      identical(entries.get(key), previous) and identical(result.get(key), (old entries).get(key))
+    } else {
+      identical(entries.get(key), (old entries).get(key)) and not result.has(key)
+    }
+  }
+
   var undone = Map<K, T>()
-  for (key, previous) in take checkpoint.replaced.into_list() {
+  for at, (key, previous) in take replaced.into_list() {
+    invariant every other: K {
+      if (old replaced).get(other) is some(value)
+          and (old replaced).position(other) is some(position)
+          and position < at {
+        identical(entries.get(other), value)
+          and identical(undone.get(other), (old entries).get(other))
+      } else {
+        identical(entries.get(other), (old entries).get(other)) and not undone.has(other)
+      }
+    }
+
     // The keys that are removed are the map's last ones, so the others keep their order.
     latest = match take previous {
-      some(value) => @entries.put(key, value)
-      none => @entries.swap_remove(key)
+      some(value) => entries.put(key, value)
+      none => entries.swap_remove(key)
     }
 
     undone[key] = latest else panic("a key that was put is in the map")
   }
 
   undone
+}
+
+// The map as it was at a checkpoint, or as it is now for a level past the last one.
+spec fn UndoMap.version(self, level: Int) -> Map<K, T> {
+  if 0 <= level < @saved.size { @saved[level] } else { @entries }
+}
+
+// Whether the key was put while this checkpoint was the latest.
+pub spec fn UndoMap.was_put(self, level: Int, key: K) -> Bool {
+  0 <= level < @checkpoints.size and @checkpoints[level].replaced.has(key)
+}
+
+// Whether `after` is `before` with these entries put.
+pub spec fn are_changes<K: Key, T: Owned>(
+  changes: Map<K, T>,
+  before: Map<K, T>,
+  after: Map<K, T>,
+) -> Bool {
+  every key: K {
+    identical(after.get(key), if changes.has(key) { changes.get(key) } else { before.get(key) })
+  }
+}
+
+// Whether putting these values back into `after` gives `before`.
+spec fn undoes<K: Key, T: Owned>(
+  replaced: Map<K, T?>,
+  after: Map<K, T>,
+  before: Map<K, T>,
+) -> Bool {
+  every key: K {
+    if replaced.get(key) is some(previous) {
+      after.has(key) and identical(before.get(key), previous)
+    } else {
+      identical(before.get(key), after.get(key))
+    }
+  }
 }
