@@ -2,6 +2,7 @@
 
 import ./history { Branch, History, Join }
 import ./status { Status, either }
+import ./undo_map { are_changes }
 
 // What's known about a key, and why.
 pub data Fact<V: Owned, Label: Owned> { status: Status<V>, history: History<Label> }
@@ -13,7 +14,26 @@ type Outcome<V: Owned, Label: Owned> { branch_number: Size, fact: Fact<V, Label>
 pub type Finished<K: Key + Copy + Owned, V: Copy + Owned, Label: Copy + Owned> {
   branches: List<Frozen<Branch<Label>>>,
   outcomes: Map<K, List<Outcome<V, Label>>>,
+  // The whole map as it was at the fork, and as each finishing branch left it.
+  pub readonly start: ProofOnly<Map<K, Fact<V, Label>>>,
+  pub readonly ends: ProofOnly<List<Map<K, Fact<V, Label>>>>,
 }
+  claim @ends.size == @branches.size
+  claim every _, outcomes in @outcomes { 1 <= outcomes.size <= @branches.size }
+  // A key's outcomes and its status at the fork tell as much as looking at every branch would.
+  claim every key: K {
+    always_has(@ends, key)
+      == ((every outcome in outcomes_of(@outcomes, key) {
+        outcome.fact.status is :definitely_set(_)
+      })
+        and (outcomes_of(@outcomes, key).size == @ends.size
+          or status_of(@start, key) is :definitely_set(_)))
+  }
+  claim every key: K {
+    never_has(@ends, key)
+      == ((every outcome in outcomes_of(@outcomes, key) { outcome.fact.status is :unset })
+        and (outcomes_of(@outcomes, key).size == @ends.size or status_of(@start, key) is :unset))
+  }
 
 pub fn status_of<K: Key, V: Copy + Owned, Label: Owned>(
   facts: Map<K, Fact<V, Label>>,
@@ -29,23 +49,66 @@ pub fn fact_of<K: Key, V: Copy + Owned, Label: Copy + Owned>(
   facts.get(key) else Fact { status: :unset, history: :outside_branches }
 }
 
-pub fn Finished.new() -> Finished<K, V, Label> { Finished { branches: [], outcomes: Map() } }
+pub fn Finished.new(start: ProofOnly<Map<K, Fact<V, Label>>>) -> Finished<K, V, Label> {
+  Finished { branches: [], outcomes: Map(), start, ends: proof_only([]) }
+}
 
 pub fn Finished.is_empty(self) -> Bool { @branches.is_empty() }
 
 pub fn Finished.touched_keys(self) -> List<K> { @outcomes.keys() }
 
-// `touched` has the keys that the branch touched, as it left them.
+// `end` is the map as the branch left it, and `touched` has the keys of that which it touched.
 pub fn Finished.add(
   edit self,
   take branch: Frozen<Branch<Label>>,
   take touched: Map<K, Fact<V, Label>>,
+  end: ProofOnly<Map<K, Fact<V, Label>>>,
 ) {
-  for (key, fact) in take touched.into_list() {
-    @outcomes.get_or_insert(key, []).push(Outcome { branch_number: branch.number, fact })
+  proved require are_changes(touched, @start, end)
+  claim identical(@start, old @start) and identical(@ends, old @ends + [end])
+  claim every key: K {
+    @has_touched(key) == ((old self).has_touched(key) or (old touched).has(key))
   }
 
+  add_outcomes(edit @outcomes, branch.number, touched)
   @branches.push(branch)
+  @ends = proof_only(@ends + [end])
+}
+
+fn add_outcomes<K: Key + Copy + Owned, V: Owned, Label: Owned>(
+  edit outcomes: Map<K, List<Outcome<V, Label>>>,
+  branch_number: Size,
+  take touched: Map<K, Fact<V, Label>>,
+) {
+  claim every key: K {
+    if (old touched).get(key) is some(fact) {
+      outcomes.has(key)
+        and identical(
+          outcomes_of(outcomes, key),
+          outcomes_of(old outcomes, key) + [Outcome { branch_number, fact }],
+        )
+    } else {
+      identical(outcomes.get(key), (old outcomes).get(key))
+    }
+  }
+
+  for at, (key, fact) in take touched.into_list() {
+    invariant every other: K {
+      if (old touched).get(other) is some(added)
+          and (old touched).position(other) is some(position)
+          and position < at {
+        outcomes.has(other)
+          and identical(
+            outcomes_of(outcomes, other),
+            outcomes_of(old outcomes, other) + [Outcome { branch_number, fact: added }],
+          )
+      } else {
+        identical(outcomes.get(other), (old outcomes).get(other))
+      }
+    }
+
+    outcomes.get_or_insert(key, []).push(Outcome { branch_number, fact })
+  }
 }
 
 // Returns what the touched keys come out as. `at_fork` is what the branches started from.
@@ -54,9 +117,26 @@ pub fn Finished.join<K, V, Label, E>(
   at_fork: Map<K, Fact<V, Label>>,
   rule: fn(K, V, V) -> V fails E,
 ) -> Map<K, Fact<V, Label>> fails E {
+  proved require every key: K { identical(at_fork.get(key), @start.get(key)) }
+  claim if succeeds {
+    every key: K { result.has(key) == @has_touched(key) }
+  }
+
+  claim if succeeds and not @ends.is_empty() {
+    every key: K {
+      is_join_of(status_of(if result.has(key) { result } else { at_fork }, key), @ends, key)
+    }
+  }
+
   branches = Frozen.of(@branches)
   var joined = Map<K, Fact<V, Label>>()
   for key, outcomes in @outcomes {
+    invariant every other: K {
+      joined.has(other) == (@outcomes.has(other) and not _rest.has(other))
+    }
+
+    invariant every other, fact in joined { is_join_of(fact.status, @ends, other) }
+
     inherited = if outcomes.size < @branches.size { some(fact_of(at_fork, key)) } else { none }
     joined[key] = Fact {
       status: join_statuses(key, inherited?.status, outcomes, rule),
@@ -74,8 +154,27 @@ fn join_statuses<K, V: Copy + Owned, Label: Owned, E>(
   outcomes: [Outcome<V, Label>],
   rule: fn(K, V, V) -> V fails E,
 ) -> Status<V> fails E {
+  claim if succeeds {
+    (result is :definitely_set(_))
+      == (inherited is none | some(:definitely_set(_))
+        and every outcome in outcomes { outcome.fact.status is :definitely_set(_) })
+  }
+
+  claim if succeeds {
+    (result is :unset)
+      == (inherited is none | some(:unset)
+        and every outcome in outcomes { outcome.fact.status is :unset })
+  }
+
   var joined = inherited
-  for outcome in outcomes {
+  for at, outcome in outcomes {
+    invariant (joined is none | some(:definitely_set(_)))
+      == (inherited is none | some(:definitely_set(_))
+        and every i in 0..at { outcomes[i].fact.status is :definitely_set(_) })
+    invariant (joined is none | some(:unset))
+      == (inherited is none | some(:unset)
+        and every i in 0..at { outcomes[i].fact.status is :unset })
+
     joined = match take joined {
       some(earlier) => either(earlier, outcome.fact.status, (a, b) => rule(key, a, b))
       none => outcome.fact.status
@@ -99,4 +198,38 @@ fn join_histories<V: Owned, Label: Owned>(
     are_others_missing: inherited is some(fact) and fact.status is not :definitely_set(_),
     sources,
   }))
+}
+
+// Whether any of the branches touched the key.
+pub spec fn Finished.has_touched(self, key: K) -> Bool { @outcomes.has(key) }
+
+// The rule for a join, in terms of the whole map as each finishing branch left it.
+pub spec fn is_join_of<K: Key, V: Copy + Owned, Label: Owned>(
+  status: Status<V>,
+  ends: [Map<K, Fact<V, Label>>],
+  key: K,
+) -> Bool {
+  (status is :definitely_set(_)) == always_has(ends, key)
+    and (status is :unset) == never_has(ends, key)
+}
+
+pub spec fn always_has<K: Key, V: Copy + Owned, Label: Owned>(
+  ends: [Map<K, Fact<V, Label>>],
+  key: K,
+) -> Bool {
+  every end in ends { status_of(end, key) is :definitely_set(_) }
+}
+
+pub spec fn never_has<K: Key, V: Copy + Owned, Label: Owned>(
+  ends: [Map<K, Fact<V, Label>>],
+  key: K,
+) -> Bool {
+  every end in ends { status_of(end, key) is :unset }
+}
+
+spec fn outcomes_of<K: Key, V: Owned, Label: Owned>(
+  outcomes: Map<K, List<Outcome<V, Label>>>,
+  key: K,
+) -> [Outcome<V, Label>] {
+  outcomes.get(key) else []
 }

@@ -32,6 +32,12 @@ pub type ForkMap<K: Key + Copy + Owned, V: Copy + Owned, Label: Key + Copy + Own
   // Whether nothing that enters the current branch gets to its end.
   pub readonly is_dead: Bool,
 }
+  claim @forks.size == @known.depth()
+  claim every level, fork in @forks {
+    every key: K {
+      identical(fork.finished.start.get(key), @known.saved[level].get(key))
+    }
+  }
 
 pub fn ForkMap.new() -> ForkMap<K, V, Label> {
   ForkMap { known: UndoMap.new(), forks: [], branch_count: 0, is_dead: false }
@@ -81,7 +87,11 @@ pub fn ForkMap.jump_to_join(edit self, depth: Size, take label: Label) {
 
   if @is_dead { return }
   branch = @new_branch(label)
-  @forks[depth - 1].finished.add(branch, @known.changes_since(depth - 1))
+  @forks[depth - 1].finished.add(
+    branch,
+    @known.changes_since(depth - 1),
+    proof_only(@known.entries),
+  )
   @mark_dead()
 }
 
@@ -92,7 +102,11 @@ pub fn ForkMap.depth(self) -> Size { @forks.size }
 pub fn ForkMap.fork(edit self, take label: Label) {
   current = @new_branch(label)
   @known.add_checkpoint()
-  @forks.push(Fork { current, is_in_dead_branch: @is_dead, finished: Finished.new() })
+  @forks.push(Fork {
+    current,
+    is_in_dead_branch: @is_dead,
+    finished: Finished.new(proof_only(@known.entries)),
+  })
 }
 
 // Ends the current branch, and enters another that starts from the map as it was at the fork.
@@ -157,8 +171,9 @@ fn ForkMap.new_branch(edit self, take label: Label) -> Frozen<Branch<Label>> {
 // branch added to it, unless that's dead.
 fn ForkMap.end_branch(edit self) -> Fork<K, V, Label> {
   var fork = @forks.remove(@forks.size - 1)
+  spec end = @known.entries
   touched = @known.roll_back()
-  if not @is_dead { fork.finished.add(fork.current, touched) }
+  if not @is_dead { fork.finished.add(fork.current, touched, proof_only(end)) }
   @is_dead = fork.is_in_dead_branch
   fork
 }
