@@ -6,7 +6,7 @@
 
 pub module
 
-import ./finished { Fact, Finished, fact_of, status_of }
+import ./finished { Fact, Finished, fact_of, is_join_of, status_of }
 import ./history { Branch, History }
 import ./status
 import ./undo_map { UndoMap }
@@ -40,6 +40,9 @@ pub type ForkMap<K: Key + Copy + Owned, V: Copy + Owned, Label: Key + Copy + Own
   }
 
 pub fn ForkMap.new() -> ForkMap<K, V, Label> {
+  claim result.depth() == 0 and not result.is_dead
+  claim every key: K { result.get(key) is :unset }
+
   ForkMap { known: UndoMap.new(), forks: [], branch_count: 0, is_dead: false }
 }
 
@@ -56,6 +59,9 @@ pub fn ForkMap.keys(self) -> List<K> {
 }
 
 pub fn ForkMap.set(edit self, key: K, take value: V) {
+  claim identical(@get(key), Status.definitely_set(old value))
+  claim @only_touched(key, old self)
+
   history: History<Label> = if @forks.last() is some(fork) {
     :set_in(fork.current)
   } else {
@@ -66,6 +72,9 @@ pub fn ForkMap.set(edit self, key: K, take value: V) {
 }
 
 pub fn ForkMap.unset(edit self, key: K) {
+  claim @get(key) is :unset
+  claim @only_touched(key, old self)
+
   history: History<Label> = if @forks.last() is some(fork) {
     :unset_in(fork.current)
   } else {
@@ -77,13 +86,23 @@ pub fn ForkMap.unset(edit self, key: K) {
 
 // Says that the current branch never finishes, as after a `return`. It can still be read, edited
 // and forked, but none of that reaches its join. For a `break` or a `continue`, use `jump_to_join`.
-pub fn ForkMap.mark_dead(edit self) { @is_dead = true }
+pub fn ForkMap.mark_dead(edit self) {
+  claim identical(self, ForkMap { ..old self, is_dead: true })
+
+  @is_dead = true
+}
 
 // Says that the current branch goes straight to the join of a fork around it, as a `break` or a
 // `continue` does. `depth` is what `depth()` returned in that fork. What's known here becomes one
 // more of its branches, with this label, and the current branch is then dead.
 pub fn ForkMap.jump_to_join(edit self, depth: Size, take label: Label) {
   require 1 <= depth <= @depth()
+  claim @is_dead and identical(@known, old @known)
+  claim if old @is_dead { identical(self, old self) }
+  claim if not old @is_dead {
+    identical(@forks[depth - 1].finished.ends, (old @forks)[depth - 1].finished.ends + [@known.entries])
+  }
+  claim every level, fork in @forks { level == depth - 1 or identical(fork, (old @forks)[level]) }
 
   if @is_dead { return }
   branch = @new_branch(label)
@@ -100,6 +119,11 @@ pub fn ForkMap.depth(self) -> Size { @forks.size }
 
 // Starts a decision, and enters its first branch.
 pub fn ForkMap.fork(edit self, take label: Label) {
+  claim @depth() == (old self).depth() + 1 and @keeps_forks(@depth() - 1, old self)
+  claim @is_at_fork() and every key: K { identical(@get(key), (old self).get(key)) }
+  claim @is_dead == old @is_dead and @innermost().is_in_dead_branch == @is_dead
+  claim @innermost().finished.ends.is_empty() and every key: K { not @will_join(key) }
+
   current = @new_branch(label)
   @known.add_checkpoint()
   @forks.push(Fork {
@@ -112,6 +136,14 @@ pub fn ForkMap.fork(edit self, take label: Label) {
 // Ends the current branch, and enters another that starts from the map as it was at the fork.
 pub fn ForkMap.next_branch(edit self, take label: Label) {
   require @depth() > 0
+  claim @depth() == (old self).depth() and @keeps_forks(@depth() - 1, old self)
+  // The new branch sees nothing that the others did.
+  claim @is_at_fork() and every key: K { identical(@get(key), (old self).at_fork(key)) }
+  claim @is_dead == (old self).innermost().is_in_dead_branch and @innermost().is_in_dead_branch == @is_dead
+  claim identical(@innermost().finished.ends, (old self).finishing())
+  claim every key: K { @will_join(key) == (old self).will_join(key) }
+  // A dead branch leaves nothing for the join.
+  claim if old @is_dead { identical(@innermost().finished, (old self).innermost().finished) }
 
   var fork = @end_branch()
   fork.current = @new_branch(label)
@@ -129,9 +161,22 @@ pub fn ForkMap.next_branch(edit self, take label: Label) {
 pub fn ForkMap.join<K, V, Label, E>(edit self, rule: fn(K, V, V) -> V fails E) -> ignorable List<K>
     fails E {
   require @depth() > 0
+  spec finishing = (old self).finishing()
+  claim @depth() == (old self).depth() - 1 and @keeps_forks(@depth(), old self)
+  claim if succeeds and not finishing.is_empty() {
+    every key: K { is_join_of(@get(key), finishing, key) }
+  }
+  claim every key: K {
+    if fails or not (old self).will_join(key) { identical(@get(key), (old self).at_fork(key)) }
+  }
+  claim if succeeds { every key: K { result.has(key) == (old self).will_join(key) } }
+  claim @is_dead == ((old self).innermost().is_in_dead_branch or (succeeds and finishing.is_empty()))
+  claim every key: K {
+    if @depth() > 0 { @has_touched(key) == ((old self).known.was_put(@depth() - 1, key) or (succeeds and (old self).will_join(key))) }
+  }
 
   fork = @end_branch()
-  @store(fork.finished.join(@known.entries, rule))
+  @known.put_all(fork.finished.join(@known.entries, rule))
   if fork.finished.is_empty() { @mark_dead() }
   fork.finished.touched_keys()
 }
@@ -153,12 +198,21 @@ pub fn ForkMap.join_pass<K, V: Copy + Owned + Equal, Label, E>(
   rule: fn(K, V, V) -> V fails E,
 ) -> Bool fails E {
   require @depth() > 0
+  claim @depth() == (old self).depth() - 1 and @keeps_forks(@depth(), old self)
+  claim if succeeds { result == any key: K { @get(key) != (old self).at_fork(key) } }
+  claim every key: K {
+    if fails or not (old self).will_join(key) { identical(@get(key), (old self).at_fork(key)) }
+  }
+  claim if succeeds and not @is_dead {
+    every key: K { is_join_of(@get(key), (old self).finishing() + [(old self).innermost().finished.start], key) }
+  }
+  claim @is_dead == (old self).innermost().is_in_dead_branch
 
   @next_branch(skipped)
   fork = @end_branch()
   joined = fork.finished.join(@known.entries, rule)
   has_changed = joined.any((key, fact) => fact.status != @get(key))
-  @store(joined)
+  @known.put_all(joined)
   has_changed
 }
 
@@ -178,6 +232,48 @@ fn ForkMap.end_branch(edit self) -> Fork<K, V, Label> {
   fork
 }
 
-fn ForkMap.store(edit self, take facts: Map<K, Fact<V, Label>>) {
-  for (key, fact) in take facts.into_list() { @known.put(key, fact) }
+// The claims above are written in terms of these definitions, which are never compiled.
+
+spec fn ForkMap.innermost(self) -> Fork<K, V, Label> {
+  require @depth() > 0
+
+  @forks[@depth() - 1]
+}
+
+// A key's status when the innermost fork was made.
+pub spec fn ForkMap.at_fork(self, key: K) -> Status<V> {
+  if @depth() > 0 { status_of(@innermost().finished.start, key) } else { :unset }
+}
+
+// The whole map as each finishing branch would leave it, if the innermost fork were joined now.
+spec fn ForkMap.finishing(self) -> [Map<K, Fact<V, Label>>] {
+  if @depth() == 0 { return [] }
+  if @is_dead { @innermost().finished.ends } else { @innermost().finished.ends + [@known.entries] }
+}
+
+// Whether the current branch has touched the key, itself or through a join inside it.
+spec fn ForkMap.has_touched(self, key: K) -> Bool { @known.was_put(@depth() - 1, key) }
+
+// Whether a finishing branch of the innermost fork has touched the key.
+pub spec fn ForkMap.will_join(self, key: K) -> Bool {
+  @depth() > 0 and (@innermost().finished.has_touched(key) or (not @is_dead and @has_touched(key)))
+}
+
+// Whether the current branch has done nothing yet.
+spec fn ForkMap.is_at_fork(self) -> Bool {
+  every key: K { identical(@get(key), @at_fork(key)) and not @has_touched(key) }
+}
+
+// Whether the outermost `count` forks are as they were.
+pub spec fn ForkMap.keeps_forks(self, count: Int, before: ForkMap<K, V, Label>) -> Bool {
+  0 <= count <= min(@depth(), before.depth()) and every level in 0..count { identical(@forks[level], before.forks[level]) }
+}
+
+// Whether the only difference from `before` is that the current branch has touched this key.
+spec fn ForkMap.only_touched(self, key: K, before: ForkMap<K, V, Label>) -> Bool {
+  identical(@forks, before.forks) and @is_dead == before.is_dead
+    and (@depth() == 0 or @has_touched(key))
+    and every other: K {
+      other == key or (identical(@get(other), before.get(other)) and @has_touched(other) == before.has_touched(other))
+    }
 }

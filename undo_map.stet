@@ -43,6 +43,30 @@ pub fn UndoMap.put(edit self, key: K, take value: T) {
   }
 }
 
+pub fn UndoMap.put_all(edit self, take changes: Map<K, T>) {
+  claim are_changes(old changes, old @entries, @entries)
+  claim identical(@saved, old @saved)
+  claim every level in 0..@depth() {
+    every key: K {
+      @was_put(level, key) == ((old self).was_put(level, key) or (level == @depth() - 1 and (old changes).has(key)))
+    }
+  }
+
+  for at, (key, value) in take changes.into_list() {
+    invariant identical(@saved, old @saved)
+    invariant every other: K {
+      identical(@entries.get(other), if is_among_first(old changes, at, other) { (old changes).get(other) } else { (old @entries).get(other) })
+    }
+    invariant every level in 0..@depth() {
+      every other: K {
+        @was_put(level, other) == ((old self).was_put(level, other) or (level == @depth() - 1 and is_among_first(old changes, at, other)))
+      }
+    }
+
+    @put(key, value)
+  }
+}
+
 pub fn UndoMap.add_checkpoint(edit self) {
   @saved = proof_only(@saved + [@entries])
   @checkpoints.push(Checkpoint { replaced: Map() })
@@ -175,4 +199,9 @@ spec fn undoes<K: Key, T: Owned>(
       identical(before.get(key), after.get(key))
     }
   }
+}
+
+// Whether the key is one of the first `count` in the map.
+pub spec fn is_among_first<K: Key, T: Owned>(map: Map<K, T>, count: Int, key: K) -> Bool {
+  map.position(key) is some(position) and position < count
 }
