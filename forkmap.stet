@@ -100,8 +100,12 @@ pub fn ForkMap.jump_to_join(edit self, depth: Size, take label: Label) {
   claim @is_dead and identical(@known, old @known)
   claim if old @is_dead { identical(self, old self) }
   claim if not old @is_dead {
-    identical(@forks[depth - 1].finished.ends, (old @forks)[depth - 1].finished.ends + [@known.entries])
+    identical(
+      @forks[depth - 1].finished.ends,
+      (old @forks)[depth - 1].finished.ends + [@known.entries],
+    )
   }
+
   claim every level, fork in @forks { level == depth - 1 or identical(fork, (old @forks)[level]) }
 
   if @is_dead { return }
@@ -137,13 +141,18 @@ pub fn ForkMap.fork(edit self, take label: Label) {
 pub fn ForkMap.next_branch(edit self, take label: Label) {
   require @depth() > 0
   claim @depth() == (old self).depth() and @keeps_forks(@depth() - 1, old self)
+
   // The new branch sees nothing that the others did.
   claim @is_at_fork() and every key: K { identical(@get(key), (old self).at_fork(key)) }
-  claim @is_dead == (old self).innermost().is_in_dead_branch and @innermost().is_in_dead_branch == @is_dead
+  claim @is_dead == (old self).innermost().is_in_dead_branch
+    and @innermost().is_in_dead_branch == @is_dead
   claim identical(@innermost().finished.ends, (old self).finishing())
   claim every key: K { @will_join(key) == (old self).will_join(key) }
+
   // A dead branch leaves nothing for the join.
-  claim if old @is_dead { identical(@innermost().finished, (old self).innermost().finished) }
+  claim if old @is_dead {
+    identical(@innermost().finished, (old self).innermost().finished)
+  }
 
   var fork = @end_branch()
   fork.current = @new_branch(label)
@@ -166,13 +175,22 @@ pub fn ForkMap.join<K, V, Label, E>(edit self, rule: fn(K, V, V) -> V fails E) -
   claim if succeeds and not finishing.is_empty() {
     every key: K { is_join_of(@get(key), finishing, key) }
   }
+
   claim every key: K {
     if fails or not (old self).will_join(key) { identical(@get(key), (old self).at_fork(key)) }
   }
-  claim if succeeds { every key: K { result.has(key) == (old self).will_join(key) } }
-  claim @is_dead == ((old self).innermost().is_in_dead_branch or (succeeds and finishing.is_empty()))
+
+  claim if succeeds {
+    every key: K { result.has(key) == (old self).will_join(key) }
+  }
+
+  claim @is_dead
+    == ((old self).innermost().is_in_dead_branch or (succeeds and finishing.is_empty()))
   claim every key: K {
-    if @depth() > 0 { @has_touched(key) == ((old self).known.was_put(@depth() - 1, key) or (succeeds and (old self).will_join(key))) }
+    if @depth() > 0 {
+      @has_touched(key)
+        == ((old self).known.was_put(@depth() - 1, key) or (succeeds and (old self).will_join(key)))
+    }
   }
 
   fork = @end_branch()
@@ -199,13 +217,20 @@ pub fn ForkMap.join_pass<K, V: Copy + Owned + Equal, Label, E>(
 ) -> Bool fails E {
   require @depth() > 0
   claim @depth() == (old self).depth() - 1 and @keeps_forks(@depth(), old self)
-  claim if succeeds { result == any key: K { @get(key) != (old self).at_fork(key) } }
+  claim if succeeds {
+    result == any key: K { @get(key) != (old self).at_fork(key) }
+  }
+
   claim every key: K {
     if fails or not (old self).will_join(key) { identical(@get(key), (old self).at_fork(key)) }
   }
+
   claim if succeeds and not @is_dead {
-    every key: K { is_join_of(@get(key), (old self).finishing() + [(old self).innermost().finished.start], key) }
+    every key: K {
+      is_join_of(@get(key), (old self).finishing() + [(old self).innermost().finished.start], key)
+    }
   }
+
   claim @is_dead == (old self).innermost().is_in_dead_branch
 
   @next_branch(skipped)
@@ -261,19 +286,25 @@ pub spec fn ForkMap.will_join(self, key: K) -> Bool {
 
 // Whether the current branch has done nothing yet.
 spec fn ForkMap.is_at_fork(self) -> Bool {
-  every key: K { identical(@get(key), @at_fork(key)) and not @has_touched(key) }
+  every key: K {
+    identical(@get(key), @at_fork(key)) and not @has_touched(key)
+  }
 }
 
 // Whether the outermost `count` forks are as they were.
 pub spec fn ForkMap.keeps_forks(self, count: Int, before: ForkMap<K, V, Label>) -> Bool {
-  0 <= count <= min(@depth(), before.depth()) and every level in 0..count { identical(@forks[level], before.forks[level]) }
+  0 <= count <= min(@depth(), before.depth())
+    and every level in 0..count { identical(@forks[level], before.forks[level]) }
 }
 
 // Whether the only difference from `before` is that the current branch has touched this key.
 spec fn ForkMap.only_touched(self, key: K, before: ForkMap<K, V, Label>) -> Bool {
-  identical(@forks, before.forks) and @is_dead == before.is_dead
+  identical(@forks, before.forks)
+    and @is_dead == before.is_dead
     and (@depth() == 0 or @has_touched(key))
     and every other: K {
-      other == key or (identical(@get(other), before.get(other)) and @has_touched(other) == before.has_touched(other))
+      other == key
+        or (identical(@get(other), before.get(other))
+          and @has_touched(other) == before.has_touched(other))
     }
 }

@@ -48,18 +48,29 @@ pub fn UndoMap.put_all(edit self, take changes: Map<K, T>) {
   claim identical(@saved, old @saved)
   claim every level in 0..@depth() {
     every key: K {
-      @was_put(level, key) == ((old self).was_put(level, key) or (level == @depth() - 1 and (old changes).has(key)))
+      @was_put(level, key)
+        == ((old self).was_put(level, key) or (level == @depth() - 1 and (old changes).has(key)))
     }
   }
 
   for at, (key, value) in take changes.into_list() {
     invariant identical(@saved, old @saved)
     invariant every other: K {
-      identical(@entries.get(other), if is_among_first(old changes, at, other) { (old changes).get(other) } else { (old @entries).get(other) })
+      identical(
+        @entries.get(other),
+        if is_among_first(old changes, at, other) {
+          (old changes).get(other)
+        } else {
+          (old @entries).get(other)
+        },
+      )
     }
+
     invariant every level in 0..@depth() {
       every other: K {
-        @was_put(level, other) == ((old self).was_put(level, other) or (level == @depth() - 1 and is_among_first(old changes, at, other)))
+        @was_put(level, other)
+          == ((old self).was_put(level, other)
+            or (level == @depth() - 1 and is_among_first(old changes, at, other)))
       }
     }
 

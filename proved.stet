@@ -1,0 +1,104 @@
+// Laws that are about several calls, or about the caller's rule. Users can't import this file.
+import ./forkmap { ForkMap, Status }
+
+type Numbers = ForkMap<Int, Int, Int>
+
+// Stands for any rule, since a proof has to allow for every answer that a port may give.
+pub port Rule {
+  combine(key: Int, a: Int, b: Int) -> Int?
+}
+
+pub data Refused {}
+
+fn any_rule(key: Int, a: Int, b: Int) -> Int { Rule.combine(key, a, b) else fail Refused {} }
+
+// The rule is only called for a key that a finishing branch touched.
+pub fn join_by_any_rule(edit map: Numbers) {
+  require map.depth() > 0
+  claim before Rule.combine(key, _, _) { (old map).will_join(key) }
+
+  map.join((key, a, b) => any_rule(key, a, b))
+}
+
+pub fn join_pass_by_any_rule(edit map: Numbers, skipped: Int) -> Bool {
+  require map.depth() > 0
+  claim before Rule.combine(key, _, _) { (old map).will_join(key) }
+
+  map.join_pass(skipped, (key, a, b) => any_rule(key, a, b))
+}
+
+pub type Step =
+  | set(Int, Int)
+  | unset(Int)
+  | mark_dead
+  | fork
+  | next_branch
+  | jump(Size)
+  | join
+  | join_pass
+
+// Does anything that one branch can do without leaving it, nested to any depth, and then joins the
+// forks that it left open.
+fn walk(edit map: Numbers, steps: [Step]) {
+  spec depth = (old map).depth()
+  claim if succeeds { map.depth() == depth and map.keeps_forks(depth, old map) }
+
+  floor = map.depth()
+  for label, step in steps {
+    invariant map.keeps_forks(floor, old map)
+
+    match step {
+      :set(key, value) => map.set(key, value)
+      :unset(key) => map.unset(key)
+      :mark_dead => map.mark_dead()
+      :fork => map.fork(label)
+      :next_branch => if map.depth() > floor { map.next_branch(label) }
+      :jump(to) => if floor < to <= map.depth() { map.jump_to_join(to, label) }
+      :join => if map.depth() > floor { join_by_any_rule(edit map) }
+      :join_pass => if map.depth() > floor { _ = join_pass_by_any_rule(edit map, label) }
+    }
+  }
+
+  while map.depth() > floor {
+    invariant map.keeps_forks(floor, old map)
+
+    join_by_any_rule(edit map)
+  }
+}
+
+// Whatever one branch does, the next sees the map as it was before the fork.
+pub fn branches_are_apart(edit map: Numbers, steps: [Step]) {
+  claim if succeeds {
+    every key: Int { map.get(key) == (old map).get(key) }
+  }
+
+  claim if succeeds { map.is_dead == old map.is_dead }
+
+  map.fork(1)
+  walk(edit map, steps)
+  map.next_branch(2)
+}
+
+// The rule for an if-else, in terms of only what a caller can see.
+pub fn if_else_is_exact(edit map: Numbers, if_so: [Step], if_not: [Step], key: Int) -> Bool {
+  claim if succeeds { result }
+
+  map.fork(1)
+  walk(edit map, if_so)
+  first = if map.is_dead { none } else { some(map.get(key)) }
+  map.next_branch(2)
+  walk(edit map, if_not)
+  second = if map.is_dead { none } else { some(map.get(key)) }
+  join_by_any_rule(edit map)
+
+  joined = map.get(key)
+  match (first, second) {
+    (none, none) => map.is_dead
+    (some(only), none) | (none, some(only)) => (joined is :definitely_set(_))
+        == (only is :definitely_set(_))
+      and (joined is :unset) == (only is :unset)
+    (some(:definitely_set(_)), some(:definitely_set(_))) => joined is :definitely_set(_)
+    (some(:unset), some(:unset)) => joined is :unset
+    else => joined is :possibly_set(_)
+  }
+}
