@@ -172,6 +172,8 @@ pub fn ForkMap.join<K, V, Label, E>(edit self, rule: fn(K, V, V) -> V fails E) -
   require @depth() > 0
   spec finishing = (old self).finishing()
   claim @depth() == (old self).depth() - 1 and @keeps_forks(@depth(), old self)
+
+  // A key is definitely set, or unset, exactly when it is in every finishing branch.
   claim if succeeds and not finishing.is_empty() {
     every key: K { is_join_of(@get(key), finishing, key) }
   }
@@ -186,6 +188,8 @@ pub fn ForkMap.join<K, V, Label, E>(edit self, rule: fn(K, V, V) -> V fails E) -
 
   claim @is_dead
     == ((old self).innermost().is_in_dead_branch or (succeeds and finishing.is_empty()))
+
+  // The branch around the fork has now touched the keys that were joined.
   claim every key: K {
     if @depth() > 0 {
       @has_touched(key)
@@ -282,6 +286,13 @@ spec fn ForkMap.has_touched(self, key: K) -> Bool { @known.was_put(@depth() - 1,
 // Whether a finishing branch of the innermost fork has touched the key.
 pub spec fn ForkMap.will_join(self, key: K) -> Bool {
   @depth() > 0 and (@innermost().finished.has_touched(key) or (not @is_dead and @has_touched(key)))
+}
+
+// Whether no branch has touched the key in any open fork but the outermost `count`.
+pub spec fn ForkMap.is_untouched_inside(self, count: Int, key: K) -> Bool {
+  every level, fork in @forks {
+    level < count or not (fork.finished.has_touched(key) or @known.was_put(level, key))
+  }
 }
 
 // Whether the current branch has done nothing yet.

@@ -46,6 +46,7 @@ fn walk(edit map: Numbers, steps: [Step]) {
   floor = map.depth()
   for label, step in steps {
     invariant map.keeps_forks(floor, old map)
+    invariant every key: Int { mentions(steps, key) or map.is_untouched_inside(floor, key) }
 
     match step {
       :set(key, value) => map.set(key, value)
@@ -61,6 +62,7 @@ fn walk(edit map: Numbers, steps: [Step]) {
 
   while map.depth() > floor {
     invariant map.keeps_forks(floor, old map)
+    invariant every key: Int { mentions(steps, key) or map.is_untouched_inside(floor, key) }
 
     join_by_any_rule(edit map)
   }
@@ -101,4 +103,17 @@ pub fn if_else_is_exact(edit map: Numbers, if_so: [Step], if_not: [Step], key: I
     (some(:unset), some(:unset)) => joined is :unset
     else => joined is :possibly_set(_)
   }
+}
+
+// Whether any of the steps sets or unsets the key.
+spec fn mentions(steps: [Step], key: Int) -> Bool {
+  any step in steps { step is :set(named, _) | :unset(named) and named == key }
+}
+
+// However a decision's branches nest, die or jump, the rule never hears of a key that none of them
+// sets or unsets.
+pub fn rule_only_sees_edited_keys(edit map: Numbers, steps: [Step]) {
+  claim before Rule.combine(key, _, _) { mentions(steps, key) }
+
+  walk(edit map, steps)
 }
