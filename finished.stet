@@ -2,7 +2,7 @@
 
 import ./history { Branch, History, Join }
 import ./status { Status, either }
-import ./undo_map { are_changes }
+import ./undo_map { are_changes, is_among_first }
 
 // What's known about a key, and why.
 pub data Fact<V: Owned, Label: Owned> { status: Status<V>, history: History<Label> }
@@ -57,7 +57,7 @@ pub fn Finished.is_empty(self) -> Bool { @branches.is_empty() }
 
 pub fn Finished.touched_keys(self) -> List<K> { @outcomes.keys() }
 
-// `end` is the map as the branch left it, and `touched` has the keys of that which it touched.
+// `end` is the whole map as the branch left it, and `touched` is the part that the branch touched.
 pub fn Finished.add(
   edit self,
   take branch: Frozen<Branch<Label>>,
@@ -94,9 +94,7 @@ fn add_outcomes<K: Key + Copy + Owned, V: Owned, Label: Owned>(
 
   for at, (key, fact) in take touched.into_list() {
     invariant every other: K {
-      if (old touched).get(other) is some(added)
-          and (old touched).position(other) is some(position)
-          and position < at {
+      if (old touched).get(other) is some(added) and is_among_first(old touched, at, other) {
         outcomes.has(other)
           and identical(
             outcomes_of(outcomes, other),

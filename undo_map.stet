@@ -54,7 +54,6 @@ pub fn UndoMap.put_all(edit self, take changes: Map<K, T>) {
   }
 
   for at, (key, value) in take changes.into_list() {
-    invariant identical(@saved, old @saved)
     invariant every other: K {
       identical(
         @entries.get(other),
@@ -154,9 +153,7 @@ fn undo<K: Key + Copy + Owned, T: Owned>(
   var undone = Map<K, T>()
   for at, (key, previous) in take replaced.into_list() {
     invariant every other: K {
-      if (old replaced).get(other) is some(value)
-          and (old replaced).position(other) is some(position)
-          and position < at {
+      if (old replaced).get(other) is some(value) and is_among_first(old replaced, at, other) {
         identical(entries.get(other), value)
           and identical(undone.get(other), (old entries).get(other))
       } else {
