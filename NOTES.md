@@ -2,6 +2,7 @@
 
 ## Open questions
 - What is a key after a join where no branch finishes? Read to the letter, "every finishing branch has it definitely set" is then true of every key, even one that has no value to give. Here the keys stay as they were before the fork, and the branch around the fork is dead too, so it adds nothing to its own join.
+- Must branches be separate values that can be edited in any order? SPEC.md doesn't say. Here a map is in one branch at a time, and an ended branch can't be entered again. That way no caller can join a branch from another map, or edit a map while it's forked.
 
 ## Rules that must always hold
 1. A key is definitely set after a join exactly when every finishing branch has it definitely set. It's unset exactly when they all have it unset, and otherwise it's possibly set.
@@ -14,6 +15,7 @@
 
 ## Other rules
 - Setting or unsetting a key touches it, even if that leaves it as it was.
+- A branch is only blamed for going without a key if another finishing branch of its fork touched that key. An edit outside any fork has no branch to blame.
 - Every branch of a fork inside a dead branch is dead.
 - A loop's pass has changed something if a key's status or value differs. A change in who's blamed doesn't count.
 - A branch that jumps to an outer join is dead in its own fork, and counts as a finishing branch of the outer one. SPEC.md has no jumps, but without them a loop with a `break` couldn't be checked soundly.
