@@ -20,8 +20,8 @@ fn main() {
   known.mark_dead()
   known.join((_key, a, b) => max(a, b))
 
-  Console.print("{known.get("fare")}")  // :definitely_set(10)
-  Console.print("{known.get("license")}")  // :possibly_set(1)
+  Console.print("{known.get("fare")}")  // definitely_set(10)
+  Console.print("{known.get("license")}")  // possibly_set(1)
   Console.print("{known.blame("license").missing_in.join(", ")}")  // child
 }
 ```
