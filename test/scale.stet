@@ -1,10 +1,10 @@
-// Runs scripts so large that they'd take many minutes if a fork or a join cost more than the keys
-// that its branches touched. Each takes well under a second, and fails if it takes a minute.
+// Runs scripts so large that they'd take many minutes if a fork, a join or a jump cost more than
+// the keys that its branches touched. Each takes about a second at most, and fails if it takes 30.
 import forkmap { ForkMap }
 
 type Numbers = ForkMap<Int, Int, Int>
 
-data Failed { case: Text }
+data Failed { case: Text, count: Int }
 
 fn larger(_key: Int, a: Int, b: Int) -> Int { max(a, b) }
 
@@ -55,12 +55,102 @@ fn deep_nesting(count: Int) -> Bool {
   map.get(1) == :possibly_set(7) and map.blame(1).missing_in == [2 * count - 1]
 }
 
+// Returns a map with this many keys and this many open forks. The innermost branch has touched
+// every key, so a decision inside it mustn't pay for the map, the depth or the branch around it.
+fn crowded(count: Int) -> Numbers {
+  var map = Numbers.new()
+  for _ in 0..count { map.fork(-1) }
+  for key in 0..count { map.set(key, 0) }
+  map
+}
+
+// Each loop has one pass that changes a key, and one that doesn't.
+fn many_loops(count: Int) -> Bool {
+  var map = crowded(count), passes = 0
+  for key in 0..count {
+    loop {
+      passes += 1
+      map.fork(0)
+      map.set(key, 1)
+      if not map.join_pass(1, larger) { break }
+    }
+  }
+
+  passes == 2 * count and map.get(count - 1) == :definitely_set(1)
+}
+
+// Each decision's only edit gets to its join by a jump from a fork inside it.
+fn many_jumps(count: Int) -> Bool {
+  var map = crowded(count)
+  for key in 0..count {
+    map.fork(0)
+    map.fork(1)
+    map.unset(key)
+    map.jump_to_join(count + 1, 2)
+    map.next_branch(3)
+    map.join(larger)
+    map.join(larger)
+  }
+
+  map.get(count - 1) == :possibly_set(0) and map.blame(count - 1).missing_in == [1]
+}
+
+// A jump mustn't pay for the jumps that came before it.
+fn many_jumps_to_one_join(count: Int) -> Bool {
+  var map = crowded(count)
+  map.fork(-2)
+  for key in 0..count {
+    map.fork(-3)
+    map.set(key, 1)
+    map.jump_to_join(count + 1, key)
+    map.next_branch(-4)
+    map.join(larger)
+  }
+
+  map.join(larger).size == count and map.get(count - 1) == :definitely_set(1)
+}
+
+data Refused {}
+
+fn refuse(_key: Int, _a: Int, _b: Int) -> Int { fail Refused {} }
+
+// A dead branch and a rule that fails each have an edit to undo.
+fn many_abandoned_edits(count: Int) -> Bool {
+  var map = crowded(count), refusals = 0
+  for key in 0..count {
+    map.fork(0)
+    map.set(key, 1)
+    map.mark_dead()
+    map.next_branch(1)
+    map.set(key, 2)
+    map.next_branch(2)
+    _ = map.join(refuse) catch _ { refusals += 1 }
+  }
+
+  refusals == count and map.get(count - 1) == :definitely_set(0)
+}
+
+// A key's blame mustn't pay for the other keys' histories.
+fn blame_for_every_key(count: Int) -> Bool {
+  var map = crowded(count)
+  for key in 0..count {
+    set_if(edit map, key, key)
+    if map.blame(key).set_by != [-1, 2 * key] { return false }
+  }
+
+  true
+}
+
+// The size doubles up to half a million, so that slow code fails in minutes and not in hours.
 fn timed(case: Str, run: fn(Int) -> Bool) {
-  start = Clock.monotonic()
-  is_right = run(500_000)
-  elapsed = Clock.monotonic() - start
-  Console.print("{case}: {elapsed}")
-  if not is_right or elapsed > 1m { fail Failed { case } }
+  for halvings in reverse 0..6 {
+    count = 500_000 >> halvings
+    start = Clock.monotonic()
+    is_right = run(count)
+    elapsed = Clock.monotonic() - start
+    if halvings == 0 { Console.print("{case}: {elapsed}") }
+    if not is_right or elapsed > 30s { fail Failed { case, count } }
+  }
 }
 
 fn main() {
@@ -68,4 +158,9 @@ fn main() {
   timed("one key in every decision", one_key_in_every_decision)
   timed("wide fork", wide_fork)
   timed("deep nesting", deep_nesting)
+  timed("many loops", many_loops)
+  timed("many jumps", many_jumps)
+  timed("many jumps to one join", many_jumps_to_one_join)
+  timed("many abandoned edits", many_abandoned_edits)
+  timed("blame for every key", blame_for_every_key)
 }
