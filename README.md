@@ -42,7 +42,9 @@ The map is always in one branch, which is the one that it reads and edits, so yo
 | `jump_to_join(depth, label)` | Sends the current branch to the join of a fork around it, as a `break` does. |
 | `depth()` | Returns the number of open forks. |
 
-`rule(key, a, b)` combines two of a key's values, and isn't called if there's only one. The value from before the fork comes first, and only once, if any finishing branch kept it. The others follow in their branches' order. If the rule fails, so does the join, and the map is as it was before the fork.
+`rule(key, a, b)` combines two of a key's values, and isn't called if there's only one. The value from before the fork comes first, and only once, if any finishing branch kept it. The others follow in the order that their branches ended, and a jump ends as soon as it's made.
+
+If the rule fails, so does the join. The fork is over, all of its branches are dropped, and `get`, `blame` and `is_dead` answer as they did before it. But a jump isn't taken back. If one of those branches had jumped to an outer fork, its edits still arrive at that fork's join.
 
 If no branch finishes, the branch around the fork is dead too. Nothing runs there, so test `is_dead` before you report a key as unset.
 

@@ -165,8 +165,9 @@ pub fn ForkMap.next_branch(edit self, take label: Label) {
 // before the fork, and the branch around it is dead.
 //
 // If a key has several values, `rule` combines them two at a time. The value from before the fork
-// comes first, and only once, if any branch kept it. The others follow in their branches' order.
-// If `rule` fails, the fork is over, and the map is as it was before the fork.
+// comes first, and only once, if any branch kept it. The others follow in the order that their
+// branches ended. If `rule` fails, the fork is over, and the keys are as they were before it. A
+// branch that had jumped to an outer fork still arrives at that fork's join.
 pub fn ForkMap.join<K, V, Label, E>(edit self, rule: fn(K, V, V) -> V fails E) -> ignorable List<K>
     fails E {
   require @depth() > 0

@@ -218,3 +218,51 @@ test "a jump from a dead branch contributes nothing" {
   map.join(both)
   expect map.get("name") == :unset
 }
+
+test "if the rule fails, a branch that had jumped out of that fork still gets to the outer join" {
+  var map = Answers.new()
+  map.set("age", "number")
+  map.fork("loop")
+  map.fork("if")
+  map.set("error", "text")
+  map.jump_to_join(1, "break")
+  map.next_branch("else if")
+  map.set("age", "text")
+  map.next_branch("else")
+  expect map.join(must_agree) fails Conflict { key: "age" }
+  expect map.depth() == 1 and not map.is_dead and map.keys() == ["age"]
+
+  expect map.join(must_agree) == ["error"]
+  expect map.get("error") == :possibly_set("text") and map.get("age") == :definitely_set("number")
+  expect map.blame("error") == Blame { set_by: ["if"], missing_in: ["loop"] }
+}
+
+test "if the rule fails, a branch that had jumped to that fork is dropped with the others" {
+  var map = Answers.new()
+  map.set("age", "number")
+  map.fork("outer")
+  map.fork("loop")
+  map.fork("if")
+  map.set("age", "text")
+  map.set("error", "text")
+  map.jump_to_join(2, "break")
+  map.next_branch("else")
+  map.join(must_agree)
+  expect map.join(must_agree) fails Conflict { key: "age" }
+
+  expect map.join(must_agree).is_empty()
+  expect map.keys() == ["age"] and map.get("age") == :definitely_set("number")
+}
+
+test "a jump's value goes to the rule before that of the branch that it left, which ends later" {
+  var map = Answers.new()
+  map.fork("loop")
+  map.set("size", "loop")
+  map.fork("if")
+  map.set("size", "break")
+  map.jump_to_join(1, "break")
+  map.next_branch("else")
+  map.join(both)
+  map.join(both)
+  expect map.get("size") == :definitely_set("(break loop)")
+}

@@ -16,6 +16,8 @@ type Step =
   | jump(u8)  // The number picks one of the open forks.
   | join
   | join_pass
+  | refused_join  // These two have a rule that always fails.
+  | refused_pass
 
 // A value is the kinds that a name may have, with a bit for each.
 type Kinds = u8
@@ -98,6 +100,27 @@ fn Model.join(edit self) -> Set<Name> {
   touched
 }
 
+// Joins with a rule that always fails, and returns whether the rule was needed. If so, the script
+// goes on from before the fork, and the outer decisions keep the branches that jumped to them.
+fn Model.refuse(edit self) -> Bool {
+  var ended = copy self
+  ended.next_branch(none)
+  decision = ended.decisions.remove(ended.decisions.size - 1)
+  has_two_values = Name.all.any(name => {
+    holders = decision.finished.filter(branch => branch.runs.any(run => run[Int(name)] is not none))
+    touched_count = holders.count(branch => branch.touched.has(name))
+    touched_count + min(holders.size - touched_count, 1) > 1
+  })
+
+  if has_two_values {
+    self = Model { branch: decision.before, decisions: ended.decisions }
+  } else {
+    _ = @join()
+  }
+
+  has_two_values
+}
+
 fn Model.status(self, name: Name) -> Status<Kinds> {
   found = @branch.runs.filter_map(run => run[Int(name)])
   if found.is_empty() { return :unset }
@@ -113,6 +136,10 @@ fn Model.labels(self, name: Name, is_set: Bool) -> List<Int> {
 }
 
 type Checked = ForkMap<Name, Kinds, Int>
+
+data Refused {}
+
+fn refuse(_name: Name, _a: Kinds, _b: Kinds) -> Kinds { fail Refused {} }
 
 // A branch's label is the number of the step that enters it.
 fn take_step(edit map: Checked, edit model: Model, label: Int, step: Step) {
@@ -163,6 +190,17 @@ fn take_step(edit map: Checked, edit model: Model, label: Int, step: Step) {
 
       expect has_changed == (Name.all.map(name => model.status(name)) != before)
     }
+    :refused_join => if map.depth() > 0 {
+      var has_failed = false
+      _ = map.join(refuse) catch _ { has_failed = true }
+      expect has_failed == model.refuse()
+    }
+    :refused_pass => if map.depth() > 0 {
+      var has_failed = false
+      _ = map.join_pass(label, refuse) catch _ { has_failed = true }
+      model.next_branch(label)
+      expect has_failed == model.refuse()
+    }
   }
 }
 
@@ -197,7 +235,7 @@ test "it agrees on long scripts whose branches mostly finish" (seed: u32) {
   var rng = random.new(seed)
   compare(List.filled_by(150, _ => {
     name = Name.all[rng.below(3)]
-    match rng.below(26) {
+    match rng.below(28) {
       0..=4 => Step.set(name, Kind.all[rng.below(3)])
       5..=7 => :unset(name)
       8..=12 => :fork
@@ -205,6 +243,8 @@ test "it agrees on long scripts whose branches mostly finish" (seed: u32) {
       18 => :mark_dead
       19 => :join_pass
       20 => :jump(u8(rng.below(256)))
+      21 => :refused_join
+      22 => :refused_pass
       else => :join
     }
   }))
