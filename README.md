@@ -62,7 +62,11 @@ This ends once a pass changes no key's status or value, so the values have to st
 
 ## Speed
 
-`fork`, `get`, `set` and `unset` take constant time on average, at any depth. Ending a branch and joining take time for the keys that the branches touched, whatever the size of the map. Half a million decisions in a row take about half a second. A key is joined again at each level around its edit, so 2,000 nested forks that each set a different key take about a second and 300 MB. Give a long else-if chain one fork with many branches instead. To answer `blame`, a key keeps a record of each join that it has been through since it was last set or unset.
+`fork`, `get`, `set` and `unset` take constant time on average, at any depth. Ending a branch and joining take time for the keys that the branches touched, whatever the size of the map. Half a million decisions in a row take about half a second. A key is joined again at each level around its edit, so 2,000 nested forks that each set a different key take about a second and 300 MB. Give a long else-if chain one fork with many branches instead.
+
+A jump takes time for the forks that it leaves, and copies every key that has been touched on the way from its target's fork to it. The copies are kept until that join. So one branch that sets 4,000 keys, and may jump out after each, makes 8 million of them, which takes a few seconds and up to 1 GB.
+
+To answer `blame`, a key keeps a record of each join that it has been through since it was last set or unset. Each call reads all of those records again, with their branches, however few labels it returns. One call after 10,000 decisions that touch the key takes about a millisecond, but a call after each of them takes 5 to 10 s in all. So ask for blame only when you have something to report. `keys` takes time for the whole map.
 
 ## What's proved
 

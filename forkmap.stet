@@ -50,7 +50,8 @@ pub fn ForkMap.new() -> ForkMap<K, V, Label> {
 pub fn ForkMap.get(self, key: K) -> Status<V> { status_of(@known.entries, key) }
 
 // Returns the branches that are responsible for a key's status, however deeply they were nested or
-// long ago they were joined. An edit outside any fork has no branch to name.
+// long ago they were joined. An edit outside any fork has no branch to name. This takes time for
+// every join that the key has been through since it was last set or unset.
 pub fn ForkMap.blame(self, key: K) -> Blame<Label> { fact_of(@known.entries, key).history.blame() }
 
 // Returns the keys that are definitely or possibly set, in the order that they were first touched.
@@ -94,7 +95,8 @@ pub fn ForkMap.mark_dead(edit self) {
 
 // Says that the current branch goes straight to the join of a fork around it, as a `break` or a
 // `continue` does. `depth` is what `depth()` returned in that fork. What's known here becomes one
-// more of its branches, with this label, and the current branch is then dead.
+// more of its branches, with this label, and the current branch is then dead. This copies
+// every key that has been touched on the way from that fork to here.
 pub fn ForkMap.jump_to_join(edit self, depth: Size, take label: Label) {
   require 1 <= depth <= @depth()
   claim @is_dead and identical(@known, old @known)
