@@ -7,6 +7,7 @@ type Step =
   | ask(Text, Kind)
   | show(Text)
   | stop
+  | leave  // Leaves the innermost repeat, or else the questionnaire.
   | choose(Text, List<Step>, List<Step>)
   | repeat(Text, List<Step>)
 
@@ -16,19 +17,24 @@ fn common_kind(_name: Text, a: Kind, b: Kind) -> Kind {
   if a == b { a } else { :mixed }
 }
 
-// Returns a line for each answer that the steps show.
-fn check(steps: [Step], edit answers: Answers) -> List<Text> {
+// Returns a line for each answer that the steps show. `loop_depth` is the depth of the fork around
+// the innermost repeat, if there is one.
+fn check(steps: [Step], edit answers: Answers, loop_depth: Size? = none) -> List<Text> {
   var report = List<Text>()
   for step in steps {
     match step {
       :ask(name, kind) => answers.set(name, kind)
       :show(name) => if not answers.is_dead { report.push(describe(answers, name)) }
       :stop => answers.mark_dead()
+      :leave => match loop_depth {
+        some(depth) => answers.jump_to_join(depth, "left early")
+        none => answers.mark_dead()
+      }
       :choose(condition, if_so, if_not) => {
         answers.fork(condition)
-        report += check(if_so, edit answers)
+        report += check(if_so, edit answers, loop_depth)
         answers.next_branch("not {condition}")
-        report += check(if_not, edit answers)
+        report += check(if_not, edit answers, loop_depth)
         answers.join(common_kind)
       }
       :repeat(item, body) => report += check_loop(item, body, edit answers)
@@ -40,10 +46,15 @@ fn check(steps: [Step], edit answers: Answers) -> List<Text> {
 
 // Only the last pass is reported, since the earlier ones hadn't seen all that the body can do.
 fn check_loop(item: Str, body: [Step], edit answers: Answers) -> List<Text> {
+  answers.fork("every {item} listed")
+  loop_depth = answers.depth()
   loop {
     answers.fork("each {item}")
-    report = check(body, edit answers)
-    if not answers.join_pass("no {item}", common_kind) { return report }
+    report = check(body, edit answers, loop_depth)
+    if not answers.join_pass("no {item}", common_kind) {
+      answers.join(common_kind)
+      return report
+    }
   }
 }
 

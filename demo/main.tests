@@ -17,3 +17,14 @@ test "a loop's body is reported once, with what earlier passes may have done" {
   steps: List<Step> = [:repeat("pet", [:show("species"), :ask("species", :text)])]
   expect check(steps, edit answers) == ["species: may be missing (if no pet)"]
 }
+
+test "an answer that's given just before leaving a loop is known after it" {
+  var answers = Answers.new()
+  steps: List<Step> = [
+    :repeat("pet", [:choose("dangerous", [:ask("permit", :text), :leave], []), :show("permit")]),
+    :show("permit"),
+  ]
+
+  expect check(steps, edit answers)
+    == ["permit: never answered", "permit: may be missing (if every pet listed)"]
+}
