@@ -1,5 +1,6 @@
 // Collects the branches of one fork that finish, and joins them.
 
+import ./ends { End, always_has, is_join_of, never_has }
 import ./history { Branch, History, Join }
 import ./status { Status, either }
 import ./undo_map { are_changes, is_among_first }
@@ -16,7 +17,7 @@ pub type Finished<K: Key + Copy + Owned, V: Copy + Owned, Label: Copy + Owned> {
   outcomes: Map<K, List<Outcome<V, Label>>>,
   // The whole map as it was at the fork, and as each finishing branch left it.
   pub readonly start: ProofOnly<Map<K, Fact<V, Label>>>,
-  pub readonly ends: ProofOnly<List<Map<K, Fact<V, Label>>>>,
+  pub readonly ends: ProofOnly<List<End<K, V, Label>>>,
 }
   claim @ends.size == @branches.size
   claim every _, outcomes in @outcomes { 1 <= outcomes.size <= @branches.size }
@@ -57,14 +58,15 @@ pub fn Finished.is_empty(self) -> Bool { @branches.is_empty() }
 
 pub fn Finished.touched_keys(self) -> List<K> { @outcomes.keys() }
 
-// `end` is the whole map as the branch left it, and `touched` is the part that the branch touched.
+// `end` has the whole map as the branch left it, and `touched` is the part that the branch touched.
 pub fn Finished.add(
   edit self,
   take branch: Frozen<Branch<Label>>,
   take touched: Map<K, Fact<V, Label>>,
-  end: ProofOnly<Map<K, Fact<V, Label>>>,
+  end: ProofOnly<End<K, V, Label>>,
 ) {
-  proved require are_changes(touched, @start, end)
+  proved require are_changes(touched, @start, end.facts) and identical(end.label, branch.label)
+  proved require every key: K { end.touched.has(key) == touched.has(key) }
   claim identical(@start, old @start) and identical(@ends, old @ends + [end])
   claim every key: K {
     @has_touched(key) == ((old self).has_touched(key) or (old touched).has(key))
@@ -200,30 +202,6 @@ fn join_histories<V: Owned, Label: Owned>(
 
 // Whether any of the branches touched the key.
 pub spec fn Finished.has_touched(self, key: K) -> Bool { @outcomes.has(key) }
-
-// The rule for a join, in terms of the whole map as each finishing branch left it.
-pub spec fn is_join_of<K: Key, V: Copy + Owned, Label: Owned>(
-  status: Status<V>,
-  ends: [Map<K, Fact<V, Label>>],
-  key: K,
-) -> Bool {
-  (status is :definitely_set(_)) == always_has(ends, key)
-    and (status is :unset) == never_has(ends, key)
-}
-
-pub spec fn always_has<K: Key, V: Copy + Owned, Label: Owned>(
-  ends: [Map<K, Fact<V, Label>>],
-  key: K,
-) -> Bool {
-  every end in ends { status_of(end, key) is :definitely_set(_) }
-}
-
-pub spec fn never_has<K: Key, V: Copy + Owned, Label: Owned>(
-  ends: [Map<K, Fact<V, Label>>],
-  key: K,
-) -> Bool {
-  every end in ends { status_of(end, key) is :unset }
-}
 
 spec fn outcomes_of<K: Key, V: Owned, Label: Owned>(
   outcomes: Map<K, List<Outcome<V, Label>>>,

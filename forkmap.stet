@@ -6,7 +6,8 @@
 
 pub module
 
-import ./finished { Fact, Finished, fact_of, is_join_of, status_of }
+import ./ends { End, is_join_of }
+import ./finished { Fact, Finished, fact_of, status_of }
 import ./history { Branch, History }
 import ./status
 import ./undo_map { UndoMap }
@@ -102,21 +103,29 @@ pub fn ForkMap.jump_to_join(edit self, depth: Size, take label: Label) {
   claim @is_dead and identical(@known, old @known)
   claim if old @is_dead { identical(self, old self) }
   claim if not old @is_dead {
-    identical(
-      @forks[depth - 1].finished.ends,
-      (old @forks)[depth - 1].finished.ends + [@known.entries],
-    )
+    @forks[depth - 1].finished.ends.last() is some(end)
+      and identical(@forks[depth - 1].finished.ends, (old @forks)[depth - 1].finished.ends + [end])
+      and identical(end.label, old label)
+      and identical(end.facts, @known.entries)
+      and every key: K {
+        end.touched.has(key) == any level in depth - 1..@depth() { @known.was_put(level, key) }
+      }
   }
 
   claim every level, fork in @forks { level == depth - 1 or identical(fork, (old @forks)[level]) }
 
+  // It touches nothing that the branches on its way hadn't.
+  claim every count in 0..depth {
+    every key: K {
+      if (old self).is_untouched_inside(count, key) { @is_untouched_inside(count, key) }
+    }
+  }
+
   if @is_dead { return }
   branch = @new_branch(label)
-  @forks[depth - 1].finished.add(
-    branch,
-    @known.changes_since(depth - 1),
-    proof_only(@known.entries),
-  )
+  touched = @known.changes_since(depth - 1)
+  spec end = End { label: branch.label, facts: @known.entries, touched: touched.keys() }
+  @forks[depth - 1].finished.add(branch, touched, proof_only(end))
   @mark_dead()
 }
 
@@ -223,6 +232,7 @@ pub fn ForkMap.join_pass<K, V: Copy + Owned + Equal, Label, E>(
   rule: fn(K, V, V) -> V fails E,
 ) -> Bool fails E {
   require @depth() > 0
+  spec finishing = (old self).finishing() + [(old self).skipping(old skipped)]
   claim @depth() == (old self).depth() - 1 and @keeps_forks(@depth(), old self)
   claim if succeeds {
     result == any key: K { @get(key) != (old self).at_fork(key) }
@@ -233,15 +243,17 @@ pub fn ForkMap.join_pass<K, V: Copy + Owned + Equal, Label, E>(
   }
 
   claim if succeeds and not @is_dead {
-    every key: K {
-      is_join_of(@get(key), (old self).finishing() + [(old self).innermost().finished.start], key)
-    }
+    every key: K { is_join_of(@get(key), finishing, key) }
   }
 
   claim @is_dead == (old self).innermost().is_in_dead_branch
 
-  @next_branch(skipped)
-  fork = @end_branch()
+  spec end = @skipping(skipped)
+  var fork = @end_branch()
+  if not @is_dead {
+    fork.finished.add(@new_branch(skipped), Map(), proof_only(end))
+  }
+
   joined = fork.finished.join(@known.entries, rule)
   has_changed = joined.any((key, fact) => fact.status != @get(key))
   @known.put_all(joined)
@@ -256,8 +268,10 @@ fn ForkMap.new_branch(edit self, take label: Label) -> Frozen<Branch<Label>> {
 // Puts the map back as it was before the innermost fork, and returns that fork with the current
 // branch added to it, unless that's dead.
 fn ForkMap.end_branch(edit self) -> Fork<K, V, Label> {
+  require @depth() > 0
+
+  spec end = @current_end()
   var fork = @forks.remove(@forks.size - 1)
-  spec end = @known.entries
   touched = @known.roll_back()
   if not @is_dead { fork.finished.add(fork.current, touched, proof_only(end)) }
   @is_dead = fork.is_in_dead_branch
@@ -277,10 +291,28 @@ pub spec fn ForkMap.at_fork(self, key: K) -> Status<V> {
   if @depth() > 0 { status_of(@innermost().finished.start, key) } else { :unset }
 }
 
-// The whole map as each finishing branch would leave it, if the innermost fork were joined now.
-spec fn ForkMap.finishing(self) -> [Map<K, Fact<V, Label>>] {
+// How the current branch would leave the map, if it ended now.
+spec fn ForkMap.current_end(self) -> End<K, V, Label> {
+  require @depth() > 0
+
+  End {
+    label: @innermost().current.label,
+    facts: @known.entries,
+    touched: @known.keys_put(@depth() - 1),
+  }
+}
+
+// How a branch of the innermost fork that does nothing would leave the map.
+spec fn ForkMap.skipping(self, label: Label) -> End<K, V, Label> {
+  require @depth() > 0
+
+  End { label, facts: @innermost().finished.start, touched: [] }
+}
+
+// How each finishing branch would leave the map, if the innermost fork were joined now.
+spec fn ForkMap.finishing(self) -> [End<K, V, Label>] {
   if @depth() == 0 { return [] }
-  if @is_dead { @innermost().finished.ends } else { @innermost().finished.ends + [@known.entries] }
+  if @is_dead { @innermost().finished.ends } else { @innermost().finished.ends + [@current_end()] }
 }
 
 // Whether the current branch has touched the key, itself or through a join inside it.

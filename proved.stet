@@ -37,34 +37,50 @@ pub type Step =
   | join
   | join_pass
 
+// Takes the step, unless that would leave the branch whose depth is `floor`.
+fn take_step(edit map: Numbers, floor: Size, label: Int, step: Step) {
+  proved require floor <= map.depth()
+  claim map.keeps_forks(floor, old map)
+  claim every key: Int {
+    if (old map).is_untouched_inside(floor, key) and not edits(step, key) {
+      map.is_untouched_inside(floor, key)
+    }
+  }
+
+  claim before Rule.combine(key, _, _) { not (old map).is_untouched_inside(floor, key) }
+
+  match step {
+    :set(key, value) => map.set(key, value)
+    :unset(key) => map.unset(key)
+    :mark_dead => map.mark_dead()
+    :fork => map.fork(label)
+    :next_branch => if map.depth() > floor { map.next_branch(label) }
+    :jump(to) => if floor < to <= map.depth() { map.jump_to_join(to, label) }
+    :join => if map.depth() > floor { join_by_any_rule(edit map) }
+    :join_pass => if map.depth() > floor { _ = join_pass_by_any_rule(edit map, label) }
+  }
+}
+
 // Does anything that one branch can do without leaving it, nested to any depth, and then joins the
 // forks that it left open.
 fn walk(edit map: Numbers, steps: [Step]) {
   spec depth = (old map).depth()
   claim if succeeds { map.depth() == depth and map.keeps_forks(depth, old map) }
+  claim before Rule.combine(key, _, _) { mentions(steps, key) }
 
   floor = map.depth()
   for label, step in steps {
     invariant map.keeps_forks(floor, old map)
     invariant every key: Int { mentions(steps, key) or map.is_untouched_inside(floor, key) }
 
-    match step {
-      :set(key, value) => map.set(key, value)
-      :unset(key) => map.unset(key)
-      :mark_dead => map.mark_dead()
-      :fork => map.fork(label)
-      :next_branch => if map.depth() > floor { map.next_branch(label) }
-      :jump(to) => if floor < to <= map.depth() { map.jump_to_join(to, label) }
-      :join => if map.depth() > floor { join_by_any_rule(edit map) }
-      :join_pass => if map.depth() > floor { _ = join_pass_by_any_rule(edit map, label) }
-    }
+    take_step(edit map, floor, label, step)
   }
 
   while map.depth() > floor {
     invariant map.keeps_forks(floor, old map)
     invariant every key: Int { mentions(steps, key) or map.is_untouched_inside(floor, key) }
 
-    join_by_any_rule(edit map)
+    take_step(edit map, floor, 0, :join)
   }
 }
 
@@ -105,9 +121,13 @@ pub fn if_else_is_exact(edit map: Numbers, if_so: [Step], if_not: [Step], key: I
   }
 }
 
+spec fn edits(step: Step, key: Int) -> Bool {
+  step is :set(named, _) | :unset(named) and named == key
+}
+
 // Whether any of the steps sets or unsets the key.
 spec fn mentions(steps: [Step], key: Int) -> Bool {
-  any step in steps { step is :set(named, _) | :unset(named) and named == key }
+  any step in steps { edits(step, key) }
 }
 
 // However a decision's branches nest, die or jump, the rule never hears of a key that none of them

@@ -183,6 +183,15 @@ pub spec fn UndoMap.was_put(self, level: Int, key: K) -> Bool {
   0 <= level < @checkpoints.size and @checkpoints[level].replaced.has(key)
 }
 
+// The keys that were put while this checkpoint was the latest.
+pub spec fn UndoMap.keys_put(self, level: Int) -> [K] {
+  opaque
+
+  claim every key: K { result.has(key) == @was_put(level, key) }
+
+  if 0 <= level < @checkpoints.size { @checkpoints[level].replaced.keys() } else { [] }
+}
+
 // Whether `after` is `before` with these entries put.
 pub spec fn are_changes<K: Key, T: Owned>(
   changes: Map<K, T>,
