@@ -72,6 +72,7 @@ To answer `blame`, a key keeps a record of each join that it has been through si
 
 - After a join with any finishing branch, a key is definitely set exactly when every finishing branch has it definitely set, and unset exactly when they all have it unset.
 - A dead branch has no say in that, and a key that only dead branches touched keeps its status and value.
+- A touched key's value is what the rule makes of the finishing branches' values, in the order given above, so a dead branch's value never reaches it. That's proved for a rule that edits nothing and uses no ports. With any rule, a key that has only one value on offer gets it, and a lone finishing branch leaves every key's status and value as it had them.
 - Whatever a branch does, and however deeply it nests, the next branch gets each key's status and value as they were at the fork.
 - The rule is never called for a key that no finishing branch touched, and such a key keeps its status and value.
 - `join_pass` returns true exactly when some key's status or value differs from before the pass.
@@ -79,6 +80,6 @@ To answer `blame`, a key keeps a record of each join that it has been through si
 
 The proofs are checked for maps whose keys, values and labels are Ints, with any rule (proved.stet).
 
-The value that a touched key comes out with, `blame` and `keys` are only tested. The main test compares the package with a model that follows every way through a generated script, and test/scale.stet runs very long, wide and deep ones against a time limit.
+`blame` and `keys` are only tested. The main test compares the package with a model that follows every way through a generated script, and test/scale.stet runs very long, wide and deep ones against a time limit.
 
 It's checked at run time that `next_branch`, a join or a jump has an open fork to act on, and the call panics if there's none.

@@ -34,3 +34,84 @@ pub spec fn never_has<K: Key + Owned, V: Copy + Owned, Label: Owned>(
 ) -> Bool {
   every end in ends { status_of(end.facts, key) is :unset }
 }
+
+// Whether the key's value is what the rule makes of the finishing branches' values. A claim that
+// says so only covers a rule that edits nothing and uses no ports.
+pub spec fn has_joined_value<K: Key + Owned, V: Copy + Owned, Label: Owned, E>(
+  status: Status<V>,
+  at_fork: Status<V>,
+  ends: [End<K, V, Label>],
+  key: K,
+  rule: fn(K, V, V) -> V fails E,
+) -> Bool {
+  opaque
+  is_combination(status.value(), key, values_to_join(at_fork, ends, key), rule)
+}
+
+// Whether the key has the only value that the finishing branches offer, if they offer just one.
+pub spec fn keeps_lone_value<K: Key + Owned, V: Copy + Owned, Label: Owned>(
+  status: Status<V>,
+  at_fork: Status<V>,
+  ends: [End<K, V, Label>],
+  key: K,
+) -> Bool {
+  opaque
+  is_only_value(status.value(), values_to_join(at_fork, ends, key))
+}
+
+// The values that a join has to combine for a key, in order. First comes the one from before the
+// fork, if any branch left the key alone, and then those of the branches that touched it.
+pub spec fn values_to_join<K: Key + Owned, V: Copy + Owned, Label: Owned>(
+  at_fork: Status<V>,
+  ends: [End<K, V, Label>],
+  key: K,
+) -> [V] {
+  (if any_left_alone(ends, key) { listed(at_fork.value()) } else { [] }) + touched_values(ends, key)
+}
+
+pub spec fn any_left_alone<K: Key + Owned, V: Owned, Label: Owned>(
+  ends: [End<K, V, Label>],
+  key: K,
+) -> Bool {
+  any end in ends { not end.touched.has(key) }
+}
+
+pub spec fn touched_values<K: Key + Owned, V: Copy + Owned, Label: Owned>(
+  ends: [End<K, V, Label>],
+  key: K,
+) -> [V] {
+  ends.flat_map(end => if end.touched.has(key) {
+    listed(status_of(end.facts, key).value())
+  } else {
+    []
+  })
+}
+
+pub spec fn listed<V: Copy>(value: V?) -> [V] {
+  if value is some(only) { [only] } else { [] }
+}
+
+pub spec fn is_combination<K, V: Copy + Owned, E>(
+  value: V?,
+  key: K,
+  values: [V],
+  rule: fn(K, V, V) -> V fails E,
+) -> Bool {
+  opaque
+  combined(key, values, rule) returns expected and identical(value, expected)
+}
+
+pub spec fn is_only_value<V: Copy + Owned>(value: V?, values: [V]) -> Bool {
+  opaque
+  values.size > 1 or identical(value, values.first())
+}
+
+// What the rule makes of the values, two at a time from the left.
+spec fn combined<K, V: Copy + Owned, E>(key: K, values: [V], rule: fn(K, V, V) -> V fails E) -> V?
+    fails E {
+  last = try values.last()
+  match combined(key, values[..values.size - 1], rule) {
+    some(earlier) => rule(key, earlier, last)
+    none => last
+  }
+}

@@ -1,8 +1,9 @@
 // Collects the branches of one fork that finish, and joins them.
 
-import ./ends { End, always_has, is_join_of, never_has }
+import ./ends { End, always_has, any_left_alone, has_joined_value, is_combination, is_join_of }
+import ./ends { is_only_value, keeps_lone_value, listed, never_has, touched_values, values_to_join }
 import ./history { Branch, History, Join }
-import ./status { Status, either }
+import ./status { Status }
 import ./undo_map { are_changes, is_among_first }
 
 // What's known about a key, and why.
@@ -34,6 +35,21 @@ pub type Finished<K: Key + Copy + Owned, V: Copy + Owned, Label: Copy + Owned> {
     never_has(@ends, key)
       == ((every outcome in outcomes_of(@outcomes, key) { outcome.fact.status is :unset })
         and (outcomes_of(@outcomes, key).size == @ends.size or status_of(@start, key) is :unset))
+  }
+  claim every end in @ends {
+    every key: K {
+      if end.touched.has(key) {
+        @outcomes.has(key)
+      } else {
+        identical(end.facts.get(key), @start.get(key))
+      }
+    }
+  }
+  claim every key: K {
+    any_left_alone(@ends, key) == (outcomes_of(@outcomes, key).size < @ends.size)
+  }
+  claim every key: K {
+    identical(touched_values(@ends, key), outcome_values(outcomes_of(@outcomes, key)))
   }
 
 pub fn status_of<K: Key, V: Copy + Owned, Label: Owned>(
@@ -128,6 +144,27 @@ pub fn Finished.join<K, V, Label, E>(
     }
   }
 
+  claim if succeeds {
+    every key, fact in result {
+      has_joined_value(fact.status, status_of(@start, key), @ends, key, rule)
+    }
+  }
+
+  claim if succeeds {
+    every key, fact in result {
+      keeps_lone_value(fact.status, status_of(@start, key), @ends, key)
+    }
+  }
+
+  claim if succeeds and @ends.size == 1 {
+    every key: K {
+      identical(
+        status_of(if result.has(key) { result } else { at_fork }, key),
+        status_of(@ends[0].facts, key),
+      )
+    }
+  }
+
   branches = Frozen.of(@branches)
   var joined = Map<K, Fact<V, Label>>()
   for key, outcomes in @outcomes {
@@ -136,15 +173,49 @@ pub fn Finished.join<K, V, Label, E>(
     }
 
     invariant every other, fact in joined { is_join_of(fact.status, @ends, other) }
-
-    inherited = if outcomes.size < @branches.size { some(fact_of(at_fork, key)) } else { none }
-    joined[key] = Fact {
-      status: join_statuses(key, inherited?.status, outcomes, rule),
-      history: join_histories(branches, inherited, outcomes),
+    invariant every other, fact in joined {
+      @ends.size != 1 or identical(fact.status, status_of(@ends[0].facts, other))
     }
+
+    invariant every other, fact in joined {
+      keeps_lone_value(fact.status, status_of(@start, other), @ends, other)
+    }
+
+    joined[key] = @join_key(key, outcomes, fact_of(at_fork, key), branches, rule)
   }
 
   joined
+}
+
+// `branches` is the copy of this fork's list that its keys share.
+fn Finished.join_key<K, V, Label, E>(
+  self,
+  key: K,
+  outcomes: [Outcome<V, Label>],
+  at_fork: Fact<V, Label>,
+  branches: Frozen<List<Frozen<Branch<Label>>>>,
+  rule: fn(K, V, V) -> V fails E,
+) -> Fact<V, Label> fails E {
+  proved require @has_touched(key) and identical(outcomes, outcomes_of(@outcomes, key))
+  proved require identical(at_fork, fact_of(@start, key))
+  claim if succeeds { is_join_of(result.status, @ends, key) }
+  claim if succeeds {
+    has_joined_value(result.status, at_fork.status, @ends, key, rule)
+  }
+
+  claim if succeeds { keeps_lone_value(result.status, at_fork.status, @ends, key) }
+  claim if succeeds and @ends.size == 1 { identical(result.status, status_of(@ends[0].facts, key)) }
+
+  inherited = if outcomes.size < @branches.size { some(at_fork) } else { none }
+  prove identical(
+    values_to_join(at_fork.status, @ends, key),
+    listed((inherited?.status else :unset).value()) + outcome_values(outcomes),
+  )
+  prove @ends.size != 1 or (outcomes.size == 1 and @ends[0].touched.has(key))
+  Fact {
+    status: join_statuses(key, inherited?.status, outcomes, rule),
+    history: join_histories(branches, inherited, outcomes),
+  }
 }
 
 // `inherited` is the key's status from before the fork, if any finishing branch left it alone.
@@ -154,6 +225,7 @@ fn join_statuses<K, V: Copy + Owned, Label: Owned, E>(
   outcomes: [Outcome<V, Label>],
   rule: fn(K, V, V) -> V fails E,
 ) -> Status<V> fails E {
+  proved require not outcomes.is_empty()
   claim if succeeds {
     (result is :definitely_set(_))
       == (inherited is none | some(:definitely_set(_))
@@ -166,22 +238,47 @@ fn join_statuses<K, V: Copy + Owned, Label: Owned, E>(
         and every outcome in outcomes { outcome.fact.status is :unset })
   }
 
-  var joined = inherited
-  for at, outcome in outcomes {
-    invariant (joined is none | some(:definitely_set(_)))
-      == (inherited is none | some(:definitely_set(_))
-        and every i in 0..at { outcomes[i].fact.status is :definitely_set(_) })
-    invariant (joined is none | some(:unset))
-      == (inherited is none | some(:unset)
-        and every i in 0..at { outcomes[i].fact.status is :unset })
+  spec values = listed((inherited else :unset).value()) + outcome_values(outcomes)
+  claim if succeeds { is_combination(result.value(), key, values, rule) }
+  claim if succeeds { is_only_value(result.value(), values) }
 
+  value = join_values(key, (inherited else :unset).value(), outcomes, rule) else return :unset
+  is_definite = inherited is none | some(:definitely_set(_))
+    and outcomes.all(outcome => outcome.fact.status is :definitely_set(_))
+  if is_definite { :definitely_set(value) } else { :possibly_set(value) }
+}
+
+fn join_values<K, V: Copy + Owned, Label: Owned, E>(
+  key: K,
+  take kept: V?,
+  outcomes: [Outcome<V, Label>],
+  rule: fn(K, V, V) -> V fails E,
+) -> V? fails E {
+  spec first = listed(old kept)
+  claim if succeeds {
+    is_combination(result, key, first + outcome_values(outcomes), rule)
+  }
+
+  claim if succeeds { is_only_value(result, first + outcome_values(outcomes)) }
+  claim if succeeds {
+    (result is none)
+      == (old kept is none and every outcome in outcomes { outcome.fact.status is :unset })
+  }
+
+  var joined = kept
+  for at, outcome in outcomes {
+    invariant is_only_value(joined, first + outcome_values(outcomes[..at]))
+    invariant (joined is none) == (first + outcome_values(outcomes[..at])).is_empty()
+    invariant is_combination(joined, key, first + outcome_values(outcomes[..at]), rule)
+
+    value = outcome.fact.status.value() else continue
     joined = match take joined {
-      some(earlier) => either(earlier, outcome.fact.status, (a, b) => rule(key, a, b))
-      none => outcome.fact.status
+      some(earlier) => rule(key, earlier, value)
+      none => value
     }
   }
 
-  joined else panic("a key is only joined if a branch touched it")
+  joined
 }
 
 fn join_histories<V: Owned, Label: Owned>(
@@ -208,4 +305,8 @@ spec fn outcomes_of<K: Key, V: Owned, Label: Owned>(
   key: K,
 ) -> [Outcome<V, Label>] {
   outcomes.get(key) else []
+}
+
+spec fn outcome_values<V: Copy + Owned, Label: Owned>(outcomes: [Outcome<V, Label>]) -> [V] {
+  outcomes.flat_map(outcome => listed(outcome.fact.status.value()))
 }

@@ -6,7 +6,7 @@
 
 pub module
 
-import ./ends { End, is_join_of }
+import ./ends { End, has_joined_value, is_join_of, keeps_lone_value }
 import ./finished { Fact, Finished, fact_of, status_of }
 import ./history { Branch, History }
 import ./status
@@ -190,6 +190,29 @@ pub fn ForkMap.join<K, V, Label, E>(edit self, rule: fn(K, V, V) -> V fails E) -
     every key: K { is_join_of(@get(key), finishing, key) }
   }
 
+  // A touched key's value is what the rule makes of the finishing branches' values, and no others.
+  claim if succeeds {
+    every key: K {
+      if (old self).will_join(key) {
+        has_joined_value(@get(key), (old self).at_fork(key), finishing, key, rule)
+      }
+    }
+  }
+
+  // This holds even for a rule that has effects, which the claim above leaves out.
+  claim if succeeds {
+    every key: K {
+      if (old self).will_join(key) {
+        keeps_lone_value(@get(key), (old self).at_fork(key), finishing, key)
+      }
+    }
+  }
+
+  // If just one branch finishes, every key is as that branch left it.
+  claim if succeeds and finishing.size == 1 {
+    every key: K { identical(@get(key), status_of(finishing[0].facts, key)) }
+  }
+
   claim every key: K {
     if fails or not (old self).will_join(key) { identical(@get(key), (old self).at_fork(key)) }
   }
@@ -246,6 +269,22 @@ pub fn ForkMap.join_pass<K, V: Copy + Owned + Equal, Label, E>(
     every key: K { is_join_of(@get(key), finishing, key) }
   }
 
+  claim if succeeds and not @is_dead {
+    every key: K {
+      if (old self).will_join(key) {
+        has_joined_value(@get(key), (old self).at_fork(key), finishing, key, rule)
+      }
+    }
+  }
+
+  claim if succeeds and not @is_dead {
+    every key: K {
+      if (old self).will_join(key) {
+        keeps_lone_value(@get(key), (old self).at_fork(key), finishing, key)
+      }
+    }
+  }
+
   claim @is_dead == (old self).innermost().is_in_dead_branch
 
   spec end = @skipping(skipped)
@@ -254,9 +293,19 @@ pub fn ForkMap.join_pass<K, V: Copy + Owned + Equal, Label, E>(
     fork.finished.add(@new_branch(skipped), Map(), proof_only(end))
   }
 
+  prove @is_dead or identical(fork.finished.ends, finishing)
+  prove identical(fork.finished.start, (old self).innermost().finished.start)
+  prove every key: K { fork.finished.has_touched(key) == (old self).will_join(key) }
   joined = fork.finished.join(@known.entries, rule)
   has_changed = joined.any((key, fact) => fact.status != @get(key))
+  spec changes = joined
   @known.put_all(joined)
+  prove every key: K {
+    if (old self).will_join(key) {
+      changes.has(key) and identical(@get(key), changes[key].status)
+    }
+  }
+
   has_changed
 }
 
@@ -269,6 +318,24 @@ fn ForkMap.new_branch(edit self, take label: Label) -> Frozen<Branch<Label>> {
 // branch added to it, unless that's dead.
 fn ForkMap.end_branch(edit self) -> Fork<K, V, Label> {
   require @depth() > 0
+  claim @depth() == (old self).depth() - 1 and @keeps_forks(@depth(), old self)
+  claim @is_dead == (old self).innermost().is_in_dead_branch
+    and result.is_in_dead_branch == @is_dead
+  claim identical(result.finished.ends, (old self).finishing())
+  claim identical(result.finished.start, (old self).innermost().finished.start)
+  claim every key: K {
+    identical(@known.entries.get(key), result.finished.start.get(key))
+  }
+
+  claim every key: K {
+    result.finished.has_touched(key) == (old self).will_join(key)
+  }
+
+  claim every level in 0..@depth() {
+    every key: K {
+      @known.was_put(level, key) == (old self).known.was_put(level, key)
+    }
+  }
 
   spec end = @current_end()
   var fork = @forks.remove(@forks.size - 1)

@@ -27,6 +27,22 @@ pub fn join_pass_by_any_rule(edit map: Numbers, skipped: Int) -> Bool {
   map.join_pass(skipped, (key, a, b) => any_rule(key, a, b))
 }
 
+// The claims about what the rule makes of a key's values leave out a rule that uses a port. These
+// two calls have them proved for any rule that has no effects, given as a table of its answers.
+pub type Answers = Map<(Int, Int, Int), Int>
+
+pub fn join_by_table(edit map: Numbers, answers: Answers) {
+  require map.depth() > 0
+
+  map.join((key, a, b) => answers.get((key, a, b)) else fail Refused {})
+}
+
+pub fn join_pass_by_table(edit map: Numbers, skipped: Int, answers: Answers) -> Bool {
+  require map.depth() > 0
+
+  map.join_pass(skipped, (key, a, b) => answers.get((key, a, b)) else fail Refused {})
+}
+
 pub type Step =
   | set(Int, Int)
   | unset(Int)
@@ -112,9 +128,7 @@ pub fn if_else_is_exact(edit map: Numbers, if_so: [Step], if_not: [Step], key: I
   joined = map.get(key)
   match (first, second) {
     (none, none) => map.is_dead
-    (some(only), none) | (none, some(only)) => (joined is :definitely_set(_))
-        == (only is :definitely_set(_))
-      and (joined is :unset) == (only is :unset)
+    (some(only), none) | (none, some(only)) => joined == only
     (some(:definitely_set(_)), some(:definitely_set(_))) => joined is :definitely_set(_)
     (some(:unset), some(:unset)) => joined is :unset
     else => joined is :possibly_set(_)
