@@ -9,8 +9,8 @@ import ./undo_map { are_changes, is_among_first }
 // What's known about a key, and why.
 pub data Fact<V: Owned, Label: Owned> { status: Status<V>, history: History<Label> }
 
-// How a branch that touched a key left it.
-type Outcome<V: Owned, Label: Owned> { branch_number: Size, fact: Fact<V, Label> }
+// How a branch that touched a key left it. `position` is the branch's among those that finish.
+type Outcome<V: Owned, Label: Owned> { position: Size, fact: Fact<V, Label> }
 
 // Edits are filed by key, so that a join doesn't look at a branch for a key that it left alone.
 pub type Finished<K: Key + Copy + Owned, V: Copy + Owned, Label: Copy + Owned> {
@@ -88,14 +88,14 @@ pub fn Finished.add(
     @has_touched(key) == ((old self).has_touched(key) or (old touched).has(key))
   }
 
-  add_outcomes(edit @outcomes, branch.number, touched)
+  add_outcomes(edit @outcomes, @branches.size, touched)
   @branches.push(branch)
   @ends = proof_only(@ends + [end])
 }
 
 fn add_outcomes<K: Key + Copy + Owned, V: Owned, Label: Owned>(
   edit outcomes: Map<K, List<Outcome<V, Label>>>,
-  branch_number: Size,
+  position: Size,
   take touched: Map<K, Fact<V, Label>>,
 ) {
   claim every key: K {
@@ -103,7 +103,7 @@ fn add_outcomes<K: Key + Copy + Owned, V: Owned, Label: Owned>(
       outcomes.has(key)
         and identical(
           outcomes_of(outcomes, key),
-          outcomes_of(old outcomes, key) + [Outcome { branch_number, fact }],
+          outcomes_of(old outcomes, key) + [Outcome { position, fact }],
         )
     } else {
       identical(outcomes.get(key), (old outcomes).get(key))
@@ -116,14 +116,14 @@ fn add_outcomes<K: Key + Copy + Owned, V: Owned, Label: Owned>(
         outcomes.has(other)
           and identical(
             outcomes_of(outcomes, other),
-            outcomes_of(old outcomes, other) + [Outcome { branch_number, fact: added }],
+            outcomes_of(old outcomes, other) + [Outcome { position, fact: added }],
           )
       } else {
         identical(outcomes.get(other), (old outcomes).get(other))
       }
     }
 
-    outcomes.get_or_insert(key, []).push(Outcome { branch_number, fact })
+    outcomes.get_or_insert(key, []).push(Outcome { position, fact })
   }
 }
 
@@ -291,7 +291,7 @@ fn join_histories<V: Owned, Label: Owned>(
 
   :joined(Frozen.of(Join {
     branches,
-    touched_by: outcomes.map(outcome => outcome.branch_number),
+    touched_by: outcomes.map(outcome => outcome.position),
     are_others_missing: inherited is some(fact) and fact.status is not :definitely_set(_),
     sources,
   }))
