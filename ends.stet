@@ -1,7 +1,8 @@
 // Says what a join should come to, in terms of the whole map as each finishing branch left it. Only
 // claims use these definitions, and they're never compiled.
 
-import ./finished { Fact, status_of }
+import ./finished { Fact, history_of, status_of }
+import ./history { History, Role }
 import ./status { Status }
 
 // How a finishing branch left the map.
@@ -114,4 +115,33 @@ spec fn combined<K, V: Copy + Owned, E>(key: K, values: [V], rule: fn(K, V, V) -
     some(earlier) => rule(key, earlier, last)
     none => last
   }
+}
+
+// Whether the history names exactly those that some finishing branch holds responsible.
+pub spec fn has_joined_blame<K: Key + Owned, V: Copy + Owned, Label: Key + Copy + Owned>(
+  history: History<Label>,
+  ends: [End<K, V, Label>],
+  key: K,
+) -> Bool {
+  opaque
+  every role: Role {
+    every label: Label {
+      history.names(role, label) == any end in ends { blames(end, key, role, label) }
+    }
+  }
+}
+
+// A branch passes on the blame that the key had at its end. It's to blame itself if it left the key
+// alone, and so may be without it.
+pub spec fn blames<K: Key + Owned, V: Copy + Owned, Label: Key + Copy + Owned>(
+  end: End<K, V, Label>,
+  key: K,
+  role: Role,
+  label: Label,
+) -> Bool {
+  history_of(end.facts, key).names(role, label)
+    or (role is :missing_in
+      and end.label == label
+      and not end.touched.has(key)
+      and status_of(end.facts, key) is not :definitely_set(_))
 }

@@ -1,8 +1,11 @@
 // Collects the branches of one fork that finish, and joins them.
 
+part proofs/finished
+
 import ./ends { End, always_has, any_left_alone, has_joined_value, is_combination, is_join_of }
 import ./ends { is_only_value, keeps_lone_value, listed, never_has, touched_values, values_to_join }
-import ./history { Branch, History, Join }
+import ./ends { blames, has_joined_blame }
+import ./history { Branch, History, Join, Role }
 import ./status { Status }
 import ./undo_map { are_changes, is_among_first }
 
@@ -13,7 +16,7 @@ pub data Fact<V: Owned, Label: Owned> { status: Status<V>, history: History<Labe
 type Outcome<V: Owned, Label: Owned> { position: Size, fact: Fact<V, Label> }
 
 // Edits are filed by key, so that a join doesn't look at a branch for a key that it left alone.
-pub type Finished<K: Key + Copy + Owned, V: Copy + Owned, Label: Copy + Owned> {
+pub type Finished<K: Key + Copy + Owned, V: Copy + Owned, Label: Key + Copy + Owned> {
   branches: List<Frozen<Branch<Label>>>,
   outcomes: Map<K, List<Outcome<V, Label>>>,
   // The whole map as it was at the fork, and as each finishing branch left it.
@@ -51,6 +54,8 @@ pub type Finished<K: Key + Copy + Owned, V: Copy + Owned, Label: Copy + Owned> {
   claim every key: K {
     identical(touched_values(@ends, key), outcome_values(outcomes_of(@outcomes, key)))
   }
+  claim every at, branch in @branches { identical(branch.label, @ends[at].label) }
+  claim every key: K { are_filed(outcomes_of(@outcomes, key), @ends, key) }
 
 pub fn status_of<K: Key, V: Copy + Owned, Label: Owned>(
   facts: Map<K, Fact<V, Label>>,
@@ -88,7 +93,12 @@ pub fn Finished.add(
     @has_touched(key) == ((old self).has_touched(key) or (old touched).has(key))
   }
 
+  spec before = @outcomes
   add_outcomes(edit @outcomes, @branches.size, touched)
+  prove every key: K { are_filed(outcomes_of(@outcomes, key), @ends + [end], key) } by {
+    filing_goes_on(outcomes_of(before, key), outcomes_of(@outcomes, key), @ends, end, key)
+  }
+
   @branches.push(branch)
   @ends = proof_only(@ends + [end])
 }
@@ -156,6 +166,10 @@ pub fn Finished.join<K, V, Label, E>(
     }
   }
 
+  claim if succeeds {
+    every key, fact in result { has_joined_blame(fact.history, @ends, key) }
+  }
+
   claim if succeeds and @ends.size == 1 {
     every key: K {
       identical(
@@ -173,6 +187,7 @@ pub fn Finished.join<K, V, Label, E>(
     }
 
     invariant every other, fact in joined { is_join_of(fact.status, @ends, other) }
+    invariant every other, fact in joined { has_joined_blame(fact.history, @ends, other) }
     invariant every other, fact in joined {
       @ends.size != 1 or identical(fact.status, status_of(@ends[0].facts, other))
     }
@@ -197,7 +212,8 @@ fn Finished.join_key<K, V, Label, E>(
   rule: fn(K, V, V) -> V fails E,
 ) -> Fact<V, Label> fails E {
   proved require @has_touched(key) and identical(outcomes, outcomes_of(@outcomes, key))
-  proved require identical(at_fork, fact_of(@start, key))
+  proved require identical(at_fork, fact_of(@start, key)) and identical(branches.value, @branches)
+  claim if succeeds { has_joined_blame(result.history, @ends, key) }
   claim if succeeds { is_join_of(result.status, @ends, key) }
   claim if succeeds {
     has_joined_value(result.status, at_fork.status, @ends, key, rule)
@@ -212,10 +228,10 @@ fn Finished.join_key<K, V, Label, E>(
     listed((inherited?.status else :unset).value()) + outcome_values(outcomes),
   )
   prove @ends.size != 1 or (outcomes.size == 1 and @ends[0].touched.has(key))
-  Fact {
-    status: join_statuses(key, inherited?.status, outcomes, rule),
-    history: join_histories(branches, inherited, outcomes),
-  }
+  status = join_statuses(key, inherited?.status, outcomes, rule)
+  history = join_histories(branches, inherited, outcomes)
+  proof blame_is_joined(history, @branches, inherited, outcomes, @ends, key)
+  Fact { status, history }
 }
 
 // `inherited` is the key's status from before the fork, if any finishing branch left it alone.
@@ -281,11 +297,13 @@ fn join_values<K, V: Copy + Owned, Label: Owned, E>(
   joined
 }
 
-fn join_histories<V: Owned, Label: Owned>(
+fn join_histories<V: Owned, Label: Key + Copy + Owned>(
   branches: Frozen<List<Frozen<Branch<Label>>>>,
   inherited: Fact<V, Label>?,
   outcomes: [Outcome<V, Label>],
 ) -> History<Label> {
+  claim is_merger(result, branches.value, inherited, outcomes)
+
   var sources = outcomes.map(outcome => outcome.fact.history)
   if inherited is some(fact) { sources.push(fact.history) }
 
@@ -309,4 +327,11 @@ spec fn outcomes_of<K: Key, V: Owned, Label: Owned>(
 
 spec fn outcome_values<V: Copy + Owned, Label: Owned>(outcomes: [Outcome<V, Label>]) -> [V] {
   outcomes.flat_map(outcome => listed(outcome.fact.status.value()))
+}
+
+pub spec fn history_of<K: Key, V: Owned, Label: Copy + Owned>(
+  facts: Map<K, Fact<V, Label>>,
+  key: K,
+) -> History<Label> {
+  facts.get(key)?.history else :outside_branches
 }

@@ -6,9 +6,9 @@
 
 pub module
 
-import ./ends { End, has_joined_value, is_join_of, keeps_lone_value }
-import ./finished { Fact, Finished, fact_of, status_of }
-import ./history { Branch, History }
+import ./ends { End, has_joined_blame, has_joined_value, is_join_of, keeps_lone_value }
+import ./finished { Fact, Finished, fact_of, history_of, status_of }
+import ./history { Branch, History, Role, labels }
 import ./status
 import ./undo_map { UndoMap }
 
@@ -53,7 +53,13 @@ pub fn ForkMap.get(self, key: K) -> Status<V> { status_of(@known.entries, key) }
 // Returns the branches that are responsible for a key's status, however deeply they were nested or
 // long ago they were joined. An edit outside any fork has no branch to name. This takes time for
 // every join that the key has been through since it was last set or unset.
-pub fn ForkMap.blame(self, key: K) -> Blame<Label> { fact_of(@known.entries, key).history.blame() }
+pub fn ForkMap.blame(self, key: K) -> Blame<Label> {
+  claim every role: Role {
+    every label in labels(result, role) { @history(key).names(role, label) }
+  }
+
+  fact_of(@known.entries, key).history.blame()
+}
 
 // Returns the keys that are definitely or possibly set, in the order that they were first touched.
 pub fn ForkMap.keys(self) -> List<K> {
@@ -62,6 +68,7 @@ pub fn ForkMap.keys(self) -> List<K> {
 
 pub fn ForkMap.set(edit self, key: K, take value: V) {
   claim identical(@get(key), Status.definitely_set(old value))
+  claim @blames_only_this_branch(key, :set_by)
   claim @only_touched(key, old self)
 
   history: History<Label> = if @forks.last() is some(fork) {
@@ -75,6 +82,7 @@ pub fn ForkMap.set(edit self, key: K, take value: V) {
 
 pub fn ForkMap.unset(edit self, key: K) {
   claim @get(key) is :unset
+  claim @blames_only_this_branch(key, :missing_in)
   claim @only_touched(key, old self)
 
   history: History<Label> = if @forks.last() is some(fork) {
@@ -136,6 +144,8 @@ pub fn ForkMap.depth(self) -> Size { @forks.size }
 pub fn ForkMap.fork(edit self, take label: Label) {
   claim @depth() == (old self).depth() + 1 and @keeps_forks(@depth() - 1, old self)
   claim @is_at_fork() and every key: K { identical(@get(key), (old self).get(key)) }
+  claim every key: K { identical(@history(key), (old self).history(key)) }
+  claim identical(@innermost().current.label, old label)
   claim @is_dead == old @is_dead and @innermost().is_in_dead_branch == @is_dead
   claim @innermost().finished.ends.is_empty() and every key: K { not @will_join(key) }
 
@@ -155,6 +165,8 @@ pub fn ForkMap.next_branch(edit self, take label: Label) {
 
   // The new branch sees nothing that the others did.
   claim @is_at_fork() and every key: K { identical(@get(key), (old self).at_fork(key)) }
+  claim every key: K { identical(@history(key), (old self).history_at_fork(key)) }
+  claim identical(@innermost().current.label, old label)
   claim @is_dead == (old self).innermost().is_in_dead_branch
     and @innermost().is_in_dead_branch == @is_dead
   claim identical(@innermost().finished.ends, (old self).finishing())
@@ -217,6 +229,15 @@ pub fn ForkMap.join<K, V, Label, E>(edit self, rule: fn(K, V, V) -> V fails E) -
     if fails or not (old self).will_join(key) { identical(@get(key), (old self).at_fork(key)) }
   }
 
+  // Only the finishing branches have a say in who's blamed.
+  claim every key: K {
+    if fails or not (old self).will_join(key) {
+      identical(@history(key), (old self).history_at_fork(key))
+    } else {
+      has_joined_blame(@history(key), finishing, key)
+    }
+  }
+
   claim if succeeds {
     every key: K { result.has(key) == (old self).will_join(key) }
   }
@@ -263,6 +284,14 @@ pub fn ForkMap.join_pass<K, V: Copy + Owned + Equal, Label, E>(
 
   claim every key: K {
     if fails or not (old self).will_join(key) { identical(@get(key), (old self).at_fork(key)) }
+  }
+
+  claim every key: K {
+    if fails or not (old self).will_join(key) {
+      identical(@history(key), (old self).history_at_fork(key))
+    } else {
+      @is_dead or has_joined_blame(@history(key), finishing, key)
+    }
   }
 
   claim if succeeds and not @is_dead {
@@ -358,6 +387,23 @@ pub spec fn ForkMap.at_fork(self, key: K) -> Status<V> {
   if @depth() > 0 { status_of(@innermost().finished.start, key) } else { :unset }
 }
 
+// What `blame` reads for a key.
+spec fn ForkMap.history(self, key: K) -> History<Label> { history_of(@known.entries, key) }
+
+spec fn ForkMap.history_at_fork(self, key: K) -> History<Label> {
+  if @depth() > 0 { history_of(@innermost().finished.start, key) } else { :outside_branches }
+}
+
+// Whether the key's history names the current branch in this role, and nothing else.
+spec fn ForkMap.blames_only_this_branch(self, key: K, role: Role) -> Bool {
+  every other: Role {
+    every label: Label {
+      @history(key).names(other, label)
+        == (other == role and @depth() > 0 and label == @innermost().current.label)
+    }
+  }
+}
+
 // How the current branch would leave the map, if it ended now.
 spec fn ForkMap.current_end(self) -> End<K, V, Label> {
   require @depth() > 0
@@ -400,7 +446,9 @@ pub spec fn ForkMap.is_untouched_inside(self, count: Int, key: K) -> Bool {
 // Whether the current branch has done nothing yet.
 spec fn ForkMap.is_at_fork(self) -> Bool {
   every key: K {
-    identical(@get(key), @at_fork(key)) and not @has_touched(key)
+    identical(@get(key), @at_fork(key))
+      and identical(@history(key), @history_at_fork(key))
+      and not @has_touched(key)
   }
 }
 
@@ -418,6 +466,7 @@ spec fn ForkMap.only_touched(self, key: K, before: ForkMap<K, V, Label>) -> Bool
     and every other: K {
       other == key
         or (identical(@get(other), before.get(other))
+          and identical(@history(other), before.history(other))
           and @has_touched(other) == before.has_touched(other))
     }
 }

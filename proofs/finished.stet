@@ -1,0 +1,117 @@
+// Shows that outcomes filed by key give the same blame as looking at every finishing branch would.
+
+part of finished
+
+// Whether there's an outcome for each branch that touched the key, and for no other.
+spec fn are_filed<K: Key + Owned, V: Owned, Label: Owned>(
+  outcomes: [Outcome<V, Label>],
+  ends: [End<K, V, Label>],
+  key: K,
+) -> Bool {
+  opaque
+  (every outcome in outcomes {
+    outcome.position < ends.size
+      and ends[outcome.position].touched.has(key)
+      and identical(ends[outcome.position].facts.get(key), some(outcome.fact))
+  }) and every at, end in ends { not end.touched.has(key) or has_position(outcomes, at) }
+}
+
+spec fn has_position<V: Owned, Label: Owned>(outcomes: [Outcome<V, Label>], at: Int) -> Bool {
+  any outcome in outcomes { outcome.position == at }
+}
+
+// Whether the history names those that the inherited fact and the outcomes do, and the branches
+// without an outcome unless they inherited a key that's definitely set.
+spec fn is_merger<V: Owned, Label: Key + Copy + Owned>(
+  history: History<Label>,
+  branches: [Frozen<Branch<Label>>],
+  inherited: Fact<V, Label>?,
+  outcomes: [Outcome<V, Label>],
+) -> Bool {
+  opaque
+  history is :joined(join)
+    and identical(join.branches.value, branches)
+    and identical(join.touched_by, outcomes.map(outcome => outcome.position))
+    and join.are_others_missing
+      == (inherited is some(fact) and fact.status is not :definitely_set(_))
+    and identical(
+      join.sources,
+      outcomes.map(outcome => outcome.fact.history)
+        + if inherited is some(fact) { [fact.history] } else { [] },
+    )
+}
+
+proof fn filing_goes_on<K: Key + Owned, V: Owned, Label: Owned>(
+  before: [Outcome<V, Label>],
+  after: [Outcome<V, Label>],
+  ends: [End<K, V, Label>],
+  end: End<K, V, Label>,
+  key: K,
+) {
+  require are_filed(before, ends, key)
+  require if end.touched.has(key) {
+    after.last() is some(last)
+      and identical(after, before + [last])
+      and last.position == ends.size
+      and identical(end.facts.get(key), some(last.fact))
+  } else {
+    identical(after, before)
+  }
+
+  claim are_filed(after, ends + [end], key)
+
+  unfold are_filed(before, ends, key)
+  unfold are_filed(after, ends + [end], key)
+}
+
+proof fn blame_is_joined<K: Key + Owned, V: Copy + Owned, Label: Key + Copy + Owned>(
+  history: History<Label>,
+  branches: [Frozen<Branch<Label>>],
+  inherited: Fact<V, Label>?,
+  outcomes: [Outcome<V, Label>],
+  ends: [End<K, V, Label>],
+  key: K,
+) {
+  require is_merger(history, branches, inherited, outcomes) and are_filed(outcomes, ends, key)
+  require branches.size == ends.size
+  require every at, branch in branches { identical(branch.label, ends[at].label) }
+  require (inherited is not none) == any_left_alone(ends, key)
+  require every end in ends {
+    end.touched.has(key)
+      or (inherited is some(fact)
+        and identical(fact.status, status_of(end.facts, key))
+        and identical(fact.history, history_of(end.facts, key)))
+  }
+
+  claim has_joined_blame(history, ends, key)
+
+  unfold is_merger(history, branches, inherited, outcomes)
+  unfold are_filed(outcomes, ends, key)
+  unfold has_joined_blame(history, ends, key)
+  if history is :joined(join) {
+    prove every at, end in ends { join.touched_by.has(at) == end.touched.has(key) }
+    prove every end in ends {
+      any source in join.sources { identical(source, history_of(end.facts, key)) }
+    }
+
+    prove every source in join.sources {
+      any end in ends { identical(source, history_of(end.facts, key)) }
+    }
+
+    prove every role: Role {
+      every label: Label {
+        every end in ends {
+          if blames(end, key, role, label) { history.names(role, label) }
+        }
+      }
+    }
+
+    prove every role: Role {
+      every label: Label {
+        if history.names(role, label) {
+          any end in ends { blames(end, key, role, label) }
+        }
+      }
+    }
+  }
+}
