@@ -145,3 +145,16 @@ pub spec fn blames<K: Key + Owned, V: Copy + Owned, Label: Key + Copy + Owned>(
       and not end.touched.has(key)
       and status_of(end.facts, key) is not :definitely_set(_))
 }
+
+// Whether the history is a join with this number, of nothing but these branches' histories.
+pub spec fn is_made_from<K: Key + Owned, V: Copy + Owned, Label: Key + Copy + Owned>(
+  history: History<Label>,
+  number: Int,
+  ends: [End<K, V, Label>],
+  key: K,
+) -> Bool {
+  opaque
+  history is :joined(join) and join.number == number and every source in join.sources {
+    any end in ends { identical(source, history_of(end.facts, key)) }
+  }
+}

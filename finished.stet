@@ -4,7 +4,7 @@ part proofs/finished
 
 import ./ends { End, always_has, any_left_alone, has_joined_value, is_combination, is_join_of }
 import ./ends { is_only_value, keeps_lone_value, listed, never_has, touched_values, values_to_join }
-import ./ends { blames, has_joined_blame }
+import ./ends { blames, has_joined_blame, is_made_from }
 import ./history { Branch, History, Join, Role }
 import ./status { Status }
 import ./undo_map { are_changes, is_among_first }
@@ -137,9 +137,11 @@ fn add_outcomes<K: Key + Copy + Owned, V: Owned, Label: Owned>(
   }
 }
 
-// Returns what the touched keys come out as. `at_fork` is what the branches started from.
+// Returns what the touched keys come out as. `at_fork` is what the branches started from, and
+// `number` is the join's.
 pub fn Finished.join<K, V, Label, E>(
   self,
+  number: Size,
   at_fork: Map<K, Fact<V, Label>>,
   rule: fn(K, V, V) -> V fails E,
 ) -> Map<K, Fact<V, Label>> fails E {
@@ -167,7 +169,9 @@ pub fn Finished.join<K, V, Label, E>(
   }
 
   claim if succeeds {
-    every key, fact in result { has_joined_blame(fact.history, @ends, key) }
+    every key, fact in result {
+      has_joined_blame(fact.history, @ends, key) and is_made_from(fact.history, number, @ends, key)
+    }
   }
 
   claim if succeeds and @ends.size == 1 {
@@ -187,7 +191,11 @@ pub fn Finished.join<K, V, Label, E>(
     }
 
     invariant every other, fact in joined { is_join_of(fact.status, @ends, other) }
-    invariant every other, fact in joined { has_joined_blame(fact.history, @ends, other) }
+    invariant every other, fact in joined {
+      has_joined_blame(fact.history, @ends, other)
+        and is_made_from(fact.history, number, @ends, other)
+    }
+
     invariant every other, fact in joined {
       @ends.size != 1 or identical(fact.status, status_of(@ends[0].facts, other))
     }
@@ -196,7 +204,7 @@ pub fn Finished.join<K, V, Label, E>(
       keeps_lone_value(fact.status, status_of(@start, other), @ends, other)
     }
 
-    joined[key] = @join_key(key, outcomes, fact_of(at_fork, key), branches, rule)
+    joined[key] = @join_key(number, key, outcomes, fact_of(at_fork, key), branches, rule)
   }
 
   joined
@@ -205,6 +213,7 @@ pub fn Finished.join<K, V, Label, E>(
 // `branches` is the copy of this fork's list that its keys share.
 fn Finished.join_key<K, V, Label, E>(
   self,
+  number: Size,
   key: K,
   outcomes: [Outcome<V, Label>],
   at_fork: Fact<V, Label>,
@@ -214,6 +223,7 @@ fn Finished.join_key<K, V, Label, E>(
   proved require @has_touched(key) and identical(outcomes, outcomes_of(@outcomes, key))
   proved require identical(at_fork, fact_of(@start, key)) and identical(branches.value, @branches)
   claim if succeeds { has_joined_blame(result.history, @ends, key) }
+  claim if succeeds { is_made_from(result.history, number, @ends, key) }
   claim if succeeds { is_join_of(result.status, @ends, key) }
   claim if succeeds {
     has_joined_value(result.status, at_fork.status, @ends, key, rule)
@@ -229,8 +239,8 @@ fn Finished.join_key<K, V, Label, E>(
   )
   prove @ends.size != 1 or (outcomes.size == 1 and @ends[0].touched.has(key))
   status = join_statuses(key, inherited?.status, outcomes, rule)
-  history = join_histories(branches, inherited, outcomes)
-  proof blame_is_joined(history, @branches, inherited, outcomes, @ends, key)
+  history = join_histories(number, branches, inherited, outcomes)
+  proof blame_is_joined(history, number, @branches, inherited, outcomes, @ends, key)
   Fact { status, history }
 }
 
@@ -298,16 +308,18 @@ fn join_values<K, V: Copy + Owned, Label: Owned, E>(
 }
 
 fn join_histories<V: Owned, Label: Key + Copy + Owned>(
+  number: Size,
   branches: Frozen<List<Frozen<Branch<Label>>>>,
   inherited: Fact<V, Label>?,
   outcomes: [Outcome<V, Label>],
 ) -> History<Label> {
-  claim is_merger(result, branches.value, inherited, outcomes)
+  claim is_merger(result, number, branches.value, inherited, outcomes)
 
   var sources = outcomes.map(outcome => outcome.fact.history)
   if inherited is some(fact) { sources.push(fact.history) }
 
   :joined(Frozen.of(Join {
+    number,
     branches,
     touched_by: outcomes.map(outcome => outcome.position),
     are_others_missing: inherited is some(fact) and fact.status is not :definitely_set(_),

@@ -6,11 +6,14 @@
 
 pub module
 
-import ./ends { End, has_joined_blame, has_joined_value, is_join_of, keeps_lone_value }
+import ./ends {
+  End, has_joined_blame, has_joined_value, is_join_of, is_made_from, keeps_lone_value,
+}
 import ./finished { Fact, Finished, fact_of, history_of, status_of }
 import ./history { Branch, History, Role, labels }
+import ./join_log { JoinLog }
 import ./status
-import ./undo_map { UndoMap }
+import ./undo_map { UndoMap, are_changes }
 
 pub type Status<V> = status.Status<V>
 pub type Blame<Label: Owned> = history.Blame<Label>
@@ -30,6 +33,7 @@ pub type ForkMap<K: Key + Copy + Owned, V: Copy + Owned, Label: Key + Copy + Own
   known: UndoMap<K, Fact<V, Label>>,
   forks: List<Fork<K, V, Label>>,
   branch_count: Size,
+  joins: JoinLog<K, V, Label>,
   // Whether nothing that enters the current branch gets to its end.
   pub readonly is_dead: Bool,
 }
@@ -39,12 +43,14 @@ pub type ForkMap<K: Key + Copy + Owned, V: Copy + Owned, Label: Key + Copy + Own
       identical(fork.finished.start.get(key), @known.saved[level].get(key))
     }
   }
+  claim @joins.covers(@known.entries)
+  claim every fork in @forks { fork.is_covered_by(@joins) }
 
 pub fn ForkMap.new() -> ForkMap<K, V, Label> {
   claim result.depth() == 0 and not result.is_dead
   claim every key: K { result.get(key) is :unset }
 
-  ForkMap { known: UndoMap.new(), forks: [], branch_count: 0, is_dead: false }
+  ForkMap { known: UndoMap.new(), forks: [], branch_count: 0, joins: JoinLog.new(), is_dead: false }
 }
 
 // Returns what the current branch knows about a key.
@@ -55,10 +61,12 @@ pub fn ForkMap.get(self, key: K) -> Status<V> { status_of(@known.entries, key) }
 // every join that the key has been through since it was last set or unset.
 pub fn ForkMap.blame(self, key: K) -> Blame<Label> {
   claim every role: Role {
-    every label in labels(result, role) { @history(key).names(role, label) }
+    every label: Label {
+      labels(result, role).has(label) == @history(key).names(role, label)
+    }
   }
 
-  fact_of(@known.entries, key).history.blame()
+  fact_of(@known.entries, key).history.blame(proof_only(@joins.histories(key)))
 }
 
 // Returns the keys that are definitely or possibly set, in the order that they were first touched.
@@ -254,7 +262,8 @@ pub fn ForkMap.join<K, V, Label, E>(edit self, rule: fn(K, V, V) -> V fails E) -
   }
 
   fork = @end_branch()
-  @known.put_all(fork.finished.join(@known.entries, rule))
+  joined = fork.finished.join(@joins.count, @known.entries, rule)
+  @put_joined(joined, proof_only(fork.finished.ends))
   if fork.finished.is_empty() { @mark_dead() }
   fork.finished.touched_keys()
 }
@@ -325,10 +334,10 @@ pub fn ForkMap.join_pass<K, V: Copy + Owned + Equal, Label, E>(
   prove @is_dead or identical(fork.finished.ends, finishing)
   prove identical(fork.finished.start, (old self).innermost().finished.start)
   prove every key: K { fork.finished.has_touched(key) == (old self).will_join(key) }
-  joined = fork.finished.join(@known.entries, rule)
+  joined = fork.finished.join(@joins.count, @known.entries, rule)
   has_changed = joined.any((key, fact) => fact.status != @get(key))
   spec changes = joined
-  @known.put_all(joined)
+  @put_joined(joined, proof_only(fork.finished.ends))
   prove every key: K {
     if (old self).will_join(key) {
       changes.has(key) and identical(@get(key), changes[key].status)
@@ -366,12 +375,36 @@ fn ForkMap.end_branch(edit self) -> Fork<K, V, Label> {
     }
   }
 
+  claim result.is_covered_by(@joins)
+
   spec end = @current_end()
   var fork = @forks.remove(@forks.size - 1)
   touched = @known.roll_back()
   if not @is_dead { fork.finished.add(fork.current, touched, proof_only(end)) }
   @is_dead = fork.is_in_dead_branch
   fork
+}
+
+// Puts what came of joining these branches into the branch around them.
+fn ForkMap.put_joined(
+  edit self,
+  take joined: Map<K, Fact<V, Label>>,
+  ends: ProofOnly<List<End<K, V, Label>>>,
+) {
+  proved require every end in ends { @joins.covers(end.facts) }
+  proved require every key, fact in joined { is_made_from(fact.history, @joins.count, ends, key) }
+  claim are_changes(old joined, old @known.entries, @known.entries)
+  claim identical(@forks, old @forks) and @is_dead == old @is_dead
+  claim every level in 0..@depth() {
+    every key: K {
+      @known.was_put(level, key)
+        == ((old self).known.was_put(level, key)
+          or (level == @depth() - 1 and (old joined).has(key)))
+    }
+  }
+
+  @joins.add(proof_only(joined), ends)
+  @known.put_all(joined)
 }
 
 // The claims above are written in terms of these definitions, which are never compiled.
@@ -469,4 +502,8 @@ spec fn ForkMap.only_touched(self, key: K, before: ForkMap<K, V, Label>) -> Bool
           and identical(@history(other), before.history(other))
           and @has_touched(other) == before.has_touched(other))
     }
+}
+
+spec fn Fork.is_covered_by(self, joins: JoinLog<K, V, Label>) -> Bool {
+  joins.covers(@finished.start) and every end in @finished.ends { joins.covers(end.facts) }
 }

@@ -3,6 +3,8 @@
 // A join links to the histories that it merges, and doesn't list their branches. Lists would be
 // copied again at each decision that touches the key, which takes quadratic time in a long script.
 
+part proofs/history
+
 // Branches are numbered in the order that they're entered. Several may have the same label.
 pub data Branch<Label: Owned> { number: Size, label: Label }
 
@@ -14,7 +16,9 @@ pub type History<Label: Owned> =
 
 // How one key came through one join.
 pub data Join<Label: Owned> {
-  // The finishing branches. There's at least one, and all of the join's keys share the list.
+  // Joins are numbered in the order that they're made, which tells this from the key's others.
+  number: Size,
+  // The finishing branches. All of the join's keys share the list.
   branches: Frozen<List<Frozen<Branch<Label>>>>,
   // The positions in that list of those that touched the key.
   touched_by: List<Size>,
@@ -34,19 +38,23 @@ pub data Blame<Label: Owned> {
   missing_in: List<Label>,
 }
 
-pub fn History.blame<Label: Key + Copy + Owned>(self) -> Blame<Label> {
+// `joins` has the key's history as each join left it, at that join's number.
+pub fn History.blame<Label: Key + Copy + Owned>(
+  self,
+  joins: ProofOnly<List<History<Label>>>,
+) -> Blame<Label> {
+  proved require @is_listed(joins)
   claim terminates
   claim every role: Role {
-    every label in labels(result, role) { @names(role, label) }
+    every label: Label { labels(result, role).has(label) == @names(role, label) }
   }
 
-  var found = Found<Label> {}
-
-  // A history is as deep as its script is long, so this doesn't recurse. A join can be reached
-  // through several branches, and its first branch's number tells it from the key's other joins.
-  var pending: List<History<Label>> = [self], visited = Set<Size>()
+  // A history is as deep as its script is long, so this doesn't recurse.
+  var pending: List<History<Label>> = [self], found = Found<Label> {}
   while pending.pop() is some(history) {
     decreases pending.sum(other => other.weight())
+    invariant every other in pending { other.is_listed(joins) }
+    invariant found.will_read(self, pending) and found.misses_nothing(joins, pending)
     invariant every role: Role {
       every label: Label {
         if found.has(role, label) or any other in pending { other.names(role, label) } {
@@ -55,14 +63,20 @@ pub fn History.blame<Label: Key + Copy + Owned>(self) -> Blame<Label> {
       }
     }
 
-    if history is :joined(join) {
-      if not visited.add(join.branches.value[0].number) { continue }
-      pending.extend(join.sources)
-    }
+    spec before = found
+    spec rest = pending
 
-    found.add(history)
+    // A join can be reached through several branches.
+    if history is :joined(join) and found.joins.has(join.number) {
+      proof skipping_misses_nothing(self, joins, history, rest, found)
+    } else {
+      found.add(history)
+      if history is :joined(join) { pending.extend(join.sources) }
+      proof reading_misses_nothing(self, joins, history, rest, pending, before, found)
+    }
   }
 
+  proof all_are_found(self, joins, found)
   Blame { set_by: labels_in_order(found.set_by), missing_in: labels_in_order(found.missing_in) }
 }
 
@@ -70,16 +84,15 @@ pub fn History.blame<Label: Key + Copy + Owned>(self) -> Blame<Label> {
 type Found<Label: Owned> {
   set_by: List<Frozen<Branch<Label>>> = [],
   missing_in: List<Frozen<Branch<Label>>> = [],
+  // The numbers of the joins that it has read.
+  joins: Set<Size> = Set(),
 }
 
 // Adds the branches that a history names itself, apart from those in its sources.
 fn Found.add<Label: Key + Copy + Owned>(edit self, history: History<Label>) {
-  claim every role: Role {
-    every label: Label {
-      @has(role, label) == ((old self).has(role, label) or history.names_itself(role, label))
-    }
-  }
+  claim @is_after(old self, history)
 
+  if history is :joined(join) { @joins.add(join.number) }
   match history {
     :outside_branches => {}
     :set_in(branch) => @set_by.push(branch)
@@ -135,20 +148,13 @@ spec fn History.names_itself<Label: Key + Copy + Owned>(self, role: Role, label:
   }
 }
 
-// The number of histories in this one, counting a shared one each time that it's reached.
-spec fn History.weight(self) -> Int {
-  claim result > 0
-
-  if self is :joined(join) { 1 + join.sources.sum(source => source.weight()) } else { 1 }
-}
-
-spec fn Found.has<Label: Key + Copy + Owned>(self, role: Role, label: Label) -> Bool {
-  has_label(if role is :set_by { @set_by } else { @missing_in }, label)
-}
-
-spec fn has_label<Label: Key + Copy + Owned>(
-  branches: [Frozen<Branch<Label>>],
-  label: Label,
-) -> Bool {
-  any branch in branches { branch.label == label }
+// Whether each join in the history is in the list, at its number. If so, no two share a number.
+pub spec fn History.is_listed<Label: Key + Copy + Owned>(self, joins: [History<Label>]) -> Bool {
+  if self is :joined(join) {
+    join.number < joins.size
+      and identical(joins[join.number], self)
+      and every source in join.sources { source.is_listed(joins) }
+  } else {
+    true
+  }
 }

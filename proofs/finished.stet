@@ -24,12 +24,14 @@ spec fn has_position<V: Owned, Label: Owned>(outcomes: [Outcome<V, Label>], at: 
 // without an outcome unless they inherited a key that's definitely set.
 spec fn is_merger<V: Owned, Label: Key + Copy + Owned>(
   history: History<Label>,
+  number: Int,
   branches: [Frozen<Branch<Label>>],
   inherited: Fact<V, Label>?,
   outcomes: [Outcome<V, Label>],
 ) -> Bool {
   opaque
   history is :joined(join)
+    and join.number == number
     and identical(join.branches.value, branches)
     and identical(join.touched_by, outcomes.map(outcome => outcome.position))
     and join.are_others_missing
@@ -66,13 +68,15 @@ proof fn filing_goes_on<K: Key + Owned, V: Owned, Label: Owned>(
 
 proof fn blame_is_joined<K: Key + Owned, V: Copy + Owned, Label: Key + Copy + Owned>(
   history: History<Label>,
+  number: Int,
   branches: [Frozen<Branch<Label>>],
   inherited: Fact<V, Label>?,
   outcomes: [Outcome<V, Label>],
   ends: [End<K, V, Label>],
   key: K,
 ) {
-  require is_merger(history, branches, inherited, outcomes) and are_filed(outcomes, ends, key)
+  require is_merger(history, number, branches, inherited, outcomes)
+    and are_filed(outcomes, ends, key)
   require branches.size == ends.size
   require every at, branch in branches { identical(branch.label, ends[at].label) }
   require (inherited is not none) == any_left_alone(ends, key)
@@ -83,9 +87,9 @@ proof fn blame_is_joined<K: Key + Owned, V: Copy + Owned, Label: Key + Copy + Ow
         and identical(fact.history, history_of(end.facts, key)))
   }
 
-  claim has_joined_blame(history, ends, key)
+  claim has_joined_blame(history, ends, key) and is_made_from(history, number, ends, key)
 
-  unfold is_merger(history, branches, inherited, outcomes)
+  unfold is_merger(history, number, branches, inherited, outcomes)
   unfold are_filed(outcomes, ends, key)
   unfold has_joined_blame(history, ends, key)
   if history is :joined(join) {

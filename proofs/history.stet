@@ -1,0 +1,158 @@
+// Shows that `blame` ends, and that it misses nothing by reading each join only once.
+
+part of history
+
+// The number of histories in this one, counting a shared one each time that it's reached.
+spec fn History.weight(self) -> Int {
+  claim result > 0
+
+  if self is :joined(join) { 1 + join.sources.sum(source => source.weight()) } else { 1 }
+}
+
+spec fn Found.has<Label: Key + Copy + Owned>(self, role: Role, label: Label) -> Bool {
+  has_label(if role is :set_by { @set_by } else { @missing_in }, label)
+}
+
+spec fn has_label<Label: Key + Copy + Owned>(
+  branches: [Frozen<Branch<Label>>],
+  label: Label,
+) -> Bool {
+  any branch in branches { branch.label == label }
+}
+
+// Whether the only difference from `before` is that this history has been added.
+spec fn Found.is_after<Label: Key + Copy + Owned>(
+  self,
+  before: Found<Label>,
+  history: History<Label>,
+) -> Bool {
+  (every role: Role {
+    every label: Label {
+      @has(role, label) == (before.has(role, label) or history.names_itself(role, label))
+    }
+  })
+    and every number: Size {
+      @joins.has(number)
+        == (before.joins.has(number) or (history is :joined(join) and join.number == number))
+    }
+}
+
+spec fn Found.has_read<Label: Key + Copy + Owned>(self, history: History<Label>) -> Bool {
+  opaque
+  (if history is :joined(join) { @joins.has(join.number) } else { true }) and every role: Role {
+    every label: Label { @has(role, label) or not history.names_itself(role, label) }
+  }
+}
+
+spec fn Found.will_read<Label: Key + Copy + Owned>(
+  self,
+  history: History<Label>,
+  pending: [History<Label>],
+) -> Bool {
+  @has_read(history) or any other in pending { identical(other, history) }
+}
+
+// Whether the sources of each join that has been read are either read or pending.
+spec fn Found.misses_nothing<Label: Key + Copy + Owned>(
+  self,
+  joins: [History<Label>],
+  pending: [History<Label>],
+) -> Bool {
+  opaque
+  every number, history in joins {
+    not @joins.has(number)
+      or (@has_read(history)
+        and history is :joined(join)
+        and every source in join.sources { @will_read(source, pending) })
+  }
+}
+
+proof fn skipping_misses_nothing<Label: Key + Copy + Owned>(
+  root: History<Label>,
+  joins: [History<Label>],
+  history: History<Label>,
+  rest: [History<Label>],
+  found: Found<Label>,
+) {
+  require history.is_listed(joins) and history is :joined(join) and found.joins.has(join.number)
+  require found.will_read(root, rest + [history]) and found.misses_nothing(joins, rest + [history])
+  claim found.will_read(root, rest) and found.misses_nothing(joins, rest)
+
+  unfold found.misses_nothing(joins, rest + [history])
+  unfold found.misses_nothing(joins, rest)
+  prove found.has_read(history)
+}
+
+proof fn reading_misses_nothing<Label: Key + Copy + Owned>(
+  root: History<Label>,
+  joins: [History<Label>],
+  history: History<Label>,
+  rest: [History<Label>],
+  pending: [History<Label>],
+  before: Found<Label>,
+  found: Found<Label>,
+) {
+  require history.is_listed(joins) and found.is_after(before, history)
+  require identical(pending, if history is :joined(join) { rest + join.sources } else { rest })
+  require before.will_read(root, rest + [history])
+    and before.misses_nothing(joins, rest + [history])
+  claim found.will_read(root, pending) and found.misses_nothing(joins, pending)
+
+  unfold before.misses_nothing(joins, rest + [history])
+  unfold found.misses_nothing(joins, pending)
+  prove found.has_read(history)
+  prove every other: History<Label> {
+    if before.has_read(other) { found.has_read(other) }
+  }
+
+  prove every other: History<Label> {
+    if before.will_read(other, rest + [history]) { found.will_read(other, pending) }
+  }
+
+  if history is :joined(join) {
+    prove every source in join.sources { found.will_read(source, pending) }
+  }
+}
+
+proof fn all_are_found<Label: Key + Copy + Owned>(
+  history: History<Label>,
+  joins: [History<Label>],
+  found: Found<Label>,
+) {
+  require history.is_listed(joins) and found.has_read(history) and found.misses_nothing(joins, [])
+  claim every role: Role {
+    every label: Label {
+      if history.names(role, label) { found.has(role, label) }
+    }
+  }
+
+  unfold found.has_read(history)
+  unfold found.misses_nothing(joins, [])
+  if history is :joined(join) {
+    prove every source in join.sources {
+      every role: Role {
+        every label: Label {
+          if source.names(role, label) { found.has(role, label) }
+        }
+      }
+    } by {
+      all_are_found(source, joins, found)
+    }
+  }
+}
+
+// A history stays listed as more joins are made.
+pub proof fn stays_listed<Label: Key + Copy + Owned>(
+  history: History<Label>,
+  joins: [History<Label>],
+  next: History<Label>,
+) {
+  require history.is_listed(joins)
+  claim history.is_listed(joins + [next])
+
+  if history is :joined(join) {
+    prove every source in join.sources { source.is_listed(joins + [next]) } by {
+      stays_listed(source, joins, next)
+    }
+  }
+}
