@@ -75,11 +75,13 @@ To answer `blame`, a key keeps a record of each join that it has been through si
 - A touched key's value is what the rule makes of the finishing branches' values, in the order given above, so a dead branch's value never reaches it. That's proved for a rule that edits nothing and uses no ports. With any rule, a key that has only one value on offer gets it, and a lone finishing branch leaves every key's status and value as it had them.
 - Whatever a branch does, and however deeply it nests, the next branch gets each key's status and value as they were at the fork.
 - The rule is never called for a key that no finishing branch touched, and such a key keeps its status and value.
+- A key that's only possibly set always has a branch in `missing_in`. One that's definitely set has none, and one that's unset has none in `set_by`.
+- After `set` or `unset`, `blame` names just the current branch. After a join, a touched key's blame has exactly the labels that it had at the ends of the finishing branches, and in `missing_in` also those of them that left it alone without having it definitely set. Nothing else changes a key's blame, so a dead branch adds nobody.
 - `join_pass` returns true exactly when some key's status or value differs from before the pass.
 - If the rule fails, each key has the status and value that it had at the fork.
 
 The proofs are checked for maps whose keys, values and labels are Ints, with any rule (proved.stet).
 
-`blame` and `keys` are only tested. The main test compares the package with a model that follows every way through a generated script, and test/scale.stet runs very long, wide and deep ones against a time limit.
+The order of `blame`'s labels and `keys` are only tested. The main test compares the package with a model that follows every way through a generated script, and test/scale.stet runs very long, wide and deep ones against a time limit.
 
 It's checked at run time that `next_branch`, a join or a jump has an open fork to act on, and the call panics if there's none.

@@ -6,14 +6,19 @@ import ./history { History, Role }
 import ./status { Status }
 
 // How a finishing branch left the map.
-pub spec data End<K: Key + Owned, V: Owned, Label: Owned> {
+pub spec data End<K: Key + Owned, V: Owned, Label: Key + Copy + Owned> {
   label: Label,
   facts: Map<K, Fact<V, Label>>,
   touched: List<K>,
 }
 
+// Whether each key that the branch touched has a history inside some branch.
+pub spec fn End.was_edited_in_branches(self) -> Bool {
+  every key in @touched { history_of(@facts, key) is not :outside_branches }
+}
+
 // Whether the status is definitely set, or unset, exactly when the key is so in every branch.
-pub spec fn is_join_of<K: Key + Owned, V: Copy + Owned, Label: Owned>(
+pub spec fn is_join_of<K: Key + Owned, V: Copy + Owned, Label: Key + Copy + Owned>(
   status: Status<V>,
   ends: [End<K, V, Label>],
   key: K,
@@ -22,14 +27,14 @@ pub spec fn is_join_of<K: Key + Owned, V: Copy + Owned, Label: Owned>(
     and (status is :unset) == never_has(ends, key)
 }
 
-pub spec fn always_has<K: Key + Owned, V: Copy + Owned, Label: Owned>(
+pub spec fn always_has<K: Key + Owned, V: Copy + Owned, Label: Key + Copy + Owned>(
   ends: [End<K, V, Label>],
   key: K,
 ) -> Bool {
   every end in ends { status_of(end.facts, key) is :definitely_set(_) }
 }
 
-pub spec fn never_has<K: Key + Owned, V: Copy + Owned, Label: Owned>(
+pub spec fn never_has<K: Key + Owned, V: Copy + Owned, Label: Key + Copy + Owned>(
   ends: [End<K, V, Label>],
   key: K,
 ) -> Bool {
@@ -38,7 +43,7 @@ pub spec fn never_has<K: Key + Owned, V: Copy + Owned, Label: Owned>(
 
 // Whether the key's value is what the rule makes of the finishing branches' values. A claim that
 // says so only covers a rule that edits nothing and uses no ports.
-pub spec fn has_joined_value<K: Key + Owned, V: Copy + Owned, Label: Owned, E>(
+pub spec fn has_joined_value<K: Key + Owned, V: Copy + Owned, Label: Key + Copy + Owned, E>(
   status: Status<V>,
   at_fork: Status<V>,
   ends: [End<K, V, Label>],
@@ -50,7 +55,7 @@ pub spec fn has_joined_value<K: Key + Owned, V: Copy + Owned, Label: Owned, E>(
 }
 
 // Whether the key has the only value that the finishing branches offer, if they offer just one.
-pub spec fn keeps_lone_value<K: Key + Owned, V: Copy + Owned, Label: Owned>(
+pub spec fn keeps_lone_value<K: Key + Owned, V: Copy + Owned, Label: Key + Copy + Owned>(
   status: Status<V>,
   at_fork: Status<V>,
   ends: [End<K, V, Label>],
@@ -62,7 +67,7 @@ pub spec fn keeps_lone_value<K: Key + Owned, V: Copy + Owned, Label: Owned>(
 
 // The values that a join has to combine for a key, in order. First comes the one from before the
 // fork, if any branch left the key alone, and then those of the branches that touched it.
-pub spec fn values_to_join<K: Key + Owned, V: Copy + Owned, Label: Owned>(
+pub spec fn values_to_join<K: Key + Owned, V: Copy + Owned, Label: Key + Copy + Owned>(
   at_fork: Status<V>,
   ends: [End<K, V, Label>],
   key: K,
@@ -70,14 +75,14 @@ pub spec fn values_to_join<K: Key + Owned, V: Copy + Owned, Label: Owned>(
   (if any_left_alone(ends, key) { listed(at_fork.value()) } else { [] }) + touched_values(ends, key)
 }
 
-pub spec fn any_left_alone<K: Key + Owned, V: Owned, Label: Owned>(
+pub spec fn any_left_alone<K: Key + Owned, V: Owned, Label: Key + Copy + Owned>(
   ends: [End<K, V, Label>],
   key: K,
 ) -> Bool {
   any end in ends { not end.touched.has(key) }
 }
 
-pub spec fn touched_values<K: Key + Owned, V: Copy + Owned, Label: Owned>(
+pub spec fn touched_values<K: Key + Owned, V: Copy + Owned, Label: Key + Copy + Owned>(
   ends: [End<K, V, Label>],
   key: K,
 ) -> [V] {

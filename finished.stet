@@ -10,10 +10,36 @@ import ./status { Status }
 import ./undo_map { are_changes, is_among_first }
 
 // What's known about a key, and why.
-pub data Fact<V: Owned, Label: Owned> { status: Status<V>, history: History<Label> }
+pub type Fact<V: Owned, Label: Key + Copy + Owned> {
+  pub readonly status: Status<V>,
+  pub readonly history: History<Label>,
+}
+  claim is_explained(@status, @history)
+
+// `branch` is the one that makes the edit, or none outside any fork.
+pub fn Fact.set(take value: V, take branch: Frozen<Branch<Label>>?) -> Fact<V, Label> {
+  history: History<Label> = if take branch is some(setter) {
+    :set_in(setter)
+  } else {
+    :outside_branches
+  }
+
+  Fact { status: :definitely_set(value), history }
+}
+
+pub fn Fact.unset(take branch: Frozen<Branch<Label>>?) -> Fact<V, Label> {
+  history: History<Label> = if take branch is some(unsetter) {
+    :unset_in(unsetter)
+  } else {
+    :outside_branches
+  }
+
+  prove if history is :unset_in(unsetter) { history.names(:missing_in, unsetter.label) }
+  Fact { status: :unset, history }
+}
 
 // How a branch that touched a key left it. `position` is the branch's among those that finish.
-type Outcome<V: Owned, Label: Owned> { position: Size, fact: Fact<V, Label> }
+type Outcome<V: Owned, Label: Key + Copy + Owned> { position: Size, fact: Fact<V, Label> }
 
 // Edits are filed by key, so that a join doesn't look at a branch for a key that it left alone.
 pub type Finished<K: Key + Copy + Owned, V: Copy + Owned, Label: Key + Copy + Owned> {
@@ -56,19 +82,20 @@ pub type Finished<K: Key + Copy + Owned, V: Copy + Owned, Label: Key + Copy + Ow
   }
   claim every at, branch in @branches { identical(branch.label, @ends[at].label) }
   claim every key: K { are_filed(outcomes_of(@outcomes, key), @ends, key) }
+  claim every end in @ends { end.was_edited_in_branches() }
 
-pub fn status_of<K: Key, V: Copy + Owned, Label: Owned>(
+pub fn status_of<K: Key, V: Copy + Owned, Label: Key + Copy + Owned>(
   facts: Map<K, Fact<V, Label>>,
   key: K,
 ) -> Status<V> {
   facts.get(key)?.status else :unset
 }
 
-pub fn fact_of<K: Key, V: Copy + Owned, Label: Copy + Owned>(
+pub fn fact_of<K: Key, V: Copy + Owned, Label: Key + Copy + Owned>(
   facts: Map<K, Fact<V, Label>>,
   key: K,
 ) -> Fact<V, Label> {
-  facts.get(key) else Fact { status: :unset, history: :outside_branches }
+  facts.get(key) else Fact.unset(none)
 }
 
 pub fn Finished.new(start: ProofOnly<Map<K, Fact<V, Label>>>) -> Finished<K, V, Label> {
@@ -88,6 +115,7 @@ pub fn Finished.add(
 ) {
   proved require are_changes(touched, @start, end.facts) and identical(end.label, branch.label)
   proved require every key: K { end.touched.has(key) == touched.has(key) }
+  proved require end.was_edited_in_branches()
   claim identical(@start, old @start) and identical(@ends, old @ends + [end])
   claim every key: K {
     @has_touched(key) == ((old self).has_touched(key) or (old touched).has(key))
@@ -103,7 +131,7 @@ pub fn Finished.add(
   @ends = proof_only(@ends + [end])
 }
 
-fn add_outcomes<K: Key + Copy + Owned, V: Owned, Label: Owned>(
+fn add_outcomes<K: Key + Copy + Owned, V: Owned, Label: Key + Copy + Owned>(
   edit outcomes: Map<K, List<Outcome<V, Label>>>,
   position: Size,
   take touched: Map<K, Fact<V, Label>>,
@@ -241,11 +269,12 @@ fn Finished.join_key<K, V, Label, E>(
   status = join_statuses(key, inherited?.status, outcomes, rule)
   history = join_histories(number, branches, inherited, outcomes)
   proof blame_is_joined(history, number, @branches, inherited, outcomes, @ends, key)
+  proof join_is_explained(status, history, @ends, key)
   Fact { status, history }
 }
 
 // `inherited` is the key's status from before the fork, if any finishing branch left it alone.
-fn join_statuses<K, V: Copy + Owned, Label: Owned, E>(
+fn join_statuses<K, V: Copy + Owned, Label: Key + Copy + Owned, E>(
   key: K,
   inherited: Status<V>?,
   outcomes: [Outcome<V, Label>],
@@ -274,7 +303,7 @@ fn join_statuses<K, V: Copy + Owned, Label: Owned, E>(
   if is_definite { :definitely_set(value) } else { :possibly_set(value) }
 }
 
-fn join_values<K, V: Copy + Owned, Label: Owned, E>(
+fn join_values<K, V: Copy + Owned, Label: Key + Copy + Owned, E>(
   key: K,
   take kept: V?,
   outcomes: [Outcome<V, Label>],
@@ -330,18 +359,35 @@ fn join_histories<V: Owned, Label: Key + Copy + Owned>(
 // Whether any of the branches touched the key.
 pub spec fn Finished.has_touched(self, key: K) -> Bool { @outcomes.has(key) }
 
-spec fn outcomes_of<K: Key, V: Owned, Label: Owned>(
+spec fn outcomes_of<K: Key, V: Owned, Label: Key + Copy + Owned>(
   outcomes: Map<K, List<Outcome<V, Label>>>,
   key: K,
 ) -> [Outcome<V, Label>] {
   outcomes.get(key) else []
 }
 
-spec fn outcome_values<V: Copy + Owned, Label: Owned>(outcomes: [Outcome<V, Label>]) -> [V] {
+spec fn outcome_values<V: Copy + Owned, Label: Key + Copy + Owned>(
+  outcomes: [Outcome<V, Label>],
+) -> [V] {
   outcomes.flat_map(outcome => listed(outcome.fact.status.value()))
 }
 
-pub spec fn history_of<K: Key, V: Owned, Label: Copy + Owned>(
+// Whether the branches that the history names bear out the status. Only a key that no branch has
+// touched since it was last unset, if ever, can be missing with nobody to blame.
+pub spec fn is_explained<V, Label: Key + Copy + Owned>(
+  status: Status<V>,
+  history: History<Label>,
+) -> Bool {
+  opaque
+  match status {
+    :definitely_set(_) => not history.names_any(:missing_in)
+    :possibly_set(_) => history.names_any(:missing_in)
+    :unset => not history.names_any(:set_by)
+      and (history is :outside_branches or history.names_any(:missing_in))
+  }
+}
+
+pub spec fn history_of<K: Key, V: Owned, Label: Key + Copy + Owned>(
   facts: Map<K, Fact<V, Label>>,
   key: K,
 ) -> History<Label> {

@@ -45,6 +45,16 @@ pub type ForkMap<K: Key + Copy + Owned, V: Copy + Owned, Label: Key + Copy + Own
   }
   claim @joins.covers(@known.entries)
   claim every fork in @forks { fork.is_covered_by(@joins) }
+  // Once a branch has touched a key, its history is inside some branch until that one ends.
+  claim every inner in 0..=@forks.size {
+    every level in 0..inner {
+      every key: K {
+        if @known.was_put(level, key) {
+          history_of(@known.version(inner), key) is not :outside_branches
+        }
+      }
+    }
+  }
 
 pub fn ForkMap.new() -> ForkMap<K, V, Label> {
   claim result.depth() == 0 and not result.is_dead
@@ -66,6 +76,13 @@ pub fn ForkMap.blame(self, key: K) -> Blame<Label> {
     }
   }
 
+  // The blame never contradicts the status, and a key that's only possibly set always has some.
+  claim match @get(key) {
+    :definitely_set(_) => result.missing_in.is_empty()
+    :possibly_set(_) => not result.missing_in.is_empty()
+    :unset => result.set_by.is_empty()
+  }
+
   fact_of(@known.entries, key).history.blame(proof_only(@joins.histories(key)))
 }
 
@@ -79,13 +96,7 @@ pub fn ForkMap.set(edit self, key: K, take value: V) {
   claim @blames_only_this_branch(key, :set_by)
   claim @only_touched(key, old self)
 
-  history: History<Label> = if @forks.last() is some(fork) {
-    :set_in(fork.current)
-  } else {
-    :outside_branches
-  }
-
-  @known.put(key, Fact { status: :definitely_set(value), history })
+  @known.put(key, Fact.set(value, @forks.last()?.current))
 }
 
 pub fn ForkMap.unset(edit self, key: K) {
@@ -93,13 +104,7 @@ pub fn ForkMap.unset(edit self, key: K) {
   claim @blames_only_this_branch(key, :missing_in)
   claim @only_touched(key, old self)
 
-  history: History<Label> = if @forks.last() is some(fork) {
-    :unset_in(fork.current)
-  } else {
-    :outside_branches
-  }
-
-  @known.put(key, Fact { status: :unset, history })
+  @known.put(key, Fact.unset(@forks.last()?.current))
 }
 
 // Says that the current branch never finishes, as after a `return`. It can still be read, edited
@@ -403,8 +408,23 @@ fn ForkMap.put_joined(
     }
   }
 
+  prove every key, fact in joined { fact.history is :joined(_) } by {
+    unfold is_made_from(fact.history, @joins.count, ends, key)
+  }
+
   @joins.add(proof_only(joined), ends)
   @known.put_all(joined)
+  prove every key: K {
+    if (old joined).has(key) {
+      history_of(@known.entries, key) is :joined(_)
+    } else {
+      identical(@known.entries.get(key), (old @known.entries).get(key))
+    }
+  }
+
+  prove every inner in 0..@forks.size {
+    identical(@known.version(inner), (old @known).version(inner))
+  }
 }
 
 // The claims above are written in terms of these definitions, which are never compiled.

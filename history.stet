@@ -135,6 +135,10 @@ pub spec fn History.names<Label: Key + Copy + Owned>(self, role: Role, label: La
     or (self is :joined(join) and any source in join.sources { source.names(role, label) })
 }
 
+pub spec fn History.names_any<Label: Key + Copy + Owned>(self, role: Role) -> Bool {
+  any label: Label { @names(role, label) }
+}
+
 spec fn History.names_itself<Label: Key + Copy + Owned>(self, role: Role, label: Label) -> Bool {
   match self {
     :outside_branches => false

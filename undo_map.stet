@@ -174,7 +174,7 @@ fn undo<K: Key + Copy + Owned, T: Owned>(
 }
 
 // The map as it was at a checkpoint, or as it is now for a level past the last one.
-spec fn UndoMap.version(self, level: Int) -> Map<K, T> {
+pub spec fn UndoMap.version(self, level: Int) -> Map<K, T> {
   if 0 <= level < @saved.size { @saved[level] } else { @entries }
 }
 

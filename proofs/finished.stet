@@ -3,7 +3,7 @@
 part of finished
 
 // Whether there's an outcome for each branch that touched the key, and for no other.
-spec fn are_filed<K: Key + Owned, V: Owned, Label: Owned>(
+spec fn are_filed<K: Key + Owned, V: Owned, Label: Key + Copy + Owned>(
   outcomes: [Outcome<V, Label>],
   ends: [End<K, V, Label>],
   key: K,
@@ -16,7 +16,10 @@ spec fn are_filed<K: Key + Owned, V: Owned, Label: Owned>(
   }) and every at, end in ends { not end.touched.has(key) or has_position(outcomes, at) }
 }
 
-spec fn has_position<V: Owned, Label: Owned>(outcomes: [Outcome<V, Label>], at: Int) -> Bool {
+spec fn has_position<V: Owned, Label: Key + Copy + Owned>(
+  outcomes: [Outcome<V, Label>],
+  at: Int,
+) -> Bool {
   any outcome in outcomes { outcome.position == at }
 }
 
@@ -43,7 +46,7 @@ spec fn is_merger<V: Owned, Label: Key + Copy + Owned>(
     )
 }
 
-proof fn filing_goes_on<K: Key + Owned, V: Owned, Label: Owned>(
+proof fn filing_goes_on<K: Key + Owned, V: Owned, Label: Key + Copy + Owned>(
   before: [Outcome<V, Label>],
   after: [Outcome<V, Label>],
   ends: [End<K, V, Label>],
@@ -117,5 +120,32 @@ proof fn blame_is_joined<K: Key + Owned, V: Copy + Owned, Label: Key + Copy + Ow
         }
       }
     }
+  }
+}
+
+proof fn join_is_explained<K: Key + Owned, V: Copy + Owned, Label: Key + Copy + Owned>(
+  status: Status<V>,
+  history: History<Label>,
+  ends: [End<K, V, Label>],
+  key: K,
+) {
+  require is_join_of(status, ends, key) and has_joined_blame(history, ends, key)
+  require every end in ends { end.was_edited_in_branches() }
+  claim is_explained(status, history)
+
+  unfold has_joined_blame(history, ends, key)
+  unfold is_explained(status, history)
+  prove every end in ends {
+    is_explained(status_of(end.facts, key), history_of(end.facts, key))
+  }
+
+  prove every end in ends {
+    (status_of(end.facts, key) is :definitely_set(_))
+      == not any label: Label { blames(end, key, :missing_in, label) }
+  } by {
+    unfold is_explained(status_of(end.facts, key), history_of(end.facts, key))
+    prove end.touched.has(key)
+      or status_of(end.facts, key) is :definitely_set(_)
+      or blames(end, key, :missing_in, end.label)
   }
 }
