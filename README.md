@@ -79,6 +79,7 @@ To answer `blame`, a key keeps a record of each join that it has been through si
 - After `set` or `unset`, `blame` names just the current branch. After a join, a touched key's blame has exactly the labels that it had at the ends of the finishing branches, and in `missing_in` also those of them that left it alone without having it definitely set. Nothing else changes a key's blame, so a dead branch adds nobody.
 - `join_pass` returns true exactly when some key's status or value differs from before the pass.
 - If the rule fails, each key has the status and value that it had at the fork.
+- Every call ends, and doesn't panic, as long as the rule does the same and the call has the fork that it needs. The one exception is a map's count of its branches or joins, which would overflow at 2^56.
 
 The proofs are checked for maps whose keys, values and labels are Ints, with any rule (proved.stet).
 

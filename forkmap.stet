@@ -11,7 +11,7 @@ import ./ends {
 }
 import ./finished { Fact, Finished, fact_of, history_of, status_of }
 import ./history { Branch, History, Role, labels }
-import ./join_log { JoinLog }
+import ./join_log { JoinLog, count_up }
 import ./status
 import ./undo_map { UndoMap, are_changes }
 
@@ -353,7 +353,7 @@ pub fn ForkMap.join_pass<K, V: Copy + Owned + Equal, Label, E>(
 }
 
 fn ForkMap.new_branch(edit self, take label: Label) -> Frozen<Branch<Label>> {
-  @branch_count += 1
+  @branch_count = count_up(@branch_count)
   Frozen.of(Branch { number: @branch_count, label })
 }
 

@@ -27,7 +27,7 @@ pub fn JoinLog.add(
     if (old self).covers(facts) { @covers(facts) }
   }
 
-  @count += 1
+  @count = count_up(@count)
   @results = proof_only(@results + [joined])
   prove every key: K {
     identical(@histories(key), (old self).histories(key) + [history_of(joined, key)])
@@ -43,6 +43,10 @@ pub fn JoinLog.add(
     }
   }
 }
+
+// This overflows at 2^56, which would take years of nothing but forks. It's a function of its own
+// so that a claim about panics can leave out just that.
+pub fn count_up(count: Size) -> Size { count + 1 }
 
 // The key's history as each join left it.
 pub spec fn JoinLog.histories(self, key: K) -> [History<Label>] {

@@ -1,5 +1,6 @@
 // Laws that are about several calls, or about the caller's rule. Users can't import this file.
 import ./forkmap { ForkMap, Status }
+import ./join_log { count_up }
 
 type Numbers = ForkMap<Int, Int, Int>
 
@@ -150,4 +151,17 @@ pub fn rule_only_sees_edited_keys(edit map: Numbers, steps: [Step]) {
   claim before Rule.combine(key, _, _) { mentions(steps, key) }
 
   walk(edit map, steps)
+}
+
+// Whatever state a map is in, each of its calls ends without a panic, if it has a fork to act on
+// where it needs one. Only the counts of branches and joins could overflow.
+pub fn every_call_is_safe(edit map: Numbers, label: Int, step: Step, key: Int) {
+  claim terminates
+  claim never panics except [count_up]
+
+  _ = Numbers.new()
+  _ = map.get(key).value()
+  _ = map.blame(key)
+  _ = map.keys()
+  take_step(edit map, 0, label, step)
 }
