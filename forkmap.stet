@@ -88,6 +88,8 @@ pub fn ForkMap.blame(self, key: K) -> Blame<Label> {
 
 // Returns the keys that are definitely or possibly set, in the order that they were first touched.
 pub fn ForkMap.keys(self) -> List<K> {
+  claim every key: K { result.has(key) == (@get(key) is not :unset) }
+
   @known.entries.filter_map((key, fact) => if fact.status is :unset { none } else { key })
 }
 

@@ -114,6 +114,26 @@ pub fn branches_are_apart(edit map: Numbers, steps: [Step]) {
   map.next_branch(2)
 }
 
+// Whatever a dead branch does, a caller can't tell afterward, from a key's status, value or blame.
+pub fn dead_branch_leaves_nothing(edit map: Numbers, steps: [Step], key: Int, label: Int) -> Bool {
+  claim if succeeds { result }
+
+  status = map.get(key)
+  blame = map.blame(key)
+  was_dead = map.is_dead
+
+  map.fork(1)
+  walk(edit map, steps)
+  map.mark_dead()
+  map.next_branch(2)
+  join_by_any_rule(edit map)
+
+  map.get(key) == status
+    and map.is_dead == was_dead
+    and map.blame(key).set_by.has(label) == blame.set_by.has(label)
+    and map.blame(key).missing_in.has(label) == blame.missing_in.has(label)
+}
+
 // The rule for an if-else, in terms of only what a caller can see.
 pub fn if_else_is_exact(edit map: Numbers, if_so: [Step], if_not: [Step], key: Int) -> Bool {
   claim if succeeds { result }
