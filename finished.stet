@@ -106,8 +106,11 @@ pub fn Finished.is_empty(self) -> Bool { @branches.is_empty() }
 
 pub fn Finished.touched_keys(self) -> List<K> { @outcomes.keys() }
 
+// This is `internal`, like the others here that have a `proved require`, since every program that
+// imports the package would have to prove that again for a `pub` one.
+//
 // `end` has the whole map as the branch left it, and `touched` is the part that the branch touched.
-pub fn Finished.add(
+internal fn Finished.add(
   edit self,
   take branch: Frozen<Branch<Label>>,
   take touched: Map<K, Fact<V, Label>>,
@@ -167,7 +170,7 @@ fn add_outcomes<K: Key + Copy + Owned, V: Owned, Label: Key + Copy + Owned>(
 
 // Returns what the touched keys come out as. `at_fork` is what the branches started from, and
 // `number` is the join's.
-pub fn Finished.join<K, V, Label, E>(
+internal fn Finished.join<K, V, Label, E>(
   self,
   number: Size,
   at_fork: Map<K, Fact<V, Label>>,

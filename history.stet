@@ -39,7 +39,7 @@ pub data Blame<Label: Owned> {
 }
 
 // `joins` has the key's history as each join left it, at that join's number.
-pub fn History.blame<Label: Key + Copy + Owned>(
+internal fn History.blame<Label: Key + Copy + Owned>(
   self,
   joins: ProofOnly<List<History<Label>>>,
 ) -> Blame<Label> {

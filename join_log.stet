@@ -15,7 +15,7 @@ pub type JoinLog<K: Key + Copy + Owned, V: Copy + Owned, Label: Key + Copy + Own
 pub fn JoinLog.new() -> JoinLog<K, V, Label> { JoinLog { count: 0, results: proof_only([]) } }
 
 // Records what came of joining these branches, under the number `count`.
-pub fn JoinLog.add(
+internal fn JoinLog.add(
   edit self,
   joined: ProofOnly<Map<K, Fact<V, Label>>>,
   ends: ProofOnly<List<End<K, V, Label>>>,
