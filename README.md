@@ -58,7 +58,7 @@ loop {
 }
 ```
 
-This ends once a pass changes no key's status or value, so the values have to stop growing at some point. For a `continue`, jump to the body's fork. For a `break`, put a fork with one branch around the whole loop, jump to that, and join it afterward. Don't just mark either as dead, since the code after the loop would never see its edits.
+This ends once a pass changes no key's status or value, so the values have to stop growing at some point. They're compared with `==`, so a NaN never settles. For a `continue`, jump to the body's fork. For a `break`, put a fork with one branch around the whole loop, jump to that, and join it afterward. Don't just mark either as dead, since the code after the loop would never see its edits.
 
 ## Speed
 

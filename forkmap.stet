@@ -86,7 +86,8 @@ pub fn ForkMap.blame(self, key: K) -> Blame<Label> {
   fact_of(@known.entries, key).history.blame(proof_only(@joins.histories(key)))
 }
 
-// Returns the keys that are definitely or possibly set, in the order that they were first touched.
+// Returns the keys that are definitely or possibly set, in the order that this branch and those
+// around it first touched them. A join touches its keys in the order that it returns them.
 pub fn ForkMap.keys(self) -> List<K> {
   claim every key: K { result.has(key) == (@get(key) is not :unset) }
 

@@ -1,3 +1,6 @@
+import sim
+import tasks
+
 type Answers = ForkMap<Text, Text, Text>
 
 // The result shows each call of the rule, and the order of its arguments.
@@ -265,4 +268,41 @@ test "a jump's value goes to the rule before that of the branch that it left, wh
   map.join(both)
   map.join(both)
   expect map.get("size") == :definitely_set("(break loop)")
+}
+
+test "a call that has no fork to act on panics" {
+  sim.allow_panics(1)
+  call = each(0..5)
+  expect tasks.isolated(() => {
+    var map = Answers.new()
+    match call {
+      0 => map.next_branch("else")
+      1 => _ = map.join(both)
+      2 => _ = map.join_pass("skipped", both)
+      3 => map.jump_to_join(map.depth(), "break")
+      else => map.jump_to_join(map.depth() + 1, "break")
+    }
+  }) fails tasks.StopReport { .. }
+}
+
+test "keys are listed in the order that they reach the current branch" {
+  var map = Answers.new()
+  map.set("name", "Ann")
+  map.fork("loop")
+  map.fork("if")
+  map.set("age", "30")
+  map.next_branch("else")
+  map.set("error", "no age")
+  map.jump_to_join(1, "break")
+  map.join(both)
+  expect map.join(both) == ["error", "age"]
+  expect map.keys() == ["name", "error", "age"]
+}
+
+test "values are compared with ==, so a pass that touches a NaN always reports a change" {
+  var map = ForkMap<Text, F64, Text>.new()
+  map.set("ratio", 0.0 / 0.0)
+  map.fork("body")
+  map.set("ratio", 0.0 / 0.0)
+  expect map.join_pass("skipped", (_key, a, _b) => a)
 }
