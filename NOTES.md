@@ -3,6 +3,7 @@
 ## Open questions
 - What is a key after a join where no branch finishes? Read to the letter, "every finishing branch has it definitely set" is then true of every key, even one that has no value to give. Here the keys stay as they were before the fork, and the branch around the fork is dead too, so it adds nothing to its own join.
 - Must branches be separate values that can be edited in any order? SPEC.md doesn't say. Here a map is in one branch at a time, and an ended branch can't be entered again. That way no caller can join a branch from another map, or edit a map while it's forked.
+- Should a failed join take back a jump that one of its branches made? Here it doesn't, since the jump's way through the script never reaches that join.
 
 ## Rules that must always hold
 1. A key is definitely set after a join exactly when every finishing branch has it definitely set. It's unset exactly when they all have it unset, and otherwise it's possibly set.
@@ -11,7 +12,7 @@
 4. My joining function is never called for a key that no branch touched, and such a key comes out as it went in.
 5. The loop helper says that a pass changed something exactly when it did.
 6. If a key is only possibly set, I'm told a branch that goes without it, and no branch is blamed wrongly.
-7. Forking and joining take time for the keys that the branches touched, and not for the rest of the map.
+7. Forking, joining, ending a loop's pass and jumping take time for the keys that the branches touched, and not for the rest of the map.
 
 ## Other rules
 - Setting or unsetting a key touches it, even if that leaves it as it was.

@@ -70,19 +70,36 @@ To answer `blame`, a key keeps a record of each join that it has been through si
 
 ## What's proved
 
+About a key's status and value:
+
 - After a join with any finishing branch, a key is definitely set exactly when every finishing branch has it definitely set, and unset exactly when they all have it unset.
-- A dead branch has no say in that, and a key that only dead branches touched keeps its status and value.
-- A touched key's value is what the rule makes of the finishing branches' values, in the order given above, so a dead branch's value never reaches it. That's proved for a rule that edits nothing and uses no ports. With any rule, a key that has only one value on offer gets it, and a lone finishing branch leaves every key's status and value as it had them.
+- A touched key's value is what the rule makes of the finishing branches' values, in the order given above. That's proved for a rule that edits nothing and uses no ports.
+- With any rule, a key that has only one value on offer gets it, and if only one branch finishes, every key has the status and value that it had there.
+- A dead branch gives its join nothing: no status, no value and nobody to blame.
 - Whatever a branch does, and however deeply it nests, the next branch gets each key's status and value as they were at the fork.
-- The rule is never called for a key that no finishing branch touched, and such a key keeps its status and value.
-- A key that's only possibly set always has a branch in `missing_in`. One that's definitely set has none, and one that's unset has none in `set_by`.
-- After `set` or `unset`, `blame` names just the current branch. After a join, a touched key's blame has exactly the labels that it had at the ends of the finishing branches, and in `missing_in` also those of them that left it alone without having it definitely set. Nothing else changes a key's blame, so a dead branch adds nobody.
+- The rule is never called for a key that no finishing branch touched, and such a key keeps its status, value and blame.
+- A jump from a live branch adds one finishing branch to its target, with every key as it is at the jump. A jump from a dead one adds nothing.
 - `join_pass` returns true exactly when some key's status or value differs from before the pass.
-- If the rule fails, each key has the status and value that it had at the fork.
-- Every call ends, and doesn't panic, as long as the rule does the same and the call has the fork that it needs. The one exception is a map's count of its branches or joins, which would overflow at 2^56.
+- If the rule fails, each key has the status, value and blame that it had at the fork. The outer forks keep their finishing branches, including any that jumped there.
+- `keys` lists exactly the keys that aren't unset.
 
-The proofs are checked for maps whose keys, values and labels are Ints, with any rule (proved.stet).
+About blame:
 
-The order of `blame`'s labels and `keys` are only tested. The main test compares the package with a model that follows every way through a generated script, and test/scale.stet runs very long, wide and deep ones against a time limit.
+- A key that's only possibly set always has a branch in `missing_in`. One that's definitely set has none, and one that's unset has none in `set_by`.
+- After `set` or `unset`, `blame` names just the current branch, or nobody outside a fork.
+- After a join, a touched key's blame has exactly the labels that it had at the ends of the finishing branches. `missing_in` also gains each of them that left the key alone without having it definitely set.
+
+About crashes:
+
+- Every call ends, and doesn't panic, as long as the rule does the same and the call has the fork that it needs. That leaves out running out of memory, and a map's count of its branches or joins, which would overflow at 2^56. `stet add` still reports one `panic`, four guards and one loop, since it doesn't read claims. One of those guards is that count, and `every_call_is_safe` in proved.stet rules out the rest.
+
+The proofs are checked for maps whose keys, values and labels are Ints, with any rule (proved.stet). All but the laws in that file, which include the ones about crashes and about calls of the rule, are also checked for the demo's types and rule. `stet prove` only proves code that a program builds, so the demo jumps too.
+
+## What's only tested
+
+- The value of a key that has several, if the rule edits something or uses a port. The code is the same as for any other rule.
+- The order of the lists that `blame`, `keys` and `join` return, and that none has an item twice.
+- That joining gives the same statuses as following every way through a script. The main test compares the package with a model that does, on generated scripts with dead branches, jumps and rules that fail.
+- Speed. test/scale.stet runs half a million joins, loops, jumps and failed joins in very large, wide and deep maps, against a time limit.
 
 It's checked at run time that `next_branch`, a join or a jump has an open fork to act on, and the call panics if there's none.
