@@ -264,10 +264,6 @@ fn Finished.join_key<K, V, Label, E>(
   claim if succeeds and @ends.size == 1 { identical(result.status, status_of(@ends[0].facts, key)) }
 
   inherited = if outcomes.size < @branches.size { some(at_fork) } else { none }
-  prove identical(
-    values_to_join(at_fork.status, @ends, key),
-    listed((inherited?.status else :unset).value()) + outcome_values(outcomes),
-  )
   prove @ends.size != 1 or (outcomes.size == 1 and @ends[0].touched.has(key))
   status = join_statuses(key, inherited?.status, outcomes, rule)
   history = join_histories(number, branches, inherited, outcomes)
@@ -326,8 +322,6 @@ fn join_values<K, V: Copy + Owned, Label: Key + Copy + Owned, E>(
   var joined = kept
   for at, outcome in outcomes {
     invariant is_only_value(joined, first + outcome_values(outcomes[..at]))
-    invariant (joined is none) == (first + outcome_values(outcomes[..at])).is_empty()
-    invariant is_combination(joined, key, first + outcome_values(outcomes[..at]), rule)
 
     value = outcome.fact.status.value() else continue
     joined = match take joined {

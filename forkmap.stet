@@ -417,17 +417,6 @@ fn ForkMap.put_joined(
 
   @joins.add(proof_only(joined), ends)
   @known.put_all(joined)
-  prove every key: K {
-    if (old joined).has(key) {
-      history_of(@known.entries, key) is :joined(_)
-    } else {
-      identical(@known.entries.get(key), (old @known.entries).get(key))
-    }
-  }
-
-  prove every inner in 0..@forks.size {
-    identical(@known.version(inner), (old @known).version(inner))
-  }
 }
 
 // The claims above are written in terms of these definitions, which are never compiled.

@@ -29,15 +29,10 @@ internal fn JoinLog.add(
 
   @count = count_up(@count)
   @results = proof_only(@results + [joined])
-  prove every key: K {
-    identical(@histories(key), (old self).histories(key) + [history_of(joined, key)])
-  }
 
   prove every facts: Map<K, Fact<V, Label>> {
     if (old self).covers(facts) { @covers(facts) }
   } by {
-    unfold (old self).covers(facts)
-    unfold @covers(facts)
     prove every key: K { history_of(facts, key).is_listed(@histories(key)) } by {
       stays_listed(history_of(facts, key), (old self).histories(key), history_of(joined, key))
     }

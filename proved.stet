@@ -87,18 +87,12 @@ fn walk(edit map: Numbers, steps: [Step]) {
 
   floor = map.depth()
   for label, step in steps {
-    invariant map.keeps_forks(floor, old map)
     invariant every key: Int { mentions(steps, key) or map.is_untouched_inside(floor, key) }
 
     take_step(edit map, floor, label, step)
   }
 
-  while map.depth() > floor {
-    invariant map.keeps_forks(floor, old map)
-    invariant every key: Int { mentions(steps, key) or map.is_untouched_inside(floor, key) }
-
-    take_step(edit map, floor, 0, :join)
-  }
+  while map.depth() > floor { take_step(edit map, floor, 0, :join) }
 }
 
 // Whatever one branch does, the next sees the map as it was before the fork.

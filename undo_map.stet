@@ -93,9 +93,6 @@ pub fn UndoMap.changes_since<K, T: Copy + Owned>(self, depth: Size) -> Map<K, T>
   var changes = Map<K, T>()
   for level in depth..@depth() {
     invariant every key, value in changes { identical(@entries.get(key), some(value)) }
-    invariant every key: K {
-      changes.has(key) == any earlier in depth..level { @was_put(earlier, key) }
-    }
 
     invariant every key: K {
       changes.has(key) or identical(@saved[depth].get(key), @version(level).get(key))

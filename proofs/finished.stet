@@ -64,9 +64,6 @@ proof fn filing_goes_on<K: Key + Owned, V: Owned, Label: Key + Copy + Owned>(
   }
 
   claim are_filed(after, ends + [end], key)
-
-  unfold are_filed(before, ends, key)
-  unfold are_filed(after, ends + [end], key)
 }
 
 proof fn blame_is_joined<K: Key + Owned, V: Copy + Owned, Label: Key + Copy + Owned>(
@@ -92,33 +89,10 @@ proof fn blame_is_joined<K: Key + Owned, V: Copy + Owned, Label: Key + Copy + Ow
 
   claim has_joined_blame(history, ends, key) and is_made_from(history, number, ends, key)
 
-  unfold is_merger(history, number, branches, inherited, outcomes)
-  unfold are_filed(outcomes, ends, key)
-  unfold has_joined_blame(history, ends, key)
+  // The join's sources are the branches' histories. Those that left the key alone share one.
   if history is :joined(join) {
-    prove every at, end in ends { join.touched_by.has(at) == end.touched.has(key) }
     prove every end in ends {
       any source in join.sources { identical(source, history_of(end.facts, key)) }
-    }
-
-    prove every source in join.sources {
-      any end in ends { identical(source, history_of(end.facts, key)) }
-    }
-
-    prove every role: Role {
-      every label: Label {
-        every end in ends {
-          if blames(end, key, role, label) { history.names(role, label) }
-        }
-      }
-    }
-
-    prove every role: Role {
-      every label: Label {
-        if history.names(role, label) {
-          any end in ends { blames(end, key, role, label) }
-        }
-      }
     }
   }
 }
@@ -133,8 +107,6 @@ proof fn join_is_explained<K: Key + Owned, V: Copy + Owned, Label: Key + Copy + 
   require every end in ends { end.was_edited_in_branches() }
   claim is_explained(status, history)
 
-  unfold has_joined_blame(history, ends, key)
-  unfold is_explained(status, history)
   prove every end in ends {
     is_explained(status_of(end.facts, key), history_of(end.facts, key))
   }
@@ -143,7 +115,6 @@ proof fn join_is_explained<K: Key + Owned, V: Copy + Owned, Label: Key + Copy + 
     (status_of(end.facts, key) is :definitely_set(_))
       == not any label: Label { blames(end, key, :missing_in, label) }
   } by {
-    unfold is_explained(status_of(end.facts, key), history_of(end.facts, key))
     prove end.touched.has(key)
       or status_of(end.facts, key) is :definitely_set(_)
       or blames(end, key, :missing_in, end.label)

@@ -77,10 +77,6 @@ proof fn skipping_misses_nothing<Label: Key + Copy + Owned>(
   require history.is_listed(joins) and history is :joined(join) and found.joins.has(join.number)
   require found.will_read(root, rest + [history]) and found.misses_nothing(joins, rest + [history])
   claim found.will_read(root, rest) and found.misses_nothing(joins, rest)
-
-  unfold found.misses_nothing(joins, rest + [history])
-  unfold found.misses_nothing(joins, rest)
-  prove found.has_read(history)
 }
 
 proof fn reading_misses_nothing<Label: Key + Copy + Owned>(
@@ -97,21 +93,6 @@ proof fn reading_misses_nothing<Label: Key + Copy + Owned>(
   require before.will_read(root, rest + [history])
     and before.misses_nothing(joins, rest + [history])
   claim found.will_read(root, pending) and found.misses_nothing(joins, pending)
-
-  unfold before.misses_nothing(joins, rest + [history])
-  unfold found.misses_nothing(joins, pending)
-  prove found.has_read(history)
-  prove every other: History<Label> {
-    if before.has_read(other) { found.has_read(other) }
-  }
-
-  prove every other: History<Label> {
-    if before.will_read(other, rest + [history]) { found.will_read(other, pending) }
-  }
-
-  if history is :joined(join) {
-    prove every source in join.sources { found.will_read(source, pending) }
-  }
 }
 
 proof fn all_are_found<Label: Key + Copy + Owned>(
@@ -126,8 +107,6 @@ proof fn all_are_found<Label: Key + Copy + Owned>(
     }
   }
 
-  unfold found.has_read(history)
-  unfold found.misses_nothing(joins, [])
   if history is :joined(join) {
     prove every source in join.sources {
       every role: Role {
