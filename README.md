@@ -93,7 +93,7 @@ About crashes:
 
 - Every call ends, and doesn't panic, as long as the rule does the same and the call has the fork that it needs. That leaves out running out of memory, and a map's count of its branches or joins, which would overflow at 2^56. `stet add` still reports one `panic`, four guards and one loop, since it doesn't read claims. One of those guards is that count, and `every_call_is_safe` in proved.stet rules out the rest.
 
-The proofs are checked for maps whose keys, values and labels are Ints, with any rule (proved.stet). All but the laws in that file, which include the ones about crashes and about calls of the rule, are also checked for the demo's types and rule. `stet prove` only proves code that a program builds, so the demo jumps too.
+The proofs are checked for maps whose keys, values and labels are Ints, with any rule (proved.stet). The claims on the calls that the demo makes, jumps included, are also checked for its types and its rule. A program that imports the package proves none of them again, unless a claim of its own relies on one.
 
 ## What's only tested
 

@@ -137,6 +137,10 @@ pub fn ForkMap.jump_to_join(edit self, depth: Size, take label: Label) {
   }
 
   claim every level, fork in @forks { level == depth - 1 or identical(fork, (old @forks)[level]) }
+  claim identical(@forks[depth - 1], Fork {
+    ..(old @forks)[depth - 1],
+    finished: @forks[depth - 1].finished,
+  })
 
   // It touches nothing that the branches on its way hadn't.
   claim every count in 0..depth {
