@@ -65,3 +65,28 @@ test "a history that several branches share is only read once" {
 
   expect map.blame("age").set_by == ["driver", "voter"]
 }
+
+test "skipping a loop isn't blamed for a key that was set before it, and that its body unsets" {
+  var map = Answers.new()
+  map.set("age", 1)
+  loop {
+    map.fork("body")
+    map.unset("age")
+    if not map.join_pass("skipped", larger) { break }
+  }
+
+  expect map.get("age") == :possibly_set(1)
+  expect map.blame("age").missing_in == ["body"]
+}
+
+test "skipping a loop is blamed for a key that may have been missing before it" {
+  var map = Answers.new()
+  ask_age_if(edit map, "driver")
+  loop {
+    map.fork("body")
+    map.set("age", 2)
+    if not map.join_pass("skipped", larger) { break }
+  }
+
+  expect map.blame("age").missing_in == ["not driver", "skipped"]
+}
