@@ -17,6 +17,7 @@
 ## Other rules
 - Setting or unsetting a key touches it, even if that leaves it as it was.
 - A branch is only blamed for going without a key if another finishing branch of its fork touched that key. An edit outside any fork has no branch to blame.
+- Passes that follow one another with the same `skipped` label count as one loop for blame, even if they're meant as two.
 - Every branch of a fork inside a dead branch is dead.
 - A loop's pass has changed something if a key's status or value differs. A change in who's blamed doesn't count.
 - A branch that jumps to an outer join is dead in its own fork, and counts as a finishing branch of the outer one. SPEC.md has no jumps, but without them a loop with a `break` couldn't be checked soundly.

@@ -58,7 +58,11 @@ loop {
 }
 ```
 
-This ends once a pass changes no key's status or value, so the values have to stop growing at some point. They're compared with `==`, so a NaN never settles. For a `continue`, jump to the body's fork. For a `break`, put a fork with one branch around the whole loop, jump to that, and join it afterward. Don't just mark either as dead, since the code after the loop would never see its edits.
+This ends once a pass changes no key's status or value, so the values have to stop growing at some point. They're compared with `==`, so a NaN never settles.
+
+Give every pass of a loop the same label for the branch that skips it, and give each loop its own. That branch is then only blamed for a key that may be missing before the loop, and not for one that just the body unsets.
+
+For a `continue`, jump to the body's fork. For a `break`, put a fork with one branch around the whole loop, jump to that, and join it afterward. Don't just mark either as dead, since the code after the loop would never see its edits.
 
 ## Speed
 
@@ -87,7 +91,7 @@ About blame:
 
 - A key that's only possibly set always has a branch in `missing_in`. One that's definitely set has none, and one that's unset has none in `set_by`.
 - After `set` or `unset`, `blame` names just the current branch, or nobody outside a fork.
-- After a join, a touched key's blame has exactly the labels that it had at the ends of the finishing branches. `missing_in` also gains each of them that left the key alone without having it definitely set.
+- After a join, a touched key's blame has exactly the labels that it had at the ends of the finishing branches. `missing_in` also gains each of them that left the key alone without having it definitely set. The exception is the branch that skips a pass, if the key comes straight from another pass with that label.
 
 About crashes:
 
@@ -100,6 +104,7 @@ The proofs are checked for maps whose keys, values and labels are Ints, with any
 - The value of a key that has several, if the rule edits something or uses a port. The code is the same as for any other rule.
 - The order of the lists that `blame`, `keys` and `join` return, and that none has an item twice.
 - That joining gives the same statuses as following every way through a script. The main test compares the package with a model that does, on generated scripts with dead branches, jumps and rules that fail.
+- That a whole loop settles on the statuses that its ways give, and that nobody is blamed unless such a way goes through their branch. tests/loops.tests checks that on generated scripts with nested loops and jumps.
 - Speed. test/scale.stet runs half a million joins, loops, jumps and failed joins in very large, wide and deep maps, against a time limit.
 
 It's checked at run time that `next_branch`, a join or a jump has an open fork to act on, and the call panics if there's none.

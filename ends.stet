@@ -122,33 +122,43 @@ spec fn combined<K, V: Copy + Owned, E>(key: K, values: [V], rule: fn(K, V, V) -
   }
 }
 
-// Whether the history names exactly those that some finishing branch holds responsible.
+// Whether the history names exactly those that some finishing branch holds responsible. If the join
+// `is_pass`, its last branch skips a loop's body, and the history says so for the next pass to see.
 pub spec fn has_joined_blame<K: Key + Owned, V: Copy + Owned, Label: Key + Copy + Owned>(
   history: History<Label>,
   ends: [End<K, V, Label>],
   key: K,
+  is_pass: Bool,
 ) -> Bool {
   opaque
-  every role: Role {
+  (every role: Role {
     every label: Label {
-      history.names(role, label) == any end in ends { blames(end, key, role, label) }
+      history.names(role, label) == any at, end in ends {
+        blames(end, key, role, label, is_pass and at == ends.size - 1)
+      }
     }
-  }
+  })
+    and every label: Label {
+      history.is_after_pass(label)
+        == (is_pass and ends.last() is some(last) and last.label == label)
+    }
 }
 
 // A branch passes on the blame that the key had at its end. It's to blame itself if it left the key
-// alone, and so may be without it.
+// alone, and so may be without it, unless it skips a pass and the key comes from an earlier one.
 pub spec fn blames<K: Key + Owned, V: Copy + Owned, Label: Key + Copy + Owned>(
   end: End<K, V, Label>,
   key: K,
   role: Role,
   label: Label,
+  skips_pass: Bool,
 ) -> Bool {
   history_of(end.facts, key).names(role, label)
     or (role is :missing_in
       and end.label == label
       and not end.touched.has(key)
-      and status_of(end.facts, key) is not :definitely_set(_))
+      and status_of(end.facts, key) is not :definitely_set(_)
+      and not (skips_pass and history_of(end.facts, key).is_after_pass(label)))
 }
 
 // Whether the history is a join with this number, of nothing but these branches' histories.

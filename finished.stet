@@ -169,12 +169,13 @@ fn add_outcomes<K: Key + Copy + Owned, V: Owned, Label: Key + Copy + Owned>(
 }
 
 // Returns what the touched keys come out as. `at_fork` is what the branches started from, and
-// `number` is the join's.
+// `number` is the join's. If it `is_pass`, the last branch is the one that skips a loop's body.
 internal fn Finished.join<K, V, Label, E>(
   self,
   number: Size,
   at_fork: Map<K, Fact<V, Label>>,
   rule: fn(K, V, V) -> V fails E,
+  is_pass: Bool,
 ) -> Map<K, Fact<V, Label>> fails E {
   proved require every key: K { identical(at_fork.get(key), @start.get(key)) }
   claim if succeeds {
@@ -201,7 +202,8 @@ internal fn Finished.join<K, V, Label, E>(
 
   claim if succeeds {
     every key, fact in result {
-      has_joined_blame(fact.history, @ends, key) and is_made_from(fact.history, number, @ends, key)
+      has_joined_blame(fact.history, @ends, key, is_pass)
+        and is_made_from(fact.history, number, @ends, key)
     }
   }
 
@@ -223,7 +225,7 @@ internal fn Finished.join<K, V, Label, E>(
 
     invariant every other, fact in joined { is_join_of(fact.status, @ends, other) }
     invariant every other, fact in joined {
-      has_joined_blame(fact.history, @ends, other)
+      has_joined_blame(fact.history, @ends, other, is_pass)
         and is_made_from(fact.history, number, @ends, other)
     }
 
@@ -235,7 +237,7 @@ internal fn Finished.join<K, V, Label, E>(
       keeps_lone_value(fact.status, status_of(@start, other), @ends, other)
     }
 
-    joined[key] = @join_key(number, key, outcomes, fact_of(at_fork, key), branches, rule)
+    joined[key] = @join_key(number, is_pass, key, outcomes, fact_of(at_fork, key), branches, rule)
   }
 
   joined
@@ -245,6 +247,7 @@ internal fn Finished.join<K, V, Label, E>(
 fn Finished.join_key<K, V, Label, E>(
   self,
   number: Size,
+  is_pass: Bool,
   key: K,
   outcomes: [Outcome<V, Label>],
   at_fork: Fact<V, Label>,
@@ -253,7 +256,7 @@ fn Finished.join_key<K, V, Label, E>(
 ) -> Fact<V, Label> fails E {
   proved require @has_touched(key) and identical(outcomes, outcomes_of(@outcomes, key))
   proved require identical(at_fork, fact_of(@start, key)) and identical(branches.value, @branches)
-  claim if succeeds { has_joined_blame(result.history, @ends, key) }
+  claim if succeeds { has_joined_blame(result.history, @ends, key, is_pass) }
   claim if succeeds { is_made_from(result.history, number, @ends, key) }
   claim if succeeds { is_join_of(result.status, @ends, key) }
   claim if succeeds {
@@ -266,9 +269,9 @@ fn Finished.join_key<K, V, Label, E>(
   inherited = if outcomes.size < @branches.size { some(at_fork) } else { none }
   prove @ends.size != 1 or (outcomes.size == 1 and @ends[0].touched.has(key))
   status = join_statuses(key, inherited?.status, outcomes, rule)
-  history = join_histories(number, branches, inherited, outcomes)
-  proof blame_is_joined(history, number, @branches, inherited, outcomes, @ends, key)
-  proof join_is_explained(status, history, @ends, key)
+  history = join_histories(number, is_pass, branches, inherited, outcomes)
+  proof blame_is_joined(history, number, is_pass, @branches, inherited, outcomes, @ends, key)
+  proof join_is_explained(status, history, @ends, key, is_pass)
   Fact { status, history }
 }
 
@@ -335,22 +338,39 @@ fn join_values<K, V: Copy + Owned, Label: Key + Copy + Owned, E>(
 
 fn join_histories<V: Owned, Label: Key + Copy + Owned>(
   number: Size,
+  is_pass: Bool,
   branches: Frozen<List<Frozen<Branch<Label>>>>,
   inherited: Fact<V, Label>?,
   outcomes: [Outcome<V, Label>],
 ) -> History<Label> {
-  claim is_merger(result, number, branches.value, inherited, outcomes)
+  claim is_merger(result, number, is_pass, branches.value, inherited, outcomes)
 
   var sources = outcomes.map(outcome => outcome.fact.history)
   if inherited is some(fact) { sources.push(fact.history) }
 
+  // Skipping a loop leaves a key as it was before the first pass. A later pass starts from what the
+  // body has done since, so it keeps the blame that the earlier one gave, and doesn't add to it.
+  var excused = outcomes.map(outcome => outcome.position)
+  if is_pass and skips_later_pass(branches.value, inherited) { excused.push(branches.size - 1) }
+
   :joined(Frozen.of(Join {
     number,
     branches,
-    touched_by: outcomes.map(outcome => outcome.position),
+    is_pass,
+    excused,
     are_others_missing: inherited is some(fact) and fact.status is not :definitely_set(_),
     sources,
   }))
+}
+
+// Whether the key comes straight from another pass whose last branch had the same label.
+fn skips_later_pass<V: Owned, Label: Key + Copy + Owned>(
+  branches: [Frozen<Branch<Label>>],
+  inherited: Fact<V, Label>?,
+) -> Bool {
+  inherited is some(fact)
+    and branches.last() is some(last)
+    and fact.history.is_after_pass(last.label)
 }
 
 // Whether any of the branches touched the key.

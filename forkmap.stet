@@ -254,7 +254,7 @@ pub fn ForkMap.join<K, V, Label, E>(edit self, rule: fn(K, V, V) -> V fails E) -
     if fails or not (old self).will_join(key) {
       identical(@history(key), (old self).history_at_fork(key))
     } else {
-      has_joined_blame(@history(key), finishing, key)
+      has_joined_blame(@history(key), finishing, key, is_pass: false)
     }
   }
 
@@ -274,7 +274,7 @@ pub fn ForkMap.join<K, V, Label, E>(edit self, rule: fn(K, V, V) -> V fails E) -
   }
 
   fork = @end_branch()
-  joined = fork.finished.join(@joins.count, @known.entries, rule)
+  joined = fork.finished.join(@joins.count, @known.entries, rule, is_pass: false)
   @put_joined(joined, proof_only(fork.finished.ends))
   if fork.finished.is_empty() { @mark_dead() }
   fork.finished.touched_keys()
@@ -290,7 +290,9 @@ pub fn ForkMap.join<K, V, Label, E>(edit self, rule: fn(K, V, V) -> V fails E) -
 //       if not map.join_pass("loop skipped", rule) { break }
 //     }
 //
-// Such a loop ends as long as `rule` only widens a value, and can't widen it forever.
+// Such a loop ends as long as `rule` only widens a value, and can't widen it forever. Give all of
+// its passes the same `skipped`. That's then only blamed for a key that may be missing before the
+// loop, and not for one that an earlier pass unset.
 pub fn ForkMap.join_pass<K, V: Copy + Owned + Equal, Label, E>(
   edit self,
   take skipped: Label,
@@ -311,7 +313,7 @@ pub fn ForkMap.join_pass<K, V: Copy + Owned + Equal, Label, E>(
     if fails or not (old self).will_join(key) {
       identical(@history(key), (old self).history_at_fork(key))
     } else {
-      @is_dead or has_joined_blame(@history(key), finishing, key)
+      @is_dead or has_joined_blame(@history(key), finishing, key, is_pass: true)
     }
   }
 
@@ -346,7 +348,7 @@ pub fn ForkMap.join_pass<K, V: Copy + Owned + Equal, Label, E>(
   prove @is_dead or identical(fork.finished.ends, finishing)
   prove identical(fork.finished.start, (old self).innermost().finished.start)
   prove every key: K { fork.finished.has_touched(key) == (old self).will_join(key) }
-  joined = fork.finished.join(@joins.count, @known.entries, rule)
+  joined = fork.finished.join(@joins.count, @known.entries, rule, is_pass: true)
   has_changed = joined.any((key, fact) => fact.status != @get(key))
   spec changes = joined
   @put_joined(joined, proof_only(fork.finished.ends))

@@ -20,8 +20,10 @@ pub data Join<Label: Owned> {
   number: Size,
   // The finishing branches. All of the join's keys share the list.
   branches: Frozen<List<Frozen<Branch<Label>>>>,
-  // The positions in that list of those that touched the key.
-  touched_by: List<Size>,
+  // Whether it ends a pass through a loop. If so, its last branch is the one that skips the body.
+  is_pass: Bool,
+  // The positions in that list of those that touched the key, and of one that skips a later pass.
+  excused: List<Size>,
   // Whether the others may be without the key, since it wasn't definitely set at the fork.
   are_others_missing: Bool,
   // The histories that were merged.
@@ -36,6 +38,15 @@ pub data Blame<Label: Owned> {
   // The branches that the key may be missing because of. Each of them either unset it, or went
   // without it while another branch of the same fork touched it.
   missing_in: List<Label>,
+}
+
+// Whether the last thing that happened to the key was a pass through a loop, whose branch that
+// skips the body had this label.
+pub fn History.is_after_pass<Label: Key + Copy + Owned>(self, skipped: Label) -> Bool {
+  self is :joined(join)
+    and join.is_pass
+    and join.branches.value.last() is some(last)
+    and last.label == skipped
 }
 
 // `joins` has the key's history as each join left it, at that join's number.
@@ -98,16 +109,16 @@ fn Found.add<Label: Key + Copy + Owned>(edit self, history: History<Label>) {
     :set_in(branch) => @set_by.push(branch)
     :unset_in(branch) => @missing_in.push(branch)
     :joined(join) => if join.are_others_missing {
-      touched_by = Set.of(join.touched_by)
+      excused = Set.of(join.excused)
       for at, branch in join.branches.value {
         invariant every label: Label {
           has_label(@missing_in, label)
             == (has_label(old @missing_in, label) or any i in 0..at {
-              join.branches.value[i].label == label and not join.touched_by.has(i)
+              join.branches.value[i].label == label and not join.excused.has(i)
             })
         }
 
-        if not touched_by.has(at) { @missing_in.push(branch) }
+        if not excused.has(at) { @missing_in.push(branch) }
       }
     }
   }
@@ -147,7 +158,7 @@ spec fn History.names_itself<Label: Key + Copy + Owned>(self, role: Role, label:
     :joined(join) => role is :missing_in
       and join.are_others_missing
       and any at, branch in join.branches.value {
-        branch.label == label and not join.touched_by.has(at)
+        branch.label == label and not join.excused.has(at)
       }
   }
 }

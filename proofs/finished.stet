@@ -28,6 +28,7 @@ spec fn has_position<V: Owned, Label: Key + Copy + Owned>(
 spec fn is_merger<V: Owned, Label: Key + Copy + Owned>(
   history: History<Label>,
   number: Int,
+  is_pass: Bool,
   branches: [Frozen<Branch<Label>>],
   inherited: Fact<V, Label>?,
   outcomes: [Outcome<V, Label>],
@@ -36,7 +37,12 @@ spec fn is_merger<V: Owned, Label: Key + Copy + Owned>(
   history is :joined(join)
     and join.number == number
     and identical(join.branches.value, branches)
-    and identical(join.touched_by, outcomes.map(outcome => outcome.position))
+    and join.is_pass == is_pass
+    and identical(
+      join.excused,
+      outcomes.map(outcome => outcome.position)
+        + if is_pass and skips_later_pass(branches, inherited) { [branches.size - 1] } else { [] },
+    )
     and join.are_others_missing
       == (inherited is some(fact) and fact.status is not :definitely_set(_))
     and identical(
@@ -69,13 +75,14 @@ proof fn filing_goes_on<K: Key + Owned, V: Owned, Label: Key + Copy + Owned>(
 proof fn blame_is_joined<K: Key + Owned, V: Copy + Owned, Label: Key + Copy + Owned>(
   history: History<Label>,
   number: Int,
+  is_pass: Bool,
   branches: [Frozen<Branch<Label>>],
   inherited: Fact<V, Label>?,
   outcomes: [Outcome<V, Label>],
   ends: [End<K, V, Label>],
   key: K,
 ) {
-  require is_merger(history, number, branches, inherited, outcomes)
+  require is_merger(history, number, is_pass, branches, inherited, outcomes)
     and are_filed(outcomes, ends, key)
   require branches.size == ends.size
   require every at, branch in branches { identical(branch.label, ends[at].label) }
@@ -87,7 +94,7 @@ proof fn blame_is_joined<K: Key + Owned, V: Copy + Owned, Label: Key + Copy + Ow
         and identical(fact.history, history_of(end.facts, key)))
   }
 
-  claim has_joined_blame(history, ends, key) and is_made_from(history, number, ends, key)
+  claim has_joined_blame(history, ends, key, is_pass) and is_made_from(history, number, ends, key)
 
   // The join's sources are the branches' histories. Those that left the key alone share one.
   if history is :joined(join) {
@@ -102,8 +109,9 @@ proof fn join_is_explained<K: Key + Owned, V: Copy + Owned, Label: Key + Copy + 
   history: History<Label>,
   ends: [End<K, V, Label>],
   key: K,
+  is_pass: Bool,
 ) {
-  require is_join_of(status, ends, key) and has_joined_blame(history, ends, key)
+  require is_join_of(status, ends, key) and has_joined_blame(history, ends, key, is_pass)
   require every end in ends { end.was_edited_in_branches() }
   claim is_explained(status, history)
 
@@ -111,12 +119,14 @@ proof fn join_is_explained<K: Key + Owned, V: Copy + Owned, Label: Key + Copy + 
     is_explained(status_of(end.facts, key), history_of(end.facts, key))
   }
 
-  prove every end in ends {
-    (status_of(end.facts, key) is :definitely_set(_))
-      == not any label: Label { blames(end, key, :missing_in, label) }
+  prove every at, end in ends {
+    (status_of(end.facts, key) is :definitely_set(_)) == not any label: Label {
+      blames(end, key, :missing_in, label, is_pass and at == ends.size - 1)
+    }
   } by {
     prove end.touched.has(key)
       or status_of(end.facts, key) is :definitely_set(_)
-      or blames(end, key, :missing_in, end.label)
+      or history_of(end.facts, key).is_after_pass(end.label)
+      or blames(end, key, :missing_in, end.label, is_pass and at == ends.size - 1)
   }
 }
