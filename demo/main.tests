@@ -28,3 +28,14 @@ test "an answer that's given just before leaving a loop is known after it" {
   expect check(steps, edit answers)
     == ["permit: never answered", "permit: may be missing (if every pet listed)"]
 }
+
+test "a report inside a loop names a question that's asked later in its body" {
+  var answers = Answers.new()
+  steps: List<Step> = [
+    :choose("adult", [:ask("id", :number)], [:ask("id", :text)]),
+    :repeat("pet", [:show("id"), :ask("id", :text)]),
+  ]
+
+  expect check(steps, edit answers)
+    == ["id: its kind differs between adult and not adult and each pet"]
+}
