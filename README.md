@@ -60,6 +60,8 @@ loop {
 
 This ends once a pass changes no key's status or value, so the values have to stop growing at some point. They're compared with `==`, so a NaN never settles.
 
+A change in blame doesn't count, so the last pass may not have seen what the rest of the body adds to it. If you read `blame` inside the body, or jump from there to somewhere past the loop's end, as for a `return`, walk one more pass after `join_pass` returns false, and report that one. The demo does so. It can double the work for each level of nested loops.
+
 Give every pass of a loop the same label for the branch that skips it, and give each loop its own. That branch is then only blamed for a key that may be missing before the loop, and not for one that just the body unsets.
 
 For a `continue`, jump to the body's fork. For a `break`, put a fork with one branch around the whole loop, jump to that, and join it afterward. Don't just mark either as dead, since the code after the loop would never see its edits.
@@ -104,7 +106,7 @@ The proofs are checked for maps whose keys, values and labels are Ints, with any
 - The value of a key that has several, if the rule edits something or uses a port. The code is the same as for any other rule.
 - The order of the lists that `blame`, `keys` and `join` return, and that none has an item twice.
 - That joining gives the same statuses as following every way through a script. The main test compares the package with a model that does, on generated scripts with dead branches, jumps and rules that fail.
-- That a whole loop settles on the statuses that its ways give, and that nobody is blamed unless such a way goes through their branch. tests/loops.tests checks that on generated scripts with nested loops and jumps.
+- That a whole loop settles on the statuses that its ways give, that nobody is blamed unless such a way goes through their branch, and that after one more pass, blame names every branch whose edit may be the last. tests/loops.tests checks those on generated scripts with nested loops and jumps.
 - Speed. test/scale.stet runs half a million joins, loops, jumps and failed joins in very large, wide and deep maps, against a time limit.
 
 It's checked at run time that `next_branch`, a join or a jump has an open fork to act on, and the call panics if there's none.

@@ -282,7 +282,8 @@ pub fn ForkMap.join<K, V, Label, E>(edit self, rule: fn(K, V, V) -> V fails E) -
 
 // Ends a pass through a loop whose body is the innermost fork. The body may not run, so this joins
 // it with an empty branch, which has the label `skipped`. Returns whether that changed any key's
-// status or value. If not, another pass would find nothing new.
+// status or value. If not, another pass would find no new status or value either. But this one may
+// have added to the blame, so take one more if the body reads blame or jumps past the loop's end.
 //
 //     loop {
 //       map.fork("loop body")

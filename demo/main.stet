@@ -44,17 +44,22 @@ fn check(steps: [Step], edit answers: Answers, loop_depth: Size? = none) -> List
   report
 }
 
-// Only the last pass is reported, since the earlier ones hadn't seen all that the body can do.
+// Only the last pass is reported, since the earlier ones hadn't seen all that the body can do. It
+// comes after one that changed no status or value, which may still have added to the blame.
 fn check_loop(item: Str, body: [Step], edit answers: Answers) -> List<Text> {
   answers.fork("every {item} listed")
   loop_depth = answers.depth()
+  var has_settled = false
   loop {
     answers.fork("each {item}")
     report = check(body, edit answers, loop_depth)
-    if not answers.join_pass("no {item}", common_kind) {
+    has_changed = answers.join_pass("no {item}", common_kind)
+    if has_settled {
       answers.join(common_kind)
       return report
     }
+
+    has_settled = not has_changed
   }
 }
 

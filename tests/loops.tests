@@ -53,6 +53,7 @@ fn walk(steps: [Step], branch: Str, loop_depth: Size?, edit map: Checked, edit a
       :repeat(body) => {
         map.fork("{place} loop")
         while walk_pass(body, place, edit map, edit answers) {}
+        _ = walk_pass(body, place, edit map, edit answers)
         map.join(either)
       }
     }
@@ -160,6 +161,12 @@ fn expect_to_agree(answer: Answer, ways: [Way]) {
   for label in answer.blame.set_by { expect with_it.any(way => way.edited_in == label) }
   for label in answer.blame.missing_in {
     expect without_it.any(way => way.edited_in == label or way.entered == label)
+  }
+
+  // No branch is left out if its edit is the last one on some way.
+  for way in ways {
+    labels = if way.kinds is none { answer.blame.missing_in } else { answer.blame.set_by }
+    if way.edited_in is some(label) { expect labels.has(label) }
   }
 }
 
