@@ -58,7 +58,7 @@ loop {
 }
 ```
 
-This ends once a pass changes no key's status or value, so the values have to stop growing at some point. They're compared with `==`, so a NaN never settles.
+This ends once a pass changes no key's status or value, so the values have to stop growing at some point. They're compared with `==`, so a loop that makes a NaN never ends, and a change from 0.0 to -0.0 is missed. If your values hold floats, give their type an `is Equal` that compares the floats' `bits()`.
 
 A change in blame doesn't count, so the last pass may not have seen what the rest of the body adds to it. If you read `blame` inside the body, or jump from there to somewhere past the loop's end, as for a `return`, walk one more pass after `join_pass` returns false, and report that one. The demo does so. It can double the work for each level of nested loops.
 

@@ -306,3 +306,23 @@ test "values are compared with ==, so a pass that touches a NaN always reports a
   map.set("ratio", 0.0 / 0.0)
   expect map.join_pass("skipped", (_key, a, _b) => a)
 }
+
+type Exact { number: F64 }
+
+Exact is Equal {
+  fn equals(self, other: Exact) -> Bool { @number.bits() == other.number.bits() }
+}
+
+test "a pass uses the value's own equals, by which a NaN can settle and a zero's sign can count" {
+  var map = ForkMap<Text, Exact, Text>.new(), changes = List<Bool>()
+  map.set("ratio", Exact { number: 0.0 })
+  for number in [-0.0, 0.0 / 0.0, 0.0 / 0.0] {
+    map.fork("body")
+    map.set("ratio", Exact { number })
+    changes.push(map.join_pass("skipped", (_key, a, b) => Exact {
+      number: min(a.number, b.number),
+    }))
+  }
+
+  expect changes == [true, true, false]
+}
