@@ -46,6 +46,8 @@ The map is always in one branch, which is the one that it reads and edits, so yo
 
 If the rule fails, so does the join. The fork is over, all of its branches are dropped, and `get`, `blame` and `is_dead` answer as they did before it. But a jump isn't taken back. If one of those branches had jumped to an outer fork, its edits still arrive at that fork's join.
 
+An edit outside any fork has no branch to name, so a key may have a value that `set_by` doesn't account for. To have those named too, put a fork with one branch around the whole script.
+
 If no branch finishes, the branch around the fork is dead too. Nothing runs there, so test `is_dead` before you report a key as unset.
 
 ## Loops
@@ -58,7 +60,7 @@ loop {
 }
 ```
 
-This ends once a pass changes no key's status or value, so the values have to stop growing at some point. They're compared with `==`, so a loop that makes a NaN never ends, and a change from 0.0 to -0.0 is missed. If your values hold floats, give their type an `is Equal` that compares the floats' `bits()`.
+This ends once a pass changes no key's status or value, so the values have to stop growing at some point. They're compared with `==`, so a loop that makes a NaN may never end, and a change from 0.0 to -0.0 is missed. If your values hold floats, give their type an `is Equal` that compares the floats' `bits()`.
 
 A change in blame doesn't count, so the last pass may not have seen what the rest of the body adds to it. If you read `blame` inside the body, or jump from there to somewhere past the loop's end, as for a `return`, walk one more pass after `join_pass` returns false, and report that one. The demo does so. It can double the work for each level of nested loops.
 
@@ -72,7 +74,7 @@ For a `continue`, jump to the body's fork. For a `break`, put a fork with one br
 
 A jump takes time for the forks that it leaves, and copies every key that has been touched on the way from its target's fork to it. The copies are kept until that join. So one branch that sets 4,000 keys, and may jump out after each, makes 8 million of them, which takes a few seconds and up to 1 GB.
 
-To answer `blame`, a key keeps a record of each join that it has been through since it was last set or unset. Each call reads all of those records again, with their branches, however few labels it returns. One call after 10,000 decisions that touch the key takes about a millisecond, but a call after each of them takes 5 to 10 s in all. So ask for blame only when you have something to report. `keys` takes time for the whole map.
+To answer `blame`, a key keeps a record of each join that it has been through since it was last set or unset. Each call reads all of those records again, with their branches, however few labels it returns. One call after 10,000 decisions that touch the key takes about a millisecond, but a call after each of them takes 5 to 10 s in all. So ask for blame only when you have something to report. `keys` takes time for the whole map, which still holds each key that has been unset. If you set and unset 100,000 keys in turn and call `keys` for each, that takes about 8 s.
 
 ## What's proved
 
@@ -85,7 +87,7 @@ About a key's status and value:
 - Whatever a branch does, and however deeply it nests, the next branch gets each key's status and value as they were at the fork.
 - The rule is never called for a key that no finishing branch touched, and such a key keeps its status, value and blame.
 - A jump from a live branch adds one finishing branch to its target, with every key as it is at the jump. A jump from a dead one adds nothing.
-- `join_pass` returns true exactly when some key's status or value differs from before the pass.
+- `join_pass` returns true exactly when some key's status or value differs from before the pass, going by `==`.
 - If the rule fails, each key has the status, value and blame that it had at the fork. The outer forks keep their finishing branches, including any that jumped there.
 - `keys` lists exactly the keys that aren't unset.
 
@@ -104,6 +106,7 @@ The proofs are checked for maps whose keys, values and labels are Ints, with any
 ## What's only tested
 
 - The value of a key that has several, if the rule edits something or uses a port. The code is the same as for any other rule.
+- That the rule isn't called for a key with only one value. The proofs only say that the key gets that value.
 - The order of the lists that `blame`, `keys` and `join` return, and that none has an item twice.
 - That joining gives the same statuses as following every way through a script. The main test compares the package with a model that does, on generated scripts with dead branches, jumps and rules that fail.
 - That a whole loop settles on the statuses that its ways give, that nobody is blamed unless such a way goes through their branch, and that after one more pass, blame names every branch whose edit may be the last. tests/loops.tests checks those on generated scripts with nested loops and jumps.
