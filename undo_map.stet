@@ -1,14 +1,29 @@
 // A map whose edits can be rolled back to a checkpoint. Checkpoints nest, and a lookup costs the
 // same however many there are.
 
+import ./edit_log { EditLog }
+
 type Checkpoint<K: Key + Copy + Owned, T: Owned> {
   // What each key held at the checkpoint, for the keys that have been put since.
   replaced: Map<K, T?>,
+  // The log's version at the checkpoint.
+  version: Size,
+}
+
+// Follows the map from a checkpoint on, for as long as that checkpoint is there.
+pub type Watch<K: Key + Copy + Owned> {
+  // The log's version when the watch last caught up.
+  version: Size,
+  // How many edits of each key lay between the checkpoint and that version.
+  edit_counts: Map<K, Int>,
 }
 
 pub type UndoMap<K: Key + Copy + Owned, T: Owned> {
   pub readonly entries: Map<K, T>,
   checkpoints: List<Checkpoint<K, T>>,
+  // The level of the outermost checkpoint that's watched. If none is, the log stays empty.
+  watched_level: Size?,
+  log: EditLog<K>,
   // The whole map as it was at each checkpoint.
   pub readonly saved: ProofOnly<List<Map<K, T>>>,
 }
@@ -18,7 +33,13 @@ pub type UndoMap<K: Key + Copy + Owned, T: Owned> {
   }
 
 pub fn UndoMap.new() -> UndoMap<K, T> {
-  UndoMap { entries: Map(), checkpoints: [], saved: proof_only([]) }
+  UndoMap {
+    entries: Map(),
+    checkpoints: [],
+    watched_level: none,
+    log: EditLog.new(),
+    saved: proof_only([]),
+  }
 }
 
 pub fn UndoMap.depth(self) -> Size { @checkpoints.size }
@@ -41,6 +62,8 @@ pub fn UndoMap.put(edit self, key: K, take value: T) {
   if edit @checkpoints.last() is some(checkpoint) and not checkpoint.replaced.has(key) {
     checkpoint.replaced[key] = previous
   }
+
+  if @watched_level is not none { @log.add(key) }
 }
 
 pub fn UndoMap.put_all(edit self, take changes: Map<K, T>) {
@@ -79,7 +102,29 @@ pub fn UndoMap.put_all(edit self, take changes: Map<K, T>) {
 
 pub fn UndoMap.add_checkpoint(edit self) {
   @saved = proof_only(@saved + [@entries])
-  @checkpoints.push(Checkpoint { replaced: Map() })
+  @checkpoints.push(Checkpoint { replaced: Map(), version: @log.version })
+}
+
+// Starts a watch at the latest checkpoint, which nothing has been put since.
+internal fn UndoMap.watch(edit self) -> Watch<K> {
+  if @watched_level is none { @watched_level = @depth() - 1 }
+  Watch { version: @log.version, edit_counts: Map() }
+}
+
+// Returns the keys that have been put or rolled back since the watch last caught up, leaving out
+// any put that has been rolled back again. Each has its value, or none if it's back as it was at
+// the watch's checkpoint. This takes time for those edits, and not for the others since the
+// checkpoint.
+internal fn UndoMap.catch_up<K, T: Copy + Owned>(self, edit watch: Watch<K>) -> Map<K, T?> {
+  var changes = Map<K, T?>()
+  for key, gained in @log.net_edits(watch.version) {
+    edit count = watch.edit_counts.get_or_insert(key, 0)
+    count += gained
+    changes[key] = if count > 0 { some(@entries[key]) } else { none }
+  }
+
+  watch.version = @log.version
+  changes
 }
 
 // Returns the entries that rolling back to `depth` checkpoints would undo.
@@ -132,7 +177,23 @@ pub fn UndoMap.roll_back(edit self) -> Map<K, T> {
 
   checkpoint = @checkpoints.remove(@checkpoints.size - 1)
   @saved = proof_only(@saved[..@checkpoints.size])
+  if @watched_level == @checkpoints.size {
+    @watched_level = none
+    @log = EditLog.new()
+  } else {
+    @log.go_back(checkpoint.version)
+  }
+
   undo(edit @entries, checkpoint.replaced)
+}
+
+// Does what `roll_back` does, but keeps the checkpoint, and so any watch on it.
+pub fn UndoMap.restart(edit self) -> Map<K, T> {
+  require @depth() > 0
+
+  edit checkpoint = @checkpoints[@checkpoints.size - 1]
+  @log.go_back(checkpoint.version)
+  undo(edit @entries, replace(edit checkpoint.replaced, Map()))
 }
 
 fn undo<K: Key + Copy + Owned, T: Owned>(

@@ -36,3 +36,39 @@ test "it matches a stack of whole copies, down to the order of the keys" (steps:
     expect map.depth() == saved.size
   }
 }
+
+test "a watch reports what has changed since it last caught up, in the order of the edits" {
+  var map = UndoMap<Text, Int>.new()
+  map.put("before", 1)
+  map.add_checkpoint()
+  var watch = map.watch()
+  map.put("kept", 2)
+  map.add_checkpoint()
+  map.put("before", 3)
+  map.put("kept", 4)
+  expect map.catch_up(edit watch).into_list() == [("kept", some(4)), ("before", some(3))]
+  expect map.catch_up(edit watch).is_empty()
+
+  map.put("never seen", 5)
+  _ = map.roll_back()
+  expect map.catch_up(edit watch) == Map.of_pairs([("kept", some(2)), ("before", none)])
+
+  _ = map.restart()
+  expect map.catch_up(edit watch).into_list() == [("kept", none)]
+  expect map.depth() == 1 and map.entries == Map.of_pairs([("before", 1)])
+}
+
+test "the log is dropped with the last checkpoint that's watched" {
+  var map = UndoMap<Text, Int>.new()
+  for _ in 0..2 {
+    map.add_checkpoint()
+    _ = map.watch()
+    map.put("key", 1)
+  }
+
+  _ = map.roll_back()
+  expect map.log.version == 1
+  _ = map.roll_back()
+  map.put("key", 2)
+  expect map.log.version == 0
+}
