@@ -1,11 +1,11 @@
 // Collects the branches of one fork that finish, and joins them.
 
-part proofs/finished
+part points, proofs/finished
 
 import ./ends { End, always_has, any_left_alone, has_joined_value, is_combination, is_join_of }
 import ./ends { is_only_value, keeps_lone_value, listed, never_has, touched_values, values_to_join }
 import ./ends { blames, has_joined_blame, is_made_from }
-import ./history { Branch, History, Join, Role }
+import ./history { Branch, History, Join, Role, Span }
 import ./status { Status }
 import ./undo_map { are_changes, is_among_first }
 
@@ -269,7 +269,8 @@ fn Finished.join_key<K, V, Label, E>(
   inherited = if outcomes.size < @branches.size { some(at_fork) } else { none }
   prove @ends.size != 1 or (outcomes.size == 1 and @ends[0].touched.has(key))
   status = join_statuses(key, inherited?.status, outcomes, rule)
-  history = join_histories(number, is_pass, branches, inherited, outcomes)
+  excused = excused_branches(is_pass, branches.value, inherited, outcomes)
+  history = join_histories(number, is_pass, branches, inherited, outcomes, excused)
   proof blame_is_joined(history, number, is_pass, @branches, inherited, outcomes, @ends, key)
   proof join_is_explained(status, history, @ends, key, is_pass)
   Fact { status, history }
@@ -342,16 +343,12 @@ fn join_histories<V: Owned, Label: Key + Copy + Owned>(
   branches: Frozen<List<Frozen<Branch<Label>>>>,
   inherited: Fact<V, Label>?,
   outcomes: [Outcome<V, Label>],
+  take excused: List<Span>,
 ) -> History<Label> {
   claim is_merger(result, number, is_pass, branches.value, inherited, outcomes)
 
   var sources = outcomes.map(outcome => outcome.fact.history)
   if inherited is some(fact) { sources.push(fact.history) }
-
-  // Skipping a loop leaves a key as it was before the first pass. A later pass starts from what the
-  // body has done since, so it keeps the blame that the earlier one gave, and doesn't add to it.
-  var excused = outcomes.map(outcome => outcome.position)
-  if is_pass and skips_later_pass(branches.value, inherited) { excused.push(branches.size - 1) }
 
   :joined(Frozen.of(Join {
     number,
@@ -361,6 +358,20 @@ fn join_histories<V: Owned, Label: Key + Copy + Owned>(
     are_others_missing: inherited is some(fact) and fact.status is not :definitely_set(_),
     sources,
   }))
+}
+
+// Returns the positions of the branches that aren't to blame for going without the key.
+fn excused_branches<V: Owned, Label: Key + Copy + Owned>(
+  is_pass: Bool,
+  branches: [Frozen<Branch<Label>>],
+  inherited: Fact<V, Label>?,
+  outcomes: [Outcome<V, Label>],
+) -> List<Span> {
+  // Skipping a loop leaves a key as it was before the first pass. A later pass starts from what the
+  // body has done since, so it keeps the blame that the earlier one gave, and doesn't add to it.
+  var excused = outcomes.map(outcome => Span.at(outcome.position))
+  if is_pass and skips_later_pass(branches, inherited) { excused.push(Span.at(branches.size - 1)) }
+  excused
 }
 
 // Whether the key comes straight from another pass whose last branch had the same label.

@@ -3,17 +3,20 @@
 //
 // The map is always in one branch, which is the one that it reads and edits. `fork` enters the
 // first branch of a decision, `next_branch` moves to another, and `join` leaves the last one.
+// blocks.stet has the calls for guarded blocks.
 
 pub module
+
+part blocks
 
 import ./ends {
   End, has_joined_blame, has_joined_value, is_join_of, is_made_from, keeps_lone_value,
 }
-import ./finished { Fact, Finished, fact_of, history_of, status_of }
+import ./finished { Fact, Finished, Points, fact_of, history_of, status_of }
 import ./history { Branch, History, Role, labels }
 import ./join_log { JoinLog, count_up }
 import ./status
-import ./undo_map { UndoMap, are_changes }
+import ./undo_map { UndoMap, Watch, are_changes }
 
 pub type Status<V> = status.Status<V>
 pub type Blame<Label: Owned> = history.Blame<Label>
@@ -32,6 +35,8 @@ pub type ForkMap<K: Key + Copy + Owned, V: Copy + Owned, Label: Key + Copy + Own
   // It has a checkpoint for each open fork.
   known: UndoMap<K, Fact<V, Label>>,
   forks: List<Fork<K, V, Label>>,
+  // Each open block has one of the forks, whose branches are its parts.
+  blocks: List<Block<K, V, Label>>,
   branch_count: Size,
   joins: JoinLog<K, V, Label>,
   // Whether nothing that enters the current branch gets to its end.
@@ -60,7 +65,14 @@ pub fn ForkMap.new() -> ForkMap<K, V, Label> {
   claim result.depth() == 0 and not result.is_dead
   claim every key: K { result.get(key) is :unset }
 
-  ForkMap { known: UndoMap.new(), forks: [], branch_count: 0, joins: JoinLog.new(), is_dead: false }
+  ForkMap {
+    known: UndoMap.new(),
+    forks: [],
+    blocks: [],
+    branch_count: 0,
+    joins: JoinLog.new(),
+    is_dead: false,
+  }
 }
 
 // Returns what the current branch knows about a key.
@@ -123,7 +135,7 @@ pub fn ForkMap.mark_dead(edit self) {
 // more of its branches, with this label, and the current branch is then dead. This copies
 // every key that has been touched on the way from that fork to here.
 pub fn ForkMap.jump_to_join(edit self, depth: Size, take label: Label) {
-  require 1 <= depth <= @depth()
+  require @is_fork(depth)
   claim @is_dead and identical(@known, old @known)
   claim if old @is_dead { identical(self, old self) }
   claim if not old @is_dead {
@@ -157,8 +169,13 @@ pub fn ForkMap.jump_to_join(edit self, depth: Size, take label: Label) {
   @mark_dead()
 }
 
-// Returns the number of forks that haven't been joined yet.
+// Returns the number of forks and blocks that are open.
 pub fn ForkMap.depth(self) -> Size { @forks.size }
+
+// Returns whether there's an open fork at this depth, and not a block.
+pub fn ForkMap.is_fork(self, depth: Size) -> Bool {
+  1 <= depth <= @depth() and @blocks.last_where(block => block.depth <= depth)?.depth != depth
+}
 
 // Starts a decision, and enters its first branch.
 pub fn ForkMap.fork(edit self, take label: Label) {
@@ -180,7 +197,7 @@ pub fn ForkMap.fork(edit self, take label: Label) {
 
 // Ends the current branch, and enters another that starts from the map as it was at the fork.
 pub fn ForkMap.next_branch(edit self, take label: Label) {
-  require @depth() > 0
+  require @is_fork(@depth())
   claim @depth() == (old self).depth() and @keeps_forks(@depth() - 1, old self)
 
   // The new branch sees nothing that the others did.
@@ -197,10 +214,7 @@ pub fn ForkMap.next_branch(edit self, take label: Label) {
     identical(@innermost().finished, (old self).innermost().finished)
   }
 
-  var fork = @end_branch()
-  fork.current = @new_branch(label)
-  @known.add_checkpoint()
-  @forks.push(fork)
+  @move_to(@new_branch(label))
 }
 
 // Ends the current branch, and joins those of its fork that finish. Returns the keys that they
@@ -213,7 +227,7 @@ pub fn ForkMap.next_branch(edit self, take label: Label) {
 // branch that had jumped to an outer fork still arrives at that fork's join.
 pub fn ForkMap.join<K, V, Label, E>(edit self, rule: fn(K, V, V) -> V fails E) -> ignorable List<K>
     fails E {
-  require @depth() > 0
+  require @is_fork(@depth())
   spec finishing = (old self).finishing()
   claim @depth() == (old self).depth() - 1 and @keeps_forks(@depth(), old self)
 
@@ -299,7 +313,7 @@ pub fn ForkMap.join_pass<K, V: Copy + Owned + Equal, Label, E>(
   take skipped: Label,
   rule: fn(K, V, V) -> V fails E,
 ) -> Bool fails E {
-  require @depth() > 0
+  require @is_fork(@depth())
   spec finishing = (old self).finishing() + [(old self).skipping(old skipped)]
   claim @depth() == (old self).depth() - 1 and @keeps_forks(@depth(), old self)
   claim if succeeds {
@@ -365,6 +379,18 @@ pub fn ForkMap.join_pass<K, V: Copy + Owned + Equal, Label, E>(
 fn ForkMap.new_branch(edit self, take label: Label) -> Frozen<Branch<Label>> {
   @branch_count = count_up(@branch_count)
   Frozen.of(Branch { number: @branch_count, label })
+}
+
+// Adds the current branch to its fork, unless it's dead, and enters this one in its place.
+fn ForkMap.move_to(edit self, take branch: Frozen<Branch<Label>>) {
+  require @depth() > 0
+
+  spec end = @current_end()
+  touched = @known.restart()
+  edit fork = @forks[@forks.size - 1]
+  ended = replace(edit fork.current, branch)
+  if not @is_dead { fork.finished.add(ended, touched, proof_only(end)) }
+  @is_dead = fork.is_in_dead_branch
 }
 
 // Puts the map back as it was before the innermost fork, and returns that fork with the current

@@ -14,6 +14,11 @@ pub type History<Label: Owned> =
   | unset_in(Frozen<Branch<Label>>)
   | joined(Frozen<Join<Label>>)
 
+// The positions from `start` up to but not including `end`, in a list of branches.
+pub data Span { start: Size, end: Size }
+
+pub fn Span.at(position: Size) -> Span { Span { start: position, end: position + 1 } }
+
 // How one key came through one join.
 pub data Join<Label: Owned> {
   // Joins are numbered in the order that they're made, which tells this from the key's others.
@@ -23,7 +28,7 @@ pub data Join<Label: Owned> {
   // Whether it ends a pass through a loop. If so, its last branch is the one that skips the body.
   is_pass: Bool,
   // The positions in that list of those that touched the key, and of one that skips a later pass.
-  excused: List<Size>,
+  excused: List<Span>,
   // Whether the others may be without the key, since it wasn't definitely set at the fork.
   are_others_missing: Bool,
   // The histories that were merged.
@@ -109,19 +114,29 @@ fn Found.add<Label: Key + Copy + Owned>(edit self, history: History<Label>) {
     :set_in(branch) => @set_by.push(branch)
     :unset_in(branch) => @missing_in.push(branch)
     :joined(join) => if join.are_others_missing {
-      excused = Set.of(join.excused)
+      is_excused = mark_spans(join.excused, join.branches.value.size)
       for at, branch in join.branches.value {
         invariant every label: Label {
           has_label(@missing_in, label)
             == (has_label(old @missing_in, label) or any i in 0..at {
-              join.branches.value[i].label == label and not join.excused.has(i)
+              join.branches.value[i].label == label and not are_over(join.excused, i)
             })
         }
 
-        if not excused.has(at) { @missing_in.push(branch) }
+        if not is_excused[at] { @missing_in.push(branch) }
       }
     }
   }
+}
+
+// Returns whether each of the first `count` positions is in one of the spans.
+fn mark_spans(spans: [Span], count: Size) -> List<Bool> {
+  var marks = List.filled(count, false)
+  for span in spans {
+    for at in span.start..span.end { marks[at] = true }
+  }
+
+  marks
 }
 
 fn labels_in_order<Label: Key + Copy + Owned>(
@@ -131,6 +146,10 @@ fn labels_in_order<Label: Key + Copy + Owned>(
 
   branches.sort_by_int(branch => branch.number)
   Set.of(branches.map(branch => branch.label)).keys()
+}
+
+pub spec fn are_over(spans: [Span], at: Int) -> Bool {
+  any span in spans { span.start <= at < span.end }
 }
 
 // Stands for one of a Blame's two lists.
@@ -158,7 +177,7 @@ spec fn History.names_itself<Label: Key + Copy + Owned>(self, role: Role, label:
     :joined(join) => role is :missing_in
       and join.are_others_missing
       and any at, branch in join.branches.value {
-        branch.label == label and not join.excused.has(at)
+        branch.label == label and not are_over(join.excused, at)
       }
   }
 }

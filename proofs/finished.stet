@@ -40,8 +40,12 @@ spec fn is_merger<V: Owned, Label: Key + Copy + Owned>(
     and join.is_pass == is_pass
     and identical(
       join.excused,
-      outcomes.map(outcome => outcome.position)
-        + if is_pass and skips_later_pass(branches, inherited) { [branches.size - 1] } else { [] },
+      outcomes.map(outcome => Span.at(outcome.position))
+        + if is_pass and skips_later_pass(branches, inherited) {
+          [Span.at(branches.size - 1)]
+        } else {
+          []
+        },
     )
     and join.are_others_missing
       == (inherited is some(fact) and fact.status is not :definitely_set(_))

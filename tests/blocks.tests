@@ -1,0 +1,195 @@
+// The ticket's cases for guarded blocks, and the corners around them.
+import forkmap { Blame, ForkMap }
+import sim
+import tasks
+
+type Numbers = ForkMap<Text, Int, Text>
+type Words = ForkMap<Text, Text, Text>
+
+data Conflict { key: Text }
+
+fn larger(_key: Text, a: Int, b: Int) -> Int { max(a, b) }
+
+fn must_agree(key: Text, a: Int, b: Int) -> Int {
+  if a != b { fail Conflict { key } }
+  a
+}
+
+// The result shows each call of the rule, and the order of its arguments.
+fn both(_key: Text, a: Text, b: Text) -> Text { "({a} {b})" }
+
+fn open_and_read(edit map: Numbers) {
+  map.may_fail("open")
+  map.set("file", 1)
+  map.may_fail("read")
+  map.set("data", 2)
+}
+
+test "a handler starts from the join of the body's failure points" {
+  var map = Numbers.new()
+  map.begin_block("try", has_handlers: true)
+  open_and_read(edit map)
+  map.next_handler("catch", larger)
+  expect map.get("data") == :unset and map.get("file") == :possibly_set(1)
+  expect map.blame("file") == Blame { set_by: ["try"], missing_in: ["open"] }
+
+  map.set("data", 0)
+  expect map.end_block(larger) == ["file", "data"]
+  expect map.get("data") == :definitely_set(2) and map.get("file") == :possibly_set(1)
+  expect map.depth() == 0
+}
+
+test "a point isn't taken back when its branch dies" {
+  var map = Numbers.new()
+  map.set("lock", 1)
+  map.begin_block("try", has_handlers: true)
+  map.unset("lock")
+  map.may_fail("work")
+  map.set("lock", 2)
+  map.fork("if")
+  map.set("note", 5)
+  map.may_fail("log")
+  map.mark_dead()
+  map.next_branch("else")
+  map.join(larger)
+
+  map.next_handler("catch", larger)
+  expect map.get("lock") == :possibly_set(2) and map.get("note") == :possibly_set(5)
+  expect map.blame("lock").missing_in == ["try"] and map.blame("note").missing_in == ["work"]
+  map.mark_dead()
+  map.end_block(larger)
+  expect map.get("lock") == :definitely_set(2) and map.get("note") == :unset
+}
+
+test "a point in a dead branch sends nothing, and with no points a handler is dead" {
+  var map = Numbers.new()
+  map.begin_block("try", has_handlers: true)
+  map.set("a", 1)
+  map.fork("if")
+  map.mark_dead()
+  map.may_fail("never")
+  map.next_branch("else")
+  map.join(larger)
+
+  map.next_handler("catch", larger)
+  expect map.is_dead
+  map.set("b", 1)
+  map.end_block(larger)
+  expect map.get("a") == :definitely_set(1) and map.get("b") == :unset and not map.is_dead
+}
+
+test "a failure in a handler goes outward, and the next handler doesn't see its edits" {
+  var map = Numbers.new()
+  map.begin_block("outer try", has_handlers: true)
+  map.begin_block("inner try", has_handlers: true)
+  map.may_fail("p")
+  map.set("a", 1)
+  map.next_handler("first", larger)
+  map.set("b", 2)
+  map.must_fail("again")
+  expect map.is_dead
+  map.next_handler("second", larger)
+  expect map.get("b") == :unset and not map.is_dead
+  map.set("a", 3)
+  map.end_block(larger)
+  expect map.get("a") == :definitely_set(3) and map.get("b") == :unset
+
+  map.next_handler("outer catch", larger)
+  expect map.get("b") == :definitely_set(2) and map.get("a") == :unset
+}
+
+test "if the rule fails on the way to a handler, the block is over" {
+  var map = Numbers.new()
+  map.set("k", 7)
+  map.begin_block("try", has_handlers: true)
+  map.may_fail("first")
+  map.set("k", 8)
+  map.set("m", 1)
+  map.may_fail("second")
+  expect map.next_handler("catch", must_agree) fails Conflict { key: "k" }
+  expect map.depth() == 0 and not map.is_dead
+  expect map.get("k") == :definitely_set(7) and map.get("m") == :unset
+}
+
+test "a point isn't taken back when a join around it fails" {
+  var map = Numbers.new()
+  map.begin_block("try", has_handlers: true)
+  map.set("k", 7)
+  map.fork("if")
+  map.set("k", 8)
+  map.may_fail("p")
+  map.next_branch("else")
+  expect map.join(must_agree) fails Conflict { key: "k" }
+  map.next_handler("catch", must_agree)
+  expect map.get("k") == :definitely_set(8)
+}
+
+test "the rule gets the old value first, and a value that points in a row share only once" {
+  var map = Words.new()
+  map.set("k", "old")
+  map.begin_block("try", has_handlers: true)
+  map.fork("if")
+  map.set("k", "first")
+  map.may_fail("p1")
+  map.fork("dies")
+  map.set("k", "unseen")
+  map.mark_dead()
+  map.next_branch("lives")
+  map.join(both)
+  map.may_fail("p2")
+  map.set("k", "second")
+  map.may_fail("p3")
+  map.next_branch("else")
+  map.may_fail("p4")
+  map.join(both)
+  map.next_handler("catch", both)
+  expect map.get("k") == :definitely_set("((old first) second)")
+}
+
+test "a block with no other parts passes each of its points outward" {
+  var map = Words.new()
+  map.begin_block("outer try", has_handlers: true)
+  map.set("k", "a")
+  map.may_fail("p1")
+  map.begin_block("inner")
+  for value in ["b", "c"] {
+    map.set("k", value)
+    map.may_fail(value)
+  }
+
+  map.end_block(both)
+  map.next_handler("catch", both)
+  expect map.get("k") == :definitely_set("((a b) c)")
+}
+
+test "with no block, a failure goes nowhere" {
+  var map = Numbers.new()
+  map.set("k", 1)
+  map.may_fail("p")
+  expect not map.is_dead
+  map.must_fail("q")
+  expect map.is_dead and map.get("k") == :definitely_set(1)
+}
+
+test "ending a block or a fork out of order panics" {
+  sim.allow_panics(1)
+  call = each(0..10)
+  expect tasks.isolated(() => {
+    var map = Numbers.new()
+    map.fork("if")
+    if call >= 2 { map.begin_block("try", has_handlers: call != 2) }
+    if call >= 8 {
+      map.next_handler("catch", larger)
+      map.fork("inner if")
+    }
+
+    match call {
+      0 | 2 | 8 => map.next_handler("catch", larger)
+      1 | 3 | 9 => _ = map.end_block(larger)
+      4 => map.next_branch("else")
+      5 => _ = map.join(larger)
+      6 => _ = map.join_pass("skipped", larger)
+      else => map.jump_to_join(map.depth(), "break")
+    }
+  }) fails tasks.StopReport { .. }
+}
