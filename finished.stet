@@ -43,7 +43,7 @@ type Outcome<V: Owned, Label: Key + Copy + Owned> { position: Size, fact: Fact<V
 
 // Edits are filed by key, so that a join doesn't look at a branch for a key that it left alone.
 pub type Finished<K: Key + Copy + Owned, V: Copy + Owned, Label: Key + Copy + Owned> {
-  branches: List<Frozen<Branch<Label>>>,
+  pub readonly branches: List<Frozen<Branch<Label>>>,
   outcomes: Map<K, List<Outcome<V, Label>>>,
   // The whole map as it was at the fork, and as each finishing branch left it.
   pub readonly start: ProofOnly<Map<K, Fact<V, Label>>>,

@@ -13,7 +13,7 @@ import ./ends {
   End, has_joined_blame, has_joined_value, is_join_of, is_made_from, keeps_lone_value,
 }
 import ./finished { Fact, Finished, Points, fact_of, history_of, status_of }
-import ./history { Branch, History, Role, labels }
+import ./history { Branch, History, Role, answerable, labels }
 import ./join_log { JoinLog, count_up }
 import ./status
 import ./undo_map { UndoMap, Watch, are_changes }
@@ -133,7 +133,8 @@ pub fn ForkMap.mark_dead(edit self) {
 // Says that the current branch goes straight to the join of a fork around it, as a `break` or a
 // `continue` does. `depth` is what `depth()` returned in that fork. What's known here becomes one
 // more of its branches, with this label, and the current branch is then dead. This copies
-// every key that has been touched on the way from that fork to here.
+// every key that has been touched on the way from that fork to here. If a cleanup lies between, the
+// jump waits for it, and arrives when that walk of it ends.
 pub fn ForkMap.jump_to_join(edit self, depth: Size, take label: Label) {
   require @is_fork(depth)
   claim @is_dead and identical(@known, old @known)
@@ -161,12 +162,7 @@ pub fn ForkMap.jump_to_join(edit self, depth: Size, take label: Label) {
     }
   }
 
-  if @is_dead { return }
-  branch = @new_branch(label)
-  touched = @known.changes_since(depth - 1)
-  spec end = End { label: branch.label, facts: @known.entries, touched: touched.keys() }
-  @forks[depth - 1].finished.add(branch, touched, proof_only(end))
-  @mark_dead()
+  if not @is_dead { @send_jump(depth, @new_branch(label)) }
 }
 
 // Returns the number of forks and blocks that are open.
@@ -376,9 +372,29 @@ pub fn ForkMap.join_pass<K, V: Copy + Owned + Equal, Label, E>(
   has_changed
 }
 
-fn ForkMap.new_branch(edit self, take label: Label) -> Frozen<Branch<Label>> {
+fn ForkMap.new_branch(
+  edit self,
+  take label: Label,
+  take carried: List<Frozen<Branch<Label>>> = [],
+) -> Frozen<Branch<Label>> {
   @branch_count = count_up(@branch_count)
-  Frozen.of(Branch { number: @branch_count, label })
+  Frozen.of(Branch { number: @branch_count, label, carried })
+}
+
+// Sends the map to the fork at this depth, or to the first cleanup on the way there.
+fn ForkMap.send_jump(edit self, depth: Size, take branch: Frozen<Branch<Label>>) {
+  holder = @jump_holder(depth)
+  level = if holder is some(at) { @blocks[at].depth - 1 } else { depth - 1 }
+  touched = @known.changes_since(level)
+  spec end = End { label: branch.label, facts: @known.entries, touched: touched.keys() }
+  edit finished = if holder is some(at) {
+    @blocks[at].jumps.get_or_insert(depth, Finished.new(proof_only(@known.saved[level])))
+  } else {
+    @forks[level].finished
+  }
+
+  finished.add(branch, touched, proof_only(end))
+  @mark_dead()
 }
 
 // Adds the current branch to its fork, unless it's dead, and enters this one in its place.

@@ -6,7 +6,17 @@
 part proofs/history
 
 // Branches are numbered in the order that they're entered. Several may have the same label.
-pub data Branch<Label: Owned> { number: Size, label: Label }
+pub data Branch<Label: Owned> {
+  number: Size,
+  label: Label,
+  // For a walk of a cleanup, the failure points or jumps that are passing through it.
+  carried: List<Frozen<Branch<Label>>> = [],
+}
+
+// Returns those that are to blame if the branch goes without a key.
+pub fn answerable<Label: Owned>(branch: Frozen<Branch<Label>>) -> List<Frozen<Branch<Label>>> {
+  if branch.carried.is_empty() { [branch] } else { branch.carried }
+}
 
 pub type History<Label: Owned> =
   | outside_branches
@@ -123,7 +133,7 @@ fn Found.add<Label: Key + Copy + Owned>(edit self, history: History<Label>) {
             })
         }
 
-        if not is_excused[at] { @missing_in.push(branch) }
+        if not is_excused[at] { @missing_in.append(answerable(branch)) }
       }
     }
   }

@@ -3,22 +3,22 @@ import forkmap { Blame, ForkMap }
 import sim
 import tasks
 
-type Numbers = ForkMap<Text, Int, Text>
-type Words = ForkMap<Text, Text, Text>
+pub type Numbers = ForkMap<Text, Int, Text>
+pub type Words = ForkMap<Text, Text, Text>
 
-data Conflict { key: Text }
+pub data Conflict { key: Text }
 
-fn larger(_key: Text, a: Int, b: Int) -> Int { max(a, b) }
+pub fn larger(_key: Text, a: Int, b: Int) -> Int { max(a, b) }
 
-fn must_agree(key: Text, a: Int, b: Int) -> Int {
+pub fn must_agree(key: Text, a: Int, b: Int) -> Int {
   if a != b { fail Conflict { key } }
   a
 }
 
 // The result shows each call of the rule, and the order of its arguments.
-fn both(_key: Text, a: Text, b: Text) -> Text { "({a} {b})" }
+pub fn both(_key: Text, a: Text, b: Text) -> Text { "({a} {b})" }
 
-fn open_and_read(edit map: Numbers) {
+pub fn open_and_read(edit map: Numbers) {
   map.may_fail("open")
   map.set("file", 1)
   map.may_fail("read")
