@@ -18,6 +18,12 @@ type Step =
   | join_pass
   | refused_join  // These two have a rule that always fails.
   | refused_pass
+  | begin_block(Bool, Bool)  // Whether it has handlers, and a cleanup.
+  | may_fail
+  | must_fail
+  | next_handler(Bool)  // These three say whether the rule always fails.
+  | next_cleanup(Bool)
+  | end_block(Bool)
 
 // A value is the kinds that a name may have, with a bit for each.
 type Kinds = u8
@@ -36,14 +42,36 @@ data Branch {
   runs: Set<Run>,
   reasons: Set<Reason> = Set(),
   touched: Set<Name> = Set(),
+  // The labels of the points or jumps that a walk of a cleanup is for.
+  carried: List<Int> = [],
+  // Tells each name's latest edit or join from its others.
+  edits: [Int; 3] = [0; 3],
 }
 
-data Decision { before: Branch, finished: List<Branch> = [] }
+type Destination = past_block | failure | jump(Int)
+type Part = body | handler | walk(Destination) | no_more_walks
 
-data Model { branch: Branch, decisions: List<Decision> = [] }
+data Block {
+  has_handlers: Bool,
+  has_cleanup: Bool,
+  part: Part = :body,
+  points: List<Branch> = [],
+  // The ways out that are waiting for the cleanup.
+  exits: Map<Destination, List<Branch>> = Map(),
+}
+
+data Decision { before: Branch, finished: List<Branch> = [], block: Block? = none }
+
+data Model { branch: Branch, decisions: List<Decision> = [], edit_count: Int = 0 }
+
+fn Model.touch(edit self, name: Name) {
+  @branch.touched.add(name)
+  @edit_count += 1
+  @branch.edits[Int(name)] = @edit_count
+}
 
 fn Model.assign(edit self, name: Name, kinds: Kinds?) {
-  @branch.touched.add(name)
+  @touch(name)
   @branch.reasons.retain(reason => reason.name != name)
   if @branch.label is some(label) {
     @branch.reasons.add(Reason { name, is_set: kinds is not none, label })
@@ -58,46 +86,172 @@ fn Model.assign(edit self, name: Name, kinds: Kinds?) {
 
 fn Model.fork(edit self, label: Int) {
   @decisions.push(Decision { before: @branch })
-  @branch = Branch { ..@branch, label, touched: Set() }
+  @branch = Branch { ..@branch, label, touched: Set(), carried: [] }
 }
 
 fn Model.next_branch(edit self, label: Int?) {
   edit decision = @decisions[@decisions.size - 1]
   if not @branch.runs.is_empty() { decision.finished.push(@branch) }
-  @branch = Branch { ..decision.before, label, touched: Set() }
+  @branch = Branch { ..decision.before, label, touched: Set(), carried: [] }
 }
 
-fn Model.jump(edit self, depth: Int, label: Int) {
-  var jumper = Branch { ..@branch, label }
-  for decision in @decisions[depth..] { jumper.touched.add_all(decision.before.touched) }
-  if not jumper.runs.is_empty() { @decisions[depth - 1].finished.push(jumper) }
-  @branch.runs = Set()
+// Sends a copy of the current branch outward, until it meets its destination or a part of a block
+// that has to see it.
+fn Model.send(edit self, destination: Destination, label: Int?, carried: List<Int> = []) {
+  if @branch.runs.is_empty() { return }
+  var way = Branch { ..@branch, label, carried }
+  for level in reverse 0..@decisions.size {
+    edit decision = @decisions[level]
+    if destination == :jump(level + 1) { return decision.finished.push(way) }
+    if edit decision.block is some(block) {
+      if destination is :failure and block.has_handlers and block.part is :body {
+        return block.points.push(way)
+      }
+
+      if block.has_cleanup and block.part is :body | :handler {
+        return block.exits.get_or_insert(destination, []).push(way)
+      }
+    }
+
+    way.touched.add_all(decision.before.touched)
+  }
+}
+
+fn touched_by(ways: [Branch]) -> Set<Name> { Set.of(ways.flat_map(way => way.touched.keys())) }
+
+fn answerable(way: Branch) -> List<Int> {
+  if way.carried.is_empty() and way.label is some(label) { [label] } else { way.carried }
+}
+
+// Has the current branch go on from wherever any of these ways left off.
+fn Model.merge(edit self, ways: [Branch]) {
+  touched = touched_by(ways)
+  var reasons = Set<Reason>()
+  for way in ways {
+    reasons.add_all(way.reasons)
+    for name in touched.difference(way.touched) {
+      if way.runs.any(run => run[Int(name)] is none) {
+        for label in answerable(way) { reasons.add(Reason { name, is_set: false, label }) }
+      }
+    }
+  }
+
+  @branch.reasons = reasons
+  @branch.runs = Set.of(ways.flat_map(way => way.runs.keys()))
+  for name in touched { @touch(name) }
+}
+
+// Drops the innermost decision, and returns it.
+fn Model.leave(edit self) -> Decision {
+  decision = @decisions.remove(@decisions.size - 1)
+  @branch = decision.before
+  decision
 }
 
 // Returns the names that the finishing branches touched.
 fn Model.join(edit self) -> Set<Name> {
   @next_branch(none)
-  decision = @decisions.remove(@decisions.size - 1)
-  touched = Set.of(decision.finished.flat_map(branch => branch.touched.keys()))
+  decision = @leave()
+  @merge(decision.finished)
+  touched_by(decision.finished)
+}
 
-  var reasons = Set<Reason>()
-  for branch in decision.finished {
-    reasons.add_all(branch.reasons)
-    for name in touched.difference(branch.touched) {
-      if branch.label is some(label) and branch.runs.any(run => run[Int(name)] is none) {
-        reasons.add(Reason { name, is_set: false, label })
-      }
+// One call of the rule.
+data Call { name: Name, a: Kinds, b: Kinds }
+
+fn kinds_in(way: Branch, name: Name) -> Kinds? {
+  var kinds: Kinds = 0
+  for run in way.runs { kinds |= run[Int(name)] else 0 }
+  if kinds == 0 { none } else { kinds }
+}
+
+// The calls that joining these ways takes. Points in a row that have the same edit share its value.
+fn calls_to_join(ways: [Branch], are_points: Bool = false) -> List<Call> {
+  var calls = List<Call>()
+  for name in Name.all {
+    var offers = copy ways
+    if are_points { offers.dedup_by(way => way.edits[Int(name)]) }
+    offers.retain(way => way.touched.has(name))
+    if ways.first_where(way => not way.touched.has(name)) is some(way) { offers.insert(0, way) }
+
+    values = offers.filter_map(way => kinds_in(way, name))
+    var a = values.first() else continue
+    for b in values[1..] {
+      calls.push(Call { name, a, b })
+      a |= b
     }
   }
 
-  @branch = Branch {
-    label: decision.before.label,
-    reasons,
-    runs: Set.of(decision.finished.flat_map(branch => branch.runs.keys())),
-    touched: decision.before.touched.union(touched),
+  calls
+}
+
+fn Model.block(self) -> read Block? { (try @decisions.last()).block }
+
+// These three take a block to its next part, and return the calls of the rule that that needs.
+
+fn Model.next_handler(edit self, label: Int) -> List<Call> {
+  @next_branch(label)
+  edit block = @decisions[@decisions.size - 1].block else panic("it's in a block")
+  calls = if block.part is :body { calls_to_join(block.points, are_points: true) } else { [] }
+  block.part = :handler
+  points = copy block.points
+  @merge(points)
+  calls
+}
+
+fn Model.next_cleanup(edit self, label: Int) -> List<Call> {
+  var block = copy (@block() else panic("it's in a block")), calls = List<Call>()
+  if block.part is :walk(destination) {
+    if destination is not :past_block {
+      @send(destination, none, carried: @branch.carried)
+      @branch.runs = Set()
+    }
+  } else {
+    @next_branch(none)
+    @branch.runs = Set()
+    going_on = replace(edit @decisions[@decisions.size - 1].finished, [])
+    var exits = block.exits.entry_list().sorted_by(exit => exit.key is :failure)
+    block.exits = Map.of(exits, exit => (exit.key, exit.value))
+    if not going_on.is_empty() { block.exits[:past_block] = going_on }
+    for destination, ways in block.exits { calls += calls_to_join(ways, destination is :failure) }
   }
 
-  touched
+  block.part = :no_more_walks
+  if block.exits.entry_list().first() is some(exit) {
+    block.exits.retain((destination, _) => destination != exit.key)
+    block.part = :walk(exit.key)
+    @next_branch(label)
+    @merge(exit.value)
+    @branch.carried = exit.value.flat_map(answerable)
+  }
+
+  @decisions[@decisions.size - 1].block = block
+  calls
+}
+
+// If the rule is refused, this stops short of the join.
+fn Model.end_block(edit self, is_refused: Bool) -> List<Call> {
+  var ended = copy self
+  ended.next_branch(none)
+  calls = calls_to_join(ended.leave().finished)
+  if calls.is_empty() or not is_refused { _ = @join() }
+  calls
+}
+
+fn Model.is_fork(self, depth: Int) -> Bool {
+  @decisions.get(depth - 1) is some(decision) and decision.block is none
+}
+
+// Whether the step is one that ends a part of a block, and may come next.
+fn Model.allows(self, step: Step) -> Bool {
+  block = @block() else return false
+  has_had_handlers = not block.has_handlers or block.part is not :body
+  match step {
+    :next_handler(_) => block.has_handlers and block.part is :body | :handler
+    :next_cleanup(_) => has_had_handlers and block.has_cleanup and block.part is not :no_more_walks
+    :end_block(_) => has_had_handlers and (not block.has_cleanup or block.part is :no_more_walks)
+    else => false
+  }
 }
 
 // Joins with a rule that always fails, and returns whether the rule was needed. If so, the script
@@ -112,11 +266,7 @@ fn Model.refuse(edit self) -> Bool {
     touched_count + min(holders.size - touched_count, 1) > 1
   })
 
-  if has_two_values {
-    self = Model { branch: decision.before, decisions: ended.decisions }
-  } else {
-    _ = @join()
-  }
+  if has_two_values { self = Model { ..ended, branch: decision.before } } else { _ = @join() }
 
   has_two_values
 }
@@ -141,8 +291,43 @@ data Refused {}
 
 fn refuse(_name: Name, _a: Kinds, _b: Kinds) -> Kinds { fail Refused {} }
 
+// Takes a step that ends a part of a block, and compares each call of the rule with the model's.
+fn end_part(edit map: Checked, edit model: Model, label: Int, step: Step, is_refused: Bool) {
+  var calls = List<Call>(), has_failed = false, expected = List<Call>()
+  {
+    if step is :next_handler(_) {
+      expected = model.next_handler(label)
+      map.next_handler(label, (name, a, b) => record(edit calls, Call { name, a, b }, is_refused))
+    } else if step is :next_cleanup(_) {
+      expected = model.next_cleanup(label)
+      is_due =
+        map.next_cleanup(label, (name, a, b) => record(edit calls, Call { name, a, b }, is_refused))
+      expect is_due == (model.block()?.part is some(:walk(_)))
+    } else {
+      expected = model.end_block(is_refused)
+      map.end_block((name, a, b) => record(edit calls, Call { name, a, b }, is_refused))
+    }
+  } catch Refused(_) {
+    has_failed = true
+  }
+
+  expect has_failed == (is_refused and not expected.is_empty())
+  if has_failed {
+    _ = model.leave()
+  } else {
+    expect calls.sorted_by(call => Int(call.name)) == expected.sorted_by(call => Int(call.name))
+  }
+}
+
+fn record(edit calls: List<Call>, call: Call, is_refused: Bool) -> Kinds {
+  if is_refused { fail Refused {} }
+  calls.push(call)
+  call.a | call.b
+}
+
 // A branch's label is the number of the step that enters it.
 fn take_step(edit map: Checked, edit model: Model, label: Int, step: Step) {
+  is_in_fork = model.is_fork(map.depth())
   match step {
     :set(name, kind) => {
       map.set(name, only(kind))
@@ -156,7 +341,7 @@ fn take_step(edit map: Checked, edit model: Model, label: Int, step: Step) {
       map.fork(label)
       model.fork(label)
     }
-    :next_branch => if map.depth() > 0 {
+    :next_branch => if is_in_fork {
       map.next_branch(label)
       model.next_branch(label)
     }
@@ -167,10 +352,13 @@ fn take_step(edit map: Checked, edit model: Model, label: Int, step: Step) {
     }
     :jump(pick) => if map.depth() > 0 {
       depth = Int(pick) % map.depth() + 1
+      expect map.is_fork(depth) == model.is_fork(depth)
+      if not model.is_fork(depth) { return }
       map.jump_to_join(depth, label)
-      model.jump(depth, label)
+      model.send(:jump(depth), label)
+      model.branch.runs = Set()
     }
-    :join => if map.depth() > 0 {
+    :join => if is_in_fork {
       touched = model.join()
       examined = map.join((name, a, b) => {
         expect touched.has(name)
@@ -179,7 +367,7 @@ fn take_step(edit map: Checked, edit model: Model, label: Int, step: Step) {
 
       expect Set.of(examined) == touched and examined.size == touched.size
     }
-    :join_pass => if map.depth() > 0 {
+    :join_pass => if is_in_fork {
       model.next_branch(label)
       before = Name.all.map(name => model.status(name))
       touched = model.join()
@@ -190,25 +378,55 @@ fn take_step(edit map: Checked, edit model: Model, label: Int, step: Step) {
 
       expect has_changed == (Name.all.map(name => model.status(name)) != before)
     }
-    :refused_join => if map.depth() > 0 {
+    :refused_join => if is_in_fork {
       var has_failed = false
       _ = map.join(refuse) catch _ { has_failed = true }
       expect has_failed == model.refuse()
     }
-    :refused_pass => if map.depth() > 0 {
+    :refused_pass => if is_in_fork {
       var has_failed = false
       _ = map.join_pass(label, refuse) catch _ { has_failed = true }
       model.next_branch(label)
       expect has_failed == model.refuse()
     }
+    :begin_block(has_handlers, has_cleanup) => {
+      map.begin_block(label, has_handlers, has_cleanup)
+      model.fork(label)
+      model.decisions[model.decisions.size - 1].block = Block { has_handlers, has_cleanup }
+    }
+    :may_fail => {
+      map.may_fail(label)
+      model.send(:failure, label)
+    }
+    :must_fail => if map.depth() > 0 {
+      map.must_fail(label)
+      model.send(:failure, label)
+      model.branch.runs = Set()
+    }
+    :next_handler(is_refused) | :next_cleanup(is_refused) | :end_block(is_refused) => {
+      if model.allows(step) { end_part(edit map, edit model, label, step, is_refused) }
+    }
   }
+}
+
+// The step that comes closest to ending the innermost fork or block.
+fn Model.closing_step(self) -> Step {
+  steps: List<Step> = [:end_block(false), :next_cleanup(false), :next_handler(false)]
+  steps.first_where(step => @allows(step)) else :join
 }
 
 fn compare(steps: [Step]) {
   var map = Checked.new(), model = Model { branch: Branch { runs: Set.of([[none; 3]]) } }
-  for label, step in steps + List.filled(steps.count(step => step is :fork), Step.join) {
-    take_step(edit map, edit model, label, step)
+  var label = 0
+  while label < steps.size or map.depth() > 0 {
+    // In a block, a `join` stands for whichever step comes next, so that blocks often end.
+    step = steps.get(label) else :join
+    take_step(edit map, edit model, label, if step is :join { model.closing_step() } else { step })
+    label += 1
     expect map.depth() == model.decisions.size
+    expect map.can_start_handler() == model.allows(:next_handler(false))
+    expect map.can_start_cleanup() == model.allows(:next_cleanup(false))
+    expect map.can_end_block() == model.allows(:end_block(false))
     expect map.is_dead == model.branch.runs.is_empty()
     if map.is_dead { continue }
 
@@ -248,4 +466,30 @@ test "it agrees on long scripts whose branches mostly finish" (seed: u32) {
       else => :join
     }
   }))
+}
+
+test "it agrees on long scripts with blocks" (seed: u32) {
+  var rng = random.new(seed)
+  for _ in 0..5 {
+    compare(List.filled_by(150, _ => {
+      name = Name.all[rng.below(3)]
+      match rng.below(60) {
+        0..=9 => Step.set(name, Kind.all[rng.below(3)])
+        10..=13 => :unset(name)
+        14..=17 => :fork
+        18..=22 => :next_branch
+        23 => :mark_dead
+        24..=26 => :jump(u8(rng.below(256)))
+        27 => :join_pass
+        28 => :refused_join
+        29..=32 => :begin_block(rng.below(2) == 0, rng.below(2) == 0)
+        33..=40 => :may_fail
+        41 => :must_fail
+        42..=43 => :next_handler(rng.below(4) == 0)
+        44 => :next_cleanup(true)
+        45 => :end_block(true)
+        else => :join
+      }
+    }))
+  }
 }
