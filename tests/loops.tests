@@ -17,6 +17,11 @@ type Step =
   | repeat_loop
   | choose(List<Step>, List<Step>)
   | repeat(List<Step>)
+  | may_fail
+  | must_fail
+  | guard(Block)
+
+data Block { body: List<Step>, handlers: List<List<Step>>, cleanup: List<Step>? }
 
 type Checked = ForkMap<Name, Kinds, Text>
 
@@ -31,11 +36,32 @@ fn answer(map: Checked) -> List<Answer> {
   Name.all.map(name => Answer { status: map.get(name), blame: map.blame(name) })
 }
 
+// A cleanup's walks each pass the same steps, so their answers are put together.
+fn combine(first: Answer, second: Answer) -> Answer {
+  kinds = (first.status.value() else 0) | (second.status.value() else 0)
+  Answer {
+    status: match (first.status, second.status) {
+      (:definitely_set(_), :definitely_set(_)) => :definitely_set(kinds)
+      (:unset, :unset) => :unset
+      else => :possibly_set(kinds)
+    },
+    blame: Blame {
+      set_by: first.blame.set_by + second.blame.set_by,
+      missing_in: first.blame.missing_in + second.blame.missing_in,
+    },
+  }
+}
+
+fn note(edit answers: Answers, place: Text, latest: List<Answer>) {
+  edit noted = answers.get_or_insert(place, latest)
+  for at, answer in latest { noted[at] = combine(noted[at], answer) }
+}
+
 // A step is known by its place, which is the label of its branch and its position there.
 fn walk(steps: [Step], branch: Str, loop_depth: Size?, edit map: Checked, edit answers: Answers) {
   for at, step in steps {
     place = "{branch} {at}"
-    if not map.is_dead { answers[place] = answer(map) }
+    if not map.is_dead { note(edit answers, place, answer(map)) }
     match step {
       :set(name, kinds) => map.set(name, kinds)
       :unset(name) => map.unset(name)
@@ -52,9 +78,26 @@ fn walk(steps: [Step], branch: Str, loop_depth: Size?, edit map: Checked, edit a
       }
       :repeat(body) => {
         map.fork("{place} loop")
-        while walk_pass(body, place, edit map, edit answers) {}
+        var unsettled: Answers = Map()
+        while walk_pass(body, place, edit map, edit unsettled) {}
         _ = walk_pass(body, place, edit map, edit answers)
         map.join(either)
+      }
+      :may_fail => map.may_fail(place)
+      :must_fail => map.must_fail(place)
+      :guard(block) => {
+        map.begin_block("{place} try", not block.handlers.is_empty(), block.cleanup is not none)
+        walk(block.body, "{place} try", loop_depth, edit map, edit answers)
+        for number, handler in block.handlers {
+          map.next_handler("{place} catch {number}", either)
+          walk(handler, "{place} catch {number}", loop_depth, edit map, edit answers)
+        }
+
+        while block.cleanup is some(cleanup) and map.next_cleanup("{place} finally", either) {
+          walk(cleanup, "{place} finally", loop_depth, edit map, edit answers)
+        }
+
+        map.end_block(either)
       }
     }
   }
@@ -91,14 +134,23 @@ fn assign(ways: Ways, name: Name, kinds: Kinds?, branch: Text) -> Ways {
   }))
 }
 
-// The ways that have jumped out of a loop's body.
-data Jumps { left: Ways = Set(), repeated: Ways = Set() }
+type Exit = leave_script | leave_loop | repeat_loop | failure
 
-data Model { reached: Map<Text, Ways> = Map(), left_script: Ways = Set(), loops: List<Jumps> = [] }
+// `left` has the ways that have jumped or failed, and haven't arrived yet.
+data Model { reached: Map<Text, Ways> = Map(), left: Map<Exit, Ways> = Map(), loop_count: Int = 0 }
+
+fn Model.leave(edit self, exit: Exit, ways: Ways) { @left.get_or_insert(exit, Set()).add_all(ways) }
+
+fn Model.arrive(edit self, exit: Exit) -> Ways { @left.swap_remove(exit) else Set() }
 
 // Returns the ways that get to the end of the steps.
 fn Model.follow(edit self, steps: [Step], branch: Text, start: Ways) -> Ways {
-  var ways = enter(start, branch)
+  @go_through(steps, branch, enter(start, branch))
+}
+
+// A way doesn't count as entering a cleanup, so that can only be blamed for its own edits.
+fn Model.go_through(edit self, steps: [Step], branch: Text, start: Ways) -> Ways {
+  var ways = copy start
   for at, step in steps {
     if ways.is_empty() { break }
     place = "{branch} {at}"
@@ -107,23 +159,26 @@ fn Model.follow(edit self, steps: [Step], branch: Text, start: Ways) -> Ways {
       :set(name, kinds) => ways = assign(ways, name, kinds, branch)
       :unset(name) => ways = assign(ways, name, none, branch)
       :stop => return Set()
-      :leave_script => {
-        @left_script.add_all(enter(ways, place))
+      :leave_script | :must_fail => {
+        @leave(if step is :must_fail { :failure } else { :leave_script }, enter(ways, place))
         return Set()
       }
-      :leave_loop => if edit @loops.last() is some(jumps) {
-        jumps.left.add_all(enter(ways, place))
+      :leave_loop | :repeat_loop => if @loop_count > 0 {
+        @leave(if step is :leave_loop { :leave_loop } else { :repeat_loop }, enter(ways, place))
         return Set()
       }
-      :repeat_loop => if edit @loops.last() is some(jumps) {
-        jumps.repeated.add_all(enter(ways, place))
-        return Set()
-      }
+      :may_fail => @leave(:failure, enter(ways, place))
       :choose(if_so, if_not) => {
         first = @follow(if_so, "{place} if", ways)
         ways = first.union(@follow(if_not, "{place} else", ways))
       }
-      :repeat(body) => ways = @follow_loop(body, place, ways)
+      :repeat(_) | :guard(_) => {
+        // These only see the ways that leave from inside them.
+        earlier = replace(edit @left, Map())
+        if step is :repeat(body) { ways = @follow_loop(body, place, ways) }
+        if step is :guard(block) { ways = @follow_block(block, place, ways) }
+        for exit, others in earlier { @leave(exit, others) }
+      }
     }
   }
 
@@ -134,13 +189,32 @@ fn Model.follow(edit self, steps: [Step], branch: Text, start: Ways) -> Ways {
 fn Model.follow_loop(edit self, body: [Step], place: Str, start: Ways) -> Ways {
   var at_top = enter(start, "{place} skipped")
   loop {
-    @loops.push(Jumps {})
+    @loop_count += 1
     finished = @follow(body, "{place} body", at_top)
-    jumps = @loops.remove(@loops.size - 1)
-    came_around = finished.union(jumps.repeated)
-    if at_top.has_all(came_around) { return enter(at_top, "{place} loop").union(jumps.left) }
+    @loop_count -= 1
+    came_around = finished.union(@arrive(:repeat_loop))
+    if at_top.has_all(came_around) { break }
     at_top.add_all(came_around)
   }
+
+  enter(at_top, "{place} loop").union(@arrive(:leave_loop))
+}
+
+fn Model.follow_block(edit self, block: Block, place: Str, start: Ways) -> Ways {
+  var going_on = @follow(block.body, "{place} try", start)
+  if not block.handlers.is_empty() {
+    caught = @arrive(:failure)
+    for number, handler in block.handlers {
+      going_on.add_all(@follow(handler, "{place} catch {number}", caught))
+    }
+  }
+
+  cleanup = block.cleanup else return going_on
+  for exit, ways in replace(edit @left, Map()) {
+    @leave(exit, @go_through(cleanup, "{place} finally", ways))
+  }
+
+  @go_through(cleanup, "{place} finally", going_on)
 }
 
 fn expect_to_agree(answer: Answer, ways: [Way]) {
@@ -179,7 +253,7 @@ fn compare(steps: [Step]) {
 
   var model = Model {}
   finished = model.follow(steps, "script", Set.of(Name.all.map(name => Way { name })))
-  at_end = finished.union(model.left_script)
+  at_end = finished.union(model.arrive(:leave_script))
   if not at_end.is_empty() { model.reached["end"] = at_end }
 
   expect Set.of(answers.keys()) == Set.of(model.reached.keys())
@@ -209,4 +283,35 @@ fn draw_steps(edit rng: random.Rng, levels: Size) -> List<Step> {
 test "statuses and blame agree with every way through a script with loops" (seed: u32) {
   var rng = random.new(seed)
   for _ in 0..10 { compare(draw_steps(edit rng, 3) + draw_steps(edit rng, 3)) }
+}
+
+fn draw_guarded_steps(edit rng: random.Rng, levels: Size) -> List<Step> {
+  List.filled_by(rng.below(5), _ => {
+    name = Name.all[rng.below(2)]
+    match rng.below(if levels > 0 { 32 } else { 20 }) {
+      0..=6 => Step.set(name, u8(1 << rng.below(2)))
+      7..=9 => :unset(name)
+      10 => :stop
+      11 => :leave_script
+      12 => :leave_loop
+      13 => :repeat_loop
+      14..=18 => :may_fail
+      19 => :must_fail
+      20..=23 =>
+        :choose(draw_guarded_steps(edit rng, levels - 1), draw_guarded_steps(edit rng, levels - 1))
+      24..=26 => :repeat(draw_guarded_steps(edit rng, levels - 1))
+      else => :guard(Block {
+        body: draw_guarded_steps(edit rng, levels - 1),
+        handlers: List.filled_by(rng.below(3), _ => draw_guarded_steps(edit rng, levels - 1)),
+        cleanup: if rng.below(3) > 0 { draw_guarded_steps(edit rng, levels - 1) } else { none },
+      })
+    }
+  })
+}
+
+test "they also agree where blocks, forks and loops nest in one another" (seed: u32) {
+  var rng = random.new(seed)
+  for _ in 0..10 {
+    compare(draw_guarded_steps(edit rng, 3) + draw_guarded_steps(edit rng, 3))
+  }
 }
