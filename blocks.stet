@@ -3,8 +3,8 @@
 // A block is a fork whose branches are its body, its handlers and then the walks of its cleanup. It
 // also holds the failures and jumps that are made in it, until the part that they start is walked.
 //
-// A call that moves a block on takes it off the list while it does so. What's left is a plain fork,
-// and a failure or a jump from there goes outward.
+// A call that moves a block on takes it off the list while it does so. A failure or a jump from
+// there then goes outward, and if the rule fails, there's only the fork to drop.
 
 part of forkmap
 
@@ -56,6 +56,7 @@ pub fn ForkMap.begin_block(
 ) {
   outer_holder = @failure_holder()
   @fork(label)
+  @forks[@forks.size - 1].is_block = true
   @blocks.push(Block {
     depth: @depth(),
     has_handlers,
@@ -92,7 +93,7 @@ pub fn ForkMap.next_handler<K, V, Label, E>(
   require @can_start_handler()
 
   var block = @blocks.remove(@blocks.size - 1)
-  @next_branch(label)
+  @move_to(@new_branch(label))
   if block.caught is none {
     block.caught = @meet_failures(block.failures, rule) catch e {
       _ = @end_branch()
@@ -156,6 +157,7 @@ pub fn ForkMap.end_block<K, V, Label, E>(
   require @can_end_block()
 
   _ = @blocks.pop()
+  @forks[@forks.size - 1].is_block = false
   @join(rule)
 }
 

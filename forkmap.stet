@@ -27,6 +27,8 @@ type Fork<K: Key + Copy + Owned, V: Copy + Owned, Label: Key + Copy + Owned> {
   current: Frozen<Branch<Label>>,
   // Whether the fork is inside a dead branch, which makes all of its own branches dead.
   is_in_dead_branch: Bool,
+  // Whether its branches are the parts of a block.
+  is_block: Bool,
   finished: Finished<K, V, Label>,
 }
 
@@ -35,7 +37,6 @@ pub type ForkMap<K: Key + Copy + Owned, V: Copy + Owned, Label: Key + Copy + Own
   // It has a checkpoint for each open fork.
   known: UndoMap<K, Fact<V, Label>>,
   forks: List<Fork<K, V, Label>>,
-  // Each open block has one of the forks, whose branches are its parts.
   blocks: List<Block<K, V, Label>>,
   branch_count: Size,
   joins: JoinLog<K, V, Label>,
@@ -170,7 +171,7 @@ pub fn ForkMap.depth(self) -> Size { @forks.size }
 
 // Returns whether there's an open fork at this depth, and not a block.
 pub fn ForkMap.is_fork(self, depth: Size) -> Bool {
-  1 <= depth <= @depth() and @blocks.last_where(block => block.depth <= depth)?.depth != depth
+  1 <= depth <= @depth() and not @forks[depth - 1].is_block
 }
 
 // Starts a decision, and enters its first branch.
@@ -187,6 +188,7 @@ pub fn ForkMap.fork(edit self, take label: Label) {
   @forks.push(Fork {
     current,
     is_in_dead_branch: @is_dead,
+    is_block: false,
     finished: Finished.new(proof_only(@known.entries)),
   })
 }

@@ -1,5 +1,6 @@
 // Runs scripts so large that they'd take many minutes if a fork, a join or a jump cost more than
-// the keys that its branches touched. Each takes about a second at most, and fails if it takes 30.
+// the keys that its branches touched, or a block's body more than its edits plus its points. Each
+// takes a second or two at most, and fails if it takes 30.
 import forkmap { ForkMap }
 
 type Numbers = ForkMap<Int, Int, Int>
@@ -141,6 +142,88 @@ fn blame_for_every_key(count: Int) -> Bool {
   true
 }
 
+// A point mustn't pay for the edits before it, nor a key for the points.
+fn a_point_after_each_edit(count: Int) -> Bool {
+  var map = Numbers.new()
+  map.begin_block(-1, has_handlers: true)
+  for key in 0..count {
+    map.set(key, key)
+    map.may_fail(key)
+  }
+
+  map.next_handler(-2, larger)
+  is_right = map.get(0) == :definitely_set(0)
+    and map.keys().count(key => map.get(key) == :possibly_set(key)) == count - 1
+    and map.blame(count - 1).missing_in == List.filled_by(count - 1, point => point)
+  map.end_block(larger).size == count and is_right
+}
+
+// Each point is in a decision, whose edit has been rolled back by the next one. None may pay for
+// the forks between it and the block, or for the body's other edits.
+fn points_in_decisions(count: Int) -> Bool {
+  var map = Numbers.new()
+  map.begin_block(-1, has_handlers: true)
+  for _ in 0..count { map.fork(-2) }
+  for key in 0..count { map.set(key, 0) }
+  for key in 0..count {
+    map.fork(-3)
+    map.unset(key)
+    map.must_fail(key)
+    map.next_branch(-4)
+    map.join(larger)
+  }
+
+  map.mark_dead()
+  for _ in 0..count { map.join(larger) }
+  map.next_handler(-5, larger)
+  map.get(count - 1) == :possibly_set(0) and map.blame(count - 1).missing_in == [-3]
+}
+
+// Each block's failure goes through its cleanup to a body that has touched every key, and past as
+// many blocks that have nothing to do with it.
+fn many_blocks(count: Int) -> Bool {
+  var map = Numbers.new()
+  map.begin_block(-1, has_handlers: true)
+  for _ in 0..count { map.begin_block(-2) }
+  for key in 0..count { map.set(key, 0) }
+  for key in 0..count {
+    map.begin_block(-3, has_cleanup: true)
+    map.may_fail(key)
+    while map.next_cleanup(-4, larger) { map.set(key, 1) }
+    map.end_block(larger)
+  }
+
+  map.mark_dead()
+  for _ in 0..count { map.end_block(larger) }
+  map.next_handler(-5, larger)
+  map.get(count - 1) == :definitely_set(1)
+}
+
+// The ways through one walk mustn't each pay for the keys that the others touched.
+fn many_ways_through_a_cleanup(count: Int) -> Bool {
+  var map = Numbers.new()
+  map.begin_block(-1, has_handlers: true)
+  map.fork(-2)
+  map.begin_block(-3, has_cleanup: true)
+  for key in 0..count {
+    map.fork(-4)
+    map.set(key, 1)
+    map.may_fail(key)
+    map.jump_to_join(2, key)
+    map.next_branch(-5)
+    map.join(larger)
+  }
+
+  while map.next_cleanup(-6, larger) {}
+  map.end_block(larger)
+  map.set(count, 1)
+  map.may_fail(-7)
+  map.join(larger)
+  jumps_blamed = map.blame(count).missing_in.size
+  map.next_handler(-8, larger)
+  jumps_blamed == count and map.blame(count).missing_in.size == count
+}
+
 // The size doubles up to half a million, so that slow code fails in minutes and not in hours.
 fn timed(case: Str, run: fn(Int) -> Bool) {
   for halvings in reverse 0..6 {
@@ -163,4 +246,8 @@ fn main() {
   timed("many jumps to one join", many_jumps_to_one_join)
   timed("many abandoned edits", many_abandoned_edits)
   timed("blame for every key", blame_for_every_key)
+  timed("a point after each edit", a_point_after_each_edit)
+  timed("points in decisions", points_in_decisions)
+  timed("many blocks", many_blocks)
+  timed("many ways through a cleanup", many_ways_through_a_cleanup)
 }
