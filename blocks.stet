@@ -135,7 +135,7 @@ pub fn ForkMap.next_cleanup<K, V, Label, E>(
   }
 
   if block.due.pop() is some(walk) {
-    @move_to(@new_branch(label, carried: walk.meeting.ways.flat_map(answerable)))
+    @move_to(@new_branch(label, carried: Frozen.of(walk.meeting.ways.flat_map(answerable))))
     @start_from(walk.meeting)
     block.stage = :cleanup(walk.destination)
   } else {

@@ -347,7 +347,9 @@ fn join_histories<V: Owned, Label: Key + Copy + Owned>(
 ) -> History<Label> {
   claim is_merger(result, number, is_pass, branches.value, inherited, outcomes)
 
-  var sources = outcomes.map(outcome => outcome.fact.history)
+  var sources = List<History<Label>>()
+  sources.reserve(outcomes.size + 1)
+  for outcome in outcomes { sources.push(outcome.fact.history) }
   if inherited is some(fact) { sources.push(fact.history) }
 
   :joined(Frozen.of(Join {

@@ -377,7 +377,7 @@ pub fn ForkMap.join_pass<K, V: Copy + Owned + Equal, Label, E>(
 fn ForkMap.new_branch(
   edit self,
   take label: Label,
-  take carried: List<Frozen<Branch<Label>>> = [],
+  take carried: Frozen<List<Frozen<Branch<Label>>>>? = none,
 ) -> Frozen<Branch<Label>> {
   @branch_count = count_up(@branch_count)
   Frozen.of(Branch { number: @branch_count, label, carried })

@@ -10,12 +10,12 @@ pub data Branch<Label: Owned> {
   number: Size,
   label: Label,
   // For a walk of a cleanup, the failure points or jumps that are passing through it.
-  carried: List<Frozen<Branch<Label>>> = [],
+  carried: Frozen<List<Frozen<Branch<Label>>>>? = none,
 }
 
 // Returns those that are to blame if the branch goes without a key.
 pub fn answerable<Label: Owned>(branch: Frozen<Branch<Label>>) -> List<Frozen<Branch<Label>>> {
-  if branch.carried.is_empty() { [branch] } else { branch.carried }
+  if branch.carried is some(ways) { ways.value } else { [branch] }
 }
 
 pub type History<Label: Owned> =
