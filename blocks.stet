@@ -19,12 +19,17 @@ type Meeting<K: Key + Copy + Owned, V: Copy + Owned, Label: Key + Copy + Owned> 
   ways: List<Frozen<Branch<Label>>>,
   // What the keys that they touched come out as.
   joined: Map<K, Fact<V, Label>>,
+  // The whole map as it was before the block, and as each way left it.
+  start: ProofOnly<Map<K, Fact<V, Label>>>,
+  ends: ProofOnly<List<End<K, V, Label>>>,
 }
-
-type Walk<K: Key + Copy + Owned, V: Copy + Owned, Label: Key + Copy + Owned> {
-  destination: Destination,
-  meeting: Meeting<K, V, Label>,
-}
+  claim @ends.size == @ways.size
+  claim every key: K {
+    @ends.is_empty() or is_join_of(status_of(@facts_for(key), key), @ends, key)
+  }
+  claim every key, fact in @joined {
+    fact.history is :joined(_) and has_joined_blame(fact.history, @ends, key, is_pass: false)
+  }
 
 type Block<K: Key + Copy + Owned, V: Copy + Owned, Label: Key + Copy + Owned> {
   // The depth of its fork.
@@ -36,15 +41,22 @@ type Block<K: Key + Copy + Owned, V: Copy + Owned, Label: Key + Copy + Owned> {
   outer_holder: Size?,
   // The body's failures, and from the first handler on, the handlers'.
   failures: Points<K, V, Label>,
-  // It catches up at each of those failures.
-  watch: Watch<K>,
   // The jumps that are waiting for the cleanup, by the depth that they're going to.
   jumps: Map<Size, Finished<K, V, Label>>,
   // What each handler starts from, once the body has ended.
   caught: Meeting<K, V, Label>?,
-  // The walks of the cleanup that are still due, with the next one last.
-  due: List<Walk<K, V, Label>>,
+  // What each walk of the cleanup starts from, in order, and how many of them have been entered.
+  walks: Map<Destination, Meeting<K, V, Label>>,
+  walk_count: Size,
 }
+  claim @depth == @failures.watch.level + 1
+  claim every target, jumps in @jumps { 1 <= target < @depth and identical(jumps.start, @start()) }
+  claim if @stage is :body | :handler { (@caught is none) == (@stage is :body) }
+  claim if @caught is some(meeting) { identical(meeting.start, @start()) }
+  claim every destination, meeting in @walks { meeting.is_due(destination, @depth, @start()) }
+  claim if @stage is :cleanup(:jump(target)) { 1 <= target < @depth }
+  claim if @stage is :body | :handler { @walk_count == 0 }
+  claim if @stage is :cleaned_up { @walk_count >= @walks.size }
 
 // Starts a guarded block, and enters its body. Say which other parts it has, since that decides
 // where its failures and jumps go.
@@ -54,31 +66,55 @@ pub fn ForkMap.begin_block(
   has_handlers: Bool = false,
   has_cleanup: Bool = false,
 ) {
-  outer_holder = @failure_holder()
+  claim @depth() == (old self).depth() + 1 and @keeps_forks(@depth() - 1, old self)
+  claim @is_at_fork() and every key: K { identical(@get(key), (old self).get(key)) }
+  claim @is_dead == old @is_dead and @innermost().is_in_dead_branch == @is_dead
+  claim @innermost().finished.ends.is_empty() and every key: K { not @will_join(key) }
+  claim @keeps_blocks((old @blocks).size, old self) and @blocks.size == (old @blocks).size + 1
+  claim @innermost_block() is some(block)
+    and block.stage is :body
+    and block.has_handlers == has_handlers
+    and block.has_cleanup == has_cleanup
+    and block.failures.ends.is_empty()
+    and block.jumps.is_empty()
+
   @fork(label)
-  @forks[@forks.size - 1].is_block = true
-  @blocks.push(Block {
+  @resume(Block {
     depth: @depth(),
     has_handlers,
     has_cleanup,
     stage: :body,
-    outer_holder,
-    failures: Points.new(proof_only(@known.entries)),
-    watch: @known.watch(),
+    outer_holder: failure_holder(@blocks),
+    failures: @new_points(),
     jumps: Map(),
     caught: none,
-    due: [],
+    walks: Map(),
+    walk_count: 0,
   })
 }
 
 // Says that the current branch may fail here, and may carry on. This takes time for the edits since
 // the last such point.
 pub fn ForkMap.may_fail(edit self, take label: Label) {
+  claim identical(@known, old @known) and identical(@forks, old @forks) and @is_dead == old @is_dead
+  claim if @is_dead {
+    identical(self, old self)
+  } else {
+    have_failure(@blocks, old @blocks, @known.entries)
+  }
+
   if not @is_dead { @send_failure(@new_branch(label)) }
 }
 
 // Says that the current branch fails here, so it's then dead.
 pub fn ForkMap.must_fail(edit self, take label: Label) {
+  claim identical(@known, old @known) and identical(@forks, old @forks) and @is_dead
+  claim if old @is_dead {
+    identical(self, old self)
+  } else {
+    have_failure(@blocks, old @blocks, @known.entries)
+  }
+
   @may_fail(label)
   @mark_dead()
 }
@@ -91,22 +127,46 @@ pub fn ForkMap.next_handler<K, V, Label, E>(
   rule: fn(K, V, V) -> V fails E,
 ) fails E {
   require @can_start_handler()
+  spec before = (old self).last_block()
+  spec points = before.points()
+  claim @keeps_forks((old self).depth() - 1, old self)
+    and @keeps_blocks((old @blocks).size - 1, old self)
+  claim if fails { @has_dropped_block(old self) }
+  claim if succeeds {
+    @innermost_block() is some(block)
+      and block.is_later(before)
+      and block.stage is :handler
+      and identical(block.points(), points)
+      and identical(block.jumps, before.jumps)
+      and identical(@innermost().finished.ends, (old self).finishing())
+      and @is_dead == ((old self).innermost().is_in_dead_branch or points.is_empty())
+  }
 
-  var block = @blocks.remove(@blocks.size - 1)
+  // Each handler starts from the same join of the body's points, whatever the others did.
+  claim if succeeds {
+    @last_block().caught is some(caught) and @starts_from(caught) and identical(caught.ends, points)
+  }
+
+  claim if succeeds and before.stage is :handler { identical(@last_block(), before) }
+
+  claim if succeeds and before.stage is :body { @last_block().failures.ends.is_empty() }
+  claim if succeeds and not points.is_empty() {
+    every key: K { is_join_of(@get(key), points, key) }
+  }
+
+  var block = @suspend()
   @move_to(@new_branch(label))
   if block.caught is none {
-    block.caught = @meet_failures(block.failures, rule) catch e {
+    caught = @meet_failures(block.failures, rule) catch e {
       _ = @end_branch()
       fail e
     }
 
-    block.stage = :handler
-    block.failures = Points.new(proof_only(@known.entries))
-    block.watch = @known.watch()
+    block = Block { ..block, stage: :handler, failures: @new_points(), caught }
   }
 
   if block.caught is some(caught) { @start_from(caught) }
-  @blocks.push(block)
+  @resume(block)
 }
 
 // Ends a block's body, its last handler or a walk of its cleanup. If a walk is due, this enters it
@@ -123,27 +183,40 @@ pub fn ForkMap.next_cleanup<K, V, Label, E>(
   rule: fn(K, V, V) -> V fails E,
 ) -> Bool fails E {
   require @can_start_cleanup()
+  spec before = (old self).last_block()
+  claim if fails { @has_dropped_block(old self) }
+  claim if succeeds { @innermost_block() is some(block) and block.is_later(before) }
 
-  var block = @blocks.remove(@blocks.size - 1)
+  // There's a walk as long as any destination has ways that are waiting for one. It starts from the
+  // join of just those, and the other destinations' go on waiting.
+  claim if succeeds {
+    if @last_block().stage is :cleanup(walked) {
+      result
+        and not (old self).waiting(walked).is_empty()
+        and (every key: K { is_join_of(@get(key), (old self).waiting(walked), key) })
+        and every other: Destination {
+          identical(@waiting(other), if other == walked { [] } else { (old self).waiting(other) })
+        }
+    } else {
+      not result
+        and @last_block().stage is :cleaned_up
+        and every destination: Destination { (old self).waiting(destination).is_empty() }
+    }
+  }
+
+  var block = @suspend()
   if block.stage is :cleanup(destination) {
     @end_walk(destination)
   } else {
-    block.due = @plan_walks(block, rule) catch e {
+    block.walks = @plan_walks(block, rule) catch e {
       _ = @end_branch()
       fail e
     }
   }
 
-  if block.due.pop() is some(walk) {
-    @move_to(@new_branch(label, carried: Frozen.of(walk.meeting.ways.flat_map(answerable))))
-    @start_from(walk.meeting)
-    block.stage = :cleanup(walk.destination)
-  } else {
-    block.stage = :cleaned_up
-  }
-
-  is_walk_due = block.stage is :cleanup(_)
-  @blocks.push(block)
+  is_walk_due = block.walk_count < block.walks.size
+  if is_walk_due { @start_walk(edit block, label) } else { block.stage = :cleaned_up }
+  @resume(block)
   is_walk_due
 }
 
@@ -155,9 +228,19 @@ pub fn ForkMap.end_block<K, V, Label, E>(
   rule: fn(K, V, V) -> V fails E,
 ) -> ignorable List<K> fails E {
   require @can_end_block()
+  spec finishing = (old self).finishing()
+  claim if fails { @has_dropped_block(old self) }
+  claim @depth() == (old self).depth() - 1 and @keeps_forks(@depth(), old self)
+  claim identical(@blocks, (old @blocks)[..(old @blocks).size - 1])
+  claim if succeeds and not finishing.is_empty() {
+    every key: K { is_join_of(@get(key), finishing, key) }
+  }
 
-  _ = @blocks.pop()
-  @forks[@forks.size - 1].is_block = false
+  claim if succeeds {
+    @is_dead == ((old self).innermost().is_in_dead_branch or finishing.is_empty())
+  }
+
+  _ = @suspend()
   @join(rule)
 }
 
@@ -175,6 +258,11 @@ pub fn ForkMap.can_start_cleanup(self) -> Bool {
 }
 
 pub fn ForkMap.can_end_block(self) -> Bool {
+  // A block can't end while any way is still waiting for its cleanup.
+  claim if result and @last_block().has_cleanup {
+    every destination: Destination { @waiting(destination).is_empty() }
+  }
+
   @innermost_block() is some(block)
     and if block.has_cleanup { block.stage is :cleaned_up } else { not block.awaits_handler() }
 }
@@ -189,34 +277,137 @@ fn Block.awaits_handler(self) -> Bool { @has_handlers and @stage is :body }
 
 fn Block.awaits_cleanup(self) -> Bool { @has_cleanup and @stage is :body | :handler }
 
-// Returns the position of the innermost block that has a handler or a cleanup still to come for a
-// failure that's made now.
-fn ForkMap.failure_holder(self) -> Size? {
-  block = try @blocks.last()
-  if block.awaits_handler() or block.awaits_cleanup() {
-    @blocks.size - 1
-  } else {
-    block.outer_holder
-  }
+// Whether it has a handler or a cleanup still to come for a failure that's made now.
+fn Block.holds_failures(self) -> Bool { @awaits_handler() or @awaits_cleanup() }
+
+// Returns the position of the innermost block that holds failures.
+fn failure_holder<K: Key + Copy + Owned, V: Copy + Owned, Label: Key + Copy + Owned>(
+  blocks: [Block<K, V, Label>],
+) -> Size? {
+  proved require are_nested(blocks)
+  claim is_failure_holder(result, blocks, blocks.size)
+
+  block = try blocks.last()
+  if block.holds_failures() { blocks.size - 1 } else { block.outer_holder }
 }
 
 // Returns the position of the innermost block that has a cleanup still to come, if that's inside
 // the fork at this depth.
-fn ForkMap.jump_holder(self, depth: Size) -> Size? {
-  at = try @blocks.find_last_where(block => block.depth <= depth or block.awaits_cleanup())
-  if @blocks[at].depth > depth { at } else { none }
+fn jump_holder<K: Key + Copy + Owned, V: Copy + Owned, Label: Key + Copy + Owned>(
+  blocks: [Block<K, V, Label>],
+  depth: Size,
+) -> Size? {
+  proved require are_nested(blocks)
+  claim if result is some(at) {
+    holds_jump(blocks, at, depth)
+  } else {
+    not has_cleanup_inside(blocks, depth)
+  }
+
+  at = try blocks.find_last_where(block => block.depth <= depth or block.awaits_cleanup())
+  if blocks[at].depth > depth { at } else { none }
+}
+
+// Takes the innermost block off the list, which leaves a plain fork.
+fn ForkMap.suspend(edit self) -> Block<K, V, Label> {
+  proved require @innermost_block() is not none
+  claim identical(result, (old self).last_block()) and @has_room_for(result)
+  claim identical(@blocks, (old @blocks)[..(old @blocks).size - 1])
+  claim @only_marked_fork(false, old self)
+
+  @forks[@forks.size - 1].is_block = false
+  @blocks.remove(@blocks.size - 1)
+}
+
+// Makes the innermost fork this block's.
+fn ForkMap.resume(edit self, take block: Block<K, V, Label>) {
+  proved require @has_room_for(block)
+  claim identical(@blocks, old @blocks + [old block]) and @only_marked_fork(true, old self)
+
+  @forks[@forks.size - 1].is_block = true
+  @blocks.push(block)
+}
+
+fn ForkMap.new_points(edit self) -> Points<K, V, Label> {
+  proved require @depth() > 0 and every key: K { not @has_touched(key) }
+  claim result.ends.is_empty() and result.watch.level == @depth() - 1
+  claim @known.is_followed_by(result.watch) and @keeps_records(old self)
+  claim identical(self, ForkMap { ..old self, known: @known })
+  claim identical(@known.entries, old @known.entries)
+  claim every level: Int {
+    every key: K {
+      @known.was_put(level, key) == (old self).known.was_put(level, key)
+    }
+  }
+
+  Points.new(@known.watch())
 }
 
 fn ForkMap.send_failure(edit self, take branch: Frozen<Branch<Label>>) {
-  at = @failure_holder() else return
-  spec end = End { label: branch.label, facts: @known.entries, touched: [] }
-  edit block = @blocks[at]
-  block.failures.add(branch, @known.catch_up(edit block.watch), proof_only(end))
+  claim identical(self, ForkMap { ..old self, blocks: @blocks })
+  claim have_failure(@blocks, old @blocks, @known.entries)
+
+  at = failure_holder(@blocks) else return
+  spec end = @end_since(@blocks[at].depth - 1, branch)
+  @blocks[at].failures.add(branch, @known, proof_only(end))
+}
+
+// Has the block at this position keep a jump to the fork at this depth.
+fn ForkMap.hold_jump(edit self, at: Size, depth: Size, take branch: Frozen<Branch<Label>>) {
+  proved require depth >= 1 and holds_jump(@blocks, at, depth)
+  claim identical(self, ForkMap { ..old self, blocks: @blocks })
+  claim have_jump(@blocks, old @blocks, depth, @known.entries)
+
+  level = @blocks[at].depth - 1
+  spec end = @end_since(level, branch)
+  spec before = @blocks[at]
+  @blocks[at].add_jump(depth, branch, @known.changes_since(level), proof_only(end))
+  proof jump_is_covered(before, @blocks[at], depth, end, @joins)
+}
+
+// `touched` is the part of the map that has been touched since the block began.
+fn Block.add_jump(
+  edit self,
+  depth: Size,
+  take branch: Frozen<Branch<Label>>,
+  take touched: Map<K, Fact<V, Label>>,
+  end: ProofOnly<End<K, V, Label>>,
+) {
+  proved require 1 <= depth < @depth
+    and are_changes(touched, @start(), end.facts)
+    and end.is_of(branch)
+  proved require every key: K { end.touched.has(key) == touched.has(key) }
+  proved require end.was_edited_in_branches()
+  claim @has_added_jump(old self, depth, end)
+
+  edit jumps = @jumps.get_or_insert(depth, Finished.new(proof_only(@start())))
+  jumps.add(branch, touched, end)
+}
+
+// Enters the next walk that's due.
+fn ForkMap.start_walk(edit self, edit block: Block<K, V, Label>, take label: Label) {
+  proved require @has_room_for(block) and block.walk_count < block.walks.size
+  claim @has_room_for(block) and block.is_later(old block) and identical(@blocks, old @blocks)
+  claim @depth() == (old self).depth() and @keeps_forks(@depth() - 1, old self)
+  claim identical(block.walks, (old block).walks) and block.walk_count == (old block).walk_count + 1
+  claim block.stage == :cleanup(block.walks.key_at(block.walk_count - 1))
+  claim @starts_from(block.walks.value_at(block.walk_count - 1))
+
+  block.stage = :cleanup(block.walks.key_at(block.walk_count))
+  block.walk_count += 1
+  meeting = block.walks.value_at(block.walk_count - 1)
+  @move_to(@new_branch(label, Frozen.of(Carried { ways: meeting.ways.flat_map(answerable) })))
+  @start_from(meeting)
 }
 
 // Sends the end of a walk where its ways were going, unless it's dead. The one that goes on past
 // the block is the last, so it's left for `end_block` to join.
 fn ForkMap.end_walk(edit self, destination: Destination) {
+  proved require @depth() > 0
+  proved require if destination is :jump(depth) { 1 <= depth < @depth() }
+  claim identical(@known, old @known) and identical(@joins, old @joins)
+  claim identical(@innermost(), (old self).innermost()) and have_same_stages(@blocks, old @blocks)
+
   if @is_dead { return }
   walk = @forks[@forks.size - 1].current
   match destination {
@@ -229,28 +420,73 @@ fn ForkMap.end_walk(edit self, destination: Destination) {
   }
 }
 
-// Ends the body or the last handler, and returns a walk for each destination that has any ways,
-// with the first one last. The block's fork is left with no finishing branch.
+// Ends the body or the last handler, and returns a meeting for each destination that has any ways.
+// Going on past the block comes last. The block's fork is left with no finishing branch.
 fn ForkMap.plan_walks<K, V, Label, E>(
   edit self,
   block: Block<K, V, Label>,
   rule: fn(K, V, V) -> V fails E,
-) -> List<Walk<K, V, Label>> fails E {
-  @move_to(@forks[@forks.size - 1].current)
-  @mark_dead()
-  going_on =
-    replace(edit @forks[@forks.size - 1].finished, Finished.new(proof_only(@known.entries)))
-
-  var walks = List<Walk<K, V, Label>>()
-  for depth, jumps in block.jumps {
-    walks.push(Walk { destination: :jump(depth), meeting: @meet(jumps, rule) })
+) -> Map<Destination, Meeting<K, V, Label>> fails E {
+  proved require @has_room_for(block)
+  claim @only_ended_parts(old self) and @keeps_records(old self)
+  claim if succeeds {
+    every destination, meeting in result {
+      meeting.is_due(destination, block.depth, block.start()) and @joins.covers(meeting.joined)
+    }
   }
 
-  walks.push(Walk { destination: :failure, meeting: @meet_failures(block.failures, rule) })
-  walks.push(Walk { destination: :past_block, meeting: @meet(going_on, rule) })
-  walks.retain(walk => not walk.meeting.ways.is_empty())
-  walks.reverse()
+  claim if succeeds {
+    every destination: Destination {
+      identical(ends_for(result, destination), block.held(destination, (old self).finishing()))
+    }
+  }
+
+  going_on = @take_finished()
+  spec ready = self
+  var walks = Map<Destination, Meeting<K, V, Label>>()
+  for depth, jumps in block.jumps {
+    invariant identical(self, ForkMap { ..ready, joins: @joins }) and @joins.extends(ready.joins)
+    invariant every destination, meeting in walks {
+      meeting.is_due(destination, block.depth, block.start()) and @joins.covers(meeting.joined)
+    }
+
+    invariant every destination: Destination {
+      if destination is :jump(target) and not _rest.has(target) {
+        identical(ends_for(walks, destination), block.jumps_to(target))
+      } else {
+        not walks.has(destination)
+      }
+    }
+
+    add_walk(edit walks, :jump(depth), @meet(jumps, rule))
+  }
+
+  add_walk(edit walks, :failure, @meet_failures(block.failures, rule))
+  add_walk(edit walks, :past_block, @meet(going_on, rule))
   walks
+}
+
+fn add_walk<K: Key + Copy + Owned, V: Copy + Owned, Label: Key + Copy + Owned>(
+  edit walks: Map<Destination, Meeting<K, V, Label>>,
+  destination: Destination,
+  take meeting: Meeting<K, V, Label>,
+) {
+  if not meeting.ways.is_empty() { walks[destination] = meeting }
+}
+
+// Ends the current branch, and takes all of the finishing ones from its fork. The map is then dead.
+fn ForkMap.take_finished(edit self) -> Finished<K, V, Label> {
+  proved require @depth() > 0
+  claim @only_ended_parts(old self)
+    and @keeps_records(old self)
+    and @is_ready_to_meet(result.start, result.ends)
+  claim identical(result.ends, (old self).finishing())
+  claim every key: K { result.has_touched(key) == (old self).will_join(key) }
+
+  @move_to(@forks[@forks.size - 1].current)
+  @mark_dead()
+  edit finished = @forks[@forks.size - 1].finished
+  replace(edit finished, Finished.new(finished.start))
 }
 
 // These two are called with the map as it was before the block.
@@ -260,9 +496,12 @@ fn ForkMap.meet<K, V, Label, E>(
   finished: Finished<K, V, Label>,
   rule: fn(K, V, V) -> V fails E,
 ) -> Meeting<K, V, Label> fails E {
+  proved require @is_ready_to_meet(finished.start, finished.ends)
+  claim identical(self, ForkMap { ..old self, joins: @joins }) and @joins.extends(old @joins)
+  claim if succeeds { @has_made(result, finished.ends) }
+
   joined = finished.join(@joins.count, @known.entries, rule, is_pass: false)
-  @joins.add(proof_only(joined), finished.ends)
-  Meeting { ways: finished.branches, joined }
+  @new_meeting(finished.branches, joined, finished.ends)
 }
 
 fn ForkMap.meet_failures<K, V, Label, E>(
@@ -270,13 +509,54 @@ fn ForkMap.meet_failures<K, V, Label, E>(
   failures: Points<K, V, Label>,
   rule: fn(K, V, V) -> V fails E,
 ) -> Meeting<K, V, Label> fails E {
+  proved require @is_ready_to_meet(failures.watch.start, failures.ends)
+  claim identical(self, ForkMap { ..old self, joins: @joins }) and @joins.extends(old @joins)
+  claim if succeeds { @has_made(result, failures.ends) }
+
   joined = failures.join(@joins.count, @known.entries, rule)
-  @joins.add(proof_only(joined), failures.ends)
-  Meeting { ways: failures.branches, joined }
+  @new_meeting(failures.branches, joined, failures.ends)
+}
+
+fn ForkMap.new_meeting(
+  edit self,
+  take ways: List<Frozen<Branch<Label>>>,
+  take joined: Map<K, Fact<V, Label>>,
+  ends: ProofOnly<List<End<K, V, Label>>>,
+) -> Meeting<K, V, Label> {
+  proved require ways.size == ends.size and @is_ready_to_meet(@known.entries, ends)
+  proved require every key: K {
+    ends.is_empty()
+      or is_join_of(
+        status_of(if joined.has(key) { joined } else { @known.entries }, key),
+        ends,
+        key,
+      )
+  }
+
+  proved require every key, fact in joined {
+    has_joined_blame(fact.history, ends, key, is_pass: false)
+      and is_made_from(fact.history, @joins.count, ends, key)
+  }
+
+  claim identical(self, ForkMap { ..old self, joins: @joins }) and @joins.extends(old @joins)
+  claim @has_made(result, ends)
+
+  prove every key, fact in joined { fact.history is :joined(_) } by {
+    unfold is_made_from(fact.history, @joins.count, ends, key)
+  }
+
+  @record_join(proof_only(joined), ends)
+  Meeting { ways, joined, start: proof_only(@known.saved[@depth() - 1]), ends }
 }
 
 // Has the current branch, which has done nothing yet, go on from where these ways meet.
 fn ForkMap.start_from(edit self, meeting: Meeting<K, V, Label>) {
+  proved require @is_ready_to_meet(meeting.start, []) and @joins.covers(meeting.joined)
+  claim @starts_from(meeting) and @is_dead == (old @is_dead or meeting.ends.is_empty())
+  claim identical(@forks, old @forks)
+    and identical(@blocks, old @blocks)
+    and @keeps_records(old self)
+
   @known.put_all(meeting.joined)
   if meeting.ways.is_empty() { @mark_dead() }
 }

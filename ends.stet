@@ -2,14 +2,20 @@
 // claims use these definitions, and they're never compiled.
 
 import ./finished { Fact, history_of, status_of }
-import ./history { History, Role }
+import ./history { Branch, Carried, History, Role, answers_for }
 import ./status { Status }
 
 // How a finishing branch left the map.
 pub spec data End<K: Key + Owned, V: Owned, Label: Key + Copy + Owned> {
   label: Label,
+  carried: Frozen<Carried<Label>>? = none,
   facts: Map<K, Fact<V, Label>>,
   touched: List<K>,
+}
+
+// Whether this is how that branch ended.
+pub spec fn End.is_of(self, branch: Frozen<Branch<Label>>) -> Bool {
+  identical(@label, branch.label) and identical(@carried, branch.carried)
 }
 
 // Whether each key that the branch touched has a history inside some branch.
@@ -82,6 +88,13 @@ pub spec fn any_left_alone<K: Key + Owned, V: Owned, Label: Key + Copy + Owned>(
   any end in ends { not end.touched.has(key) }
 }
 
+pub spec fn any_touched<K: Key + Owned, V: Owned, Label: Key + Copy + Owned>(
+  ends: [End<K, V, Label>],
+  key: K,
+) -> Bool {
+  any end in ends { end.touched.has(key) }
+}
+
 pub spec fn touched_values<K: Key + Owned, V: Copy + Owned, Label: Key + Copy + Owned>(
   ends: [End<K, V, Label>],
   key: K,
@@ -145,7 +158,8 @@ pub spec fn has_joined_blame<K: Key + Owned, V: Copy + Owned, Label: Key + Copy 
 }
 
 // A branch passes on the blame that the key had at its end. It's to blame itself if it left the key
-// alone, and so may be without it, unless it skips a pass and the key comes from an earlier one.
+// alone, and so may be without it, unless it skips a pass and the key comes from an earlier one. A
+// cleanup's walk leaves that blame to the points or jumps that it carries.
 pub spec fn blames<K: Key + Owned, V: Copy + Owned, Label: Key + Copy + Owned>(
   end: End<K, V, Label>,
   key: K,
@@ -155,10 +169,10 @@ pub spec fn blames<K: Key + Owned, V: Copy + Owned, Label: Key + Copy + Owned>(
 ) -> Bool {
   history_of(end.facts, key).names(role, label)
     or (role is :missing_in
-      and end.label == label
+      and answers_for(end.label, end.carried, label)
       and not end.touched.has(key)
       and status_of(end.facts, key) is not :definitely_set(_)
-      and not (skips_pass and history_of(end.facts, key).is_after_pass(label)))
+      and not (skips_pass and history_of(end.facts, key).is_after_pass(end.label)))
 }
 
 // Whether the history is a join with this number, of nothing but these branches' histories.

@@ -1,13 +1,13 @@
 // Collects the branches of one fork that finish, and joins them.
 
-part points, proofs/finished
+part points, proofs/finished, proofs/points
 
 import ./ends { End, always_has, any_left_alone, has_joined_value, is_combination, is_join_of }
 import ./ends { is_only_value, keeps_lone_value, listed, never_has, touched_values, values_to_join }
-import ./ends { blames, has_joined_blame, is_made_from }
-import ./history { Branch, History, Join, Role, Span }
+import ./ends { any_touched, blames, has_joined_blame, is_made_from }
+import ./history { Branch, History, Join, Role, Span, are_over }
 import ./status { Status }
-import ./undo_map { are_changes, is_among_first }
+import ./undo_map { UndoMap, Watch, are_changes, is_among_first }
 
 // What's known about a key, and why.
 pub type Fact<V: Owned, Label: Key + Copy + Owned> {
@@ -80,7 +80,7 @@ pub type Finished<K: Key + Copy + Owned, V: Copy + Owned, Label: Key + Copy + Ow
   claim every key: K {
     identical(touched_values(@ends, key), outcome_values(outcomes_of(@outcomes, key)))
   }
-  claim every at, branch in @branches { identical(branch.label, @ends[at].label) }
+  claim every at, branch in @branches { @ends[at].is_of(branch) }
   claim every key: K { are_filed(outcomes_of(@outcomes, key), @ends, key) }
   claim every end in @ends { end.was_edited_in_branches() }
 
@@ -116,7 +116,7 @@ internal fn Finished.add(
   take touched: Map<K, Fact<V, Label>>,
   end: ProofOnly<End<K, V, Label>>,
 ) {
-  proved require are_changes(touched, @start, end.facts) and identical(end.label, branch.label)
+  proved require are_changes(touched, @start, end.facts) and end.is_of(branch)
   proved require every key: K { end.touched.has(key) == touched.has(key) }
   proved require end.was_edited_in_branches()
   claim identical(@start, old @start) and identical(@ends, old @ends + [end])
@@ -270,8 +270,10 @@ fn Finished.join_key<K, V, Label, E>(
   prove @ends.size != 1 or (outcomes.size == 1 and @ends[0].touched.has(key))
   status = join_statuses(key, inherited?.status, outcomes, rule)
   excused = excused_branches(is_pass, branches.value, inherited, outcomes)
+  spec spans = excused
   history = join_histories(number, is_pass, branches, inherited, outcomes, excused)
-  proof blame_is_joined(history, number, is_pass, @branches, inherited, outcomes, @ends, key)
+  proof filing_is_enough(outcomes, @ends, key)
+  proof blame_is_joined(history, number, is_pass, @branches, inherited, outcomes, spans, @ends, key)
   proof join_is_explained(status, history, @ends, key, is_pass)
   Fact { status, history }
 }
@@ -345,11 +347,16 @@ fn join_histories<V: Owned, Label: Key + Copy + Owned>(
   outcomes: [Outcome<V, Label>],
   take excused: List<Span>,
 ) -> History<Label> {
-  claim is_merger(result, number, is_pass, branches.value, inherited, outcomes)
+  claim is_merger(result, number, is_pass, branches.value, inherited, outcomes, old excused)
 
   var sources = List<History<Label>>()
   sources.reserve(outcomes.size + 1)
-  for outcome in outcomes { sources.push(outcome.fact.history) }
+  for at, outcome in outcomes {
+    invariant identical(sources, outcomes[..at].map(done => done.fact.history))
+
+    sources.push(outcome.fact.history)
+  }
+
   if inherited is some(fact) { sources.push(fact.history) }
 
   :joined(Frozen.of(Join {
@@ -369,6 +376,12 @@ fn excused_branches<V: Owned, Label: Key + Copy + Owned>(
   inherited: Fact<V, Label>?,
   outcomes: [Outcome<V, Label>],
 ) -> List<Span> {
+  claim every at: Int {
+    are_over(result, at)
+      == (has_position(outcomes, at)
+        or (is_pass and at == branches.size - 1 and skips_later_pass(branches, inherited)))
+  }
+
   // Skipping a loop leaves a key as it was before the first pass. A later pass starts from what the
   // body has done since, so it keeps the blame that the earlier one gave, and doesn't add to it.
   var excused = outcomes.map(outcome => Span.at(outcome.position))

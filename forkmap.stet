@@ -7,16 +7,16 @@
 
 pub module
 
-part blocks
+part blocks, proofs/blocks
 
 import ./ends {
   End, has_joined_blame, has_joined_value, is_join_of, is_made_from, keeps_lone_value,
 }
 import ./finished { Fact, Finished, Points, fact_of, history_of, status_of }
-import ./history { Branch, History, Role, answerable, labels }
+import ./history { Branch, Carried, History, Role, answerable, labels }
 import ./join_log { JoinLog, count_up }
 import ./status
-import ./undo_map { UndoMap, Watch, are_changes }
+import ./undo_map { UndoMap, are_changes, is_among_first }
 
 pub type Status<V> = status.Status<V>
 pub type Blame<Label: Owned> = history.Blame<Label>
@@ -61,6 +61,13 @@ pub type ForkMap<K: Key + Copy + Owned, V: Copy + Owned, Label: Key + Copy + Own
       }
     }
   }
+  claim every block in @blocks {
+    @known.is_followed_by(block.failures.watch)
+      and block.depth <= @forks.size
+      and @forks[block.depth - 1].is_block
+  }
+  claim every block in @blocks { block.is_covered_by(@joins) }
+  claim are_nested(@blocks)
 
 pub fn ForkMap.new() -> ForkMap<K, V, Label> {
   claim result.depth() == 0 and not result.is_dead
@@ -140,10 +147,15 @@ pub fn ForkMap.jump_to_join(edit self, depth: Size, take label: Label) {
   require @is_fork(depth)
   claim @is_dead and identical(@known, old @known)
   claim if old @is_dead { identical(self, old self) }
-  claim if not old @is_dead {
+  spec is_held = has_cleanup_inside(old @blocks, depth)
+  claim if not old @is_dead { have_jump(@blocks, old @blocks, depth, @known.entries) }
+
+  claim if is_held { identical(@forks, old @forks) }
+  claim if not old @is_dead and not is_held {
     @forks[depth - 1].finished.ends.last() is some(end)
       and identical(@forks[depth - 1].finished.ends, (old @forks)[depth - 1].finished.ends + [end])
       and identical(end.label, old label)
+      and end.carried is none
       and identical(end.facts, @known.entries)
       and every key: K {
         end.touched.has(key) == any level in depth - 1..@depth() { @known.was_put(level, key) }
@@ -182,6 +194,7 @@ pub fn ForkMap.fork(edit self, take label: Label) {
   claim identical(@innermost().current.label, old label)
   claim @is_dead == old @is_dead and @innermost().is_in_dead_branch == @is_dead
   claim @innermost().finished.ends.is_empty() and every key: K { not @will_join(key) }
+  claim @is_fork(@depth()) and identical(@blocks, old @blocks)
 
   current = @new_branch(label)
   @known.add_checkpoint()
@@ -206,6 +219,7 @@ pub fn ForkMap.next_branch(edit self, take label: Label) {
     and @innermost().is_in_dead_branch == @is_dead
   claim identical(@innermost().finished.ends, (old self).finishing())
   claim every key: K { @will_join(key) == (old self).will_join(key) }
+  claim @is_fork(@depth()) and identical(@blocks, old @blocks)
 
   // A dead branch leaves nothing for the join.
   claim if old @is_dead {
@@ -228,6 +242,7 @@ pub fn ForkMap.join<K, V, Label, E>(edit self, rule: fn(K, V, V) -> V fails E) -
   require @is_fork(@depth())
   spec finishing = (old self).finishing()
   claim @depth() == (old self).depth() - 1 and @keeps_forks(@depth(), old self)
+  claim identical(@blocks, old @blocks)
 
   // A key is definitely set, or unset, exactly when it is in every finishing branch.
   claim if succeeds and not finishing.is_empty() {
@@ -314,6 +329,7 @@ pub fn ForkMap.join_pass<K, V: Copy + Owned + Equal, Label, E>(
   require @is_fork(@depth())
   spec finishing = (old self).finishing() + [(old self).skipping(old skipped)]
   claim @depth() == (old self).depth() - 1 and @keeps_forks(@depth(), old self)
+  claim identical(@blocks, old @blocks)
   claim if succeeds {
     result == any key: K { @get(key) != (old self).at_fork(key) }
   }
@@ -377,7 +393,7 @@ pub fn ForkMap.join_pass<K, V: Copy + Owned + Equal, Label, E>(
 fn ForkMap.new_branch(
   edit self,
   take label: Label,
-  take carried: Frozen<List<Frozen<Branch<Label>>>>? = none,
+  take carried: Frozen<Carried<Label>>? = none,
 ) -> Frozen<Branch<Label>> {
   @branch_count = count_up(@branch_count)
   Frozen.of(Branch { number: @branch_count, label, carried })
@@ -385,23 +401,73 @@ fn ForkMap.new_branch(
 
 // Sends the map to the fork at this depth, or to the first cleanup on the way there.
 fn ForkMap.send_jump(edit self, depth: Size, take branch: Frozen<Branch<Label>>) {
-  holder = @jump_holder(depth)
-  level = if holder is some(at) { @blocks[at].depth - 1 } else { depth - 1 }
-  touched = @known.changes_since(level)
-  spec end = End { label: branch.label, facts: @known.entries, touched: touched.keys() }
-  edit finished = if holder is some(at) {
-    @blocks[at].jumps.get_or_insert(depth, Finished.new(proof_only(@known.saved[level])))
-  } else {
-    @forks[level].finished
+  proved require 1 <= depth <= @depth()
+  spec is_held = has_cleanup_inside(old @blocks, depth)
+  claim @is_dead and identical(@known, old @known) and identical(@joins, old @joins)
+  claim have_jump(@blocks, old @blocks, depth, @known.entries)
+  claim if is_held { identical(@forks, old @forks) }
+  claim if not is_held {
+    @forks[depth - 1].finished.ends.last() is some(end)
+      and identical(@forks[depth - 1].finished.ends, (old @forks)[depth - 1].finished.ends + [end])
+      and end.is_of(old branch)
+      and identical(end.facts, @known.entries)
+      and every key: K { end.touched.has(key) == @known.was_put_since(depth - 1, key) }
   }
 
-  finished.add(branch, touched, proof_only(end))
+  claim every level, fork in @forks { level == depth - 1 or identical(fork, (old @forks)[level]) }
+  claim identical(@forks[depth - 1], Fork {
+    ..(old @forks)[depth - 1],
+    finished: @forks[depth - 1].finished,
+  })
+
+  claim every key: K {
+    if @forks[depth - 1].finished.has_touched(key) {
+      (old @forks)[depth - 1].finished.has_touched(key) or @known.was_put_since(depth - 1, key)
+    }
+  }
+
+  if jump_holder(@blocks, depth) is some(at) {
+    @hold_jump(at, depth, branch)
+  } else {
+    spec end = @end_since(depth - 1, branch)
+    @forks[depth - 1].finished.add(branch, @known.changes_since(depth - 1), proof_only(end))
+  }
+
   @mark_dead()
 }
 
 // Adds the current branch to its fork, unless it's dead, and enters this one in its place.
 fn ForkMap.move_to(edit self, take branch: Frozen<Branch<Label>>) {
-  require @depth() > 0
+  proved require @depth() > 0
+  claim @depth() == (old self).depth() and @keeps_forks(@depth() - 1, old self)
+  claim identical(@innermost(), Fork {
+    ..(old self).innermost(),
+    current: old branch,
+    finished: @innermost().finished,
+  })
+
+  claim identical(@innermost().finished.start, (old self).innermost().finished.start)
+  claim identical(@innermost().finished.ends, (old self).finishing())
+  claim every key: K {
+    @innermost().finished.has_touched(key) == (old self).will_join(key)
+  }
+
+  claim if old @is_dead {
+    identical(@innermost().finished, (old self).innermost().finished)
+  }
+
+  claim @is_dead == @innermost().is_in_dead_branch
+  claim every key: K {
+    identical(@known.entries.get(key), @innermost().finished.start.get(key))
+  }
+
+  claim every level in 0..@depth() {
+    every key: K {
+      @known.was_put(level, key) == (level < @depth() - 1 and (old self).known.was_put(level, key))
+    }
+  }
+
+  claim identical(@blocks, old @blocks) and @keeps_records(old self)
 
   spec end = @current_end()
   touched = @known.restart()
@@ -415,7 +481,9 @@ fn ForkMap.move_to(edit self, take branch: Frozen<Branch<Label>>) {
 // branch added to it, unless that's dead.
 fn ForkMap.end_branch(edit self) -> Fork<K, V, Label> {
   require @depth() > 0
+  proved require every block in @blocks { block.depth < @depth() }
   claim @depth() == (old self).depth() - 1 and @keeps_forks(@depth(), old self)
+  claim identical(@blocks, old @blocks)
   claim @is_dead == (old self).innermost().is_in_dead_branch
     and result.is_in_dead_branch == @is_dead
   claim identical(result.finished.ends, (old self).finishing())
@@ -454,6 +522,7 @@ fn ForkMap.put_joined(
   proved require every key, fact in joined { is_made_from(fact.history, @joins.count, ends, key) }
   claim are_changes(old joined, old @known.entries, @known.entries)
   claim identical(@forks, old @forks) and @is_dead == old @is_dead
+  claim identical(@blocks, old @blocks)
   claim every level in 0..@depth() {
     every key: K {
       @known.was_put(level, key)
@@ -466,8 +535,25 @@ fn ForkMap.put_joined(
     unfold is_made_from(fact.history, @joins.count, ends, key)
   }
 
-  @joins.add(proof_only(joined), ends)
+  @record_join(proof_only(joined), ends)
   @known.put_all(joined)
+}
+
+// Gives what came of joining these branches its number.
+fn ForkMap.record_join(
+  edit self,
+  joined: ProofOnly<Map<K, Fact<V, Label>>>,
+  ends: ProofOnly<List<End<K, V, Label>>>,
+) {
+  proved require every end in ends { @joins.covers(end.facts) }
+  proved require every key, fact in joined { is_made_from(fact.history, @joins.count, ends, key) }
+  claim identical(self, ForkMap { ..old self, joins: @joins })
+  claim @joins.covers(joined) and @joins.extends(old @joins)
+
+  @joins.add(joined, ends)
+  prove every block in @blocks { block.is_covered_by(@joins) } by {
+    stays_covered(block, old @joins, @joins)
+  }
 }
 
 // The claims above are written in terms of these definitions, which are never compiled.
@@ -506,8 +592,19 @@ spec fn ForkMap.current_end(self) -> End<K, V, Label> {
 
   End {
     label: @innermost().current.label,
+    carried: @innermost().current.carried,
     facts: @known.entries,
     touched: @known.keys_put(@depth() - 1),
+  }
+}
+
+// How a jump or a failure point would leave the map, for the fork or block at this level.
+spec fn ForkMap.end_since(self, level: Int, branch: Frozen<Branch<Label>>) -> End<K, V, Label> {
+  End {
+    label: branch.label,
+    carried: branch.carried,
+    facts: @known.entries,
+    touched: @known.keys_put_since(level),
   }
 }
 
@@ -557,6 +654,7 @@ pub spec fn ForkMap.keeps_forks(self, count: Int, before: ForkMap<K, V, Label>) 
 // Whether the only difference from `before` is that the current branch has touched this key.
 spec fn ForkMap.only_touched(self, key: K, before: ForkMap<K, V, Label>) -> Bool {
   identical(@forks, before.forks)
+    and identical(@blocks, before.blocks)
     and @is_dead == before.is_dead
     and (@depth() == 0 or @has_touched(key))
     and every other: K {

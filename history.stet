@@ -5,17 +5,26 @@
 
 part proofs/history
 
+// The failure points or jumps that are passing through one walk of a cleanup.
+pub data Carried<Label: Owned> { ways: List<Frozen<Branch<Label>>> } where not ways.is_empty()
+
 // Branches are numbered in the order that they're entered. Several may have the same label.
 pub data Branch<Label: Owned> {
   number: Size,
   label: Label,
-  // For a walk of a cleanup, the failure points or jumps that are passing through it.
-  carried: Frozen<List<Frozen<Branch<Label>>>>? = none,
+  carried: Frozen<Carried<Label>>? = none,
 }
 
 // Returns those that are to blame if the branch goes without a key.
-pub fn answerable<Label: Owned>(branch: Frozen<Branch<Label>>) -> List<Frozen<Branch<Label>>> {
-  if branch.carried is some(ways) { ways.value } else { [branch] }
+pub fn answerable<Label: Key + Copy + Owned>(
+  branch: Frozen<Branch<Label>>,
+) -> List<Frozen<Branch<Label>>> {
+  claim not result.is_empty()
+  claim every label: Label {
+    has_label(result, label) == answers_for(branch.label, branch.carried, label)
+  }
+
+  if branch.carried is some(carried) { carried.ways } else { [branch] }
 }
 
 pub type History<Label: Owned> =
@@ -25,7 +34,7 @@ pub type History<Label: Owned> =
   | joined(Frozen<Join<Label>>)
 
 // The positions from `start` up to but not including `end`, in a list of branches.
-pub data Span { start: Size, end: Size }
+pub data Span { start: Int, end: Int }
 
 pub fn Span.at(position: Size) -> Span { Span { start: position, end: position + 1 } }
 
@@ -124,29 +133,39 @@ fn Found.add<Label: Key + Copy + Owned>(edit self, history: History<Label>) {
     :set_in(branch) => @set_by.push(branch)
     :unset_in(branch) => @missing_in.push(branch)
     :joined(join) => if join.are_others_missing {
-      is_excused = mark_spans(join.excused, join.branches.value.size)
+      excused = positions_in(join.excused)
       for at, branch in join.branches.value {
         invariant every label: Label {
           has_label(@missing_in, label)
             == (has_label(old @missing_in, label) or any i in 0..at {
-              join.branches.value[i].label == label and not are_over(join.excused, i)
+              answers_for(join.branches.value[i].label, join.branches.value[i].carried, label)
+                and not are_over(join.excused, i)
             })
         }
 
-        if not is_excused[at] { @missing_in.append(answerable(branch)) }
+        if not excused.has(at) { @missing_in.append(answerable(branch)) }
       }
     }
   }
 }
 
-// Returns whether each of the first `count` positions is in one of the spans.
-fn mark_spans(spans: [Span], count: Size) -> List<Bool> {
-  var marks = List.filled(count, false)
-  for span in spans {
-    for at in span.start..span.end { marks[at] = true }
+fn positions_in(spans: [Span]) -> Set<Int> {
+  claim every at: Int { result.has(at) == are_over(spans, at) }
+
+  var positions = Set<Int>()
+  for done, span in spans {
+    invariant every at: Int { positions.has(at) == are_over(spans[..done], at) }
+
+    for next in span.start..span.end {
+      invariant every at: Int {
+        positions.has(at) == (are_over(spans[..done], at) or span.start <= at < next)
+      }
+
+      positions.add(next)
+    }
   }
 
-  marks
+  positions
 }
 
 fn labels_in_order<Label: Key + Copy + Owned>(
@@ -156,6 +175,15 @@ fn labels_in_order<Label: Key + Copy + Owned>(
 
   branches.sort_by_int(branch => branch.number)
   Set.of(branches.map(branch => branch.label)).keys()
+}
+
+// Whether `label` is to blame if a branch that has the label `own` goes without a key.
+pub spec fn answers_for<Label: Key + Copy + Owned>(
+  own: Label,
+  carried: Frozen<Carried<Label>>?,
+  label: Label,
+) -> Bool {
+  if carried is some(some_carried) { has_label(some_carried.ways, label) } else { own == label }
 }
 
 pub spec fn are_over(spans: [Span], at: Int) -> Bool {
@@ -187,7 +215,7 @@ spec fn History.names_itself<Label: Key + Copy + Owned>(self, role: Role, label:
     :joined(join) => role is :missing_in
       and join.are_others_missing
       and any at, branch in join.branches.value {
-        branch.label == label and not are_over(join.excused, at)
+        answers_for(branch.label, branch.carried, label) and not are_over(join.excused, at)
       }
   }
 }

@@ -53,3 +53,10 @@ pub spec fn JoinLog.covers(self, facts: Map<K, Fact<V, Label>>) -> Bool {
   opaque
   every key: K { history_of(facts, key).is_listed(@histories(key)) }
 }
+
+// Whether the log covers all that `before` did.
+pub spec fn JoinLog.extends(self, before: JoinLog<K, V, Label>) -> Bool {
+  every facts: Map<K, Fact<V, Label>> {
+    if before.covers(facts) { @covers(facts) }
+  }
+}

@@ -17,37 +17,104 @@ type Trail<V: Owned, Label: Key + Copy + Owned> {
 pub type Points<K: Key + Copy + Owned, V: Copy + Owned, Label: Key + Copy + Owned> {
   pub readonly branches: List<Frozen<Branch<Label>>>,
   trails: Map<K, Trail<V, Label>>,
-  // The whole map as it was before the block, and at each point.
-  pub readonly start: ProofOnly<Map<K, Fact<V, Label>>>,
+  // It's on the block's checkpoint, and catches up at each point.
+  pub readonly watch: Watch<K, Fact<V, Label>>,
+  // The whole map as it was at each point.
   pub readonly ends: ProofOnly<List<End<K, V, Label>>>,
 }
+  claim @ends.size == @branches.size
+  claim every at, branch in @branches { @ends[at].is_of(branch) }
+  claim every _, trail in @trails { not trail.outcomes.is_empty() }
+  claim every key: K { trail_of(@trails, key).tells(@ends, key) }
+  claim every end in @ends { end.was_edited_in_branches() }
+  claim every end in @ends {
+    every key: K {
+      end.touched.has(key) or identical(end.facts.get(key), @watch.start.get(key))
+    }
+  }
+  claim every key: K {
+    if @ends.last() is some(last) {
+      last.touched.has(key) == @watch.saw_put(key)
+        and identical(last.facts.get(key), @watch.seen.get(key))
+    } else {
+      not @watch.saw_put(key)
+    }
+  }
 
-pub fn Points.new(start: ProofOnly<Map<K, Fact<V, Label>>>) -> Points<K, V, Label> {
-  Points { branches: [], trails: Map(), start, ends: proof_only([]) }
+internal fn Points.new(take watch: Watch<K, Fact<V, Label>>) -> Points<K, V, Label> {
+  proved require every key: K { not watch.saw_put(key) }
+  claim result.ends.is_empty() and identical(result.watch, old watch)
+
+  Points { branches: [], trails: Map(), watch, ends: proof_only([]) }
 }
 
-// `changes` has the keys that differ from the last point's, with none for one that's no longer
-// touched, since the branch that touched it has ended.
+// Adds a point at which the map is as `known` has it. `end` says the same, for the proofs.
 internal fn Points.add(
   edit self,
   take branch: Frozen<Branch<Label>>,
-  take changes: Map<K, Fact<V, Label>?>,
+  known: UndoMap<K, Fact<V, Label>>,
   end: ProofOnly<End<K, V, Label>>,
 ) {
-  for (key, change) in take changes.into_list() {
-    @trails.get_or_insert(key, Trail {}).add(@branches.size, change)
+  proved require known.is_followed_by(@watch)
+  proved require end.is_of(branch) and identical(end.facts, known.entries)
+  proved require every key: K {
+    end.touched.has(key) == known.was_put_since(@watch.level, key)
+  }
+
+  proved require end.was_edited_in_branches()
+  claim identical(@ends, old @ends + [end]) and known.is_followed_by(@watch)
+  claim @watch.level == (old @watch).level and identical(@watch.start, (old @watch).start)
+
+  spec before = @trails
+  changes = known.catch_up(edit @watch)
+  spec all_changes = changes
+  add_changes(edit @trails, @branches.size, changes)
+  prove every key: K { trail_of(@trails, key).tells(@ends + [end], key) } by {
+    trail_goes_on(
+      trail_of(before, key),
+      trail_of(@trails, key),
+      all_changes.get(key),
+      @ends,
+      end,
+      key,
+    )
   }
 
   @branches.push(branch)
   @ends = proof_only(@ends + [end])
 }
 
-fn Trail.add(edit self, position: Size, take change: Fact<V, Label>?) {
-  if take change is some(fact) {
-    @outcomes.push(Outcome { position, fact })
-    if @open_since is none { @open_since = position }
-  } else if @open_since.take() is some(start) {
-    @closed.push(Span { start, end: position })
+// A change is none if the key is no longer touched, since the branch that touched it has ended.
+fn add_changes<K: Key + Copy + Owned, V: Owned, Label: Key + Copy + Owned>(
+  edit trails: Map<K, Trail<V, Label>>,
+  position: Size,
+  take changes: Map<K, Fact<V, Label>?>,
+) {
+  claim every key: K {
+    trail_of(trails, key).is_after(trail_of(old trails, key), position, (old changes).get(key))
+      and trails.has(key) == ((old trails).has(key) or (old changes).get(key) is some(some(_)))
+  }
+
+  for at, (key, change) in take changes.into_list() {
+    invariant every other: K {
+      if is_among_first(old changes, at, other) {
+        trail_of(trails, other)
+            .is_after(trail_of(old trails, other), position, (old changes).get(other))
+          and trails.has(other)
+            == ((old trails).has(other) or (old changes).get(other) is some(some(_)))
+      } else {
+        identical(trails.get(other), (old trails).get(other))
+      }
+    }
+
+    if take change is some(fact) {
+      edit trail = trails.get_or_insert(key, Trail {})
+      trail.outcomes.push(Outcome { position, fact })
+      if trail.open_since is none { trail.open_since = position }
+    } else if edit trails.get(key) is some(trail) and trail.open_since is some(start) {
+      trail.closed.push(Span { start, end: position })
+      trail.open_since = none
+    }
   }
 }
 
@@ -59,29 +126,87 @@ internal fn Points.join<K, V, Label, E>(
   at_start: Map<K, Fact<V, Label>>,
   rule: fn(K, V, V) -> V fails E,
 ) -> Map<K, Fact<V, Label>> fails E {
+  proved require every key: K { identical(at_start.get(key), @watch.start.get(key)) }
+  claim if succeeds {
+    every key: K { result.has(key) == @has_touched(key) }
+  }
+
+  claim if succeeds and not @ends.is_empty() {
+    every key: K {
+      is_join_of(status_of(if result.has(key) { result } else { at_start }, key), @ends, key)
+    }
+  }
+
+  claim if succeeds {
+    every key, fact in result {
+      has_joined_blame(fact.history, @ends, key, is_pass: false)
+        and is_made_from(fact.history, number, @ends, key)
+    }
+  }
+
+  prove every key: K { @trails.has(key) == any_touched(@ends, key) } by {
+    trail_has_every_edit(trail_of(@trails, key), @ends, key)
+  }
+
   branches = Frozen.of(@branches)
   var joined = Map<K, Fact<V, Label>>()
   for key, trail in @trails {
-    joined[key] = trail.join(number, key, fact_of(at_start, key), branches, rule)
+    invariant every other: K {
+      joined.has(other) == (@trails.has(other) and not _rest.has(other))
+    }
+
+    invariant every other, fact in joined {
+      is_join_of(fact.status, @ends, other)
+        and has_joined_blame(fact.history, @ends, other, is_pass: false)
+        and is_made_from(fact.history, number, @ends, other)
+    }
+
+    joined[key] = @join_key(number, key, trail, fact_of(at_start, key), branches, rule)
   }
 
   joined
 }
 
-fn Trail.join<V: Copy + Owned, Label, K, E>(
+// `branches` is the copy of the list of points that their keys share.
+fn Points.join_key<K, V, Label, E>(
   self,
   number: Size,
   key: K,
+  trail: Trail<V, Label>,
   at_start: Fact<V, Label>,
   branches: Frozen<List<Frozen<Branch<Label>>>>,
   rule: fn(K, V, V) -> V fails E,
 ) -> Fact<V, Label> fails E {
-  inherited = if @open_since == 0 { none } else { some(at_start) }
-  var excused = copy @closed
-  if @open_since is some(start) { excused.push(Span { start, end: branches.size }) }
+  proved require identical(@trails.get(key), some(trail))
+  proved require identical(at_start, fact_of(@watch.start, key))
+    and identical(branches.value, @branches)
+  claim if succeeds { is_join_of(result.status, @ends, key) }
+  claim if succeeds { has_joined_blame(result.history, @ends, key, is_pass: false) }
+  claim if succeeds { is_made_from(result.history, number, @ends, key) }
 
-  Fact {
-    status: join_statuses(key, inherited?.status, @outcomes, rule),
-    history: join_histories(number, false, branches, inherited, @outcomes, excused),
+  inherited = if trail.open_since == 0 { none } else { some(at_start) }
+  var excused = copy trail.closed
+  if trail.open_since is some(start) { excused.push(Span { start, end: @branches.size }) }
+  proof trail_has_every_edit(trail, @ends, key)
+  prove every at, end in @ends { are_over(excused, at) == end.touched.has(key) }
+  prove every end in @ends {
+    end.touched.has(key)
+      or (inherited is some(fact)
+        and identical(fact.status, status_of(end.facts, key))
+        and identical(fact.history, history_of(end.facts, key)))
   }
+
+  proof statuses_are_joined(inherited, trail.outcomes, @ends, key)
+  spec spans = excused
+
+  status = join_statuses(key, inherited?.status, trail.outcomes, rule)
+  history = join_histories(number, false, branches, inherited, trail.outcomes, excused)
+  proof blame_is_joined(
+    history, number, false, @branches, inherited, trail.outcomes, spans, @ends, key,
+  )
+  proof join_is_explained(status, history, @ends, key, false)
+  Fact { status, history }
 }
+
+// Whether the key was touched at any of the points.
+pub spec fn Points.has_touched(self, key: K) -> Bool { @trails.has(key) }

@@ -15,17 +15,39 @@ fn any_rule(key: Int, a: Int, b: Int) -> Int { Rule.combine(key, a, b) else fail
 
 // The rule is only called for a key that a finishing branch touched.
 pub fn join_by_any_rule(edit map: Numbers) {
-  require map.depth() > 0
+  require map.is_fork(map.depth())
   claim before Rule.combine(key, _, _) { (old map).will_join(key) }
 
   map.join((key, a, b) => any_rule(key, a, b))
 }
 
 pub fn join_pass_by_any_rule(edit map: Numbers, skipped: Int) -> Bool {
-  require map.depth() > 0
+  require map.is_fork(map.depth())
   claim before Rule.combine(key, _, _) { (old map).will_join(key) }
 
   map.join_pass(skipped, (key, a, b) => any_rule(key, a, b))
+}
+
+// A block's joins only call it for a key that one of the ways through the block touched.
+pub fn next_handler_by_any_rule(edit map: Numbers, label: Int) {
+  require map.can_start_handler()
+  claim before Rule.combine(key, _, _) { (old map).block_will_join(key) }
+
+  map.next_handler(label, (key, a, b) => any_rule(key, a, b))
+}
+
+pub fn next_cleanup_by_any_rule(edit map: Numbers, label: Int) -> Bool {
+  require map.can_start_cleanup()
+  claim before Rule.combine(key, _, _) { (old map).block_will_join(key) }
+
+  map.next_cleanup(label, (key, a, b) => any_rule(key, a, b))
+}
+
+pub fn end_block_by_any_rule(edit map: Numbers) {
+  require map.can_end_block()
+  claim before Rule.combine(key, _, _) { (old map).will_join(key) }
+
+  map.end_block((key, a, b) => any_rule(key, a, b))
 }
 
 // The claims about what the rule makes of a key's values leave out a rule that uses a port. These
@@ -33,13 +55,13 @@ pub fn join_pass_by_any_rule(edit map: Numbers, skipped: Int) -> Bool {
 pub type Answers = Map<(Int, Int, Int), Int>
 
 pub fn join_by_table(edit map: Numbers, answers: Answers) {
-  require map.depth() > 0
+  require map.is_fork(map.depth())
 
   map.join((key, a, b) => answers.get((key, a, b)) else fail Refused {})
 }
 
 pub fn join_pass_by_table(edit map: Numbers, skipped: Int, answers: Answers) -> Bool {
-  require map.depth() > 0
+  require map.is_fork(map.depth())
 
   map.join_pass(skipped, (key, a, b) => answers.get((key, a, b)) else fail Refused {})
 }
@@ -66,15 +88,16 @@ fn take_step(edit map: Numbers, floor: Size, label: Int, step: Step) {
 
   claim before Rule.combine(key, _, _) { not (old map).is_untouched_inside(floor, key) }
 
+  is_in_fork = map.depth() > floor and map.is_fork(map.depth())
   match step {
     :set(key, value) => map.set(key, value)
     :unset(key) => map.unset(key)
     :mark_dead => map.mark_dead()
     :fork => map.fork(label)
-    :next_branch => if map.depth() > floor { map.next_branch(label) }
-    :jump(to) => if floor < to <= map.depth() { map.jump_to_join(to, label) }
-    :join => if map.depth() > floor { join_by_any_rule(edit map) }
-    :join_pass => if map.depth() > floor { _ = join_pass_by_any_rule(edit map, label) }
+    :next_branch => if is_in_fork { map.next_branch(label) }
+    :jump(to) => if floor < to and map.is_fork(to) { map.jump_to_join(to, label) }
+    :join => if is_in_fork { join_by_any_rule(edit map) }
+    :join_pass => if is_in_fork { _ = join_pass_by_any_rule(edit map, label) }
   }
 }
 

@@ -11,11 +11,15 @@ type Checkpoint<K: Key + Copy + Owned, T: Owned> {
 }
 
 // Follows the map from a checkpoint on, for as long as that checkpoint is there.
-pub type Watch<K: Key + Copy + Owned> {
+pub type Watch<K: Key + Copy + Owned, T: Owned> {
   // The log's version when the watch last caught up.
   version: Size,
   // How many edits of each key lay between the checkpoint and that version.
   edit_counts: Map<K, Int>,
+  // The checkpoint's level, and the whole map as it was there and at that version.
+  pub readonly level: ProofOnly<Size>,
+  pub readonly start: ProofOnly<Map<K, T>>,
+  pub readonly seen: ProofOnly<Map<K, T>>,
 }
 
 pub type UndoMap<K: Key + Copy + Owned, T: Owned> {
@@ -23,7 +27,7 @@ pub type UndoMap<K: Key + Copy + Owned, T: Owned> {
   checkpoints: List<Checkpoint<K, T>>,
   // The level of the outermost checkpoint that's watched. If none is, the log stays empty.
   watched_level: Size?,
-  log: EditLog<K>,
+  log: EditLog<K, T>,
   // The whole map as it was at each checkpoint.
   pub readonly saved: ProofOnly<List<Map<K, T>>>,
 }
@@ -31,13 +35,19 @@ pub type UndoMap<K: Key + Copy + Owned, T: Owned> {
   claim every level in 0..@checkpoints.size {
     undoes(@checkpoints[level].replaced, @version(level + 1), @saved[level])
   }
+  claim if @watched_level is some(level) { level < @checkpoints.size } else { @log.version == 0 }
+  claim every level, checkpoint in @checkpoints {
+    checkpoint.version < @log.versions.size and (@is_watched(level) or checkpoint.version == 0)
+  }
+  claim @logs_versions()
+  claim @logs_puts()
 
 pub fn UndoMap.new() -> UndoMap<K, T> {
   UndoMap {
     entries: Map(),
     checkpoints: [],
     watched_level: none,
-    log: EditLog.new(),
+    log: EditLog.new(proof_only(Map())),
     saved: proof_only([]),
   }
 }
@@ -58,12 +68,14 @@ pub fn UndoMap.put(edit self, key: K, take value: T) {
     }
   }
 
+  claim @keeps_watches(old self)
+
   previous = @entries.put(key, value)
   if edit @checkpoints.last() is some(checkpoint) and not checkpoint.replaced.has(key) {
     checkpoint.replaced[key] = previous
   }
 
-  if @watched_level is not none { @log.add(key) }
+  if @watched_level is not none { @log.add(key, proof_only(@entries)) }
 }
 
 pub fn UndoMap.put_all(edit self, take changes: Map<K, T>) {
@@ -76,7 +88,10 @@ pub fn UndoMap.put_all(edit self, take changes: Map<K, T>) {
     }
   }
 
+  claim @keeps_watches(old self)
+
   for at, (key, value) in take changes.into_list() {
+    invariant @keeps_watches(old self)
     invariant every other: K {
       identical(
         @entries.get(other),
@@ -101,29 +116,86 @@ pub fn UndoMap.put_all(edit self, take changes: Map<K, T>) {
 }
 
 pub fn UndoMap.add_checkpoint(edit self) {
+  claim identical(@entries, old @entries) and identical(@saved, old @saved + [@entries])
+  claim every level: Int {
+    every key: K { @was_put(level, key) == (old self).was_put(level, key) }
+  }
+
+  claim @keeps_watches(old self)
+
   @saved = proof_only(@saved + [@entries])
   @checkpoints.push(Checkpoint { replaced: Map(), version: @log.version })
 }
 
 // Starts a watch at the latest checkpoint, which nothing has been put since.
-internal fn UndoMap.watch(edit self) -> Watch<K> {
-  if @watched_level is none { @watched_level = @depth() - 1 }
-  Watch { version: @log.version, edit_counts: Map() }
+internal fn UndoMap.watch(edit self) -> Watch<K, T> {
+  proved require @depth() > 0 and every key: K { not @was_put(@depth() - 1, key) }
+  claim identical(@entries, old @entries) and identical(@saved, old @saved)
+  claim identical(@checkpoints, old @checkpoints) and @keeps_watches(old self)
+  claim @is_followed_by(result) and result.level == @depth() - 1
+  claim identical(result.seen, result.start) and every key: K { not result.saw_put(key) }
+
+  if @watched_level is none {
+    @watched_level = @depth() - 1
+    @log = EditLog.new(proof_only(@entries))
+  }
+
+  Watch {
+    version: @log.version,
+    edit_counts: Map(),
+    level: proof_only(@depth() - 1),
+    start: proof_only(@saved[@depth() - 1]),
+    seen: proof_only(@saved[@depth() - 1]),
+  }
 }
 
 // Returns the keys that have been put or rolled back since the watch last caught up, leaving out
 // any put that has been rolled back again. Each has its value, or none if it's back as it was at
 // the watch's checkpoint. This takes time for those edits, and not for the others since the
 // checkpoint.
-internal fn UndoMap.catch_up<K, T: Copy + Owned>(self, edit watch: Watch<K>) -> Map<K, T?> {
+internal fn UndoMap.catch_up<K, T: Copy + Owned>(self, edit watch: Watch<K, T>) -> Map<K, T?> {
+  proved require @is_followed_by(watch)
+  claim @is_followed_by(watch) and identical(watch.seen, @entries)
+  claim watch.level == (old watch).level and identical(watch.start, (old watch).start)
+  claim every key: K { watch.saw_put(key) == @was_put_since(watch.level, key) }
+  claim every key: K {
+    if watch.saw_put(key) {
+      @entries.has(key)
+    } else {
+      identical(@entries.get(key), watch.start.get(key))
+    }
+  }
+
+  claim every key: K {
+    if result.get(key) is some(change) {
+      identical(change, if watch.saw_put(key) { @entries.get(key) } else { none })
+    } else {
+      identical(@entries.get(key), (old watch).seen.get(key))
+        and watch.saw_put(key) == (old watch).saw_put(key)
+    }
+  }
+
+  prove every key: K { @counts_tell(watch.level, key) } by { counts_tell(self, watch.level, key) }
+  net_edits = @log.net_edits(watch.version)
   var changes = Map<K, T?>()
-  for key, gained in @log.net_edits(watch.version) {
+  for key, gained in net_edits {
+    invariant every other: K {
+      if net_edits.has(other) and not _rest.has(other) {
+        watch.edit_count(other) == @edits_since(watch.level, other)
+          and changes.get(other) is some(change)
+          and identical(change, if watch.saw_put(other) { @entries.get(other) } else { none })
+      } else {
+        watch.edit_count(other) == (old watch).edit_count(other) and not changes.has(other)
+      }
+    }
+
     edit count = watch.edit_counts.get_or_insert(key, 0)
     count += gained
     changes[key] = if count > 0 { some(@entries[key]) } else { none }
   }
 
   watch.version = @log.version
+  watch.seen = proof_only(@entries)
   changes
 }
 
@@ -159,6 +231,10 @@ fn UndoMap.copy_changes<K, T: Copy + Owned>(self, level: Size, edit changes: Map
     }
   }
 
+  prove every key: K { not @was_put(level, key) or @entries.has(key) } by {
+    stays_in(self, level + 1, key)
+  }
+
   for key, _ in @checkpoints[level].replaced { changes[key] = @entries[key] }
 }
 
@@ -175,11 +251,13 @@ pub fn UndoMap.roll_back(edit self) -> Map<K, T> {
     every key: K { @was_put(level, key) == (old self).was_put(level, key) }
   }
 
+  claim @keeps_watches(old self)
+
   checkpoint = @checkpoints.remove(@checkpoints.size - 1)
   @saved = proof_only(@saved[..@checkpoints.size])
   if @watched_level == @checkpoints.size {
     @watched_level = none
-    @log = EditLog.new()
+    @log = EditLog.new(proof_only(Map()))
   } else {
     @log.go_back(checkpoint.version)
   }
@@ -190,6 +268,16 @@ pub fn UndoMap.roll_back(edit self) -> Map<K, T> {
 // Does what `roll_back` does, but keeps the checkpoint, and so any watch on it.
 pub fn UndoMap.restart(edit self) -> Map<K, T> {
   require @depth() > 0
+  spec at_checkpoint = (old @saved)[(old self).depth() - 1]
+  claim every key: K { identical(@entries.get(key), at_checkpoint.get(key)) }
+  claim identical(@saved, old @saved) and @keeps_watches(old self)
+  claim are_changes(result, at_checkpoint, old @entries)
+  claim every key: K { result.has(key) == (old self).was_put(@depth() - 1, key) }
+  claim every level in 0..@depth() {
+    every key: K {
+      @was_put(level, key) == (level < @depth() - 1 and (old self).was_put(level, key))
+    }
+  }
 
   edit checkpoint = @checkpoints[@checkpoints.size - 1]
   @log.go_back(checkpoint.version)
@@ -248,6 +336,115 @@ pub spec fn UndoMap.keys_put(self, level: Int) -> [K] {
   claim every key: K { result.has(key) == @was_put(level, key) }
 
   if 0 <= level < @checkpoints.size { @checkpoints[level].replaced.keys() } else { [] }
+}
+
+// Whether the key has been put since this checkpoint, and not rolled back.
+pub spec fn UndoMap.was_put_since(self, level: Int, key: K) -> Bool {
+  any inner in level..@depth() { @was_put(inner, key) }
+}
+
+// Whether the key had been put since the watch's checkpoint, when the watch last caught up.
+pub spec fn Watch.saw_put(self, key: K) -> Bool { @edit_count(key) > 0 }
+
+spec fn Watch.edit_count(self, key: K) -> Int { @edit_counts.get(key) else 0 }
+
+// Whether the watch is on one of this map's checkpoints, and may catch up with it.
+pub spec fn UndoMap.is_followed_by(self, watch: Watch<K, T>) -> Bool {
+  opaque
+
+  claim if result {
+    watch.level < @depth() and identical(watch.start, @saved[watch.level])
+  }
+
+  @is_watched(watch.level)
+    and watch.level < @depth()
+    and identical(watch.start, @saved[watch.level])
+    and watch.version < @log.versions.size
+    and every key: K {
+      @log.has_entry(watch.version, key, watch.seen)
+        and watch.edit_count(key)
+          == @log.edit_count(watch.version, key) - @edits_at(watch.level, key)
+    }
+}
+
+// Whether each watch that followed `before` still does, unless its checkpoint has gone.
+pub spec fn UndoMap.keeps_watches(self, before: UndoMap<K, T>) -> Bool {
+  every watch: Watch<K, T> {
+    if before.is_followed_by(watch) and watch.level < @depth() { @is_followed_by(watch) }
+  }
+}
+
+spec fn UndoMap.is_watched(self, level: Int) -> Bool {
+  @watched_level is some(outermost) and outermost <= level
+}
+
+// The log's version at a checkpoint, or its current one for a level past the last.
+spec fn UndoMap.logged(self, level: Int) -> Int {
+  if 0 <= level < @checkpoints.size { @checkpoints[level].version } else { @log.version }
+}
+
+spec fn UndoMap.edits_at(self, level: Int, key: K) -> Int { @log.edit_count(@logged(level), key) }
+
+spec fn UndoMap.edits_since(self, level: Int, key: K) -> Int {
+  @edits_at(@depth(), key) - @edits_at(level, key)
+}
+
+// Whether the log has the map as it was at each checkpoint that's watched, and as it is now.
+spec fn UndoMap.logs_versions(self) -> Bool {
+  opaque
+  every level in 0..=@checkpoints.size {
+    every key: K {
+      if @is_watched(level) { @log.has_entry(@logged(level), key, @version(level)) }
+    }
+  }
+}
+
+// Whether a key has gained edits in the log exactly where it has been put.
+spec fn UndoMap.logs_puts(self) -> Bool {
+  opaque
+  every level in 0..@checkpoints.size {
+    every key: K {
+      if @is_watched(level) {
+        @edits_at(level + 1, key) >= @edits_at(level, key)
+          and @was_put(level, key) == (@edits_at(level + 1, key) > @edits_at(level, key))
+      }
+    }
+  }
+}
+
+// Whether counting a key's edits since a checkpoint tells whether it has been put since.
+spec fn UndoMap.counts_tell(self, level: Int, key: K) -> Bool {
+  if @was_put_since(level, key) {
+    @edits_since(level, key) > 0 and @entries.has(key)
+  } else {
+    @edits_since(level, key) == 0 and identical(@entries.get(key), @version(level).get(key))
+  }
+}
+
+proof fn stays_in<K: Key + Copy + Owned, T: Owned>(map: UndoMap<K, T>, level: Size, key: K) {
+  decreases map.depth() - level
+  claim if map.version(level).has(key) { map.entries.has(key) }
+
+  if level < map.depth() { stays_in(map, level + 1, key) }
+}
+
+proof fn counts_tell<K: Key + Copy + Owned, T: Owned>(map: UndoMap<K, T>, level: Int, key: K) {
+  require map.is_watched(level) and level <= map.depth()
+  decreases map.depth() - level
+  claim map.counts_tell(level, key)
+
+  if level < map.depth() { counts_tell(map, level + 1, key) }
+}
+
+// The keys that have been put since this checkpoint, and not rolled back.
+pub spec fn UndoMap.keys_put_since(self, level: Int) -> [K] {
+  opaque
+
+  claim every key: K { result.has(key) == @was_put_since(level, key) }
+
+  decreases @depth() - level
+
+  if level < @depth() { @keys_put(level) + @keys_put_since(level + 1) } else { [] }
 }
 
 // Whether `after` is `before` with these entries put.

@@ -23,8 +23,37 @@ spec fn has_position<V: Owned, Label: Key + Copy + Owned>(
   any outcome in outcomes { outcome.position == at }
 }
 
+// Whether the outcomes' facts are exactly those of the branches that touched the key. Several
+// branches may share one.
+spec fn have_every_fact<K: Key + Owned, V: Owned, Label: Key + Copy + Owned>(
+  outcomes: [Outcome<V, Label>],
+  ends: [End<K, V, Label>],
+  key: K,
+) -> Bool {
+  opaque
+  (every outcome in outcomes {
+    outcome.position < ends.size
+      and ends[outcome.position].touched.has(key)
+      and identical(ends[outcome.position].facts.get(key), some(outcome.fact))
+  })
+    and every end in ends {
+      not end.touched.has(key)
+        or any outcome in outcomes { identical(end.facts.get(key), some(outcome.fact)) }
+    }
+}
+
+proof fn filing_is_enough<K: Key + Owned, V: Owned, Label: Key + Copy + Owned>(
+  outcomes: [Outcome<V, Label>],
+  ends: [End<K, V, Label>],
+  key: K,
+) {
+  require are_filed(outcomes, ends, key)
+  claim have_every_fact(outcomes, ends, key)
+  claim every at, end in ends { has_position(outcomes, at) == end.touched.has(key) }
+}
+
 // Whether the history names those that the inherited fact and the outcomes do, and the branches
-// without an outcome unless they inherited a key that's definitely set.
+// that aren't excused unless they inherited a key that's definitely set.
 spec fn is_merger<V: Owned, Label: Key + Copy + Owned>(
   history: History<Label>,
   number: Int,
@@ -32,21 +61,14 @@ spec fn is_merger<V: Owned, Label: Key + Copy + Owned>(
   branches: [Frozen<Branch<Label>>],
   inherited: Fact<V, Label>?,
   outcomes: [Outcome<V, Label>],
+  excused: [Span],
 ) -> Bool {
   opaque
   history is :joined(join)
     and join.number == number
     and identical(join.branches.value, branches)
     and join.is_pass == is_pass
-    and identical(
-      join.excused,
-      outcomes.map(outcome => Span.at(outcome.position))
-        + if is_pass and skips_later_pass(branches, inherited) {
-          [Span.at(branches.size - 1)]
-        } else {
-          []
-        },
-    )
+    and identical(join.excused, excused)
     and join.are_others_missing
       == (inherited is some(fact) and fact.status is not :definitely_set(_))
     and identical(
@@ -83,13 +105,20 @@ proof fn blame_is_joined<K: Key + Owned, V: Copy + Owned, Label: Key + Copy + Ow
   branches: [Frozen<Branch<Label>>],
   inherited: Fact<V, Label>?,
   outcomes: [Outcome<V, Label>],
+  excused: [Span],
   ends: [End<K, V, Label>],
   key: K,
 ) {
-  require is_merger(history, number, is_pass, branches, inherited, outcomes)
-    and are_filed(outcomes, ends, key)
+  require is_merger(history, number, is_pass, branches, inherited, outcomes, excused)
+    and have_every_fact(outcomes, ends, key)
+  require every at, end in ends {
+    are_over(excused, at)
+      == (end.touched.has(key)
+        or (is_pass and at == ends.size - 1 and skips_later_pass(branches, inherited)))
+  }
+
   require branches.size == ends.size
-  require every at, branch in branches { identical(branch.label, ends[at].label) }
+  require every at, branch in branches { ends[at].is_of(branch) }
   require (inherited is not none) == any_left_alone(ends, key)
   require every end in ends {
     end.touched.has(key)
@@ -106,6 +135,12 @@ proof fn blame_is_joined<K: Key + Owned, V: Copy + Owned, Label: Key + Copy + Ow
       any source in join.sources { identical(source, history_of(end.facts, key)) }
     }
   }
+}
+
+spec fn first_answerable<K: Key + Owned, V: Owned, Label: Key + Copy + Owned>(
+  end: End<K, V, Label>,
+) -> Label {
+  if end.carried is some(carried) { carried.ways[0].label } else { end.label }
 }
 
 proof fn join_is_explained<K: Key + Owned, V: Copy + Owned, Label: Key + Copy + Owned>(
@@ -131,6 +166,6 @@ proof fn join_is_explained<K: Key + Owned, V: Copy + Owned, Label: Key + Copy + 
     prove end.touched.has(key)
       or status_of(end.facts, key) is :definitely_set(_)
       or history_of(end.facts, key).is_after_pass(end.label)
-      or blames(end, key, :missing_in, end.label, is_pass and at == ends.size - 1)
+      or blames(end, key, :missing_in, first_answerable(end), is_pass and at == ends.size - 1)
   }
 }
