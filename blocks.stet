@@ -190,18 +190,41 @@ pub fn ForkMap.next_cleanup<K, V, Label, E>(
   // There's a walk as long as any destination has ways that are waiting for one. It starts from the
   // join of just those, and the other destinations' go on waiting.
   claim if succeeds {
-    if @last_block().stage is :cleanup(walked) {
+    if @last_block().stage is :cleanup(next) {
       result
-        and not (old self).waiting(walked).is_empty()
-        and (every key: K { is_join_of(@get(key), (old self).waiting(walked), key) })
+        and not (old self).waiting(next).is_empty()
+        and @is_dead == (old self).innermost().is_in_dead_branch
+        and (every key: K { is_join_of(@get(key), (old self).waiting(next), key) })
         and every other: Destination {
-          identical(@waiting(other), if other == walked { [] } else { (old self).waiting(other) })
+          identical(@waiting(other), if other == next { [] } else { (old self).waiting(other) })
         }
     } else {
       not result
         and @last_block().stage is :cleaned_up
         and every destination: Destination { (old self).waiting(destination).is_empty() }
     }
+  }
+
+  // Nothing leaves the block here but the end of a live walk, which goes to that walk's
+  // destination.
+  spec outer = (old @blocks).size - 1
+  spec walked = if before.stage is :cleanup(destination) and not old @is_dead {
+    some(destination)
+  } else {
+    none
+  }
+
+  claim if succeeds {
+    @has_sent(walked, @blocks[..outer], (old @blocks)[..outer], old self)
+  }
+
+  // The end of the walk that goes on past the block is all that `end_block` will join.
+  claim if succeeds {
+    identical(if result { @innermost().finished.ends } else { @finishing() }, match before.stage {
+      :cleanup(:past_block) => (old self).finishing()
+      :cleanup(_) => (old self).innermost().finished.ends
+      else => []
+    })
   }
 
   var block = @suspend()
@@ -212,6 +235,10 @@ pub fn ForkMap.next_cleanup<K, V, Label, E>(
       _ = @end_branch()
       fail e
     }
+  }
+
+  prove every destination: Destination {
+    identical(block.due(destination), (old self).waiting(destination))
   }
 
   is_walk_due = block.walk_count < block.walks.size
@@ -389,9 +416,15 @@ fn ForkMap.start_walk(edit self, edit block: Block<K, V, Label>, take label: Lab
   proved require @has_room_for(block) and block.walk_count < block.walks.size
   claim @has_room_for(block) and block.is_later(old block) and identical(@blocks, old @blocks)
   claim @depth() == (old self).depth() and @keeps_forks(@depth() - 1, old self)
-  claim identical(block.walks, (old block).walks) and block.walk_count == (old block).walk_count + 1
-  claim block.stage == :cleanup(block.walks.key_at(block.walk_count - 1))
-  claim @starts_from(block.walks.value_at(block.walk_count - 1))
+  claim block.stage is :cleanup(next)
+    and not (old block).due(next).is_empty()
+    and (every key: K { is_join_of(@get(key), (old block).due(next), key) })
+    and every other: Destination {
+      identical(block.due(other), if other == next { [] } else { (old block).due(other) })
+    }
+
+  claim identical(@innermost().finished.ends, (old self).finishing())
+  claim @is_dead == (old self).innermost().is_in_dead_branch
 
   block.stage = :cleanup(block.walks.key_at(block.walk_count))
   block.walk_count += 1
@@ -407,6 +440,8 @@ fn ForkMap.end_walk(edit self, destination: Destination) {
   proved require if destination is :jump(depth) { 1 <= depth < @depth() }
   claim identical(@known, old @known) and identical(@joins, old @joins)
   claim identical(@innermost(), (old self).innermost()) and have_same_stages(@blocks, old @blocks)
+  claim @has_sent(if old @is_dead { none } else { destination }, @blocks, old @blocks, old self)
+  claim @is_dead == (old @is_dead or destination is not :past_block)
 
   if @is_dead { return }
   walk = @forks[@forks.size - 1].current

@@ -47,11 +47,14 @@ spec fn ForkMap.waiting(self, destination: Destination) -> [End<K, V, Label>] {
   block = @blocks.last() else return []
   if block.stage is :body | :handler {
     block.held(destination, @finishing())
-  } else if is_among_first(block.walks, block.walk_count, destination) {
-    []
   } else {
-    ends_for(block.walks, destination)
+    block.due(destination)
   }
+}
+
+// The ways that a walk which hasn't been entered yet is for.
+spec fn Block.due(self, destination: Destination) -> [End<K, V, Label>] {
+  if is_among_first(@walks, @walk_count, destination) { [] } else { ends_for(@walks, destination) }
 }
 
 // Whether a way that the block holds, or has joined, touched the key.
@@ -222,6 +225,33 @@ spec fn have_jump<K: Key + Copy + Owned, V: Copy + Owned, Label: Key + Copy + Ow
       identical(block, before[at])
     }
   }
+}
+
+// Whether all that has changed outside the innermost fork is that the map, as `before` had it, has
+// been sent to this destination, if any. The lists have the blocks around that fork, now and then.
+spec fn ForkMap.has_sent(
+  self,
+  destination: Destination?,
+  blocks: [Block<K, V, Label>],
+  blocks_before: [Block<K, V, Label>],
+  before: ForkMap<K, V, Label>,
+) -> Bool {
+  facts = before.known.entries
+  @depth() == before.depth()
+    and (match destination {
+      some(:failure) => have_failure(blocks, blocks_before, facts)
+      some(:jump(depth)) => have_jump(blocks, blocks_before, depth, facts)
+      else => identical(blocks, blocks_before)
+    })
+    and every level in 0..@depth() - 1 {
+      if destination is some(:jump(depth))
+          and depth == level + 1
+          and not has_cleanup_inside(blocks_before, depth) {
+        has_one_more(@forks[level].finished.ends, before.forks[level].finished.ends, facts)
+      } else {
+        identical(@forks[level], before.forks[level])
+      }
+    }
 }
 
 // Whether the outermost `count` blocks are as they were.
