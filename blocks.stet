@@ -66,6 +66,8 @@ pub fn ForkMap.begin_block(
   has_handlers: Bool = false,
   has_cleanup: Bool = false,
 ) {
+  claim every target: Size { not @last_block().has_target(target) }
+  claim @touches_nothing_new(old self)
   claim @depth() == (old self).depth() + 1 and @keeps_forks(@depth() - 1, old self)
   claim @is_at_fork() and every key: K { identical(@get(key), (old self).get(key)) }
   claim @is_dead == old @is_dead and @innermost().is_in_dead_branch == @is_dead
@@ -96,6 +98,7 @@ pub fn ForkMap.begin_block(
 // Says that the current branch may fail here, and may carry on. This takes time for the edits since
 // the last such point.
 pub fn ForkMap.may_fail(edit self, take label: Label) {
+  claim @touches_nothing_new(old self)
   claim identical(@known, old @known) and identical(@forks, old @forks) and @is_dead == old @is_dead
   claim if @is_dead {
     identical(self, old self)
@@ -108,6 +111,7 @@ pub fn ForkMap.may_fail(edit self, take label: Label) {
 
 // Says that the current branch fails here, so it's then dead.
 pub fn ForkMap.must_fail(edit self, take label: Label) {
+  claim @touches_nothing_new(old self)
   claim identical(@known, old @known) and identical(@forks, old @forks) and @is_dead
   claim if old @is_dead {
     identical(self, old self)
@@ -129,6 +133,13 @@ pub fn ForkMap.next_handler<K, V, Label, E>(
   require @can_start_handler()
   spec before = (old self).last_block()
   spec points = before.points()
+  claim if succeeds {
+    every target: Size {
+      if @last_block().has_target(target) { before.has_target(target) }
+    }
+  }
+
+  claim @touches_nothing_new(old self)
   claim @keeps_forks((old self).depth() - 1, old self)
     and @keeps_blocks((old @blocks).size - 1, old self)
   claim if fails { @has_dropped_block(old self) }
@@ -184,8 +195,16 @@ pub fn ForkMap.next_cleanup<K, V, Label, E>(
 ) -> Bool fails E {
   require @can_start_cleanup()
   spec before = (old self).last_block()
+  claim if succeeds {
+    every target: Size {
+      if @last_block().has_target(target) { before.has_target(target) }
+    }
+  }
+
+  claim @touches_nothing_new(old self)
   claim if fails { @has_dropped_block(old self) }
   claim if succeeds { @innermost_block() is some(block) and block.is_later(before) }
+  claim if succeeds { @blocks.size == (old @blocks).size }
 
   // There's a walk as long as any destination has ways that are waiting for one. It starts from the
   // join of just those, and the other destinations' go on waiting.
@@ -241,6 +260,18 @@ pub fn ForkMap.next_cleanup<K, V, Label, E>(
     identical(block.due(destination), (old self).waiting(destination))
   }
 
+  prove every key: K {
+    if block.has_touched(key) { before.has_touched(key) or (old self).will_join(key) }
+  }
+
+  prove every count: Size {
+    every key: K {
+      if (old self).is_untouched_inside(count, key) {
+        @is_untouched_inside(count, key) and block.is_untouched_inside(count, key)
+      }
+    }
+  }
+
   is_walk_due = block.walk_count < block.walks.size
   if is_walk_due { @start_walk(edit block, label) } else { block.stage = :cleaned_up }
   @resume(block)
@@ -256,6 +287,7 @@ pub fn ForkMap.end_block<K, V, Label, E>(
 ) -> ignorable List<K> fails E {
   require @can_end_block()
   spec finishing = (old self).finishing()
+  claim @touches_nothing_new(old self)
   claim if fails { @has_dropped_block(old self) }
   claim @depth() == (old self).depth() - 1 and @keeps_forks(@depth(), old self)
   claim identical(@blocks, (old @blocks)[..(old @blocks).size - 1])
@@ -357,6 +389,7 @@ fn ForkMap.resume(edit self, take block: Block<K, V, Label>) {
 
 fn ForkMap.new_points(edit self) -> Points<K, V, Label> {
   proved require @depth() > 0 and every key: K { not @has_touched(key) }
+  claim every key: K { not result.has_touched(key) }
   claim result.ends.is_empty() and result.watch.level == @depth() - 1
   claim @known.is_followed_by(result.watch) and @keeps_records(old self)
   claim identical(self, ForkMap { ..old self, known: @known })
@@ -371,6 +404,7 @@ fn ForkMap.new_points(edit self) -> Points<K, V, Label> {
 }
 
 fn ForkMap.send_failure(edit self, take branch: Frozen<Branch<Label>>) {
+  claim @touches_nothing_new(old self)
   claim identical(self, ForkMap { ..old self, blocks: @blocks })
   claim have_failure(@blocks, old @blocks, @known.entries)
 
@@ -382,6 +416,7 @@ fn ForkMap.send_failure(edit self, take branch: Frozen<Branch<Label>>) {
 // Has the block at this position keep a jump to the fork at this depth.
 fn ForkMap.hold_jump(edit self, at: Size, depth: Size, take branch: Frozen<Branch<Label>>) {
   proved require depth >= 1 and holds_jump(@blocks, at, depth)
+  claim @touches_nothing_new(old self)
   claim identical(self, ForkMap { ..old self, blocks: @blocks })
   claim have_jump(@blocks, old @blocks, depth, @known.entries)
 
@@ -405,6 +440,10 @@ fn Block.add_jump(
     and end.is_of(branch)
   proved require every key: K { end.touched.has(key) == touched.has(key) }
   proved require end.was_edited_in_branches()
+  claim every key: K {
+    if @has_touched(key) { (old self).has_touched(key) or end.touched.has(key) }
+  }
+
   claim @has_added_jump(old self, depth, end)
 
   edit jumps = @jumps.get_or_insert(depth, Finished.new(proof_only(@start())))
@@ -414,6 +453,19 @@ fn Block.add_jump(
 // Enters the next walk that's due.
 fn ForkMap.start_walk(edit self, edit block: Block<K, V, Label>, take label: Label) {
   proved require @has_room_for(block) and block.walk_count < block.walks.size
+  claim every count: Size {
+    every key: K {
+      if (old self).is_untouched_inside(count, key)
+          and (old block).is_untouched_inside(count, key) {
+        @is_untouched_inside(count, key) and block.is_untouched_inside(count, key)
+      }
+    }
+  }
+
+  claim every target: Size {
+    if block.has_target(target) { (old block).has_target(target) }
+  }
+
   claim @has_room_for(block) and block.is_later(old block) and identical(@blocks, old @blocks)
   claim @depth() == (old self).depth() and @keeps_forks(@depth() - 1, old self)
   claim block.stage is :cleanup(next)
@@ -438,6 +490,7 @@ fn ForkMap.start_walk(edit self, edit block: Block<K, V, Label>, take label: Lab
 fn ForkMap.end_walk(edit self, destination: Destination) {
   proved require @depth() > 0
   proved require if destination is :jump(depth) { 1 <= depth < @depth() }
+  claim @touches_nothing_new(old self)
   claim identical(@known, old @known) and identical(@joins, old @joins)
   claim identical(@innermost(), (old self).innermost()) and have_same_stages(@blocks, old @blocks)
   claim @has_sent(if old @is_dead { none } else { destination }, @blocks, old @blocks, old self)
@@ -463,6 +516,11 @@ fn ForkMap.plan_walks<K, V, Label, E>(
   rule: fn(K, V, V) -> V fails E,
 ) -> Map<Destination, Meeting<K, V, Label>> fails E {
   proved require @has_room_for(block)
+  claim if succeeds {
+    every destination, meeting in result { block.accounts_for(destination, meeting, old self) }
+  }
+
+  claim @touches_nothing_new(old self)
   claim @only_ended_parts(old self) and @keeps_records(old self)
   claim if succeeds {
     every destination, meeting in result {
@@ -483,6 +541,10 @@ fn ForkMap.plan_walks<K, V, Label, E>(
     invariant identical(self, ForkMap { ..ready, joins: @joins }) and @joins.extends(ready.joins)
     invariant every destination, meeting in walks {
       meeting.is_due(destination, block.depth, block.start()) and @joins.covers(meeting.joined)
+    }
+
+    invariant every destination, meeting in walks {
+      block.accounts_for(destination, meeting, old self)
     }
 
     invariant every destination: Destination {
@@ -512,6 +574,7 @@ fn add_walk<K: Key + Copy + Owned, V: Copy + Owned, Label: Key + Copy + Owned>(
 // Ends the current branch, and takes all of the finishing ones from its fork. The map is then dead.
 fn ForkMap.take_finished(edit self) -> Finished<K, V, Label> {
   proved require @depth() > 0
+  claim @touches_nothing_new(old self)
   claim @only_ended_parts(old self)
     and @keeps_records(old self)
     and @is_ready_to_meet(result.start, result.ends)
@@ -532,6 +595,10 @@ fn ForkMap.meet<K, V, Label, E>(
   rule: fn(K, V, V) -> V fails E,
 ) -> Meeting<K, V, Label> fails E {
   proved require @is_ready_to_meet(finished.start, finished.ends)
+  claim if succeeds {
+    every key: K { result.joined.has(key) == finished.has_touched(key) }
+  }
+
   claim identical(self, ForkMap { ..old self, joins: @joins }) and @joins.extends(old @joins)
   claim if succeeds { @has_made(result, finished.ends) }
 
@@ -545,6 +612,10 @@ fn ForkMap.meet_failures<K, V, Label, E>(
   rule: fn(K, V, V) -> V fails E,
 ) -> Meeting<K, V, Label> fails E {
   proved require @is_ready_to_meet(failures.watch.start, failures.ends)
+  claim if succeeds {
+    every key: K { result.joined.has(key) == failures.has_touched(key) }
+  }
+
   claim identical(self, ForkMap { ..old self, joins: @joins }) and @joins.extends(old @joins)
   claim if succeeds { @has_made(result, failures.ends) }
 
@@ -573,6 +644,7 @@ fn ForkMap.new_meeting(
       and is_made_from(fact.history, @joins.count, ends, key)
   }
 
+  claim identical(result.joined, old joined)
   claim identical(self, ForkMap { ..old self, joins: @joins }) and @joins.extends(old @joins)
   claim @has_made(result, ends)
 
@@ -587,6 +659,14 @@ fn ForkMap.new_meeting(
 // Has the current branch, which has done nothing yet, go on from where these ways meet.
 fn ForkMap.start_from(edit self, meeting: Meeting<K, V, Label>) {
   proved require @is_ready_to_meet(meeting.start, []) and @joins.covers(meeting.joined)
+  claim every level in 0..@depth() {
+    every key: K {
+      @known.was_put(level, key)
+        == ((old self).known.was_put(level, key)
+          or (level == @depth() - 1 and meeting.joined.has(key)))
+    }
+  }
+
   claim @starts_from(meeting) and @is_dead == (old @is_dead or meeting.ends.is_empty())
   claim identical(@forks, old @forks)
     and identical(@blocks, old @blocks)

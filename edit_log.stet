@@ -19,6 +19,7 @@ pub type EditLog<K: Key + Copy + Owned, T: Owned> {
   claim every at, made in @edits {
     made.parent <= at and @versions[at + 1].follows(@versions[made.parent], made.key)
   }
+  claim every at, version in @versions { version.edited.size <= at }
 
 pub fn EditLog.new(entries: ProofOnly<Map<K, T>>) -> EditLog<K, T> {
   claim result.version == 0 and identical(result.versions[0].entries, entries)

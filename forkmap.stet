@@ -169,11 +169,7 @@ pub fn ForkMap.jump_to_join(edit self, depth: Size, take label: Label) {
   })
 
   // It touches nothing that the branches on its way hadn't.
-  claim every count in 0..depth {
-    every key: K {
-      if (old self).is_untouched_inside(count, key) { @is_untouched_inside(count, key) }
-    }
-  }
+  claim @touches_nothing_new(old self)
 
   if not @is_dead { @send_jump(depth, @new_branch(label)) }
 }
@@ -420,11 +416,7 @@ fn ForkMap.send_jump(edit self, depth: Size, take branch: Frozen<Branch<Label>>)
     finished: @forks[depth - 1].finished,
   })
 
-  claim every key: K {
-    if @forks[depth - 1].finished.has_touched(key) {
-      (old @forks)[depth - 1].finished.has_touched(key) or @known.was_put_since(depth - 1, key)
-    }
-  }
+  claim @touches_nothing_new(old self)
 
   if jump_holder(@blocks, depth) is some(at) {
     @hold_jump(at, depth, branch)
@@ -439,6 +431,7 @@ fn ForkMap.send_jump(edit self, depth: Size, take branch: Frozen<Branch<Label>>)
 // Adds the current branch to its fork, unless it's dead, and enters this one in its place.
 fn ForkMap.move_to(edit self, take branch: Frozen<Branch<Label>>) {
   proved require @depth() > 0
+  claim @touches_nothing_new(old self)
   claim @depth() == (old self).depth() and @keeps_forks(@depth() - 1, old self)
   claim identical(@innermost(), Fork {
     ..(old self).innermost(),
@@ -482,6 +475,7 @@ fn ForkMap.move_to(edit self, take branch: Frozen<Branch<Label>>) {
 fn ForkMap.end_branch(edit self) -> Fork<K, V, Label> {
   require @depth() > 0
   proved require every block in @blocks { block.depth < @depth() }
+  claim @touches_nothing_new(old self)
   claim @depth() == (old self).depth() - 1 and @keeps_forks(@depth(), old self)
   claim identical(@blocks, old @blocks)
   claim @is_dead == (old self).innermost().is_in_dead_branch
@@ -629,10 +623,19 @@ pub spec fn ForkMap.will_join(self, key: K) -> Bool {
   @depth() > 0 and (@innermost().finished.has_touched(key) or (not @is_dead and @has_touched(key)))
 }
 
-// Whether no branch has touched the key in any open fork but the outermost `count`.
+// Whether no branch has touched the key in any open fork or block but the outermost `count`.
 pub spec fn ForkMap.is_untouched_inside(self, count: Int, key: K) -> Bool {
-  every level, fork in @forks {
+  (every level, fork in @forks {
     level < count or not (fork.finished.has_touched(key) or @known.was_put(level, key))
+  }) and every block in @blocks { block.is_untouched_inside(count, key) }
+}
+
+// Whether each key that `before` had left untouched inside a fork or a block still is.
+pub spec fn ForkMap.touches_nothing_new(self, before: ForkMap<K, V, Label>) -> Bool {
+  every count: Size {
+    every key: K {
+      if before.is_untouched_inside(count, key) { @is_untouched_inside(count, key) }
+    }
   }
 }
 

@@ -43,6 +43,7 @@ pub type Points<K: Key + Copy + Owned, V: Copy + Owned, Label: Key + Copy + Owne
 
 internal fn Points.new(take watch: Watch<K, Fact<V, Label>>) -> Points<K, V, Label> {
   proved require every key: K { not watch.saw_put(key) }
+  claim every key: K { not result.has_touched(key) }
   claim result.ends.is_empty() and identical(result.watch, old watch)
 
   Points { branches: [], trails: Map(), watch, ends: proof_only([]) }
@@ -62,6 +63,10 @@ internal fn Points.add(
   }
 
   proved require end.was_edited_in_branches()
+  claim every key: K {
+    if @has_touched(key) { (old self).has_touched(key) or end.touched.has(key) }
+  }
+
   claim identical(@ends, old @ends + [end]) and known.is_followed_by(@watch)
   claim @watch.level == (old @watch).level and identical(@watch.start, (old @watch).start)
 

@@ -31,6 +31,7 @@ pub fn join_pass_by_any_rule(edit map: Numbers, skipped: Int) -> Bool {
 // A block's joins only call it for a key that one of the ways through the block touched.
 pub fn next_handler_by_any_rule(edit map: Numbers, label: Int) {
   require map.can_start_handler()
+  claim map.stays_inside(old map) and map.touches_nothing_new(old map)
   claim before Rule.combine(key, _, _) { (old map).block_will_join(key) }
 
   map.next_handler(label, (key, a, b) => any_rule(key, a, b))
@@ -38,6 +39,7 @@ pub fn next_handler_by_any_rule(edit map: Numbers, label: Int) {
 
 pub fn next_cleanup_by_any_rule(edit map: Numbers, label: Int) -> Bool {
   require map.can_start_cleanup()
+  claim map.stays_inside(old map) and map.touches_nothing_new(old map)
   claim before Rule.combine(key, _, _) { (old map).block_will_join(key) }
 
   map.next_cleanup(label, (key, a, b) => any_rule(key, a, b))
@@ -45,6 +47,7 @@ pub fn next_cleanup_by_any_rule(edit map: Numbers, label: Int) -> Bool {
 
 pub fn end_block_by_any_rule(edit map: Numbers) {
   require map.can_end_block()
+  claim map.stays_inside(old map) and map.touches_nothing_new(old map)
   claim before Rule.combine(key, _, _) { (old map).will_join(key) }
 
   map.end_block((key, a, b) => any_rule(key, a, b))
@@ -75,11 +78,17 @@ pub type Step =
   | jump(Size)
   | join
   | join_pass
+  | begin_block(Bool, Bool)
+  | may_fail
+  | must_fail
+  | next_handler
+  | next_cleanup
+  | end_block
 
 // Takes the step, unless that would leave the branch whose depth is `floor`.
 fn take_step(edit map: Numbers, floor: Size, label: Int, step: Step) {
-  proved require floor <= map.depth()
-  claim map.keeps_forks(floor, old map)
+  proved require floor <= map.depth() and map.jumps_stay_inside(floor)
+  claim map.keeps_forks(floor, old map) and map.jumps_stay_inside(floor)
   claim every key: Int {
     if (old map).is_untouched_inside(floor, key) and not edits(step, key) {
       map.is_untouched_inside(floor, key)
@@ -98,11 +107,34 @@ fn take_step(edit map: Numbers, floor: Size, label: Int, step: Step) {
     :jump(to) => if floor < to and map.is_fork(to) { map.jump_to_join(to, label) }
     :join => if is_in_fork { join_by_any_rule(edit map) }
     :join_pass => if is_in_fork { _ = join_pass_by_any_rule(edit map, label) }
+    else => take_block_step(edit map, floor, label, step)
   }
 }
 
-// Does anything that one branch can do without leaving it, nested to any depth, and then joins the
-// forks that it left open.
+fn take_block_step(edit map: Numbers, floor: Size, label: Int, step: Step) {
+  proved require floor <= map.depth() and map.jumps_stay_inside(floor)
+  claim map.keeps_forks(floor, old map) and map.jumps_stay_inside(floor)
+  claim map.touches_nothing_new(old map)
+  claim before Rule.combine(key, _, _) { not (old map).is_untouched_inside(floor, key) }
+
+  is_inside = map.depth() > floor
+  match step {
+    :begin_block(has_handlers, has_cleanup) => map.begin_block(label, has_handlers, has_cleanup)
+    :may_fail => map.may_fail(label)
+    :must_fail => map.must_fail(label)
+    :next_handler => if is_inside and map.can_start_handler() {
+      next_handler_by_any_rule(edit map, label)
+    }
+    :next_cleanup => if is_inside and map.can_start_cleanup() {
+      _ = next_cleanup_by_any_rule(edit map, label)
+    }
+    :end_block => if is_inside and map.can_end_block() { end_block_by_any_rule(edit map) }
+    else => {}
+  }
+}
+
+// Does anything that one branch can do without leaving it, nested to any depth, and then ends the
+// forks and blocks that it left open.
 fn walk(edit map: Numbers, steps: [Step]) {
   spec depth = (old map).depth()
   claim if succeeds { map.depth() == depth and map.keeps_forks(depth, old map) }
@@ -110,12 +142,24 @@ fn walk(edit map: Numbers, steps: [Step]) {
 
   floor = map.depth()
   for label, step in steps {
+    invariant map.jumps_stay_inside(floor)
     invariant every key: Int { mentions(steps, key) or map.is_untouched_inside(floor, key) }
 
     take_step(edit map, floor, label, step)
   }
 
-  while map.depth() > floor { take_step(edit map, floor, 0, :join) }
+  while map.depth() > floor {
+    invariant map.jumps_stay_inside(floor)
+    invariant every key: Int { mentions(steps, key) or map.is_untouched_inside(floor, key) }
+
+    take_step(edit map, floor, 0, closing_step(map))
+  }
+}
+
+fn closing_step(map: Numbers) -> Step {
+  if map.can_end_block() { return :end_block }
+  if map.can_start_cleanup() { return :next_cleanup }
+  if map.can_start_handler() { :next_handler } else { :join }
 }
 
 // Whatever one branch does, the next sees the map as it was before the fork.
@@ -182,8 +226,8 @@ spec fn mentions(steps: [Step], key: Int) -> Bool {
   any step in steps { edits(step, key) }
 }
 
-// However a decision's branches nest, die or jump, the rule never hears of a key that none of them
-// sets or unsets.
+// However forks and blocks nest, and their branches die, jump or fail, the rule never hears of a
+// key that none of them sets or unsets.
 pub fn rule_only_sees_edited_keys(edit map: Numbers, steps: [Step]) {
   claim before Rule.combine(key, _, _) { mentions(steps, key) }
 

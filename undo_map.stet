@@ -189,6 +189,9 @@ internal fn UndoMap.catch_up<K, T: Copy + Owned>(self, edit watch: Watch<K, T>) 
       }
     }
 
+    prove watch.edit_count(key) + gained == @edits_since(watch.level, key)
+    prove @counts_tell(watch.level, key)
+    prove 0 <= @edits_since(watch.level, key) <= @log.version
     edit count = watch.edit_counts.get_or_insert(key, 0)
     count += gained
     changes[key] = if count > 0 { some(@entries[key]) } else { none }

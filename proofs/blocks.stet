@@ -65,6 +65,44 @@ spec fn Block.has_touched(self, key: K) -> Bool {
     or any _, meeting in @walks { meeting.joined.has(key) }
 }
 
+spec fn Block.is_untouched_inside(self, count: Int, key: K) -> Bool {
+  @depth <= count or not @has_touched(key)
+}
+
+// Whether the block has any jump to this depth, either waiting or being walked.
+spec fn Block.has_target(self, depth: Size) -> Bool {
+  @jumps.has(depth) or @walks.has(:jump(depth)) or @stage == :cleanup(:jump(depth))
+}
+
+// Whether a walk brings in no key and no destination but those of the block's ways.
+spec fn Block.accounts_for(
+  self,
+  destination: Destination,
+  meeting: Meeting<K, V, Label>,
+  map: ForkMap<K, V, Label>,
+) -> Bool {
+  (if destination is :jump(depth) { @jumps.has(depth) } else { true }) and every key: K {
+    if meeting.joined.has(key) { @has_touched(key) or map.will_join(key) }
+  }
+}
+
+// Whether no block inside the outermost `count` forks has a jump to any of those.
+pub spec fn ForkMap.jumps_stay_inside(self, count: Int) -> Bool {
+  every block in @blocks {
+    every target: Size {
+      if block.depth > count and block.has_target(target) { target > count }
+    }
+  }
+}
+
+// Whether nothing has reached a fork around the innermost block, unless a jump was on its way
+// there.
+pub spec fn ForkMap.stays_inside(self, before: ForkMap<K, V, Label>) -> Bool {
+  every count in 0..before.depth() {
+    if before.jumps_stay_inside(count) { @keeps_forks(count, before) and @jumps_stay_inside(count) }
+  }
+}
+
 // Whether any live way through the innermost block has touched the key.
 pub spec fn ForkMap.block_will_join(self, key: K) -> Bool {
   @will_join(key) or (@blocks.last() is some(block) and block.has_touched(key))
