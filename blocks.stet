@@ -66,8 +66,6 @@ pub fn ForkMap.begin_block(
   has_handlers: Bool = false,
   has_cleanup: Bool = false,
 ) {
-  claim every target: Size { not @last_block().has_target(target) }
-  claim @touches_nothing_new(old self)
   claim @depth() == (old self).depth() + 1 and @keeps_forks(@depth() - 1, old self)
   claim @is_at_fork() and every key: K { identical(@get(key), (old self).get(key)) }
   claim @is_dead == old @is_dead and @innermost().is_in_dead_branch == @is_dead
@@ -79,6 +77,9 @@ pub fn ForkMap.begin_block(
     and block.has_cleanup == has_cleanup
     and block.failures.ends.is_empty()
     and block.jumps.is_empty()
+
+  claim @touches_nothing_new(old self)
+  claim every target: Size { not @last_block().has_target(target) }
 
   @fork(label)
   @resume(Block {
@@ -95,10 +96,10 @@ pub fn ForkMap.begin_block(
   })
 }
 
-// Says that the current branch may fail here, and may carry on. This takes time for the edits since
-// the last such point.
+// Says that the current branch may fail here, and may carry on. The map as it stands goes to the
+// innermost block that has a handler or a cleanup still to come for it, if any. This takes time for
+// the edits since that block's last point.
 pub fn ForkMap.may_fail(edit self, take label: Label) {
-  claim @touches_nothing_new(old self)
   claim identical(@known, old @known) and identical(@forks, old @forks) and @is_dead == old @is_dead
   claim if @is_dead {
     identical(self, old self)
@@ -106,18 +107,21 @@ pub fn ForkMap.may_fail(edit self, take label: Label) {
     have_failure(@blocks, old @blocks, @known.entries)
   }
 
+  claim @touches_nothing_new(old self)
+
   if not @is_dead { @send_failure(@new_branch(label)) }
 }
 
 // Says that the current branch fails here, so it's then dead.
 pub fn ForkMap.must_fail(edit self, take label: Label) {
-  claim @touches_nothing_new(old self)
   claim identical(@known, old @known) and identical(@forks, old @forks) and @is_dead
   claim if old @is_dead {
     identical(self, old self)
   } else {
     have_failure(@blocks, old @blocks, @known.entries)
   }
+
+  claim @touches_nothing_new(old self)
 
   @may_fail(label)
   @mark_dead()
@@ -133,15 +137,8 @@ pub fn ForkMap.next_handler<K, V, Label, E>(
   require @can_start_handler()
   spec before = (old self).last_block()
   spec points = before.points()
-  claim if succeeds {
-    every target: Size {
-      if @last_block().has_target(target) { before.has_target(target) }
-    }
-  }
-
-  claim @touches_nothing_new(old self)
   claim @keeps_forks((old self).depth() - 1, old self)
-    and @keeps_blocks((old @blocks).size - 1, old self)
+  claim @keeps_blocks((old @blocks).size - 1, old self)
   claim if fails { @has_dropped_block(old self) }
   claim if succeeds {
     @innermost_block() is some(block)
@@ -159,11 +156,13 @@ pub fn ForkMap.next_handler<K, V, Label, E>(
   }
 
   claim if succeeds and before.stage is :handler { identical(@last_block(), before) }
-
   claim if succeeds and before.stage is :body { @last_block().failures.ends.is_empty() }
   claim if succeeds and not points.is_empty() {
     every key: K { is_join_of(@get(key), points, key) }
   }
+
+  claim @touches_nothing_new(old self)
+  claim if succeeds { @last_block().has_no_new_target(before) }
 
   var block = @suspend()
   @move_to(@new_branch(label))
@@ -195,13 +194,6 @@ pub fn ForkMap.next_cleanup<K, V, Label, E>(
 ) -> Bool fails E {
   require @can_start_cleanup()
   spec before = (old self).last_block()
-  claim if succeeds {
-    every target: Size {
-      if @last_block().has_target(target) { before.has_target(target) }
-    }
-  }
-
-  claim @touches_nothing_new(old self)
   claim if fails { @has_dropped_block(old self) }
   claim if succeeds { @innermost_block() is some(block) and block.is_later(before) }
   claim if succeeds { @blocks.size == (old @blocks).size }
@@ -246,6 +238,9 @@ pub fn ForkMap.next_cleanup<K, V, Label, E>(
     })
   }
 
+  claim @touches_nothing_new(old self)
+  claim if succeeds { @last_block().has_no_new_target(before) }
+
   var block = @suspend()
   if block.stage is :cleanup(destination) {
     @end_walk(destination)
@@ -287,7 +282,6 @@ pub fn ForkMap.end_block<K, V, Label, E>(
 ) -> ignorable List<K> fails E {
   require @can_end_block()
   spec finishing = (old self).finishing()
-  claim @touches_nothing_new(old self)
   claim if fails { @has_dropped_block(old self) }
   claim @depth() == (old self).depth() - 1 and @keeps_forks(@depth(), old self)
   claim identical(@blocks, (old @blocks)[..(old @blocks).size - 1])
@@ -298,6 +292,8 @@ pub fn ForkMap.end_block<K, V, Label, E>(
   claim if succeeds {
     @is_dead == ((old self).innermost().is_in_dead_branch or finishing.is_empty())
   }
+
+  claim @touches_nothing_new(old self)
 
   _ = @suspend()
   @join(rule)
@@ -387,6 +383,7 @@ fn ForkMap.resume(edit self, take block: Block<K, V, Label>) {
   @blocks.push(block)
 }
 
+// Starts to collect failures for the innermost fork, whose branch has done nothing yet.
 fn ForkMap.new_points(edit self) -> Points<K, V, Label> {
   proved require @depth() > 0 and every key: K { not @has_touched(key) }
   claim every key: K { not result.has_touched(key) }
@@ -462,10 +459,7 @@ fn ForkMap.start_walk(edit self, edit block: Block<K, V, Label>, take label: Lab
     }
   }
 
-  claim every target: Size {
-    if block.has_target(target) { (old block).has_target(target) }
-  }
-
+  claim block.has_no_new_target(old block)
   claim @has_room_for(block) and block.is_later(old block) and identical(@blocks, old @blocks)
   claim @depth() == (old self).depth() and @keeps_forks(@depth() - 1, old self)
   claim block.stage is :cleanup(next)
@@ -623,6 +617,7 @@ fn ForkMap.meet_failures<K, V, Label, E>(
   @new_meeting(failures.branches, joined, failures.ends)
 }
 
+// Numbers the join that these ways have been through, and keeps what came of it.
 fn ForkMap.new_meeting(
   edit self,
   take ways: List<Frozen<Branch<Label>>>,
@@ -668,9 +663,8 @@ fn ForkMap.start_from(edit self, meeting: Meeting<K, V, Label>) {
   }
 
   claim @starts_from(meeting) and @is_dead == (old @is_dead or meeting.ends.is_empty())
-  claim identical(@forks, old @forks)
-    and identical(@blocks, old @blocks)
-    and @keeps_records(old self)
+  claim identical(@forks, old @forks) and identical(@blocks, old @blocks)
+  claim @keeps_records(old self)
 
   @known.put_all(meeting.joined)
   if meeting.ways.is_empty() { @mark_dead() }

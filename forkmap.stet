@@ -7,7 +7,7 @@
 
 pub module
 
-part blocks, proofs/blocks
+part blocks, block_specs
 
 import ./ends {
   End, has_joined_blame, has_joined_value, is_join_of, is_made_from, keeps_lone_value,
@@ -37,6 +37,7 @@ pub type ForkMap<K: Key + Copy + Owned, V: Copy + Owned, Label: Key + Copy + Own
   // It has a checkpoint for each open fork.
   known: UndoMap<K, Fact<V, Label>>,
   forks: List<Fork<K, V, Label>>,
+  // The open blocks, from the outermost in. Each has one of the forks.
   blocks: List<Block<K, V, Label>>,
   branch_count: Size,
   joins: JoinLog<K, V, Label>,

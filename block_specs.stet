@@ -74,6 +74,10 @@ spec fn Block.has_target(self, depth: Size) -> Bool {
   @jumps.has(depth) or @walks.has(:jump(depth)) or @stage == :cleanup(:jump(depth))
 }
 
+spec fn Block.has_no_new_target(self, before: Block<K, V, Label>) -> Bool {
+  every depth: Size { before.has_target(depth) or not @has_target(depth) }
+}
+
 // Whether a walk brings in no key and no destination but those of the block's ways.
 spec fn Block.accounts_for(
   self,
