@@ -40,7 +40,12 @@ The map is always in one branch, which is the one that it reads and edits, so yo
 | `join(rule)` | Ends the last branch, joins those that finish, and returns the keys that they touched. |
 | `join_pass(label, rule)` | Joins a loop's body with a branch that skips it, and returns whether anything changed. |
 | `jump_to_join(depth, label)` | Sends the current branch to the join of a fork around it, as a `break` does. |
-| `depth()` | Returns the number of open forks. |
+| `depth()` | Returns the number of open forks and blocks. |
+| `begin_block(label, has_handlers, has_cleanup)` | Starts a guarded block, and enters its body. Both flags are false if they're left out. |
+| `may_fail(label)`, `must_fail(label)` | Makes a failure point. The branch carries on after the first, and is dead after the second. |
+| `next_handler(label, rule)` | Ends the body or a handler, and enters a handler that starts from the join of the body's points. |
+| `next_cleanup(label, rule)` | Ends the current part of the block. If a walk of the cleanup is due, enters it and returns true. |
+| `end_block(rule)` | Ends the block, goes on past it, and returns the keys that were touched on that way. |
 
 `rule(key, a, b)` combines two of a key's values, and isn't called if there's only one. The value from before the fork comes first, and only once, if any finishing branch kept it. The others follow in the order that their branches ended, and a jump ends as soon as it's made.
 
@@ -68,11 +73,90 @@ Give every pass of a loop the same label for the branch that skips it, and give 
 
 For a `continue`, jump to the body's fork. For a `break`, put a fork with one branch around the whole loop, jump to that, and join it afterward. Don't just mark either as dead, since the code after the loop would never see its edits.
 
+## Try, catch and finally
+
+These three examples are in demo/guarded.stet, which `stet run` runs. In each, `larger` is the rule, and returns `max(a, b)`.
+
+```stet
+// try { file = open(); data = read() } catch { data = 0 } finally { closed = 1 }
+var known = ForkMap<Text, Int, Text>.new()
+known.begin_block("try", has_handlers: true, has_cleanup: true)
+known.may_fail("open")
+known.set("file", 1)
+known.may_fail("read")
+known.set("data", 2)
+
+known.next_handler("catch", larger)
+known.set("data", 0)
+
+while known.next_cleanup("finally", larger) { known.set("closed", 1) }
+known.end_block(larger)
+
+Console.print("{known.get("data")}")                          // definitely_set(2)
+Console.print("{known.get("file")}")                          // possibly_set(1)
+Console.print("{known.blame("file").missing_in.join(", ")}")  // open
+```
+
+A block has a body, then any number of handlers, then its cleanup, and always ends with `end_block`. Tell `begin_block` whether it has handlers and a cleanup. Blocks, forks and loops nest freely. A call that's out of order panics, and that includes `end_block` before the first handler that you promised, or before `next_cleanup` has returned false. `can_start_handler()`, `can_start_cleanup()`, `can_end_block()` and `is_fork(depth)` say what's in order. A block counts in `depth()`, but a jump can only go to a fork.
+
+A failure point sends the map as it stands to the innermost block whose body it's in, through any forks between. It isn't taken back if its branch dies later, or a join around it fails, but one in a branch that's already dead sends nothing. If the body had no points, its handlers are dead. A failure in a handler or a cleanup goes outward, and so do the body's if the block has no handlers. The ends of the body and the handlers are joined and go on past the block. If none finishes, the branch around the block is dead.
+
+The cleanup is walked once for each destination that a live way out has: each fork that's jumped to, failing outward (even if nothing catches it), and going on past the block. A walk starts from the join of just the ways to its destination, and its end goes on there, unless it dies, fails for certain or jumps out of the block. A branch that's only marked dead isn't a way out, so for a `return` that has to run the cleanup, jump to a fork around the function:
+
+```stet
+// try { if cached { return } } finally { closed = 1 }; saved = 1
+var known = ForkMap<Text, Int, Text>.new()
+known.fork("function")
+function = known.depth()
+
+known.begin_block("try", has_cleanup: true)
+known.fork("cached")
+known.jump_to_join(function, "return")
+known.next_branch("not cached")
+known.join(larger)
+while known.next_cleanup("finally", larger) { known.set("closed", 1) }  // It's walked twice.
+known.end_block(larger)
+
+known.set("saved", 1)
+known.join(larger)
+
+Console.print("{known.get("closed")}")                         // definitely_set(1)
+Console.print("{known.blame("saved").missing_in.join(", ")}")  // return
+```
+
+Every handler starts from all of the body's points. For a handler that catches only some failures, add one more that just fails again:
+
+```stet
+// try { try { data = read() } catch Timeout { data = 0 } } catch { … }
+var known = ForkMap<Text, Int, Text>.new()
+known.begin_block("outer try", has_handlers: true)
+
+known.begin_block("try", has_handlers: true)
+known.may_fail("read")
+known.set("data", 2)
+known.next_handler("timeout", larger)
+known.set("data", 0)
+known.next_handler("any other failure", larger)
+known.must_fail("not caught")
+known.end_block(larger)
+Console.print("{known.get("data")}")  // definitely_set(2)
+
+known.next_handler("outer catch", larger)
+Console.print("{known.is_dead} {known.get("data")}")  // false unset
+known.end_block(larger)
+```
+
+For values and blame, points count as branches in the order that they were made, as jumps do. But if several in a row see the same edit of a key, the rule gets that value just once. A point or a jump that goes without a key is blamed for it, and never a cleanup that it passed through. If the key was unset on the way there, the blame stays with the branch that unset it. A point inside a loop is like a jump past the loop's end, so walk one more pass if you need all of its blame.
+
+If the rule fails in `next_handler`, `next_cleanup` or `end_block`, the block is over and the map is as it was before it, so don't call `end_block` then. Failures and jumps that had already left the block still arrive, but those that were waiting for its cleanup don't. The first `next_cleanup` makes the joins for all of the walks.
+
 ## Speed
 
 `fork`, `get`, `set` and `unset` take constant time on average, at any depth. Ending a branch and joining take time for the keys that the branches touched, whatever the size of the map. Half a million decisions in a row take about half a second. A key is joined again at each level around its edit, so 2,000 nested forks that each set a different key take about a second and 300 MB. Give a long else-if chain one fork with many branches instead.
 
-A jump takes time for the forks that it leaves, and copies every key that has been touched on the way from its target's fork to it. The copies are kept until that join. So one branch that sets 4,000 keys, and may jump out after each, makes 8 million of them, which takes a few seconds and up to 1 GB.
+A failure point takes time for the edits since its block's last point, so a body's time and memory grow with its edits plus its points. One that sets 100,000 keys, and may fail after each, takes about half a second and 120 MB with a handler and a cleanup. While any block is open, the map keeps the key of each edit. Entering a handler or a walk takes time for the keys that its ways touched. Keys are joined again for each block around them, and points are listed again for each cleanup, so 2,000 nested cleanups whose bodies each set a different key and may fail take about 3 s and 1.4 GB.
+
+A jump takes time for the forks that it leaves, and copies every key that has been touched on the way from its target's fork to it. The copies are kept until that join. So one branch that sets 4,000 keys, and may jump out after each, makes 8 million of them, which takes a few seconds and up to 1 GB. That goes for a jump through a cleanup too.
 
 To answer `blame`, a key keeps a record of each join that it has been through since it was last set or unset. Each call reads all of those records again, with their branches, however few labels it returns. One call after 10,000 decisions that touch the key takes about a millisecond, but a call after each of them takes 5 to 10 s in all. So ask for blame only when you have something to report. `keys` takes time for the whole map, which still holds each key that has been unset. If you set and unset 100,000 keys in turn and call `keys` for each, that takes about 8 s.
 
@@ -86,22 +170,33 @@ About a key's status and value:
 - A dead branch gives its join nothing: no status, no value and nobody to blame.
 - Whatever a branch does, and however deeply it nests, the next branch gets each key's status and value as they were at the fork.
 - The rule is never called for a key that no finishing branch touched, and such a key keeps its status, value and blame.
-- A jump from a live branch adds one finishing branch to its target, with every key as it is at the jump. A jump from a dead one adds nothing.
+- A jump from a live branch adds one finishing branch to its target, with every key as it is at the jump, unless a cleanup lies between. A jump from a dead one adds nothing.
 - `join_pass` returns true exactly when some key's status or value differs from before the pass, going by `==`.
 - If the rule fails, each key has the status, value and blame that it had at the fork. The outer forks keep their finishing branches, including any that jumped there.
 - `keys` lists exactly the keys that aren't unset.
+
+About blocks:
+
+- A point in a live branch adds the map, as it stands, to the innermost block that has a handler or a cleanup still to come for it, and to no other. One in a dead branch adds nothing. No edit, fork or join takes it back, even if the join fails.
+- In a handler, a key is definitely set exactly when it is at every point of the body, and unset exactly when it is at all of them. With no points, the handler is dead. Each of a block's handlers starts from the same keys, values and blame.
+- A jump that has a cleanup on its way waits at the innermost one, and doesn't reach its target yet.
+- There's one walk for each destination that has a way waiting, and a block can't end while one is due. A key starts a walk definitely set, or unset, exactly when it is so on every way to that destination.
+- The end of a live walk goes to that walk's destination, or to the next cleanup on the way there, and nowhere else. A dead walk's goes nowhere.
+- After a block, a key is definitely set, or unset, exactly when it is so at the end of the body and of each handler that finishes, or at the end of the walk that goes on if there's a cleanup. If there's no such end, the map is dead.
+- However blocks and forks nest, the rule is never called for a key that nothing inside them set or unset.
+- If the rule fails in one of a block's calls, the block is over, and each key has the status, value and blame that it had before it. The forks and blocks around it keep what had been sent to them.
 
 About blame:
 
 - A key that's only possibly set always has a branch in `missing_in`. One that's definitely set has none, and one that's unset has none in `set_by`.
 - After `set` or `unset`, `blame` names just the current branch, or nobody outside a fork.
-- After a join, a touched key's blame has exactly the labels that it had at the ends of the finishing branches. `missing_in` also gains each of them that left the key alone without having it definitely set. The exception is the branch that skips a pass, if the key comes straight from another pass with that label.
+- After a join, a touched key's blame has exactly the labels that it had at the ends of the finishing branches. `missing_in` also gains each of them that left the key alone without having it definitely set. The exception is the branch that skips a pass, if the key comes straight from another pass with that label. If one of them is a cleanup's walk, it gains the labels that the walk carries in its place.
 
 About crashes:
 
-- Every call ends, and doesn't panic, as long as the rule does the same and the call has the fork that it needs. That leaves out running out of memory, and a map's count of its branches or joins, which would overflow at 2^56. `stet add` still reports one `panic`, four guards and one loop, since it doesn't read claims. One of those guards is that count, and `every_call_is_safe` in proved.stet rules out the rest.
+- Every call ends, and doesn't panic, as long as the rule does the same and the call is in order. That leaves out running out of memory, and a map's count of its branches or joins, which would overflow at 2^56. `stet add` still reports one `panic`, 27 guards and two loops, since it doesn't read claims. One of those guards is that count, and `every_call_is_safe` in proved.stet rules out the rest.
 
-The proofs are checked for maps whose keys, values and labels are Ints, with any rule (proved.stet). The claims on the calls that the demo makes, jumps included, are also checked for its types and its rule. A program that imports the package proves none of them again, unless a claim of its own relies on one.
+The proofs are checked for maps whose keys, values and labels are Ints, with any rule (proved.stet). The claims on the calls that the two demos make, jumps and blocks included, are also checked for their types and their rules. A program that imports the package proves none of them again, unless a claim of its own relies on one.
 
 ## What's only tested
 
@@ -110,6 +205,8 @@ The proofs are checked for maps whose keys, values and labels are Ints, with any
 - The order of the lists that `blame`, `keys` and `join` return, and that none has an item twice.
 - That joining gives the same statuses as following every way through a script. The main test compares the package with a model that does, on generated scripts with dead branches, jumps and rules that fail.
 - That a whole loop settles on the statuses that its ways give, that nobody is blamed unless such a way goes through their branch, and that after one more pass, blame names every branch whose edit may be the last. tests/loops.tests checks those on generated scripts with nested loops and jumps.
-- Speed. test/scale.stet runs half a million joins, loops, jumps and failed joins in very large, wide and deep maps, against a time limit.
+- The values and the blame that a block's own joins give, the order of the rule's calls there and of the walks, and that a walk carries the right points and jumps. The main test compares each of those with the model, on generated scripts with blocks, and tests/loops.tests follows every way through blocks and loops that nest in one another.
+- That a block's calls are accepted whenever they're in order, and refused whenever they aren't, apart from ending it with a walk due.
+- Speed. test/scale.stet runs half a million joins, loops, jumps, failed joins, failure points and blocks in very large, wide and deep maps, against a time limit.
 
-It's checked at run time that `next_branch`, a join or a jump has an open fork to act on, and the call panics if there's none.
+It's checked at run time that `next_branch`, a join or a jump has an open fork to act on, and that a block's parts come in order. The call panics if not.
