@@ -75,7 +75,7 @@ For a `continue`, jump to the body's fork. For a `break`, put a fork with one br
 
 ## Try, catch and finally
 
-These three examples are in demo/guarded.stet, which `stet run` runs. In each, `larger` is the rule, and returns `max(a, b)`.
+These three examples are in demo/guarded.stet, and `stet run demo/guarded.stet` runs them. In each, `larger` is the rule, and returns `max(a, b)`.
 
 ```stet
 // try { file = open(); data = read() } catch { data = 0 } finally { closed = 1 }

@@ -364,15 +364,6 @@ spec fn Block.is_covered_by(self, joins: JoinLog<K, V, Label>) -> Bool {
     and every _, meeting in @walks { joins.covers(meeting.joined) }
 }
 
-proof fn stays_covered<K: Key + Copy + Owned, V: Copy + Owned, Label: Key + Copy + Owned>(
-  block: Block<K, V, Label>,
-  before: JoinLog<K, V, Label>,
-  joins: JoinLog<K, V, Label>,
-) {
-  require block.is_covered_by(before) and joins.extends(before)
-  claim block.is_covered_by(joins)
-}
-
 // Whether the only difference from `before` is this jump.
 spec fn Block.has_added_jump(
   self,

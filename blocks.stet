@@ -643,10 +643,6 @@ fn ForkMap.new_meeting(
   claim identical(self, ForkMap { ..old self, joins: @joins }) and @joins.extends(old @joins)
   claim @has_made(result, ends)
 
-  prove every key, fact in joined { fact.history is :joined(_) } by {
-    unfold is_made_from(fact.history, @joins.count, ends, key)
-  }
-
   @record_join(proof_only(joined), ends)
   Meeting { ways, joined, start: proof_only(@known.saved[@depth() - 1]), ends }
 }

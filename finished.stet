@@ -351,12 +351,7 @@ fn join_histories<V: Owned, Label: Key + Copy + Owned>(
 
   var sources = List<History<Label>>()
   sources.reserve(outcomes.size + 1)
-  for at, outcome in outcomes {
-    invariant identical(sources, outcomes[..at].map(done => done.fact.history))
-
-    sources.push(outcome.fact.history)
-  }
-
+  for outcome in outcomes { sources.push(outcome.fact.history) }
   if inherited is some(fact) { sources.push(fact.history) }
 
   :joined(Frozen.of(Join {

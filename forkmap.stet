@@ -546,9 +546,6 @@ fn ForkMap.record_join(
   claim @joins.covers(joined) and @joins.extends(old @joins)
 
   @joins.add(joined, ends)
-  prove every block in @blocks { block.is_covered_by(@joins) } by {
-    stays_covered(block, old @joins, @joins)
-  }
 }
 
 // The claims above are written in terms of these definitions, which are never compiled.

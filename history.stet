@@ -154,8 +154,6 @@ fn positions_in(spans: [Span]) -> Set<Int> {
 
   var positions = Set<Int>()
   for done, span in spans {
-    invariant every at: Int { positions.has(at) == are_over(spans[..done], at) }
-
     for next in span.start..span.end {
       invariant every at: Int {
         positions.has(at) == (are_over(spans[..done], at) or span.start <= at < next)

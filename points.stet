@@ -193,14 +193,6 @@ fn Points.join_key<K, V, Label, E>(
   var excused = copy trail.closed
   if trail.open_since is some(start) { excused.push(Span { start, end: @branches.size }) }
   proof trail_has_every_edit(trail, @ends, key)
-  prove every at, end in @ends { are_over(excused, at) == end.touched.has(key) }
-  prove every end in @ends {
-    end.touched.has(key)
-      or (inherited is some(fact)
-        and identical(fact.status, status_of(end.facts, key))
-        and identical(fact.history, history_of(end.facts, key)))
-  }
-
   proof statuses_are_joined(inherited, trail.outcomes, @ends, key)
   spec spans = excused
 

@@ -141,15 +141,9 @@ fn walk(edit map: Numbers, steps: [Step]) {
   claim before Rule.combine(key, _, _) { mentions(steps, key) }
 
   floor = map.depth()
-  for label, step in steps {
-    invariant map.jumps_stay_inside(floor)
-    invariant every key: Int { mentions(steps, key) or map.is_untouched_inside(floor, key) }
-
-    take_step(edit map, floor, label, step)
-  }
+  for label, step in steps { take_step(edit map, floor, label, step) }
 
   while map.depth() > floor {
-    invariant map.jumps_stay_inside(floor)
     invariant every key: Int { mentions(steps, key) or map.is_untouched_inside(floor, key) }
 
     take_step(edit map, floor, 0, closing_step(map))

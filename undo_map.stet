@@ -91,7 +91,6 @@ pub fn UndoMap.put_all(edit self, take changes: Map<K, T>) {
   claim @keeps_watches(old self)
 
   for at, (key, value) in take changes.into_list() {
-    invariant @keeps_watches(old self)
     invariant every other: K {
       identical(
         @entries.get(other),

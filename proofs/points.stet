@@ -63,9 +63,6 @@ proof fn trail_goes_on<K: Key + Owned, V: Owned, Label: Key + Copy + Owned>(
   }
 
   claim after.tells(ends + [end], key)
-
-  prove (before.open_since is not none) == (ends.last() is some(last) and last.touched.has(key))
-  prove have_every_fact(after.outcomes, ends + [end], key)
 }
 
 proof fn trail_has_every_edit<K: Key + Owned, V: Owned, Label: Key + Copy + Owned>(
@@ -78,8 +75,6 @@ proof fn trail_has_every_edit<K: Key + Owned, V: Owned, Label: Key + Copy + Owne
   claim have_every_fact(trail.outcomes, ends, key)
   claim every at, end in ends { end.touched.has(key) == trail.is_touched_at(at) }
   claim any_left_alone(ends, key) == (not ends.is_empty() and trail.open_since != 0)
-
-  if trail.outcomes.first() is some(first) { prove ends[first.position].touched.has(key) }
 }
 
 proof fn statuses_are_joined<K: Key + Owned, V: Copy + Owned, Label: Key + Copy + Owned>(
