@@ -26,4 +26,3 @@
 - A branch that jumps to an outer join is dead in its own fork, and counts as a finishing branch of the outer one.
 - A cleanup is walked for the jumps first, in the order that their forks were first jumped to, then for the failures, and last for going on past the block.
 - A walk's end arrives at its destination when the walk ends, as one branch with one value for each key, however many ways it carries.
-- Failure points in a row that see the same edit of a key offer its value to the rule once.
