@@ -1,8 +1,9 @@
 # Notes
 
 ## Open questions
-- If a key is unset and a failure point follows, is the point blamed too? The ticket blames a missing key on the point or jump, but also has points count as jumps do, and a jump has never been blamed for a key that was touched on its way. Here points follow jumps, so only the branch that unset the key is named.
-- Who's blamed after a block, for a key that the body only sets after its last point? Here it's each handler that goes without it, and not the points, since none of them had touched it.
+- Who's blamed if the source of a copy is unset and has nobody to blame, as when it was never set? With just the source's blame, a join could leave the target possibly set with no branch to name, against rule 6. Here the branch that copies is blamed, as if it had unset the target.
+- Should a loop go on until its blame settles? Each pass may take blame just one copy further, but rule 5 has the loop helper report only statuses and values. Here it still does, and README.md says how many more passes to walk.
+- May skipping a loop be blamed for a copy? In a body that copies `x` to `y` and then sets `x`, the skip is blamed for `x`, where it stands for "no pass has run yet". Here it comes along to `y`, as rule 12 asks, even if `y` was set before the loop.
 
 ## Rules that must always hold
 1. A key is definitely set after a join exactly when every finishing branch has it definitely set. It's unset exactly when they all have it unset, and otherwise it's possibly set.
@@ -16,11 +17,14 @@
 9. No way out of a block skips its cleanup, and no handler or walk sees a sibling's edits.
 10. A block's joins never call my rule for a key that nothing in the block touched.
 11. A body's time and memory grow with its edits plus its points, not with their product or the rest of the map.
+12. Right after a copy, the target has the source's status and value, and every branch that's blamed for the source is blamed for the target in the same way.
+13. A copy changes no key but its target, and takes constant time on average.
 
 ## Other rules
-- Setting or unsetting a key touches it, even if that leaves it as it was.
+- Setting or unsetting a key touches it, even if that leaves it as it was. So does copying another key to it.
 - A branch is only blamed for going without a key if another finishing branch of its fork touched that key. An edit outside any fork has no branch to blame.
-- Passes that follow one another with the same `skipped` label count as one loop for blame, even if they're meant as two.
+- Passes that follow one another with the same `skipped` label count as one loop for blame, even if they're meant as two. For a key that's set, unset or copied to between them, they count as two.
+- A key that the body of a block sets only after its last point is blamed on the handlers that go without it.
 - If no branch of a fork finishes, the keys stay as they were before it. So do a block's, if nothing goes on past it.
 - Every branch of a fork inside a dead branch is dead. So is every part of a block there, and its cleanup is never walked.
 - A branch that jumps to an outer join is dead in its own fork, and counts as a finishing branch of the outer one.
