@@ -636,14 +636,14 @@ fn ForkMap.new_meeting(
 
   proved require every key, fact in joined {
     has_joined_blame(fact.history, ends, key, is_pass: false)
-      and is_made_from(fact.history, @joins.count, ends, key)
   }
 
+  proved require are_made_from(joined, @joins.count, ends)
   claim identical(result.joined, old joined)
   claim identical(self, ForkMap { ..old self, joins: @joins }) and @joins.extends(old @joins)
   claim @has_made(result, ends)
 
-  @record_join(proof_only(joined), ends)
+  @record_join(joined, ends)
   Meeting { ways, joined, start: proof_only(@known.saved[@depth() - 1]), ends }
 }
 

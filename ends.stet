@@ -187,3 +187,14 @@ pub spec fn is_made_from<K: Key + Owned, V: Copy + Owned, Label: Key + Copy + Ow
     any end in ends { identical(source, history_of(end.facts, key)) }
   }
 }
+
+// Whether that goes for each key's history, with numbers that count up from `first`.
+pub spec fn are_made_from<K: Key + Owned, V: Copy + Owned, Label: Key + Copy + Owned>(
+  joined: Map<K, Fact<V, Label>>,
+  first: Int,
+  ends: [End<K, V, Label>],
+) -> Bool {
+  every key, fact in joined {
+    joined.position(key) is some(at) and is_made_from(fact.history, first + at, ends, key)
+  }
+}

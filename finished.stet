@@ -4,8 +4,9 @@ part points, proofs/finished, proofs/points
 
 import ./ends { End, always_has, any_left_alone, has_joined_value, is_combination, is_join_of }
 import ./ends { is_only_value, keeps_lone_value, listed, never_has, touched_values, values_to_join }
-import ./ends { any_touched, blames, has_joined_blame, is_made_from }
+import ./ends { any_touched, are_made_from, blames, has_joined_blame, is_made_from }
 import ./history { Branch, History, Join, Role, Span, are_over }
+import ./join_log { count_up }
 import ./status { Status }
 import ./undo_map { UndoMap, Watch, are_changes, is_among_first }
 
@@ -169,10 +170,10 @@ fn add_outcomes<K: Key + Copy + Owned, V: Owned, Label: Key + Copy + Owned>(
 }
 
 // Returns what the touched keys come out as. `at_fork` is what the branches started from, and
-// `number` is the join's. If it `is_pass`, the last branch is the one that skips a loop's body.
+// their joins are numbered from `first`. If it `is_pass`, the last branch skips a loop's body.
 internal fn Finished.join<K, V, Label, E>(
   self,
-  number: Size,
+  first: Size,
   at_fork: Map<K, Fact<V, Label>>,
   rule: fn(K, V, V) -> V fails E,
   is_pass: Bool,
@@ -201,11 +202,10 @@ internal fn Finished.join<K, V, Label, E>(
   }
 
   claim if succeeds {
-    every key, fact in result {
-      has_joined_blame(fact.history, @ends, key, is_pass)
-        and is_made_from(fact.history, number, @ends, key)
-    }
+    every key, fact in result { has_joined_blame(fact.history, @ends, key, is_pass) }
   }
+
+  claim if succeeds { are_made_from(result, first, @ends) }
 
   claim if succeeds and @ends.size == 1 {
     every key: K {
@@ -224,10 +224,8 @@ internal fn Finished.join<K, V, Label, E>(
     }
 
     invariant every other, fact in joined { is_join_of(fact.status, @ends, other) }
-    invariant every other, fact in joined {
-      has_joined_blame(fact.history, @ends, other, is_pass)
-        and is_made_from(fact.history, number, @ends, other)
-    }
+    invariant every other, fact in joined { has_joined_blame(fact.history, @ends, other, is_pass) }
+    invariant are_made_from(joined, first, @ends)
 
     invariant every other, fact in joined {
       @ends.size != 1 or identical(fact.status, status_of(@ends[0].facts, other))
@@ -237,6 +235,7 @@ internal fn Finished.join<K, V, Label, E>(
       keeps_lone_value(fact.status, status_of(@start, other), @ends, other)
     }
 
+    number = count_up(first, joined.size)
     joined[key] = @join_key(number, is_pass, key, outcomes, fact_of(at_fork, key), branches, rule)
   }
 

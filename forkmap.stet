@@ -10,7 +10,8 @@ pub module
 part blocks, block_specs
 
 import ./ends {
-  End, has_joined_blame, has_joined_value, is_join_of, is_made_from, keeps_lone_value,
+  End, are_made_from, has_joined_blame, has_joined_value, is_join_of, is_made_from,
+  keeps_lone_value,
 }
 import ./finished { Fact, Finished, Points, fact_of, history_of, status_of }
 import ./history { Branch, Carried, History, Role, answerable, labels }
@@ -104,7 +105,7 @@ pub fn ForkMap.blame(self, key: K) -> Blame<Label> {
     :unset => result.set_by.is_empty()
   }
 
-  fact_of(@known.entries, key).history.blame(proof_only(@joins.histories(key)))
+  fact_of(@known.entries, key).history.blame(proof_only(@joins.histories))
 }
 
 // Returns the keys that are definitely or possibly set, in the order that this branch and those
@@ -514,7 +515,7 @@ fn ForkMap.put_joined(
   ends: ProofOnly<List<End<K, V, Label>>>,
 ) {
   proved require every end in ends { @joins.covers(end.facts) }
-  proved require every key, fact in joined { is_made_from(fact.history, @joins.count, ends, key) }
+  proved require are_made_from(joined, @joins.count, ends)
   claim are_changes(old joined, old @known.entries, @known.entries)
   claim identical(@forks, old @forks) and @is_dead == old @is_dead
   claim identical(@blocks, old @blocks)
@@ -527,21 +528,21 @@ fn ForkMap.put_joined(
   }
 
   prove every key, fact in joined { fact.history is :joined(_) } by {
-    unfold is_made_from(fact.history, @joins.count, ends, key)
+    unfold is_made_from(fact.history, @joins.count + (joined.position(key) else 0), ends, key)
   }
 
-  @record_join(proof_only(joined), ends)
+  @record_join(joined, ends)
   @known.put_all(joined)
 }
 
-// Gives what came of joining these branches its number.
+// Gives what came of joining these branches its numbers.
 fn ForkMap.record_join(
   edit self,
-  joined: ProofOnly<Map<K, Fact<V, Label>>>,
+  joined: Map<K, Fact<V, Label>>,
   ends: ProofOnly<List<End<K, V, Label>>>,
 ) {
   proved require every end in ends { @joins.covers(end.facts) }
-  proved require every key, fact in joined { is_made_from(fact.history, @joins.count, ends, key) }
+  proved require are_made_from(joined, @joins.count, ends)
   claim identical(self, ForkMap { ..old self, joins: @joins })
   claim @joins.covers(joined) and @joins.extends(old @joins)
 

@@ -40,7 +40,7 @@ pub fn Span.at(position: Size) -> Span { Span { start: position, end: position +
 
 // How one key came through one join.
 pub data Join<Label: Owned> {
-  // Joins are numbered in the order that they're made, which tells this from the key's others.
+  // Tells this from all of the map's others, even those of the same join's other keys.
   number: Size,
   // The finishing branches. All of the join's keys share the list.
   branches: Frozen<List<Frozen<Branch<Label>>>>,
@@ -73,7 +73,7 @@ pub fn History.is_after_pass<Label: Key + Copy + Owned>(self, skipped: Label) ->
     and last.label == skipped
 }
 
-// `joins` has the key's history as each join left it, at that join's number.
+// `joins` has the history that each join made, at its number.
 internal fn History.blame<Label: Key + Copy + Owned>(
   self,
   joins: ProofOnly<List<History<Label>>>,

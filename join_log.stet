@@ -1,57 +1,50 @@
-// Numbers a map's joins. `blame` relies on that to read each of a key's joins only once, so this
-// also shows that no two of them have the same number.
+// Numbers a map's joins, with a number for each key in each. `blame` relies on that to read each
+// join in a history only once, so this also shows that no two of them have the same number.
 
-import ./ends { End, is_made_from }
+import ./ends { End, are_made_from, is_made_from }
 import ./finished { Fact, history_of }
 import ./history { History, stays_listed }
 
 pub type JoinLog<K: Key + Copy + Owned, V: Copy + Owned, Label: Key + Copy + Owned> {
   pub readonly count: Size,
-  // What the touched keys came out as, in each join.
-  results: ProofOnly<List<Map<K, Fact<V, Label>>>>,
+  // The history that each join made, at its number.
+  pub readonly histories: ProofOnly<List<History<Label>>>,
 }
-  claim @results.size == @count
+  claim @histories.size == @count
 
-pub fn JoinLog.new() -> JoinLog<K, V, Label> { JoinLog { count: 0, results: proof_only([]) } }
+pub fn JoinLog.new() -> JoinLog<K, V, Label> { JoinLog { count: 0, histories: proof_only([]) } }
 
-// Records what came of joining these branches, under the number `count`.
+// Records what came of joining these branches, under the numbers from `count` on.
 internal fn JoinLog.add(
   edit self,
-  joined: ProofOnly<Map<K, Fact<V, Label>>>,
+  joined: Map<K, Fact<V, Label>>,
   ends: ProofOnly<List<End<K, V, Label>>>,
 ) {
   proved require every end in ends { @covers(end.facts) }
-  proved require every key, fact in joined { is_made_from(fact.history, @count, ends, key) }
-  claim @covers(joined)
-  claim every facts: Map<K, Fact<V, Label>> {
-    if (old self).covers(facts) { @covers(facts) }
-  }
+  proved require are_made_from(joined, @count, ends)
+  claim @covers(joined) and @extends(old self)
 
-  @count = count_up(@count)
-  @results = proof_only(@results + [joined])
+  spec added = joined.values().map(fact => fact.history)
+  @count = count_up(@count, joined.size)
+  @histories = proof_only(@histories + added)
 
   prove every facts: Map<K, Fact<V, Label>> {
     if (old self).covers(facts) { @covers(facts) }
   } by {
-    prove every key: K { history_of(facts, key).is_listed(@histories(key)) } by {
-      stays_listed(history_of(facts, key), (old self).histories(key), history_of(joined, key))
+    prove every key: K { history_of(facts, key).is_listed(@histories) } by {
+      stays_listed(history_of(facts, key), old @histories, added)
     }
   }
 }
 
 // This overflows at 2^56, which would take years of nothing but forks. It's a function of its own
 // so that a claim about panics can leave out just that.
-pub fn count_up(count: Size) -> Size { count + 1 }
-
-// The key's history as each join left it.
-pub spec fn JoinLog.histories(self, key: K) -> [History<Label>] {
-  @results.map(joined => history_of(joined, key))
-}
+pub fn count_up(count: Size, more: Size = 1) -> Size { count + more }
 
 // Whether every join that these facts have been through is in the log.
 pub spec fn JoinLog.covers(self, facts: Map<K, Fact<V, Label>>) -> Bool {
   opaque
-  every key: K { history_of(facts, key).is_listed(@histories(key)) }
+  every key: K { history_of(facts, key).is_listed(@histories) }
 }
 
 // Whether the log covers all that `before` did.

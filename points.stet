@@ -124,10 +124,10 @@ fn add_changes<K: Key + Copy + Owned, V: Owned, Label: Key + Copy + Owned>(
 }
 
 // Returns what the touched keys come out as. `at_start` is the map as it was before the block, and
-// `number` is the join's.
+// their joins are numbered from `first`.
 internal fn Points.join<K, V, Label, E>(
   self,
-  number: Size,
+  first: Size,
   at_start: Map<K, Fact<V, Label>>,
   rule: fn(K, V, V) -> V fails E,
 ) -> Map<K, Fact<V, Label>> fails E {
@@ -143,11 +143,10 @@ internal fn Points.join<K, V, Label, E>(
   }
 
   claim if succeeds {
-    every key, fact in result {
-      has_joined_blame(fact.history, @ends, key, is_pass: false)
-        and is_made_from(fact.history, number, @ends, key)
-    }
+    every key, fact in result { has_joined_blame(fact.history, @ends, key, is_pass: false) }
   }
+
+  claim if succeeds { are_made_from(result, first, @ends) }
 
   prove every key: K { @trails.has(key) == any_touched(@ends, key) } by {
     trail_has_every_edit(trail_of(@trails, key), @ends, key)
@@ -163,9 +162,11 @@ internal fn Points.join<K, V, Label, E>(
     invariant every other, fact in joined {
       is_join_of(fact.status, @ends, other)
         and has_joined_blame(fact.history, @ends, other, is_pass: false)
-        and is_made_from(fact.history, number, @ends, other)
     }
 
+    invariant are_made_from(joined, first, @ends)
+
+    number = count_up(first, joined.size)
     joined[key] = @join_key(number, key, trail, fact_of(at_start, key), branches, rule)
   }
 

@@ -124,14 +124,14 @@ proof fn all_are_found<Label: Key + Copy + Owned>(
 pub proof fn stays_listed<Label: Key + Copy + Owned>(
   history: History<Label>,
   joins: [History<Label>],
-  next: History<Label>,
+  later: [History<Label>],
 ) {
   require history.is_listed(joins)
-  claim history.is_listed(joins + [next])
+  claim history.is_listed(joins + later)
 
   if history is :joined(join) {
-    prove every source in join.sources { source.is_listed(joins + [next]) } by {
-      stays_listed(source, joins, next)
+    prove every source in join.sources { source.is_listed(joins + later) } by {
+      stays_listed(source, joins, later)
     }
   }
 }
