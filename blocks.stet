@@ -436,7 +436,7 @@ fn Block.add_jump(
     and are_changes(touched, @start(), end.facts)
     and end.is_of(branch)
   proved require every key: K { end.touched.has(key) == touched.has(key) }
-  proved require end.was_edited_in_branches()
+  proved require end.accounts_for_edits()
   claim every key: K {
     if @has_touched(key) { (old self).has_touched(key) or end.touched.has(key) }
   }

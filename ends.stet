@@ -1,7 +1,7 @@
 // Says what a join should come to, in terms of the whole map as each finishing branch left it. Only
 // claims use these definitions, and they're never compiled.
 
-import ./finished { Fact, history_of, status_of }
+import ./finished { Fact, history_of, is_accounted_for, status_of }
 import ./history { Branch, Carried, History, Role, answers_for }
 import ./status { Status }
 
@@ -18,9 +18,9 @@ pub spec fn End.is_of(self, branch: Frozen<Branch<Label>>) -> Bool {
   identical(@label, branch.label) and identical(@carried, branch.carried)
 }
 
-// Whether each key that the branch touched has a history inside some branch.
-pub spec fn End.was_edited_in_branches(self) -> Bool {
-  every key in @touched { history_of(@facts, key) is not :outside_branches }
+// Whether no key that the branch touched is unset with nobody to blame.
+pub spec fn End.accounts_for_edits<K, V: Copy + Owned, Label>(self) -> Bool {
+  every key in @touched { is_accounted_for(@facts, key) }
 }
 
 // Whether the status is definitely set, or unset, exactly when the key is so in every branch.

@@ -39,6 +39,9 @@ pub fn Fact.unset(take branch: Frozen<Branch<Label>>?) -> Fact<V, Label> {
   Fact { status: :unset, history }
 }
 
+// Whether the key is unset with nobody to blame, as it is if it was never set.
+pub fn Fact.is_unaccounted_for(self) -> Bool { @status is :unset and @history is :outside_branches }
+
 // How a branch that touched a key left it. `position` is the branch's among those that finish.
 type Outcome<V: Owned, Label: Key + Copy + Owned> { position: Size, fact: Fact<V, Label> }
 
@@ -83,7 +86,7 @@ pub type Finished<K: Key + Copy + Owned, V: Copy + Owned, Label: Key + Copy + Ow
   }
   claim every at, branch in @branches { @ends[at].is_of(branch) }
   claim every key: K { are_filed(outcomes_of(@outcomes, key), @ends, key) }
-  claim every end in @ends { end.was_edited_in_branches() }
+  claim every end in @ends { end.accounts_for_edits() }
 
 pub fn status_of<K: Key, V: Copy + Owned, Label: Key + Copy + Owned>(
   facts: Map<K, Fact<V, Label>>,
@@ -119,7 +122,7 @@ internal fn Finished.add(
 ) {
   proved require are_changes(touched, @start, end.facts) and end.is_of(branch)
   proved require every key: K { end.touched.has(key) == touched.has(key) }
-  proved require end.was_edited_in_branches()
+  proved require end.accounts_for_edits()
   claim identical(@start, old @start) and identical(@ends, old @ends + [end])
   claim every key: K {
     @has_touched(key) == ((old self).has_touched(key) or (old touched).has(key))
@@ -422,6 +425,14 @@ pub spec fn is_explained<V, Label: Key + Copy + Owned>(
     :unset => not history.names_any(:set_by)
       and (history is :outside_branches or history.names_any(:missing_in))
   }
+}
+
+// Whether the key has a value, or else a history inside some branch.
+pub spec fn is_accounted_for<K: Key, V: Copy + Owned, Label: Key + Copy + Owned>(
+  facts: Map<K, Fact<V, Label>>,
+  key: K,
+) -> Bool {
+  status_of(facts, key) is not :unset or history_of(facts, key) is not :outside_branches
 }
 
 pub spec fn history_of<K: Key, V: Owned, Label: Key + Copy + Owned>(

@@ -13,7 +13,7 @@ import ./ends {
   End, are_made_from, has_joined_blame, has_joined_value, is_join_of, is_made_from,
   keeps_lone_value,
 }
-import ./finished { Fact, Finished, Points, fact_of, history_of, status_of }
+import ./finished { Fact, Finished, Points, fact_of, history_of, is_accounted_for, status_of }
 import ./history { Branch, Carried, History, Role, answerable, labels }
 import ./join_log { JoinLog, count_up }
 import ./status
@@ -53,13 +53,11 @@ pub type ForkMap<K: Key + Copy + Owned, V: Copy + Owned, Label: Key + Copy + Own
   }
   claim @joins.covers(@known.entries)
   claim every fork in @forks { fork.is_covered_by(@joins) }
-  // Once a branch has touched a key, its history is inside some branch until that one ends.
+  // Once a branch has touched a key, it can't be unset with nobody to blame until that one ends.
   claim every inner in 0..=@forks.size {
     every level in 0..inner {
       every key: K {
-        if @known.was_put(level, key) {
-          history_of(@known.version(inner), key) is not :outside_branches
-        }
+        if @known.was_put(level, key) { is_accounted_for(@known.version(inner), key) }
       }
     }
   }
@@ -90,7 +88,8 @@ pub fn ForkMap.get(self, key: K) -> Status<V> { status_of(@known.entries, key) }
 
 // Returns the branches that are responsible for a key's status, however deeply they were nested or
 // long ago they were joined. An edit outside any fork has no branch to name. This takes time for
-// every join that the key has been through since it was last set or unset.
+// every join that the key has been through since it was last set or unset, and for a copy, its
+// source's.
 pub fn ForkMap.blame(self, key: K) -> Blame<Label> {
   claim every role: Role {
     every label: Label {
@@ -130,6 +129,34 @@ pub fn ForkMap.unset(edit self, key: K) {
   claim @only_touched(key, old self)
 
   @known.put(key, Fact.unset(@forks.last()?.current))
+}
+
+// Gives `target` the status, value and blame that `source` has now. That touches only `target`, and
+// does nothing if they're the same key. If `source` is unset with nobody to blame, this is the same
+// as unsetting `target`, so that a later join has a branch to name.
+pub fn ForkMap.copy_key(edit self, source: K, target: K) {
+  claim identical(@get(target), (old self).get(source))
+  claim if source == target { identical(self, old self) } else { @only_touched(target, old self) }
+
+  // Whoever is blamed for the source is blamed for the target, in the same way.
+  claim every role: Role {
+    every label: Label {
+      if (old self).history(source).names(role, label) { @history(target).names(role, label) }
+    }
+  }
+
+  // Nobody else is, unless the target would be missing with nobody to blame.
+  claim if source != target {
+    if (old self).get(source) is :unset and not (old self).history(source).names_any(:missing_in) {
+      @blames_only_this_branch(target, :missing_in)
+    } else {
+      @history(target).names_same((old self).history(source))
+    }
+  }
+
+  if source == target { return }
+  fact = fact_of(@known.entries, source)
+  if fact.is_unaccounted_for() { @unset(target) } else { @known.put(target, fact) }
 }
 
 // Says that the current branch never finishes, as after a `return`. It can still be read, edited

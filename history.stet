@@ -205,6 +205,12 @@ pub spec fn History.names_any<Label: Key + Copy + Owned>(self, role: Role) -> Bo
   any label: Label { @names(role, label) }
 }
 
+pub spec fn History.names_same<Label: Key + Copy + Owned>(self, other: History<Label>) -> Bool {
+  every role: Role {
+    every label: Label { @names(role, label) == other.names(role, label) }
+  }
+}
+
 spec fn History.names_itself<Label: Key + Copy + Owned>(self, role: Role, label: Label) -> Bool {
   match self {
     :outside_branches => false

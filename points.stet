@@ -26,7 +26,7 @@ pub type Points<K: Key + Copy + Owned, V: Copy + Owned, Label: Key + Copy + Owne
   claim every at, branch in @branches { @ends[at].is_of(branch) }
   claim every _, trail in @trails { not trail.outcomes.is_empty() }
   claim every key: K { trail_of(@trails, key).tells(@ends, key) }
-  claim every end in @ends { end.was_edited_in_branches() }
+  claim every end in @ends { end.accounts_for_edits() }
   claim every end in @ends {
     every key: K {
       end.touched.has(key) or identical(end.facts.get(key), @watch.start.get(key))
@@ -62,7 +62,7 @@ internal fn Points.add(
     end.touched.has(key) == known.was_put_since(@watch.level, key)
   }
 
-  proved require end.was_edited_in_branches()
+  proved require end.accounts_for_edits()
   claim every key: K {
     if @has_touched(key) { (old self).has_touched(key) or end.touched.has(key) }
   }

@@ -151,7 +151,7 @@ proof fn join_is_explained<K: Key + Owned, V: Copy + Owned, Label: Key + Copy + 
   is_pass: Bool,
 ) {
   require is_join_of(status, ends, key) and has_joined_blame(history, ends, key, is_pass)
-  require every end in ends { end.was_edited_in_branches() }
+  require every end in ends { end.accounts_for_edits() }
   claim is_explained(status, history)
 
   prove every end in ends {
