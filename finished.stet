@@ -42,6 +42,11 @@ pub fn Fact.unset(take branch: Frozen<Branch<Label>>?) -> Fact<V, Label> {
 // Whether the key is unset with nobody to blame, as it is if it was never set.
 pub fn Fact.is_unaccounted_for(self) -> Bool { @status is :unset and @history is :outside_branches }
 
+// Returns the same status and blame, behind one more join that has this number.
+pub fn Fact.joined_alone(take self, number: Size) -> Fact<V, Label> {
+  Fact { status: @status, history: @history.joined_alone(number) }
+}
+
 // How a branch that touched a key left it. `position` is the branch's among those that finish.
 type Outcome<V: Owned, Label: Key + Copy + Owned> { position: Size, fact: Fact<V, Label> }
 

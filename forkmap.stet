@@ -154,9 +154,15 @@ pub fn ForkMap.copy_key(edit self, source: K, target: K) {
     }
   }
 
+  // The target hasn't been through its source's loop, so skipping that may still be blamed for it.
+  claim every label: Label {
+    source == target or not @history(target).is_after_pass(label)
+  }
+
   if source == target { return }
   fact = fact_of(@known.entries, source)
-  if fact.is_unaccounted_for() { @unset(target) } else { @known.put(target, fact) }
+  if fact.is_unaccounted_for() { return @unset(target) }
+  @known.put(target, @joins.hide_pass(fact))
 }
 
 // Says that the current branch never finishes, as after a `return`. It can still be read, edited

@@ -73,6 +73,20 @@ pub fn History.is_after_pass<Label: Key + Copy + Owned>(self, skipped: Label) ->
     and last.label == skipped
 }
 
+// Returns a join of just this history, which has no branches of its own and doesn't end a pass.
+pub fn History.joined_alone<Label: Key + Copy + Owned>(take self, number: Size) -> History<Label> {
+  claim result.names_same(old self)
+
+  :joined(Frozen.of(Join {
+    number,
+    branches: Frozen.of([]),
+    is_pass: false,
+    excused: [],
+    are_others_missing: false,
+    sources: [self],
+  }))
+}
+
 // `joins` has the history that each join made, at its number.
 internal fn History.blame<Label: Key + Copy + Owned>(
   self,

@@ -37,6 +37,22 @@ internal fn JoinLog.add(
   }
 }
 
+// Returns the same status and blame, for a key that hasn't just been through a loop's pass. Only a
+// fact that has gets a new join, so a chain of copies adds one at most.
+internal fn JoinLog.hide_pass(edit self, take fact: Fact<V, Label>) -> Fact<V, Label> {
+  proved require fact.history.is_listed(@histories)
+  claim identical(result.status, (old fact).status)
+    and result.history.names_same((old fact).history)
+  claim every label: Label { not result.history.is_after_pass(label) }
+  claim result.history.is_listed(@histories) and @extends(old self)
+
+  if not (fact.history is :joined(join) and join.is_pass) { return fact }
+  hidden = fact.joined_alone(@count)
+  @count = count_up(@count)
+  @histories = proof_only(@histories + [hidden.history])
+  hidden
+}
+
 // This overflows at 2^56, which would take years of nothing but forks. It's a function of its own
 // so that a claim about panics can leave out just that.
 pub fn count_up(count: Size, more: Size = 1) -> Size { count + more }

@@ -150,3 +150,18 @@ test "a copy of a value from outside any fork has no branch to name" {
   map.join(larger)
   expect map.blame("id") == Blame { set_by: [], missing_in: ["doesn't"] }
 }
+
+test "skipping a loop is blamed for a copy, even if its source has just been through that loop" {
+  var map = Numbers.new()
+  map.set("license", 1)
+  map.fork("revokes")
+  map.unset("license")
+  _ = map.join_pass("skipped", larger)
+  map.copy_key("license", "id")
+  expect map.blame("id") == map.blame("license")
+
+  map.fork("asks")
+  map.set("id", 2)
+  _ = map.join_pass("skipped", larger)
+  expect map.blame("id") == Blame { set_by: ["asks"], missing_in: ["revokes", "skipped"] }
+}
