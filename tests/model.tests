@@ -10,6 +10,7 @@ type Kind = number | text | date
 type Step =
   | set(Name, Kind)
   | unset(Name)
+  | copy_key(Name, Name)
   | fork
   | next_branch
   | mark_dead
@@ -80,6 +81,21 @@ fn Model.assign(edit self, name: Name, kinds: Kinds?) {
   @branch.runs = Set.of(@branch.runs.map(run => {
     var changed = run
     changed[Int(name)] = kinds
+    changed
+  }))
+}
+
+fn Model.copy_key(edit self, source: Name, target: Name) {
+  if source == target { return }
+  reasons = @branch.reasons.keys().filter(reason => reason.name == source)
+  if reasons.is_empty() and @status(source) is :unset { return @assign(target, none) }
+
+  @touch(target)
+  @branch.reasons.retain(reason => reason.name != target)
+  for reason in reasons { @branch.reasons.add(Reason { ..reason, name: target }) }
+  @branch.runs = Set.of(@branch.runs.map(run => {
+    var changed = run
+    changed[Int(target)] = run[Int(source)]
     changed
   }))
 }
@@ -337,6 +353,10 @@ fn take_step(edit map: Checked, edit model: Model, label: Int, step: Step) {
       map.unset(name)
       model.assign(name, none)
     }
+    :copy_key(source, target) => {
+      map.copy_key(source, target)
+      model.copy_key(source, target)
+    }
     :fork => {
       map.fork(label)
       model.fork(label)
@@ -468,28 +488,41 @@ test "it agrees on long scripts whose branches mostly finish" (seed: u32) {
   }))
 }
 
+fn draw_guarded_step(edit rng: random.Rng) -> Step {
+  name = Name.all[rng.below(3)]
+  match rng.below(60) {
+    0..=9 => Step.set(name, Kind.all[rng.below(3)])
+    10..=13 => :unset(name)
+    14..=17 => :fork
+    18..=22 => :next_branch
+    23 => :mark_dead
+    24..=26 => :jump(u8(rng.below(256)))
+    27 => :join_pass
+    28 => :refused_join
+    29..=32 => :begin_block(rng.below(2) == 0, rng.below(2) == 0)
+    33..=40 => :may_fail
+    41 => :must_fail
+    42..=43 => :next_handler(rng.below(4) == 0)
+    44 => :next_cleanup(true)
+    45 => :end_block(true)
+    else => :join
+  }
+}
+
 test "it agrees on long scripts with blocks" (seed: u32) {
   var rng = random.new(seed)
   for _ in 0..5 {
-    compare(List.filled_by(150, _ => {
-      name = Name.all[rng.below(3)]
-      match rng.below(60) {
-        0..=9 => Step.set(name, Kind.all[rng.below(3)])
-        10..=13 => :unset(name)
-        14..=17 => :fork
-        18..=22 => :next_branch
-        23 => :mark_dead
-        24..=26 => :jump(u8(rng.below(256)))
-        27 => :join_pass
-        28 => :refused_join
-        29..=32 => :begin_block(rng.below(2) == 0, rng.below(2) == 0)
-        33..=40 => :may_fail
-        41 => :must_fail
-        42..=43 => :next_handler(rng.below(4) == 0)
-        44 => :next_cleanup(true)
-        45 => :end_block(true)
-        else => :join
-      }
+    compare(List.filled_by(150, _ => draw_guarded_step(edit rng)))
+  }
+}
+
+test "it agrees on long scripts with copies" (seed: u32) {
+  var rng = random.new(seed)
+  for _ in 0..5 {
+    compare(List.filled_by(150, _ => if rng.below(4) == 0 {
+      Step.copy_key(Name.all[rng.below(3)], Name.all[rng.below(3)])
+    } else {
+      draw_guarded_step(edit rng)
     }))
   }
 }
