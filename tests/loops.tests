@@ -3,7 +3,7 @@
 import forkmap { Blame, ForkMap, Status }
 import random
 
-type Name = a | b
+type Name = a | b | c
 
 // A value is the kinds that a name may have, with a bit for each.
 type Kinds = u8
@@ -11,6 +11,7 @@ type Kinds = u8
 type Step =
   | set(Name, Kinds)
   | unset(Name)
+  | copy_key(Name, Name)
   | stop
   | leave_script
   | leave_loop  // These two do nothing outside a loop.
@@ -65,6 +66,7 @@ fn walk(steps: [Step], branch: Str, loop_depth: Size?, edit map: Checked, edit a
     match step {
       :set(name, kinds) => map.set(name, kinds)
       :unset(name) => map.unset(name)
+      :copy_key(source, target) => map.copy_key(source, target)
       :stop => map.mark_dead()
       :leave_script => map.jump_to_join(1, place)
       :leave_loop => if loop_depth is some(depth) { map.jump_to_join(depth, place) }
@@ -80,6 +82,7 @@ fn walk(steps: [Step], branch: Str, loop_depth: Size?, edit map: Checked, edit a
         map.fork("{place} loop")
         var unsettled: Answers = Map()
         while walk_pass(body, place, edit map, edit unsettled) {}
+        for _ in 0..copied_to(body).size { _ = walk_pass(body, place, edit map, edit unsettled) }
         _ = walk_pass(body, place, edit map, edit answers)
         map.join(either)
       }
@@ -101,6 +104,18 @@ fn walk(steps: [Step], branch: Str, loop_depth: Size?, edit map: Checked, edit a
       }
     }
   }
+}
+
+// Returns the targets of the copies in the steps, however deeply they're nested.
+fn copied_to(steps: [Step]) -> Set<Name> {
+  Set.of(steps.flat_map(step => match step {
+    :copy_key(_, target) => [target]
+    :choose(if_so, if_not) => copied_to(if_so + if_not).keys()
+    :repeat(body) => copied_to(body).keys()
+    :guard(block) =>
+      copied_to(block.body + block.handlers.join([]) + (block.cleanup else [])).keys()
+    else => []
+  }))
 }
 
 // Returns whether the pass changed anything.
@@ -134,6 +149,19 @@ fn assign(ways: Ways, name: Name, kinds: Kinds?, branch: Text) -> Ways {
   }))
 }
 
+// The target takes over its source's past. If that has no edit, the copy is what leaves it missing.
+fn copy_key(ways: Ways, source: Name, target: Name, branch: Text) -> Ways {
+  var copied = Set.of(ways.keys().filter(way => way.name != target))
+  for way in ways.keys().filter(way => way.name == source) {
+    copied.add(Way { ..way, name: target })
+    if way.edited_in is none and source != target {
+      copied.add(Way { name: target, entered: branch })
+    }
+  }
+
+  copied
+}
+
 type Exit = leave_script | leave_loop | repeat_loop | failure
 
 // `left` has the ways that have jumped or failed, and haven't arrived yet.
@@ -158,6 +186,7 @@ fn Model.go_through(edit self, steps: [Step], branch: Text, start: Ways) -> Ways
     match step {
       :set(name, kinds) => ways = assign(ways, name, kinds, branch)
       :unset(name) => ways = assign(ways, name, none, branch)
+      :copy_key(source, target) => ways = copy_key(ways, source, target, branch)
       :stop => return Set()
       :leave_script | :must_fail => {
         @leave(if step is :must_fail { :failure } else { :leave_script }, enter(ways, place))
@@ -314,4 +343,38 @@ test "they also agree where blocks, forks and loops nest in one another" (seed: 
   for _ in 0..10 {
     compare(draw_guarded_steps(edit rng, 3) + draw_guarded_steps(edit rng, 3))
   }
+}
+
+// With only one value, a loop's statuses often settle while blame is still on its way.
+fn draw_copying_steps(edit rng: random.Rng, levels: Size) -> List<Step> {
+  List.filled_by(rng.below(6), _ => {
+    name = Name.all[rng.below(3)]
+    match rng.below(if levels > 0 { 24 } else { 17 }) {
+      0..=3 => Step.set(name, if rng.below(4) == 0 { 2 } else { 1 })
+      4 => :unset(name)
+      5..=13 => :copy_key(Name.all[rng.below(3)], name)
+      14 => [Step.stop, :leave_script, :leave_loop, :repeat_loop, :must_fail][rng.below(5)]
+      15..=16 => :may_fail
+      17..=18 =>
+        :choose(draw_copying_steps(edit rng, levels - 1), draw_copying_steps(edit rng, levels - 1))
+      19..=22 => :repeat(draw_copying_steps(edit rng, levels - 1))
+      else => :guard(Block {
+        body: draw_copying_steps(edit rng, levels - 1),
+        handlers: List.filled_by(rng.below(3), _ => draw_copying_steps(edit rng, levels - 1)),
+        cleanup: if rng.below(3) > 0 { draw_copying_steps(edit rng, levels - 1) } else { none },
+      })
+    }
+  })
+}
+
+test "they also agree where keys are copied" (seed: u32) {
+  var rng = random.new(seed)
+  for _ in 0..10 {
+    compare(draw_copying_steps(edit rng, 2) + draw_copying_steps(edit rng, 2))
+  }
+}
+
+test "blame gets to the end of a chain of copies, though the first pass changes no value" {
+  start = Name.all.map(name => Step.set(name, 1))
+  compare(start + [:repeat([:copy_key(:b, :a), :copy_key(:c, :b), :set(:c, 1)])])
 }
