@@ -43,7 +43,9 @@ pub fn Fact.unset(take branch: Frozen<Branch<Label>>?) -> Fact<V, Label> {
 pub fn Fact.is_unaccounted_for(self) -> Bool { @status is :unset and @history is :outside_branches }
 
 // Returns the same status and blame, behind one more join that has this number.
-pub fn Fact.joined_alone(take self, number: Size) -> Fact<V, Label> {
+internal fn Fact.joined_alone(take self, number: Size) -> Fact<V, Label> {
+  proved require @history is :joined(_)
+
   Fact { status: @status, history: @history.joined_alone(number) }
 }
 

@@ -24,17 +24,7 @@ internal fn JoinLog.add(
   proved require are_made_from(joined, @count, ends)
   claim @covers(joined) and @extends(old self)
 
-  spec added = joined.values().map(fact => fact.history)
-  @count = count_up(@count, joined.size)
-  @histories = proof_only(@histories + added)
-
-  prove every facts: Map<K, Fact<V, Label>> {
-    if (old self).covers(facts) { @covers(facts) }
-  } by {
-    prove every key: K { history_of(facts, key).is_listed(@histories) } by {
-      stays_listed(history_of(facts, key), old @histories, added)
-    }
-  }
+  @append(joined.size, proof_only(joined.values().map(fact => fact.history)))
 }
 
 // Returns the same status and blame, for a key that hasn't just been through a loop's pass. Only a
@@ -48,9 +38,25 @@ internal fn JoinLog.hide_pass(edit self, take fact: Fact<V, Label>) -> Fact<V, L
 
   if not (fact.history is :joined(join) and join.is_pass) { return fact }
   hidden = fact.joined_alone(@count)
-  @count = count_up(@count)
-  @histories = proof_only(@histories + [hidden.history])
+  proof stays_listed((old fact).history, @histories, [hidden.history])
+  @append(1, proof_only([hidden.history]))
   hidden
+}
+
+fn JoinLog.append(edit self, more: Size, added: ProofOnly<List<History<Label>>>) {
+  proved require added.size == more
+  claim identical(@histories, old @histories + added) and @extends(old self)
+
+  @count = count_up(@count, more)
+  @histories = proof_only(@histories + added)
+
+  prove every facts: Map<K, Fact<V, Label>> {
+    if (old self).covers(facts) { @covers(facts) }
+  } by {
+    prove every key: K { history_of(facts, key).is_listed(@histories) } by {
+      stays_listed(history_of(facts, key), old @histories, added)
+    }
+  }
 }
 
 // This overflows at 2^56, which would take years of nothing but forks. It's a function of its own

@@ -194,6 +194,12 @@ fn Points.join_key<K, V, Label, E>(
   var excused = copy trail.closed
   if trail.open_since is some(start) { excused.push(Span { start, end: @branches.size }) }
   proof trail_has_every_edit(trail, @ends, key)
+
+  // A point that left the key alone has the blame from before the block.
+  prove every end in @ends {
+    end.touched.has(key) or identical(at_start.history, history_of(end.facts, key))
+  }
+
   proof statuses_are_joined(inherited, trail.outcomes, @ends, key)
   spec spans = excused
 

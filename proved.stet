@@ -72,6 +72,7 @@ pub fn join_pass_by_table(edit map: Numbers, skipped: Int, answers: Answers) -> 
 pub type Step =
   | set(Int, Int)
   | unset(Int)
+  | copy_key(Int, Int)
   | mark_dead
   | fork
   | next_branch
@@ -101,6 +102,7 @@ fn take_step(edit map: Numbers, floor: Size, label: Int, step: Step) {
   match step {
     :set(key, value) => map.set(key, value)
     :unset(key) => map.unset(key)
+    :copy_key(source, target) => map.copy_key(source, target)
     :mark_dead => map.mark_dead()
     :fork => map.fork(label)
     :next_branch => if is_in_fork { map.next_branch(label) }
@@ -189,6 +191,23 @@ pub fn dead_branch_leaves_nothing(edit map: Numbers, steps: [Step], key: Int, la
     and map.blame(key).missing_in.has(label) == blame.missing_in.has(label)
 }
 
+// What a copy does, in terms of only what a caller can see.
+pub fn copy_is_exact(edit map: Numbers, source: Int, target: Int, key: Int, label: Int) -> Bool {
+  claim result
+
+  from = if key == target { source } else { key }
+  status = map.get(from)
+  blame = map.blame(from)
+  may_gain_blame = key == target and status is :unset and blame.missing_in.is_empty()
+  prove blame.missing_in.is_empty() or blame.missing_in.has(blame.missing_in[0])
+
+  map.copy_key(source, target)
+
+  map.get(key) == status
+    and map.blame(key).set_by.has(label) == blame.set_by.has(label)
+    and (may_gain_blame or map.blame(key).missing_in.has(label) == blame.missing_in.has(label))
+}
+
 // The rule for an if-else, in terms of only what a caller can see.
 pub fn if_else_is_exact(edit map: Numbers, if_so: [Step], if_not: [Step], key: Int) -> Bool {
   claim if succeeds { result }
@@ -212,16 +231,17 @@ pub fn if_else_is_exact(edit map: Numbers, if_so: [Step], if_not: [Step], key: I
 }
 
 spec fn edits(step: Step, key: Int) -> Bool {
-  step is :set(named, _) | :unset(named) and named == key
+  (step is :set(named, _) | :unset(named) and named == key)
+    or (step is :copy_key(source, target) and target == key and source != key)
 }
 
-// Whether any of the steps sets or unsets the key.
+// Whether any of the steps sets or unsets the key, or copies another to it.
 spec fn mentions(steps: [Step], key: Int) -> Bool {
   any step in steps { edits(step, key) }
 }
 
 // However forks and blocks nest, and their branches die, jump or fail, the rule never hears of a
-// key that none of them sets or unsets.
+// key that none of them sets, unsets or copies to.
 pub fn rule_only_sees_edited_keys(edit map: Numbers, steps: [Step]) {
   claim before Rule.combine(key, _, _) { mentions(steps, key) }
 
