@@ -1,6 +1,6 @@
 // Runs scripts so large that they'd take many minutes if a fork, a join or a jump cost more than
-// the keys that its branches touched, or a block's body more than its edits plus its points. Each
-// takes a second or two at most, and fails if it takes 30.
+// the keys that its branches touched, a block's body more than its edits plus its points, or a copy
+// more than a set. Each takes a second or two at most, and fails if it takes 30.
 import forkmap { ForkMap }
 
 type Numbers = ForkMap<Int, Int, Int>
@@ -224,6 +224,31 @@ fn many_ways_through_a_cleanup(count: Int) -> Bool {
   jumps_blamed == count and map.blame(count).missing_in.size == count
 }
 
+// Neither a copy nor its blame may pay for the copies before it, even if they start from a loop.
+fn chain_of_copies(count: Int) -> Bool {
+  var map = crowded(count)
+  map.fork(0)
+  map.set(-1, 1)
+  _ = map.join_pass(1, larger)
+  for key in 0..count {
+    map.copy_key(key - 1, key)
+    if map.blame(key).missing_in != [1] { return false }
+  }
+
+  map.get(count - 1) == :possibly_set(1) and map.blame(count - 1).set_by == [0]
+}
+
+// A copy mustn't pay for its source's history.
+fn copies_of_a_long_history(count: Int) -> Bool {
+  var map = Numbers.new()
+  for decision in 0..count {
+    set_if(edit map, -1, decision)
+    map.copy_key(-1, decision)
+  }
+
+  map.blame(0).missing_in == [1] and map.blame(count - 1).missing_in.size == count
+}
+
 // The size doubles up to half a million, so that slow code fails in minutes and not in hours.
 fn timed(case: Str, run: fn(Int) -> Bool) {
   for halvings in reverse 0..6 {
@@ -250,4 +275,6 @@ fn main() {
   timed("points in decisions", points_in_decisions)
   timed("many blocks", many_blocks)
   timed("many ways through a cleanup", many_ways_through_a_cleanup)
+  timed("chain of copies", chain_of_copies)
+  timed("copies of a long history", copies_of_a_long_history)
 }
