@@ -31,6 +31,7 @@ The map is always in one branch, which is the one that it reads and edits, so yo
 | Call | What it does |
 |-|-|
 | `set(key, value)`, `unset(key)` | Edits the current branch. |
+| `copy_key(source, target)` | Gives `target` the status, value and blame that `source` has now. |
 | `get(key)` | Returns `:definitely_set(value)`, `:possibly_set(value)` or `:unset`. |
 | `blame(key)` | Returns `set_by`, the branches whose values the key may have, and `missing_in`, those that unset it or went without it. It names the innermost ones. |
 | `keys()` | Lists the keys that are definitely or possibly set. |
@@ -55,6 +56,28 @@ An edit outside any fork has no branch to name, so a key may have a value that `
 
 If no branch finishes, the branch around the fork is dead too. Nothing runs there, so test `is_dead` before you report a key as unset.
 
+## Copying a key
+
+This example is in demo/copy.stet, and `stet run demo/copy.stet` runs it.
+
+```stet
+// if adult { license = 1 }; id = license
+var known = ForkMap<Text, Int, Text>.new()
+known.fork("adult")
+known.set("license", 1)
+known.next_branch("child")
+known.join((_key, a, b) => max(a, b))
+
+known.copy_key("license", "id")
+
+Console.print("{known.get("id")}")                          // possibly_set(1)
+Console.print("{known.blame("id").missing_in.join(", ")}")  // child
+```
+
+The source comes first. The target loses what it had, and may come out definitely set, possibly set or unset. A later edit to either key leaves the other alone. A copy touches its target, as `set` does, and not its source. Copying a key onto itself does nothing.
+
+The branch that copies isn't blamed, with one exception. If the source is unset with nobody to blame, as when it was never set, the copy is the same as `unset(target)`. That way a later warning has a branch to name.
+
 ## Loops
 
 ```stet
@@ -69,7 +92,9 @@ This ends once a pass changes no key's status or value, so the values have to st
 
 A change in blame doesn't count, so the last pass may not have seen what the rest of the body adds to it. If you read `blame` inside the body, or jump from there to somewhere past the loop's end, as for a `return`, walk one more pass after `join_pass` returns false, and report that one. The demo does so. It can double the work for each level of nested loops.
 
-Give every pass of a loop the same label for the branch that skips it, and give each loop its own. That branch is then only blamed for a key that may be missing before the loop, and not for one that just the body unsets.
+Copies need more passes than that, since each pass may take blame just one copy further, even when no value changes. If you need all of the blame, inside the loop or after it, first walk one extra pass for each key that the body copies to, and then the one that you report. Statuses and values don't need those.
+
+Give every pass of a loop the same label for the branch that skips it, and give each loop its own. That branch is then only blamed for a key that may be missing before the loop, and not for one that just the body unsets. A copy of such a key takes that blame with it.
 
 For a `continue`, jump to the body's fork. For a `break`, put a fork with one branch around the whole loop, jump to that, and join it afterward. Don't just mark either as dead, since the code after the loop would never see its edits.
 
@@ -152,13 +177,13 @@ If the rule fails in `next_handler`, `next_cleanup` or `end_block`, the block is
 
 ## Speed
 
-`fork`, `get`, `set` and `unset` take constant time on average, at any depth. Ending a branch and joining take time for the keys that the branches touched, whatever the size of the map. Half a million decisions in a row take about half a second. A key is joined again at each level around its edit, so 2,000 nested forks that each set a different key take about a second and 300 MB. Give a long else-if chain one fork with many branches instead.
+`fork`, `get`, `set`, `unset` and `copy_key` take constant time on average, at any depth. Ending a branch and joining take time for the keys that the branches touched, whatever the size of the map. Half a million decisions in a row take about half a second, and a chain of as many copies takes less. A key is joined again at each level around its edit, so 2,000 nested forks that each set a different key take about a second and 300 MB. Give a long else-if chain one fork with many branches instead.
 
 A failure point takes time for the edits since its block's last point, so a body's time and memory grow with its edits plus its points. One that sets 100,000 keys, and may fail after each, takes about half a second and 120 MB with a handler and a cleanup. While any block is open, the map keeps the key of each edit. Entering a handler or a walk takes time for the keys that its ways touched. Keys are joined again for each block around them, and points are listed again for each cleanup, so 2,000 nested cleanups whose bodies each set a different key and may fail take about 3 s and 1.4 GB.
 
 A jump takes time for the forks that it leaves, and copies every key that has been touched on the way from its target's fork to it. The copies are kept until that join. So one branch that sets 4,000 keys, and may jump out after each, makes 8 million of them, which takes a few seconds and up to 1 GB. That goes for a jump through a cleanup too.
 
-To answer `blame`, a key keeps a record of each join that it has been through since it was last set or unset. Each call reads all of those records again, with their branches, however few labels it returns. One call after 10,000 decisions that touch the key takes about a millisecond, but a call after each of them takes 5 to 10 s in all. So ask for blame only when you have something to report. `keys` takes time for the whole map, which still holds each key that has been unset. If you set and unset 100,000 keys in turn and call `keys` for each, that takes about 8 s.
+To answer `blame`, a key keeps a record of each join that it has been through since it was last set or unset, and a copy shares its source's records. Each call reads all of those records again, with their branches, however few labels it returns. One call after 10,000 decisions that touch the key takes about a millisecond, but a call after each of them takes 5 to 10 s in all. So ask for blame only when you have something to report. `keys` takes time for the whole map, which still holds each key that has been unset. If you set and unset 100,000 keys in turn and call `keys` for each, that takes about 8 s.
 
 ## What's proved
 
@@ -173,6 +198,7 @@ About a key's status and value:
 - A jump from a live branch adds one finishing branch to its target, with every key as it is at the jump, unless a cleanup lies between. A jump from a dead one adds nothing.
 - `join_pass` returns true exactly when some key's status or value differs from before the pass, going by `==`.
 - If the rule fails, each key has the status, value and blame that it had at the fork. The outer forks keep their finishing branches, including any that jumped there.
+- After a copy, the target has the status and value that the source had, and no other key's status, value or blame has changed. Only the target is touched, and copying a key onto itself changes nothing at all.
 - `keys` lists exactly the keys that aren't unset.
 
 About blocks:
@@ -183,30 +209,31 @@ About blocks:
 - There's one walk for each destination that has a way waiting, and a block can't end while one is due. A key starts a walk definitely set, or unset, exactly when it is so on every way to that destination.
 - The end of a live walk goes to that walk's destination, or to the next cleanup on the way there, and nowhere else. A dead walk's goes nowhere.
 - After a block, a key is definitely set, or unset, exactly when it is so at the end of the body and of each handler that finishes, or at the end of the walk that goes on if there's a cleanup. If there's no such end, the map is dead.
-- However blocks and forks nest, the rule is never called for a key that nothing inside them set or unset.
+- However blocks and forks nest, the rule is never called for a key that nothing inside them set, unset or copied to.
 - If the rule fails in one of a block's calls, the block is over, and each key has the status, value and blame that it had before it. The forks and blocks around it keep what had been sent to them.
 
 About blame:
 
 - A key that's only possibly set always has a branch in `missing_in`. One that's definitely set has none, and one that's unset has none in `set_by`.
 - After `set` or `unset`, `blame` names just the current branch, or nobody outside a fork.
-- After a join, a touched key's blame has exactly the labels that it had at the ends of the finishing branches. `missing_in` also gains each of them that left the key alone without having it definitely set. The exception is the branch that skips a pass, if the key comes straight from another pass with that label. If one of them is a cleanup's walk, it gains the labels that the walk carries in its place.
+- After a copy, the target's blame has exactly the labels that the source's had, in the same lists. The exception is a source that's unset with nobody to blame, for which it's as after `unset`.
+- After a join, a touched key's blame has exactly the labels that it had at the ends of the finishing branches. `missing_in` also gains each of them that left the key alone without having it definitely set. The exception is the branch that skips a pass, if the key comes straight from another pass with that label, which a copy doesn't. If one of them is a cleanup's walk, it gains the labels that the walk carries in its place.
 
 About crashes:
 
 - Every call ends, and doesn't panic, as long as the rule does the same and the call is in order. That leaves out running out of memory, and a map's count of its branches or joins, which would overflow at 2^56. `stet add` still reports one `panic`, 27 guards and two loops, since it doesn't read claims. One of those guards is that count, and `every_call_is_safe` in proved.stet rules out the rest.
 
-The proofs are checked for maps whose keys, values and labels are Ints, with any rule (proved.stet). The claims on the calls that the two demos make, jumps and blocks included, are also checked for their types and their rules. A program that imports the package proves none of them again, unless a claim of its own relies on one.
+The proofs are checked for maps whose keys, values and labels are Ints, with any rule (proved.stet). The claims on the calls that the three demos make, jumps, blocks and copies included, are also checked for their types and their rules. A program that imports the package proves none of them again, unless a claim of its own relies on one.
 
 ## What's only tested
 
 - The value of a key that has several, if the rule edits something or uses a port. The code is the same as for any other rule.
 - That the rule isn't called for a key with only one value. The proofs only say that the key gets that value.
 - The order of the lists that `blame`, `keys` and `join` return, and that none has an item twice.
-- That joining gives the same statuses as following every way through a script. The main test compares the package with a model that does, on generated scripts with dead branches, jumps and rules that fail.
-- That a whole loop settles on the statuses that its ways give, that nobody is blamed unless such a way goes through their branch, and that after one more pass, blame names every branch whose edit may be the last. tests/loops.tests checks those on generated scripts with nested loops and jumps.
+- That joining gives the same statuses as following every way through a script. The main test compares the package with a model that does, on generated scripts with copies, dead branches, jumps and rules that fail.
+- That a whole loop settles on the statuses that its ways give, that nobody is blamed unless such a way goes through their branch, and that after the extra passes given above, blame names every branch whose edit may be the last. tests/loops.tests checks those on generated scripts with nested loops, jumps and copies.
 - The values and the blame that a block's own joins give, the order of the rule's calls there and of the walks, and that a walk carries the right points and jumps. The main test compares each of those with the model, on generated scripts with blocks, and tests/loops.tests follows every way through blocks and loops that nest in one another.
 - That a block's calls are accepted whenever they're in order, and refused whenever they aren't, apart from ending it with a walk due.
-- Speed. test/scale.stet runs half a million joins, loops, jumps, failed joins, failure points and blocks in very large, wide and deep maps, against a time limit.
+- Speed. test/scale.stet runs half a million joins, loops, jumps, failed joins, failure points, blocks and copies in very large, wide and deep maps, against a time limit.
 
 It's checked at run time that `next_branch`, a join or a jump has an open fork to act on, and that a block's parts come in order. The call panics if not.
