@@ -212,12 +212,16 @@ About blocks:
 - However blocks and forks nest, the rule is never called for a key that nothing inside them set, unset or copied to.
 - If the rule fails in one of a block's calls, the block is over, and each key has the status, value and blame that it had before it. The forks and blocks around it keep what had been sent to them.
 
+Those proofs take the code's word for when a block has a handler or a cleanup still to come. So it's only tested that no failure in a body skips its handlers, and that no failure or jump in a body or a handler skips its cleanup.
+
 About blame:
 
 - A key that's only possibly set always has a branch in `missing_in`. One that's definitely set has none, and one that's unset has none in `set_by`.
-- After `set` or `unset`, `blame` names just the current branch, or nobody outside a fork.
-- After a copy, the target's blame has exactly the labels that the source's had, in the same lists. The exception is a source that's unset with nobody to blame, for which it's as after `unset`.
-- After a join, a touched key's blame has exactly the labels that it had at the ends of the finishing branches. `missing_in` also gains each of them that left the key alone without having it definitely set. The exception is the branch that skips a pass, if the key comes straight from another pass with that label, which a copy doesn't. If one of them is a cleanup's walk, it gains the labels that the walk carries in its place.
+- After `set` or `unset`, `blame` names just the current branch, or nobody outside a fork. That a block's body, handler or cleanup goes by the label that you gave it is only tested.
+- After a copy, the target's blame has exactly the labels that the source's had, in the same lists. But if the source is unset with nobody to blame, the branch that copies is blamed, as if it had unset the target.
+- After a join, a touched key's blame has exactly the labels that it had at the ends of the finishing branches. `missing_in` also gains each of those branches that left the key alone and didn't have it definitely set, with two exceptions:
+  - The branch that skips a loop isn't added if the last thing to touch the key was an earlier `join_pass` with the same label.
+  - A cleanup's walk isn't added. The points and jumps that it carries are added in its place.
 
 About crashes:
 
@@ -231,7 +235,7 @@ The proofs are checked for maps whose keys, values and labels are Ints, with any
 - That the rule isn't called for a key with only one value. The proofs only say that the key gets that value.
 - The order of the lists that `blame`, `keys` and `join` return, and that none has an item twice.
 - That joining gives the same statuses as following every way through a script. The main test compares the package with a model that does, on generated scripts with copies, dead branches, jumps and rules that fail.
-- That a whole loop settles on the statuses that its ways give, that nobody is blamed unless such a way goes through their branch, and that after the extra passes given above, blame names every branch whose edit may be the last. tests/loops.tests checks those on generated scripts with nested loops, jumps and copies.
+- That a whole loop settles on the statuses that its ways give, that nobody is blamed unless such a way goes through their branch, and that after the extra passes given above, blame names every branch whose edit may be the last. tests/loops.tests checks those on generated scripts with nested loops, jumps and copies. It counts any way that hasn't had a pass yet as skipping the loop. So if a body copies `x` to `y` and then sets `x`, the skip may be blamed for `y`, even though `y` was set before the loop.
 - The values and the blame that a block's own joins give, the order of the rule's calls there and of the walks, and that a walk carries the right points and jumps. The main test compares each of those with the model, on generated scripts with blocks, and tests/loops.tests follows every way through blocks and loops that nest in one another.
 - That a block's calls are accepted whenever they're in order, and refused whenever they aren't, apart from ending it with a walk due.
 - Speed. test/scale.stet runs half a million joins, loops, jumps, failed joins, failure points, blocks and copies in very large, wide and deep maps, against a time limit.
