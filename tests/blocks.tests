@@ -193,3 +193,66 @@ test "ending a block or a fork out of order panics" {
     }
   }) fails tasks.StopReport { .. }
 }
+
+// Walks a body that sets "x" to 5 and may fail, inside a fork or a block that then ends.
+fn set_and_fail_inside(edit map: Numbers, around: Str) {
+  has_cleanup = around == "block with a cleanup"
+  if around.starts_with("fork") {
+    map.fork("ok")
+  } else {
+    map.begin_block("ok", false, has_cleanup)
+  }
+
+  map.set("x", 5)
+  map.may_fail("first")
+  if around.starts_with("fork") {
+    map.next_branch("exit")
+    if around == "fork with a dead branch" { map.mark_dead() }
+    map.join(not_needed)
+  } else {
+    while has_cleanup and map.next_cleanup("finally", not_needed) {}
+    map.end_block(not_needed)
+  }
+}
+
+fn not_needed(_key: Text, _a: Int, _b: Int) -> Int { panic("the rule isn't needed") }
+
+test "two points in a row that see one edit offer it once, though a join lies between them" {
+  around = each("fork with a dead branch", "fork", "block", "block with a cleanup")
+  var map = Numbers.new()
+  map.begin_block("try", has_handlers: true)
+  set_and_fail_inside(edit map, around)
+  map.may_fail("second")
+  map.next_handler("catch", not_needed)
+  if around == "fork" {
+    expect map.get("x") == :possibly_set(5) and map.blame("x").missing_in == ["exit"]
+  } else {
+    expect map.get("x") == :definitely_set(5)
+  }
+}
+
+test "setting a key to the value that it has is a new edit, and so is copying to it" {
+  var map = Numbers.new()
+  map.begin_block("try", has_handlers: true)
+  set_and_fail_inside(edit map, "fork with a dead branch")
+  if each(false, true) {
+    map.set("x", 5)
+  } else {
+    map.copy_key("x", "y")
+    map.copy_key("y", "x")
+  }
+
+  map.may_fail("second")
+  map.next_handler("catch", (_key, a, b) => a + b)
+  expect map.get("x") == :definitely_set(10)
+}
+
+test "a handler that does nothing offers the body's edit a second time" {
+  var map = Numbers.new()
+  map.begin_block("try", has_handlers: true)
+  map.set("x", 5)
+  map.may_fail("p")
+  map.next_handler("catch", not_needed)
+  map.end_block((_key, a, b) => a + b)
+  expect map.get("x") == :definitely_set(10)
+}
