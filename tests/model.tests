@@ -45,7 +45,7 @@ data Branch {
   touched: Set<Name> = Set(),
   // The labels of the points or jumps that a walk of a cleanup is for.
   carried: List<Int> = [],
-  // Tells each name's latest edit or join from its others.
+  // Tells each name's latest edit from its others. A join of several values counts as one.
   edits: [Int; 3] = [0; 3],
 }
 
@@ -57,6 +57,8 @@ data Block {
   has_cleanup: Bool,
   part: Part = :body,
   points: List<Branch> = [],
+  // The edits that every handler starts with, once the first has.
+  caught: [Int; 3]? = none,
   // The ways out that are waiting for the cleanup.
   exits: Map<Destination, List<Branch>> = Map(),
 }
@@ -140,7 +142,7 @@ fn answerable(way: Branch) -> List<Int> {
 }
 
 // Has the current branch go on from wherever any of these ways left off.
-fn Model.merge(edit self, ways: [Branch]) {
+fn Model.merge(edit self, ways: [Branch], are_points: Bool = false) {
   touched = touched_by(ways)
   var reasons = Set<Reason>()
   for way in ways {
@@ -154,7 +156,10 @@ fn Model.merge(edit self, ways: [Branch]) {
 
   @branch.reasons = reasons
   @branch.runs = Set.of(ways.flat_map(way => way.runs.keys()))
-  for name in touched { @touch(name) }
+  for name in touched {
+    @touch(name)
+    if offers(ways, name, are_points) is [only] { @branch.edits[Int(name)] = only.edits[Int(name)] }
+  }
 }
 
 // Drops the innermost decision, and returns it.
@@ -181,16 +186,25 @@ fn kinds_in(way: Branch, name: Name) -> Kinds? {
   if kinds == 0 { none } else { kinds }
 }
 
-// The calls that joining these ways takes. Points in a row that have the same edit share its value.
+// The ways whose values of a name the rule is given. The first stands for all that left it alone,
+// and points in a row that have the same edit count as one way.
+fn offers(ways: [Branch], name: Name, are_points: Bool) -> List<Branch> {
+  rows = if are_points {
+    ways.chunks_by(way => way.edits[Int(name)])
+  } else {
+    ways.chunks(1).list()
+  }
+
+  var found = rows.filter(row => row.all(way => way.touched.has(name))).map(row => row[0])
+  if ways.first_where(way => not way.touched.has(name)) is some(way) { found.insert(0, way) }
+  found.filter(way => kinds_in(way, name) is not none)
+}
+
+// The calls that joining these ways takes.
 fn calls_to_join(ways: [Branch], are_points: Bool = false) -> List<Call> {
   var calls = List<Call>()
   for name in Name.all {
-    var offers = copy ways
-    if are_points { offers.dedup_by(way => way.edits[Int(name)]) }
-    offers.retain(way => way.touched.has(name))
-    if ways.first_where(way => not way.touched.has(name)) is some(way) { offers.insert(0, way) }
-
-    values = offers.filter_map(way => kinds_in(way, name))
+    values = offers(ways, name, are_points).filter_map(way => kinds_in(way, name))
     var a = values.first() else continue
     for b in values[1..] {
       calls.push(Call { name, a, b })
@@ -211,7 +225,9 @@ fn Model.next_handler(edit self, label: Int) -> List<Call> {
   calls = if block.part is :body { calls_to_join(block.points, are_points: true) } else { [] }
   block.part = :handler
   points = copy block.points
-  @merge(points)
+  @merge(points, are_points: true)
+  edit merged = @decisions[@decisions.size - 1].block else panic("it's in a block")
+  if merged.caught is some(edits) { @branch.edits = edits } else { merged.caught = @branch.edits }
   calls
 }
 
@@ -237,7 +253,7 @@ fn Model.next_cleanup(edit self, label: Int) -> List<Call> {
     block.exits.retain((destination, _) => destination != exit.key)
     block.part = :walk(exit.key)
     @next_branch(label)
-    @merge(exit.value)
+    @merge(exit.value, are_points: exit.key is :failure)
     @branch.carried = exit.value.flat_map(answerable)
   }
 
@@ -524,5 +540,25 @@ test "it agrees on long scripts with copies" (seed: u32) {
     } else {
       draw_guarded_step(edit rng)
     }))
+  }
+}
+
+// With one name and few edits, points in a row often see the same one.
+test "it agrees on scripts whose points have mostly joins between them" (seed: u32) {
+  var rng = random.new(seed)
+  for _ in 0..5 {
+    compare(
+      [:set(:a, :date), :begin_block(true, true)] + List.filled_by(40, _ => match rng.below(20) {
+        0 => Step.set(:a, Kind.all[rng.below(3)])
+        1..=2 => :unset(:a)
+        3..=5 => :fork
+        6..=7 => :next_branch
+        8 => :must_fail
+        9 => :begin_block(rng.below(2) == 0, rng.below(2) == 0)
+        10 => :next_handler(false)
+        11..=15 => :may_fail
+        else => :join
+      })
+    )
   }
 }
