@@ -19,9 +19,10 @@
 11. A body's time and memory grow with its edits plus its points, not with their product or the rest of the map.
 12. Right after a copy, the target has the source's status and value, and every branch that's blamed for the source is blamed for the target in the same way.
 13. A copy changes no key but its target, and takes constant time on average.
+14. Points in a row that see the same edit of a key give my rule that value once, whatever joins lie between them.
 
 ## Other rules
-- Setting or unsetting a key touches it, even if that leaves it as it was. So does copying another key to it.
+- Setting or unsetting a key touches it, even if that leaves it as it was. So does copying another key to it. Each is a new edit, and so is a join of several values.
 - A branch is only blamed for going without a key if another finishing branch of its fork touched that key. An edit outside any fork has no branch to blame.
 - Passes that follow one another with the same `skipped` label count as one loop for blame, even if they're meant as two. For a key that's set, unset or copied to between them, they count as two.
 - A key that the body of a block sets only after its last point is blamed on the handlers that go without it.

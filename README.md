@@ -171,7 +171,9 @@ Console.print("{known.is_dead} {known.get("data")}")  // false unset
 known.end_block(larger)
 ```
 
-For values and blame, points count as branches in the order that they were made, as jumps do. But if several in a row see the same edit of a key, the rule gets that value just once. A point or a jump that goes without a key is blamed for it, and never a cleanup that it passed through. If the key was unset on the way there, the blame stays with the branch that unset it. A point inside a loop is like a jump past the loop's end, so walk one more pass if you need all of its blame.
+For values and blame, points count as branches in the order that they were made, as jumps do. But if several in a row see the same edit of a key, the rule gets that value just once, whatever joins lie between them. A join or a block's end that had only one value for a key makes no new edit of it. A point or a jump that goes without a key is blamed for it, and never a cleanup that it passed through. If the key was unset on the way there, the blame stays with the branch that unset it. A point inside a loop is like a jump past the loop's end, so walk one more pass if you need all of its blame.
+
+One edit can still reach the rule by two ways, so a rule that adds or appends will count it twice there. If a body sets `x` to 5 and may fail, and its handler does nothing, both end with that 5, and a rule that adds makes `x` 10 after the block. The same goes for a jump and the branch that it left, and for two points that have another edit's point between them. It's safest if your rule returns a value unchanged when it's given that value twice.
 
 If the rule fails in `next_handler`, `next_cleanup` or `end_block`, the block is over and the map is as it was before it, so don't call `end_block` then. Failures and jumps that had already left the block still arrive, but those that were waiting for its cleanup don't. The first `next_cleanup` makes the joins for all of the walks.
 
@@ -225,7 +227,7 @@ About blame:
 
 About crashes:
 
-- Every call ends, and doesn't panic, as long as the rule does the same and the call is in order. That leaves out running out of memory, and a map's count of its branches or joins, which would overflow at 2^56. `stet add` still reports one `panic`, 27 guards and two loops, since it doesn't read claims. One of those guards is that count, and `every_call_is_safe` in proved.stet rules out the rest.
+- Every call ends, and doesn't panic, as long as the rule does the same and the call is in order. That leaves out running out of memory, and a map's count of its branches, edits or joins, which would overflow at 2^56. `stet add` still reports one `panic`, 27 guards and two loops, since it doesn't read claims. One of those guards is that count, and `every_call_is_safe` in proved.stet rules out the rest.
 
 The proofs are checked for maps whose keys, values and labels are Ints, with any rule (proved.stet). The claims on the calls that the three demos make, jumps, blocks and copies included, are also checked for their types and their rules. A program that imports the package proves none of them again, unless a claim of its own relies on one.
 

@@ -10,22 +10,28 @@ import ./join_log { count_up }
 import ./status { Status }
 import ./undo_map { UndoMap, Watch, are_changes, is_among_first }
 
+// Tells the edit that gave a key its value from the key's others, by the number of the step or the
+// join that made it. A join that has only one value passes that one on, and makes no edit.
+pub type Origin = no_value | step(Size) | join(Size)
+
 // What's known about a key, and why.
 pub type Fact<V: Owned, Label: Key + Copy + Owned> {
   pub readonly status: Status<V>,
   pub readonly history: History<Label>,
+  origin: Origin,
 }
   claim is_explained(@status, @history)
+  claim (@origin is :no_value) == (@status is :unset)
 
 // `branch` is the one that makes the edit, or none outside any fork.
-pub fn Fact.set(take value: V, take branch: Frozen<Branch<Label>>?) -> Fact<V, Label> {
+pub fn Fact.set(take value: V, take branch: Frozen<Branch<Label>>?, step: Size) -> Fact<V, Label> {
   history: History<Label> = if take branch is some(setter) {
     :set_in(setter)
   } else {
     :outside_branches
   }
 
-  Fact { status: :definitely_set(value), history }
+  Fact { status: :definitely_set(value), history, origin: :step(step) }
 }
 
 pub fn Fact.unset(take branch: Frozen<Branch<Label>>?) -> Fact<V, Label> {
@@ -36,7 +42,12 @@ pub fn Fact.unset(take branch: Frozen<Branch<Label>>?) -> Fact<V, Label> {
   }
 
   prove if history is :unset_in(unsetter) { history.names(:missing_in, unsetter.label) }
-  Fact { status: :unset, history }
+  Fact { status: :unset, history, origin: :no_value }
+}
+
+// Returns the same status and blame, as a new edit.
+pub fn Fact.copied(take self, step: Size) -> Fact<V, Label> {
+  if @status is :unset { self } else { Fact { ..self, origin: :step(step) } }
 }
 
 // Whether the key is unset with nobody to blame, as it is if it was never set.
@@ -46,7 +57,7 @@ pub fn Fact.is_unaccounted_for(self) -> Bool { @status is :unset and @history is
 internal fn Fact.joined_alone(take self, number: Size) -> Fact<V, Label> {
   proved require @history is :joined(_)
 
-  Fact { status: @status, history: @history.joined_alone(number) }
+  Fact { status: @status, history: @history.joined_alone(number), origin: @origin }
 }
 
 // How a branch that touched a key left it. `position` is the branch's among those that finish.
@@ -277,24 +288,27 @@ fn Finished.join_key<K, V, Label, E>(
 
   inherited = if outcomes.size < @branches.size { some(at_fork) } else { none }
   prove @ends.size != 1 or (outcomes.size == 1 and @ends[0].touched.has(key))
-  status = join_statuses(key, inherited?.status, outcomes, rule)
+  status = join_statuses(key, inherited?.status, outcomes, outcomes, rule)
   excused = excused_branches(is_pass, branches.value, inherited, outcomes)
   spec spans = excused
   history = join_histories(number, is_pass, branches, inherited, outcomes, excused)
   proof filing_is_enough(outcomes, @ends, key)
   proof blame_is_joined(history, number, is_pass, @branches, inherited, outcomes, spans, @ends, key)
   proof join_is_explained(status, history, @ends, key, is_pass)
-  Fact { status, history }
+  Fact { status, history, origin: join_origins(number, inherited, outcomes) }
 }
 
 // `inherited` is the key's status from before the fork, if any finishing branch left it alone.
+// `offers` are the outcomes whose values the rule is given.
 fn join_statuses<K, V: Copy + Owned, Label: Key + Copy + Owned, E>(
   key: K,
   inherited: Status<V>?,
   outcomes: [Outcome<V, Label>],
+  offers: [Outcome<V, Label>],
   rule: fn(K, V, V) -> V fails E,
 ) -> Status<V> fails E {
   proved require not outcomes.is_empty()
+  proved require has_any_value(inherited, offers) == has_any_value(inherited, outcomes)
   claim if succeeds {
     (result is :definitely_set(_))
       == (inherited is none | some(:definitely_set(_))
@@ -307,11 +321,11 @@ fn join_statuses<K, V: Copy + Owned, Label: Key + Copy + Owned, E>(
         and every outcome in outcomes { outcome.fact.status is :unset })
   }
 
-  spec values = listed((inherited else :unset).value()) + outcome_values(outcomes)
+  spec values = listed((inherited else :unset).value()) + outcome_values(offers)
   claim if succeeds { is_combination(result.value(), key, values, rule) }
   claim if succeeds { is_only_value(result.value(), values) }
 
-  value = join_values(key, (inherited else :unset).value(), outcomes, rule) else return :unset
+  value = join_values(key, (inherited else :unset).value(), offers, rule) else return :unset
   is_definite = inherited is none | some(:definitely_set(_))
     and outcomes.all(outcome => outcome.fact.status is :definitely_set(_))
   if is_definite { :definitely_set(value) } else { :possibly_set(value) }
@@ -346,6 +360,25 @@ fn join_values<K, V: Copy + Owned, Label: Key + Copy + Owned, E>(
   }
 
   joined
+}
+
+fn join_origins<V: Owned, Label: Key + Copy + Owned>(
+  number: Size,
+  inherited: Fact<V, Label>?,
+  offers: [Outcome<V, Label>],
+) -> Origin {
+  claim (result is not :no_value) == has_any_value(inherited?.status, offers)
+
+  var origin: Origin = inherited?.origin else :no_value
+  for at, offer in offers {
+    invariant (origin is not :no_value) == has_any_value(inherited?.status, offers[..at])
+
+    if offer.fact.origin is :no_value { continue }
+    if origin is not :no_value { return :join(number) }
+    origin = offer.fact.origin
+  }
+
+  origin
 }
 
 fn join_histories<V: Owned, Label: Key + Copy + Owned>(
@@ -417,6 +450,14 @@ spec fn outcome_values<V: Copy + Owned, Label: Key + Copy + Owned>(
   outcomes: [Outcome<V, Label>],
 ) -> [V] {
   outcomes.flat_map(outcome => listed(outcome.fact.status.value()))
+}
+
+spec fn has_any_value<V: Owned, Label: Key + Copy + Owned>(
+  inherited: Status<V>?,
+  outcomes: [Outcome<V, Label>],
+) -> Bool {
+  (inherited is some(status) and status is not :unset)
+    or any outcome in outcomes { outcome.fact.status is not :unset }
 }
 
 // Whether the branches that the history names bear out the status. Only a key that no branch has

@@ -40,7 +40,8 @@ pub type ForkMap<K: Key + Copy + Owned, V: Copy + Owned, Label: Key + Copy + Own
   forks: List<Fork<K, V, Label>>,
   // The open blocks, from the outermost in. Each has one of the forks.
   blocks: List<Block<K, V, Label>>,
-  branch_count: Size,
+  // Counts the branches that have been entered and the edits that have been made, to number them.
+  step_count: Size,
   joins: JoinLog<K, V, Label>,
   // Whether nothing that enters the current branch gets to its end.
   pub readonly is_dead: Bool,
@@ -77,7 +78,7 @@ pub fn ForkMap.new() -> ForkMap<K, V, Label> {
     known: UndoMap.new(),
     forks: [],
     blocks: [],
-    branch_count: 0,
+    step_count: 0,
     joins: JoinLog.new(),
     is_dead: false,
   }
@@ -120,7 +121,8 @@ pub fn ForkMap.set(edit self, key: K, take value: V) {
   claim @blames_only_this_branch(key, :set_by)
   claim @only_touched(key, old self)
 
-  @known.put(key, Fact.set(value, @forks.last()?.current))
+  step = @next_step()
+  @known.put(key, Fact.set(value, @forks.last()?.current, step))
 }
 
 pub fn ForkMap.unset(edit self, key: K) {
@@ -162,7 +164,8 @@ pub fn ForkMap.copy_key(edit self, source: K, target: K) {
   if source == target { return }
   fact = fact_of(@known.entries, source)
   if fact.is_unaccounted_for() { return @unset(target) }
-  @known.put(target, @joins.hide_pass(fact))
+  step = @next_step()
+  @known.put(target, @joins.hide_pass(fact.copied(step)))
 }
 
 // Says that the current branch never finishes, as after a `return`. It can still be read, edited
@@ -426,8 +429,12 @@ fn ForkMap.new_branch(
   take label: Label,
   take carried: Frozen<Carried<Label>>? = none,
 ) -> Frozen<Branch<Label>> {
-  @branch_count = count_up(@branch_count)
-  Frozen.of(Branch { number: @branch_count, label, carried })
+  Frozen.of(Branch { number: @next_step(), label, carried })
+}
+
+fn ForkMap.next_step(edit self) -> Size {
+  @step_count = count_up(@step_count)
+  @step_count
 }
 
 // Sends the map to the fork at this depth, or to the first cleanup on the way there.

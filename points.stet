@@ -7,7 +7,7 @@ part of finished
 
 // What the points have seen of one key.
 type Trail<V: Owned, Label: Key + Copy + Owned> {
-  // Each edit that they saw, at the position of the first in a row that did.
+  // Each fact that they saw, at the position of the first in a row that did.
   outcomes: List<Outcome<V, Label>> = [],
   // The key is touched at the points in these spans, and at all of those from `open_since` on.
   closed: List<Span> = [],
@@ -203,13 +203,46 @@ fn Points.join_key<K, V, Label, E>(
   proof statuses_are_joined(inherited, trail.outcomes, @ends, key)
   spec spans = excused
 
-  status = join_statuses(key, inherited?.status, trail.outcomes, rule)
+  offers = trail.offers(inherited)
+  status = join_statuses(key, inherited?.status, trail.outcomes, offers, rule)
   history = join_histories(number, false, branches, inherited, trail.outcomes, excused)
   proof blame_is_joined(
     history, number, false, @branches, inherited, trail.outcomes, spans, @ends, key,
   )
   proof join_is_explained(status, history, @ends, key, false)
-  Fact { status, history }
+  Fact { status, history, origin: join_origins(number, inherited, offers) }
+}
+
+// Returns one outcome for each row of points that saw the same edit. It leaves out a row in which
+// any point left the key alone, since `inherited` offers that value.
+fn Trail.offers<V: Copy + Owned, Label>(
+  self,
+  inherited: Fact<V, Label>?,
+) -> List<Outcome<V, Label>> {
+  claim has_any_value(inherited?.status, result) == has_any_value(inherited?.status, @outcomes)
+
+  kept: Origin = inherited?.origin else :no_value
+  var offers = List<Outcome<V, Label>>(), previous = kept, closed_count = 0
+  for at, outcome in @outcomes {
+    invariant has_any_value(inherited?.status, offers)
+      == has_any_value(inherited?.status, @outcomes[..at])
+    invariant previous is :no_value or has_any_value(inherited?.status, offers)
+
+    if outcome.position == 0 or outcome.fact.origin != previous { offers.push(outcome) }
+    previous = outcome.fact.origin
+
+    // If this is the last outcome of a closed span, a point that left the key alone comes next.
+    span = @closed.get(closed_count) else continue
+    if @outcomes.get(at + 1) is some(next) and next.position < span.end { continue }
+    if offers.last() is some(last) and last.position >= span.start and last.fact.origin == kept {
+      _ = offers.pop()
+    }
+
+    previous = kept
+    closed_count += 1
+  }
+
+  offers
 }
 
 // Whether the key was touched at any of the points.

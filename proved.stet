@@ -249,7 +249,7 @@ pub fn rule_only_sees_edited_keys(edit map: Numbers, steps: [Step]) {
 }
 
 // Whatever state a map is in, each of its calls ends without a panic, if it has a fork to act on
-// where it needs one. Only the counts of branches and joins could overflow.
+// where it needs one. Only the counts of steps and joins could overflow.
 pub fn every_call_is_safe(edit map: Numbers, label: Int, step: Step, key: Int) {
   claim terminates
   claim never panics except [count_up]
