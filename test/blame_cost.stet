@@ -24,6 +24,58 @@ fn is_each_missing_in_open(map: Numbers, count: Int) -> Bool {
   true
 }
 
+// Each kind of way that a join can have.
+type Shape = branches | jumps | handlers | points | points_through_cleanup
+
+// Joins this many ways, with "open" as one more that does nothing. After points, the map is left in
+// their handler.
+fn wide_join(edit map: Numbers, shape: Shape, count: Int, walk_way: fn(edit Numbers, Int)) {
+  match shape {
+    :branches | :jumps => map.fork("open")
+    :handlers | :points | :points_through_cleanup => map.begin_block("open", has_handlers: true)
+  }
+
+  depth = map.depth()
+  if shape is :points_through_cleanup { map.begin_block("try", has_cleanup: true) }
+  map.may_fail("open")
+  for way in 0..count {
+    match shape {
+      :branches => map.next_branch("{way}")
+      :handlers => map.next_handler("{way}", larger)
+      else => map.fork("{way}")
+    }
+
+    walk_way(edit map, way)
+    if shape is :branches | :handlers { continue }
+    if shape is :jumps { map.jump_to_join(depth, "{way}") } else { map.must_fail("{way}") }
+    map.next_branch("goes on")
+    map.join(larger)
+  }
+
+  if shape is :points_through_cleanup {
+    while map.next_cleanup("finally", larger) {}
+    map.end_block(larger)
+  }
+
+  match shape {
+    :branches | :jumps => map.join(larger)
+    :handlers => map.end_block(larger)
+    :points | :points_through_cleanup => map.next_handler("catch", larger)
+  }
+}
+
+// Every way but "open" gives a key one of two values from before, so none of them is blamed for it.
+// All of the keys are then copies of that one.
+fn unblamed_ways(edit map: Numbers, shape: Shape, count: Int) {
+  map.fork("try")
+  for source in [-1, -2] { map.set(source, 1) }
+  map.fork("once more")
+  map.copy_key(-1, -2)
+  map.join(larger)
+  wide_join(edit map, shape, count, (inside, way) => inside.copy_key(-1 - way % 2, 0))
+  for key in 1..count { map.copy_key(0, key) }
+}
+
 // The size doubles up to 100,000, so that slow code fails before it runs out of memory.
 fn timed(case: Str, walk: fn(edit Numbers, Int), ask: fn(Numbers, Int) -> Bool) {
   for halvings in reverse 0..6 {
@@ -43,4 +95,11 @@ fn timed(case: Str, walk: fn(edit Numbers, Int), ask: fn(Numbers, Int) -> Bool) 
 
 fn main() {
   timed("a warning for each key", keys_before_points, is_each_missing_in_open)
+  for shape in Shape.all {
+    timed(
+      "{shape.name} that aren't blamed",
+      (map, count) => unblamed_ways(edit map, shape, count),
+      is_each_missing_in_open,
+    )
+  }
 }
