@@ -596,7 +596,7 @@ fn ForkMap.meet<K, V, Label, E>(
   claim identical(self, ForkMap { ..old self, joins: @joins }) and @joins.extends(old @joins)
   claim if succeeds { @has_made(result, finished.ends) }
 
-  joined = finished.join(@joins.count, @known.entries, rule, is_pass: false)
+  joined = finished.join(@joins, @known.entries, rule, is_pass: false)
   @new_meeting(finished.branches, joined, finished.ends)
 }
 
@@ -613,7 +613,7 @@ fn ForkMap.meet_failures<K, V, Label, E>(
   claim identical(self, ForkMap { ..old self, joins: @joins }) and @joins.extends(old @joins)
   claim if succeeds { @has_made(result, failures.ends) }
 
-  joined = failures.join(@joins.count, @known.entries, rule)
+  joined = failures.join(@joins, @known.entries, rule)
   @new_meeting(failures.branches, joined, failures.ends)
 }
 

@@ -5,8 +5,9 @@ part points, proofs/finished, proofs/points
 import ./ends { End, always_has, any_left_alone, has_joined_value, is_combination, is_join_of }
 import ./ends { is_only_value, keeps_lone_value, listed, never_has, touched_values, values_to_join }
 import ./ends { any_touched, are_made_from, blames, has_joined_blame, is_made_from }
-import ./history { Branch, History, Join, Role, Span, are_over }
-import ./join_log { count_up }
+import ./history { Branch, History, Join, Role, stand_for, without_repeats }
+import ./join_log { JoinLog, count_up }
+import ./spans { Span, are_over, gaps }
 import ./status { Status }
 import ./undo_map { UndoMap, Watch, are_changes, is_among_first }
 
@@ -191,15 +192,16 @@ fn add_outcomes<K: Key + Copy + Owned, V: Owned, Label: Key + Copy + Owned>(
 }
 
 // Returns what the touched keys come out as. `at_fork` is what the branches started from, and
-// their joins are numbered from `first`. If it `is_pass`, the last branch skips a loop's body.
+// their joins take the log's next numbers. If it `is_pass`, the last branch skips a loop's body.
 internal fn Finished.join<K, V, Label, E>(
   self,
-  first: Size,
+  joins: JoinLog<K, V, Label>,
   at_fork: Map<K, Fact<V, Label>>,
   rule: fn(K, V, V) -> V fails E,
   is_pass: Bool,
 ) -> Map<K, Fact<V, Label>> fails E {
   proved require every key: K { identical(at_fork.get(key), @start.get(key)) }
+  proved require every end in @ends { joins.covers(end.facts) }
   claim if succeeds {
     every key: K { result.has(key) == @has_touched(key) }
   }
@@ -226,7 +228,7 @@ internal fn Finished.join<K, V, Label, E>(
     every key, fact in result { has_joined_blame(fact.history, @ends, key, is_pass) }
   }
 
-  claim if succeeds { are_made_from(result, first, @ends) }
+  claim if succeeds { are_made_from(result, joins.count, @ends) }
 
   claim if succeeds and @ends.size == 1 {
     every key: K {
@@ -246,7 +248,7 @@ internal fn Finished.join<K, V, Label, E>(
 
     invariant every other, fact in joined { is_join_of(fact.status, @ends, other) }
     invariant every other, fact in joined { has_joined_blame(fact.history, @ends, other, is_pass) }
-    invariant are_made_from(joined, first, @ends)
+    invariant are_made_from(joined, joins.count, @ends)
 
     invariant every other, fact in joined {
       @ends.size != 1 or identical(fact.status, status_of(@ends[0].facts, other))
@@ -256,8 +258,9 @@ internal fn Finished.join<K, V, Label, E>(
       keeps_lone_value(fact.status, status_of(@start, other), @ends, other)
     }
 
-    number = count_up(first, joined.size)
-    joined[key] = @join_key(number, is_pass, key, outcomes, fact_of(at_fork, key), branches, rule)
+    number = count_up(joins.count, joined.size)
+    before = fact_of(at_fork, key)
+    joined[key] = @join_key(joins, number, is_pass, key, outcomes, before, branches, rule)
   }
 
   joined
@@ -266,6 +269,7 @@ internal fn Finished.join<K, V, Label, E>(
 // `branches` is the copy of this fork's list that its keys share.
 fn Finished.join_key<K, V, Label, E>(
   self,
+  joins: JoinLog<K, V, Label>,
   number: Size,
   is_pass: Bool,
   key: K,
@@ -276,6 +280,7 @@ fn Finished.join_key<K, V, Label, E>(
 ) -> Fact<V, Label> fails E {
   proved require @has_touched(key) and identical(outcomes, outcomes_of(@outcomes, key))
   proved require identical(at_fork, fact_of(@start, key)) and identical(branches.value, @branches)
+  proved require every end in @ends { joins.covers(end.facts) }
   claim if succeeds { has_joined_blame(result.history, @ends, key, is_pass) }
   claim if succeeds { is_made_from(result.history, number, @ends, key) }
   claim if succeeds { is_join_of(result.status, @ends, key) }
@@ -291,8 +296,8 @@ fn Finished.join_key<K, V, Label, E>(
   status = join_statuses(key, inherited?.status, outcomes, outcomes, rule)
   excused = excused_branches(is_pass, branches.value, inherited, outcomes)
   spec spans = excused
-  history = join_histories(number, is_pass, branches, inherited, outcomes, excused)
   proof filing_is_enough(outcomes, @ends, key)
+  history = join_histories(joins.histories, number, is_pass, branches, inherited, outcomes, excused)
   proof blame_is_joined(history, number, is_pass, @branches, inherited, outcomes, spans, @ends, key)
   proof join_is_explained(status, history, @ends, key, is_pass)
   Fact { status, history, origin: join_origins(number, inherited, outcomes) }
@@ -382,6 +387,7 @@ fn join_origins<V: Owned, Label: Key + Copy + Owned>(
 }
 
 fn join_histories<V: Owned, Label: Key + Copy + Owned>(
+  joins: ProofOnly<List<History<Label>>>,
   number: Size,
   is_pass: Bool,
   branches: Frozen<List<Frozen<Branch<Label>>>>,
@@ -389,6 +395,8 @@ fn join_histories<V: Owned, Label: Key + Copy + Owned>(
   outcomes: [Outcome<V, Label>],
   take excused: List<Span>,
 ) -> History<Label> {
+  proved require every outcome in outcomes { outcome.fact.history.is_listed(joins) }
+  proved require if inherited is some(fact) { fact.history.is_listed(joins) }
   claim is_merger(result, number, is_pass, branches.value, inherited, outcomes, old excused)
 
   var sources = List<History<Label>>()
@@ -396,13 +404,13 @@ fn join_histories<V: Owned, Label: Key + Copy + Owned>(
   for outcome in outcomes { sources.push(outcome.fact.history) }
   if inherited is some(fact) { sources.push(fact.history) }
 
+  are_others_missing = inherited is some(fact) and fact.status is not :definitely_set(_)
   :joined(Frozen.of(Join {
     number,
     branches,
     is_pass,
-    excused,
-    are_others_missing: inherited is some(fact) and fact.status is not :definitely_set(_),
-    sources,
+    missed: if are_others_missing { gaps(excused, branches.value.size) } else { [] },
+    sources: without_repeats(sources, joins),
   }))
 }
 

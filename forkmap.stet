@@ -335,7 +335,7 @@ pub fn ForkMap.join<K, V, Label, E>(edit self, rule: fn(K, V, V) -> V fails E) -
   }
 
   fork = @end_branch()
-  joined = fork.finished.join(@joins.count, @known.entries, rule, is_pass: false)
+  joined = fork.finished.join(@joins, @known.entries, rule, is_pass: false)
   @put_joined(joined, proof_only(fork.finished.ends))
   if fork.finished.is_empty() { @mark_dead() }
   fork.finished.touched_keys()
@@ -411,7 +411,7 @@ pub fn ForkMap.join_pass<K, V: Copy + Owned + Equal, Label, E>(
   prove @is_dead or identical(fork.finished.ends, finishing)
   prove identical(fork.finished.start, (old self).innermost().finished.start)
   prove every key: K { fork.finished.has_touched(key) == (old self).will_join(key) }
-  joined = fork.finished.join(@joins.count, @known.entries, rule, is_pass: true)
+  joined = fork.finished.join(@joins, @known.entries, rule, is_pass: true)
   has_changed = joined.any((key, fact) => fact.status != @get(key))
   spec changes = joined
   @put_joined(joined, proof_only(fork.finished.ends))

@@ -5,6 +5,8 @@
 
 part proofs/history
 
+import ./spans { Span, are_over }
+
 // The failure points or jumps that are passing through one walk of a cleanup.
 pub data Carried<Label: Owned> { ways: List<Frozen<Branch<Label>>> } where not ways.is_empty()
 
@@ -33,11 +35,6 @@ pub type History<Label: Owned> =
   | unset_in(Frozen<Branch<Label>>)
   | joined(Frozen<Join<Label>>)
 
-// The positions from `start` up to but not including `end`, in a list of branches.
-pub data Span { start: Int, end: Int }
-
-pub fn Span.at(position: Size) -> Span { Span { start: position, end: position + 1 } }
-
 // How one key came through one join.
 pub data Join<Label: Owned> {
   // Tells this from all of the map's others, even those of the same join's other keys.
@@ -46,10 +43,8 @@ pub data Join<Label: Owned> {
   branches: Frozen<List<Frozen<Branch<Label>>>>,
   // Whether it ends a pass through a loop. If so, its last branch is the one that skips the body.
   is_pass: Bool,
-  // The positions in that list of those that touched the key, and of one that skips a later pass.
-  excused: List<Span>,
-  // Whether the others may be without the key, since it wasn't definitely set at the fork.
-  are_others_missing: Bool,
+  // The positions in that list of those that are to blame for going without the key.
+  missed: List<Span>,
   // The histories that were merged.
   sources: List<History<Label>>,
 }
@@ -81,10 +76,51 @@ pub fn History.joined_alone<Label: Key + Copy + Owned>(take self, number: Size) 
     number,
     branches: Frozen.of([]),
     is_pass: false,
-    excused: [],
-    are_others_missing: false,
+    missed: [],
     sources: [self],
   }))
+}
+
+// Tells a history from the map's others, without reading it. What `joined_alone` makes of a join
+// counts as that join.
+pub type Identity<Label: Owned> =
+  | outside_branches
+  | set_in(Size, Label)
+  | unset_in(Size, Label)
+  | joined(Size)
+
+pub fn History.identity<Label: Key + Copy + Owned>(self) -> Identity<Label> {
+  match self {
+    :outside_branches => :outside_branches
+    :set_in(branch) => :set_in(branch.number, branch.label)
+    :unset_in(branch) => :unset_in(branch.number, branch.label)
+    :joined(join) if join.branches.value.is_empty() and join.sources is [:joined(only)] =>
+      :joined(only.number)
+    :joined(join) => :joined(join.number)
+  }
+}
+
+// Leaves out the repeats in a long list, as when many branches copy the same key, so that `blame`
+// doesn't take time for each of them.
+internal fn without_repeats<Label: Key + Copy + Owned>(
+  take histories: List<History<Label>>,
+  joins: ProofOnly<List<History<Label>>>,
+) -> List<History<Label>> {
+  proved require every history in histories { history.is_listed(joins) }
+  claim stand_for(result, old histories)
+
+  if histories.size <= 4 { return histories }
+  var seen = Set<Identity<Label>>(), kept = List<History<Label>>()
+  for at, history in histories {
+    invariant stand_for(kept, histories[..at])
+    invariant every identity in seen {
+      any other in kept { other.identity() == identity }
+    }
+
+    if seen.add(history.identity()) { kept.push(history) }
+  }
+
+  kept
 }
 
 // `joins` has the history that each join made, at its number.
@@ -146,38 +182,10 @@ fn Found.add<Label: Key + Copy + Owned>(edit self, history: History<Label>) {
     :outside_branches => {}
     :set_in(branch) => @set_by.push(branch)
     :unset_in(branch) => @missing_in.push(branch)
-    :joined(join) => if join.are_others_missing {
-      excused = positions_in(join.excused)
-      for at, branch in join.branches.value {
-        invariant every label: Label {
-          has_label(@missing_in, label)
-            == (has_label(old @missing_in, label) or any i in 0..at {
-              answers_for(join.branches.value[i].label, join.branches.value[i].carried, label)
-                and not are_over(join.excused, i)
-            })
-        }
-
-        if not excused.has(at) { @missing_in.append(answerable(branch)) }
-      }
+    :joined(join) => for span in join.missed {
+      for at in span.start..span.end { @missing_in.append(answerable(join.branches.value[at])) }
     }
   }
-}
-
-fn positions_in(spans: [Span]) -> Set<Int> {
-  claim every at: Int { result.has(at) == are_over(spans, at) }
-
-  var positions = Set<Int>()
-  for done, span in spans {
-    for next in span.start..span.end {
-      invariant every at: Int {
-        positions.has(at) == (are_over(spans[..done], at) or span.start <= at < next)
-      }
-
-      positions.add(next)
-    }
-  }
-
-  positions
 }
 
 fn labels_in_order<Label: Key + Copy + Owned>(
@@ -196,10 +204,6 @@ pub spec fn answers_for<Label: Key + Copy + Owned>(
   label: Label,
 ) -> Bool {
   if carried is some(some_carried) { has_label(some_carried.ways, label) } else { own == label }
-}
-
-pub spec fn are_over(spans: [Span], at: Int) -> Bool {
-  any span in spans { span.start <= at < span.end }
 }
 
 // Stands for one of a Blame's two lists.
@@ -225,16 +229,27 @@ pub spec fn History.names_same<Label: Key + Copy + Owned>(self, other: History<L
   }
 }
 
+// Whether `kept` has some of the histories, and names all that they do.
+pub spec fn stand_for<Label: Key + Copy + Owned>(
+  kept: [History<Label>],
+  histories: [History<Label>],
+) -> Bool {
+  (every one in kept {
+    any history in histories { identical(one, history) }
+  })
+    and every history in histories {
+      any one in kept { one.names_same(history) }
+    }
+}
+
 spec fn History.names_itself<Label: Key + Copy + Owned>(self, role: Role, label: Label) -> Bool {
   match self {
     :outside_branches => false
     :set_in(branch) => role is :set_by and branch.label == label
     :unset_in(branch) => role is :missing_in and branch.label == label
-    :joined(join) => role is :missing_in
-      and join.are_others_missing
-      and any at, branch in join.branches.value {
-        answers_for(branch.label, branch.carried, label) and not are_over(join.excused, at)
-      }
+    :joined(join) => role is :missing_in and any at, branch in join.branches.value {
+      answers_for(branch.label, branch.carried, label) and are_over(join.missed, at)
+    }
   }
 }
 

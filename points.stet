@@ -124,14 +124,15 @@ fn add_changes<K: Key + Copy + Owned, V: Owned, Label: Key + Copy + Owned>(
 }
 
 // Returns what the touched keys come out as. `at_start` is the map as it was before the block, and
-// their joins are numbered from `first`.
+// their joins take the log's next numbers.
 internal fn Points.join<K, V, Label, E>(
   self,
-  first: Size,
+  joins: JoinLog<K, V, Label>,
   at_start: Map<K, Fact<V, Label>>,
   rule: fn(K, V, V) -> V fails E,
 ) -> Map<K, Fact<V, Label>> fails E {
   proved require every key: K { identical(at_start.get(key), @watch.start.get(key)) }
+  proved require every end in @ends { joins.covers(end.facts) }
   claim if succeeds {
     every key: K { result.has(key) == @has_touched(key) }
   }
@@ -146,7 +147,7 @@ internal fn Points.join<K, V, Label, E>(
     every key, fact in result { has_joined_blame(fact.history, @ends, key, is_pass: false) }
   }
 
-  claim if succeeds { are_made_from(result, first, @ends) }
+  claim if succeeds { are_made_from(result, joins.count, @ends) }
 
   prove every key: K { @trails.has(key) == any_touched(@ends, key) } by {
     trail_has_every_edit(trail_of(@trails, key), @ends, key)
@@ -164,10 +165,10 @@ internal fn Points.join<K, V, Label, E>(
         and has_joined_blame(fact.history, @ends, other, is_pass: false)
     }
 
-    invariant are_made_from(joined, first, @ends)
+    invariant are_made_from(joined, joins.count, @ends)
 
-    number = count_up(first, joined.size)
-    joined[key] = @join_key(number, key, trail, fact_of(at_start, key), branches, rule)
+    number = count_up(joins.count, joined.size)
+    joined[key] = @join_key(joins, number, key, trail, fact_of(at_start, key), branches, rule)
   }
 
   joined
@@ -176,6 +177,7 @@ internal fn Points.join<K, V, Label, E>(
 // `branches` is the copy of the list of points that their keys share.
 fn Points.join_key<K, V, Label, E>(
   self,
+  joins: JoinLog<K, V, Label>,
   number: Size,
   key: K,
   trail: Trail<V, Label>,
@@ -186,6 +188,7 @@ fn Points.join_key<K, V, Label, E>(
   proved require identical(@trails.get(key), some(trail))
   proved require identical(at_start, fact_of(@watch.start, key))
     and identical(branches.value, @branches)
+  proved require every end in @ends { joins.covers(end.facts) }
   claim if succeeds { is_join_of(result.status, @ends, key) }
   claim if succeeds { has_joined_blame(result.history, @ends, key, is_pass: false) }
   claim if succeeds { is_made_from(result.history, number, @ends, key) }
@@ -205,7 +208,8 @@ fn Points.join_key<K, V, Label, E>(
 
   offers = trail.offers(inherited)
   status = join_statuses(key, inherited?.status, trail.outcomes, offers, rule)
-  history = join_histories(number, false, branches, inherited, trail.outcomes, excused)
+  history =
+    join_histories(joins.histories, number, false, branches, inherited, trail.outcomes, excused)
   proof blame_is_joined(
     history, number, false, @branches, inherited, trail.outcomes, spans, @ends, key,
   )

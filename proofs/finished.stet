@@ -68,10 +68,13 @@ spec fn is_merger<V: Owned, Label: Key + Copy + Owned>(
     and join.number == number
     and identical(join.branches.value, branches)
     and join.is_pass == is_pass
-    and identical(join.excused, excused)
-    and join.are_others_missing
-      == (inherited is some(fact) and fact.status is not :definitely_set(_))
-    and identical(
+    and (every at in 0..branches.size {
+      are_over(join.missed, at)
+        == (inherited is some(fact)
+          and fact.status is not :definitely_set(_)
+          and not are_over(excused, at))
+    })
+    and stand_for(
       join.sources,
       outcomes.map(outcome => outcome.fact.history)
         + if inherited is some(fact) { [fact.history] } else { [] },
@@ -132,7 +135,7 @@ proof fn blame_is_joined<K: Key + Owned, V: Copy + Owned, Label: Key + Copy + Ow
   // The join's sources are the branches' histories. Those that left the key alone share one.
   if history is :joined(join) {
     prove every end in ends {
-      any source in join.sources { identical(source, history_of(end.facts, key)) }
+      any source in join.sources { source.names_same(history_of(end.facts, key)) }
     }
   }
 }

@@ -65,13 +65,13 @@ fn wide_join(edit map: Numbers, shape: Shape, count: Int, walk_way: fn(edit Numb
 }
 
 // Every way but "open" gives a key one of two values from before, so none of them is blamed for it.
-// All of the keys are then copies of that one.
+// One of those has been through a loop. All of the keys are then copies of that key.
 fn unblamed_ways(edit map: Numbers, shape: Shape, count: Int) {
   map.fork("try")
   for source in [-1, -2] { map.set(source, 1) }
-  map.fork("once more")
+  map.fork("loop")
   map.copy_key(-1, -2)
-  map.join(larger)
+  _ = map.join_pass("skip", larger)
   wide_join(edit map, shape, count, (inside, way) => inside.copy_key(-1 - way % 2, 0))
   for key in 1..count { map.copy_key(0, key) }
 }
