@@ -24,6 +24,51 @@ fn is_each_missing_in_open(map: Numbers, count: Int) -> Bool {
   true
 }
 
+const answer = -1
+
+fn copies_after_a_block(edit map: Numbers, count: Int) {
+  map.begin_block("try", has_handlers: true)
+  for key in 0..count {
+    map.may_fail("read {key}")
+    map.set(key, 1)
+  }
+
+  map.next_handler("catch", larger)
+  map.end_block(larger)
+  for key in 0..count {
+    map.fork("if {key}")
+    map.copy_key(key, answer)
+    map.next_branch("else {key}")
+    map.join(larger)
+  }
+}
+
+fn is_answer_missing_in_reads(map: Numbers, count: Int) -> Bool {
+  reads = List.filled_by(count - 1, key => "read {key}")
+  missing_in = reads + ["catch"] + List.filled_by(count, key => "else {key}")
+  map.get(answer) == :possibly_set(1) and map.blame(answer) == Blame { set_by: ["try"], missing_in }
+}
+
+fn copies_after_a_fork(edit map: Numbers, count: Int) {
+  for key in 0..count {
+    if key == 0 { map.fork("{key}") } else { map.next_branch("{key}") }
+    map.set(key, 1)
+  }
+
+  map.join(larger)
+  for key in 0..count {
+    if key == 0 { map.fork("copies {key}") } else { map.next_branch("copies {key}") }
+    map.copy_key(key, answer)
+  }
+
+  map.join(larger)
+}
+
+fn is_answer_blamed_on_setters(map: Numbers, count: Int) -> Bool {
+  setters = List.filled_by(count, key => "{key}")
+  map.blame(answer) == Blame { set_by: setters, missing_in: setters }
+}
+
 // Each kind of way that a join can have.
 type Shape = branches | jumps | handlers | points | points_through_cleanup
 
@@ -95,6 +140,8 @@ fn timed(case: Str, walk: fn(edit Numbers, Int), ask: fn(Numbers, Int) -> Bool) 
 
 fn main() {
   timed("a warning for each key", keys_before_points, is_each_missing_in_open)
+  timed("copies after a block", copies_after_a_block, is_answer_missing_in_reads)
+  timed("copies after a fork", copies_after_a_fork, is_answer_blamed_on_setters)
   for shape in Shape.all {
     timed(
       "{shape.name} that aren't blamed",
