@@ -121,6 +121,18 @@ fn unblamed_ways(edit map: Numbers, shape: Shape, count: Int) {
   for key in 1..count { map.copy_key(0, key) }
 }
 
+// Every way sets a key of its own, so it's blamed for all of the others. Each way of a second join
+// then copies one of those to the answer.
+fn ways_blamed_many_times(edit map: Numbers, first: Shape, second: Shape, count: Int) {
+  wide_join(edit map, first, count, (inside, way) => inside.set(way, 1))
+  wide_join(edit map, second, count, (inside, way) => inside.copy_key(way, answer))
+}
+
+fn is_answer_blamed_on_every_way(map: Numbers, count: Int) -> Bool {
+  ways = List.filled_by(count, way => "{way}")
+  map.blame(answer) == Blame { set_by: ways, missing_in: ["open"] + ways }
+}
+
 // The size doubles up to 100,000, so that slow code fails before it runs out of memory.
 fn timed(case: Str, walk: fn(edit Numbers, Int), ask: fn(Numbers, Int) -> Bool) {
   for halvings in reverse 0..6 {
@@ -148,5 +160,12 @@ fn main() {
       (map, count) => unblamed_ways(edit map, shape, count),
       is_each_missing_in_open,
     )
+    for second in Shape.all {
+      timed(
+        "{shape.name} whose keys are gathered by {second.name}",
+        (map, count) => ways_blamed_many_times(edit map, shape, second, count),
+        is_answer_blamed_on_every_way,
+      )
+    }
   }
 }
