@@ -20,7 +20,7 @@
 12. Right after a copy, the target has the source's status and value, and every branch that's blamed for the source is blamed for the target in the same way.
 13. A copy changes no key but its target, and takes constant time on average.
 14. Points in a row that see the same edit of a key give my rule that value once, whatever joins lie between them.
-15. Asking for a key's blame takes no time for the points or branches of a join that aren't blamed for it.
+15. Asking for a key's blame costs about as much as walking the script did, at most, and takes no time for the points or branches of a join that aren't blamed for it.
 
 ## Other rules
 - Setting or unsetting a key touches it, even if that leaves it as it was. So does copying another key to it. Each is a new edit, and so is a join of several values.

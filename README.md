@@ -185,7 +185,7 @@ A failure point takes time for the edits since its block's last point, so a body
 
 A jump takes time for the forks that it leaves, and copies every key that has been touched on the way from its target's fork to it. The copies are kept until that join. So one branch that sets 4,000 keys, and may jump out after each, makes 8 million of them, which takes a few seconds and up to 1 GB. That goes for a jump through a cleanup too.
 
-To answer `blame`, a key keeps a record of each join that it has been through since it was last set or unset, and a copy shares its source's records. Each call reads all of those records again, however few labels it returns, but takes no time for their branches or points that aren't blamed. A warning for each of 100,000 keys, in a handler with as many points, takes under 0.1 s in all. One call after 10,000 decisions that touch the key takes about a millisecond, but a call after each of them takes 5 to 10 s in all. So ask for blame only when you have something to report. `keys` takes time for the whole map, which still holds each key that has been unset. If you set and unset 100,000 keys in turn and call `keys` for each, that takes about 8 s.
+To answer `blame`, a key keeps a record of each join that it has been through since it was last set or unset, and a copy shares its source's records. Each call reads all of those records again, however few labels it returns, but takes no time for their branches or points that aren't blamed. A warning for each of 100,000 keys, in a handler with as many points, takes under 0.1 s in all. It reads a branch or a point just once, however many of that join's keys were copied to this one, so one call costs about as much as walking the script did, at most. One call after 10,000 decisions that touch the key takes about a millisecond, but a call after each of them takes 5 to 10 s in all. So ask for blame only when you have something to report. `keys` takes time for the whole map, which still holds each key that has been unset. If you set and unset 100,000 keys in turn and call `keys` for each, that takes about 8 s.
 
 ## What's proved
 

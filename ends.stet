@@ -175,26 +175,34 @@ pub spec fn blames<K: Key + Owned, V: Copy + Owned, Label: Key + Copy + Owned>(
       and not (skips_pass and history_of(end.facts, key).is_after_pass(end.label)))
 }
 
-// Whether the history is a join with this number, of nothing but these branches' histories.
+// Whether the history is a join with these numbers, of nothing but these branches' histories.
 pub spec fn is_made_from<K: Key + Owned, V: Copy + Owned, Label: Key + Copy + Owned>(
   history: History<Label>,
+  first: Int,
   number: Int,
   ends: [End<K, V, Label>],
   key: K,
 ) -> Bool {
   opaque
-  history is :joined(join) and join.number == number and every source in join.sources {
-    any end in ends { identical(source, history_of(end.facts, key)) }
-  }
+  history is :joined(join)
+    and join.first_number == first
+    and join.number == number
+    and every source in join.sources {
+      any end in ends { identical(source, history_of(end.facts, key)) }
+    }
 }
 
-// Whether that goes for each key's history, with numbers that count up from `first`.
+// Whether that goes for each key's history, with numbers that count up from `first`, and they all
+// have the same branches.
 pub spec fn are_made_from<K: Key + Owned, V: Copy + Owned, Label: Key + Copy + Owned>(
   joined: Map<K, Fact<V, Label>>,
   first: Int,
   ends: [End<K, V, Label>],
 ) -> Bool {
-  every key, fact in joined {
-    joined.position(key) is some(at) and is_made_from(fact.history, first + at, ends, key)
-  }
+  (every key, fact in joined {
+    joined.position(key) is some(at) and is_made_from(fact.history, first, first + at, ends, key)
+  })
+    and every _, fact in joined {
+      every _, other in joined { identical(fact.history.branches(), other.history.branches()) }
+    }
 }

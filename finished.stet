@@ -249,6 +249,7 @@ internal fn Finished.join<K, V, Label, E>(
     invariant every other, fact in joined { is_join_of(fact.status, @ends, other) }
     invariant every other, fact in joined { has_joined_blame(fact.history, @ends, other, is_pass) }
     invariant are_made_from(joined, joins.count, @ends)
+    invariant every _, fact in joined { identical(fact.history.branches(), @branches) }
 
     invariant every other, fact in joined {
       @ends.size != 1 or identical(fact.status, status_of(@ends[0].facts, other))
@@ -282,7 +283,11 @@ fn Finished.join_key<K, V, Label, E>(
   proved require identical(at_fork, fact_of(@start, key)) and identical(branches.value, @branches)
   proved require every end in @ends { joins.covers(end.facts) }
   claim if succeeds { has_joined_blame(result.history, @ends, key, is_pass) }
-  claim if succeeds { is_made_from(result.history, number, @ends, key) }
+  claim if succeeds {
+    is_made_from(result.history, joins.count, number, @ends, key)
+  }
+
+  claim if succeeds { identical(result.history.branches(), @branches) }
   claim if succeeds { is_join_of(result.status, @ends, key) }
   claim if succeeds {
     has_joined_value(result.status, at_fork.status, @ends, key, rule)
@@ -297,8 +302,11 @@ fn Finished.join_key<K, V, Label, E>(
   excused = excused_branches(is_pass, branches.value, inherited, outcomes)
   spec spans = excused
   proof filing_is_enough(outcomes, @ends, key)
-  history = join_histories(joins.histories, number, is_pass, branches, inherited, outcomes, excused)
-  proof blame_is_joined(history, number, is_pass, @branches, inherited, outcomes, spans, @ends, key)
+  proof outcomes_are_listed(outcomes, @ends, key, joins)
+  history = join_histories(joins, number, is_pass, branches, inherited, outcomes, excused)
+  proof blame_is_joined(
+    history, joins.count, number, is_pass, @branches, inherited, outcomes, spans, @ends, key,
+  )
   proof join_is_explained(status, history, @ends, key, is_pass)
   Fact { status, history, origin: join_origins(number, inherited, outcomes) }
 }
@@ -386,8 +394,8 @@ fn join_origins<V: Owned, Label: Key + Copy + Owned>(
   origin
 }
 
-fn join_histories<V: Owned, Label: Key + Copy + Owned>(
-  joins: ProofOnly<List<History<Label>>>,
+fn join_histories<K: Key + Copy + Owned, V: Copy + Owned, Label: Key + Copy + Owned>(
+  joins: JoinLog<K, V, Label>,
   number: Size,
   is_pass: Bool,
   branches: Frozen<List<Frozen<Branch<Label>>>>,
@@ -395,9 +403,18 @@ fn join_histories<V: Owned, Label: Key + Copy + Owned>(
   outcomes: [Outcome<V, Label>],
   take excused: List<Span>,
 ) -> History<Label> {
-  proved require every outcome in outcomes { outcome.fact.history.is_listed(joins) }
-  proved require if inherited is some(fact) { fact.history.is_listed(joins) }
-  claim is_merger(result, number, is_pass, branches.value, inherited, outcomes, old excused)
+  proved require every outcome in outcomes { outcome.fact.history.is_listed(joins.histories) }
+  proved require if inherited is some(fact) { fact.history.is_listed(joins.histories) }
+  claim is_merger(
+    result,
+    joins.count,
+    number,
+    is_pass,
+    branches.value,
+    inherited,
+    outcomes,
+    old excused,
+  )
 
   var sources = List<History<Label>>()
   sources.reserve(outcomes.size + 1)
@@ -407,10 +424,11 @@ fn join_histories<V: Owned, Label: Key + Copy + Owned>(
   are_others_missing = inherited is some(fact) and fact.status is not :definitely_set(_)
   :joined(Frozen.of(Join {
     number,
+    first_number: joins.count,
     branches,
     is_pass,
     missed: if are_others_missing { gaps(excused, branches.value.size) } else { [] },
-    sources: without_repeats(sources, joins),
+    sources: without_repeats(sources, joins.histories),
   }))
 }
 

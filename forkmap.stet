@@ -568,7 +568,8 @@ fn ForkMap.put_joined(
   }
 
   prove every key, fact in joined { fact.history is :joined(_) } by {
-    unfold is_made_from(fact.history, @joins.count + (joined.position(key) else 0), ends, key)
+    spec number = @joins.count + (joined.position(key) else 0)
+    unfold is_made_from(fact.history, @joins.count, number, ends, key)
   }
 
   @record_join(joined, ends)

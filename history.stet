@@ -5,7 +5,7 @@
 
 part proofs/history
 
-import ./spans { Span, are_over }
+import ./spans { Span, are_over, merged }
 
 // The failure points or jumps that are passing through one walk of a cleanup.
 pub data Carried<Label: Owned> { ways: List<Frozen<Branch<Label>>> } where not ways.is_empty()
@@ -39,7 +39,8 @@ pub type History<Label: Owned> =
 pub data Join<Label: Owned> {
   // Tells this from all of the map's others, even those of the same join's other keys.
   number: Size,
-  // The finishing branches. All of the join's keys share the list.
+  // The finishing branches. All of the join's keys share the list, and the first one's number.
+  first_number: Size,
   branches: Frozen<List<Frozen<Branch<Label>>>>,
   // Whether it ends a pass through a loop. If so, its last branch is the one that skips the body.
   is_pass: Bool,
@@ -74,6 +75,7 @@ pub fn History.joined_alone<Label: Key + Copy + Owned>(take self, number: Size) 
 
   :joined(Frozen.of(Join {
     number,
+    first_number: number,
     branches: Frozen.of([]),
     is_pass: false,
     missed: [],
@@ -139,6 +141,7 @@ internal fn History.blame<Label: Key + Copy + Owned>(
   while pending.pop() is some(history) {
     decreases pending.sum(other => other.weight())
     invariant every other in pending { other.is_listed(joins) }
+    invariant found.is_listed(joins)
     invariant found.will_read(self, pending) and found.misses_nothing(joins, pending)
     invariant every role: Role {
       every label: Label {
@@ -162,28 +165,89 @@ internal fn History.blame<Label: Key + Copy + Owned>(
   }
 
   proof all_are_found(self, joins, found)
-  Blame { set_by: labels_in_order(found.set_by), missing_in: labels_in_order(found.missing_in) }
+  missing_in = found.unset_in + missed_branches(found.joins.values(), joins)
+  Blame { set_by: labels_in_order(found.set_in), missing_in: labels_in_order(missing_in) }
 }
 
-// The branches that a search of a history has found so far.
+// The parts of a history that a search has found so far.
 type Found<Label: Owned> {
-  set_by: List<Frozen<Branch<Label>>> = [],
-  missing_in: List<Frozen<Branch<Label>>> = [],
-  // The numbers of the joins that it has read.
-  joins: Set<Size> = Set(),
+  set_in: List<Frozen<Branch<Label>>> = [],
+  unset_in: List<Frozen<Branch<Label>>> = [],
+  joins: Map<Size, Frozen<Join<Label>>> = Map(),
 }
 
-// Adds the branches that a history names itself, apart from those in its sources.
+// Adds a history, but not its sources.
 fn Found.add<Label: Key + Copy + Owned>(edit self, history: History<Label>) {
+  proved require not (history is :joined(join) and @joins.has(join.number))
   claim @is_after(old self, history)
 
-  if history is :joined(join) { @joins.add(join.number) }
   match history {
     :outside_branches => {}
-    :set_in(branch) => @set_by.push(branch)
-    :unset_in(branch) => @missing_in.push(branch)
-    :joined(join) => for span in join.missed {
-      for at in span.start..span.end { @missing_in.append(answerable(join.branches.value[at])) }
+    :set_in(branch) => @set_in.push(branch)
+    :unset_in(branch) => @unset_in.push(branch)
+    :joined(join) => @joins[join.number] = join
+  }
+}
+
+// Returns the branches that these joins blame for going without their keys. Copies can bring many
+// keys of one join together, so this merges their spans, and reads each branch only once.
+fn missed_branches<Label: Key + Copy + Owned>(
+  take found: List<Frozen<Join<Label>>>,
+  joins: ProofOnly<List<History<Label>>>,
+) -> List<Frozen<Branch<Label>>> {
+  proved require every join in found { join.shares_branches(joins) }
+  claim every label: Label {
+    has_label(result, label) == any join in old found { join.misses(label) }
+  }
+
+  found.sort_by_int(join => join.first_number)
+  var missed = List<Frozen<Branch<Label>>>(), spans = List<Span>()
+  spec var start = 0
+  for at, join in found {
+    invariant 0 <= start <= at and (at < found.size or start == at)
+    invariant every i in start..at { found[i].first_number == found[at].first_number }
+    invariant every position: Int {
+      are_over(spans, position) == any i in start..at { are_over(found[i].missed, position) }
+    }
+
+    invariant every label: Label {
+      has_label(missed, label) == any i in 0..start { found[i].misses(label) }
+    }
+
+    spans.extend(join.missed)
+    if found.get(at + 1)?.first_number == join.first_number { continue }
+    add_answerable(edit missed, join.branches.value, replace(edit spans, []))
+    spec start = at + 1
+  }
+
+  missed
+}
+
+// Adds those that answer for the branches in the spans.
+fn add_answerable<Label: Key + Copy + Owned>(
+  edit missed: List<Frozen<Branch<Label>>>,
+  branches: [Frozen<Branch<Label>>],
+  take spans: List<Span>,
+) {
+  claim every label: Label {
+    has_label(missed, label)
+      == (has_label(old missed, label) or any at, branch in branches {
+        answers_for(branch.label, branch.carried, label) and are_over(old spans, at)
+      })
+  }
+
+  runs = merged(spans, branches.size)
+  for done, run in runs {
+    for next in run.start..run.end {
+      invariant every label: Label {
+        has_label(missed, label)
+          == (has_label(old missed, label) or any at, branch in branches {
+            answers_for(branch.label, branch.carried, label)
+              and (are_over(runs[..done], at) or run.start <= at < next)
+          })
+      }
+
+      missed.append(answerable(branches[next]))
     }
   }
 }
@@ -219,6 +283,11 @@ pub spec fn History.names<Label: Key + Copy + Owned>(self, role: Role, label: La
     or (self is :joined(join) and any source in join.sources { source.names(role, label) })
 }
 
+// The finishing branches of the join that made the history, if any.
+pub spec fn History.branches(self) -> [Frozen<Branch<Label>>] {
+  if self is :joined(join) { join.branches.value } else { [] }
+}
+
 pub spec fn History.names_any<Label: Key + Copy + Owned>(self, role: Role) -> Bool {
   any label: Label { @names(role, label) }
 }
@@ -247,10 +316,21 @@ spec fn History.names_itself<Label: Key + Copy + Owned>(self, role: Role, label:
     :outside_branches => false
     :set_in(branch) => role is :set_by and branch.label == label
     :unset_in(branch) => role is :missing_in and branch.label == label
-    :joined(join) => role is :missing_in and any at, branch in join.branches.value {
-      answers_for(branch.label, branch.carried, label) and are_over(join.missed, at)
-    }
+    :joined(join) => role is :missing_in and join.misses(label)
   }
+}
+
+// Whether the join itself blames this label for going without the key.
+spec fn Join.misses<Label: Key + Copy + Owned>(self, label: Label) -> Bool {
+  any at, branch in @branches.value {
+    answers_for(branch.label, branch.carried, label) and are_over(@missed, at)
+  }
+}
+
+// Whether the list has a join with the same branches at this one's `first_number`.
+spec fn Join.shares_branches<Label: Key + Copy + Owned>(self, joins: [History<Label>]) -> Bool {
+  joins.get(@first_number) is some(:joined(first))
+    and identical(first.branches.value, @branches.value)
 }
 
 // Whether each join in the history is in the list, at its number. If so, no two share a number.
@@ -258,6 +338,7 @@ pub spec fn History.is_listed<Label: Key + Copy + Owned>(self, joins: [History<L
   if self is :joined(join) {
     join.number < joins.size
       and identical(joins[join.number], self)
+      and join.shares_branches(joins)
       and every source in join.sources { source.is_listed(joins) }
   } else {
     true

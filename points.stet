@@ -166,6 +166,7 @@ internal fn Points.join<K, V, Label, E>(
     }
 
     invariant are_made_from(joined, joins.count, @ends)
+    invariant every _, fact in joined { identical(fact.history.branches(), @branches) }
 
     number = count_up(joins.count, joined.size)
     joined[key] = @join_key(joins, number, key, trail, fact_of(at_start, key), branches, rule)
@@ -191,7 +192,11 @@ fn Points.join_key<K, V, Label, E>(
   proved require every end in @ends { joins.covers(end.facts) }
   claim if succeeds { is_join_of(result.status, @ends, key) }
   claim if succeeds { has_joined_blame(result.history, @ends, key, is_pass: false) }
-  claim if succeeds { is_made_from(result.history, number, @ends, key) }
+  claim if succeeds {
+    is_made_from(result.history, joins.count, number, @ends, key)
+  }
+
+  claim if succeeds { identical(result.history.branches(), @branches) }
 
   inherited = if trail.open_since == 0 { none } else { some(at_start) }
   var excused = copy trail.closed
@@ -204,14 +209,14 @@ fn Points.join_key<K, V, Label, E>(
   }
 
   proof statuses_are_joined(inherited, trail.outcomes, @ends, key)
+  proof outcomes_are_listed(trail.outcomes, @ends, key, joins)
   spec spans = excused
 
   offers = trail.offers(inherited)
   status = join_statuses(key, inherited?.status, trail.outcomes, offers, rule)
-  history =
-    join_histories(joins.histories, number, false, branches, inherited, trail.outcomes, excused)
+  history = join_histories(joins, number, false, branches, inherited, trail.outcomes, excused)
   proof blame_is_joined(
-    history, number, false, @branches, inherited, trail.outcomes, spans, @ends, key,
+    history, joins.count, number, false, @branches, inherited, trail.outcomes, spans, @ends, key,
   )
   proof join_is_explained(status, history, @ends, key, false)
   Fact { status, history, origin: join_origins(number, inherited, offers) }

@@ -33,6 +33,17 @@ pub fn gaps(take spans: List<Span>, size: Size) -> List<Span> {
   found
 }
 
+// Returns the positions below `size` that any of the spans is over, in spans that don't overlap.
+pub fn merged(take spans: List<Span>, size: Size) -> List<Span> {
+  claim every at: Int {
+    are_over(result, at) == (0 <= at < size and are_over(old spans, at))
+  }
+
+  claim every run in result { 0 <= run.start < run.end <= size }
+
+  gaps(gaps(spans, size), size)
+}
+
 pub spec fn are_over(spans: [Span], at: Int) -> Bool {
   any span in spans { span.start <= at < span.end }
 }

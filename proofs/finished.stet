@@ -52,10 +52,22 @@ proof fn filing_is_enough<K: Key + Owned, V: Owned, Label: Key + Copy + Owned>(
   claim every at, end in ends { has_position(outcomes, at) == end.touched.has(key) }
 }
 
+proof fn outcomes_are_listed<K: Key + Copy + Owned, V: Copy + Owned, Label: Key + Copy + Owned>(
+  outcomes: [Outcome<V, Label>],
+  ends: [End<K, V, Label>],
+  key: K,
+  joins: JoinLog<K, V, Label>,
+) {
+  require have_every_fact(outcomes, ends, key) and every end in ends { joins.covers(end.facts) }
+  claim every outcome in outcomes { outcome.fact.history.is_listed(joins.histories) }
+  claim every end in ends { history_of(end.facts, key).is_listed(joins.histories) }
+}
+
 // Whether the history names those that the inherited fact and the outcomes do, and the branches
 // that aren't excused unless they inherited a key that's definitely set.
 spec fn is_merger<V: Owned, Label: Key + Copy + Owned>(
   history: History<Label>,
+  first: Int,
   number: Int,
   is_pass: Bool,
   branches: [Frozen<Branch<Label>>],
@@ -65,6 +77,7 @@ spec fn is_merger<V: Owned, Label: Key + Copy + Owned>(
 ) -> Bool {
   opaque
   history is :joined(join)
+    and join.first_number == first
     and join.number == number
     and identical(join.branches.value, branches)
     and join.is_pass == is_pass
@@ -103,6 +116,7 @@ proof fn filing_goes_on<K: Key + Owned, V: Owned, Label: Key + Copy + Owned>(
 
 proof fn blame_is_joined<K: Key + Owned, V: Copy + Owned, Label: Key + Copy + Owned>(
   history: History<Label>,
+  first: Int,
   number: Int,
   is_pass: Bool,
   branches: [Frozen<Branch<Label>>],
@@ -112,7 +126,7 @@ proof fn blame_is_joined<K: Key + Owned, V: Copy + Owned, Label: Key + Copy + Ow
   ends: [End<K, V, Label>],
   key: K,
 ) {
-  require is_merger(history, number, is_pass, branches, inherited, outcomes, excused)
+  require is_merger(history, first, number, is_pass, branches, inherited, outcomes, excused)
     and have_every_fact(outcomes, ends, key)
   require every at, end in ends {
     are_over(excused, at)
@@ -130,7 +144,9 @@ proof fn blame_is_joined<K: Key + Owned, V: Copy + Owned, Label: Key + Copy + Ow
         and identical(fact.history, history_of(end.facts, key)))
   }
 
-  claim has_joined_blame(history, ends, key, is_pass) and is_made_from(history, number, ends, key)
+  claim has_joined_blame(history, ends, key, is_pass)
+    and is_made_from(history, first, number, ends, key)
+  claim identical(history.branches(), branches)
 
   // The join's sources are the branches' histories. Those that left the key alone share one.
   if history is :joined(join) {

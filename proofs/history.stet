@@ -10,7 +10,12 @@ spec fn History.weight(self) -> Int {
 }
 
 spec fn Found.has<Label: Key + Copy + Owned>(self, role: Role, label: Label) -> Bool {
-  has_label(if role is :set_by { @set_by } else { @missing_in }, label)
+  if role is :set_by { return has_label(@set_in, label) }
+  has_label(@unset_in, label) or any _, join in @joins { join.misses(label) }
+}
+
+spec fn Found.is_listed<Label: Key + Copy + Owned>(self, joins: [History<Label>]) -> Bool {
+  every _, join in @joins { join.shares_branches(joins) }
 }
 
 spec fn has_label<Label: Key + Copy + Owned>(
