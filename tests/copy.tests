@@ -165,17 +165,3 @@ test "skipping a loop is blamed for a copy, even if its source has just been thr
   _ = map.join_pass("skipped", larger)
   expect map.blame("id") == Blame { set_by: ["asks"], missing_in: ["revokes", "skipped"] }
 }
-
-test "a copy in a loop takes the blame for skipping it from a key that a later step sets" {
-  var map = Numbers.new()
-  map.set("previous", 1)
-  loop {
-    map.fork("body")
-    map.copy_key("latest", "previous")
-    map.set("latest", 1)
-    if not map.join_pass("no pass yet", larger) { break }
-  }
-
-  expect map.get("previous") == :possibly_set(1)
-  expect map.blame("previous").missing_in == ["body", "no pass yet"]
-}

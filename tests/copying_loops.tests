@@ -1,0 +1,117 @@
+// The ticket's cases for loops that copy keys, and the corners around them.
+import forkmap { Blame }
+import ./blocks { Numbers, larger }
+
+// Walks a loop until a pass reports no change, and returns the number of passes.
+fn repeat(edit map: Numbers, body: fn(edit Numbers), skipped: Text = "skip") -> ignorable Int {
+  var count = 0
+  loop {
+    count += 1
+    map.fork("body")
+    body(edit map)
+    if not map.join_pass(skipped, larger) { return count }
+  }
+}
+
+// Walks a fork whose first branch sets these keys to 1, and whose second does nothing.
+fn set_if(edit map: Numbers, keys: [Str], setter: Text, other: Text) {
+  map.fork(setter)
+  for key in keys { map.set(key, 1) }
+  map.next_branch(other)
+  map.join(larger)
+}
+
+fn copy_then_set(edit map: Numbers) {
+  map.copy_key("x", "y")
+  map.set("x", 2)
+}
+
+test "skipping a loop isn't blamed for a copy whose target was set before the loop" {
+  var map = Numbers.new()
+  map.set("y", 1)
+  repeat(edit map, copy_then_set)
+  expect map.get("y") == :possibly_set(2) and map.get("x") == :possibly_set(2)
+  expect map.blame("y") == Blame { set_by: ["body"], missing_in: ["body"] }
+  expect map.blame("x").missing_in == ["skip"]
+
+  map.copy_key("x", "z")
+  expect map.blame("z").missing_in == ["skip"]
+}
+
+test "skipping a loop is blamed for a copy whose target wasn't set before the loop" {
+  var map = Numbers.new()
+  repeat(edit map, copy_then_set)
+  expect map.blame("y").missing_in == ["body", "skip"]
+}
+
+test "such a copy keeps the blame that its source had before the loop" {
+  var map = Numbers.new()
+  map.set("y", 1)
+  set_if(edit map, ["x"], "adult", "child")
+  repeat(edit map, copy_then_set)
+  expect map.get("y") == :possibly_set(2)
+  expect map.blame("y") == Blame { set_by: ["adult", "body"], missing_in: ["child"] }
+  expect map.blame("x").missing_in == ["child", "skip"]
+}
+
+test "a key that may come from either the source or its copy is blamed on the skip" {
+  sources = each(["x", "y"], ["y", "x"])
+  var map = Numbers.new()
+  map.set("y", 1)
+  repeat(edit map, copy_then_set)
+  map.fork("if")
+  map.copy_key(sources[0], "z")
+  map.next_branch("else")
+  map.copy_key(sources[1], "z")
+  map.join(larger)
+  expect map.blame("z").missing_in == ["body", "skip"]
+}
+
+test "the body is blamed if the skip was the only one to blame, and otherwise it isn't" {
+  earlier_skips = each<List<Text>>(["skip"], ["other"], ["skip", "other"], ["other", "skip"])
+  var map = Numbers.new()
+  for skipped in earlier_skips { repeat(edit map, body => body.set("x", 2), skipped) }
+  map.set("y", 1)
+  repeat(edit map, body => body.copy_key("x", "y"))
+  expect map.blame("y").missing_in == if earlier_skips.has("other") { ["other"] } else { ["body"] }
+}
+
+test "if the body has several branches, one that goes without the key is blamed" {
+  var map = Numbers.new()
+  repeat(edit map, body => body.set("x", 2))
+  map.set("y", 1)
+  repeat(edit map, body => {
+    body.set("y", 1)
+    body.next_branch("copies")
+    body.copy_key("x", "y")
+    body.next_branch("asks")
+    body.set("y", 1)
+  })
+
+  expect map.blame("y").missing_in == ["copies"]
+}
+
+test "an inner loop's skip isn't blamed for a copy, though an earlier outer pass skipped it" {
+  var map = Numbers.new()
+  repeat(edit map, skipped: "outer skip", body: outer => {
+    outer.set("y", 1)
+    repeat(edit outer, copy_then_set)
+    expect not outer.blame("y").missing_in.has("skip")
+  })
+
+  expect map.blame("y").missing_in == ["body", "outer skip"]
+}
+
+test "inside the body, and for a failure out of it, the skip may stand for no pass yet" {
+  var map = Numbers.new()
+  map.set("y", 1)
+  map.begin_block("try", has_handlers: true)
+  repeat(edit map, body => {
+    copy_then_set(edit body)
+    body.may_fail("fails")
+  })
+
+  expect map.blame("y").missing_in == ["body"]
+  map.next_handler("catch", larger)
+  expect map.blame("y").missing_in == ["body", "skip"]
+}
