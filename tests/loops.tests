@@ -80,10 +80,7 @@ fn walk(steps: [Step], branch: Str, loop_depth: Size?, edit map: Checked, edit a
       }
       :repeat(body) => {
         map.fork("{place} loop")
-        var unsettled: Answers = Map()
-        while walk_pass(body, place, edit map, edit unsettled) {}
-        for _ in 0..copied_to(body).size { _ = walk_pass(body, place, edit map, edit unsettled) }
-        _ = walk_pass(body, place, edit map, edit answers)
+        walk_loop(body, place, edit map, edit answers)
         map.join(either)
       }
       :may_fail => map.may_fail(place)
@@ -106,6 +103,14 @@ fn walk(steps: [Step], branch: Str, loop_depth: Size?, edit map: Checked, edit a
   }
 }
 
+fn walk_loop(body: [Step], place: Str, edit map: Checked, edit answers: Answers) {
+  set_before = Name.all.filter(name => map.get(name) is :definitely_set(_))
+  var unsettled: Answers = Map()
+  while walk_pass(body, place, set_before, edit map, edit unsettled) {}
+  for _ in 0..copied_to(body).size { _ = walk_pass(body, place, set_before, edit map, edit unsettled) }
+  _ = walk_pass(body, place, set_before, edit map, edit answers)
+}
+
 // Returns the targets of the copies in the steps, however deeply they're nested.
 fn copied_to(steps: [Step]) -> Set<Name> {
   Set.of(steps.flat_map(step => match step {
@@ -118,12 +123,26 @@ fn copied_to(steps: [Step]) -> Set<Name> {
   }))
 }
 
-// Returns whether the pass changed anything.
-fn walk_pass(body: [Step], place: Str, edit map: Checked, edit answers: Answers) -> Bool {
+// Returns whether the pass changed anything. `set_before` has the names that were definitely set
+// before the loop, so that skipping it is safe for them.
+fn walk_pass(
+  body: [Step],
+  place: Str,
+  set_before: [Name],
+  edit map: Checked,
+  edit answers: Answers,
+) -> Bool {
   loop_depth = map.depth()
   map.fork("{place} body")
   walk(body, "{place} body", loop_depth, edit map, edit answers)
-  map.join_pass("{place} skipped", either)
+  has_changed = map.join_pass("{place} skipped", either)
+  for name in set_before {
+    missing_in = map.blame(name).missing_in
+    expect not missing_in.has("{place} skipped")
+    expect missing_in.is_empty() == (map.get(name) is :definitely_set(_))
+  }
+
+  has_changed
 }
 
 // What became of one name on one way through the script.

@@ -17,7 +17,8 @@ type Step =
   | jump(u8)  // The number picks one of the open forks.
   | join
   | join_pass
-  | refused_join  // These two have a rule that always fails.
+  | shared_pass(Bool)  // Its skip has one of two labels, which other passes have too.
+  | refused_join       // These two have a rule that always fails.
   | refused_pass
   | begin_block(Bool, Bool)  // Whether it has handlers, and a cleanup.
   | may_fail
@@ -34,8 +35,9 @@ fn only(kind: Kind) -> Kinds { u8(1 << Int(kind)) }
 // The kind of each name, on one way through the script.
 type Run = [Kinds?; 3]
 
-// That the branch with this label is responsible for a name being set, or being missing.
-data Reason { name: Name, is_set: Bool, label: Int }
+// That the branch which this step entered is responsible for a name being set, or being missing.
+// If it skips a loop, it goes by the label `skipped`.
+data Reason { name: Name, is_set: Bool, label: Int, skipped: Int? = none }
 
 // One of a script's branches, as far as it has got. No run gets through a dead one.
 data Branch {
@@ -47,6 +49,8 @@ data Branch {
   carried: List<Int> = [],
   // Tells each name's latest edit from its others. A join of several values counts as one.
   edits: [Int; 3] = [0; 3],
+  // The skip's label, for each name that was last touched by a loop that it was set before.
+  spared: [Int?; 3] = [none; 3],
 }
 
 type Destination = past_block | failure | jump(Int)
@@ -63,7 +67,14 @@ data Block {
   exits: Map<Destination, List<Branch>> = Map(),
 }
 
-data Decision { before: Branch, finished: List<Branch> = [], block: Block? = none }
+data Decision {
+  before: Branch,
+  finished: List<Branch> = [],
+  block: Block? = none,
+  branch_count: Int = 1,
+  // The targets of the copies that have been made anywhere inside it, outside dead branches.
+  copied_to: Set<Name> = Set(),
+}
 
 data Model { branch: Branch, decisions: List<Decision> = [], edit_count: Int = 0 }
 
@@ -71,6 +82,7 @@ fn Model.touch(edit self, name: Name) {
   @branch.touched.add(name)
   @edit_count += 1
   @branch.edits[Int(name)] = @edit_count
+  @branch.spared[Int(name)] = none
 }
 
 fn Model.assign(edit self, name: Name, kinds: Kinds?) {
@@ -89,6 +101,10 @@ fn Model.assign(edit self, name: Name, kinds: Kinds?) {
 
 fn Model.copy_key(edit self, source: Name, target: Name) {
   if source == target { return }
+  if not @branch.runs.is_empty() {
+    for edit decision in @decisions { decision.copied_to.add(target) }
+  }
+
   reasons = @branch.reasons.keys().filter(reason => reason.name == source)
   if reasons.is_empty() and @status(source) is :unset { return @assign(target, none) }
 
@@ -110,6 +126,7 @@ fn Model.fork(edit self, label: Int) {
 fn Model.next_branch(edit self, label: Int?) {
   edit decision = @decisions[@decisions.size - 1]
   if not @branch.runs.is_empty() { decision.finished.push(@branch) }
+  decision.branch_count += 1
   @branch = Branch { ..decision.before, label, touched: Set(), carried: [] }
 }
 
@@ -175,6 +192,43 @@ fn Model.join(edit self) -> Set<Name> {
   decision = @leave()
   @merge(decision.finished)
   touched_by(decision.finished)
+}
+
+// Joins a loop's body with the branch that skips it, and returns the names that the body touched.
+fn Model.join_pass(edit self, label: Int, skipped: Int) -> Set<Name> {
+  body = @branch.label
+  @next_branch(label)
+  decision = copy @decisions[@decisions.size - 1]
+  touched = @join()
+  for name in touched {
+    skip = Reason { name, is_set: false, label }
+    if @branch.reasons.swap_remove(skip) and decision.before.spared[Int(name)] != skipped {
+      @branch.reasons.add(Reason { ..skip, skipped })
+      continue
+    }
+
+    // The name was definitely set before the loop, so no copy may bring it the skip's blame.
+    @branch.spared[Int(name)] = skipped
+    if not decision.copied_to.has(name) { continue }
+    @branch.reasons.retain(reason => reason.name != name or reason.skipped != skipped)
+    if @status(name) is :definitely_set(_) or not @labels(name, is_set: false).is_empty() {
+      continue
+    }
+
+    way = decision.finished.first_where(way => way.runs.any(run => run[Int(name)] is none))
+      else panic("the body left it missing")
+    culprits = if decision.branch_count == 2 and body is some(only) {
+      [only]
+    } else {
+      answerable(way)
+    }
+
+    for culprit in culprits {
+      @branch.reasons.add(Reason { name, is_set: false, label: culprit })
+    }
+  }
+
+  touched
 }
 
 // One call of the rule.
@@ -314,7 +368,8 @@ fn Model.status(self, name: Name) -> Status<Kinds> {
 
 fn Model.labels(self, name: Name, is_set: Bool) -> List<Int> {
   reasons = @branch.reasons.keys().filter(reason => reason.name == name and reason.is_set == is_set)
-  reasons.map(reason => reason.label).sorted()
+  Set.of(reasons.sorted_by(reason => reason.label).map(reason => reason.skipped else reason.label))
+    .keys()
 }
 
 type Checked = ForkMap<Name, Kinds, Int>
@@ -403,11 +458,17 @@ fn take_step(edit map: Checked, edit model: Model, label: Int, step: Step) {
 
       expect Set.of(examined) == touched and examined.size == touched.size
     }
-    :join_pass => if is_in_fork {
-      model.next_branch(label)
-      before = Name.all.map(name => model.status(name))
-      touched = model.join()
-      has_changed = map.join_pass(label, (name, a, b) => {
+    :join_pass | :shared_pass(_) => if is_in_fork {
+      skipped = if step is :shared_pass(is_first) {
+        if is_first { -1 } else { -2 }
+      } else {
+        label
+      }
+
+      at_fork = Model { branch: model.decisions[map.depth() - 1].before }
+      before = Name.all.map(name => at_fork.status(name))
+      touched = model.join_pass(label, skipped)
+      has_changed = map.join_pass(skipped, (name, a, b) => {
         expect touched.has(name)
         a | b
       })
@@ -560,5 +621,18 @@ test "it agrees on scripts whose points have mostly joins between them" (seed: u
         else => :join
       })
     )
+  }
+}
+
+test "it agrees on scripts whose loops copy keys and share their skips' labels" (seed: u32) {
+  var rng = random.new(seed)
+  for _ in 0..5 {
+    compare(List.filled_by(80, _ => match rng.below(20) {
+      0..=3 => Step.set(Name.all[rng.below(3)], :number)
+      4..=7 => :copy_key(Name.all[rng.below(3)], Name.all[rng.below(3)])
+      8..=12 => :fork
+      13..=18 => :shared_pass(rng.below(2) == 0)
+      else => draw_guarded_step(edit rng)
+    }))
   }
 }
