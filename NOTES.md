@@ -1,9 +1,7 @@
 # Notes
 
 ## Open questions
-- Who's blamed if the source of a copy is unset and has nobody to blame, as when it was never set? With just the source's blame, a join could leave the target possibly set with no branch to name, against rule 6. Here the branch that copies is blamed, as if it had unset the target.
 - Should a loop go on until its blame settles? Each pass may take blame just one copy further, but rule 5 has the loop helper report only statuses and values. Here it still does, and README.md says how many more passes to walk.
-- May skipping a loop be blamed for a copy? In a body that copies `x` to `y` and then sets `x`, the skip is blamed for `x`, where it stands for "no pass has run yet". Here it comes along to `y`, as rule 12 asks, even if `y` was set before the loop.
 
 ## Rules that must always hold
 1. A key is definitely set after a join exactly when every finishing branch has it definitely set. It's unset exactly when they all have it unset, and otherwise it's possibly set.
@@ -21,11 +19,13 @@
 13. A copy changes no key but its target, and takes constant time on average.
 14. Points in a row that see the same edit of a key give my rule that value once, whatever joins lie between them.
 15. Asking for a key's blame costs about as much as walking the script did, at most, and takes no time for the points or branches of a join that aren't blamed for it.
+16. A pass never adds its loop's skip to the blame of a key that was definitely set before the loop.
 
 ## Other rules
 - Setting or unsetting a key touches it, even if that leaves it as it was. So does copying another key to it. Each is a new edit, and so is a join of several values.
 - A branch is only blamed for going without a key if another finishing branch of its fork touched that key. An edit outside any fork has no branch to blame.
 - Passes that follow one another with the same `skipped` label count as one loop for blame, even if they're meant as two. For a key that's set, unset or copied to between them, they count as two.
+- If a loop's body has several branches, and only its skip would be to blame for a copy, the first of them that may leave the key missing is blamed.
 - A key that the body of a block sets only after its last point is blamed on the handlers that go without it.
 - If no branch of a fork finishes, the keys stay as they were before it. So do a block's, if nothing goes on past it.
 - Every branch of a fork inside a dead branch is dead. So is every part of a block there, and its cleanup is never walked.

@@ -94,7 +94,9 @@ A change in blame doesn't count, so the last pass may not have seen what the res
 
 Copies need more passes than that, since each pass may take blame just one copy further, even when no value changes. If you need all of the blame, inside the loop or after it, first walk one extra pass for each key that the body copies to, and then the one that you report. Statuses and values don't need those.
 
-Give every pass of a loop the same label for the branch that skips it, and give each loop its own. That branch is then only blamed for a key that may be missing before the loop, and not for one that just the body unsets. A copy of such a key takes that blame with it.
+Give every pass of a loop the same label for the branch that skips it, and give each loop its own. After the loop, that branch is then only blamed for a key that may have been missing before it, whatever the body unsets or copies. If that would leave nobody to blame for a copy, the loop's body is blamed.
+
+Inside the body, and for a jump or a failure out of it, the skip may also stand for "no pass yet". If a body copies `x` to `y` and then sets `x`, the skip may be blamed there for `y`, even though `y` was set before the loop.
 
 For a `continue`, jump to the body's fork. For a `break`, put a fork with one branch around the whole loop, jump to that, and join it afterward. Don't just mark either as dead, since the code after the loop would never see its edits.
 
@@ -237,7 +239,7 @@ The proofs are checked for maps whose keys, values and labels are Ints, with any
 - That the rule isn't called for a key with only one value. The proofs only say that the key gets that value.
 - The order of the lists that `blame`, `keys` and `join` return, and that none has an item twice.
 - That joining gives the same statuses as following every way through a script. The main test compares the package with a model that does, on generated scripts with copies, dead branches, jumps and rules that fail.
-- That a whole loop settles on the statuses that its ways give, that nobody is blamed unless such a way goes through their branch, and that after the extra passes given above, blame names every branch whose edit may be the last. tests/loops.tests checks those on generated scripts with nested loops, jumps and copies. It counts any way that hasn't had a pass yet as skipping the loop. So if a body copies `x` to `y` and then sets `x`, the skip may be blamed for `y`, even though `y` was set before the loop.
+- That a whole loop settles on the statuses that its ways give, that nobody is blamed unless such a way goes through their branch, and that after the extra passes given above, blame names every branch whose edit may be the last. tests/loops.tests checks those on generated scripts with nested loops, jumps and copies. It counts any way that hasn't had a pass yet as skipping the loop, but also checks that no pass blames its skip for a key that was definitely set before the loop.
 - The values and the blame that a block's own joins give, the order of the rule's calls there and of the walks, and that a walk carries the right points and jumps. The main test compares each of those with the model, on generated scripts with blocks, and tests/loops.tests follows every way through blocks and loops that nest in one another.
 - That a block's calls are accepted whenever they're in order, and refused whenever they aren't, apart from ending it with a walk due.
 - Speed. test/scale.stet runs half a million joins, loops, jumps, failed joins, failure points, blocks and copies in very large, wide and deep maps, against a time limit.

@@ -152,13 +152,16 @@ pub spec fn has_joined_blame<K: Key + Owned, V: Copy + Owned, Label: Key + Copy 
     }
   })
     and every label: Label {
-      history.is_after_pass(label)
-        == (is_pass and ends.last() is some(last) and last.label == label)
+      history.spares(label)
+        == (is_pass
+          and ends.last() is some(last)
+          and last.label == label
+          and was_set_before(last, key))
     }
 }
 
 // A branch passes on the blame that the key had at its end. It's to blame itself if it left the key
-// alone, and so may be without it, unless it skips a pass and the key comes from an earlier one. A
+// alone, and so may be without it, unless it skips a loop that the key was definitely set before. A
 // cleanup's walk leaves that blame to the points or jumps that it carries.
 pub spec fn blames<K: Key + Owned, V: Copy + Owned, Label: Key + Copy + Owned>(
   end: End<K, V, Label>,
@@ -172,7 +175,22 @@ pub spec fn blames<K: Key + Owned, V: Copy + Owned, Label: Key + Copy + Owned>(
       and answers_for(end.label, end.carried, label)
       and not end.touched.has(key)
       and status_of(end.facts, key) is not :definitely_set(_)
-      and not (skips_pass and history_of(end.facts, key).is_after_pass(end.label)))
+      and not (skips_pass and was_set_before(end, key)))
+}
+
+// Whether the last branch does nothing, as one that skips a loop's body does, or there are none.
+pub spec fn ends_with_skip<K: Key + Owned, V: Owned, Label: Key + Copy + Owned>(
+  ends: [End<K, V, Label>],
+) -> Bool {
+  if ends.last() is some(last) { last.carried is none and last.touched.is_empty() } else { true }
+}
+
+// Whether the key was definitely set before the loop that this branch skips.
+pub spec fn was_set_before<K: Key + Owned, V: Copy + Owned, Label: Key + Copy + Owned>(
+  skip: End<K, V, Label>,
+  key: K,
+) -> Bool {
+  status_of(skip.facts, key) is :definitely_set(_) or history_of(skip.facts, key).spares(skip.label)
 }
 
 // Whether the history is a join with these numbers, of nothing but these branches' histories.

@@ -4,8 +4,9 @@ part points, proofs/finished, proofs/points
 
 import ./ends { End, always_has, any_left_alone, has_joined_value, is_combination, is_join_of }
 import ./ends { is_only_value, keeps_lone_value, listed, never_has, touched_values, values_to_join }
-import ./ends { any_touched, are_made_from, blames, has_joined_blame, is_made_from }
-import ./history { Branch, History, Join, Role, stand_for, without_repeats }
+import ./ends { any_touched, are_made_from, blames, ends_with_skip, has_joined_blame, is_made_from }
+import ./ends { was_set_before }
+import ./history { Branch, History, Join, Role, Skip, stand_for, without_repeats }
 import ./join_log { JoinLog, count_up }
 import ./spans { Span, are_over, gaps }
 import ./status { Status }
@@ -21,7 +22,7 @@ pub type Fact<V: Owned, Label: Key + Copy + Owned> {
   pub readonly history: History<Label>,
   origin: Origin,
 }
-  claim is_explained(@status, @history)
+  claim is_explained(@status, @history) and @history.has_true_cause()
   claim (@origin is :no_value) == (@status is :unset)
 
 // `branch` is the one that makes the edit, or none outside any fork.
@@ -54,11 +55,32 @@ pub fn Fact.copied(take self, step: Size) -> Fact<V, Label> {
 // Whether the key is unset with nobody to blame, as it is if it was never set.
 pub fn Fact.is_unaccounted_for(self) -> Bool { @status is :unset and @history is :outside_branches }
 
+// Whether the key was definitely set before the loop whose skip has this label, given this fact at
+// the start of a pass. A later pass starts from what the body has done since, so it goes by the
+// earlier one.
+fn Fact.was_set_before(self, skipped: Label) -> Bool {
+  @status is :definitely_set(_) or @history.spares(skipped)
+}
+
 // Returns the same status and blame, behind one more join that has this number.
 internal fn Fact.joined_alone(take self, number: Size) -> Fact<V, Label> {
   proved require @history is :joined(_)
 
   Fact { status: @status, history: @history.joined_alone(number), origin: @origin }
+}
+
+// Returns the same status, behind one more join that hides this skip. If that leaves nobody to
+// blame, it blames `body`.
+internal fn Fact.hiding(
+  take self,
+  number: Size,
+  take skip: Frozen<Branch<Label>>,
+  take body: Frozen<Branch<Label>>,
+  joins: ProofOnly<List<History<Label>>>,
+) -> Fact<V, Label> {
+  proved require @status is :possibly_set(_) and @history.is_listed(joins)
+
+  Fact { status: @status, history: @history.hiding(number, skip, body, joins), origin: @origin }
 }
 
 // How a branch that touched a key left it. `position` is the branch's among those that finish.
@@ -128,6 +150,13 @@ pub fn Finished.new(start: ProofOnly<Map<K, Fact<V, Label>>>) -> Finished<K, V, 
 pub fn Finished.is_empty(self) -> Bool { @branches.is_empty() }
 
 pub fn Finished.touched_keys(self) -> List<K> { @outcomes.keys() }
+
+// Returns the first of the branches that touched the key and may have left it missing.
+pub fn Finished.first_without(self, key: K) -> Frozen<Branch<Label>>? {
+  outcomes = try @outcomes.get(key)
+  outcome = try outcomes.first_where(outcome => outcome.fact.status is not :definitely_set(_))
+  @branches.get(outcome.position)
+}
 
 // This is `internal`, like the others here that have a `proved require`, since every program that
 // imports the package would have to prove that again for a `pub` one.
@@ -202,6 +231,7 @@ internal fn Finished.join<K, V, Label, E>(
 ) -> Map<K, Fact<V, Label>> fails E {
   proved require every key: K { identical(at_fork.get(key), @start.get(key)) }
   proved require every end in @ends { joins.covers(end.facts) }
+  proved require if is_pass { ends_with_skip(@ends) }
   claim if succeeds {
     every key: K { result.has(key) == @has_touched(key) }
   }
@@ -282,6 +312,7 @@ fn Finished.join_key<K, V, Label, E>(
   proved require @has_touched(key) and identical(outcomes, outcomes_of(@outcomes, key))
   proved require identical(at_fork, fact_of(@start, key)) and identical(branches.value, @branches)
   proved require every end in @ends { joins.covers(end.facts) }
+  proved require if is_pass { ends_with_skip(@ends) }
   claim if succeeds { has_joined_blame(result.history, @ends, key, is_pass) }
   claim if succeeds {
     is_made_from(result.history, joins.count, number, @ends, key)
@@ -299,13 +330,18 @@ fn Finished.join_key<K, V, Label, E>(
   inherited = if outcomes.size < @branches.size { some(at_fork) } else { none }
   prove @ends.size != 1 or (outcomes.size == 1 and @ends[0].touched.has(key))
   status = join_statuses(key, inherited?.status, outcomes, outcomes, rule)
-  excused = excused_branches(is_pass, branches.value, inherited, outcomes)
+  var excused = outcomes.map(outcome => Span.at(outcome.position)), skip: Skip<Label> = :no_pass
+  if is_pass and @branches.last() is some(last) {
+    excused.push(Span.at(@branches.size - 1))
+    skip = if at_fork.was_set_before(last.label) { :spared(last) } else { :blamed(last) }
+  }
+
   spec spans = excused
   proof filing_is_enough(outcomes, @ends, key)
   proof outcomes_are_listed(outcomes, @ends, key, joins)
-  history = join_histories(joins, number, is_pass, branches, inherited, outcomes, excused)
+  history = join_histories(joins, number, skip, branches, inherited, outcomes, excused)
   proof blame_is_joined(
-    history, joins.count, number, is_pass, @branches, inherited, outcomes, spans, @ends, key,
+    history, joins.count, number, skip, @branches, inherited, outcomes, spans, @ends, key,
   )
   proof join_is_explained(status, history, @ends, key, is_pass)
   Fact { status, history, origin: join_origins(number, inherited, outcomes) }
@@ -397,7 +433,7 @@ fn join_origins<V: Owned, Label: Key + Copy + Owned>(
 fn join_histories<K: Key + Copy + Owned, V: Copy + Owned, Label: Key + Copy + Owned>(
   joins: JoinLog<K, V, Label>,
   number: Size,
-  is_pass: Bool,
+  skip: Skip<Label>,
   branches: Frozen<List<Frozen<Branch<Label>>>>,
   inherited: Fact<V, Label>?,
   outcomes: [Outcome<V, Label>],
@@ -405,16 +441,18 @@ fn join_histories<K: Key + Copy + Owned, V: Copy + Owned, Label: Key + Copy + Ow
 ) -> History<Label> {
   proved require every outcome in outcomes { outcome.fact.history.is_listed(joins.histories) }
   proved require if inherited is some(fact) { fact.history.is_listed(joins.histories) }
+  proved require skip is not :hidden(_)
   claim is_merger(
     result,
     joins.count,
     number,
-    is_pass,
+    skip,
     branches.value,
     inherited,
     outcomes,
     old excused,
   )
+  claim result.has_true_cause()
 
   var sources = List<History<Label>>()
   sources.reserve(outcomes.size + 1)
@@ -422,44 +460,15 @@ fn join_histories<K: Key + Copy + Owned, V: Copy + Owned, Label: Key + Copy + Ow
   if inherited is some(fact) { sources.push(fact.history) }
 
   are_others_missing = inherited is some(fact) and fact.status is not :definitely_set(_)
-  :joined(Frozen.of(Join {
+  missed = if are_others_missing { gaps(excused, branches.value.size) } else { [] }
+  History.join(
     number,
-    first_number: joins.count,
+    joins.count,
     branches,
-    is_pass,
-    missed: if are_others_missing { gaps(excused, branches.value.size) } else { [] },
-    sources: without_repeats(sources, joins.histories),
-  }))
-}
-
-// Returns the positions of the branches that aren't to blame for going without the key.
-fn excused_branches<V: Owned, Label: Key + Copy + Owned>(
-  is_pass: Bool,
-  branches: [Frozen<Branch<Label>>],
-  inherited: Fact<V, Label>?,
-  outcomes: [Outcome<V, Label>],
-) -> List<Span> {
-  claim every at: Int {
-    are_over(result, at)
-      == (has_position(outcomes, at)
-        or (is_pass and at == branches.size - 1 and skips_later_pass(branches, inherited)))
-  }
-
-  // Skipping a loop leaves a key as it was before the first pass. A later pass starts from what the
-  // body has done since, so it keeps the blame that the earlier one gave, and doesn't add to it.
-  var excused = outcomes.map(outcome => Span.at(outcome.position))
-  if is_pass and skips_later_pass(branches, inherited) { excused.push(Span.at(branches.size - 1)) }
-  excused
-}
-
-// Whether the key comes straight from another pass whose last branch had the same label.
-fn skips_later_pass<V: Owned, Label: Key + Copy + Owned>(
-  branches: [Frozen<Branch<Label>>],
-  inherited: Fact<V, Label>?,
-) -> Bool {
-  inherited is some(fact)
-    and branches.last() is some(last)
-    and fact.history.is_after_pass(last.label)
+    missed,
+    skip,
+    without_repeats(sources, joins.histories),
+  )
 }
 
 // Whether any of the branches touched the key.

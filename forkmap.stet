@@ -9,6 +9,7 @@ pub module
 
 part blocks, block_specs
 
+import ./copy_log { CopyLog }
 import ./ends {
   End, are_made_from, has_joined_blame, has_joined_value, is_join_of, is_made_from,
   keeps_lone_value,
@@ -26,6 +27,8 @@ pub type Blame<Label: Owned> = history.Blame<Label>
 type Fork<K: Key + Copy + Owned, V: Copy + Owned, Label: Key + Copy + Owned> {
   // The branch that the map is in.
   current: Frozen<Branch<Label>>,
+  // The number of its first branch.
+  first_step: Size,
   // Whether the fork is inside a dead branch, which makes all of its own branches dead.
   is_in_dead_branch: Bool,
   // Whether its branches are the parts of a block.
@@ -43,6 +46,7 @@ pub type ForkMap<K: Key + Copy + Owned, V: Copy + Owned, Label: Key + Copy + Own
   // Counts the branches that have been entered and the edits that have been made, to number them.
   step_count: Size,
   joins: JoinLog<K, V, Label>,
+  copies: CopyLog<K>,
   // Whether nothing that enters the current branch gets to its end.
   pub readonly is_dead: Bool,
 }
@@ -80,6 +84,7 @@ pub fn ForkMap.new() -> ForkMap<K, V, Label> {
     blocks: [],
     step_count: 0,
     joins: JoinLog.new(),
+    copies: CopyLog.new(),
     is_dead: false,
   }
 }
@@ -157,15 +162,14 @@ pub fn ForkMap.copy_key(edit self, source: K, target: K) {
   }
 
   // The target hasn't been through its source's loop, so skipping that may still be blamed for it.
-  claim every label: Label {
-    source == target or not @history(target).is_after_pass(label)
-  }
+  claim every label: Label { source == target or not @history(target).spares(label) }
 
   if source == target { return }
   fact = fact_of(@known.entries, source)
-  if fact.is_unaccounted_for() { return @unset(target) }
   step = @next_step()
-  @known.put(target, @joins.hide_pass(fact.copied(step)))
+  if @depth() > 0 and not @is_dead { @copies.add(target, step) }
+  if fact.is_unaccounted_for() { return @unset(target) }
+  @known.put(target, @joins.forget_pass(fact.copied(step)))
 }
 
 // Says that the current branch never finishes, as after a `return`. It can still be read, edited
@@ -234,6 +238,7 @@ pub fn ForkMap.fork(edit self, take label: Label) {
   @known.add_checkpoint()
   @forks.push(Fork {
     current,
+    first_step: @step_count,
     is_in_dead_branch: @is_dead,
     is_block: false,
     finished: Finished.new(proof_only(@known.entries)),
@@ -354,7 +359,7 @@ pub fn ForkMap.join<K, V, Label, E>(edit self, rule: fn(K, V, V) -> V fails E) -
 //
 // Such a loop ends as long as `rule` only widens a value, and can't widen it forever. Give all of
 // its passes the same `skipped`. That's then only blamed for a key that may be missing before the
-// loop, and not for one that an earlier pass unset.
+// loop, and not for one that the body unsets or copies to.
 pub fn ForkMap.join_pass<K, V: Copy + Owned + Equal, Label, E>(
   edit self,
   take skipped: Label,
@@ -404,9 +409,8 @@ pub fn ForkMap.join_pass<K, V: Copy + Owned + Equal, Label, E>(
 
   spec end = @skipping(skipped)
   var fork = @end_branch()
-  if not @is_dead {
-    fork.finished.add(@new_branch(skipped), Map(), proof_only(end))
-  }
+  skip = @new_branch(skipped)
+  if not @is_dead { fork.finished.add(skip, Map(), proof_only(end)) }
 
   prove @is_dead or identical(fork.finished.ends, finishing)
   prove identical(fork.finished.start, (old self).innermost().finished.start)
@@ -421,7 +425,25 @@ pub fn ForkMap.join_pass<K, V: Copy + Owned + Equal, Label, E>(
     }
   }
 
+  @hide_skip(skip, fork)
   has_changed
+}
+
+// Takes the skip out of the blame of each key that this pass copied to, if it was definitely set
+// before the loop.
+fn ForkMap.hide_skip(edit self, skip: Frozen<Branch<Label>>, pass: Fork<K, V, Label>) {
+  for key in pass.finished.touched_keys() {
+    if not @copies.has_target(key, pass.first_step) { continue }
+    fact = fact_of(@known.entries, key)
+    if fact.status is :possibly_set(_) and fact.history.spares(skip.label) {
+      @known.put(key, @joins.hide_skip(fact, skip, pass.body_without(key)))
+    }
+  }
+}
+
+// Returns the branch of a loop's body, or if it has several, one that may go without the key.
+fn Fork.body_without(self, key: K) -> Frozen<Branch<Label>> {
+  if @current.number == @first_step { @current } else { @finished.first_without(key) else @current }
 }
 
 fn ForkMap.new_branch(

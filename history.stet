@@ -3,7 +3,7 @@
 // A join links to the histories that it merges, and doesn't list their branches. Lists would be
 // copied again at each decision that touches the key, which takes quadratic time in a long script.
 
-part proofs/history
+part skips, proofs/history
 
 import ./spans { Span, are_over, merged }
 
@@ -39,13 +39,15 @@ pub type History<Label: Owned> =
 pub data Join<Label: Owned> {
   // Tells this from all of the map's others, even those of the same join's other keys.
   number: Size,
-  // The finishing branches. All of the join's keys share the list, and the first one's number.
+  // The number of that join's first key.
   first_number: Size,
+  // The finishing branches. All of the join's keys share the list.
   branches: Frozen<List<Frozen<Branch<Label>>>>,
-  // Whether it ends a pass through a loop. If so, its last branch is the one that skips the body.
-  is_pass: Bool,
-  // The positions in that list of those that are to blame for going without the key.
+  // The positions in that list of those that are to blame for going without the key. That leaves
+  // out one that skips a loop, whose blame a later join may hide.
   missed: List<Span>,
+  skip: Skip<Label>,
+  cause: Cause<Label>,
   // The histories that were merged.
   sources: List<History<Label>>,
 }
@@ -60,31 +62,45 @@ pub data Blame<Label: Owned> {
   missing_in: List<Label>,
 }
 
-// Whether the last thing that happened to the key was a pass through a loop, whose branch that
-// skips the body had this label.
-pub fn History.is_after_pass<Label: Key + Copy + Owned>(self, skipped: Label) -> Bool {
-  self is :joined(join)
-    and join.is_pass
-    and join.branches.value.last() is some(last)
-    and last.label == skipped
+// Returns the history of a key that has come through a join.
+internal fn History.join<Label: Key + Copy + Owned>(
+  number: Size,
+  first_number: Size,
+  take branches: Frozen<List<Frozen<Branch<Label>>>>,
+  take missed: List<Span>,
+  take skip: Skip<Label>,
+  take sources: List<History<Label>>,
+) -> History<Label> {
+  proved require skip is not :hidden(_) and every source in sources { source.has_true_cause() }
+  proved require every span in missed { 0 <= span.start < span.end <= branches.value.size }
+  claim result.has_true_cause()
+
+  var cause: Cause<Label> = if not missed.is_empty() {
+    :branch
+  } else if skip is :blamed(branch) {
+    :one_skip(branch)
+  } else {
+    :nobody
+  }
+
+  for source in sources { cause = cause.along_with(source.cause()) }
+  :joined(Frozen.of(Join { number, first_number, branches, missed, skip, cause, sources }))
 }
 
 // Returns a join of just this history, which has no branches of its own and doesn't end a pass.
-pub fn History.joined_alone<Label: Key + Copy + Owned>(take self, number: Size) -> History<Label> {
-  claim result.names_same(old self)
+internal fn History.joined_alone<Label: Key + Copy + Owned>(
+  take self,
+  number: Size,
+) -> History<Label> {
+  proved require @has_true_cause()
+  claim result.names_same(old self) and result.has_true_cause()
+  claim result.is_join_of_one(old self, number) and every label: Label { not result.spares(label) }
 
-  :joined(Frozen.of(Join {
-    number,
-    first_number: number,
-    branches: Frozen.of([]),
-    is_pass: false,
-    missed: [],
-    sources: [self],
-  }))
+  History.join(number, number, Frozen.of([]), [], :no_pass, [self])
 }
 
-// Tells a history from the map's others, without reading it. What `joined_alone` makes of a join
-// counts as that join.
+// Tells a history from the map's others, without reading it. A join that adds nothing to the one
+// before counts as that one.
 pub type Identity<Label: Owned> =
   | outside_branches
   | set_in(Size, Label)
@@ -96,8 +112,9 @@ pub fn History.identity<Label: Key + Copy + Owned>(self) -> Identity<Label> {
     :outside_branches => :outside_branches
     :set_in(branch) => :set_in(branch.number, branch.label)
     :unset_in(branch) => :unset_in(branch.number, branch.label)
-    :joined(join) if join.branches.value.is_empty() and join.sources is [:joined(only)] =>
-      :joined(only.number)
+    :joined(join)
+      if join.missed.is_empty() and join.skip is :no_pass and join.sources is [:joined(only)] =>
+        :joined(only.number)
     :joined(join) => :joined(join.number)
   }
 }
@@ -136,6 +153,22 @@ internal fn History.blame<Label: Key + Copy + Owned>(
     every label: Label { labels(result, role).has(label) == @names(role, label) }
   }
 
+  found = @search(joins)
+  proof all_are_found(self, joins, found)
+  missed = missed_branches(found.joins.values(), joins)
+  missing_in = found.unset_in + missed + @blamed_skips(found, joins)
+  Blame { set_by: labels_in_order(found.set_in), missing_in: labels_in_order(missing_in) }
+}
+
+// Finds every part of the history.
+fn History.search<Label: Key + Copy + Owned>(
+  self,
+  joins: ProofOnly<List<History<Label>>>,
+) -> Found<Label> {
+  proved require @is_listed(joins)
+  claim terminates
+  claim result.is_all_of(self, joins)
+
   // A history is as deep as its script is long, so this doesn't recurse.
   var pending: List<History<Label>> = [self], found = Found<Label> {}
   while pending.pop() is some(history) {
@@ -145,8 +178,8 @@ internal fn History.blame<Label: Key + Copy + Owned>(
     invariant found.will_read(self, pending) and found.misses_nothing(joins, pending)
     invariant every role: Role {
       every label: Label {
-        if found.has(role, label) or any other in pending { other.names(role, label) } {
-          @names(role, label)
+        if found.has(role, label) or any other in pending { other.names_branch(role, label) } {
+          @names_branch(role, label)
         }
       }
     }
@@ -164,9 +197,7 @@ internal fn History.blame<Label: Key + Copy + Owned>(
     }
   }
 
-  proof all_are_found(self, joins, found)
-  missing_in = found.unset_in + missed_branches(found.joins.values(), joins)
-  Blame { set_by: labels_in_order(found.set_in), missing_in: labels_in_order(missing_in) }
+  found
 }
 
 // The parts of a history that a search has found so far.
@@ -279,8 +310,25 @@ pub spec fn labels<Label: Owned>(blame: Blame<Label>, role: Role) -> [Label] {
 
 // Whether the history holds a branch with this label responsible.
 pub spec fn History.names<Label: Key + Copy + Owned>(self, role: Role, label: Label) -> Bool {
+  @names_branch(role, label) or (role is :missing_in and @names_skip(label))
+}
+
+// The same, but leaving out the branches that skip loops.
+pub spec fn History.names_branch<Label: Key + Copy + Owned>(
+  self,
+  role: Role,
+  label: Label,
+) -> Bool {
   @names_itself(role, label)
-    or (self is :joined(join) and any source in join.sources { source.names(role, label) })
+    or (self is :joined(join) and any source in join.sources { source.names_branch(role, label) })
+}
+
+// Whether this is a join of just that history, which shares its number with no other key.
+pub spec fn History.is_join_of_one(self, source: History<Label>, number: Int) -> Bool {
+  self is :joined(join)
+    and join.number == number
+    and join.first_number == number
+    and identical(join.sources, [source])
 }
 
 // The finishing branches of the join that made the history, if any.
@@ -339,7 +387,9 @@ pub spec fn History.is_listed<Label: Key + Copy + Owned>(self, joins: [History<L
     join.number < joins.size
       and identical(joins[join.number], self)
       and join.shares_branches(joins)
-      and every source in join.sources { source.is_listed(joins) }
+      and every source in join.sources {
+        source.is_listed(joins) and if source is :joined(earlier) { earlier.number < join.number }
+      }
   } else {
     true
   }

@@ -3,7 +3,7 @@
 
 import ./ends { End, are_made_from, is_made_from }
 import ./finished { Fact, history_of }
-import ./history { History, stays_listed }
+import ./history { Branch, History, stays_listed }
 
 pub type JoinLog<K: Key + Copy + Owned, V: Copy + Owned, Label: Key + Copy + Owned> {
   pub readonly count: Size,
@@ -27,20 +27,50 @@ internal fn JoinLog.add(
   @append(joined.size, proof_only(joined.values().map(fact => fact.history)))
 }
 
-// Returns the same status and blame, for a key that hasn't just been through a loop's pass. Only a
-// fact that has gets a new join, so a chain of copies adds one at most.
-internal fn JoinLog.hide_pass(edit self, take fact: Fact<V, Label>) -> Fact<V, Label> {
+// Returns the same status and blame, for a key that no loop's skip has just been spared for. Only a
+// fact that says otherwise gets a new join, so a chain of copies adds one at most.
+internal fn JoinLog.forget_pass(edit self, take fact: Fact<V, Label>) -> Fact<V, Label> {
   proved require fact.history.is_listed(@histories)
   claim identical(result.status, (old fact).status)
     and result.history.names_same((old fact).history)
-  claim every label: Label { not result.history.is_after_pass(label) }
+  claim every label: Label { not result.history.spares(label) }
   claim result.history.is_listed(@histories) and @extends(old self)
 
-  if not (fact.history is :joined(join) and join.is_pass) { return fact }
-  hidden = fact.joined_alone(@count)
-  proof stays_listed((old fact).history, @histories, [hidden.history])
-  @append(1, proof_only([hidden.history]))
-  hidden
+  if not (fact.history is :joined(join) and join.skip is :spared(_) | :hidden(_)) { return fact }
+  alone = fact.joined_alone(@count)
+  @add_one(proof_only(alone.history), proof_only((old fact).history))
+  alone
+}
+
+// Returns the same status and blame, but without any skip that has this one's label. If that leaves
+// nobody to blame, it blames `body`.
+internal fn JoinLog.hide_skip(
+  edit self,
+  take fact: Fact<V, Label>,
+  take skip: Frozen<Branch<Label>>,
+  take body: Frozen<Branch<Label>>,
+) -> Fact<V, Label> {
+  proved require fact.status is :possibly_set(_) and fact.history.is_listed(@histories)
+  claim identical(result.status, (old fact).status)
+    and result.history.is_hiding((old fact).history, (old skip).label, old body)
+  claim result.history.is_listed(@histories) and @extends(old self)
+
+  hiding = fact.hiding(@count, skip, body, @histories)
+  @add_one(proof_only(hiding.history), proof_only((old fact).history))
+  hiding
+}
+
+// Records a join of just one history.
+fn JoinLog.add_one(
+  edit self,
+  history: ProofOnly<History<Label>>,
+  source: ProofOnly<History<Label>>,
+) {
+  proved require source.is_listed(@histories) and history.is_join_of_one(source, @count)
+  claim history.is_listed(@histories) and @extends(old self)
+
+  proof stays_listed(source, @histories, [history])
+  @append(1, proof_only([history]))
 }
 
 fn JoinLog.append(edit self, more: Size, added: ProofOnly<List<History<Label>>>) {

@@ -214,9 +214,9 @@ fn Points.join_key<K, V, Label, E>(
 
   offers = trail.offers(inherited)
   status = join_statuses(key, inherited?.status, trail.outcomes, offers, rule)
-  history = join_histories(joins, number, false, branches, inherited, trail.outcomes, excused)
+  history = join_histories(joins, number, :no_pass, branches, inherited, trail.outcomes, excused)
   proof blame_is_joined(
-    history, joins.count, number, false, @branches, inherited, trail.outcomes, spans, @ends, key,
+    history, joins.count, number, :no_pass, @branches, inherited, trail.outcomes, spans, @ends, key,
   )
   proof join_is_explained(status, history, @ends, key, false)
   Fact { status, history, origin: join_origins(number, inherited, offers) }

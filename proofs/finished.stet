@@ -69,7 +69,7 @@ spec fn is_merger<V: Owned, Label: Key + Copy + Owned>(
   history: History<Label>,
   first: Int,
   number: Int,
-  is_pass: Bool,
+  skip: Skip<Label>,
   branches: [Frozen<Branch<Label>>],
   inherited: Fact<V, Label>?,
   outcomes: [Outcome<V, Label>],
@@ -80,7 +80,7 @@ spec fn is_merger<V: Owned, Label: Key + Copy + Owned>(
     and join.first_number == first
     and join.number == number
     and identical(join.branches.value, branches)
-    and join.is_pass == is_pass
+    and identical(join.skip, skip)
     and (every at in 0..branches.size {
       are_over(join.missed, at)
         == (inherited is some(fact)
@@ -118,7 +118,7 @@ proof fn blame_is_joined<K: Key + Owned, V: Copy + Owned, Label: Key + Copy + Ow
   history: History<Label>,
   first: Int,
   number: Int,
-  is_pass: Bool,
+  skip: Skip<Label>,
   branches: [Frozen<Branch<Label>>],
   inherited: Fact<V, Label>?,
   outcomes: [Outcome<V, Label>],
@@ -126,12 +126,20 @@ proof fn blame_is_joined<K: Key + Owned, V: Copy + Owned, Label: Key + Copy + Ow
   ends: [End<K, V, Label>],
   key: K,
 ) {
-  require is_merger(history, first, number, is_pass, branches, inherited, outcomes, excused)
+  spec is_pass = skip is not :no_pass
+
+  require is_merger(history, first, number, skip, branches, inherited, outcomes, excused)
     and have_every_fact(outcomes, ends, key)
   require every at, end in ends {
-    are_over(excused, at)
-      == (end.touched.has(key)
-        or (is_pass and at == ends.size - 1 and skips_later_pass(branches, inherited)))
+    are_over(excused, at) == (end.touched.has(key) or (is_pass and at == ends.size - 1))
+  }
+
+  require if is_pass {
+    ends_with_skip(ends) and ends.last() is some(last) and match skip {
+      :blamed(branch) => last.is_of(branch) and not was_set_before(last, key)
+      :spared(branch) => last.is_of(branch) and was_set_before(last, key)
+      else => false
+    }
   }
 
   require branches.size == ends.size
@@ -184,7 +192,7 @@ proof fn join_is_explained<K: Key + Owned, V: Copy + Owned, Label: Key + Copy + 
   } by {
     prove end.touched.has(key)
       or status_of(end.facts, key) is :definitely_set(_)
-      or history_of(end.facts, key).is_after_pass(end.label)
+      or history_of(end.facts, key).spares(end.label)
       or blames(end, key, :missing_in, first_answerable(end), is_pass and at == ends.size - 1)
   }
 }

@@ -15,7 +15,20 @@ spec fn Found.has<Label: Key + Copy + Owned>(self, role: Role, label: Label) -> 
 }
 
 spec fn Found.is_listed<Label: Key + Copy + Owned>(self, joins: [History<Label>]) -> Bool {
-  every _, join in @joins { join.shares_branches(joins) }
+  every number, join in @joins {
+    History.joined(join).is_listed(joins) and join.number == number
+  }
+}
+
+// Whether the search has found all of the history, and no branch that it doesn't name.
+spec fn Found.is_all_of<Label: Key + Copy + Owned>(
+  self,
+  history: History<Label>,
+  joins: [History<Label>],
+) -> Bool {
+  @is_listed(joins) and @has_read(history) and @misses_nothing(joins, []) and every role: Role {
+    every label: Label { history.names_branch(role, label) or not @has(role, label) }
+  }
 }
 
 spec fn has_label<Label: Key + Copy + Owned>(
@@ -108,7 +121,7 @@ proof fn all_are_found<Label: Key + Copy + Owned>(
   require history.is_listed(joins) and found.has_read(history) and found.misses_nothing(joins, [])
   claim every role: Role {
     every label: Label {
-      if history.names(role, label) { found.has(role, label) }
+      if history.names_branch(role, label) { found.has(role, label) }
     }
   }
 
@@ -116,7 +129,7 @@ proof fn all_are_found<Label: Key + Copy + Owned>(
     prove every source in join.sources {
       every role: Role {
         every label: Label {
-          if source.names(role, label) { found.has(role, label) }
+          if source.names_branch(role, label) { found.has(role, label) }
         }
       }
     } by {

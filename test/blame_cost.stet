@@ -133,6 +133,29 @@ fn is_answer_blamed_on_every_way(map: Numbers, count: Int) -> Bool {
   map.blame(answer) == Blame { set_by: ways, missing_in: ["open"] + ways }
 }
 
+// Each loop copies a key to the next one, which was set before it, and then sets the first. So each
+// has a skip to hide. The answer may be a copy of any of them.
+fn chain_of_loops(edit map: Numbers, count: Int) {
+  for key in 0..count {
+    map.set(key + 1, 1)
+    loop {
+      map.fork("body")
+      map.copy_key(key, key + 1)
+      map.set(key, 1)
+      if not map.join_pass("skip {key}", larger) { break }
+    }
+
+    map.fork("if")
+    map.copy_key(key + 1, answer)
+    map.next_branch("else")
+    map.join(larger)
+  }
+}
+
+fn is_no_skip_blamed(map: Numbers, count: Int) -> Bool {
+  map.blame(count).missing_in == ["body"] and map.blame(answer).missing_in == ["body", "else"]
+}
+
 // The size doubles up to 100,000, so that slow code fails before it runs out of memory.
 fn timed(case: Str, walk: fn(edit Numbers, Int), ask: fn(Numbers, Int) -> Bool) {
   for halvings in reverse 0..6 {
@@ -154,6 +177,7 @@ fn main() {
   timed("a warning for each key", keys_before_points, is_each_missing_in_open)
   timed("copies after a block", copies_after_a_block, is_answer_missing_in_reads)
   timed("copies after a fork", copies_after_a_fork, is_answer_blamed_on_setters)
+  timed("a chain of loops", chain_of_loops, is_no_skip_blamed)
   for shape in Shape.all {
     timed(
       "{shape.name} that aren't blamed",

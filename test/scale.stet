@@ -249,6 +249,23 @@ fn copies_of_a_long_history(count: Int) -> Bool {
   map.blame(0).missing_in == [1] and map.blame(count - 1).missing_in.size == count
 }
 
+// Hiding a skip mustn't pay for the source's history, even if only skips are to blame for it.
+fn many_skips_to_hide(count: Int, skip_of: fn(Int) -> Int) -> Bool {
+  var map = Numbers.new()
+  for number in 0..count {
+    map.set(1, 1)
+    loop {
+      map.fork(-1)
+      map.copy_key(0, 1)
+      map.set(0, 1)
+      if not map.join_pass(skip_of(number), larger) { break }
+    }
+  }
+
+  missing_in = map.blame(1).missing_in
+  not missing_in.is_empty() and not missing_in.has(skip_of(count - 1))
+}
+
 // The size doubles up to half a million, so that slow code fails in minutes and not in hours.
 fn timed(case: Str, run: fn(Int) -> Bool) {
   for halvings in reverse 0..6 {
@@ -277,4 +294,6 @@ fn main() {
   timed("many ways through a cleanup", many_ways_through_a_cleanup)
   timed("chain of copies", chain_of_copies)
   timed("copies of a long history", copies_of_a_long_history)
+  timed("many skips to hide", count => many_skips_to_hide(count, number => number))
+  timed("one skip to hide many times", count => many_skips_to_hide(count, _ => 0))
 }

@@ -107,7 +107,10 @@ fn walk_loop(body: [Step], place: Str, edit map: Checked, edit answers: Answers)
   set_before = Name.all.filter(name => map.get(name) is :definitely_set(_))
   var unsettled: Answers = Map()
   while walk_pass(body, place, set_before, edit map, edit unsettled) {}
-  for _ in 0..copied_to(body).size { _ = walk_pass(body, place, set_before, edit map, edit unsettled) }
+  for _ in 0..copied_to(body).size {
+    _ = walk_pass(body, place, set_before, edit map, edit unsettled)
+  }
+
   _ = walk_pass(body, place, set_before, edit map, edit answers)
 }
 
