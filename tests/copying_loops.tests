@@ -115,3 +115,47 @@ test "inside the body, and for a failure out of it, the skip may stand for no pa
   map.next_handler("catch", larger)
   expect map.blame("y").missing_in == ["body", "skip"]
 }
+
+test "a loop goes on until a branch that unsets a copy's source is blamed for the copy" {
+  var map = Numbers.new()
+  set_if(edit map, ["a", "b"], "adult", "child")
+  repeat(edit map, body => {
+    body.copy_key("b", "a")
+    body.fork("logout")
+    body.unset("b")
+    body.next_branch("stay")
+    body.join(larger)
+  })
+
+  expect map.get("a") == :possibly_set(1) and map.blame("a").set_by == ["adult"]
+  expect map.blame("a").missing_in.sorted() == ["child", "logout", "skip", "stay"]
+}
+
+test "a loop goes on until blame has come through two copies" {
+  var map = Numbers.new()
+  set_if(edit map, ["a", "b"], "A", "B")
+  set_if(edit map, ["c"], "C", "D")
+  repeat(edit map, body => {
+    body.copy_key("b", "a")
+    body.copy_key("c", "b")
+  })
+
+  expect map.get("a") == :possibly_set(1)
+  expect map.blame("a") == Blame { set_by: ["A", "C"], missing_in: ["B", "D", "skip"] }
+}
+
+test "a loop that passes keys around a ring ends, with all of their blame on each" {
+  size = each(2, 3, 10, 60)
+  keys = List.filled_by(size, at => "{at}")
+  var map = Numbers.new()
+  for key in keys + ["spare"] { set_if(edit map, [key], key, "unset") }
+  repeat(edit map, body => {
+    body.copy_key(keys[0], "spare")
+    for at in 1..size { body.copy_key(keys[at], keys[at - 1]) }
+    body.copy_key("spare", keys[size - 1])
+  })
+
+  for key in keys {
+    expect map.blame(key) == Blame { set_by: keys, missing_in: ["unset", "skip"] }
+  }
+}
