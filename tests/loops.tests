@@ -103,27 +103,18 @@ fn walk(steps: [Step], branch: Str, loop_depth: Size?, edit map: Checked, edit a
   }
 }
 
+// The pass that's reported comes after one that found no change, so it has to leave all as it was.
 fn walk_loop(body: [Step], place: Str, edit map: Checked, edit answers: Answers) {
   set_before = Name.all.filter(name => map.get(name) is :definitely_set(_))
   var unsettled: Answers = Map()
   while walk_pass(body, place, set_before, edit map, edit unsettled) {}
-  for _ in 0..copied_to(body).size {
-    _ = walk_pass(body, place, set_before, edit map, edit unsettled)
-  }
-
+  settled = answer(map)
   _ = walk_pass(body, place, set_before, edit map, edit answers)
-}
-
-// Returns the targets of the copies in the steps, however deeply they're nested.
-fn copied_to(steps: [Step]) -> Set<Name> {
-  Set.of(steps.flat_map(step => match step {
-    :copy_key(_, target) => [target]
-    :choose(if_so, if_not) => copied_to(if_so + if_not).keys()
-    :repeat(body) => copied_to(body).keys()
-    :guard(block) =>
-      copied_to(block.body + block.handlers.join([]) + (block.cleanup else [])).keys()
-    else => []
-  }))
+  for at, latest in answer(map) {
+    expect latest.status == settled[at].status
+    expect Set.of(latest.blame.set_by) == Set.of(settled[at].blame.set_by)
+    expect Set.of(latest.blame.missing_in) == Set.of(settled[at].blame.missing_in)
+  }
 }
 
 // Returns whether the pass changed anything. `set_before` has the names that were definitely set
@@ -393,6 +384,16 @@ test "they also agree where keys are copied" (seed: u32) {
   var rng = random.new(seed)
   for _ in 0..10 {
     compare(draw_copying_steps(edit rng, 2) + draw_copying_steps(edit rng, 2))
+  }
+}
+
+// Here every name starts with the same status and value, so it's mostly blame that changes.
+test "they also agree where a loop that copies has only blame left to settle" (seed: u32) {
+  var rng = random.new(seed)
+  for _ in 0..10 {
+    var start = Name.all.map(name => Step.choose([:set(name, 3)], []))
+    if rng.below(2) == 0 { start.push(:set(Name.all[rng.below(3)], 3)) }
+    compare(start + [:repeat(draw_copying_steps(edit rng, rng.below(3)))])
   }
 }
 
