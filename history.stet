@@ -84,6 +84,10 @@ internal fn History.join<Label: Key + Copy + Owned>(
   }
 
   for source in sources { cause = cause.along_with(source.cause()) }
+
+  // A map may keep millions of these.
+  missed.shrink_to_fit()
+  sources.shrink_to_fit()
   :joined(Frozen.of(Join { number, first_number, branches, missed, skip, cause, sources }))
 }
 
