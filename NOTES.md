@@ -1,14 +1,14 @@
 # Notes
 
 ## Open questions
-- Should a loop go on until its blame settles? Each pass may take blame just one copy further, but rule 5 has the loop helper report only statuses and values. Here it still does, and README.md says how many more passes to walk.
+- What should a loop report if an inner loop has the skip label of an earlier one, as when a function is walked before the loop and again in it? Say that `a` is set, a loop with the skip "S" unsets it, and a second loop's body has that loop again. The second's first pass reports no change, but walking it again adds "S" to `a`'s blame, against rule 5. The ticket also says that a loop which doesn't copy reports exactly as before, so it still does, and README.md asks for a label for each place that a loop is walked from.
 
 ## Rules that must always hold
 1. A key is definitely set after a join exactly when every finishing branch has it definitely set. It's unset exactly when they all have it unset, and otherwise it's possibly set.
 2. Nothing that I do in a dead branch shows after the join. A jump or a failure point from before it died isn't taken back.
 3. A branch never sees another's edits, however deeply the forks nest.
 4. My joining function is never called for a key that no branch touched, and such a key comes out as it went in.
-5. The loop helper says that a pass changed a key's status or value exactly when it did.
+5. The loop helper reports a change if a pass changed a key's status or value, and otherwise only if its body copied a key. Once it reports none, walking the pass again changes no status or value, and adds no branch to any key's blame.
 6. If a key is only possibly set, I'm told a branch that goes without it, and no branch is blamed wrongly. A cleanup is never blamed for a key that it only passed through.
 7. Forking, joining, ending a loop's pass and jumping take time for the keys that the branches touched, and not for the rest of the map.
 8. In a handler, in a cleanup's walk and after a block, a key is definitely set exactly when every way that gets there has it set, and unset exactly when none has.

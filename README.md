@@ -39,7 +39,7 @@ The map is always in one branch, which is the one that it reads and edits, so yo
 | `next_branch(label)` | Ends that branch, and enters another that starts from the map as it was at the fork. |
 | `mark_dead()` | Says that the current branch never finishes, as after a `return`. `is_dead` reads the mark. |
 | `join(rule)` | Ends the last branch, joins those that finish, and returns the keys that they touched. |
-| `join_pass(label, rule)` | Joins a loop's body with a branch that skips it, and returns whether anything changed. |
+| `join_pass(label, rule)` | Joins a loop's body with a branch that skips it, and returns whether to walk another pass. |
 | `jump_to_join(depth, label)` | Sends the current branch to the join of a fork around it, as a `break` does. |
 | `depth()` | Returns the number of open forks and blocks. |
 | `begin_block(label, has_handlers, has_cleanup)` | Starts a guarded block, and enters its body. Both flags are false if they're left out. |
@@ -90,11 +90,11 @@ loop {
 
 This ends once a pass changes no key's status or value, so the values have to stop growing at some point. They're compared with `==`, so a loop that makes a NaN may never end, and a change from 0.0 to -0.0 is missed. If your values hold floats, give their type an `is Equal` that compares the floats' `bits()`.
 
-A change in blame doesn't count, so the last pass may not have seen what the rest of the body adds to it. If you read `blame` inside the body, or jump from there to somewhere past the loop's end, as for a `return`, walk one more pass after `join_pass` returns false, and report that one. The demo does so. It can double the work for each level of nested loops.
+Once a pass reports no change, the blame after the loop is whole, and walking the body again would change nothing. Each pass may take blame just one copy further, so one whose body copies a key may report a change though no status or value changed. The loop still ends.
 
-Copies need more passes than that, since each pass may take blame just one copy further, even when no value changes. If you need all of the blame, inside the loop or after it, first walk one extra pass for each key that the body copies to, and then the one that you report. Statuses and values don't need those.
+The last pass may not have seen what the rest of the body adds to the blame. If you read `blame` inside the body, or jump from there to somewhere past the loop's end, as for a `return`, walk one more pass after `join_pass` returns false, and report that one. The demo does so. It can double the work for each level of nested loops.
 
-Give every pass of a loop the same label for the branch that skips it, and give each loop its own. After the loop, that branch is then only blamed for a key that may have been missing before it, whatever the body unsets or copies. If that would leave nobody to blame for a copy, the loop's body is blamed.
+Give every pass of a loop the same label for the branch that skips it, and give each loop its own. A loop that you walk from two places, as in a function that's called twice, needs a label for each. After the loop, that branch is then only blamed for a key that may have been missing before it, whatever the body unsets or copies. If that would leave nobody to blame for a copy, the loop's body is blamed.
 
 Inside the body, and for a jump or a failure out of it, the skip may also stand for "no pass yet". If a body copies `x` to `y` and then sets `x`, the skip may be blamed there for `y`, even though `y` was set before the loop.
 
@@ -187,6 +187,8 @@ A failure point takes time for the edits since its block's last point, so a body
 
 A jump takes time for the forks that it leaves, and copies every key that has been touched on the way from its target's fork to it. The copies are kept until that join. So one branch that sets 4,000 keys, and may jump out after each, makes 8 million of them, which takes a few seconds and up to 1 GB. That goes for a jump through a cleanup too.
 
+To tell whether blame has settled, a pass looks only at the keys that it both touched and made a copy of, and mostly at just what it added to their blame. So 100,000 loops that copy, or one loop with 100,000 copies, take under a second. Two kinds of loop are quadratic. If each key is copied before the next one is copied to it, blame moves one key in each pass, so a chain of 2,000 takes about 5 s and 700 MB. And if a large body mixes the blame of most of its keys, each one's is read in full, so 2,000 decisions that copy among 200 keys take half a second, and 10,000 among 1,000 take a minute. Where that reading would take too long, the loop gets a pass for each key that it touches and copies both to and from, and three more.
+
 To answer `blame`, a key keeps a record of each join that it has been through since it was last set or unset, and a copy shares its source's records. Each call reads all of those records again, however few labels it returns, but takes no time for their branches or points that aren't blamed. A warning for each of 100,000 keys, in a handler with as many points, takes under 0.1 s in all. It reads a branch or a point just once, however many of that join's keys were copied to this one, so one call costs about as much as walking the script did, at most. One call after 10,000 decisions that touch the key takes about a millisecond, but a call after each of them takes 5 to 10 s in all. So ask for blame only when you have something to report. `keys` takes time for the whole map, which still holds each key that has been unset. If you set and unset 100,000 keys in turn and call `keys` for each, that takes about 8 s.
 
 ## What's proved
@@ -200,7 +202,7 @@ About a key's status and value:
 - Whatever a branch does, and however deeply it nests, the next branch gets each key's status and value as they were at the fork.
 - The rule is never called for a key that no finishing branch touched, and such a key keeps its status, value and blame.
 - A jump from a live branch adds one finishing branch to its target, with every key as it is at the jump, unless a cleanup lies between. A jump from a dead one adds nothing.
-- `join_pass` returns true exactly when some key's status or value differs from before the pass, going by `==`.
+- `join_pass` returns true if some key's status or value differs from before the pass, going by `==`. Otherwise it returns false, unless the body made a copy of a key that it also touched.
 - If the rule fails, each key has the status, value and blame that it had at the fork. The outer forks keep their finishing branches, including any that jumped there.
 - After a copy, the target has the status and value that the source had, and no other key's status, value or blame has changed. Only the target is touched, and copying a key onto itself changes nothing at all.
 - `keys` lists exactly the keys that aren't unset.
@@ -239,7 +241,7 @@ The proofs are checked for maps whose keys, values and labels are Ints, with any
 - That the rule isn't called for a key with only one value. The proofs only say that the key gets that value.
 - The order of the lists that `blame`, `keys` and `join` return, and that none has an item twice.
 - That joining gives the same statuses as following every way through a script. The main test compares the package with a model that does, on generated scripts with copies, dead branches, jumps and rules that fail.
-- That a whole loop settles on the statuses that its ways give, that nobody is blamed unless such a way goes through their branch, and that after the extra passes given above, blame names every branch whose edit may be the last. tests/loops.tests checks those on generated scripts with nested loops, jumps and copies. It counts any way that hasn't had a pass yet as skipping the loop, but also checks that no pass blames its skip for a key that was definitely set before the loop.
+- That a whole loop settles on the statuses that its ways give, that nobody is blamed unless such a way goes through their branch, that walking a settled loop again changes no status, value or blame, and that after the one more pass given above, blame names every branch whose edit may be the last. tests/loops.tests checks those on generated scripts with nested loops, jumps and copies. It counts any way that hasn't had a pass yet as skipping the loop, but also checks that no pass blames its skip for a key that was definitely set before the loop.
 - The values and the blame that a block's own joins give, the order of the rule's calls there and of the walks, and that a walk carries the right points and jumps. The main test compares each of those with the model, on generated scripts with blocks, and tests/loops.tests follows every way through blocks and loops that nest in one another.
 - That a block's calls are accepted whenever they're in order, and refused whenever they aren't, apart from ending it with a walk due.
 - Speed. test/scale.stet runs half a million joins, loops, jumps, failed joins, failure points, blocks and copies in very large, wide and deep maps, against a time limit.

@@ -160,6 +160,45 @@ pub spec fn has_joined_blame<K: Key + Owned, V: Copy + Owned, Label: Key + Copy 
     }
 }
 
+// Whether the history of a loop's pass names no skip with the label of its last branch, and
+// otherwise just those that the branches hold responsible. If that's nobody, it names the body or
+// one of them.
+pub spec fn has_blame_without_skip<K: Key + Owned, V: Copy + Owned, Label: Key + Copy + Owned>(
+  history: History<Label>,
+  ends: [End<K, V, Label>],
+  key: K,
+  body: Frozen<Branch<Label>>,
+) -> Bool {
+  opaque
+  ends.last() is some(skip)
+    and history.spares(skip.label)
+    and not history.names_skip(skip.label)
+    and every role: Role {
+      every label: Label {
+        if is_blamed_by_pass(ends, key, role, label) {
+          history.names(role, label) or (role is :missing_in and label == skip.label)
+        } else {
+          not history.names(role, label)
+            or (role is :missing_in
+              and (every other: Label {
+                other == skip.label or not is_blamed_by_pass(ends, key, role, other)
+              })
+              and (answers_for(body.label, body.carried, label)
+                or any end in ends { answers_for(end.label, end.carried, label) }))
+        }
+      }
+    }
+}
+
+spec fn is_blamed_by_pass<K: Key + Owned, V: Copy + Owned, Label: Key + Copy + Owned>(
+  ends: [End<K, V, Label>],
+  key: K,
+  role: Role,
+  label: Label,
+) -> Bool {
+  any at, end in ends { blames(end, key, role, label, at == ends.size - 1) }
+}
+
 // A branch passes on the blame that the key had at its end. It's to blame itself if it left the key
 // alone, and so may be without it, unless it skips a loop that the key was definitely set before. A
 // cleanup's walk leaves that blame to the points or jumps that it carries.

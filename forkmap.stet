@@ -9,10 +9,10 @@ pub module
 
 part blocks, block_specs
 
-import ./copy_log { CopyLog }
+import ./copy_log { Change, CopyLog, Pass }
 import ./ends {
   End, are_made_from, has_joined_blame, has_joined_value, is_join_of, is_made_from,
-  keeps_lone_value,
+  has_blame_without_skip, keeps_lone_value, was_set_before,
 }
 import ./finished { Fact, Finished, Points, fact_of, history_of, is_accounted_for, status_of }
 import ./history { Branch, Carried, History, Role, answerable, labels }
@@ -46,7 +46,7 @@ pub type ForkMap<K: Key + Copy + Owned, V: Copy + Owned, Label: Key + Copy + Own
   // Counts the branches that have been entered and the edits that have been made, to number them.
   step_count: Size,
   joins: JoinLog<K, V, Label>,
-  copies: CopyLog<K>,
+  copies: CopyLog<K, Label>,
   // Whether nothing that enters the current branch gets to its end.
   pub readonly is_dead: Bool,
 }
@@ -167,7 +167,7 @@ pub fn ForkMap.copy_key(edit self, source: K, target: K) {
   if source == target { return }
   fact = fact_of(@known.entries, source)
   step = @next_step()
-  if @depth() > 0 and not @is_dead { @copies.add(target, step) }
+  if @depth() > 0 and not @is_dead { @copies.add(source, target, fact.history, step) }
   if fact.is_unaccounted_for() { return @unset(target) }
   @known.put(target, @joins.forget_pass(fact.copied(step)))
 }
@@ -348,8 +348,9 @@ pub fn ForkMap.join<K, V, Label, E>(edit self, rule: fn(K, V, V) -> V fails E) -
 
 // Ends a pass through a loop whose body is the innermost fork. The body may not run, so this joins
 // it with an empty branch, which has the label `skipped`. Returns whether that changed any key's
-// status or value. If not, another pass would find no new status or value either. But this one may
-// have added to the blame, so take one more if the body reads blame or jumps past the loop's end.
+// status or value, or another pass might copy some new blame. If not, another pass would change no
+// status, value or blame. But the body may not have seen all of the blame yet, so take one more if
+// it reads blame, or jumps or fails past the loop's end.
 //
 //     loop {
 //       map.fork("loop body")
@@ -369,8 +370,15 @@ pub fn ForkMap.join_pass<K, V: Copy + Owned + Equal, Label, E>(
   spec finishing = (old self).finishing() + [(old self).skipping(old skipped)]
   claim @depth() == (old self).depth() - 1 and @keeps_forks(@depth(), old self)
   claim identical(@blocks, old @blocks)
-  claim if succeeds {
-    result == any key: K { @get(key) != (old self).at_fork(key) }
+
+  // It reports every change of a status or a value. It only reports one besides if the body has
+  // made a copy of a key that it also touched.
+  claim if succeeds and any key: K { @get(key) != (old self).at_fork(key) } { result }
+  claim if succeeds and result {
+    any key: K {
+      @get(key) != (old self).at_fork(key)
+        or ((old self).will_join(key) and (old self).has_copied(key))
+    }
   }
 
   claim every key: K {
@@ -381,7 +389,14 @@ pub fn ForkMap.join_pass<K, V: Copy + Owned + Equal, Label, E>(
     if fails or not (old self).will_join(key) {
       identical(@history(key), (old self).history_at_fork(key))
     } else {
-      @is_dead or has_joined_blame(@history(key), finishing, key, is_pass: true)
+      @is_dead
+        or if (old self).has_copied_to(key)
+            and @get(key) is :possibly_set(_)
+            and was_set_before((old self).skipping(old skipped), key) {
+              has_blame_without_skip(@history(key), finishing, key, (old self).innermost().current)
+            } else {
+              has_joined_blame(@history(key), finishing, key, is_pass: true)
+            }
     }
   }
 
@@ -418,6 +433,7 @@ pub fn ForkMap.join_pass<K, V: Copy + Owned + Equal, Label, E>(
   joined = fork.finished.join(@joins, @known.entries, rule, is_pass: true)
   has_changed = joined.any((key, fact) => fact.status != @get(key))
   spec changes = joined
+  sources = if has_changed { [] } else { @copied_sources(fork) }
   @put_joined(joined, proof_only(fork.finished.ends))
   prove every key: K {
     if (old self).will_join(key) {
@@ -426,7 +442,33 @@ pub fn ForkMap.join_pass<K, V: Copy + Owned + Equal, Label, E>(
   }
 
   @hide_skip(skip, fork)
-  has_changed
+  has_changed or @needs_pass(skip, fork.first_step, sources)
+}
+
+// Returns each key that this pass both touched and made a copy of, with the history that it has.
+fn ForkMap.copied_sources(self, pass: Fork<K, V, Label>) -> List<(K, History<Label>)> {
+  keys = pass.finished.touched_keys().filter(key => @copies.has_source(key, pass.first_step))
+  keys.map(key => (key, fact_of(@known.entries, key).history))
+}
+
+// `sources` is what `copied_sources` returned before the pass was joined.
+fn ForkMap.needs_pass(
+  edit self,
+  skip: Frozen<Branch<Label>>,
+  first_step: Size,
+  sources: [(K, History<Label>)],
+) -> Bool {
+  claim identical(self, ForkMap { ..old self, copies: @copies })
+  claim if sources.is_empty() { not result }
+
+  changes = sources.map(((key, before)) => Change {
+    key,
+    before,
+    after: fact_of(@known.entries, key).history,
+  })
+
+  pass = Pass { depth: @depth(), skipped: skip.label, first_step, last_step: skip.number }
+  @copies.needs_pass(pass, changes)
 }
 
 // Takes the skip out of the blame of each key that this pass copied to, if it was definitely set
@@ -683,6 +725,16 @@ spec fn ForkMap.has_touched(self, key: K) -> Bool { @known.was_put(@depth() - 1,
 // Whether a finishing branch of the innermost fork has touched the key.
 pub spec fn ForkMap.will_join(self, key: K) -> Bool {
   @depth() > 0 and (@innermost().finished.has_touched(key) or (not @is_dead and @has_touched(key)))
+}
+
+// Whether a live branch has made a copy of the key since the innermost fork was made.
+pub spec fn ForkMap.has_copied(self, key: K) -> Bool {
+  @depth() > 0 and @copies.has_source(key, @innermost().first_step)
+}
+
+// Whether one has copied another key to it.
+spec fn ForkMap.has_copied_to(self, key: K) -> Bool {
+  @depth() > 0 and @copies.has_target(key, @innermost().first_step)
 }
 
 // Whether no branch has touched the key in any open fork or block but the outermost `count`.

@@ -159,3 +159,13 @@ test "a loop that passes keys around a ring ends, with all of their blame on eac
     expect map.blame(key) == Blame { set_by: keys, missing_in: ["unset", "skip"] }
   }
 }
+
+test "a loop that copies only takes another pass if a source's blame has grown" {
+  var map = Numbers.new()
+  set_if(edit map, ["x", "y"], "adult", "child")
+  expect repeat(edit map, body => body.copy_key("x", "y")) == 1
+  map.set("x", 2)
+  map.set("y", 2)
+  expect repeat(edit map, copy_then_set) == 2
+  expect repeat(edit map, copy_then_set) == 1
+}

@@ -467,13 +467,16 @@ fn take_step(edit map: Checked, edit model: Model, label: Int, step: Step) {
 
       at_fork = Model { branch: model.decisions[map.depth() - 1].before }
       before = Name.all.map(name => at_fork.status(name))
+      has_copied = not model.decisions[map.depth() - 1].copied_to.is_empty()
       touched = model.join_pass(label, skipped)
       has_changed = map.join_pass(skipped, (name, a, b) => {
         expect touched.has(name)
         a | b
       })
 
-      expect has_changed == (Name.all.map(name => model.status(name)) != before)
+      // loops.tests checks the answer of a pass that copies, and may have changed only blame.
+      are_statuses_same = Name.all.map(name => model.status(name)) == before
+      if not (has_copied and are_statuses_same) { expect has_changed == not are_statuses_same }
     }
     :refused_join => if is_in_fork {
       var has_failed = false
