@@ -430,7 +430,7 @@ pub fn ForkMap.join_pass<K, V: Copy + Owned + Equal, Label, E>(
   prove @is_dead or identical(fork.finished.ends, finishing)
   prove identical(fork.finished.start, (old self).innermost().finished.start)
   prove every key: K { fork.finished.has_touched(key) == (old self).will_join(key) }
-  joined = fork.finished.join(@joins, @known.entries, rule, is_pass: true)
+  joined = fork.finished.join(@joins, @known.entries, rule, is_pass: not @is_dead)
   has_changed = joined.any((key, fact) => fact.status != @get(key))
   spec changes = joined
   sources = if has_changed { [] } else { @copied_sources(fork) }

@@ -3,7 +3,7 @@
 // A join links to the histories that it merges, and doesn't list their branches. Lists would be
 // copied again at each decision that touches the key, which takes quadratic time in a long script.
 
-part skips, proofs/history
+part skips, proofs/history, proofs/skips
 
 import ./spans { Span, are_over, merged }
 
@@ -74,6 +74,13 @@ internal fn History.join<Label: Key + Copy + Owned>(
   proved require skip is not :hidden(_) and every source in sources { source.has_true_cause() }
   proved require every span in missed { 0 <= span.start < span.end <= branches.value.size }
   claim result.has_true_cause()
+  claim result is :joined(join)
+    and join.number == number
+    and join.first_number == first_number
+    and identical(
+      (join.branches, join.missed, join.skip, join.sources),
+      (old branches, old missed, old skip, old sources),
+    )
 
   var cause: Cause<Label> = if not missed.is_empty() {
     :branch
@@ -83,12 +90,19 @@ internal fn History.join<Label: Key + Copy + Owned>(
     :nobody
   }
 
-  for source in sources { cause = cause.along_with(source.cause()) }
+  for at, source in sources {
+    invariant cause.sums_up(not missed.is_empty(), skip, sources[..at])
+
+    cause = cause.along_with(source.cause())
+  }
 
   // A map may keep millions of these.
   missed.shrink_to_fit()
   sources.shrink_to_fit()
-  :joined(Frozen.of(Join { number, first_number, branches, missed, skip, cause, sources }))
+  history: History<Label> =
+    :joined(Frozen.of(Join { number, first_number, branches, missed, skip, cause, sources }))
+  proof cause_is_true(history)
+  history
 }
 
 // Returns a join of just this history, which has no branches of its own and doesn't end a pass.
@@ -136,8 +150,15 @@ internal fn without_repeats<Label: Key + Copy + Owned>(
   var seen = Set<Identity<Label>>(), kept = List<History<Label>>()
   for at, history in histories {
     invariant stand_for(kept, histories[..at])
+    invariant every other in kept { other.is_listed(joins) }
     invariant every identity in seen {
       any other in kept { other.identity() == identity }
+    }
+
+    prove every other in kept {
+      other.identity() != history.identity() or other.names_same(history)
+    } by {
+      identity_tells(other, history, joins)
     }
 
     if seen.add(history.identity()) { kept.push(history) }

@@ -67,7 +67,11 @@ internal fn History.hiding<Label: Key + Copy + Owned>(
 
   cause = @cause_without(skip.label, joins)
   is_body_blamed = cause is :nobody
-  :joined(Frozen.of(Join {
+  spec before = self
+  spec skipped = skip.label
+  spec blamed = body
+  spec left = cause
+  history: History<Label> = :joined(Frozen.of(Join {
     number,
     first_number: number,
     branches: Frozen.of([body]),
@@ -76,6 +80,9 @@ internal fn History.hiding<Label: Key + Copy + Owned>(
     cause: if is_body_blamed { :branch } else { cause },
     sources: [self],
   }))
+
+  proof skip_is_hidden(history, before, skipped, blamed, left)
+  history
 }
 
 // Returns what the cause would be if no skip with this label were blamed.
@@ -85,10 +92,7 @@ fn History.cause_without<Label: Key + Copy + Owned>(
   joins: ProofOnly<List<History<Label>>>,
 ) -> Cause<Label> {
   proved require @is_listed(joins) and @has_true_cause()
-  claim (result is :branch) == (@cause() is :branch)
-  claim result is :branch or every label: Label {
-    result.allows_skip(label, label != skipped and @names_skip(label))
-  }
+  claim result.is_true_without(self, skipped)
 
   match @cause() {
     :one_skip(skip) if skip.label == skipped => :nobody
@@ -114,16 +118,25 @@ fn History.blamed_skips<Label: Key + Copy + Owned>(
   claim every label: Label { has_label(result, label) == @names_skip(label) }
 
   var hidden = Hidden<Label> { first_skips: first_skips(found.joins) }
+  proof sources_are_found(found, joins)
+  prove hidden.knows_firsts(found.joins) by { firsts_are_known(hidden, found.joins) }
+  prove self is not :joined(_) or is_among(self, found.joins)
   if hidden.first_skips.is_empty() { return [] }
-  hidden.add(self, Set())
+  hidden.add(self, Set(), proof_only(found.joins))
 
   var skips = List<Frozen<Branch<Label>>>(), latest_first = found.joins.values()
   latest_first.sort_by_int(join => -join.number)
-  for join in latest_first {
-    var labels = hidden.labels.swap_remove(join.number) else continue
-    if join.skip is :hidden(skip) { labels.add(skip.label) }
-    if join.skip is :blamed(skip) and not labels.has(skip.label) { skips.push(skip) }
-    for source in join.sources { hidden.add(source, labels) }
+  for at, join in latest_first {
+    invariant hidden.knows_firsts(found.joins)
+    invariant every number, _ in hidden.labels {
+      any i in at..latest_first.size { latest_first[i].number == number }
+    }
+
+    invariant every label: Label {
+      @names_skip(label) == (has_label(skips, label) or hidden.leads_to(label, found.joins))
+    }
+
+    if hidden.read(join, proof_only(found.joins)) is some(skip) { skips.push(skip) }
   }
 
   skips
@@ -134,9 +147,7 @@ fn History.blamed_skips<Label: Key + Copy + Owned>(
 fn first_skips<Label: Key + Copy + Owned>(
   found: Map<Size, Frozen<Join<Label>>>,
 ) -> Map<Label, Size> {
-  claim every number, join in found {
-    if join.skip is :blamed(skip) { result.get(skip.label) is some(first) and first <= number }
-  }
+  claim has_firsts(result, found)
 
   var firsts = Map<Label, Size>()
   for number, join in found {
@@ -154,9 +165,67 @@ type Hidden<Label: Key + Copy + Owned> {
   labels: Map<Size, Set<Label>> = Map(),
 }
 
+// Passes the ways to a join on to its sources. Returns its skip, if any of them leaves that blamed.
+fn Hidden.read(
+  edit self,
+  join: Frozen<Join<Label>>,
+  found: ProofOnly<Map<Size, Frozen<Join<Label>>>>,
+) -> Frozen<Branch<Label>>? {
+  proved require identical(found.get(join.number), some(join))
+  proved require have_their_sources(found) and @knows_firsts(found)
+  claim identical(@first_skips, old @first_skips)
+  claim every number, _ in @labels {
+    number != join.number
+      and ((old @labels).has(number) or (number < join.number and found.has(number)))
+  }
+
+  claim every label: Label {
+    (old self).leads_to(label, found)
+      == ((result is some(skip) and skip.label == label) or @leads_to(label, found))
+  }
+
+  var labels = try @labels.swap_remove(join.number)
+  if join.skip is :hidden(skip) { labels.add(skip.label) }
+  spec others = self
+  for at, source in join.sources {
+    invariant identical(@first_skips, old @first_skips)
+    invariant every number, _ in @labels {
+      others.labels.has(number) or (number < join.number and found.has(number))
+    }
+
+    invariant every label: Label {
+      @leads_to(label, found)
+        == (others.leads_to(label, found)
+          or (not labels.has(label)
+            and any other in join.sources[..at] { other.names_skip(label) }))
+    }
+
+    @add(source, labels, found)
+  }
+
+  if join.skip is :blamed(skip) and not labels.has(skip.label) { skip } else { none }
+}
+
 // Adds a way to a history, which hides these labels. A label is dropped once the way is past its
 // first skip, or else a chain of loops would gather all of theirs.
-fn Hidden.add(edit self, history: History<Label>, labels: Set<Label>) {
+fn Hidden.add(
+  edit self,
+  history: History<Label>,
+  labels: Set<Label>,
+  found: ProofOnly<Map<Size, Frozen<Join<Label>>>>,
+) {
+  proved require (history is not :joined(_) or is_among(history, found)) and @knows_firsts(found)
+  claim identical(@first_skips, old @first_skips)
+  claim every number, _ in @labels {
+    (old @labels).has(number) or (history is :joined(join) and join.number == number)
+  }
+
+  claim every label: Label {
+    @leads_to(label, found)
+      == ((old self).leads_to(label, found)
+        or (not labels.has(label) and history.names_skip(label)))
+  }
+
   :joined(join) = history else return
   if edit @labels.get(join.number) is some(earlier) {
     earlier.retain(label => labels.has(label))
@@ -175,18 +244,9 @@ pub spec fn History.names_skip<Label: Key + Copy + Owned>(self, label: Label) ->
       or any source in join.sources { source.names_skip(label) })
 }
 
-// Whether the cause, which isn't a branch, allows for a skip with this label being blamed or not.
-spec fn Cause.allows_skip<Label: Key + Copy + Owned>(self, label: Label, is_blamed: Bool) -> Bool {
-  match self {
-    :nobody | :branch => not is_blamed
-    :one_skip(skip) => is_blamed == (label == skip.label)
-    :several_skips(skip) => is_blamed or label != skip.label
-  }
-}
-
 pub spec fn History.has_true_cause<Label: Key + Copy + Owned>(self) -> Bool {
   opaque
-  (@cause() is :branch) == (any label: Label { @names_branch(:missing_in, label) })
+  (@cause() is :branch) == @names_any_branch()
     and (@cause() is :branch
       or every label: Label { @cause().allows_skip(label, @names_skip(label)) })
 }
