@@ -441,12 +441,32 @@ pub fn ForkMap.join_pass<K, V: Copy + Owned + Equal, Label, E>(
     }
   }
 
+  spec before = self
   @hide_skip(skip, fork)
+  prove every key: K {
+    if (old self).will_join(key) and not @is_dead {
+      if (old self).has_copied_to(key) and @get(key) is :possibly_set(_) and was_set_before(end, key) {
+        has_blame_without_skip(@history(key), finishing, key, fork.current)
+      } else {
+        has_joined_blame(@history(key), finishing, key, is_pass: true)
+      }
+    }
+  } by {
+    prove has_joined_blame(before.history(key), finishing, key, is_pass: true)
+    if (old self).has_copied_to(key) {
+      blame_loses_skip(fork, @history(key), before.history(key), @get(key), end, key)
+    }
+  }
+
   has_changed or @needs_pass(skip, fork.first_step, sources)
 }
 
 // Returns each key that this pass both touched and made a copy of, with the history that it has.
 fn ForkMap.copied_sources(self, pass: Fork<K, V, Label>) -> List<(K, History<Label>)> {
+  claim result.is_empty() or any key: K {
+    pass.finished.has_touched(key) and @copies.has_source(key, pass.first_step)
+  }
+
   keys = pass.finished.touched_keys().filter(key => @copies.has_source(key, pass.first_step))
   keys.map(key => (key, fact_of(@known.entries, key).history))
 }
@@ -474,17 +494,53 @@ fn ForkMap.needs_pass(
 // Takes the skip out of the blame of each key that this pass copied to, if it was definitely set
 // before the loop.
 fn ForkMap.hide_skip(edit self, skip: Frozen<Branch<Label>>, pass: Fork<K, V, Label>) {
-  for key in pass.finished.touched_keys() {
-    if not @copies.has_target(key, pass.first_step) { continue }
-    fact = fact_of(@known.entries, key)
-    if fact.status is :possibly_set(_) and fact.history.spares(skip.label) {
-      @known.put(key, @joins.hide_skip(fact, skip, pass.body_without(key)))
+  claim identical(self, ForkMap { ..old self, known: @known, joins: @joins })
+  claim every key: K { identical(@get(key), (old self).get(key)) }
+  claim every key: K {
+    if pass.finished.has_touched(key) and @copies.has_target(key, pass.first_step) {
+      pass.hides_skip(@history(key), (old self).history(key), @get(key), skip.label)
+    } else {
+      identical(@history(key), (old self).history(key))
     }
+  }
+
+  claim @only_touched_among(pass.finished, old self)
+
+  keys = pass.finished.touched_keys()
+  for at, key in keys {
+    invariant identical(self, ForkMap { ..old self, known: @known, joins: @joins })
+    invariant every other: K { identical(@get(other), (old self).get(other)) }
+    invariant every other: K {
+      if keys[..at].has(other) and @copies.has_target(other, pass.first_step) {
+        pass.hides_skip(@history(other), (old self).history(other), @get(other), skip.label)
+      } else {
+        identical(@history(other), (old self).history(other))
+      }
+    }
+
+    invariant @only_touched_among(pass.finished, old self)
+
+    if @copies.has_target(key, pass.first_step) { @hide_skip_for(key, skip, pass) }
+  }
+}
+
+fn ForkMap.hide_skip_for(edit self, key: K, skip: Frozen<Branch<Label>>, pass: Fork<K, V, Label>) {
+  claim identical(self, ForkMap { ..old self, known: @known, joins: @joins })
+  claim every other: K { identical(@get(other), (old self).get(other)) }
+  claim every other: K { other == key or identical(@history(other), (old self).history(other)) }
+  claim pass.hides_skip(@history(key), (old self).history(key), @get(key), skip.label)
+  claim if pass.finished.has_touched(key) { @only_touched_among(pass.finished, old self) }
+
+  fact = fact_of(@known.entries, key)
+  if fact.status is :possibly_set(_) and fact.history.spares(skip.label) {
+    @known.put(key, @joins.hide_skip(fact, skip, pass.body_without(key)))
   }
 }
 
 // Returns the branch of a loop's body, or if it has several, one that may go without the key.
 fn Fork.body_without(self, key: K) -> Frozen<Branch<Label>> {
+  claim @has_branch(result)
+
   if @current.number == @first_step { @current } else { @finished.first_without(key) else @current }
 }
 
@@ -586,6 +642,8 @@ fn ForkMap.end_branch(edit self) -> Fork<K, V, Label> {
   claim identical(@blocks, old @blocks)
   claim @is_dead == (old self).innermost().is_in_dead_branch
     and result.is_in_dead_branch == @is_dead
+  claim identical(result, Fork { ..(old self).innermost(), finished: result.finished })
+  claim identical(@copies, old @copies)
   claim identical(result.finished.ends, (old self).finishing())
   claim identical(result.finished.start, (old self).innermost().finished.start)
   claim every key: K {
@@ -622,7 +680,7 @@ fn ForkMap.put_joined(
   proved require are_made_from(joined, @joins.count, ends)
   claim are_changes(old joined, old @known.entries, @known.entries)
   claim identical(@forks, old @forks) and @is_dead == old @is_dead
-  claim identical(@blocks, old @blocks)
+  claim identical(@blocks, old @blocks) and identical(@copies, old @copies)
   claim every level in 0..@depth() {
     every key: K {
       @known.was_put(level, key)
@@ -737,6 +795,45 @@ spec fn ForkMap.has_copied_to(self, key: K) -> Bool {
   @depth() > 0 and @copies.has_target(key, @innermost().first_step)
 }
 
+// Whether a key's history is the one from `before`, but with this pass's skip hidden if the key is
+// only possibly set, and was definitely set before the loop.
+spec fn Fork.hides_skip(
+  self,
+  history: History<Label>,
+  before: History<Label>,
+  status: Status<V>,
+  skipped: Label,
+) -> Bool {
+  opaque
+  if status is :possibly_set(_) and before.spares(skipped) {
+    history.is_hiding(before, skipped, @current)
+      or any body in @finished.branches { history.is_hiding(before, skipped, body) }
+  } else {
+    identical(history, before)
+  }
+}
+
+spec fn Fork.has_branch(self, branch: Frozen<Branch<Label>>) -> Bool {
+  identical(branch, @current) or any other in @finished.branches { identical(other, branch) }
+}
+
+// Whether all that has been touched since `before` is keys of these branches, by the current one.
+spec fn ForkMap.only_touched_among(
+  self,
+  finished: Finished<K, V, Label>,
+  before: ForkMap<K, V, Label>,
+) -> Bool {
+  every level in 0..@depth() {
+    every key: K {
+      if before.known.was_put(level, key) {
+        @known.was_put(level, key)
+      } else {
+        not @known.was_put(level, key) or (level == @depth() - 1 and finished.has_touched(key))
+      }
+    }
+  }
+}
+
 // Whether no branch has touched the key in any open fork or block but the outermost `count`.
 pub spec fn ForkMap.is_untouched_inside(self, count: Int, key: K) -> Bool {
   (every level, fork in @forks {
@@ -784,4 +881,28 @@ spec fn ForkMap.only_touched(self, key: K, before: ForkMap<K, V, Label>) -> Bool
 
 spec fn Fork.is_covered_by(self, joins: JoinLog<K, V, Label>) -> Bool {
   joins.covers(@finished.start) and every end in @finished.ends { joins.covers(end.facts) }
+}
+
+proof fn blame_loses_skip<K: Key + Copy + Owned, V: Copy + Owned, Label: Key + Copy + Owned>(
+  pass: Fork<K, V, Label>,
+  history: History<Label>,
+  before: History<Label>,
+  status: Status<V>,
+  skip: End<K, V, Label>,
+  key: K,
+) {
+  spec ends = pass.finished.ends
+  require identical(ends.last(), some(skip)) and has_joined_blame(before, ends, key, is_pass: true)
+  require pass.hides_skip(history, before, status, skip.label)
+  claim if status is :possibly_set(_) and was_set_before(skip, key) {
+    has_blame_without_skip(history, ends, key, pass.current)
+  } else {
+    identical(history, before)
+  }
+
+  unfold has_joined_blame(before, ends, key, is_pass: true)
+  prove before.spares(skip.label) == was_set_before(skip, key)
+  prove every body in pass.finished.branches {
+    any end in ends { end.is_of(body) }
+  }
 }

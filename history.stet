@@ -36,21 +36,22 @@ pub type History<Label: Owned> =
   | joined(Frozen<Join<Label>>)
 
 // How one key came through one join.
-pub data Join<Label: Owned> {
+pub type Join<Label: Owned> {
   // Tells this from all of the map's others, even those of the same join's other keys.
-  number: Size,
+  pub readonly number: Size,
   // The number of that join's first key.
-  first_number: Size,
+  pub readonly first_number: Size,
   // The finishing branches. All of the join's keys share the list.
-  branches: Frozen<List<Frozen<Branch<Label>>>>,
+  pub readonly branches: Frozen<List<Frozen<Branch<Label>>>>,
   // The positions in that list of those that are to blame for going without the key. That leaves
   // out one that skips a loop, whose blame a later join may hide.
-  missed: List<Span>,
-  skip: Skip<Label>,
+  pub readonly missed: List<Span>,
+  pub readonly skip: Skip<Label>,
   cause: Cause<Label>,
   // The histories that were merged.
-  sources: List<History<Label>>,
+  pub readonly sources: List<History<Label>>,
 }
+  claim every span in @missed { 0 <= span.start < span.end <= @branches.value.size }
 
 // The branches that are responsible for a key's status. Each list is in the order that its branches
 // were entered, and has no label twice.

@@ -24,7 +24,17 @@ internal fn JoinLog.add(
   proved require are_made_from(joined, @count, ends)
   claim @covers(joined) and @extends(old self)
 
-  @append(joined.size, proof_only(joined.values().map(fact => fact.history)))
+  spec before = @histories
+  spec added = joined.values().map(fact => fact.history)
+  @append(joined.size, proof_only(added))
+  prove every key, fact in joined { fact.history.is_listed(@histories) } by {
+    spec at = joined.position(key) else 0
+    spec first = joined.keys()[0]
+    prove identical(added[at], fact.history) and identical(added[0], joined[first].history)
+    prove is_made_from(added[0], before.size, before.size, ends, first)
+    unfold is_made_from(added[0], before.size, before.size, ends, first)
+    join_is_listed(before, added, at, ends, key)
+  }
 }
 
 // Returns the same status and blame, for a key that no loop's skip has just been spared for. Only a
@@ -103,5 +113,26 @@ pub spec fn JoinLog.covers(self, facts: Map<K, Fact<V, Label>>) -> Bool {
 pub spec fn JoinLog.extends(self, before: JoinLog<K, V, Label>) -> Bool {
   every facts: Map<K, Fact<V, Label>> {
     if before.covers(facts) { @covers(facts) }
+  }
+}
+
+proof fn join_is_listed<K: Key + Copy + Owned, V: Copy + Owned, Label: Key + Copy + Owned>(
+  before: [History<Label>],
+  added: [History<Label>],
+  at: Int,
+  ends: [End<K, V, Label>],
+  key: K,
+) {
+  require 0 <= at < added.size and is_made_from(added[at], before.size, before.size + at, ends, key)
+  require added[0] is :joined(_) and identical(added[0].branches(), added[at].branches())
+  require every end in ends { history_of(end.facts, key).is_listed(before) }
+  claim added[at].is_listed(before + added)
+
+  unfold is_made_from(added[at], before.size, before.size + at, ends, key)
+  if added[at] is :joined(join) {
+    prove every source in join.sources { source.is_listed(before) }
+    prove every source in join.sources { source.is_listed(before + added) } by {
+      stays_listed(source, before, added)
+    }
   }
 }
