@@ -18,9 +18,14 @@ pub fn growth<Label: Key + Copy + Owned>(
   limit: Work,
   edit budget: Work,
 ) -> Growth {
+  require 0 <= limit <= 1 << 120
+  claim terminates
+  claim never panics
+
   var reach: Work = 16
   while budget > 0 {
-    decreases limit - reach
+    invariant 16 <= reach <= max(16, limit)
+    decreases limit + 16 - reach
 
     var survey = Survey<Label> {}
     has_read_before = survey.read(before, reach, edit budget)
@@ -48,10 +53,14 @@ type Survey<Label: Key + Copy + Owned> {
 // Reads the histories from the top down, apart from the joins that an earlier call met. Returns
 // false if that would take more work than `reach`.
 fn Survey.read(edit self, histories: [History<Label>], reach: Work, edit budget: Work) -> Bool {
+  require reach >= 0
+  claim budget >= old budget - reach
+
   @pending.clear()
   for history in histories { @meet(history, Set()) }
   var left = reach
   while @pending.pop_front() is some((join, hidden)) {
+    invariant 0 <= left <= reach
     decreases left
 
     if not @read_join(join, hidden, edit left) {
@@ -71,6 +80,8 @@ fn Survey.read_join(
   take hidden: Set<Label>,
   edit left: Work,
 ) -> Bool {
+  claim if result { 0 <= left < old left }
+
   if not spend(edit left, Work(join.sources.size + 1) * Work(hidden.size + 1)) { return false }
   if join.skip is :hidden(skip) { hidden.add(skip.label) }
   if join.skip is :blamed(skip) and not hidden.has(skip.label) {
