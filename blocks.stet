@@ -613,6 +613,10 @@ fn ForkMap.meet_failures<K, V, Label, E>(
   claim identical(self, ForkMap { ..old self, joins: @joins }) and @joins.extends(old @joins)
   claim if succeeds { @has_made(result, failures.ends) }
 
+  prove every key: K {
+    identical(@known.entries.get(key), failures.watch.start.get(key))
+  }
+
   joined = failures.join(@joins, @known.entries, rule)
   @new_meeting(failures.branches, joined, failures.ends)
 }

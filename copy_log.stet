@@ -61,7 +61,7 @@ pub fn CopyLog.has_source(self, key: K, since: Size) -> Bool {
 // If it's too much work to tell, this counts the passes instead. Each takes blame at least one copy
 // further, and it can only go on from a key that's both a target and a source.
 pub fn CopyLog.needs_pass(edit self, take pass: Pass<Label>, changes: [Change<K, Label>]) -> Bool {
-  claim if changes.is_empty() { not result }
+  claim @has_same_sources(old self) and if changes.is_empty() { not result }
 
   if changes.is_empty() { return false }
 
@@ -115,4 +115,13 @@ fn CopyLog.already_copied(
   } else {
     [change.before]
   }
+}
+
+// Whether no copy was made after this step.
+pub spec fn CopyLog.ends_by(self, step: Size) -> Bool {
+  every _, source in @sources { source.step <= step }
+}
+
+pub spec fn CopyLog.has_same_sources(self, other: CopyLog<K, Label>) -> Bool {
+  identical(@sources, other.sources)
 }

@@ -73,6 +73,7 @@ pub type ForkMap<K: Key + Copy + Owned, V: Copy + Owned, Label: Key + Copy + Own
   }
   claim every block in @blocks { block.is_covered_by(@joins) }
   claim are_nested(@blocks)
+  claim @copies.ends_by(@step_count)
 
 pub fn ForkMap.new() -> ForkMap<K, V, Label> {
   claim result.depth() == 0 and not result.is_dead
@@ -169,7 +170,9 @@ pub fn ForkMap.copy_key(edit self, source: K, target: K) {
   step = @next_step()
   if @depth() > 0 and not @is_dead { @copies.add(source, target, fact.history, step) }
   if fact.is_unaccounted_for() { return @unset(target) }
-  @known.put(target, @joins.forget_pass(fact.copied(step)))
+  copied = @joins.forget_pass(fact.copied(step))
+  prove copied.status is not :unset or copied.history is not :outside_branches
+  @known.put(target, copied)
 }
 
 // Says that the current branch never finishes, as after a `return`. It can still be read, edited
@@ -233,6 +236,7 @@ pub fn ForkMap.fork(edit self, take label: Label) {
   claim @is_dead == old @is_dead and @innermost().is_in_dead_branch == @is_dead
   claim @innermost().finished.ends.is_empty() and every key: K { not @will_join(key) }
   claim @is_fork(@depth()) and identical(@blocks, old @blocks)
+  claim every key: K { not @has_copied(key) }
 
   current = @new_branch(label)
   @known.add_checkpoint()
@@ -445,7 +449,9 @@ pub fn ForkMap.join_pass<K, V: Copy + Owned + Equal, Label, E>(
   @hide_skip(skip, fork)
   prove every key: K {
     if (old self).will_join(key) and not @is_dead {
-      if (old self).has_copied_to(key) and @get(key) is :possibly_set(_) and was_set_before(end, key) {
+      if (old self).has_copied_to(key)
+          and @get(key) is :possibly_set(_)
+          and was_set_before(end, key) {
         has_blame_without_skip(@history(key), finishing, key, fork.current)
       } else {
         has_joined_blame(@history(key), finishing, key, is_pass: true)
@@ -478,7 +484,7 @@ fn ForkMap.needs_pass(
   first_step: Size,
   sources: [(K, History<Label>)],
 ) -> Bool {
-  claim identical(self, ForkMap { ..old self, copies: @copies })
+  claim identical(self, ForkMap { ..old self, copies: @copies }) and @copies_nothing_new(old self)
   claim if sources.is_empty() { not result }
 
   changes = sources.map(((key, before)) => Change {
@@ -527,7 +533,10 @@ fn ForkMap.hide_skip(edit self, skip: Frozen<Branch<Label>>, pass: Fork<K, V, La
 fn ForkMap.hide_skip_for(edit self, key: K, skip: Frozen<Branch<Label>>, pass: Fork<K, V, Label>) {
   claim identical(self, ForkMap { ..old self, known: @known, joins: @joins })
   claim every other: K { identical(@get(other), (old self).get(other)) }
-  claim every other: K { other == key or identical(@history(other), (old self).history(other)) }
+  claim every other: K {
+    other == key or identical(@history(other), (old self).history(other))
+  }
+
   claim pass.hides_skip(@history(key), (old self).history(key), @get(key), skip.label)
   claim if pass.finished.has_touched(key) { @only_touched_among(pass.finished, old self) }
 
@@ -790,7 +799,12 @@ pub spec fn ForkMap.has_copied(self, key: K) -> Bool {
   @depth() > 0 and @copies.has_source(key, @innermost().first_step)
 }
 
-// Whether one has copied another key to it.
+// Whether no key has been copied since `before`.
+pub spec fn ForkMap.copies_nothing_new(self, before: ForkMap<K, V, Label>) -> Bool {
+  @copies.has_same_sources(before.copies)
+}
+
+// Whether a live branch has copied another key to it since the innermost fork was made.
 spec fn ForkMap.has_copied_to(self, key: K) -> Bool {
   @depth() > 0 and @copies.has_target(key, @innermost().first_step)
 }
@@ -892,8 +906,10 @@ proof fn blame_loses_skip<K: Key + Copy + Owned, V: Copy + Owned, Label: Key + C
   key: K,
 ) {
   spec ends = pass.finished.ends
+
   require identical(ends.last(), some(skip)) and has_joined_blame(before, ends, key, is_pass: true)
   require pass.hides_skip(history, before, status, skip.label)
+
   claim if status is :possibly_set(_) and was_set_before(skip, key) {
     has_blame_without_skip(history, ends, key, pass.current)
   } else {

@@ -44,6 +44,7 @@ internal fn JoinLog.forget_pass(edit self, take fact: Fact<V, Label>) -> Fact<V,
   claim identical(result.status, (old fact).status)
     and result.history.names_same((old fact).history)
   claim every label: Label { not result.history.spares(label) }
+  claim result.is_unaccounted_for() == (old fact).is_unaccounted_for()
   claim result.history.is_listed(@histories) and @extends(old self)
 
   if not (fact.history is :joined(join) and join.skip is :spared(_) | :hidden(_)) { return fact }

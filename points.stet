@@ -169,7 +169,10 @@ internal fn Points.join<K, V, Label, E>(
     invariant every _, fact in joined { identical(fact.history.branches(), @branches) }
 
     number = count_up(joins.count, joined.size)
-    joined[key] = @join_key(joins, number, key, trail, fact_of(at_start, key), branches, rule)
+    before = fact_of(at_start, key)
+    prove identical(at_start.get(key), @watch.start.get(key))
+    prove identical(before, fact_of(@watch.start, key))
+    joined[key] = @join_key(joins, number, key, trail, before, branches, rule)
   }
 
   joined

@@ -23,6 +23,10 @@ pub fn join_by_any_rule(edit map: Numbers) {
 
 pub fn join_pass_by_any_rule(edit map: Numbers, skipped: Int) -> Bool {
   require map.is_fork(map.depth())
+  claim if succeeds and not any key: Int { (old map).has_copied(key) } {
+    result == any key: Int { map.get(key) != (old map).at_fork(key) }
+  }
+
   claim before Rule.combine(key, _, _) { (old map).will_join(key) }
 
   map.join_pass(skipped, (key, a, b) => any_rule(key, a, b))
@@ -96,6 +100,7 @@ fn take_step(edit map: Numbers, floor: Size, label: Int, step: Step) {
     }
   }
 
+  claim step is :copy_key(_, _) or map.copies_nothing_new(old map)
   claim before Rule.combine(key, _, _) { not (old map).is_untouched_inside(floor, key) }
 
   is_in_fork = map.depth() > floor and map.is_fork(map.depth())
@@ -116,7 +121,7 @@ fn take_step(edit map: Numbers, floor: Size, label: Int, step: Step) {
 fn take_block_step(edit map: Numbers, floor: Size, label: Int, step: Step) {
   proved require floor <= map.depth() and map.jumps_stay_inside(floor)
   claim map.keeps_forks(floor, old map) and map.jumps_stay_inside(floor)
-  claim map.touches_nothing_new(old map)
+  claim map.touches_nothing_new(old map) and map.copies_nothing_new(old map)
   claim before Rule.combine(key, _, _) { not (old map).is_untouched_inside(floor, key) }
 
   is_inside = map.depth() > floor
@@ -140,12 +145,18 @@ fn take_block_step(edit map: Numbers, floor: Size, label: Int, step: Step) {
 fn walk(edit map: Numbers, steps: [Step]) {
   spec depth = (old map).depth()
   claim if succeeds { map.depth() == depth and map.keeps_forks(depth, old map) }
+  claim has_copy(steps) or map.copies_nothing_new(old map)
   claim before Rule.combine(key, _, _) { mentions(steps, key) }
 
   floor = map.depth()
-  for label, step in steps { take_step(edit map, floor, label, step) }
+  for label, step in steps {
+    invariant has_copy(steps) or map.copies_nothing_new(old map)
+
+    take_step(edit map, floor, label, step)
+  }
 
   while map.depth() > floor {
+    invariant has_copy(steps) or map.copies_nothing_new(old map)
     invariant every key: Int { mentions(steps, key) or map.is_untouched_inside(floor, key) }
 
     take_step(edit map, floor, 0, closing_step(map))
@@ -228,6 +239,26 @@ pub fn if_else_is_exact(edit map: Numbers, if_so: [Step], if_not: [Step], key: I
     (some(:unset), some(:unset)) => joined is :unset
     else => joined is :possibly_set(_)
   }
+}
+
+// A pass whose body copies nothing reports a change exactly when a key's status or value changed.
+pub fn pass_without_copies_is_exact(edit map: Numbers, steps: [Step]) -> Bool {
+  require not steps.any(step => step is :copy_key(_, _))
+  claim if succeeds {
+    result == any key: Int { map.get(key) != (old map).get(key) }
+  }
+
+  map.fork(1)
+  walk(edit map, steps)
+  prove every key: Int {
+    not map.has_copied(key) and map.at_fork(key) == (old map).get(key)
+  }
+
+  join_pass_by_any_rule(edit map, 2)
+}
+
+spec fn has_copy(steps: [Step]) -> Bool {
+  any step in steps { step is :copy_key(_, _) }
 }
 
 spec fn edits(step: Step, key: Int) -> Bool {
