@@ -6,7 +6,7 @@ import ./ends { End, always_has, any_left_alone, has_joined_value, is_combinatio
 import ./ends { is_only_value, keeps_lone_value, listed, never_has, touched_values, values_to_join }
 import ./ends { any_touched, are_made_from, blames, ends_with_skip, has_joined_blame, is_made_from }
 import ./ends { was_set_before }
-import ./history { Branch, History, Join, Role, Skip, stand_for, without_repeats }
+import ./history { Branch, History, Join, Role, Skip, first_answerable, stand_for, without_repeats }
 import ./join_log { JoinLog, count_up }
 import ./spans { Span, are_over, gaps }
 import ./status { Status }

@@ -327,6 +327,14 @@ pub spec fn answers_for<Label: Key + Copy + Owned>(
   if carried is some(some_carried) { has_label(some_carried.ways, label) } else { own == label }
 }
 
+// One of the labels that such a branch answers for.
+pub spec fn first_answerable<Label: Key + Copy + Owned>(
+  own: Label,
+  carried: Frozen<Carried<Label>>?,
+) -> Label {
+  if carried is some(some_carried) { some_carried.ways[0].label } else { own }
+}
+
 // Stands for one of a Blame's two lists.
 pub spec type Role = set_by | missing_in
 

@@ -164,12 +164,6 @@ proof fn blame_is_joined<K: Key + Owned, V: Copy + Owned, Label: Key + Copy + Ow
   }
 }
 
-spec fn first_answerable<K: Key + Owned, V: Owned, Label: Key + Copy + Owned>(
-  end: End<K, V, Label>,
-) -> Label {
-  if end.carried is some(carried) { carried.ways[0].label } else { end.label }
-}
-
 proof fn join_is_explained<K: Key + Owned, V: Copy + Owned, Label: Key + Copy + Owned>(
   status: Status<V>,
   history: History<Label>,
@@ -193,6 +187,12 @@ proof fn join_is_explained<K: Key + Owned, V: Copy + Owned, Label: Key + Copy + 
     prove end.touched.has(key)
       or status_of(end.facts, key) is :definitely_set(_)
       or history_of(end.facts, key).spares(end.label)
-      or blames(end, key, :missing_in, first_answerable(end), is_pass and at == ends.size - 1)
+      or blames(
+        end,
+        key,
+        :missing_in,
+        first_answerable(end.label, end.carried),
+        is_pass and at == ends.size - 1,
+      )
   }
 }

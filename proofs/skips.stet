@@ -44,10 +44,6 @@ spec fn Cause.is_true_without<Label: Key + Copy + Owned>(
     })
 }
 
-spec fn Branch.first_answerable(self) -> Label {
-  if @carried is some(carried) { carried.ways[0].label } else { @label }
-}
-
 proof fn cause_is_true<Label: Key + Copy + Owned>(history: History<Label>) {
   require history is :joined(join)
     and join.skip is not :hidden(_)
@@ -59,8 +55,9 @@ proof fn cause_is_true<Label: Key + Copy + Owned>(history: History<Label>) {
     if join.missed.first() is some(span) {
       branch = join.branches.value[span.start]
       prove are_over(join.missed, span.start)
-      prove answers_for(branch.label, branch.carried, branch.first_answerable())
-      prove history.names_branch(:missing_in, branch.first_answerable())
+      blamed = first_answerable(branch.label, branch.carried)
+      prove answers_for(branch.label, branch.carried, blamed)
+      prove history.names_branch(:missing_in, blamed)
     }
 
     prove every label: Label {
@@ -113,7 +110,7 @@ proof fn skip_is_hidden<Label: Key + Copy + Owned>(
   }
 
   if cause is :nobody {
-    prove history.names_branch(:missing_in, body.first_answerable())
+    prove history.names_branch(:missing_in, first_answerable(body.label, body.carried))
   }
 }
 
