@@ -187,9 +187,9 @@ A failure point takes time for the edits since its block's last point, so a body
 
 A jump takes time for the forks that it leaves, and copies every key that has been touched on the way from its target's fork to it. The copies are kept until that join. So one branch that sets 4,000 keys, and may jump out after each, makes 8 million of them, which takes a few seconds and up to 1 GB. That goes for a jump through a cleanup too.
 
-To tell whether blame has settled, a pass looks only at the keys that it both touched and made a copy of, and mostly at just what it added to their blame. So 100,000 loops that copy, or one loop with 100,000 copies, take under a second. Two kinds of loop are quadratic. If each key is copied before the next one is copied to it, blame moves one key in each pass, so a chain of 2,000 takes about 5 s and 700 MB. And if a large body mixes the blame of most of its keys, each one's is read in full, so 2,000 decisions that copy among 200 keys take half a second, and 10,000 among 1,000 take a minute. Where that reading would take too long, the loop gets a pass for each key that it touches and copies both to and from, and three more.
+To tell whether blame has settled, a pass looks only at the keys that it both touched and made a copy of, and mostly at just what it added to their blame. So 100,000 loops that copy, or one loop with 100,000 copies, take under a second. Some loops are quadratic. If each key is copied before the next one is copied to it, blame moves one key in each pass, so a chain of 2,000 takes about 5 s and 700 MB. And if a large body mixes the blame of most of its keys, each one's is read in full, so 2,000 decisions that copy among 200 keys take half a second, and 10,000 among 1,000 take a minute. Where that reading would take too long, the loop gets a pass for each key that it touches and copies both to and from, and three more. That happens to a loop around a long chain of others, if each is `y = 1; loop { y = x; x = 1 }` and its `x` is the last one's `y`. A chain of 1,000 takes about 5 s.
 
-To answer `blame`, a key keeps a record of each join that it has been through since it was last set or unset, and a copy shares its source's records. Each call reads all of those records again, however few labels it returns, but takes no time for their branches or points that aren't blamed. A warning for each of 100,000 keys, in a handler with as many points, takes under 0.1 s in all. It reads a branch or a point just once, however many of that join's keys were copied to this one, so one call costs about as much as walking the script did, at most. One call after 10,000 decisions that touch the key takes about a millisecond, but a call after each of them takes 5 to 10 s in all. So ask for blame only when you have something to report. `keys` takes time for the whole map, which still holds each key that has been unset. If you set and unset 100,000 keys in turn and call `keys` for each, that takes about 8 s.
+To answer `blame`, a key keeps a record of each join that it has been through since it was last set or unset, and a copy shares its source's records. Each call reads all of those records again, however few labels it returns, but takes no time for their branches or points that aren't blamed. A warning for each of 100,000 keys, in a handler with as many points, takes under 0.1 s in all. It reads a branch or a point just once, however many of that join's keys were copied to this one, so one call costs about as much as walking the script did, at most. The known exception is that loop around a chain of loops, whose skips it has to tell apart, where one call takes 20 to 30 s. One call after 10,000 decisions that touch the key takes about a millisecond, but a call after each of them takes 5 to 10 s in all. So ask for blame only when you have something to report. `keys` takes time for the whole map, which still holds each key that has been unset. If you set and unset 100,000 keys in turn and call `keys` for each, that takes about 8 s.
 
 ## What's proved
 
@@ -202,7 +202,7 @@ About a key's status and value:
 - Whatever a branch does, and however deeply it nests, the next branch gets each key's status and value as they were at the fork.
 - The rule is never called for a key that no finishing branch touched, and such a key keeps its status, value and blame.
 - A jump from a live branch adds one finishing branch to its target, with every key as it is at the jump, unless a cleanup lies between. A jump from a dead one adds nothing.
-- `join_pass` returns true if some key's status or value differs from before the pass, going by `==`. Otherwise it returns false, unless the body made a copy of a key that it also touched.
+- `join_pass` returns true if some key's status or value differs from before the pass, going by `==`. Otherwise it returns false, unless the body made a copy of a key that it also touched. So a pass with no `copy_key` in it reports exactly those changes.
 - If the rule fails, each key has the status, value and blame that it had at the fork. The outer forks keep their finishing branches, including any that jumped there.
 - After a copy, the target has the status and value that the source had, and no other key's status, value or blame has changed. Only the target is touched, and copying a key onto itself changes nothing at all.
 - `keys` lists exactly the keys that aren't unset.
@@ -225,13 +225,14 @@ About blame:
 - A key that's only possibly set always has a branch in `missing_in`. One that's definitely set has none, and one that's unset has none in `set_by`.
 - After `set` or `unset`, `blame` names just the current branch, or nobody outside a fork. That a block's body, handler or cleanup goes by the label that you gave it is only tested.
 - After a copy, the target's blame has exactly the labels that the source's had, in the same lists. But if the source is unset with nobody to blame, the branch that copies is blamed, as if it had unset the target.
-- After a join, a touched key's blame has exactly the labels that it had at the ends of the finishing branches. `missing_in` also gains each of those branches that left the key alone and didn't have it definitely set, with two exceptions:
-  - The branch that skips a loop isn't added if the last thing to touch the key was an earlier `join_pass` with the same label.
+- After a join, a touched key's blame has exactly the labels that it had at the ends of the finishing branches. `missing_in` also gains each of those branches that left the key alone and didn't have it definitely set, with three exceptions:
+  - The branch that skips a loop isn't added if the key was definitely set before the loop. That means at the start of this pass, or of an unbroken run of earlier passes with the same label that were the last to touch it.
+  - If such a key is only possibly set after a pass that copied to it, it also loses any skip with that label that the copy brought. If that leaves nobody to blame, a branch of the body is blamed. That the map notices every copy for this is only tested, and so is which branch it picks.
   - A cleanup's walk isn't added. The points and jumps that it carries are added in its place.
 
 About crashes:
 
-- Every call ends, and doesn't panic, as long as the rule does the same and the call is in order. That leaves out running out of memory, and a map's count of its branches, edits or joins, which would overflow at 2^56. `stet add` still reports one `panic`, 27 guards and two loops, since it doesn't read claims. One of those guards is that count, and `every_call_is_safe` in proved.stet rules out the rest.
+- Every call ends, and doesn't panic, as long as the rule does the same and the call is in order. That leaves out running out of memory, and a map's count of its branches, edits or joins, which would overflow at 2^56. `stet add` still reports one `panic`, 32 guards and three loops, since it doesn't read claims. One of those guards is that count, and `every_call_is_safe` in proved.stet rules out the rest.
 
 The proofs are checked for maps whose keys, values and labels are Ints, with any rule (proved.stet). The claims on the calls that the three demos make, jumps, blocks and copies included, are also checked for their types and their rules. A program that imports the package proves none of them again, unless a claim of its own relies on one.
 
@@ -240,10 +241,11 @@ The proofs are checked for maps whose keys, values and labels are Ints, with any
 - The value of a key that has several, if the rule edits something or uses a port. The code is the same as for any other rule.
 - That the rule isn't called for a key with only one value. The proofs only say that the key gets that value.
 - The order of the lists that `blame`, `keys` and `join` return, and that none has an item twice.
+- That points in a row give the rule one edit just once, whatever joins lie between them. The main test compares the rule's calls with a model that follows each edit through the joins.
 - That joining gives the same statuses as following every way through a script. The main test compares the package with a model that does, on generated scripts with copies, dead branches, jumps and rules that fail.
 - That a whole loop settles on the statuses that its ways give, that nobody is blamed unless such a way goes through their branch, that walking a settled loop again changes no status, value or blame, and that after the one more pass given above, blame names every branch whose edit may be the last. tests/loops.tests checks those on generated scripts with nested loops, jumps and copies. It counts any way that hasn't had a pass yet as skipping the loop, but also checks that no pass blames its skip for a key that was definitely set before the loop.
 - The values and the blame that a block's own joins give, the order of the rule's calls there and of the walks, and that a walk carries the right points and jumps. The main test compares each of those with the model, on generated scripts with blocks, and tests/loops.tests follows every way through blocks and loops that nest in one another.
 - That a block's calls are accepted whenever they're in order, and refused whenever they aren't, apart from ending it with a walk due.
-- Speed. test/scale.stet runs half a million joins, loops, jumps, failed joins, failure points, blocks and copies in very large, wide and deep maps, against a time limit.
+- Speed. test/scale.stet runs half a million joins, loops, jumps, failed joins, failure points, blocks and copies in very large, wide and deep maps, against a time limit. test/copying_loops.stet does the same for loops that copy, and test/blame_cost.stet times asking for blame against walking the script.
 
 It's checked at run time that `next_branch`, a join or a jump has an open fork to act on, and that a block's parts come in order. The call panics if not.
