@@ -419,9 +419,7 @@ fn join_origins<V: Owned, Label: Key + Copy + Owned>(
   claim (result is not :no_value) == has_any_value(inherited?.status, offers)
 
   var origin: Origin = inherited?.origin else :no_value
-  for at, offer in offers {
-    invariant (origin is not :no_value) == has_any_value(inherited?.status, offers[..at])
-
+  for offer in offers {
     if offer.fact.origin is :no_value { continue }
     if origin is not :no_value { return :join(number) }
     origin = offer.fact.origin

@@ -916,7 +916,6 @@ proof fn blame_loses_skip<K: Key + Copy + Owned, V: Copy + Owned, Label: Key + C
     identical(history, before)
   }
 
-  unfold has_joined_blame(before, ends, key, is_pass: true)
   prove before.spares(skip.label) == was_set_before(skip, key)
   prove every body in pass.finished.branches {
     any end in ends { end.is_of(body) }

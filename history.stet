@@ -92,6 +92,7 @@ internal fn History.join<Label: Key + Copy + Owned>(
   }
 
   for at, source in sources {
+    // So far, it's the cause that a join of just the earlier sources would have.
     invariant cause.sums_up(not missed.is_empty(), skip, sources[..at])
 
     cause = cause.along_with(source.cause())
@@ -151,7 +152,6 @@ internal fn without_repeats<Label: Key + Copy + Owned>(
   var seen = Set<Identity<Label>>(), kept = List<History<Label>>()
   for at, history in histories {
     invariant stand_for(kept, histories[..at])
-    invariant every other in kept { other.is_listed(joins) }
     invariant every identity in seen {
       any other in kept { other.identity() == identity }
     }

@@ -30,9 +30,7 @@ internal fn JoinLog.add(
   prove every key, fact in joined { fact.history.is_listed(@histories) } by {
     spec at = joined.position(key) else 0
     spec first = joined.keys()[0]
-    prove identical(added[at], fact.history) and identical(added[0], joined[first].history)
     prove is_made_from(added[0], before.size, before.size, ends, first)
-    unfold is_made_from(added[0], before.size, before.size, ends, first)
     join_is_listed(before, added, at, ends, key)
   }
 }
@@ -129,9 +127,7 @@ proof fn join_is_listed<K: Key + Copy + Owned, V: Copy + Owned, Label: Key + Cop
   require every end in ends { history_of(end.facts, key).is_listed(before) }
   claim added[at].is_listed(before + added)
 
-  unfold is_made_from(added[at], before.size, before.size + at, ends, key)
   if added[at] is :joined(join) {
-    prove every source in join.sources { source.is_listed(before) }
     prove every source in join.sources { source.is_listed(before + added) } by {
       stays_listed(source, before, added)
     }

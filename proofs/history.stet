@@ -145,14 +145,6 @@ proof fn identity_tells<Label: Key + Copy + Owned>(
 ) {
   require one.is_listed(joins) and other.is_listed(joins)
   claim one.identity() != other.identity() or one.names_same(other)
-
-  prove if one.identity() is :joined(number) {
-    number < joins.size and one.names_same(joins[number])
-  }
-
-  prove if other.identity() is :joined(number) {
-    number < joins.size and other.names_same(joins[number])
-  }
 }
 
 // A history stays listed as more joins are made.

@@ -47,23 +47,14 @@ spec fn Cause.is_true_without<Label: Key + Copy + Owned>(
 proof fn cause_is_true<Label: Key + Copy + Owned>(history: History<Label>) {
   require history is :joined(join)
     and join.skip is not :hidden(_)
-    and (every span in join.missed { 0 <= span.start < span.end <= join.branches.value.size })
     and join.cause.sums_up(not join.missed.is_empty(), join.skip, join.sources)
   claim history.has_true_cause()
 
   if history is :joined(join) {
     if join.missed.first() is some(span) {
       branch = join.branches.value[span.start]
-      prove are_over(join.missed, span.start)
       blamed = first_answerable(branch.label, branch.carried)
-      prove answers_for(branch.label, branch.carried, blamed)
       prove history.names_branch(:missing_in, blamed)
-    }
-
-    prove every label: Label {
-      history.names_branch(:missing_in, label)
-        == (join.misses(label)
-          or any source in join.sources { source.names_branch(:missing_in, label) })
     }
   }
 }
@@ -90,23 +81,8 @@ proof fn skip_is_hidden<Label: Key + Copy + Owned>(
   claim history.is_hiding(before, skipped, body)
   claim history.has_true_cause() and history.names_any(:missing_in)
 
-  prove every label: Label {
-    history.names_skip(label) == (label != skipped and before.names_skip(label))
-  }
-
-  prove every role: Role {
-    every label: Label {
-      history.names_branch(role, label)
-        == (before.names_branch(role, label)
-          or (role is :missing_in
-            and cause is :nobody
-            and answers_for(body.label, body.carried, label)))
-    }
-  }
-
   if cause is :one_skip(other) | :several_skips(other) {
     prove before.names_apart_from(skipped, :missing_in, other.label)
-    prove history.names(:missing_in, other.label)
   }
 
   if cause is :nobody {
