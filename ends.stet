@@ -162,7 +162,7 @@ pub spec fn has_joined_blame<K: Key + Owned, V: Copy + Owned, Label: Key + Copy 
 
 // Whether the history of a loop's pass names no skip with the label of its last branch, and
 // otherwise just those that the branches hold responsible. If that's nobody, it names the body or
-// one of them.
+// one of them that touched a key, which the last one didn't.
 pub spec fn has_blame_without_skip<K: Key + Owned, V: Copy + Owned, Label: Key + Copy + Owned>(
   history: History<Label>,
   ends: [End<K, V, Label>],
@@ -183,8 +183,9 @@ pub spec fn has_blame_without_skip<K: Key + Owned, V: Copy + Owned, Label: Key +
               and (every other: Label {
                 other == skip.label or not is_blamed_by_pass(ends, key, role, other)
               })
-              and (answers_for(body.label, body.carried, label)
-                or any end in ends { answers_for(end.label, end.carried, label) }))
+              and (answers_for(body.label, body.carried, label) or any end in ends {
+                not end.touched.is_empty() and answers_for(end.label, end.carried, label)
+              }))
         }
       }
     }

@@ -153,6 +153,10 @@ pub fn Finished.touched_keys(self) -> List<K> { @outcomes.keys() }
 
 // Returns the first of the branches that touched the key and may have left it missing.
 pub fn Finished.first_without(self, key: K) -> Frozen<Branch<Label>>? {
+  claim if result is some(first) {
+    any at, branch in @branches { identical(branch, first) and @ends[at].touched.has(key) }
+  }
+
   outcomes = try @outcomes.get(key)
   outcome = try outcomes.first_where(outcome => outcome.fact.status is not :definitely_set(_))
   @branches.get(outcome.position)

@@ -548,7 +548,7 @@ fn ForkMap.hide_skip_for(edit self, key: K, skip: Frozen<Branch<Label>>, pass: F
 
 // Returns the branch of a loop's body, or if it has several, one that may go without the key.
 fn Fork.body_without(self, key: K) -> Frozen<Branch<Label>> {
-  claim @has_branch(result)
+  claim @has_body(result)
 
   if @current.number == @first_step { @current } else { @finished.first_without(key) else @current }
 }
@@ -820,15 +820,19 @@ spec fn Fork.hides_skip(
 ) -> Bool {
   opaque
   if status is :possibly_set(_) and before.spares(skipped) {
-    history.is_hiding(before, skipped, @current)
-      or any body in @finished.branches { history.is_hiding(before, skipped, body) }
+    history.is_hiding(before, skipped, @current) or any at, body in @finished.branches {
+      not @finished.ends[at].touched.is_empty() and history.is_hiding(before, skipped, body)
+    }
   } else {
     identical(history, before)
   }
 }
 
-spec fn Fork.has_branch(self, branch: Frozen<Branch<Label>>) -> Bool {
-  identical(branch, @current) or any other in @finished.branches { identical(other, branch) }
+// Whether this is the fork's last branch, or one that finished and had touched a key.
+spec fn Fork.has_body(self, branch: Frozen<Branch<Label>>) -> Bool {
+  identical(branch, @current) or any at, other in @finished.branches {
+    not @finished.ends[at].touched.is_empty() and identical(other, branch)
+  }
 }
 
 // Whether all that has been touched since `before` is keys of these branches, by the current one.
@@ -917,7 +921,5 @@ proof fn blame_loses_skip<K: Key + Copy + Owned, V: Copy + Owned, Label: Key + C
   }
 
   prove before.spares(skip.label) == was_set_before(skip, key)
-  prove every body in pass.finished.branches {
-    any end in ends { end.is_of(body) }
-  }
+  prove every at, body in pass.finished.branches { ends[at].is_of(body) }
 }
