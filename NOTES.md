@@ -1,29 +1,22 @@
 # Notes
 
-## Open questions
-- What should a loop report if an inner loop has the skip label of an earlier one, as when a function is walked before the loop and again in it? Say that `a` is set, a loop with the skip "S" unsets it, and a second loop's body has that loop again. The second's first pass reports no change, but walking it again adds "S" to `a`'s blame, against rule 5. The ticket also says that a loop which doesn't copy reports exactly as before, so it still does, and README.md asks for a label for each place that a loop is walked from.
-
 ## Rules that must always hold
-1. A key is definitely set after a join exactly when every finishing branch has it definitely set. It's unset exactly when they all have it unset, and otherwise it's possibly set.
+1. Wherever ways meet, a key is definitely set exactly when every way that gets there has it definitely set. It's unset exactly when they all have it unset, and otherwise it's possibly set. That goes for a fork's finishing branches, and for the ways into a handler, into a cleanup's walk and past a block.
 2. Nothing that I do in a dead branch shows after the join. A jump or a failure point from before it died isn't taken back.
-3. A branch never sees another's edits, however deeply the forks nest.
-4. My joining function is never called for a key that no branch touched, and such a key comes out as it went in.
-5. The loop helper reports a change if a pass changed a key's status or value, and otherwise only if its body copied a key. Once it reports none, walking the pass again changes no status or value, and adds no branch to any key's blame.
-6. If a key is only possibly set, I'm told a branch that goes without it, and no branch is blamed wrongly. A cleanup is never blamed for a key that it only passed through.
-7. Forking, joining, ending a loop's pass and jumping take time for the keys that the branches touched, and not for the rest of the map.
-8. In a handler, in a cleanup's walk and after a block, a key is definitely set exactly when every way that gets there has it set, and unset exactly when none has.
-9. No way out of a block skips its cleanup, and no handler or walk sees a sibling's edits.
-10. A block's joins never call my rule for a key that nothing in the block touched.
-11. A body's time and memory grow with its edits plus its points, not with their product or the rest of the map.
-12. Right after a copy, the target has the source's status and value, and every branch that's blamed for the source is blamed for the target in the same way.
-13. A copy changes no key but its target, and takes constant time on average.
-14. Points in a row that see the same edit of a key give my rule that value once, whatever joins lie between them.
-15. Asking for a key's blame costs about as much as walking the script did, at most, and takes no time for the points or branches of a join that aren't blamed for it.
-16. A pass never adds its loop's skip to the blame of a key that was definitely set before the loop.
+3. A branch, a handler or a cleanup's walk never sees a sibling's edits, however deeply they nest.
+4. My joining function is never called for a key that nothing in the fork or the block touched, and such a key comes out as it went in.
+5. The loop helper reports a change if a pass changed a key's status or value, and otherwise only if its body copied a key. Once it reports none, walking the pass again changes no status or value. If I give each loop its own skip label at each place that it's walked from, walking the pass again adds no branch to any key's blame either.
+6. If a key is only possibly set, I'm told a branch that goes without it, and no branch is blamed wrongly. A cleanup is never blamed for a key that it only passed through, and a pass never adds its loop's skip to the blame of a key that was definitely set before the loop.
+7. Forking, joining, ending a loop's pass and jumping take time for the keys that the branches touched, and not for the rest of the map. But a jump also takes time for the forks that it leaves, and some loops that copy are slower, as README.md lists under "Limits".
+8. No way out of a block skips its cleanup.
+9. The time and memory for a block's body grow with its edits plus its points, not with their product or the rest of the map.
+10. Right after a copy, the target has the source's status and value, and every branch that's blamed for the source is blamed for the target in the same way. A copy changes no other key, and takes constant time on average.
+11. Points in a row that see the same edit of a key give my joining function that value once, whatever joins lie between them.
+12. Asking for a key's blame takes no time for the points or branches of a join that aren't blamed for it, and costs about as much as walking the script did, at most. The one known exception is a loop around a long chain of loops that copy, as README.md describes under "Limits".
 
 ## Other rules
 - Setting or unsetting a key touches it, even if that leaves it as it was. So does copying another key to it. Each is a new edit, and so is a join of several values.
-- A branch is only blamed for going without a key if another finishing branch of its fork touched that key. An edit outside any fork has no branch to blame.
+- A branch is only blamed for going without a key if another finishing branch of its fork touched that key.
 - Passes that follow one another with the same `skipped` label count as one loop for blame, even if they're meant as two. For a key that's set, unset or copied to between them, they count as two.
 - If a loop's body has several branches, and only its skip would be to blame for a copy, the first of them that may leave the key missing is blamed.
 - A key that the body of a block sets only after its last point is blamed on the handlers that go without it.
