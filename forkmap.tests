@@ -1,13 +1,10 @@
 import sim
 import tasks
-
-type Answers = ForkMap<Text, Text, Text>
-
-// The result shows each call of the rule, and the order of its arguments.
-fn both(_key: Text, a: Text, b: Text) -> Text { "({a} {b})" }
+import ./tests/helpers { Conflict, Numbers, Words, both, must_agree }
+import ./tests/walks { larger }
 
 test "without a fork, it's a plain map" {
-  var map = Answers.new()
+  var map = Words.new()
   map.set("name", "Ann")
   map.set("age", "30")
   map.set("town", "Ely")
@@ -18,7 +15,7 @@ test "without a fork, it's a plain map" {
 }
 
 test "a key is definitely set only if every branch has it" {
-  var map = Answers.new()
+  var map = Words.new()
   for key in ["untouched", "changed", "removed once", "removed twice"] { map.set(key, "old") }
 
   map.fork("if")
@@ -39,7 +36,7 @@ test "a key is definitely set only if every branch has it" {
 }
 
 test "a branch starts from the map as it was at the fork" {
-  var map = Answers.new()
+  var map = Words.new()
   map.set("name", "Ann")
   map.fork("if")
   map.unset("name")
@@ -49,7 +46,7 @@ test "a branch starts from the map as it was at the fork" {
 }
 
 test "the rule gets the old value first and once, and then the branches' values in order" {
-  var map = Answers.new()
+  var map = Words.new()
   map.set("size", "old")
   map.fork("small")
   map.set("size", "s")
@@ -62,7 +59,7 @@ test "the rule gets the old value first and once, and then the branches' values 
 }
 
 test "what an inner join leaves possibly set stays that way in the outer join" {
-  var map = Answers.new()
+  var map = Words.new()
   map.fork("adult")
   map.fork("employed")
   expect map.depth() == 2
@@ -75,15 +72,8 @@ test "what an inner join leaves possibly set stays that way in the outer join" {
   expect map.get("income") == :possibly_set("(wage pocket money)") and map.depth() == 0
 }
 
-data Conflict { key: Text }
-
-fn must_agree(key: Text, a: Text, b: Text) -> Text {
-  if a != b { fail Conflict { key } }
-  a
-}
-
 test "if the rule fails, the map is as it was before the fork" {
-  var map = Answers.new()
+  var map = Words.new()
   map.set("age", "number")
   map.fork("if")
   map.set("name", "text")
@@ -94,7 +84,7 @@ test "if the rule fails, the map is as it was before the fork" {
 }
 
 test "a dead branch contributes nothing, whether its edits come before or after the mark" {
-  var map = Answers.new()
+  var map = Words.new()
   map.set("name", "Ann")
   map.fork("refuses")
   map.unset("name")
@@ -112,7 +102,7 @@ test "a dead branch contributes nothing, whether its edits come before or after 
 }
 
 test "if no branch finishes, the branch around them is dead" {
-  var map = Answers.new()
+  var map = Words.new()
   map.fork("outer if")
   map.fork("inner if")
   map.set("age", "inner")
@@ -129,7 +119,7 @@ test "if no branch finishes, the branch around them is dead" {
 }
 
 test "a fork inside a dead branch doesn't revive it, or call the rule" {
-  var map = Answers.new()
+  var map = Words.new()
   map.mark_dead()
   map.fork("if")
   map.set("age", "number")
@@ -140,10 +130,8 @@ test "a fork inside a dead branch doesn't revive it, or call the rule" {
   expect map.is_dead and map.get("age") == :unset
 }
 
-fn larger(_key: Text, a: Int, b: Int) -> Int { max(a, b) }
-
 test "a loop takes as many passes as a value needs to spread, and one more to see that it has" {
-  var map = ForkMap<Text, Int, Text>.new(), changes = List<Bool>()
+  var map = Numbers.new(), changes = List<Bool>()
   for (key, value) in [("a", 0), ("b", 0), ("c", 7)] { map.set(key, value) }
   for _ in 0..4 {
     map.fork("body")
@@ -159,7 +147,7 @@ test "a loop takes as many passes as a value needs to spread, and one more to se
 }
 
 test "a pass that only makes a key less certain has changed something" {
-  var map = Answers.new()
+  var map = Words.new()
   map.set("name", "Ann")
   map.fork("body")
   map.unset("name")
@@ -168,7 +156,7 @@ test "a pass that only makes a key less certain has changed something" {
 }
 
 test "a pass that never finishes changes nothing, and the code after the loop is still reached" {
-  var map = Answers.new()
+  var map = Words.new()
   map.fork("body")
   map.set("name", "Ann")
   map.mark_dead()
@@ -177,7 +165,7 @@ test "a pass that never finishes changes nothing, and the code after the loop is
 }
 
 test "if the rule fails in a pass, the map is as it was before that pass" {
-  var map = Answers.new()
+  var map = Words.new()
   map.set("age", "number")
   map.fork("body")
   map.set("name", "text")
@@ -187,7 +175,7 @@ test "if the rule fails in a pass, the map is as it was before that pass" {
 }
 
 test "a break carries the edits of every branch around it to the end of the loop" {
-  var map = ForkMap<Text, Int, Text>.new()
+  var map = Numbers.new()
   map.set("lock", 1)
   map.fork("loop")
   end_of_loop = map.depth()
@@ -212,7 +200,7 @@ test "a break carries the edits of every branch around it to the end of the loop
 }
 
 test "a jump from a dead branch contributes nothing" {
-  var map = Answers.new()
+  var map = Words.new()
   map.fork("if")
   map.set("name", "Ann")
   map.mark_dead()
@@ -223,7 +211,7 @@ test "a jump from a dead branch contributes nothing" {
 }
 
 test "if the rule fails, a branch that had jumped out of that fork still gets to the outer join" {
-  var map = Answers.new()
+  var map = Words.new()
   map.set("age", "number")
   map.fork("loop")
   map.fork("if")
@@ -241,7 +229,7 @@ test "if the rule fails, a branch that had jumped out of that fork still gets to
 }
 
 test "if the rule fails, a branch that had jumped to that fork is dropped with the others" {
-  var map = Answers.new()
+  var map = Words.new()
   map.set("age", "number")
   map.fork("outer")
   map.fork("loop")
@@ -258,7 +246,7 @@ test "if the rule fails, a branch that had jumped to that fork is dropped with t
 }
 
 test "a jump's value goes to the rule before that of the branch that it left, which ends later" {
-  var map = Answers.new()
+  var map = Words.new()
   map.fork("loop")
   map.set("size", "loop")
   map.fork("if")
@@ -274,7 +262,7 @@ test "a call that has no fork to act on panics" {
   sim.allow_panics(1)
   call = each(0..5)
   expect tasks.isolated(() => {
-    var map = Answers.new()
+    var map = Words.new()
     match call {
       0 => map.next_branch("else")
       1 => _ = map.join(both)
@@ -286,7 +274,7 @@ test "a call that has no fork to act on panics" {
 }
 
 test "keys are listed in the order that they reach the current branch" {
-  var map = Answers.new()
+  var map = Words.new()
   map.set("name", "Ann")
   map.fork("loop")
   map.fork("if")

@@ -1,12 +1,11 @@
 // Checks that asking for blame costs about as much as walking the script did, at most. It fails if
 // that takes ten times as long and a second more, which quadratic code does at a few thousand keys.
 import forkmap { Blame, ForkMap }
+import /tests/walks { larger, repeat }
 
 type Numbers = ForkMap<Int, Int, Text>
 
 data Failed { case: Text, count: Int, is_right: Bool, walking: Duration, asking: Duration }
-
-fn larger(_key: Int, a: Int, b: Int) -> Int { max(a, b) }
 
 fn keys_before_points(edit map: Numbers, count: Int) {
   map.begin_block("try", has_handlers: true)
@@ -138,12 +137,10 @@ fn is_answer_blamed_on_every_way(map: Numbers, count: Int) -> Bool {
 fn chain_of_loops(edit map: Numbers, count: Int) {
   for key in 0..count {
     map.set(key + 1, 1)
-    loop {
-      map.fork("body")
-      map.copy_key(key, key + 1)
-      map.set(key, 1)
-      if not map.join_pass("skip {key}", larger) { break }
-    }
+    repeat(edit map, "body", "skip {key}", body => {
+      body.copy_key(key, key + 1)
+      body.set(key, 1)
+    })
 
     map.fork("if")
     map.copy_key(key + 1, answer)

@@ -2,6 +2,7 @@
 // settled cost a whole history for each key, or a pass for each copy. Each takes a second or two at
 // most, and fails if it takes 30.
 import forkmap { ForkMap }
+import /tests/walks { larger, repeat, set_if }
 
 type Numbers = ForkMap<Int, Int, Int>
 
@@ -13,28 +14,7 @@ const child = -2
 const body = -3
 const skip = -4
 
-fn larger(_key: Int, a: Int, b: Int) -> Int { max(a, b) }
-
-// Walks a loop until a pass reports no change, and returns the number of passes.
-fn repeat(edit map: Numbers, skipped: Int, walk: fn(edit Numbers)) -> ignorable Int {
-  var passes = 0
-  loop {
-    passes += 1
-    map.fork(body)
-    walk(edit map)
-    if not map.join_pass(skipped, larger) { return passes }
-  }
-}
-
-// Returns a map in which "adult" has set the keys below `count`, and "child" hasn't.
-fn set_by_adult(count: Int) -> Numbers {
-  var map = Numbers.new()
-  map.fork(adult)
-  for key in 0..count { map.set(key, 1) }
-  map.next_branch(child)
-  map.join(larger)
-  map
-}
+fn numbers_below(count: Int) -> List<Int> { List.filled_by(count, number => number) }
 
 fn copy_if(edit map: Numbers, source: Int, target: Int, decision: Int) {
   map.fork(2 * decision)
@@ -44,23 +24,25 @@ fn copy_if(edit map: Numbers, source: Int, target: Int, decision: Int) {
 }
 
 fn many_loops(count: Int) -> Bool {
-  var map = set_by_adult(1)
-  for number in 0..count { repeat(edit map, number, pass => pass.copy_key(0, 1)) }
-  map.get(1) == :possibly_set(1)
-    and map.blame(1).missing_in == [child] + List.filled_by(count, number => number)
+  var map = Numbers.new()
+  set_if(edit map, [0], adult, child)
+  for number in 0..count { repeat(edit map, body, number, pass => pass.copy_key(0, 1)) }
+  map.get(1) == :possibly_set(1) and map.blame(1).missing_in == [child] + numbers_below(count)
 }
 
 fn many_copies(count: Int) -> Bool {
-  var map = set_by_adult(count)
-  repeat(edit map, skip, pass => for key in 0..count { pass.copy_key(key, count + key) })
+  var map = Numbers.new()
+  set_if(edit map, numbers_below(count), adult, child)
+  repeat(edit map, body, skip, pass => for key in 0..count { pass.copy_key(key, count + key) })
   List.filled_by(count, key => count + key).all(key => map.blame(key).missing_in == [child, skip])
 }
 
 // Each loop adds to the blame of the keys that it copies, so their histories grow long.
 fn many_loops_that_rotate_keys(count: Int) -> Bool {
-  var map = set_by_adult(3)
+  var map = Numbers.new()
+  set_if(edit map, [0, 1, 2], adult, child)
   for number in 0..count {
-    repeat(edit map, number, pass => for key in 0..3 { pass.copy_key((key + 1) % 3, key) })
+    repeat(edit map, body, number, pass => for key in 0..3 { pass.copy_key((key + 1) % 3, key) })
   }
 
   map.blame(0).missing_in.size == count + 1
@@ -69,7 +51,7 @@ fn many_loops_that_rotate_keys(count: Int) -> Bool {
 // Each source is set once it has been copied, and was missing at most of a block's points.
 fn many_sources_with_much_blame(count: Int) -> Bool {
   var map = Numbers.new()
-  repeat(edit map, skip, pass => {
+  repeat(edit map, body, skip, pass => {
     pass.begin_block(adult, has_handlers: true)
     for key in 0..count {
       pass.may_fail(key)
@@ -89,22 +71,35 @@ fn many_sources_with_much_blame(count: Int) -> Bool {
 
 // The copies are in the body's order, so one pass takes blame all of the way.
 fn chain_of_decisions(count: Int) -> Bool {
-  var map = set_by_adult(count + 1)
-  repeat(edit map, skip, pass => for key in 0..count { copy_if(edit pass, key, key + 1, key) })
+  var map = Numbers.new()
+  set_if(edit map, numbers_below(count + 1), adult, child)
+  repeat(
+    edit map,
+    body,
+    skip,
+    pass => for key in 0..count { copy_if(edit pass, key, key + 1, key) },
+  )
   map.blame(count).missing_in.size == count + 2
 }
 
 // The copies are against the body's order, but have no new blame to take.
 fn ring_with_one_blame(count: Int) -> Bool {
-  var map = set_by_adult(count)
-  repeat(edit map, skip, pass => for key in 0..count { pass.copy_key((key + 1) % count, key) })
+  var map = Numbers.new()
+  set_if(edit map, numbers_below(count), adult, child)
+  repeat(
+    edit map,
+    body,
+    skip,
+    pass => for key in 0..count { pass.copy_key((key + 1) % count, key) },
+  )
   map.blame(0).missing_in == [child, skip]
 }
 
 // Each pass takes blame one copy further, so this is quadratic however the map tells when to stop.
 fn chain_against_the_body(count: Int) -> Bool {
-  var map = set_by_adult(count + 1)
-  passes = repeat(edit map, skip, pass => {
+  var map = Numbers.new()
+  set_if(edit map, numbers_below(count + 1), adult, child)
+  passes = repeat(edit map, body, skip, pass => {
     for key in 0..count { pass.copy_key(key + 1, key) }
     pass.set(count, 1)
   })
@@ -129,7 +124,8 @@ fn nest(edit map: Numbers, levels: Int) {
 
 // An inner loop that has settled mustn't take two passes each time that it's walked again.
 fn nested_loops(count: Int) -> Bool {
-  var map = set_by_adult(2)
+  var map = Numbers.new()
+  set_if(edit map, [0, 1], adult, child)
   nest(edit map, count)
   map.blame(1).missing_in.size == count + 1
 }

@@ -2,32 +2,26 @@
 // the keys that its branches touched, a block's body more than its edits plus its points, or a copy
 // more than a set. Each takes a second or two at most, and fails if it takes 30.
 import forkmap { ForkMap }
+import /tests/walks { larger, repeat, set_if }
 
 type Numbers = ForkMap<Int, Int, Int>
 
 data Failed { case: Text, count: Int }
 
-fn larger(_key: Int, a: Int, b: Int) -> Int { max(a, b) }
-
-// Walks an if-else that sets the key only in its first branch, whose label is even.
-fn set_if(edit map: Numbers, key: Int, decision: Int) {
-  map.fork(2 * decision)
-  map.set(key, decision)
-  map.next_branch(2 * decision + 1)
-  map.join(larger)
-}
-
 fn many_keys(count: Int) -> Bool {
   var map = Numbers.new()
   for key in 0..count { map.set(key, 0) }
-  for key in 0..count { set_if(edit map, key, key) }
+  for key in 0..count { set_if(edit map, [key], 2 * key, 2 * key + 1, value: key) }
   map.get(count - 1) == :definitely_set(count - 1)
 }
 
 // This also reads and frees a history that's as deep as the script is long.
 fn one_key_in_every_decision(count: Int) -> Bool {
   var map = Numbers.new()
-  for decision in 0..count { set_if(edit map, 0, decision) }
+  for decision in 0..count {
+    set_if(edit map, [0], 2 * decision, 2 * decision + 1, value: decision)
+  }
+
   map.blame(0).missing_in.size == count
 }
 
@@ -68,15 +62,7 @@ fn crowded(count: Int) -> Numbers {
 // Each loop has one pass that changes a key, and one that doesn't.
 fn many_loops(count: Int) -> Bool {
   var map = crowded(count), passes = 0
-  for key in 0..count {
-    loop {
-      passes += 1
-      map.fork(0)
-      map.set(key, 1)
-      if not map.join_pass(1, larger) { break }
-    }
-  }
-
+  for key in 0..count { passes += repeat(edit map, 0, 1, body => body.set(key, 1)) }
   passes == 2 * count and map.get(count - 1) == :definitely_set(1)
 }
 
@@ -135,7 +121,7 @@ fn many_abandoned_edits(count: Int) -> Bool {
 fn blame_for_every_key(count: Int) -> Bool {
   var map = crowded(count)
   for key in 0..count {
-    set_if(edit map, key, key)
+    set_if(edit map, [key], 2 * key, 2 * key + 1, value: key)
     if map.blame(key).set_by != [-1, 2 * key] { return false }
   }
 
@@ -242,7 +228,7 @@ fn chain_of_copies(count: Int) -> Bool {
 fn copies_of_a_long_history(count: Int) -> Bool {
   var map = Numbers.new()
   for decision in 0..count {
-    set_if(edit map, -1, decision)
+    set_if(edit map, [-1], 2 * decision, 2 * decision + 1, value: decision)
     map.copy_key(-1, decision)
   }
 
@@ -254,12 +240,10 @@ fn many_skips_to_hide(count: Int, skip_of: fn(Int) -> Int) -> Bool {
   var map = Numbers.new()
   for number in 0..count {
     map.set(1, 1)
-    loop {
-      map.fork(-1)
-      map.copy_key(0, 1)
-      map.set(0, 1)
-      if not map.join_pass(skip_of(number), larger) { break }
-    }
+    repeat(edit map, -1, skip_of(number), body => {
+      body.copy_key(0, 1)
+      body.set(0, 1)
+    })
   }
 
   missing_in = map.blame(1).missing_in

@@ -1,29 +1,9 @@
-// The ticket's cases for guarded blocks, and the corners around them.
-import forkmap { Blame, ForkMap }
+// Tests a block's body, its failure points and its handlers.
+import forkmap { Blame }
 import sim
 import tasks
-
-pub type Numbers = ForkMap<Text, Int, Text>
-pub type Words = ForkMap<Text, Text, Text>
-
-pub data Conflict { key: Text }
-
-pub fn larger(_key: Text, a: Int, b: Int) -> Int { max(a, b) }
-
-pub fn must_agree(key: Text, a: Int, b: Int) -> Int {
-  if a != b { fail Conflict { key } }
-  a
-}
-
-// The result shows each call of the rule, and the order of its arguments.
-pub fn both(_key: Text, a: Text, b: Text) -> Text { "({a} {b})" }
-
-pub fn open_and_read(edit map: Numbers) {
-  map.may_fail("open")
-  map.set("file", 1)
-  map.may_fail("read")
-  map.set("data", 2)
-}
+import ./helpers { Conflict, Numbers, Words, both, must_agree, open_and_read, total }
+import ./walks { larger }
 
 test "a handler starts from the join of the body's failure points" {
   var map = Numbers.new()
@@ -243,7 +223,7 @@ test "setting a key to the value that it has is a new edit, and so is copying to
   }
 
   map.may_fail("second")
-  map.next_handler("catch", (_key, a, b) => a + b)
+  map.next_handler("catch", total)
   expect map.get("x") == :definitely_set(10)
 }
 
@@ -253,6 +233,6 @@ test "a handler that does nothing offers the body's edit a second time" {
   map.set("x", 5)
   map.may_fail("p")
   map.next_handler("catch", not_needed)
-  map.end_block((_key, a, b) => a + b)
+  map.end_block(total)
   expect map.get("x") == :definitely_set(10)
 }

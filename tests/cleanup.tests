@@ -1,8 +1,9 @@
-// The ticket's cases for a block's cleanup, and the corners around them.
-import forkmap { Blame, ForkMap, Status }
+// Tests a block's cleanup, and the ways that go through it.
+import forkmap { Blame, Status }
 import sim
 import tasks
-import ./blocks { Conflict, Numbers, Words, both, larger, must_agree, open_and_read }
+import ./helpers { Conflict, Numbers, Words, both, must_agree, open_and_read }
+import ./walks { larger }
 
 // Walks the cleanup as often as it's due, and ends the block. Returns the number of walks.
 fn clean_up(edit map: Numbers, label: Text, walk: fn(edit Numbers)) -> ignorable Int {

@@ -1,19 +1,11 @@
-// The ticket's cases for copying a key, and the corners around them.
+// Tests copying one key to another.
 import forkmap { Blame }
-import ./blocks { Numbers, larger }
-
-// Returns a map in which only "adult" has set "license", and "child" hasn't.
-fn with_license() -> Numbers {
-  var map = Numbers.new()
-  map.fork("adult")
-  map.set("license", 1)
-  map.next_branch("child")
-  map.join(larger)
-  map
-}
+import ./helpers { Numbers }
+import ./walks { larger, set_if }
 
 test "a copy of a key that's possibly set names the branches behind that key" {
-  var map = with_license()
+  var map = Numbers.new()
+  set_if(edit map, ["license"], "adult", "child")
   map.copy_key("license", "id")
   for key in ["license", "id"] {
     expect map.get(key) == :possibly_set(1)
@@ -52,7 +44,8 @@ test "copying a key that's unset unsets the target" {
 }
 
 test "a copy touches its target and not its source, and its branch isn't blamed" {
-  var map = with_license(), calls = List<(Int, Int)>()
+  var map = Numbers.new(), calls = List<(Int, Int)>()
+  set_if(edit map, ["license"], "adult", "child")
   map.fork("reuse")
   map.copy_key("license", "id")
   map.next_branch("ask")
@@ -83,7 +76,8 @@ test "a loop takes a pass for each copy that a value goes through" {
 }
 
 test "a failure point sees a copy" {
-  var map = with_license()
+  var map = Numbers.new()
+  set_if(edit map, ["license"], "adult", "child")
   map.begin_block("try", has_handlers: true)
   map.set("id", 4)
   map.may_fail("first")
@@ -106,7 +100,8 @@ test "copying a key onto itself doesn't touch it" {
 }
 
 test "blame comes through a long chain of copies" {
-  var map = with_license()
+  var map = Numbers.new()
+  set_if(edit map, ["license"], "adult", "child")
   map.copy_key("license", "1")
   for at in 1..100_000 { map.copy_key("{at}", "{at + 1}") }
   expect map.get("100000") == :possibly_set(1)

@@ -1,25 +1,7 @@
-// The ticket's cases for loops that copy keys, and the corners around them.
+// Tests who's blamed after a loop that copies keys, and how many passes it takes.
 import forkmap { Blame }
-import ./blocks { Numbers, larger }
-
-// Walks a loop until a pass reports no change, and returns the number of passes.
-fn repeat(edit map: Numbers, body: fn(edit Numbers), skipped: Text = "skip") -> ignorable Int {
-  var count = 0
-  loop {
-    count += 1
-    map.fork("body")
-    body(edit map)
-    if not map.join_pass(skipped, larger) { return count }
-  }
-}
-
-// Walks a fork whose first branch sets these keys to 1, and whose second does nothing.
-fn set_if(edit map: Numbers, keys: [Str], setter: Text, other: Text) {
-  map.fork(setter)
-  for key in keys { map.set(key, 1) }
-  map.next_branch(other)
-  map.join(larger)
-}
+import ./helpers { Numbers }
+import ./walks { larger, repeat, set_if }
 
 fn copy_then_set(edit map: Numbers) {
   map.copy_key("x", "y")
@@ -29,7 +11,7 @@ fn copy_then_set(edit map: Numbers) {
 test "skipping a loop isn't blamed for a copy whose target was set before the loop" {
   var map = Numbers.new()
   map.set("y", 1)
-  repeat(edit map, copy_then_set)
+  repeat(edit map, "body", "skip", copy_then_set)
   expect map.get("y") == :possibly_set(2) and map.get("x") == :possibly_set(2)
   expect map.blame("y") == Blame { set_by: ["body"], missing_in: ["body"] }
   expect map.blame("x").missing_in == ["skip"]
@@ -40,7 +22,7 @@ test "skipping a loop isn't blamed for a copy whose target was set before the lo
 
 test "skipping a loop is blamed for a copy whose target wasn't set before the loop" {
   var map = Numbers.new()
-  repeat(edit map, copy_then_set)
+  repeat(edit map, "body", "skip", copy_then_set)
   expect map.blame("y").missing_in == ["body", "skip"]
 }
 
@@ -48,7 +30,7 @@ test "such a copy keeps the blame that its source had before the loop" {
   var map = Numbers.new()
   map.set("y", 1)
   set_if(edit map, ["x"], "adult", "child")
-  repeat(edit map, copy_then_set)
+  repeat(edit map, "body", "skip", copy_then_set)
   expect map.get("y") == :possibly_set(2)
   expect map.blame("y") == Blame { set_by: ["adult", "body"], missing_in: ["child"] }
   expect map.blame("x").missing_in == ["child", "skip"]
@@ -58,7 +40,7 @@ test "a key that may come from either the source or its copy is blamed on the sk
   sources = each(["x", "y"], ["y", "x"])
   var map = Numbers.new()
   map.set("y", 1)
-  repeat(edit map, copy_then_set)
+  repeat(edit map, "body", "skip", copy_then_set)
   map.fork("if")
   map.copy_key(sources[0], "z")
   map.next_branch("else")
@@ -70,17 +52,17 @@ test "a key that may come from either the source or its copy is blamed on the sk
 test "the body is blamed if the skip was the only one to blame, and otherwise it isn't" {
   earlier_skips = each<List<Text>>(["skip"], ["other"], ["skip", "other"], ["other", "skip"])
   var map = Numbers.new()
-  for skipped in earlier_skips { repeat(edit map, body => body.set("x", 2), skipped) }
+  for skipped in earlier_skips { repeat(edit map, "body", skipped, body => body.set("x", 2)) }
   map.set("y", 1)
-  repeat(edit map, body => body.copy_key("x", "y"))
+  repeat(edit map, "body", "skip", body => body.copy_key("x", "y"))
   expect map.blame("y").missing_in == if earlier_skips.has("other") { ["other"] } else { ["body"] }
 }
 
 test "if the body has several branches, one that goes without the key is blamed" {
   var map = Numbers.new()
-  repeat(edit map, body => body.set("x", 2))
+  repeat(edit map, "body", "skip", body => body.set("x", 2))
   map.set("y", 1)
-  repeat(edit map, body => {
+  repeat(edit map, "body", "skip", body => {
     body.set("y", 1)
     body.next_branch("copies")
     body.copy_key("x", "y")
@@ -93,9 +75,9 @@ test "if the body has several branches, one that goes without the key is blamed"
 
 test "an inner loop's skip isn't blamed for a copy, though an earlier outer pass skipped it" {
   var map = Numbers.new()
-  repeat(edit map, skipped: "outer skip", body: outer => {
+  repeat(edit map, "body", "outer skip", outer => {
     outer.set("y", 1)
-    repeat(edit outer, copy_then_set)
+    repeat(edit outer, "body", "skip", copy_then_set)
     expect not outer.blame("y").missing_in.has("skip")
   })
 
@@ -106,7 +88,7 @@ test "inside the body, and for a failure out of it, the skip may stand for no pa
   var map = Numbers.new()
   map.set("y", 1)
   map.begin_block("try", has_handlers: true)
-  repeat(edit map, body => {
+  repeat(edit map, "body", "skip", body => {
     copy_then_set(edit body)
     body.may_fail("fails")
   })
@@ -119,7 +101,7 @@ test "inside the body, and for a failure out of it, the skip may stand for no pa
 test "a loop goes on until a branch that unsets a copy's source is blamed for the copy" {
   var map = Numbers.new()
   set_if(edit map, ["a", "b"], "adult", "child")
-  repeat(edit map, body => {
+  repeat(edit map, "body", "skip", body => {
     body.copy_key("b", "a")
     body.fork("logout")
     body.unset("b")
@@ -135,7 +117,7 @@ test "a loop goes on until blame has come through two copies" {
   var map = Numbers.new()
   set_if(edit map, ["a", "b"], "A", "B")
   set_if(edit map, ["c"], "C", "D")
-  repeat(edit map, body => {
+  repeat(edit map, "body", "skip", body => {
     body.copy_key("b", "a")
     body.copy_key("c", "b")
   })
@@ -149,7 +131,7 @@ test "a loop that passes keys around a ring ends, with all of their blame on eac
   keys = List.filled_by(size, at => "{at}")
   var map = Numbers.new()
   for key in keys + ["spare"] { set_if(edit map, [key], key, "unset") }
-  repeat(edit map, body => {
+  repeat(edit map, "body", "skip", body => {
     body.copy_key(keys[0], "spare")
     for at in 1..size { body.copy_key(keys[at], keys[at - 1]) }
     body.copy_key("spare", keys[size - 1])
@@ -163,9 +145,9 @@ test "a loop that passes keys around a ring ends, with all of their blame on eac
 test "a loop that copies only takes another pass if a source's blame has grown" {
   var map = Numbers.new()
   set_if(edit map, ["x", "y"], "adult", "child")
-  expect repeat(edit map, body => body.copy_key("x", "y")) == 1
+  expect repeat(edit map, "body", "skip", body => body.copy_key("x", "y")) == 1
   map.set("x", 2)
   map.set("y", 2)
-  expect repeat(edit map, copy_then_set) == 2
-  expect repeat(edit map, copy_then_set) == 1
+  expect repeat(edit map, "body", "skip", copy_then_set) == 2
+  expect repeat(edit map, "body", "skip", copy_then_set) == 1
 }
