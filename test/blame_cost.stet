@@ -2,10 +2,9 @@
 // that takes ten times as long and a second more, which quadratic code does at a few thousand keys.
 import forkmap { Blame, ForkMap }
 import /tests/walks { larger, repeat }
+import ./timing { check_each_size, timed }
 
 type Numbers = ForkMap<Int, Int, Text>
-
-data Failed { case: Text, count: Int, is_right: Bool, walking: Duration, asking: Duration }
 
 fn keys_before_points(edit map: Numbers, count: Int) {
   map.begin_block("try", has_handlers: true)
@@ -153,36 +152,29 @@ fn is_no_skip_blamed(map: Numbers, count: Int) -> Bool {
   map.blame(count).missing_in == ["body"] and map.blame(answer).missing_in == ["body", "else"]
 }
 
-// The size doubles up to 100,000, so that slow code fails before it runs out of memory.
-fn timed(case: Str, walk: fn(edit Numbers, Int), ask: fn(Numbers, Int) -> Bool) {
-  for halvings in reverse 0..6 {
-    count = 100_000 >> halvings
+fn check_asking(case: Str, walk: fn(edit Numbers, Int), ask: fn(Numbers, Int) -> Bool) {
+  check_each_size(case, 100_000, count => {
     var map = Numbers.new()
     start = Clock.monotonic()
     walk(edit map, count)
     walking = Clock.monotonic() - start
-    is_right = ask(map, count)
-    asking = Clock.monotonic() - start - walking
-    if halvings == 0 { Console.print("{case}: {walking} to walk, {asking} to ask") }
-    if not is_right or asking > walking * 10 + 1s {
-      fail Failed { case, count, is_right, walking, asking }
-    }
-  }
+    timed(walking * 10 + 1s, () => ask(map, count))
+  })
 }
 
 fn main() {
-  timed("a warning for each key", keys_before_points, is_each_missing_in_open)
-  timed("copies after a block", copies_after_a_block, is_answer_missing_in_reads)
-  timed("copies after a fork", copies_after_a_fork, is_answer_blamed_on_setters)
-  timed("a chain of loops", chain_of_loops, is_no_skip_blamed)
+  check_asking("a warning for each key", keys_before_points, is_each_missing_in_open)
+  check_asking("copies after a block", copies_after_a_block, is_answer_missing_in_reads)
+  check_asking("copies after a fork", copies_after_a_fork, is_answer_blamed_on_setters)
+  check_asking("a chain of loops", chain_of_loops, is_no_skip_blamed)
   for shape in Shape.all {
-    timed(
+    check_asking(
       "{shape.name} that aren't blamed",
       (map, count) => unblamed_ways(edit map, shape, count),
       is_each_missing_in_open,
     )
     for second in Shape.all {
-      timed(
+      check_asking(
         "{shape.name} whose keys are gathered by {second.name}",
         (map, count) => ways_blamed_many_times(edit map, shape, second, count),
         is_answer_blamed_on_every_way,

@@ -3,10 +3,9 @@
 // most, and fails if it takes 30.
 import forkmap { ForkMap }
 import /tests/walks { larger, repeat, set_if }
+import ./timing { check_speed }
 
 type Numbers = ForkMap<Int, Int, Int>
-
-data Failed { case: Text, count: Int }
 
 // These are labels. A loop or a decision of which there are many goes by its number.
 const adult = -1
@@ -130,25 +129,13 @@ fn nested_loops(count: Int) -> Bool {
   map.blame(1).missing_in.size == count + 1
 }
 
-// The size doubles, so that slow code fails in minutes and not in hours.
-fn timed(case: Str, largest: Int, run: fn(Int) -> Bool) {
-  for halvings in reverse 0..6 {
-    count = largest >> halvings
-    start = Clock.monotonic()
-    is_right = run(count)
-    elapsed = Clock.monotonic() - start
-    if halvings == 0 { Console.print("{case}: {elapsed}") }
-    if not is_right or elapsed > 30s { fail Failed { case, count } }
-  }
-}
-
 fn main() {
-  timed("many loops", 100_000, many_loops)
-  timed("many copies", 100_000, many_copies)
-  timed("many loops that rotate keys", 100_000, many_loops_that_rotate_keys)
-  timed("many sources with much blame", 100_000, many_sources_with_much_blame)
-  timed("chain of decisions", 100_000, chain_of_decisions)
-  timed("ring with one blame", 100_000, ring_with_one_blame)
-  timed("chain against the body", 1_000, chain_against_the_body)
-  timed("nested loops", 64, nested_loops)
+  check_speed("many loops", 100_000, many_loops)
+  check_speed("many copies", 100_000, many_copies)
+  check_speed("many loops that rotate keys", 100_000, many_loops_that_rotate_keys)
+  check_speed("many sources with much blame", 100_000, many_sources_with_much_blame)
+  check_speed("chain of decisions", 100_000, chain_of_decisions)
+  check_speed("ring with one blame", 100_000, ring_with_one_blame)
+  check_speed("chain against the body", 1_000, chain_against_the_body)
+  check_speed("nested loops", 64, nested_loops)
 }

@@ -3,10 +3,9 @@
 // more than a set. Each takes a second or two at most, and fails if it takes 30.
 import forkmap { ForkMap }
 import /tests/walks { larger, repeat, set_if }
+import ./timing { check_speed }
 
 type Numbers = ForkMap<Int, Int, Int>
-
-data Failed { case: Text, count: Int }
 
 fn many_keys(count: Int) -> Bool {
   var map = Numbers.new()
@@ -250,34 +249,23 @@ fn many_skips_to_hide(count: Int, skip_of: fn(Int) -> Int) -> Bool {
   not missing_in.is_empty() and not missing_in.has(skip_of(count - 1))
 }
 
-// The size doubles up to half a million, so that slow code fails in minutes and not in hours.
-fn timed(case: Str, run: fn(Int) -> Bool) {
-  for halvings in reverse 0..6 {
-    count = 500_000 >> halvings
-    start = Clock.monotonic()
-    is_right = run(count)
-    elapsed = Clock.monotonic() - start
-    if halvings == 0 { Console.print("{case}: {elapsed}") }
-    if not is_right or elapsed > 30s { fail Failed { case, count } }
-  }
-}
-
 fn main() {
-  timed("many keys", many_keys)
-  timed("one key in every decision", one_key_in_every_decision)
-  timed("wide fork", wide_fork)
-  timed("deep nesting", deep_nesting)
-  timed("many loops", many_loops)
-  timed("many jumps", many_jumps)
-  timed("many jumps to one join", many_jumps_to_one_join)
-  timed("many abandoned edits", many_abandoned_edits)
-  timed("blame for every key", blame_for_every_key)
-  timed("a point after each edit", a_point_after_each_edit)
-  timed("points in decisions", points_in_decisions)
-  timed("many blocks", many_blocks)
-  timed("many ways through a cleanup", many_ways_through_a_cleanup)
-  timed("chain of copies", chain_of_copies)
-  timed("copies of a long history", copies_of_a_long_history)
-  timed("many skips to hide", count => many_skips_to_hide(count, number => number))
-  timed("one skip to hide many times", count => many_skips_to_hide(count, _ => 0))
+  largest = 500_000
+  check_speed("many keys", largest, many_keys)
+  check_speed("one key in every decision", largest, one_key_in_every_decision)
+  check_speed("wide fork", largest, wide_fork)
+  check_speed("deep nesting", largest, deep_nesting)
+  check_speed("many loops", largest, many_loops)
+  check_speed("many jumps", largest, many_jumps)
+  check_speed("many jumps to one join", largest, many_jumps_to_one_join)
+  check_speed("many abandoned edits", largest, many_abandoned_edits)
+  check_speed("blame for every key", largest, blame_for_every_key)
+  check_speed("a point after each edit", largest, a_point_after_each_edit)
+  check_speed("points in decisions", largest, points_in_decisions)
+  check_speed("many blocks", largest, many_blocks)
+  check_speed("many ways through a cleanup", largest, many_ways_through_a_cleanup)
+  check_speed("chain of copies", largest, chain_of_copies)
+  check_speed("copies of a long history", largest, copies_of_a_long_history)
+  check_speed("many skips to hide", largest, count => many_skips_to_hide(count, number => number))
+  check_speed("one skip to hide many times", largest, count => many_skips_to_hide(count, _ => 0))
 }
