@@ -258,17 +258,19 @@ test "a jump's value goes to the rule before that of the branch that it left, wh
   expect map.get("size") == :definitely_set("(break loop)")
 }
 
+type CallWithoutFork = next_branch | join | join_pass | jump_to_depth_zero | jump_past_the_depth
+
 test "a call that has no fork to act on panics" {
   sim.allow_panics(1)
-  call = each(0..5)
+  call = each(CallWithoutFork.all)
   expect tasks.isolated(() => {
     var map = Words.new()
     match call {
-      0 => map.next_branch("else")
-      1 => _ = map.join(both)
-      2 => _ = map.join_pass("skipped", both)
-      3 => map.jump_to_join(map.depth(), "break")
-      else => map.jump_to_join(map.depth() + 1, "break")
+      :next_branch => map.next_branch("else")
+      :join => _ = map.join(both)
+      :join_pass => _ = map.join_pass("skipped", both)
+      :jump_to_depth_zero => map.jump_to_join(map.depth(), "break")
+      :jump_past_the_depth => map.jump_to_join(map.depth() + 1, "break")
     }
   }) fails tasks.StopReport { .. }
 }

@@ -151,25 +151,50 @@ test "with no block, a failure goes nowhere" {
   expect map.is_dead and map.get("k") == :definitely_set(1)
 }
 
-test "ending a block or a fork out of order panics" {
+type BlockCall = next_handler | end_block
+
+test "a block's call panics in a fork, even if that's inside a handler" {
   sim.allow_panics(1)
-  call = each(0..10)
+  call = each(BlockCall.all)
+  is_in_handler = each(false, true)
   expect tasks.isolated(() => {
     var map = Numbers.new()
     map.fork("if")
-    if call >= 2 { map.begin_block("try", has_handlers: call != 2) }
-    if call >= 8 {
+    if is_in_handler {
+      map.begin_block("try", has_handlers: true)
       map.next_handler("catch", larger)
       map.fork("inner if")
     }
 
     match call {
-      0 | 2 | 8 => map.next_handler("catch", larger)
-      1 | 3 | 9 => _ = map.end_block(larger)
-      4 => map.next_branch("else")
-      5 => _ = map.join(larger)
-      6 => _ = map.join_pass("skipped", larger)
-      else => map.jump_to_join(map.depth(), "break")
+      :next_handler => map.next_handler("catch", larger)
+      :end_block => _ = map.end_block(larger)
+    }
+  }) fails tasks.StopReport { .. }
+}
+
+type BodyMistake =
+  | unpromised_handler
+  | end_before_handler
+  | next_branch_of_block
+  | join_of_block
+  | join_pass_of_block
+  | jump_to_block
+
+test "ending a block's body out of order, or as if it were a fork's branch, panics" {
+  sim.allow_panics(1)
+  mistake = each(BodyMistake.all)
+  expect tasks.isolated(() => {
+    var map = Numbers.new()
+    map.fork("if")
+    map.begin_block("try", has_handlers: mistake is not :unpromised_handler)
+    match mistake {
+      :unpromised_handler => map.next_handler("catch", larger)
+      :end_before_handler => _ = map.end_block(larger)
+      :next_branch_of_block => map.next_branch("else")
+      :join_of_block => _ = map.join(larger)
+      :join_pass_of_block => _ = map.join_pass("skipped", larger)
+      :jump_to_block => map.jump_to_join(map.depth(), "break")
     }
   }) fails tasks.StopReport { .. }
 }

@@ -170,24 +170,43 @@ test "if the rule fails on the way to a cleanup, only what had left the block ar
   expect map.get("waiting") == :unset and map.get("left") == :possibly_set(1)
 }
 
+type Mistake =
+  | cleanup_before_handler
+  | handler_after_cleanup
+  | unpromised_cleanup
+  | end_before_cleanup
+  | end_with_a_walk_due
+  | cleanup_in_an_open_fork
+  | cleanup_after_the_last_walk
+
 test "skipping a walk, or taking a block's parts out of order, panics" {
   sim.allow_panics(1)
-  call = each(0..7)
+  mistake = each(Mistake.all)
+  has_handlers = mistake is :cleanup_before_handler | :handler_after_cleanup
   expect tasks.isolated(() => {
     var map = Numbers.new()
-    map.begin_block("try", has_handlers: call <= 1, has_cleanup: call != 2)
+    map.begin_block("try", has_handlers, has_cleanup: mistake is not :unpromised_cleanup)
     map.may_fail("p")
-    if call == 1 { map.next_handler("catch", larger) }
-    if call is 1 | 4 { _ = map.next_cleanup("finally", larger) }
-    if call == 5 { map.fork("if") }
-    if call == 6 {
-      while map.next_cleanup("finally", larger) {}
-    }
-
-    match call {
-      1 => map.next_handler("catch", larger)
-      3 | 4 => _ = map.end_block(larger)
-      else => _ = map.next_cleanup("finally", larger)
+    match mistake {
+      :cleanup_before_handler | :unpromised_cleanup => _ = map.next_cleanup("finally", larger)
+      :handler_after_cleanup => {
+        map.next_handler("catch", larger)
+        _ = map.next_cleanup("finally", larger)
+        map.next_handler("catch", larger)
+      }
+      :end_before_cleanup => _ = map.end_block(larger)
+      :end_with_a_walk_due => {
+        _ = map.next_cleanup("finally", larger)
+        _ = map.end_block(larger)
+      }
+      :cleanup_in_an_open_fork => {
+        map.fork("if")
+        _ = map.next_cleanup("finally", larger)
+      }
+      :cleanup_after_the_last_walk => {
+        while map.next_cleanup("finally", larger) {}
+        _ = map.next_cleanup("finally", larger)
+      }
     }
   }) fails tasks.StopReport { .. }
 }
