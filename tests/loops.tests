@@ -306,84 +306,84 @@ fn compare(steps: [Step]) {
   }
 }
 
-fn draw_steps(edit rng: random.Rng, levels: Size) -> List<Step> {
-  List.filled_by(rng.below(5), _ => {
-    name = Name.all[rng.below(2)]
-    match rng.below(if levels > 0 { 20 } else { 13 }) {
-      0..=5 => Step.set(name, u8(1 << rng.below(2)))
-      6..=8 => :unset(name)
-      9 => :stop
-      10 => :leave_script
-      11 => :leave_loop
-      12 => :repeat_loop
-      13..=16 => :choose(draw_steps(edit rng, levels - 1), draw_steps(edit rng, levels - 1))
-      else => :repeat(draw_steps(edit rng, levels - 1))
+// The kinds of script that are drawn. Those that copy mostly set one value, so that a loop's
+// statuses often settle while blame is still on its way.
+table Mix | name_count: Int | max_steps: Int | chance_of_second_value: F64 {
+  plain   | 2               | 4              | 0.5
+  guarded | 2               | 4              | 0.5
+  copying | 3               | 5              | 0.25
+}
+
+// The weight of each kind of step in each mix.
+table StepKind | is_nested: Bool | plain: Int | guarded: Int | copying: Int {
+  set          | false           | 6          | 7            | 20
+  unset        | false           | 3          | 3            | 5
+  copy_key     | false           | 0          | 0            | 45
+  stop         | false           | 1          | 1            | 1
+  leave_script | false           | 1          | 1            | 1
+  leave_loop   | false           | 1          | 1            | 1
+  repeat_loop  | false           | 1          | 1            | 1
+  may_fail     | false           | 0          | 5            | 10
+  must_fail    | false           | 0          | 1            | 1
+  choose       | true            | 4          | 4            | 10
+  repeat       | true            | 3          | 3            | 20
+  guard        | true            | 0          | 5            | 5
+}
+
+fn StepKind.weight(self, mix: Mix, levels: Size) -> Int {
+  if @is_nested and levels == 0 { return 0 }
+  match mix {
+    :plain => @plain
+    :guarded => @guarded
+    :copying => @copying
+  }
+}
+
+// `levels` is how deeply the steps may nest.
+fn draw_steps(edit rng: random.Rng, mix: Mix, levels: Size) -> List<Step> {
+  weights = StepKind.all.map(kind => F64(kind.weight(mix, levels)))
+  List.filled_by(rng.between(0, mix.max_steps), _ => {
+    name = Name.all[rng.below(mix.name_count)]
+    match StepKind.all[rng.weighted(weights) else panic("every mix has some steps")] {
+      :set => Step.set(name, if rng.chance(mix.chance_of_second_value) { 2 } else { 1 })
+      :unset => :unset(name)
+      :copy_key => :copy_key(Name.all[rng.below(mix.name_count)], name)
+      :stop => :stop
+      :leave_script => :leave_script
+      :leave_loop => :leave_loop
+      :repeat_loop => :repeat_loop
+      :may_fail => :may_fail
+      :must_fail => :must_fail
+      :choose =>
+        :choose(draw_steps(edit rng, mix, levels - 1), draw_steps(edit rng, mix, levels - 1))
+      :repeat => :repeat(draw_steps(edit rng, mix, levels - 1))
+      :guard => :guard(Block {
+        body: draw_steps(edit rng, mix, levels - 1),
+        handlers: List.filled_by(rng.below(3), _ => draw_steps(edit rng, mix, levels - 1)),
+        cleanup: if rng.below(3) > 0 { draw_steps(edit rng, mix, levels - 1) } else { none },
+      })
     }
   })
 }
 
 test "statuses and blame agree with every way through a script with loops" (seed: u32) {
   var rng = random.new(seed)
-  for _ in 0..10 { compare(draw_steps(edit rng, 3) + draw_steps(edit rng, 3)) }
-}
-
-fn draw_guarded_steps(edit rng: random.Rng, levels: Size) -> List<Step> {
-  List.filled_by(rng.below(5), _ => {
-    name = Name.all[rng.below(2)]
-    match rng.below(if levels > 0 { 32 } else { 20 }) {
-      0..=6 => Step.set(name, u8(1 << rng.below(2)))
-      7..=9 => :unset(name)
-      10 => :stop
-      11 => :leave_script
-      12 => :leave_loop
-      13 => :repeat_loop
-      14..=18 => :may_fail
-      19 => :must_fail
-      20..=23 =>
-        :choose(draw_guarded_steps(edit rng, levels - 1), draw_guarded_steps(edit rng, levels - 1))
-      24..=26 => :repeat(draw_guarded_steps(edit rng, levels - 1))
-      else => :guard(Block {
-        body: draw_guarded_steps(edit rng, levels - 1),
-        handlers: List.filled_by(rng.below(3), _ => draw_guarded_steps(edit rng, levels - 1)),
-        cleanup: if rng.below(3) > 0 { draw_guarded_steps(edit rng, levels - 1) } else { none },
-      })
-    }
-  })
+  for _ in 0..10 {
+    compare(draw_steps(edit rng, :plain, 3) + draw_steps(edit rng, :plain, 3))
+  }
 }
 
 test "they also agree where blocks, forks and loops nest in one another" (seed: u32) {
   var rng = random.new(seed)
   for _ in 0..10 {
-    compare(draw_guarded_steps(edit rng, 3) + draw_guarded_steps(edit rng, 3))
+    compare(draw_steps(edit rng, :guarded, 3) + draw_steps(edit rng, :guarded, 3))
   }
-}
-
-// With only one value, a loop's statuses often settle while blame is still on its way.
-fn draw_copying_steps(edit rng: random.Rng, levels: Size) -> List<Step> {
-  List.filled_by(rng.below(6), _ => {
-    name = Name.all[rng.below(3)]
-    match rng.below(if levels > 0 { 24 } else { 17 }) {
-      0..=3 => Step.set(name, if rng.below(4) == 0 { 2 } else { 1 })
-      4 => :unset(name)
-      5..=13 => :copy_key(Name.all[rng.below(3)], name)
-      14 => [Step.stop, :leave_script, :leave_loop, :repeat_loop, :must_fail][rng.below(5)]
-      15..=16 => :may_fail
-      17..=18 =>
-        :choose(draw_copying_steps(edit rng, levels - 1), draw_copying_steps(edit rng, levels - 1))
-      19..=22 => :repeat(draw_copying_steps(edit rng, levels - 1))
-      else => :guard(Block {
-        body: draw_copying_steps(edit rng, levels - 1),
-        handlers: List.filled_by(rng.below(3), _ => draw_copying_steps(edit rng, levels - 1)),
-        cleanup: if rng.below(3) > 0 { draw_copying_steps(edit rng, levels - 1) } else { none },
-      })
-    }
-  })
 }
 
 test "they also agree where keys are copied" (seed: u32) {
   var rng = random.new(seed)
   for _ in 0..10 {
-    compare(draw_copying_steps(edit rng, 2) + draw_copying_steps(edit rng, 2))
+    compare(draw_steps(edit rng, :copying, 2) + draw_steps(edit rng, :copying, 2))
   }
 }
 
@@ -393,7 +393,7 @@ test "they also agree where a loop that copies has only blame left to settle" (s
   for _ in 0..10 {
     var start = Name.all.map(name => Step.choose([:set(name, 3)], []))
     if rng.below(2) == 0 { start.push(:set(Name.all[rng.below(3)], 3)) }
-    compare(start + [:repeat(draw_copying_steps(edit rng, rng.below(3)))])
+    compare(start + [:repeat(draw_steps(edit rng, :copying, rng.below(3)))])
   }
 }
 
