@@ -1,6 +1,6 @@
 import sim
 import tasks
-import ./tests/helpers { Conflict, Numbers, Words, both, must_agree }
+import ./tests/helpers { Conflict, Numbers, Words, both, jump_if, must_agree, total }
 import ./tests/walks { larger }
 
 test "without a fork, it's a plain map" {
@@ -256,6 +256,15 @@ test "a jump's value goes to the rule before that of the branch that it left, wh
   map.join(both)
   map.join(both)
   expect map.get("size") == :definitely_set("(break loop)")
+}
+
+test "a jump and the branch that it left each give the rule the edit that they share" {
+  var map = Numbers.new()
+  map.fork("loop")
+  map.set("x", 5)
+  jump_if(edit map, 1, "break")
+  map.join(total)
+  expect map.get("x") == :definitely_set(10)
 }
 
 type CallWithoutFork = next_branch | join | join_pass | jump_to_depth_zero | jump_past_the_depth

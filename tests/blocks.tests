@@ -261,3 +261,23 @@ test "a handler that does nothing offers the body's edit a second time" {
   map.end_block(total)
   expect map.get("x") == :definitely_set(10)
 }
+
+test "two points offer one edit twice if another edit's point lies between them" {
+  var map = Numbers.new(), calls = List<(Int, Int)>()
+  map.begin_block("try", has_handlers: true)
+  map.set("x", 5)
+  map.may_fail("first")
+  map.fork("if")
+  map.set("x", 7)
+  map.must_fail("second")
+  map.next_branch("else")
+  map.join(not_needed)
+  map.may_fail("third")
+  map.next_handler("catch", (_key, a, b) => {
+    calls.push((a, b))
+    a + b
+  })
+
+  expect map.get("x") == :definitely_set(17) and map.blame("x").set_by == ["try", "if"]
+  expect calls == [(5, 7), (12, 5)]
+}

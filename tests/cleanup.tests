@@ -2,7 +2,7 @@
 import forkmap { Blame, Status }
 import sim
 import tasks
-import ./helpers { Conflict, Numbers, Words, both, must_agree, open_and_read }
+import ./helpers { Conflict, Numbers, Words, both, jump_if, must_agree, open_and_read }
 import ./walks { larger }
 
 // Walks the cleanup as often as it's due, and ends the block. Returns the number of walks.
@@ -168,6 +168,79 @@ test "if the rule fails on the way to a cleanup, only what had left the block ar
 
   map.join(must_agree)
   expect map.get("waiting") == :unset and map.get("left") == :possibly_set(1)
+}
+
+test "a cleanup is walked for each fork that's jumped to, then for failing, and then for going on" {
+  var map = Numbers.new(), starts = List<Status<Int>>()
+  map.fork("function")
+  map.fork("loop")
+  map.begin_block("try", has_cleanup: true)
+  map.set("x", 1)
+  map.may_fail("p")
+  map.set("x", 2)
+  jump_if(edit map, 2, "break")
+  map.set("x", 3)
+  jump_if(edit map, 1, "return")
+  map.set("x", 4)
+  clean_up(edit map, "finally", walk => starts.push(walk.get("x")))
+  expect starts == [2, 3, 1, 4].map(value => Status.definitely_set(value))
+}
+
+test "a block in a dead branch has a dead handler, and its cleanup is never walked" {
+  var map = Numbers.new()
+  map.fork("gone")
+  map.mark_dead()
+  map.begin_block("try", has_handlers: true, has_cleanup: true)
+  map.set("x", 1)
+  map.may_fail("p")
+  map.next_handler("catch", larger)
+  expect map.is_dead
+  expect not map.next_cleanup("finally", larger)
+  expect map.end_block(larger).is_empty()
+
+  map.next_branch("other")
+  map.join(larger)
+  expect not map.is_dead and map.get("x") == :unset
+  expect map.blame("x") == Blame<Text> { set_by: [], missing_in: [] }
+}
+
+test "a cleanup that copies a key is only blamed if no point had it set" {
+  may_read_fail = each(false, true)
+  var map = Numbers.new()
+  map.begin_block("outer try", has_handlers: true)
+  map.begin_block("try", has_cleanup: true)
+  map.may_fail("open")
+  map.set("file", 1)
+  if may_read_fail { map.may_fail("read") }
+  clean_up(edit map, "finally", walk => walk.copy_key("file", "handle"))
+  expect map.get("handle") == :definitely_set(1)
+
+  map.next_handler("catch", larger)
+  if may_read_fail {
+    expect map.get("handle") == :possibly_set(1)
+    expect map.blame("handle") == Blame { set_by: ["try"], missing_in: ["open"] }
+  } else {
+    expect map.get("handle") == :unset
+    expect map.blame("handle") == Blame { set_by: [], missing_in: ["finally"] }
+  }
+}
+
+test "if the rule fails on the way to a cleanup, an outer handler may be left dead" {
+  var map = Numbers.new()
+  map.begin_block("outer try", has_handlers: true)
+  map.begin_block("try", has_cleanup: true)
+  for value in [1, 2] {
+    map.set("x", value)
+    map.may_fail("p{value}")
+  }
+
+  expect map.next_cleanup("finally", must_agree) fails Conflict { key: "x" }
+  expect not map.is_dead and map.depth() == 1 and map.keys().is_empty()
+
+  map.next_handler("catch", must_agree)
+  expect map.is_dead
+  map.end_block(must_agree)
+  expect not map.is_dead and map.get("x") == :unset
 }
 
 type Mistake =

@@ -1,5 +1,6 @@
-// The maps and rules that several test files use. walks.stet has those that scripts use too.
+// The maps, rules and steps that several test files use. walks.stet has those that scripts use too.
 import forkmap { ForkMap }
+import ./walks { larger }
 
 pub type Numbers = ForkMap<Text, Int, Text>
 pub type Words = ForkMap<Text, Text, Text>
@@ -23,4 +24,12 @@ pub fn open_and_read(edit map: Numbers) {
   map.set("file", 1)
   map.may_fail("read")
   map.set("data", 2)
+}
+
+// Walks a fork whose first branch jumps to the fork at this depth, and whose second does nothing.
+pub fn jump_if(edit map: Numbers, depth: Size, label: Text) {
+  map.fork("if")
+  map.jump_to_join(depth, label)
+  map.next_branch("else")
+  map.join(larger)
 }
