@@ -153,14 +153,14 @@ spec fn ForkMap.is_ready_to_meet(
     and (every key: K {
       identical(@known.entries.get(key), start.get(key)) and not @has_touched(key)
     })
-    and every end in ends { @joins.covers(end.facts) }
+    and every end in ends { @join_log.covers(end.facts) }
 }
 
 spec fn ForkMap.has_made(self, meeting: Meeting<K, V, Label>, ends: [End<K, V, Label>]) -> Bool {
   @depth() > 0
     and identical(meeting.start, @known.saved[@depth() - 1])
     and identical(meeting.ends, ends)
-    and @joins.covers(meeting.joined)
+    and @join_log.covers(meeting.joined)
 }
 
 // Whether `holder` is the position of the last of the first `count` blocks that holds failures.
@@ -333,7 +333,7 @@ spec fn ForkMap.only_ended_parts(self, before: ForkMap<K, V, Label>) -> Bool {
 spec fn ForkMap.only_marked_fork(self, is_block: Bool, before: ForkMap<K, V, Label>) -> Bool {
   @depth() > 0
     and identical(@known, before.known)
-    and identical(@joins, before.joins)
+    and identical(@join_log, before.join_log)
     and @is_dead == before.is_dead
     and @depth() == before.depth()
     and @keeps_forks(@depth() - 1, before)
@@ -346,22 +346,22 @@ spec fn ForkMap.has_room_for(self, block: Block<K, V, Label>) -> Bool {
     and (every outer in @blocks { outer.depth < @depth() })
     and is_failure_holder(block.outer_holder, @blocks, @blocks.size)
     and @known.is_followed_by(block.failures.watch)
-    and block.is_covered_by(@joins)
+    and block.is_covered_by(@join_log)
 }
 
 // Whether a block that's off the list can still rely on the logs of edits and of joins.
 spec fn ForkMap.keeps_records(self, before: ForkMap<K, V, Label>) -> Bool {
-  @known.keeps_watches(before.known) and @joins.extends(before.joins)
+  @known.keeps_watches(before.known) and @join_log.extends(before.join_log)
 }
 
-spec fn Block.is_covered_by(self, joins: JoinLog<K, V, Label>) -> Bool {
+spec fn Block.is_covered_by(self, join_log: JoinLog<K, V, Label>) -> Bool {
   opaque
-  (every end in @failures.ends { joins.covers(end.facts) })
+  (every end in @failures.ends { join_log.covers(end.facts) })
     and (every _, jumps in @jumps {
-      every end in jumps.ends { joins.covers(end.facts) }
+      every end in jumps.ends { join_log.covers(end.facts) }
     })
-    and (if @caught is some(meeting) { joins.covers(meeting.joined) } else { true })
-    and every _, meeting in @walks { joins.covers(meeting.joined) }
+    and (if @caught is some(meeting) { join_log.covers(meeting.joined) } else { true })
+    and every _, meeting in @walks { join_log.covers(meeting.joined) }
 }
 
 // Whether the only difference from `before` is this jump.
@@ -383,12 +383,12 @@ proof fn jump_is_covered<K: Key + Copy + Owned, V: Copy + Owned, Label: Key + Co
   block: Block<K, V, Label>,
   depth: Size,
   end: End<K, V, Label>,
-  joins: JoinLog<K, V, Label>,
+  join_log: JoinLog<K, V, Label>,
 ) {
-  require before.is_covered_by(joins)
-    and joins.covers(end.facts)
+  require before.is_covered_by(join_log)
+    and join_log.covers(end.facts)
     and block.has_added_jump(before, depth, end)
-  claim block.is_covered_by(joins)
+  claim block.is_covered_by(join_log)
 
-  prove every earlier in before.jumps_to(depth) { joins.covers(earlier.facts) }
+  prove every earlier in before.jumps_to(depth) { join_log.covers(earlier.facts) }
 }

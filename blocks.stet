@@ -421,7 +421,7 @@ fn ForkMap.hold_jump(edit self, at: Size, depth: Size, take branch: Frozen<Branc
   spec end = @end_since(level, branch)
   spec before = @blocks[at]
   @blocks[at].add_jump(depth, branch, @known.changes_since(level), proof_only(end))
-  proof jump_is_covered(before, @blocks[at], depth, end, @joins)
+  proof jump_is_covered(before, @blocks[at], depth, end, @join_log)
 }
 
 // `touched` is the part of the map that has been touched since the block began.
@@ -485,7 +485,7 @@ fn ForkMap.end_walk(edit self, destination: Destination) {
   proved require @depth() > 0
   proved require if destination is :jump(depth) { 1 <= depth < @depth() }
   claim @touches_nothing_new(old self)
-  claim identical(@known, old @known) and identical(@joins, old @joins)
+  claim identical(@known, old @known) and identical(@join_log, old @join_log)
   claim identical(@innermost(), (old self).innermost()) and have_same_stages(@blocks, old @blocks)
   claim @has_sent(if old @is_dead { none } else { destination }, @blocks, old @blocks, old self)
   claim @is_dead == (old @is_dead or destination is not :past_block)
@@ -518,7 +518,7 @@ fn ForkMap.plan_walks<K, V, Label, E>(
   claim @only_ended_parts(old self) and @keeps_records(old self)
   claim if succeeds {
     every destination, meeting in result {
-      meeting.is_due(destination, block.depth, block.start()) and @joins.covers(meeting.joined)
+      meeting.is_due(destination, block.depth, block.start()) and @join_log.covers(meeting.joined)
     }
   }
 
@@ -532,9 +532,10 @@ fn ForkMap.plan_walks<K, V, Label, E>(
   spec ready = self
   var walks = Map<Destination, Meeting<K, V, Label>>()
   for depth, jumps in block.jumps {
-    invariant identical(self, ForkMap { ..ready, joins: @joins }) and @joins.extends(ready.joins)
+    invariant identical(self, ForkMap { ..ready, join_log: @join_log })
+      and @join_log.extends(ready.join_log)
     invariant every destination, meeting in walks {
-      meeting.is_due(destination, block.depth, block.start()) and @joins.covers(meeting.joined)
+      meeting.is_due(destination, block.depth, block.start()) and @join_log.covers(meeting.joined)
     }
 
     invariant every destination, meeting in walks {
@@ -593,10 +594,11 @@ fn ForkMap.meet<K, V, Label, E>(
     every key: K { result.joined.has(key) == finished.has_touched(key) }
   }
 
-  claim identical(self, ForkMap { ..old self, joins: @joins }) and @joins.extends(old @joins)
+  claim identical(self, ForkMap { ..old self, join_log: @join_log })
+    and @join_log.extends(old @join_log)
   claim if succeeds { @has_made(result, finished.ends) }
 
-  joined = finished.join(@joins, @known.entries, rule, is_pass: false)
+  joined = finished.join(@join_log, @known.entries, rule, is_pass: false)
   @new_meeting(finished.branches, joined, finished.ends)
 }
 
@@ -610,14 +612,15 @@ fn ForkMap.meet_failures<K, V, Label, E>(
     every key: K { result.joined.has(key) == failures.has_touched(key) }
   }
 
-  claim identical(self, ForkMap { ..old self, joins: @joins }) and @joins.extends(old @joins)
+  claim identical(self, ForkMap { ..old self, join_log: @join_log })
+    and @join_log.extends(old @join_log)
   claim if succeeds { @has_made(result, failures.ends) }
 
   prove every key: K {
     identical(@known.entries.get(key), failures.watch.start.get(key))
   }
 
-  joined = failures.join(@joins, @known.entries, rule)
+  joined = failures.join(@join_log, @known.entries, rule)
   @new_meeting(failures.branches, joined, failures.ends)
 }
 
@@ -642,9 +645,10 @@ fn ForkMap.new_meeting(
     has_joined_blame(fact.history, ends, key, is_pass: false)
   }
 
-  proved require are_made_from(joined, @joins.count, ends)
+  proved require are_made_from(joined, @join_log.count, ends)
   claim identical(result.joined, old joined)
-  claim identical(self, ForkMap { ..old self, joins: @joins }) and @joins.extends(old @joins)
+  claim identical(self, ForkMap { ..old self, join_log: @join_log })
+    and @join_log.extends(old @join_log)
   claim @has_made(result, ends)
 
   @record_join(joined, ends)
@@ -653,7 +657,7 @@ fn ForkMap.new_meeting(
 
 // Has the current branch, which has done nothing yet, go on from where these ways meet.
 fn ForkMap.start_from(edit self, meeting: Meeting<K, V, Label>) {
-  proved require @is_ready_to_meet(meeting.start, []) and @joins.covers(meeting.joined)
+  proved require @is_ready_to_meet(meeting.start, []) and @join_log.covers(meeting.joined)
   claim every level in 0..@depth() {
     every key: K {
       @known.was_put(level, key)

@@ -76,11 +76,11 @@ internal fn Fact.hiding(
   number: Size,
   take skip: Frozen<Branch<Label>>,
   take body: Frozen<Branch<Label>>,
-  joins: ProofOnly<List<History<Label>>>,
+  logged: ProofOnly<List<History<Label>>>,
 ) -> Fact<V, Label> {
-  proved require @status is :possibly_set(_) and @history.is_listed(joins)
+  proved require @status is :possibly_set(_) and @history.is_listed(logged)
 
-  Fact { status: @status, history: @history.hiding(number, skip, body, joins), origin: @origin }
+  Fact { status: @status, history: @history.hiding(number, skip, body, logged), origin: @origin }
 }
 
 // How a branch that touched a key left it. `position` is the branch's among those that finish.
@@ -228,13 +228,13 @@ fn add_outcomes<K: Key + Copy + Owned, V: Owned, Label: Key + Copy + Owned>(
 // their joins take the log's next numbers. If it `is_pass`, the last branch skips a loop's body.
 internal fn Finished.join<K, V, Label, E>(
   self,
-  joins: JoinLog<K, V, Label>,
+  join_log: JoinLog<K, V, Label>,
   at_fork: Map<K, Fact<V, Label>>,
   rule: fn(K, V, V) -> V fails E,
   is_pass: Bool,
 ) -> Map<K, Fact<V, Label>> fails E {
   proved require every key: K { identical(at_fork.get(key), @start.get(key)) }
-  proved require every end in @ends { joins.covers(end.facts) }
+  proved require every end in @ends { join_log.covers(end.facts) }
   proved require if is_pass { ends_with_skip(@ends) }
   claim if succeeds {
     every key: K { result.has(key) == @has_touched(key) }
@@ -262,7 +262,7 @@ internal fn Finished.join<K, V, Label, E>(
     every key, fact in result { has_joined_blame(fact.history, @ends, key, is_pass) }
   }
 
-  claim if succeeds { are_made_from(result, joins.count, @ends) }
+  claim if succeeds { are_made_from(result, join_log.count, @ends) }
 
   claim if succeeds and @ends.size == 1 {
     every key: K {
@@ -282,7 +282,7 @@ internal fn Finished.join<K, V, Label, E>(
 
     invariant every other, fact in joined { is_join_of(fact.status, @ends, other) }
     invariant every other, fact in joined { has_joined_blame(fact.history, @ends, other, is_pass) }
-    invariant are_made_from(joined, joins.count, @ends)
+    invariant are_made_from(joined, join_log.count, @ends)
     invariant every _, fact in joined { identical(fact.history.branches(), @branches) }
 
     invariant every other, fact in joined {
@@ -293,9 +293,9 @@ internal fn Finished.join<K, V, Label, E>(
       keeps_lone_value(fact.status, status_of(@start, other), @ends, other)
     }
 
-    number = count_up(joins.count, joined.size)
+    number = count_up(join_log.count, joined.size)
     before = fact_of(at_fork, key)
-    joined[key] = @join_key(joins, number, is_pass, key, outcomes, before, branches, rule)
+    joined[key] = @join_key(join_log, number, is_pass, key, outcomes, before, branches, rule)
   }
 
   joined
@@ -304,7 +304,7 @@ internal fn Finished.join<K, V, Label, E>(
 // `branches` is the copy of this fork's list that its keys share.
 fn Finished.join_key<K, V, Label, E>(
   self,
-  joins: JoinLog<K, V, Label>,
+  join_log: JoinLog<K, V, Label>,
   number: Size,
   is_pass: Bool,
   key: K,
@@ -315,11 +315,11 @@ fn Finished.join_key<K, V, Label, E>(
 ) -> Fact<V, Label> fails E {
   proved require @has_touched(key) and identical(outcomes, outcomes_of(@outcomes, key))
   proved require identical(at_fork, fact_of(@start, key)) and identical(branches.value, @branches)
-  proved require every end in @ends { joins.covers(end.facts) }
+  proved require every end in @ends { join_log.covers(end.facts) }
   proved require if is_pass { ends_with_skip(@ends) }
   claim if succeeds { has_joined_blame(result.history, @ends, key, is_pass) }
   claim if succeeds {
-    is_made_from(result.history, joins.count, number, @ends, key)
+    is_made_from(result.history, join_log.count, number, @ends, key)
   }
 
   claim if succeeds { identical(result.history.branches(), @branches) }
@@ -342,10 +342,10 @@ fn Finished.join_key<K, V, Label, E>(
 
   spec spans = excused
   proof filing_is_enough(outcomes, @ends, key)
-  proof outcomes_are_listed(outcomes, @ends, key, joins)
-  history = join_histories(joins, number, skip, branches, inherited, outcomes, excused)
+  proof outcomes_are_listed(outcomes, @ends, key, join_log)
+  history = join_histories(join_log, number, skip, branches, inherited, outcomes, excused)
   proof blame_is_joined(
-    history, joins.count, number, skip, @branches, inherited, outcomes, spans, @ends, key,
+    history, join_log.count, number, skip, @branches, inherited, outcomes, spans, @ends, key,
   )
   proof join_is_explained(status, history, @ends, key, is_pass)
   Fact { status, history, origin: join_origins(number, inherited, outcomes) }
@@ -433,7 +433,7 @@ fn join_origins<V: Owned, Label: Key + Copy + Owned>(
 }
 
 fn join_histories<K: Key + Copy + Owned, V: Copy + Owned, Label: Key + Copy + Owned>(
-  joins: JoinLog<K, V, Label>,
+  join_log: JoinLog<K, V, Label>,
   number: Size,
   skip: Skip<Label>,
   branches: Frozen<List<Frozen<Branch<Label>>>>,
@@ -441,12 +441,12 @@ fn join_histories<K: Key + Copy + Owned, V: Copy + Owned, Label: Key + Copy + Ow
   outcomes: [Outcome<V, Label>],
   take excused: List<Span>,
 ) -> History<Label> {
-  proved require every outcome in outcomes { outcome.fact.history.is_listed(joins.histories) }
-  proved require if inherited is some(fact) { fact.history.is_listed(joins.histories) }
+  proved require every outcome in outcomes { outcome.fact.history.is_listed(join_log.histories) }
+  proved require if inherited is some(fact) { fact.history.is_listed(join_log.histories) }
   proved require skip is not :hidden(_)
   claim is_merger(
     result,
-    joins.count,
+    join_log.count,
     number,
     skip,
     branches.value,
@@ -465,11 +465,11 @@ fn join_histories<K: Key + Copy + Owned, V: Copy + Owned, Label: Key + Copy + Ow
   missed = if are_others_missing { gaps(excused, branches.value.size) } else { [] }
   History.join(
     number,
-    joins.count,
+    join_log.count,
     branches,
     missed,
     skip,
-    without_repeats(sources, joins.histories),
+    without_repeats(sources, join_log.histories),
   )
 }
 

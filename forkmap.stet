@@ -45,7 +45,7 @@ pub type ForkMap<K: Key + Copy + Owned, V: Copy + Owned, Label: Key + Copy + Own
   blocks: List<Block<K, V, Label>>,
   // Counts the branches that have been entered and the edits that have been made, to number them.
   step_count: Size,
-  joins: JoinLog<K, V, Label>,
+  join_log: JoinLog<K, V, Label>,
   copies: CopyLog<K, Label>,
   // Whether nothing that enters the current branch gets to its end.
   pub readonly is_dead: Bool,
@@ -56,8 +56,8 @@ pub type ForkMap<K: Key + Copy + Owned, V: Copy + Owned, Label: Key + Copy + Own
       identical(fork.finished.start.get(key), @known.saved[level].get(key))
     }
   }
-  claim @joins.covers(@known.entries)
-  claim every fork in @forks { fork.is_covered_by(@joins) }
+  claim @join_log.covers(@known.entries)
+  claim every fork in @forks { fork.is_covered_by(@join_log) }
   // Once a branch has touched a key, it can't be unset with nobody to blame until that one ends.
   claim every inner in 0..=@forks.size {
     every level in 0..inner {
@@ -71,7 +71,7 @@ pub type ForkMap<K: Key + Copy + Owned, V: Copy + Owned, Label: Key + Copy + Own
       and block.depth <= @forks.size
       and @forks[block.depth - 1].is_block
   }
-  claim every block in @blocks { block.is_covered_by(@joins) }
+  claim every block in @blocks { block.is_covered_by(@join_log) }
   claim are_nested(@blocks)
   claim @copies.ends_by(@step_count)
 
@@ -84,7 +84,7 @@ pub fn ForkMap.new() -> ForkMap<K, V, Label> {
     forks: [],
     blocks: [],
     step_count: 0,
-    joins: JoinLog.new(),
+    join_log: JoinLog.new(),
     copies: CopyLog.new(),
     is_dead: false,
   }
@@ -111,7 +111,7 @@ pub fn ForkMap.blame(self, key: K) -> Blame<Label> {
     :unset => result.set_by.is_empty()
   }
 
-  fact_of(@known.entries, key).history.blame(proof_only(@joins.histories))
+  fact_of(@known.entries, key).history.blame(proof_only(@join_log.histories))
 }
 
 // Returns the keys that are definitely or possibly set, in the order that this branch and those
@@ -170,7 +170,7 @@ pub fn ForkMap.copy_key(edit self, source: K, target: K) {
   step = @next_step()
   if @depth() > 0 and not @is_dead { @copies.add(source, target, fact.history, step) }
   if fact.is_unaccounted_for() { return @unset(target) }
-  copied = @joins.forget_pass(fact.copied(step))
+  copied = @join_log.forget_pass(fact.copied(step))
   prove copied.status is not :unset or copied.history is not :outside_branches
   @known.put(target, copied)
 }
@@ -344,7 +344,7 @@ pub fn ForkMap.join<K, V, Label, E>(edit self, rule: fn(K, V, V) -> V fails E) -
   }
 
   fork = @end_branch()
-  joined = fork.finished.join(@joins, @known.entries, rule, is_pass: false)
+  joined = fork.finished.join(@join_log, @known.entries, rule, is_pass: false)
   @put_joined(joined, proof_only(fork.finished.ends))
   if fork.finished.is_empty() { @mark_dead() }
   fork.finished.touched_keys()
@@ -434,7 +434,7 @@ pub fn ForkMap.join_pass<K, V: Copy + Owned + Equal, Label, E>(
   prove @is_dead or identical(fork.finished.ends, finishing)
   prove identical(fork.finished.start, (old self).innermost().finished.start)
   prove every key: K { fork.finished.has_touched(key) == (old self).will_join(key) }
-  joined = fork.finished.join(@joins, @known.entries, rule, is_pass: not @is_dead)
+  joined = fork.finished.join(@join_log, @known.entries, rule, is_pass: not @is_dead)
   has_changed = joined.any((key, fact) => fact.status != @get(key))
   spec changes = joined
   sources = if has_changed { [] } else { @copied_sources(fork) }
@@ -500,7 +500,7 @@ fn ForkMap.needs_pass(
 // Takes the skip out of the blame of each key that this pass copied to, if it was definitely set
 // before the loop.
 fn ForkMap.hide_skip(edit self, skip: Frozen<Branch<Label>>, pass: Fork<K, V, Label>) {
-  claim identical(self, ForkMap { ..old self, known: @known, joins: @joins })
+  claim identical(self, ForkMap { ..old self, known: @known, join_log: @join_log })
   claim every key: K { identical(@get(key), (old self).get(key)) }
   claim every key: K {
     if pass.finished.has_touched(key) and @copies.has_target(key, pass.first_step) {
@@ -514,7 +514,7 @@ fn ForkMap.hide_skip(edit self, skip: Frozen<Branch<Label>>, pass: Fork<K, V, La
 
   keys = pass.finished.touched_keys()
   for at, key in keys {
-    invariant identical(self, ForkMap { ..old self, known: @known, joins: @joins })
+    invariant identical(self, ForkMap { ..old self, known: @known, join_log: @join_log })
     invariant every other: K { identical(@get(other), (old self).get(other)) }
     invariant every other: K {
       if keys[..at].has(other) and @copies.has_target(other, pass.first_step) {
@@ -531,7 +531,7 @@ fn ForkMap.hide_skip(edit self, skip: Frozen<Branch<Label>>, pass: Fork<K, V, La
 }
 
 fn ForkMap.hide_skip_for(edit self, key: K, skip: Frozen<Branch<Label>>, pass: Fork<K, V, Label>) {
-  claim identical(self, ForkMap { ..old self, known: @known, joins: @joins })
+  claim identical(self, ForkMap { ..old self, known: @known, join_log: @join_log })
   claim every other: K { identical(@get(other), (old self).get(other)) }
   claim every other: K {
     other == key or identical(@history(other), (old self).history(other))
@@ -542,7 +542,7 @@ fn ForkMap.hide_skip_for(edit self, key: K, skip: Frozen<Branch<Label>>, pass: F
 
   fact = fact_of(@known.entries, key)
   if fact.status is :possibly_set(_) and fact.history.spares(skip.label) {
-    @known.put(key, @joins.hide_skip(fact, skip, pass.body_without(key)))
+    @known.put(key, @join_log.hide_skip(fact, skip, pass.body_without(key)))
   }
 }
 
@@ -570,7 +570,7 @@ fn ForkMap.next_step(edit self) -> Size {
 fn ForkMap.send_jump(edit self, depth: Size, take branch: Frozen<Branch<Label>>) {
   proved require 1 <= depth <= @depth()
   spec is_held = has_cleanup_inside(old @blocks, depth)
-  claim @is_dead and identical(@known, old @known) and identical(@joins, old @joins)
+  claim @is_dead and identical(@known, old @known) and identical(@join_log, old @join_log)
   claim have_jump(@blocks, old @blocks, depth, @known.entries)
   claim if is_held { identical(@forks, old @forks) }
   claim if not is_held {
@@ -669,7 +669,7 @@ fn ForkMap.end_branch(edit self) -> Fork<K, V, Label> {
     }
   }
 
-  claim result.is_covered_by(@joins)
+  claim result.is_covered_by(@join_log)
 
   spec end = @current_end()
   var fork = @forks.remove(@forks.size - 1)
@@ -685,8 +685,8 @@ fn ForkMap.put_joined(
   take joined: Map<K, Fact<V, Label>>,
   ends: ProofOnly<List<End<K, V, Label>>>,
 ) {
-  proved require every end in ends { @joins.covers(end.facts) }
-  proved require are_made_from(joined, @joins.count, ends)
+  proved require every end in ends { @join_log.covers(end.facts) }
+  proved require are_made_from(joined, @join_log.count, ends)
   claim are_changes(old joined, old @known.entries, @known.entries)
   claim identical(@forks, old @forks) and @is_dead == old @is_dead
   claim identical(@blocks, old @blocks) and identical(@copies, old @copies)
@@ -699,8 +699,8 @@ fn ForkMap.put_joined(
   }
 
   prove every key, fact in joined { fact.history is :joined(_) } by {
-    spec number = @joins.count + (joined.position(key) else 0)
-    unfold is_made_from(fact.history, @joins.count, number, ends, key)
+    spec number = @join_log.count + (joined.position(key) else 0)
+    unfold is_made_from(fact.history, @join_log.count, number, ends, key)
   }
 
   @record_join(joined, ends)
@@ -713,12 +713,12 @@ fn ForkMap.record_join(
   joined: Map<K, Fact<V, Label>>,
   ends: ProofOnly<List<End<K, V, Label>>>,
 ) {
-  proved require every end in ends { @joins.covers(end.facts) }
-  proved require are_made_from(joined, @joins.count, ends)
-  claim identical(self, ForkMap { ..old self, joins: @joins })
-  claim @joins.covers(joined) and @joins.extends(old @joins)
+  proved require every end in ends { @join_log.covers(end.facts) }
+  proved require are_made_from(joined, @join_log.count, ends)
+  claim identical(self, ForkMap { ..old self, join_log: @join_log })
+  claim @join_log.covers(joined) and @join_log.extends(old @join_log)
 
-  @joins.add(joined, ends)
+  @join_log.add(joined, ends)
 }
 
 // The claims above are written in terms of these definitions, which are never compiled.
@@ -897,8 +897,8 @@ spec fn ForkMap.only_touched(self, key: K, before: ForkMap<K, V, Label>) -> Bool
     }
 }
 
-spec fn Fork.is_covered_by(self, joins: JoinLog<K, V, Label>) -> Bool {
-  joins.covers(@finished.start) and every end in @finished.ends { joins.covers(end.facts) }
+spec fn Fork.is_covered_by(self, join_log: JoinLog<K, V, Label>) -> Bool {
+  join_log.covers(@finished.start) and every end in @finished.ends { join_log.covers(end.facts) }
 }
 
 proof fn blame_loses_skip<K: Key + Copy + Owned, V: Copy + Owned, Label: Key + Copy + Owned>(

@@ -143,9 +143,9 @@ pub fn History.identity<Label: Key + Copy + Owned>(self) -> Identity<Label> {
 // doesn't take time for each of them.
 internal fn without_repeats<Label: Key + Copy + Owned>(
   take histories: List<History<Label>>,
-  joins: ProofOnly<List<History<Label>>>,
+  logged: ProofOnly<List<History<Label>>>,
 ) -> List<History<Label>> {
-  proved require every history in histories { history.is_listed(joins) }
+  proved require every history in histories { history.is_listed(logged) }
   claim stand_for(result, old histories)
 
   if histories.size <= 4 { return histories }
@@ -159,7 +159,7 @@ internal fn without_repeats<Label: Key + Copy + Owned>(
     prove every other in kept {
       other.identity() != history.identity() or other.names_same(history)
     } by {
-      identity_tells(other, history, joins)
+      identity_tells(other, history, logged)
     }
 
     if seen.add(history.identity()) { kept.push(history) }
@@ -168,40 +168,40 @@ internal fn without_repeats<Label: Key + Copy + Owned>(
   kept
 }
 
-// `joins` has the history that each join made, at its number.
+// `logged` has the history that each join made, at its number.
 internal fn History.blame<Label: Key + Copy + Owned>(
   self,
-  joins: ProofOnly<List<History<Label>>>,
+  logged: ProofOnly<List<History<Label>>>,
 ) -> Blame<Label> {
-  proved require @is_listed(joins)
+  proved require @is_listed(logged)
   claim terminates
   claim every role: Role {
     every label: Label { labels(result, role).has(label) == @names(role, label) }
   }
 
-  found = @search(joins)
-  proof all_are_found(self, joins, found)
-  missed = missed_branches(found.joins.values(), joins)
-  missing_in = found.unset_in + missed + @blamed_skips(found, joins)
+  found = @search(logged)
+  proof all_are_found(self, logged, found)
+  missed = missed_branches(found.joins.values(), logged)
+  missing_in = found.unset_in + missed + @blamed_skips(found, logged)
   Blame { set_by: labels_in_order(found.set_in), missing_in: labels_in_order(missing_in) }
 }
 
 // Finds every part of the history.
 fn History.search<Label: Key + Copy + Owned>(
   self,
-  joins: ProofOnly<List<History<Label>>>,
+  logged: ProofOnly<List<History<Label>>>,
 ) -> Found<Label> {
-  proved require @is_listed(joins)
+  proved require @is_listed(logged)
   claim terminates
-  claim result.is_all_of(self, joins)
+  claim result.is_all_of(self, logged)
 
   // A history is as deep as its script is long, so this doesn't recurse.
   var pending: List<History<Label>> = [self], found = Found<Label> {}
   while pending.pop() is some(history) {
     decreases pending.sum(other => other.weight())
-    invariant every other in pending { other.is_listed(joins) }
-    invariant found.is_listed(joins)
-    invariant found.will_read(self, pending) and found.misses_nothing(joins, pending)
+    invariant every other in pending { other.is_listed(logged) }
+    invariant found.is_listed(logged)
+    invariant found.will_read(self, pending) and found.misses_nothing(logged, pending)
     invariant every role: Role {
       every label: Label {
         if found.has(role, label) or any other in pending { other.names_branch(role, label) } {
@@ -215,11 +215,11 @@ fn History.search<Label: Key + Copy + Owned>(
 
     // A join can be reached through several branches.
     if history is :joined(join) and found.joins.has(join.number) {
-      proof skipping_misses_nothing(self, joins, history, rest, found)
+      proof skipping_misses_nothing(self, logged, history, rest, found)
     } else {
       found.add(history)
       if history is :joined(join) { pending.extend(join.sources) }
-      proof reading_misses_nothing(self, joins, history, rest, pending, before, found)
+      proof reading_misses_nothing(self, logged, history, rest, pending, before, found)
     }
   }
 
@@ -250,9 +250,9 @@ fn Found.add<Label: Key + Copy + Owned>(edit self, history: History<Label>) {
 // keys of one join together, so this merges their spans, and reads each branch only once.
 fn missed_branches<Label: Key + Copy + Owned>(
   take found: List<Frozen<Join<Label>>>,
-  joins: ProofOnly<List<History<Label>>>,
+  logged: ProofOnly<List<History<Label>>>,
 ) -> List<Frozen<Branch<Label>>> {
-  proved require every join in found { join.shares_branches(joins) }
+  proved require every join in found { join.shares_branches(logged) }
   claim every label: Label {
     has_label(result, label) == any join in old found { join.misses(label) }
   }
@@ -410,19 +410,19 @@ spec fn Join.misses<Label: Key + Copy + Owned>(self, label: Label) -> Bool {
 }
 
 // Whether the list has a join with the same branches at this one's `first_number`.
-spec fn Join.shares_branches<Label: Key + Copy + Owned>(self, joins: [History<Label>]) -> Bool {
-  joins.get(@first_number) is some(:joined(first))
+spec fn Join.shares_branches<Label: Key + Copy + Owned>(self, logged: [History<Label>]) -> Bool {
+  logged.get(@first_number) is some(:joined(first))
     and identical(first.branches.value, @branches.value)
 }
 
 // Whether each join in the history is in the list, at its number. If so, no two share a number.
-pub spec fn History.is_listed<Label: Key + Copy + Owned>(self, joins: [History<Label>]) -> Bool {
+pub spec fn History.is_listed<Label: Key + Copy + Owned>(self, logged: [History<Label>]) -> Bool {
   if self is :joined(join) {
-    join.number < joins.size
-      and identical(joins[join.number], self)
-      and join.shares_branches(joins)
+    join.number < logged.size
+      and identical(logged[join.number], self)
+      and join.shares_branches(logged)
       and every source in join.sources {
-        source.is_listed(joins) and if source is :joined(earlier) { earlier.number < join.number }
+        source.is_listed(logged) and if source is :joined(earlier) { earlier.number < join.number }
       }
   } else {
     true

@@ -127,12 +127,12 @@ fn add_changes<K: Key + Copy + Owned, V: Owned, Label: Key + Copy + Owned>(
 // their joins take the log's next numbers.
 internal fn Points.join<K, V, Label, E>(
   self,
-  joins: JoinLog<K, V, Label>,
+  join_log: JoinLog<K, V, Label>,
   at_start: Map<K, Fact<V, Label>>,
   rule: fn(K, V, V) -> V fails E,
 ) -> Map<K, Fact<V, Label>> fails E {
   proved require every key: K { identical(at_start.get(key), @watch.start.get(key)) }
-  proved require every end in @ends { joins.covers(end.facts) }
+  proved require every end in @ends { join_log.covers(end.facts) }
   claim if succeeds {
     every key: K { result.has(key) == @has_touched(key) }
   }
@@ -147,7 +147,7 @@ internal fn Points.join<K, V, Label, E>(
     every key, fact in result { has_joined_blame(fact.history, @ends, key, is_pass: false) }
   }
 
-  claim if succeeds { are_made_from(result, joins.count, @ends) }
+  claim if succeeds { are_made_from(result, join_log.count, @ends) }
 
   prove every key: K { @trails.has(key) == any_touched(@ends, key) } by {
     trail_has_every_edit(trail_of(@trails, key), @ends, key)
@@ -165,14 +165,14 @@ internal fn Points.join<K, V, Label, E>(
         and has_joined_blame(fact.history, @ends, other, is_pass: false)
     }
 
-    invariant are_made_from(joined, joins.count, @ends)
+    invariant are_made_from(joined, join_log.count, @ends)
     invariant every _, fact in joined { identical(fact.history.branches(), @branches) }
 
-    number = count_up(joins.count, joined.size)
+    number = count_up(join_log.count, joined.size)
     before = fact_of(at_start, key)
     prove identical(at_start.get(key), @watch.start.get(key))
     prove identical(before, fact_of(@watch.start, key))
-    joined[key] = @join_key(joins, number, key, trail, before, branches, rule)
+    joined[key] = @join_key(join_log, number, key, trail, before, branches, rule)
   }
 
   joined
@@ -181,7 +181,7 @@ internal fn Points.join<K, V, Label, E>(
 // `branches` is the copy of the list of points that their keys share.
 fn Points.join_key<K, V, Label, E>(
   self,
-  joins: JoinLog<K, V, Label>,
+  join_log: JoinLog<K, V, Label>,
   number: Size,
   key: K,
   trail: Trail<V, Label>,
@@ -192,11 +192,11 @@ fn Points.join_key<K, V, Label, E>(
   proved require identical(@trails.get(key), some(trail))
   proved require identical(at_start, fact_of(@watch.start, key))
     and identical(branches.value, @branches)
-  proved require every end in @ends { joins.covers(end.facts) }
+  proved require every end in @ends { join_log.covers(end.facts) }
   claim if succeeds { is_join_of(result.status, @ends, key) }
   claim if succeeds { has_joined_blame(result.history, @ends, key, is_pass: false) }
   claim if succeeds {
-    is_made_from(result.history, joins.count, number, @ends, key)
+    is_made_from(result.history, join_log.count, number, @ends, key)
   }
 
   claim if succeeds { identical(result.history.branches(), @branches) }
@@ -212,14 +212,15 @@ fn Points.join_key<K, V, Label, E>(
   }
 
   proof statuses_are_joined(inherited, trail.outcomes, @ends, key)
-  proof outcomes_are_listed(trail.outcomes, @ends, key, joins)
+  proof outcomes_are_listed(trail.outcomes, @ends, key, join_log)
   spec spans = excused
 
   offers = trail.offers(inherited)
   status = join_statuses(key, inherited?.status, trail.outcomes, offers, rule)
-  history = join_histories(joins, number, :no_pass, branches, inherited, trail.outcomes, excused)
+  history = join_histories(join_log, number, :no_pass, branches, inherited, trail.outcomes, excused)
   proof blame_is_joined(
-    history, joins.count, number, :no_pass, @branches, inherited, trail.outcomes, spans, @ends, key,
+    history, join_log.count, number, :no_pass, @branches, inherited, trail.outcomes, spans, @ends,
+    key,
   )
   proof join_is_explained(status, history, @ends, key, false)
   Fact { status, history, origin: join_origins(number, inherited, offers) }

@@ -58,14 +58,14 @@ internal fn History.hiding<Label: Key + Copy + Owned>(
   number: Size,
   take skip: Frozen<Branch<Label>>,
   take body: Frozen<Branch<Label>>,
-  joins: ProofOnly<List<History<Label>>>,
+  logged: ProofOnly<List<History<Label>>>,
 ) -> History<Label> {
-  proved require @is_listed(joins) and @has_true_cause()
+  proved require @is_listed(logged) and @has_true_cause()
   claim result.is_hiding(old self, (old skip).label, old body)
   claim result.has_true_cause() and result.names_any(:missing_in)
   claim result.is_join_of_one(old self, number)
 
-  cause = @cause_without(skip.label, joins)
+  cause = @cause_without(skip.label, logged)
   is_body_blamed = cause is :nobody
   spec before = self
   spec skipped = skip.label
@@ -89,15 +89,15 @@ internal fn History.hiding<Label: Key + Copy + Owned>(
 fn History.cause_without<Label: Key + Copy + Owned>(
   self,
   skipped: Label,
-  joins: ProofOnly<List<History<Label>>>,
+  logged: ProofOnly<List<History<Label>>>,
 ) -> Cause<Label> {
-  proved require @is_listed(joins) and @has_true_cause()
+  proved require @is_listed(logged) and @has_true_cause()
   claim result.is_true_without(self, skipped)
 
   match @cause() {
     :one_skip(skip) if skip.label == skipped => :nobody
     :several_skips(skip) if skip.label == skipped => {
-      skips = @blamed_skips(@search(joins), joins)
+      skips = @blamed_skips(@search(logged), logged)
       other = skips.first_where(other => other.label != skipped) else return :nobody
       :several_skips(other)
     }
@@ -112,13 +112,13 @@ fn History.cause_without<Label: Key + Copy + Owned>(
 fn History.blamed_skips<Label: Key + Copy + Owned>(
   self,
   found: Found<Label>,
-  joins: ProofOnly<List<History<Label>>>,
+  logged: ProofOnly<List<History<Label>>>,
 ) -> List<Frozen<Branch<Label>>> {
-  proved require @is_listed(joins) and found.is_all_of(self, joins)
+  proved require @is_listed(logged) and found.is_all_of(self, logged)
   claim every label: Label { has_label(result, label) == @names_skip(label) }
 
   var hidden = Hidden<Label> { first_skips: first_skips(found.joins) }
-  proof sources_are_found(found, joins)
+  proof sources_are_found(found, logged)
   prove hidden.knows_firsts(found.joins) by { firsts_are_known(hidden, found.joins) }
   prove self is not :joined(_) or is_among(self, found.joins)
   if hidden.first_skips.is_empty() { return [] }

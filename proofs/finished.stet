@@ -56,11 +56,11 @@ proof fn outcomes_are_listed<K: Key + Copy + Owned, V: Copy + Owned, Label: Key 
   outcomes: [Outcome<V, Label>],
   ends: [End<K, V, Label>],
   key: K,
-  joins: JoinLog<K, V, Label>,
+  join_log: JoinLog<K, V, Label>,
 ) {
-  require have_every_fact(outcomes, ends, key) and every end in ends { joins.covers(end.facts) }
-  claim every outcome in outcomes { outcome.fact.history.is_listed(joins.histories) }
-  claim every end in ends { history_of(end.facts, key).is_listed(joins.histories) }
+  require have_every_fact(outcomes, ends, key) and every end in ends { join_log.covers(end.facts) }
+  claim every outcome in outcomes { outcome.fact.history.is_listed(join_log.histories) }
+  claim every end in ends { history_of(end.facts, key).is_listed(join_log.histories) }
 }
 
 // Whether the history names those that the inherited fact and the outcomes do, and the branches

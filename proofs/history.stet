@@ -14,9 +14,9 @@ spec fn Found.has<Label: Key + Copy + Owned>(self, role: Role, label: Label) -> 
   has_label(@unset_in, label) or any _, join in @joins { join.misses(label) }
 }
 
-spec fn Found.is_listed<Label: Key + Copy + Owned>(self, joins: [History<Label>]) -> Bool {
+spec fn Found.is_listed<Label: Key + Copy + Owned>(self, logged: [History<Label>]) -> Bool {
   every number, join in @joins {
-    History.joined(join).is_listed(joins) and join.number == number
+    History.joined(join).is_listed(logged) and join.number == number
   }
 }
 
@@ -24,9 +24,9 @@ spec fn Found.is_listed<Label: Key + Copy + Owned>(self, joins: [History<Label>]
 spec fn Found.is_all_of<Label: Key + Copy + Owned>(
   self,
   history: History<Label>,
-  joins: [History<Label>],
+  logged: [History<Label>],
 ) -> Bool {
-  @is_listed(joins) and @has_read(history) and @misses_nothing(joins, []) and every role: Role {
+  @is_listed(logged) and @has_read(history) and @misses_nothing(logged, []) and every role: Role {
     every label: Label { history.names_branch(role, label) or not @has(role, label) }
   }
 }
@@ -73,11 +73,11 @@ spec fn Found.will_read<Label: Key + Copy + Owned>(
 // Whether the sources of each join that has been read are either read or pending.
 spec fn Found.misses_nothing<Label: Key + Copy + Owned>(
   self,
-  joins: [History<Label>],
+  logged: [History<Label>],
   pending: [History<Label>],
 ) -> Bool {
   opaque
-  every number, history in joins {
+  every number, history in logged {
     not @joins.has(number)
       or (@has_read(history)
         and history is :joined(join)
@@ -87,38 +87,38 @@ spec fn Found.misses_nothing<Label: Key + Copy + Owned>(
 
 proof fn skipping_misses_nothing<Label: Key + Copy + Owned>(
   root: History<Label>,
-  joins: [History<Label>],
+  logged: [History<Label>],
   history: History<Label>,
   rest: [History<Label>],
   found: Found<Label>,
 ) {
-  require history.is_listed(joins) and history is :joined(join) and found.joins.has(join.number)
-  require found.will_read(root, rest + [history]) and found.misses_nothing(joins, rest + [history])
-  claim found.will_read(root, rest) and found.misses_nothing(joins, rest)
+  require history.is_listed(logged) and history is :joined(join) and found.joins.has(join.number)
+  require found.will_read(root, rest + [history]) and found.misses_nothing(logged, rest + [history])
+  claim found.will_read(root, rest) and found.misses_nothing(logged, rest)
 }
 
 proof fn reading_misses_nothing<Label: Key + Copy + Owned>(
   root: History<Label>,
-  joins: [History<Label>],
+  logged: [History<Label>],
   history: History<Label>,
   rest: [History<Label>],
   pending: [History<Label>],
   before: Found<Label>,
   found: Found<Label>,
 ) {
-  require history.is_listed(joins) and found.is_after(before, history)
+  require history.is_listed(logged) and found.is_after(before, history)
   require identical(pending, if history is :joined(join) { rest + join.sources } else { rest })
   require before.will_read(root, rest + [history])
-    and before.misses_nothing(joins, rest + [history])
-  claim found.will_read(root, pending) and found.misses_nothing(joins, pending)
+    and before.misses_nothing(logged, rest + [history])
+  claim found.will_read(root, pending) and found.misses_nothing(logged, pending)
 }
 
 proof fn all_are_found<Label: Key + Copy + Owned>(
   history: History<Label>,
-  joins: [History<Label>],
+  logged: [History<Label>],
   found: Found<Label>,
 ) {
-  require history.is_listed(joins) and found.has_read(history) and found.misses_nothing(joins, [])
+  require history.is_listed(logged) and found.has_read(history) and found.misses_nothing(logged, [])
   claim every role: Role {
     every label: Label {
       if history.names_branch(role, label) { found.has(role, label) }
@@ -133,7 +133,7 @@ proof fn all_are_found<Label: Key + Copy + Owned>(
         }
       }
     } by {
-      all_are_found(source, joins, found)
+      all_are_found(source, logged, found)
     }
   }
 }
@@ -141,24 +141,24 @@ proof fn all_are_found<Label: Key + Copy + Owned>(
 proof fn identity_tells<Label: Key + Copy + Owned>(
   one: History<Label>,
   other: History<Label>,
-  joins: [History<Label>],
+  logged: [History<Label>],
 ) {
-  require one.is_listed(joins) and other.is_listed(joins)
+  require one.is_listed(logged) and other.is_listed(logged)
   claim one.identity() != other.identity() or one.names_same(other)
 }
 
 // A history stays listed as more joins are made.
 pub proof fn stays_listed<Label: Key + Copy + Owned>(
   history: History<Label>,
-  joins: [History<Label>],
+  logged: [History<Label>],
   later: [History<Label>],
 ) {
-  require history.is_listed(joins)
-  claim history.is_listed(joins + later)
+  require history.is_listed(logged)
+  claim history.is_listed(logged + later)
 
   if history is :joined(join) {
-    prove every source in join.sources { source.is_listed(joins + later) } by {
-      stays_listed(source, joins, later)
+    prove every source in join.sources { source.is_listed(logged + later) } by {
+      stays_listed(source, logged, later)
     }
   }
 }

@@ -110,9 +110,9 @@ spec fn have_their_sources<Label: Key + Copy + Owned>(
 
 proof fn sources_are_found<Label: Key + Copy + Owned>(
   found: Found<Label>,
-  joins: [History<Label>],
+  logged: [History<Label>],
 ) {
-  require found.is_listed(joins) and found.misses_nothing(joins, [])
+  require found.is_listed(logged) and found.misses_nothing(logged, [])
   claim have_their_sources(found.joins)
 }
 
