@@ -3,11 +3,11 @@
 //
 // The map is always in one branch, which is the one that it reads and edits. `fork` enters the
 // first branch of a decision, `next_branch` moves to another, and `join` leaves the last one.
-// blocks.stet has the calls for guarded blocks.
+// loops.stet has the call that ends a loop's pass, and blocks.stet has those for guarded blocks.
 
 pub module
 
-part blocks, block_specs
+part blocks, block_specs, loops, loop_specs
 
 import ./copy_log { Change, CopyLog, Pass }
 import ./ends {
@@ -350,209 +350,6 @@ pub fn ForkMap.join<K, V, Label, E>(edit self, rule: fn(K, V, V) -> V fails E) -
   fork.finished.touched_keys()
 }
 
-// Ends a pass through a loop whose body is the innermost fork. The body may not run, so this joins
-// it with an empty branch, which has the label `skipped`. Returns whether that changed any key's
-// status or value, or another pass might copy some new blame. If not, another pass would change no
-// status, value or blame. But the body may not have seen all of the blame yet, so take one more if
-// it reads blame, or jumps or fails past the loop's end.
-//
-//     loop {
-//       map.fork("loop body")
-//       check(body, edit map)
-//       if not map.join_pass("loop skipped", rule) { break }
-//     }
-//
-// Such a loop ends as long as `rule` only widens a value, and can't widen it forever. Give all of
-// its passes the same `skipped`. That's then only blamed for a key that may be missing before the
-// loop, and not for one that the body unsets or copies to.
-pub fn ForkMap.join_pass<K, V: Copy + Owned + Equal, Label, E>(
-  edit self,
-  take skipped: Label,
-  rule: fn(K, V, V) -> V fails E,
-) -> Bool fails E {
-  require @is_fork(@depth())
-  spec finishing = (old self).finishing() + [(old self).skipping(old skipped)]
-  claim @depth() == (old self).depth() - 1 and @keeps_forks(@depth(), old self)
-  claim identical(@blocks, old @blocks)
-
-  // It reports every change of a status or a value. It only reports one besides if the body has
-  // made a copy of a key that it also touched.
-  claim if succeeds and any key: K { @get(key) != (old self).at_fork(key) } { result }
-  claim if succeeds and result {
-    any key: K {
-      @get(key) != (old self).at_fork(key)
-        or ((old self).will_join(key) and (old self).has_copied(key))
-    }
-  }
-
-  claim every key: K {
-    if fails or not (old self).will_join(key) { identical(@get(key), (old self).at_fork(key)) }
-  }
-
-  claim every key: K {
-    if fails or not (old self).will_join(key) {
-      identical(@history(key), (old self).history_at_fork(key))
-    } else {
-      @is_dead
-        or if (old self).has_copied_to(key)
-            and @get(key) is :possibly_set(_)
-            and was_set_before((old self).skipping(old skipped), key) {
-              has_blame_without_skip(@history(key), finishing, key, (old self).innermost().current)
-            } else {
-              has_joined_blame(@history(key), finishing, key, is_pass: true)
-            }
-    }
-  }
-
-  claim if succeeds and not @is_dead {
-    every key: K { is_join_of(@get(key), finishing, key) }
-  }
-
-  claim if succeeds and not @is_dead {
-    every key: K {
-      if (old self).will_join(key) {
-        has_joined_value(@get(key), (old self).at_fork(key), finishing, key, rule)
-      }
-    }
-  }
-
-  claim if succeeds and not @is_dead {
-    every key: K {
-      if (old self).will_join(key) {
-        keeps_lone_value(@get(key), (old self).at_fork(key), finishing, key)
-      }
-    }
-  }
-
-  claim @is_dead == (old self).innermost().is_in_dead_branch
-
-  spec end = @skipping(skipped)
-  var fork = @end_branch()
-  skip = @new_branch(skipped)
-  if not @is_dead { fork.finished.add(skip, Map(), proof_only(end)) }
-
-  prove @is_dead or identical(fork.finished.ends, finishing)
-  prove identical(fork.finished.start, (old self).innermost().finished.start)
-  prove every key: K { fork.finished.has_touched(key) == (old self).will_join(key) }
-  joined = fork.finished.join(@join_log, @known.entries, rule, is_pass: not @is_dead)
-  has_changed = joined.any((key, fact) => fact.status != @get(key))
-  spec changes = joined
-  sources = if has_changed { [] } else { @copied_sources(fork) }
-  @put_joined(joined, proof_only(fork.finished.ends))
-  prove every key: K {
-    if (old self).will_join(key) {
-      changes.has(key) and identical(@get(key), changes[key].status)
-    }
-  }
-
-  spec before = self
-  @hide_skip(skip, fork)
-  prove every key: K {
-    if (old self).will_join(key) and not @is_dead {
-      if (old self).has_copied_to(key)
-          and @get(key) is :possibly_set(_)
-          and was_set_before(end, key) {
-        has_blame_without_skip(@history(key), finishing, key, fork.current)
-      } else {
-        has_joined_blame(@history(key), finishing, key, is_pass: true)
-      }
-    }
-  } by {
-    prove has_joined_blame(before.history(key), finishing, key, is_pass: true)
-    if (old self).has_copied_to(key) {
-      blame_loses_skip(fork, @history(key), before.history(key), @get(key), end, key)
-    }
-  }
-
-  has_changed or @needs_pass(skip, fork.first_step, sources)
-}
-
-// Returns each key that this pass both touched and made a copy of, with the history that it has.
-fn ForkMap.copied_sources(self, pass: Fork<K, V, Label>) -> List<(K, History<Label>)> {
-  claim result.is_empty() or any key: K {
-    pass.finished.has_touched(key) and @copies.has_source(key, pass.first_step)
-  }
-
-  keys = pass.finished.touched_keys().filter(key => @copies.has_source(key, pass.first_step))
-  keys.map(key => (key, fact_of(@known.entries, key).history))
-}
-
-// `sources` is what `copied_sources` returned before the pass was joined.
-fn ForkMap.needs_pass(
-  edit self,
-  skip: Frozen<Branch<Label>>,
-  first_step: Size,
-  sources: [(K, History<Label>)],
-) -> Bool {
-  claim identical(self, ForkMap { ..old self, copies: @copies }) and @copies_nothing_new(old self)
-  claim if sources.is_empty() { not result }
-
-  changes = sources.map(((key, before)) => Change {
-    key,
-    before,
-    after: fact_of(@known.entries, key).history,
-  })
-
-  pass = Pass { depth: @depth(), skipped: skip.label, first_step, last_step: skip.number }
-  @copies.needs_pass(pass, changes)
-}
-
-// Takes the skip out of the blame of each key that this pass copied to, if it was definitely set
-// before the loop.
-fn ForkMap.hide_skip(edit self, skip: Frozen<Branch<Label>>, pass: Fork<K, V, Label>) {
-  claim identical(self, ForkMap { ..old self, known: @known, join_log: @join_log })
-  claim every key: K { identical(@get(key), (old self).get(key)) }
-  claim every key: K {
-    if pass.finished.has_touched(key) and @copies.has_target(key, pass.first_step) {
-      pass.hides_skip(@history(key), (old self).history(key), @get(key), skip.label)
-    } else {
-      identical(@history(key), (old self).history(key))
-    }
-  }
-
-  claim @only_touched_among(pass.finished, old self)
-
-  keys = pass.finished.touched_keys()
-  for at, key in keys {
-    invariant identical(self, ForkMap { ..old self, known: @known, join_log: @join_log })
-    invariant every other: K { identical(@get(other), (old self).get(other)) }
-    invariant every other: K {
-      if keys[..at].has(other) and @copies.has_target(other, pass.first_step) {
-        pass.hides_skip(@history(other), (old self).history(other), @get(other), skip.label)
-      } else {
-        identical(@history(other), (old self).history(other))
-      }
-    }
-
-    invariant @only_touched_among(pass.finished, old self)
-
-    if @copies.has_target(key, pass.first_step) { @hide_skip_for(key, skip, pass) }
-  }
-}
-
-fn ForkMap.hide_skip_for(edit self, key: K, skip: Frozen<Branch<Label>>, pass: Fork<K, V, Label>) {
-  claim identical(self, ForkMap { ..old self, known: @known, join_log: @join_log })
-  claim every other: K { identical(@get(other), (old self).get(other)) }
-  claim every other: K {
-    other == key or identical(@history(other), (old self).history(other))
-  }
-
-  claim pass.hides_skip(@history(key), (old self).history(key), @get(key), skip.label)
-  claim if pass.finished.has_touched(key) { @only_touched_among(pass.finished, old self) }
-
-  fact = fact_of(@known.entries, key)
-  if fact.status is :possibly_set(_) and fact.history.spares(skip.label) {
-    @known.put(key, @join_log.hide_skip(fact, skip, pass.body_without(key)))
-  }
-}
-
-// Returns the branch of a loop's body, or if it has several, one that may go without the key.
-fn Fork.body_without(self, key: K) -> Frozen<Branch<Label>> {
-  claim @has_body(result)
-
-  if @current.number == @first_step { @current } else { @finished.first_without(key) else @current }
-}
-
 fn ForkMap.new_branch(
   edit self,
   take label: Label,
@@ -773,13 +570,6 @@ spec fn ForkMap.end_since(self, level: Int, branch: Frozen<Branch<Label>>) -> En
   }
 }
 
-// How a branch of the innermost fork that does nothing would leave the map.
-spec fn ForkMap.skipping(self, label: Label) -> End<K, V, Label> {
-  require @depth() > 0
-
-  End { label, facts: @innermost().finished.start, touched: [] }
-}
-
 // How each finishing branch would leave the map, if the innermost fork were joined now.
 spec fn ForkMap.finishing(self) -> [End<K, V, Label>] {
   if @depth() == 0 { return [] }
@@ -792,64 +582,6 @@ spec fn ForkMap.has_touched(self, key: K) -> Bool { @known.was_put(@depth() - 1,
 // Whether a finishing branch of the innermost fork has touched the key.
 pub spec fn ForkMap.will_join(self, key: K) -> Bool {
   @depth() > 0 and (@innermost().finished.has_touched(key) or (not @is_dead and @has_touched(key)))
-}
-
-// Whether a live branch has made a copy of the key since the innermost fork was made.
-pub spec fn ForkMap.has_copied(self, key: K) -> Bool {
-  @depth() > 0 and @copies.has_source(key, @innermost().first_step)
-}
-
-// Whether no key has been copied since `before`.
-pub spec fn ForkMap.copies_nothing_new(self, before: ForkMap<K, V, Label>) -> Bool {
-  @copies.has_same_sources(before.copies)
-}
-
-// Whether a live branch has copied another key to it since the innermost fork was made.
-spec fn ForkMap.has_copied_to(self, key: K) -> Bool {
-  @depth() > 0 and @copies.has_target(key, @innermost().first_step)
-}
-
-// Whether a key's history is the one from `before`, but with this pass's skip hidden if the key is
-// only possibly set, and was definitely set before the loop.
-spec fn Fork.hides_skip(
-  self,
-  history: History<Label>,
-  before: History<Label>,
-  status: Status<V>,
-  skipped: Label,
-) -> Bool {
-  opaque
-  if status is :possibly_set(_) and before.spares(skipped) {
-    history.is_hiding(before, skipped, @current) or any at, body in @finished.branches {
-      not @finished.ends[at].touched.is_empty() and history.is_hiding(before, skipped, body)
-    }
-  } else {
-    identical(history, before)
-  }
-}
-
-// Whether this is the fork's last branch, or one that finished and had touched a key.
-spec fn Fork.has_body(self, branch: Frozen<Branch<Label>>) -> Bool {
-  identical(branch, @current) or any at, other in @finished.branches {
-    not @finished.ends[at].touched.is_empty() and identical(other, branch)
-  }
-}
-
-// Whether all that has been touched since `before` is keys of these branches, by the current one.
-spec fn ForkMap.only_touched_among(
-  self,
-  finished: Finished<K, V, Label>,
-  before: ForkMap<K, V, Label>,
-) -> Bool {
-  every level in 0..@depth() {
-    every key: K {
-      if before.known.was_put(level, key) {
-        @known.was_put(level, key)
-      } else {
-        not @known.was_put(level, key) or (level == @depth() - 1 and finished.has_touched(key))
-      }
-    }
-  }
 }
 
 // Whether no branch has touched the key in any open fork or block but the outermost `count`.
@@ -899,27 +631,4 @@ spec fn ForkMap.only_touched(self, key: K, before: ForkMap<K, V, Label>) -> Bool
 
 spec fn Fork.is_covered_by(self, join_log: JoinLog<K, V, Label>) -> Bool {
   join_log.covers(@finished.start) and every end in @finished.ends { join_log.covers(end.facts) }
-}
-
-proof fn blame_loses_skip<K: Key + Copy + Owned, V: Copy + Owned, Label: Key + Copy + Owned>(
-  pass: Fork<K, V, Label>,
-  history: History<Label>,
-  before: History<Label>,
-  status: Status<V>,
-  skip: End<K, V, Label>,
-  key: K,
-) {
-  spec ends = pass.finished.ends
-
-  require identical(ends.last(), some(skip)) and has_joined_blame(before, ends, key, is_pass: true)
-  require pass.hides_skip(history, before, status, skip.label)
-
-  claim if status is :possibly_set(_) and was_set_before(skip, key) {
-    has_blame_without_skip(history, ends, key, pass.current)
-  } else {
-    identical(history, before)
-  }
-
-  prove before.spares(skip.label) == was_set_before(skip, key)
-  prove every at, body in pass.finished.branches { ends[at].is_of(body) }
 }
