@@ -9,14 +9,16 @@ pub module
 
 part blocks, block_specs, loops, loop_specs
 
-import ./copy_log { Change, CopyLog, Pass }
+import ./copy_log { CopyLog }
 import ./ends {
   End, are_made_from, has_joined_blame, has_joined_value, is_join_of, is_made_from,
   has_blame_without_skip, keeps_lone_value, was_set_before,
 }
 import ./finished { Fact, Finished, Points, fact_of, history_of, is_accounted_for, status_of }
+import ./growth { Growth }
 import ./history { Branch, Carried, History, Role, answerable, labels }
 import ./join_log { JoinLog, count_up }
+import ./runs { Pass, Run }
 import ./status
 import ./undo_map { UndoMap, are_changes, is_among_first }
 
@@ -47,6 +49,8 @@ pub type ForkMap<K: Key + Copy + Owned, V: Copy + Owned, Label: Key + Copy + Own
   step_count: Size,
   join_log: JoinLog<K, V, Label>,
   copies: CopyLog<K, Label>,
+  // For each depth, the latest run of passes there that asked for another.
+  runs: Map<Size, Run<Label>>,
   // Whether nothing that enters the current branch gets to its end.
   pub readonly is_dead: Bool,
 }
@@ -86,6 +90,7 @@ pub fn ForkMap.new() -> ForkMap<K, V, Label> {
     step_count: 0,
     join_log: JoinLog.new(),
     copies: CopyLog.new(),
+    runs: Map(),
     is_dead: false,
   }
 }

@@ -21,7 +21,7 @@ spec fn ForkMap.has_copied_to(self, key: K) -> Bool {
 
 // Whether no key has been copied since `before`.
 pub spec fn ForkMap.copies_nothing_new(self, before: ForkMap<K, V, Label>) -> Bool {
-  @copies.has_same_sources(before.copies)
+  identical(@copies, before.copies)
 }
 
 // Whether a key's history is the one from `before`, but with this pass's skip hidden if the key is
@@ -68,24 +68,24 @@ spec fn ForkMap.only_touched_among(
 }
 
 proof fn blame_loses_skip<K: Key + Copy + Owned, V: Copy + Owned, Label: Key + Copy + Owned>(
-  pass: Fork<K, V, Label>,
+  fork: Fork<K, V, Label>,
   history: History<Label>,
   before: History<Label>,
   status: Status<V>,
   skip: End<K, V, Label>,
   key: K,
 ) {
-  spec ends = pass.finished.ends
+  spec ends = fork.finished.ends
 
   require identical(ends.last(), some(skip)) and has_joined_blame(before, ends, key, is_pass: true)
-  require pass.hides_skip(history, before, status, skip.label)
+  require fork.hides_skip(history, before, status, skip.label)
 
   claim if status is :possibly_set(_) and was_set_before(skip, key) {
-    has_blame_without_skip(history, ends, key, pass.current)
+    has_blame_without_skip(history, ends, key, fork.current)
   } else {
     identical(history, before)
   }
 
   prove before.spares(skip.label) == was_set_before(skip, key)
-  prove every at, body in pass.finished.branches { ends[at].is_of(body) }
+  prove every at, body in fork.finished.branches { ends[at].is_of(body) }
 }

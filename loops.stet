@@ -2,9 +2,12 @@
 //
 // A pass is a fork whose branches are the loop's body, and one more that skips it. Two things set
 // its join apart from others, and both come of copies. The skip may have to be hidden from a copy's
-// blame (skips.stet), and blame may need more passes to settle than the values did.
+// blame (skips.stet), and blame may need more passes to settle than the values did (runs.stet).
 
 part of forkmap
+
+// A key that a pass both touched and made a copy of, with its history from before that pass.
+type CopiedSource<K: Owned, Label: Owned> { key: K, before: History<Label> }
 
 // Ends a pass through a loop whose body is the innermost fork. The body may not run, so this joins
 // it with an empty branch, which has the label `skipped`. Returns whether that changed any key's
@@ -120,85 +123,109 @@ pub fn ForkMap.join_pass<K, V: Copy + Owned + Equal, Label, E>(
     }
   }
 
-  has_changed or @needs_pass(skip, fork.first_step, sources)
+  has_changed or @needs_pass(fork, skip, sources)
 }
 
-// Returns each key that this pass both touched and made a copy of, with the history that it has.
-fn ForkMap.copied_sources(self, pass: Fork<K, V, Label>) -> List<(K, History<Label>)> {
+// This is called with the map as it was before the pass.
+fn ForkMap.copied_sources(self, fork: Fork<K, V, Label>) -> List<CopiedSource<K, Label>> {
   claim result.is_empty() or any key: K {
-    pass.finished.has_touched(key) and @copies.has_source(key, pass.first_step)
+    fork.finished.has_touched(key) and @copies.has_source(key, fork.first_step)
   }
 
-  keys = pass.finished.touched_keys().filter(key => @copies.has_source(key, pass.first_step))
-  keys.map(key => (key, fact_of(@known.entries, key).history))
+  keys = fork.finished.touched_keys().filter(key => @copies.has_source(key, fork.first_step))
+  keys.map(key => CopiedSource { key, before: fact_of(@known.entries, key).history })
 }
 
-// `sources` is what `copied_sources` returned before the pass was joined.
+// Returns whether another pass might add to any key's blame, after one that changed no status or
+// value. It would take the same steps, so it could only do that by copying a key whose blame has
+// grown.
 fn ForkMap.needs_pass(
   edit self,
+  fork: Fork<K, V, Label>,
   skip: Frozen<Branch<Label>>,
-  first_step: Size,
-  sources: [(K, History<Label>)],
+  sources: [CopiedSource<K, Label>],
 ) -> Bool {
-  claim identical(self, ForkMap { ..old self, copies: @copies }) and @copies_nothing_new(old self)
+  claim identical(self, ForkMap { ..old self, runs: @runs })
   claim if sources.is_empty() { not result }
 
-  changes = sources.map(((key, before)) => Change {
-    key,
-    before,
-    after: fact_of(@known.entries, key).history,
-  })
+  if sources.is_empty() { return false }
+  pass = Pass { skipped: skip.label, first_step: fork.first_step, last_step: skip.number }
+  relay_count = sources.count(source => @copies.has_target(source.key, pass.first_step))
+  var run = Run.ending_with(pass, relay_count, @runs.get(@depth()))
+  is_needed = match @first_growth(sources, edit run) {
+    :same => false
+    :grown => true
+    :unknown => not run.has_had_enough_passes()
+  }
 
-  pass = Pass { depth: @depth(), skipped: skip.label, first_step, last_step: skip.number }
-  @copies.needs_pass(pass, changes)
+  if is_needed { @runs[@depth()] = run }
+  is_needed
+}
+
+// Returns the verdict on the first source whose blame may have grown in the run's last pass.
+fn ForkMap.first_growth(self, sources: [CopiedSource<K, Label>], edit run: Run<Label>) -> Growth {
+  for source in sources {
+    // Blame is nothing new to the copies if the key had it before the pass, or they all took it.
+    already_copied: List<History<Label>> = match @copies.only_history_copied(
+      source.key, run.last_pass.first_step,
+    ) {
+      some(taken) => [source.before, taken]
+      none => [source.before]
+    }
+
+    verdict = run.search(already_copied, fact_of(@known.entries, source.key).history)
+    if verdict is not :same { return verdict }
+  }
+
+  :same
 }
 
 // Takes the skip out of the blame of each key that this pass copied to, if it was definitely set
 // before the loop.
-fn ForkMap.hide_skip(edit self, skip: Frozen<Branch<Label>>, pass: Fork<K, V, Label>) {
+fn ForkMap.hide_skip(edit self, skip: Frozen<Branch<Label>>, fork: Fork<K, V, Label>) {
   claim identical(self, ForkMap { ..old self, known: @known, join_log: @join_log })
   claim every key: K { identical(@get(key), (old self).get(key)) }
   claim every key: K {
-    if pass.finished.has_touched(key) and @copies.has_target(key, pass.first_step) {
-      pass.hides_skip(@history(key), (old self).history(key), @get(key), skip.label)
+    if fork.finished.has_touched(key) and @copies.has_target(key, fork.first_step) {
+      fork.hides_skip(@history(key), (old self).history(key), @get(key), skip.label)
     } else {
       identical(@history(key), (old self).history(key))
     }
   }
 
-  claim @only_touched_among(pass.finished, old self)
+  claim @only_touched_among(fork.finished, old self)
 
-  keys = pass.finished.touched_keys()
+  keys = fork.finished.touched_keys()
   for at, key in keys {
     invariant identical(self, ForkMap { ..old self, known: @known, join_log: @join_log })
     invariant every other: K { identical(@get(other), (old self).get(other)) }
     invariant every other: K {
-      if keys[..at].has(other) and @copies.has_target(other, pass.first_step) {
-        pass.hides_skip(@history(other), (old self).history(other), @get(other), skip.label)
+      if keys[..at].has(other) and @copies.has_target(other, fork.first_step) {
+        fork.hides_skip(@history(other), (old self).history(other), @get(other), skip.label)
       } else {
         identical(@history(other), (old self).history(other))
       }
     }
 
-    invariant @only_touched_among(pass.finished, old self)
+    invariant @only_touched_among(fork.finished, old self)
 
-    if @copies.has_target(key, pass.first_step) { @hide_skip_for(key, skip, pass) }
+    if @copies.has_target(key, fork.first_step) { @hide_skip_for(key, skip, fork) }
   }
 }
 
-fn ForkMap.hide_skip_for(edit self, key: K, skip: Frozen<Branch<Label>>, pass: Fork<K, V, Label>) {
+fn ForkMap.hide_skip_for(edit self, key: K, skip: Frozen<Branch<Label>>, fork: Fork<K, V, Label>) {
   claim identical(self, ForkMap { ..old self, known: @known, join_log: @join_log })
   claim every other: K { identical(@get(other), (old self).get(other)) }
   claim every other: K {
     other == key or identical(@history(other), (old self).history(other))
   }
 
-  claim pass.hides_skip(@history(key), (old self).history(key), @get(key), skip.label)
-  claim if pass.finished.has_touched(key) { @only_touched_among(pass.finished, old self) }
+  claim fork.hides_skip(@history(key), (old self).history(key), @get(key), skip.label)
+  claim if fork.finished.has_touched(key) { @only_touched_among(fork.finished, old self) }
 
   fact = fact_of(@known.entries, key)
   if fact.status is :possibly_set(_) and fact.history.spares(skip.label) {
-    @known.put(key, @join_log.hide_skip(fact, skip, pass.body_without(key)))
+    @known.put(key, @join_log.hide_skip(fact, skip, fork.body_without(key)))
   }
 }
 
