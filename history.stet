@@ -139,6 +139,10 @@ pub fn History.identity<Label: Key + Copy + Owned>(self) -> Identity<Label> {
   }
 }
 
+// Nearly every join has only a few sources, as an if-else or a pass does. Building a set for each
+// of those would cost more than reading a repeat, and `blame` gives the same answer either way.
+const max_unchecked_histories = 4
+
 // Leaves out the repeats in a long list, as when many branches copy the same key, so that `blame`
 // doesn't take time for each of them.
 internal fn without_repeats<Label: Key + Copy + Owned>(
@@ -148,7 +152,7 @@ internal fn without_repeats<Label: Key + Copy + Owned>(
   proved require every history in histories { history.is_listed(logged) }
   claim stand_for(result, old histories)
 
-  if histories.size <= 4 { return histories }
+  if histories.size <= max_unchecked_histories { return histories }
   var seen = Set<Identity<Label>>(), kept = List<History<Label>>()
   for at, history in histories {
     invariant stand_for(kept, histories[..at])
