@@ -2,12 +2,13 @@
 
 part points, proofs/finished, proofs/points
 
+import ./counts { count_up }
 import ./ends { End, always_has, any_left_alone, has_joined_value, is_combination, is_join_of }
 import ./ends { is_only_value, keeps_lone_value, listed, never_has, touched_values, values_to_join }
 import ./ends { any_touched, are_made_from, blames, ends_with_skip, has_joined_blame, is_made_from }
 import ./ends { was_set_before }
 import ./history { Branch, History, Join, Role, Skip, first_answerable, stand_for, without_repeats }
-import ./join_log { JoinLog, count_up }
+import ./join_log { JoinLog }
 import ./spans { Span, are_over, gaps }
 import ./status { Status }
 import ./undo_map { UndoMap, Watch, are_changes, is_among_first }
@@ -62,25 +63,11 @@ fn Fact.was_set_before(self, skipped: Label) -> Bool {
   @status is :definitely_set(_) or @history.spares(skipped)
 }
 
-// Returns the same status and blame, behind one more join that has this number.
-internal fn Fact.joined_alone(take self, number: Size) -> Fact<V, Label> {
-  proved require @history is :joined(_)
+// Returns the same status, from the same edit, with another history that bears it out.
+internal fn Fact.with_history(take self, take history: History<Label>) -> Fact<V, Label> {
+  proved require is_explained(@status, history) and history.has_true_cause()
 
-  Fact { status: @status, history: @history.joined_alone(number), origin: @origin }
-}
-
-// Returns the same status, behind one more join that hides this skip. If that leaves nobody to
-// blame, it blames `body`.
-internal fn Fact.hiding(
-  take self,
-  number: Size,
-  take skip: Frozen<Branch<Label>>,
-  take body: Frozen<Branch<Label>>,
-  logged: ProofOnly<List<History<Label>>>,
-) -> Fact<V, Label> {
-  proved require @status is :possibly_set(_) and @history.is_listed(logged)
-
-  Fact { status: @status, history: @history.hiding(number, skip, body, logged), origin: @origin }
+  Fact { ..self, history }
 }
 
 // How a branch that touched a key left it. `position` is the branch's among those that finish.

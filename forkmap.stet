@@ -10,6 +10,7 @@ pub module
 part blocks, block_specs, loops, loop_specs
 
 import ./copy_log { CopyLog }
+import ./counts { count_up }
 import ./ends {
   End, are_made_from, has_joined_blame, has_joined_value, is_join_of, is_made_from,
   has_blame_without_skip, keeps_lone_value, was_set_before,
@@ -17,7 +18,7 @@ import ./ends {
 import ./finished { Fact, Finished, Points, fact_of, history_of, is_accounted_for, status_of }
 import ./growth { Growth }
 import ./history { Branch, Carried, History, Role, answerable, labels }
-import ./join_log { JoinLog, count_up }
+import ./join_log { JoinLog }
 import ./runs { Pass, Run }
 import ./status
 import ./undo_map { UndoMap, are_changes, is_among_first }
@@ -175,7 +176,7 @@ pub fn ForkMap.copy_key(edit self, source: K, target: K) {
   step = @next_step()
   if @depth() > 0 and not @is_dead { @copies.add(source, target, fact.history, step) }
   if fact.is_unaccounted_for() { return @unset(target) }
-  copied = @join_log.forget_pass(fact.copied(step))
+  copied = @forget_spared_skip(fact.copied(step))
   prove copied.status is not :unset or copied.history is not :outside_branches
   @known.put(target, copied)
 }

@@ -107,18 +107,6 @@ internal fn History.join<Label: Key + Copy + Owned>(
   history
 }
 
-// Returns a join of just this history, which has no branches of its own and doesn't end a pass.
-internal fn History.joined_alone<Label: Key + Copy + Owned>(
-  take self,
-  number: Size,
-) -> History<Label> {
-  proved require @has_true_cause()
-  claim result.names_same(old self) and result.has_true_cause()
-  claim result.is_join_of_one(old self, number) and every label: Label { not result.spares(label) }
-
-  History.join(number, number, Frozen.of([]), [], :no_pass, [self])
-}
-
 // Tells a history from the map's others, without reading it. A join that adds nothing to the one
 // before counts as that one.
 pub type Identity<Label: Owned> =

@@ -1,9 +1,10 @@
 // Numbers a map's joins, with a number for each key in each. `blame` relies on that to read each
 // join in a history only once, so this also shows that no two of them have the same number.
 
+import ./counts { count_up }
 import ./ends { End, are_made_from, is_made_from }
 import ./finished { Fact, history_of }
-import ./history { Branch, History, stays_listed }
+import ./history { History, stays_listed }
 
 pub type JoinLog<K: Key + Copy + Owned, V: Copy + Owned, Label: Key + Copy + Owned> {
   pub readonly count: Size,
@@ -35,42 +36,8 @@ internal fn JoinLog.add(
   }
 }
 
-// Returns the same status and blame, for a key that no loop's skip has just been spared for. Only a
-// fact that says otherwise gets a new join, so a chain of copies adds one at most.
-internal fn JoinLog.forget_pass(edit self, take fact: Fact<V, Label>) -> Fact<V, Label> {
-  proved require fact.history.is_listed(@histories)
-  claim identical(result.status, (old fact).status)
-    and result.history.names_same((old fact).history)
-  claim every label: Label { not result.history.spares(label) }
-  claim result.is_unaccounted_for() == (old fact).is_unaccounted_for()
-  claim result.history.is_listed(@histories) and @extends(old self)
-
-  if not (fact.history is :joined(join) and join.skip is :spared(_) | :hidden(_)) { return fact }
-  alone = fact.joined_alone(@count)
-  @add_one(proof_only(alone.history), proof_only((old fact).history))
-  alone
-}
-
-// Returns the same status and blame, but without any skip that has this one's label. If that leaves
-// nobody to blame, it blames `body`.
-internal fn JoinLog.hide_skip(
-  edit self,
-  take fact: Fact<V, Label>,
-  take skip: Frozen<Branch<Label>>,
-  take body: Frozen<Branch<Label>>,
-) -> Fact<V, Label> {
-  proved require fact.status is :possibly_set(_) and fact.history.is_listed(@histories)
-  claim identical(result.status, (old fact).status)
-    and result.history.is_hiding((old fact).history, (old skip).label, old body)
-  claim result.history.is_listed(@histories) and @extends(old self)
-
-  hiding = fact.hiding(@count, skip, body, @histories)
-  @add_one(proof_only(hiding.history), proof_only((old fact).history))
-  hiding
-}
-
-// Records a join of just one history.
-fn JoinLog.add_one(
+// Records a join of just one history, under the number `count`.
+internal fn JoinLog.add_one(
   edit self,
   history: ProofOnly<History<Label>>,
   source: ProofOnly<History<Label>>,
@@ -97,10 +64,6 @@ fn JoinLog.append(edit self, more: Size, added: ProofOnly<List<History<Label>>>)
     }
   }
 }
-
-// This overflows at 2^56, which would take years of nothing but edits. It's a function of its own
-// so that a claim about panics can leave out just that.
-pub fn count_up(count: Size, more: Size = 1) -> Size { count + more }
 
 // Whether every join that these facts have been through is in the log.
 pub spec fn JoinLog.covers(self, facts: Map<K, Fact<V, Label>>) -> Bool {

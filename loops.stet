@@ -105,7 +105,7 @@ pub fn ForkMap.join_pass<K, V: Copy + Owned + Equal, Label, E>(
   }
 
   spec before = self
-  @hide_skip(skip, fork)
+  @hide_skip_from_targets(skip, fork)
   prove every key: K {
     if (old self).will_join(key) and not @is_dead {
       if (old self).has_copied_to(key)
@@ -180,9 +180,9 @@ fn ForkMap.first_growth(self, sources: [CopiedSource<K, Label>], edit run: Run<L
   :same
 }
 
-// Takes the skip out of the blame of each key that this pass copied to, if it was definitely set
-// before the loop.
-fn ForkMap.hide_skip(edit self, skip: Frozen<Branch<Label>>, fork: Fork<K, V, Label>) {
+// Goes through the keys that this pass copied to, since only a copy can bring a key the skip's
+// blame.
+fn ForkMap.hide_skip_from_targets(edit self, skip: Frozen<Branch<Label>>, fork: Fork<K, V, Label>) {
   claim identical(self, ForkMap { ..old self, known: @known, join_log: @join_log })
   claim every key: K { identical(@get(key), (old self).get(key)) }
   claim every key: K {
@@ -209,11 +209,17 @@ fn ForkMap.hide_skip(edit self, skip: Frozen<Branch<Label>>, fork: Fork<K, V, La
 
     invariant @only_touched_among(fork.finished, old self)
 
-    if @copies.has_target(key, fork.first_step) { @hide_skip_for(key, skip, fork) }
+    if @copies.has_target(key, fork.first_step) { @hide_skip_if_spared(key, skip, fork) }
   }
 }
 
-fn ForkMap.hide_skip_for(edit self, key: K, skip: Frozen<Branch<Label>>, fork: Fork<K, V, Label>) {
+// Takes the skip out of a key's blame, if the key was definitely set before the loop.
+fn ForkMap.hide_skip_if_spared(
+  edit self,
+  key: K,
+  skip: Frozen<Branch<Label>>,
+  fork: Fork<K, V, Label>,
+) {
   claim identical(self, ForkMap { ..old self, known: @known, join_log: @join_log })
   claim every other: K { identical(@get(other), (old self).get(other)) }
   claim every other: K {
@@ -225,7 +231,14 @@ fn ForkMap.hide_skip_for(edit self, key: K, skip: Frozen<Branch<Label>>, fork: F
 
   fact = fact_of(@known.entries, key)
   if fact.status is :possibly_set(_) and fact.history.spares(skip.label) {
-    @known.put(key, @join_log.hide_skip(fact, skip, fork.body_without(key)))
+    history = fact.history.with_skip_hidden(
+      @join_log.count,
+      skip,
+      fork.body_without(key),
+      @join_log.histories,
+    )
+    @join_log.add_one(proof_only(history), proof_only(fact.history))
+    @known.put(key, fact.with_history(history))
   }
 }
 
@@ -234,4 +247,21 @@ fn Fork.body_without(self, key: K) -> Frozen<Branch<Label>> {
   claim @has_body(result)
 
   if @current.number == @first_step { @current } else { @finished.first_without(key) else @current }
+}
+
+// Returns the same status and blame for a copy's target, with no skip spared. Only a fact that does
+// spare one gets a new join, so a chain of copies adds one at most.
+fn ForkMap.forget_spared_skip(edit self, take fact: Fact<V, Label>) -> Fact<V, Label> {
+  proved require fact.history.is_listed(@join_log.histories)
+  claim identical(result.status, (old fact).status)
+    and result.history.names_same((old fact).history)
+  claim every label: Label { not result.history.spares(label) }
+  claim result.is_unaccounted_for() == (old fact).is_unaccounted_for()
+  claim result.history.is_listed(@join_log.histories) and @join_log.extends(old @join_log)
+  claim identical(self, ForkMap { ..old self, join_log: @join_log })
+
+  if fact.history.spared_skip() is none { return fact }
+  history = fact.history.with_no_skip_spared(@join_log.count)
+  @join_log.add_one(proof_only(history), proof_only(fact.history))
+  fact.with_history(history)
 }

@@ -1,6 +1,6 @@
 // Laws that are about several calls, or about the caller's rule. Users can't import this file.
+import ./counts { count_up }
 import ./forkmap { ForkMap, Status }
-import ./join_log { count_up }
 
 type Numbers = ForkMap<Int, Int, Int>
 

@@ -4,9 +4,9 @@
 // blame. It has a budget for searches that tell whether they did. Where a search can't tell, the
 // run goes on until it has had enough passes for any blame to arrive.
 
+import ./counts { count_up }
 import ./growth { Growth, Work, growth }
 import ./history { History }
-import ./join_log { count_up }
 
 // A pass through a loop. Its first step enters the body, and its last is the branch that skips it.
 pub data Pass<Label: Owned> { skipped: Label, first_step: Size, last_step: Size }

@@ -1,7 +1,11 @@
 // Keeps a loop's skip from being blamed for a key that was definitely set before the loop.
 //
-// A copy in the body can bring such a key the skip's blame from another. The two share their
-// histories, so that can't be taken out. Instead the key gets a join that hides it.
+// A pass's join spares the skip for such a key. It doesn't blame it, and records that for the next
+// pass, by when the key may be only possibly set. A copy of the key forgets that record, since its
+// target hasn't been through the loop.
+//
+// A copy in the body can still bring the key the skip's blame from another. The two share their
+// histories, so that can't be taken out. Instead the key gets one more join, which hides it.
 
 part of history
 
@@ -25,10 +29,26 @@ pub type Cause<Label: Owned> =
   // Only skips are, and this is one of them.
   | several_skips(Frozen<Branch<Label>>)
 
-// Whether the last thing that happened to the key was a pass through a loop that it was definitely
-// set before, and whose skip had this label.
+// Returns a loop's skip, if the last thing that happened to the key was a pass through that loop,
+// and it was definitely set before the loop.
+pub fn History.spared_skip(self) -> read Frozen<Branch<Label>>? {
+  if self is :joined(join) and join.skip is :spared(skip) | :hidden(skip) { skip } else { none }
+}
+
 pub fn History.spares<Label: Key + Copy + Owned>(self, skipped: Label) -> Bool {
-  self is :joined(join) and join.skip is :spared(skip) | :hidden(skip) and skip.label == skipped
+  @spared_skip() is some(skip) and skip.label == skipped
+}
+
+// Returns a join of just this history, which has the same blame and spares no skip.
+internal fn History.with_no_skip_spared<Label: Key + Copy + Owned>(
+  take self,
+  number: Size,
+) -> History<Label> {
+  proved require @has_true_cause()
+  claim result.names_same(old self) and result.has_true_cause()
+  claim result.is_join_of_one(old self, number) and every label: Label { not result.spares(label) }
+
+  History.join(number, number, Frozen.of([]), [], :no_pass, [self])
 }
 
 fn History.cause(self) -> Cause<Label> {
@@ -53,7 +73,7 @@ fn Cause.along_with<Label: Key + Copy + Owned>(take self, other: Cause<Label>) -
 
 // Returns a join of just this history, which hides the skip. If that leaves nobody to blame for the
 // key being missing, it blames `body`.
-internal fn History.hiding<Label: Key + Copy + Owned>(
+internal fn History.with_skip_hidden<Label: Key + Copy + Owned>(
   take self,
   number: Size,
   take skip: Frozen<Branch<Label>>,
