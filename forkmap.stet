@@ -32,6 +32,8 @@ type Fork<K: Key + Copy + Owned, V: Copy + Owned, Label: Key + Copy + Owned> {
   current: Frozen<Branch<Label>>,
   // The number of its first branch.
   first_step: Size,
+  // Whether `next_branch` has been called for it. A jump to its join doesn't count.
+  has_second_branch: Bool,
   // Whether the fork is inside a dead branch, which makes all of its own branches dead.
   is_in_dead_branch: Bool,
   // Whether its branches are the parts of a block.
@@ -249,6 +251,7 @@ pub fn ForkMap.fork(edit self, take label: Label) {
   @forks.push(Fork {
     current,
     first_step: @step_count,
+    has_second_branch: false,
     is_in_dead_branch: @is_dead,
     is_block: false,
     finished: Finished.new(proof_only(@known.entries)),
@@ -276,6 +279,7 @@ pub fn ForkMap.next_branch(edit self, take label: Label) {
   }
 
   @move_to(@new_branch(label))
+  @forks[@forks.size - 1].has_second_branch = true
 }
 
 // Ends the current branch, and joins those of its fork that finish. Returns the keys that they
@@ -449,30 +453,8 @@ fn ForkMap.move_to(edit self, take branch: Frozen<Branch<Label>>) {
 fn ForkMap.end_branch(edit self) -> Fork<K, V, Label> {
   require @depth() > 0
   proved require every block in @blocks { block.depth < @depth() }
-  claim @touches_nothing_new(old self)
-  claim @depth() == (old self).depth() - 1 and @keeps_forks(@depth(), old self)
-  claim identical(@blocks, old @blocks)
-  claim @is_dead == (old self).innermost().is_in_dead_branch
-    and result.is_in_dead_branch == @is_dead
-  claim identical(result, Fork { ..(old self).innermost(), finished: result.finished })
-  claim identical(@copies, old @copies)
   claim identical(result.finished.ends, (old self).finishing())
-  claim identical(result.finished.start, (old self).innermost().finished.start)
-  claim every key: K {
-    identical(@known.entries.get(key), result.finished.start.get(key))
-  }
-
-  claim every key: K {
-    result.finished.has_touched(key) == (old self).will_join(key)
-  }
-
-  claim every level in 0..@depth() {
-    every key: K {
-      @known.was_put(level, key) == (old self).known.was_put(level, key)
-    }
-  }
-
-  claim result.is_covered_by(@join_log)
+  claim @has_left_fork(result, old self)
 
   spec end = @current_end()
   var fork = @forks.remove(@forks.size - 1)
@@ -619,6 +601,29 @@ spec fn ForkMap.is_at_fork(self) -> Bool {
 pub spec fn ForkMap.keeps_forks(self, count: Int, before: ForkMap<K, V, Label>) -> Bool {
   0 <= count <= min(@depth(), before.depth())
     and every level in 0..count { identical(@forks[level], before.forks[level]) }
+}
+
+// Whether the map is back as it was before the innermost fork of `before`, and `fork` is that one,
+// ready to be joined.
+spec fn ForkMap.has_left_fork(self, fork: Fork<K, V, Label>, before: ForkMap<K, V, Label>) -> Bool {
+  @depth() == before.depth() - 1
+    and @keeps_forks(@depth(), before)
+    and @touches_nothing_new(before)
+    and identical(@blocks, before.blocks)
+    and identical(@copies, before.copies)
+    and @is_dead == fork.is_in_dead_branch
+    and identical(fork, Fork { ..before.innermost(), finished: fork.finished })
+    and identical(fork.finished.start, before.innermost().finished.start)
+    and fork.is_covered_by(@join_log)
+    and (every key: K {
+      identical(@known.entries.get(key), fork.finished.start.get(key))
+    })
+    and (every key: K { fork.finished.has_touched(key) == before.will_join(key) })
+    and every level in 0..@depth() {
+      every key: K {
+        @known.was_put(level, key) == before.known.was_put(level, key)
+      }
+    }
 }
 
 // Whether the only difference from `before` is that the current branch has touched this key.

@@ -24,6 +24,25 @@ pub spec fn ForkMap.copies_nothing_new(self, before: ForkMap<K, V, Label>) -> Bo
   identical(@copies, before.copies)
 }
 
+// Whether this is the blame that ending the innermost fork as a pass should give a touched key,
+// which comes out with this status.
+spec fn ForkMap.is_blame_after_pass(
+  self,
+  history: History<Label>,
+  status: Status<V>,
+  key: K,
+  skipped: Label,
+) -> Bool {
+  require @depth() > 0
+
+  skip = @skipping(skipped)
+  if @has_copied_to(key) and status is :possibly_set(_) and was_set_before(skip, key) {
+    has_blame_without_skip(history, @finishing() + [skip], key, @innermost().current)
+  } else {
+    has_joined_blame(history, @finishing() + [skip], key, is_pass: true)
+  }
+}
+
 // Whether a key's history is the one from `before`, but with this pass's skip hidden if the key is
 // only possibly set, and was definitely set before the loop.
 spec fn Fork.hides_skip(

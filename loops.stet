@@ -30,7 +30,8 @@ pub fn ForkMap.join_pass<K, V: Copy + Owned + Equal, Label, E>(
   rule: fn(K, V, V) -> V fails E,
 ) -> Bool fails E {
   require @is_fork(@depth())
-  spec finishing = (old self).finishing() + [(old self).skipping(old skipped)]
+  spec skipping = (old self).skipping(old skipped)
+  spec finishing = (old self).finishing() + [skipping]
   claim @depth() == (old self).depth() - 1 and @keeps_forks(@depth(), old self)
   claim identical(@blocks, old @blocks)
 
@@ -52,22 +53,15 @@ pub fn ForkMap.join_pass<K, V: Copy + Owned + Equal, Label, E>(
     if fails or not (old self).will_join(key) {
       identical(@history(key), (old self).history_at_fork(key))
     } else {
-      @is_dead
-        or if (old self).has_copied_to(key)
-            and @get(key) is :possibly_set(_)
-            and was_set_before((old self).skipping(old skipped), key) {
-              has_blame_without_skip(@history(key), finishing, key, (old self).innermost().current)
-            } else {
-              has_joined_blame(@history(key), finishing, key, is_pass: true)
-            }
+      (old self).is_blame_after_pass(@history(key), @get(key), key, old skipped)
     }
   }
 
-  claim if succeeds and not @is_dead {
+  claim if succeeds {
     every key: K { is_join_of(@get(key), finishing, key) }
   }
 
-  claim if succeeds and not @is_dead {
+  claim if succeeds {
     every key: K {
       if (old self).will_join(key) {
         has_joined_value(@get(key), (old self).at_fork(key), finishing, key, rule)
@@ -75,7 +69,7 @@ pub fn ForkMap.join_pass<K, V: Copy + Owned + Equal, Label, E>(
     }
   }
 
-  claim if succeeds and not @is_dead {
+  claim if succeeds {
     every key: K {
       if (old self).will_join(key) {
         keeps_lone_value(@get(key), (old self).at_fork(key), finishing, key)
@@ -85,45 +79,49 @@ pub fn ForkMap.join_pass<K, V: Copy + Owned + Equal, Label, E>(
 
   claim @is_dead == (old self).innermost().is_in_dead_branch
 
-  spec end = @skipping(skipped)
-  var fork = @end_branch()
   skip = @new_branch(skipped)
-  if not @is_dead { fork.finished.add(skip, Map(), proof_only(end)) }
-
-  prove @is_dead or identical(fork.finished.ends, finishing)
-  prove identical(fork.finished.start, (old self).innermost().finished.start)
-  prove every key: K { fork.finished.has_touched(key) == (old self).will_join(key) }
-  joined = fork.finished.join(@join_log, @known.entries, rule, is_pass: not @is_dead)
-  has_changed = joined.any((key, fact) => fact.status != @get(key))
-  spec changes = joined
+  fork = @end_body(skip)
+  joined = fork.finished.join(@join_log, @known.entries, rule, is_pass: true)
+  has_changed = @would_change(joined)
   sources = if has_changed { [] } else { @copied_sources(fork) }
   @put_joined(joined, proof_only(fork.finished.ends))
-  prove every key: K {
-    if (old self).will_join(key) {
-      changes.has(key) and identical(@get(key), changes[key].status)
-    }
-  }
 
-  spec before = self
+  spec before_hiding = self
   @hide_skip_from_targets(skip, fork)
   prove every key: K {
-    if (old self).will_join(key) and not @is_dead {
-      if (old self).has_copied_to(key)
-          and @get(key) is :possibly_set(_)
-          and was_set_before(end, key) {
-        has_blame_without_skip(@history(key), finishing, key, fork.current)
-      } else {
-        has_joined_blame(@history(key), finishing, key, is_pass: true)
-      }
+    if (old self).will_join(key) {
+      (old self).is_blame_after_pass(@history(key), @get(key), key, old skipped)
     }
   } by {
-    prove has_joined_blame(before.history(key), finishing, key, is_pass: true)
+    prove has_joined_blame(before_hiding.history(key), finishing, key, is_pass: true)
     if (old self).has_copied_to(key) {
-      blame_loses_skip(fork, @history(key), before.history(key), @get(key), end, key)
+      blame_loses_skip(fork, @history(key), before_hiding.history(key), @get(key), skipping, key)
     }
   }
 
   has_changed or @needs_pass(fork, skip, sources)
+}
+
+// Does what `end_branch` does, and gives the fork one more branch, which skips the body.
+fn ForkMap.end_body(edit self, skip: Frozen<Branch<Label>>) -> Fork<K, V, Label> {
+  proved require @is_fork(@depth()) and skip.carried is none
+  claim identical(result.finished.ends, (old self).finishing() + [(old self).skipping(skip.label)])
+  claim @has_left_fork(result, old self)
+
+  spec end = @skipping(skip.label)
+  var fork = @end_branch()
+  fork.finished.add(skip, Map(), proof_only(end))
+  fork
+}
+
+// Returns whether putting these facts would change any key's status or value.
+fn ForkMap.would_change<K, V: Copy + Owned + Equal, Label>(
+  self,
+  facts: Map<K, Fact<V, Label>>,
+) -> Bool {
+  claim result == any key: K { facts.has(key) and status_of(facts, key) != @get(key) }
+
+  facts.any((key, fact) => fact.status != @get(key))
 }
 
 // This is called with the map as it was before the pass.
@@ -246,7 +244,7 @@ fn ForkMap.hide_skip_if_spared(
 fn Fork.body_without(self, key: K) -> Frozen<Branch<Label>> {
   claim @has_body(result)
 
-  if @current.number == @first_step { @current } else { @finished.first_without(key) else @current }
+  if @has_second_branch { @finished.first_without(key) else @current } else { @current }
 }
 
 // Returns the same status and blame for a copy's target, with no skip spared. Only a fact that does
