@@ -200,26 +200,7 @@ pub fn ForkMap.jump_to_join(edit self, depth: Size, take label: Label) {
   require @is_fork(depth)
   claim @is_dead and identical(@known, old @known)
   claim if old @is_dead { identical(self, old self) }
-  spec is_held = has_cleanup_inside(old @blocks, depth)
-  claim if not old @is_dead { have_jump(@blocks, old @blocks, depth, @known.entries) }
-
-  claim if is_held { identical(@forks, old @forks) }
-  claim if not old @is_dead and not is_held {
-    @forks[depth - 1].finished.ends.last() is some(end)
-      and identical(@forks[depth - 1].finished.ends, (old @forks)[depth - 1].finished.ends + [end])
-      and identical(end.label, old label)
-      and end.carried is none
-      and identical(end.facts, @known.entries)
-      and every key: K {
-        end.touched.has(key) == any level in depth - 1..@depth() { @known.was_put(level, key) }
-      }
-  }
-
-  claim every level, fork in @forks { level == depth - 1 or identical(fork, (old @forks)[level]) }
-  claim identical(@forks[depth - 1], Fork {
-    ..(old @forks)[depth - 1],
-    finished: @forks[depth - 1].finished,
-  })
+  claim if not old @is_dead { @has_jumped(depth, old label, none, old self) }
 
   // It touches nothing that the branches on its way hadn't.
   claim @touches_nothing_new(old self)
@@ -376,24 +357,8 @@ fn ForkMap.next_step(edit self) -> Size {
 // Sends the map to the fork at this depth, or to the first cleanup on the way there.
 fn ForkMap.send_jump(edit self, depth: Size, take branch: Frozen<Branch<Label>>) {
   proved require 1 <= depth <= @depth()
-  spec is_held = has_cleanup_inside(old @blocks, depth)
   claim @is_dead and identical(@known, old @known) and identical(@join_log, old @join_log)
-  claim have_jump(@blocks, old @blocks, depth, @known.entries)
-  claim if is_held { identical(@forks, old @forks) }
-  claim if not is_held {
-    @forks[depth - 1].finished.ends.last() is some(end)
-      and identical(@forks[depth - 1].finished.ends, (old @forks)[depth - 1].finished.ends + [end])
-      and end.is_of(old branch)
-      and identical(end.facts, @known.entries)
-      and every key: K { end.touched.has(key) == @known.was_put_since(depth - 1, key) }
-  }
-
-  claim every level, fork in @forks { level == depth - 1 or identical(fork, (old @forks)[level]) }
-  claim identical(@forks[depth - 1], Fork {
-    ..(old @forks)[depth - 1],
-    finished: @forks[depth - 1].finished,
-  })
-
+  claim @has_jumped(depth, (old branch).label, (old branch).carried, old self)
   claim @touches_nothing_new(old self)
 
   if jump_holder(@blocks, depth) is some(at) {
@@ -601,6 +566,32 @@ spec fn ForkMap.is_at_fork(self) -> Bool {
 pub spec fn ForkMap.keeps_forks(self, count: Int, before: ForkMap<K, V, Label>) -> Bool {
   0 <= count <= min(@depth(), before.depth())
     and every level in 0..count { identical(@forks[level], before.forks[level]) }
+}
+
+// Whether the only change to the forks and blocks is a jump to the fork at this depth. It waits at
+// the first cleanup on its way, if any, and otherwise it's one more of that fork's branches.
+spec fn ForkMap.has_jumped(
+  self,
+  depth: Size,
+  label: Label,
+  carried: Frozen<Carried<Label>>?,
+  before: ForkMap<K, V, Label>,
+) -> Bool {
+  if not (1 <= depth <= @depth() and @depth() == before.depth()) { return false }
+  target = @forks[depth - 1]
+  have_jump(@blocks, before.blocks, depth, @known.entries)
+    and (every level, fork in @forks { level == depth - 1 or identical(fork, before.forks[level]) })
+    and identical(target, Fork { ..before.forks[depth - 1], finished: target.finished })
+    and if has_cleanup_inside(before.blocks, depth) {
+      identical(@forks, before.forks)
+    } else {
+      target.finished.ends.last() is some(end)
+        and identical(target.finished.ends, before.forks[depth - 1].finished.ends + [end])
+        and identical(end.label, label)
+        and identical(end.carried, carried)
+        and identical(end.facts, @known.entries)
+        and every key: K { end.touched.has(key) == @known.was_put_since(depth - 1, key) }
+    }
 }
 
 // Whether the map is back as it was before the innermost fork of `before`, and `fork` is that one,
