@@ -167,7 +167,7 @@ pub fn ForkMap.next_handler<K, V, Label, E>(
   var block = @suspend()
   @move_to(@new_branch(label))
   if block.caught is none {
-    caught = @meet_failures(block.failures, rule) catch e {
+    caught = @meet(:points(block.failures), rule) catch e {
       _ = @end_branch()
       fail e
     }
@@ -550,11 +550,11 @@ fn ForkMap.plan_walks<K, V, Label, E>(
       }
     }
 
-    add_walk(edit walks, :jump(depth), @meet(jumps, rule))
+    add_walk(edit walks, :jump(depth), @meet(:branches(jumps), rule))
   }
 
-  add_walk(edit walks, :failure, @meet_failures(block.failures, rule))
-  add_walk(edit walks, :past_block, @meet(going_on, rule))
+  add_walk(edit walks, :failure, @meet(:points(block.failures), rule))
+  add_walk(edit walks, :past_block, @meet(:branches(going_on), rule))
   walks
 }
 
@@ -582,77 +582,29 @@ fn ForkMap.take_finished(edit self) -> Finished<K, V, Label> {
   replace(edit finished, Finished.new(finished.start))
 }
 
-// These two are called with the map as it was before the block.
-
+// Joins these ways, and keeps what came of it. It's called with the map as it was before the block.
 fn ForkMap.meet<K, V, Label, E>(
   edit self,
-  finished: Finished<K, V, Label>,
+  ways: Ways<K, V, Label>,
   rule: fn(K, V, V) -> V fails E,
 ) -> Meeting<K, V, Label> fails E {
-  proved require @is_ready_to_meet(finished.start, finished.ends)
+  proved require @is_ready_to_meet(ways.start(), ways.ends()) and not ways.is_pass()
   claim if succeeds {
-    every key: K { result.joined.has(key) == finished.has_touched(key) }
+    every key: K { result.joined.has(key) == ways.has_touched(key) }
   }
 
   claim identical(self, ForkMap { ..old self, join_log: @join_log })
     and @join_log.extends(old @join_log)
-  claim if succeeds { @has_made(result, finished.ends) }
+  claim if succeeds { @has_made(result, ways.ends()) }
 
-  joined = finished.join(@join_log, @known.entries, rule, is_pass: false)
-  @new_meeting(finished.branches, joined, finished.ends)
-}
-
-fn ForkMap.meet_failures<K, V, Label, E>(
-  edit self,
-  failures: Points<K, V, Label>,
-  rule: fn(K, V, V) -> V fails E,
-) -> Meeting<K, V, Label> fails E {
-  proved require @is_ready_to_meet(failures.watch.start, failures.ends)
-  claim if succeeds {
-    every key: K { result.joined.has(key) == failures.has_touched(key) }
+  joined = ways.join(@join_log, @known.entries, rule)
+  @record_join(joined, proof_only(ways.ends()))
+  Meeting {
+    ways: ways.list(),
+    joined,
+    start: proof_only(@known.saved[@depth() - 1]),
+    ends: proof_only(ways.ends()),
   }
-
-  claim identical(self, ForkMap { ..old self, join_log: @join_log })
-    and @join_log.extends(old @join_log)
-  claim if succeeds { @has_made(result, failures.ends) }
-
-  prove every key: K {
-    identical(@known.entries.get(key), failures.watch.start.get(key))
-  }
-
-  joined = failures.join(@join_log, @known.entries, rule)
-  @new_meeting(failures.branches, joined, failures.ends)
-}
-
-// Numbers the join that these ways have been through, and keeps what came of it.
-fn ForkMap.new_meeting(
-  edit self,
-  take ways: List<Frozen<Branch<Label>>>,
-  take joined: Map<K, Fact<V, Label>>,
-  ends: ProofOnly<List<End<K, V, Label>>>,
-) -> Meeting<K, V, Label> {
-  proved require ways.size == ends.size and @is_ready_to_meet(@known.entries, ends)
-  proved require every key: K {
-    ends.is_empty()
-      or is_join_of(
-        status_of(if joined.has(key) { joined } else { @known.entries }, key),
-        ends,
-        key,
-      )
-  }
-
-  proved require every key, fact in joined {
-    has_joined_blame(fact.history, ends, key, is_pass: false)
-  }
-
-  proved require are_made_from(joined, @join_log.count, ends)
-  claim identical(result.joined, old joined)
-  claim identical(self, ForkMap { ..old self, join_log: @join_log })
-    and @join_log.extends(old @join_log)
-  claim @has_made(result, ends)
-
-  @record_join(joined, ends)
-  Meeting { ways, joined, start: proof_only(@known.saved[@depth() - 1]), ends }
 }
 
 // Has the current branch, which has done nothing yet, go on from where these ways meet.

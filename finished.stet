@@ -1,6 +1,6 @@
-// Collects the branches of one fork that finish, and joins them.
+// Collects the branches of one fork that finish. ways.stet joins them.
 
-part points, proofs/finished, proofs/points
+part points, ways, proofs/finished, proofs/points
 
 import ./counts { count_up }
 import ./ends { End, always_has, any_left_alone, has_joined_value, is_combination, is_join_of }
@@ -211,253 +211,26 @@ fn add_outcomes<K: Key + Copy + Owned, V: Owned, Label: Key + Copy + Owned>(
   }
 }
 
-// Returns what the touched keys come out as. `at_fork` is what the branches started from, and
-// their joins take the log's next numbers. If it `is_pass`, the last branch skips a loop's body.
-internal fn Finished.join<K, V, Label, E>(
-  self,
-  join_log: JoinLog<K, V, Label>,
-  at_fork: Map<K, Fact<V, Label>>,
-  rule: fn(K, V, V) -> V fails E,
-  is_pass: Bool,
-) -> Map<K, Fact<V, Label>> fails E {
-  proved require every key: K { identical(at_fork.get(key), @start.get(key)) }
-  proved require every end in @ends { join_log.covers(end.facts) }
+// Returns the tally for the touched key at this position. Each branch has its own outcome, and
+// offers its own value. If the fork `is_pass`, its last branch skips a loop's body.
+fn Finished.tally(self, at: Size, take before: Fact<V, Label>, is_pass: Bool) -> Tally<V, Label> {
+  proved require at < @outcomes.size
+  spec key = @outcomes.key_at(at)
+  proved require identical(before, fact_of(@start, key))
   proved require if is_pass { ends_with_skip(@ends) }
-  claim if succeeds {
-    every key: K { result.has(key) == @has_touched(key) }
-  }
+  claim result.tells(@ends, key, is_pass)
+  claim identical(result.values(), values_to_join(status_of(@start, key), @ends, key))
 
-  claim if succeeds and not @ends.is_empty() {
-    every key: K {
-      is_join_of(status_of(if result.has(key) { result } else { at_fork }, key), @ends, key)
-    }
-  }
-
-  claim if succeeds {
-    every key, fact in result {
-      has_joined_value(fact.status, status_of(@start, key), @ends, key, rule)
-    }
-  }
-
-  claim if succeeds {
-    every key, fact in result {
-      keeps_lone_value(fact.status, status_of(@start, key), @ends, key)
-    }
-  }
-
-  claim if succeeds {
-    every key, fact in result { has_joined_blame(fact.history, @ends, key, is_pass) }
-  }
-
-  claim if succeeds { are_made_from(result, join_log.count, @ends) }
-
-  claim if succeeds and @ends.size == 1 {
-    every key: K {
-      identical(
-        status_of(if result.has(key) { result } else { at_fork }, key),
-        status_of(@ends[0].facts, key),
-      )
-    }
-  }
-
-  branches = Frozen.of(@branches)
-  var joined = Map<K, Fact<V, Label>>()
-  for key, outcomes in @outcomes {
-    invariant every other: K {
-      joined.has(other) == (@outcomes.has(other) and not _rest.has(other))
-    }
-
-    invariant every other, fact in joined { is_join_of(fact.status, @ends, other) }
-    invariant every other, fact in joined { has_joined_blame(fact.history, @ends, other, is_pass) }
-    invariant are_made_from(joined, join_log.count, @ends)
-    invariant every _, fact in joined { identical(fact.history.branches(), @branches) }
-
-    invariant every other, fact in joined {
-      @ends.size != 1 or identical(fact.status, status_of(@ends[0].facts, other))
-    }
-
-    invariant every other, fact in joined {
-      keeps_lone_value(fact.status, status_of(@start, other), @ends, other)
-    }
-
-    number = count_up(join_log.count, joined.size)
-    before = fact_of(at_fork, key)
-    joined[key] = @join_key(join_log, number, is_pass, key, outcomes, before, branches, rule)
-  }
-
-  joined
-}
-
-// `branches` is the copy of this fork's list that its keys share.
-fn Finished.join_key<K, V, Label, E>(
-  self,
-  join_log: JoinLog<K, V, Label>,
-  number: Size,
-  is_pass: Bool,
-  key: K,
-  outcomes: [Outcome<V, Label>],
-  at_fork: Fact<V, Label>,
-  branches: Frozen<List<Frozen<Branch<Label>>>>,
-  rule: fn(K, V, V) -> V fails E,
-) -> Fact<V, Label> fails E {
-  proved require @has_touched(key) and identical(outcomes, outcomes_of(@outcomes, key))
-  proved require identical(at_fork, fact_of(@start, key)) and identical(branches.value, @branches)
-  proved require every end in @ends { join_log.covers(end.facts) }
-  proved require if is_pass { ends_with_skip(@ends) }
-  claim if succeeds { has_joined_blame(result.history, @ends, key, is_pass) }
-  claim if succeeds {
-    is_made_from(result.history, join_log.count, number, @ends, key)
-  }
-
-  claim if succeeds { identical(result.history.branches(), @branches) }
-  claim if succeeds { is_join_of(result.status, @ends, key) }
-  claim if succeeds {
-    has_joined_value(result.status, at_fork.status, @ends, key, rule)
-  }
-
-  claim if succeeds { keeps_lone_value(result.status, at_fork.status, @ends, key) }
-  claim if succeeds and @ends.size == 1 { identical(result.status, status_of(@ends[0].facts, key)) }
-
-  inherited = if outcomes.size < @branches.size { some(at_fork) } else { none }
-  prove @ends.size != 1 or (outcomes.size == 1 and @ends[0].touched.has(key))
-  status = join_statuses(key, inherited?.status, outcomes, outcomes, rule)
+  outcomes = @outcomes.value_at(at)
   var excused = outcomes.map(outcome => Span.at(outcome.position)), skip: Skip<Label> = :no_pass
   if is_pass and @branches.last() is some(last) {
     excused.push(Span.at(@branches.size - 1))
-    skip = if at_fork.was_set_before(last.label) { :spared(last) } else { :blamed(last) }
+    skip = if before.was_set_before(last.label) { :spared(last) } else { :blamed(last) }
   }
 
-  spec spans = excused
   proof filing_is_enough(outcomes, @ends, key)
-  proof outcomes_are_listed(outcomes, @ends, key, join_log)
-  history = join_histories(join_log, number, skip, branches, inherited, outcomes, excused)
-  proof blame_is_joined(
-    history, join_log.count, number, skip, @branches, inherited, outcomes, spans, @ends, key,
-  )
-  proof join_is_explained(status, history, @ends, key, is_pass)
-  Fact { status, history, origin: join_origins(number, inherited, outcomes) }
-}
-
-// `inherited` is the key's status from before the fork, if any finishing branch left it alone.
-// `offers` are the outcomes whose values the rule is given.
-fn join_statuses<K, V: Copy + Owned, Label: Key + Copy + Owned, E>(
-  key: K,
-  inherited: Status<V>?,
-  outcomes: [Outcome<V, Label>],
-  offers: [Outcome<V, Label>],
-  rule: fn(K, V, V) -> V fails E,
-) -> Status<V> fails E {
-  proved require not outcomes.is_empty()
-  proved require has_any_value(inherited, offers) == has_any_value(inherited, outcomes)
-  claim if succeeds {
-    (result is :definitely_set(_))
-      == (inherited is none | some(:definitely_set(_))
-        and every outcome in outcomes { outcome.fact.status is :definitely_set(_) })
-  }
-
-  claim if succeeds {
-    (result is :unset)
-      == (inherited is none | some(:unset)
-        and every outcome in outcomes { outcome.fact.status is :unset })
-  }
-
-  spec values = listed((inherited else :unset).value()) + outcome_values(offers)
-  claim if succeeds { is_combination(result.value(), key, values, rule) }
-  claim if succeeds { is_only_value(result.value(), values) }
-
-  value = join_values(key, (inherited else :unset).value(), offers, rule) else return :unset
-  is_definite = inherited is none | some(:definitely_set(_))
-    and outcomes.all(outcome => outcome.fact.status is :definitely_set(_))
-  if is_definite { :definitely_set(value) } else { :possibly_set(value) }
-}
-
-fn join_values<K, V: Copy + Owned, Label: Key + Copy + Owned, E>(
-  key: K,
-  take kept: V?,
-  outcomes: [Outcome<V, Label>],
-  rule: fn(K, V, V) -> V fails E,
-) -> V? fails E {
-  spec first = listed(old kept)
-  claim if succeeds {
-    is_combination(result, key, first + outcome_values(outcomes), rule)
-  }
-
-  claim if succeeds { is_only_value(result, first + outcome_values(outcomes)) }
-  claim if succeeds {
-    (result is none)
-      == (old kept is none and every outcome in outcomes { outcome.fact.status is :unset })
-  }
-
-  var joined = kept
-  for at, outcome in outcomes {
-    invariant is_only_value(joined, first + outcome_values(outcomes[..at]))
-
-    value = outcome.fact.status.value() else continue
-    joined = match take joined {
-      some(earlier) => rule(key, earlier, value)
-      none => value
-    }
-  }
-
-  joined
-}
-
-fn join_origins<V: Owned, Label: Key + Copy + Owned>(
-  number: Size,
-  inherited: Fact<V, Label>?,
-  offers: [Outcome<V, Label>],
-) -> Origin {
-  claim (result is not :no_value) == has_any_value(inherited?.status, offers)
-
-  var origin: Origin = inherited?.origin else :no_value
-  for offer in offers {
-    if offer.fact.origin is :no_value { continue }
-    if origin is not :no_value { return :join(number) }
-    origin = offer.fact.origin
-  }
-
-  origin
-}
-
-fn join_histories<K: Key + Copy + Owned, V: Copy + Owned, Label: Key + Copy + Owned>(
-  join_log: JoinLog<K, V, Label>,
-  number: Size,
-  skip: Skip<Label>,
-  branches: Frozen<List<Frozen<Branch<Label>>>>,
-  inherited: Fact<V, Label>?,
-  outcomes: [Outcome<V, Label>],
-  take excused: List<Span>,
-) -> History<Label> {
-  proved require every outcome in outcomes { outcome.fact.history.is_listed(join_log.histories) }
-  proved require if inherited is some(fact) { fact.history.is_listed(join_log.histories) }
-  proved require skip is not :hidden(_)
-  claim is_merger(
-    result,
-    join_log.count,
-    number,
-    skip,
-    branches.value,
-    inherited,
-    outcomes,
-    old excused,
-  )
-  claim result.has_true_cause()
-
-  var sources = List<History<Label>>()
-  sources.reserve(outcomes.size + 1)
-  for outcome in outcomes { sources.push(outcome.fact.history) }
-  if inherited is some(fact) { sources.push(fact.history) }
-
-  are_others_missing = inherited is some(fact) and fact.status is not :definitely_set(_)
-  missed = if are_others_missing { gaps(excused, branches.value.size) } else { [] }
-  History.join(
-    number,
-    join_log.count,
-    branches,
-    missed,
-    skip,
-    without_repeats(sources, join_log.histories),
-  )
+  inherited = if outcomes.size < @branches.size { some(before) } else { none }
+  Tally { inherited, outcomes, distinct_edits: none, excused, skip }
 }
 
 // Whether any of the branches touched the key.
@@ -474,14 +247,6 @@ spec fn outcome_values<V: Copy + Owned, Label: Key + Copy + Owned>(
   outcomes: [Outcome<V, Label>],
 ) -> [V] {
   outcomes.flat_map(outcome => listed(outcome.fact.status.value()))
-}
-
-spec fn has_any_value<V: Owned, Label: Key + Copy + Owned>(
-  inherited: Status<V>?,
-  outcomes: [Outcome<V, Label>],
-) -> Bool {
-  (inherited is some(status) and status is not :unset)
-    or any outcome in outcomes { outcome.fact.status is not :unset }
 }
 
 // Whether the branches that the history names bear out the status. Only a key that no branch has

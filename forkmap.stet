@@ -15,7 +15,7 @@ import ./ends {
   End, are_made_from, has_joined_blame, has_joined_value, is_join_of, is_made_from,
   has_blame_without_skip, keeps_lone_value, was_set_before,
 }
-import ./finished { Fact, Finished, Points, fact_of, history_of, is_accounted_for, status_of }
+import ./finished { Fact, Finished, Points, Ways, fact_of, history_of, is_accounted_for, status_of }
 import ./growth { Growth }
 import ./history { Branch, Carried, History, Role, answerable, labels }
 import ./join_log { JoinLog }
@@ -335,7 +335,7 @@ pub fn ForkMap.join<K, V, Label, E>(edit self, rule: fn(K, V, V) -> V fails E) -
   }
 
   fork = @end_branch()
-  joined = fork.finished.join(@join_log, @known.entries, rule, is_pass: false)
+  joined = Ways.branches(fork.finished).join(@join_log, @known.entries, rule)
   @put_joined(joined, proof_only(fork.finished.ends))
   if fork.finished.is_empty() { @mark_dead() }
   fork.finished.touched_keys()

@@ -1,4 +1,4 @@
-// Collects a block's failure points, and joins them.
+// Collects a block's failure points. ways.stet joins them.
 //
 // A point counts as a finishing branch, but filing it as one would copy every key that the block
 // has touched so far. So each point only files what has changed since the one before it.
@@ -123,107 +123,22 @@ fn add_changes<K: Key + Copy + Owned, V: Owned, Label: Key + Copy + Owned>(
   }
 }
 
-// Returns what the touched keys come out as. `at_start` is the map as it was before the block, and
-// their joins take the log's next numbers.
-internal fn Points.join<K, V, Label, E>(
-  self,
-  join_log: JoinLog<K, V, Label>,
-  at_start: Map<K, Fact<V, Label>>,
-  rule: fn(K, V, V) -> V fails E,
-) -> Map<K, Fact<V, Label>> fails E {
-  proved require every key: K { identical(at_start.get(key), @watch.start.get(key)) }
-  proved require every end in @ends { join_log.covers(end.facts) }
-  claim if succeeds {
-    every key: K { result.has(key) == @has_touched(key) }
-  }
+// Returns the tally for the touched key at this position. Points differ from branches in that one
+// outcome stands for several of them, and that those in a row offer an edit only once.
+fn Points.tally(self, at: Size, take before: Fact<V, Label>) -> Tally<V, Label> {
+  proved require at < @trails.size
+  spec key = @trails.key_at(at)
+  proved require identical(before, fact_of(@watch.start, key))
+  claim result.tells(@ends, key, is_pass: false)
 
-  claim if succeeds and not @ends.is_empty() {
-    every key: K {
-      is_join_of(status_of(if result.has(key) { result } else { at_start }, key), @ends, key)
-    }
-  }
-
-  claim if succeeds {
-    every key, fact in result { has_joined_blame(fact.history, @ends, key, is_pass: false) }
-  }
-
-  claim if succeeds { are_made_from(result, join_log.count, @ends) }
-
-  prove every key: K { @trails.has(key) == any_touched(@ends, key) } by {
-    trail_has_every_edit(trail_of(@trails, key), @ends, key)
-  }
-
-  branches = Frozen.of(@branches)
-  var joined = Map<K, Fact<V, Label>>()
-  for key, trail in @trails {
-    invariant every other: K {
-      joined.has(other) == (@trails.has(other) and not _rest.has(other))
-    }
-
-    invariant every other, fact in joined {
-      is_join_of(fact.status, @ends, other)
-        and has_joined_blame(fact.history, @ends, other, is_pass: false)
-    }
-
-    invariant are_made_from(joined, join_log.count, @ends)
-    invariant every _, fact in joined { identical(fact.history.branches(), @branches) }
-
-    number = count_up(join_log.count, joined.size)
-    before = fact_of(at_start, key)
-    prove identical(at_start.get(key), @watch.start.get(key))
-    prove identical(before, fact_of(@watch.start, key))
-    joined[key] = @join_key(join_log, number, key, trail, before, branches, rule)
-  }
-
-  joined
-}
-
-// `branches` is the copy of the list of points that their keys share.
-fn Points.join_key<K, V, Label, E>(
-  self,
-  join_log: JoinLog<K, V, Label>,
-  number: Size,
-  key: K,
-  trail: Trail<V, Label>,
-  at_start: Fact<V, Label>,
-  branches: Frozen<List<Frozen<Branch<Label>>>>,
-  rule: fn(K, V, V) -> V fails E,
-) -> Fact<V, Label> fails E {
-  proved require identical(@trails.get(key), some(trail))
-  proved require identical(at_start, fact_of(@watch.start, key))
-    and identical(branches.value, @branches)
-  proved require every end in @ends { join_log.covers(end.facts) }
-  claim if succeeds { is_join_of(result.status, @ends, key) }
-  claim if succeeds { has_joined_blame(result.history, @ends, key, is_pass: false) }
-  claim if succeeds {
-    is_made_from(result.history, join_log.count, number, @ends, key)
-  }
-
-  claim if succeeds { identical(result.history.branches(), @branches) }
-
-  inherited = if trail.open_since == 0 { none } else { some(at_start) }
+  trail = @trails.value_at(at)
   var excused = copy trail.closed
   if trail.open_since is some(start) { excused.push(Span { start, end: @branches.size }) }
+
   proof trail_has_every_edit(trail, @ends, key)
-
-  // A point that left the key alone has the blame from before the block.
-  prove every end in @ends {
-    end.touched.has(key) or identical(at_start.history, history_of(end.facts, key))
-  }
-
-  proof statuses_are_joined(inherited, trail.outcomes, @ends, key)
-  proof outcomes_are_listed(trail.outcomes, @ends, key, join_log)
-  spec spans = excused
-
-  offers = trail.offers(inherited)
-  status = join_statuses(key, inherited?.status, trail.outcomes, offers, rule)
-  history = join_histories(join_log, number, :no_pass, branches, inherited, trail.outcomes, excused)
-  proof blame_is_joined(
-    history, join_log.count, number, :no_pass, @branches, inherited, trail.outcomes, spans, @ends,
-    key,
-  )
-  proof join_is_explained(status, history, @ends, key, false)
-  Fact { status, history, origin: join_origins(number, inherited, offers) }
+  inherited = if trail.open_since == 0 { none } else { some(before) }
+  distinct_edits = trail.offers(inherited)
+  Tally { inherited, outcomes: trail.outcomes, distinct_edits, excused, skip: :no_pass }
 }
 
 // Returns one outcome for each row of points that saw the same edit. It leaves out a row in which

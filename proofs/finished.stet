@@ -65,32 +65,29 @@ proof fn outcomes_are_listed<K: Key + Copy + Owned, V: Copy + Owned, Label: Key 
 
 // Whether the history names those that the inherited fact and the outcomes do, and the branches
 // that aren't excused unless they inherited a key that's definitely set.
-spec fn is_merger<V: Owned, Label: Key + Copy + Owned>(
+spec fn is_merger<V: Copy + Owned, Label: Key + Copy + Owned>(
   history: History<Label>,
   first: Int,
   number: Int,
-  skip: Skip<Label>,
   branches: [Frozen<Branch<Label>>],
-  inherited: Fact<V, Label>?,
-  outcomes: [Outcome<V, Label>],
-  excused: [Span],
+  tally: Tally<V, Label>,
 ) -> Bool {
   opaque
   history is :joined(join)
     and join.first_number == first
     and join.number == number
     and identical(join.branches.value, branches)
-    and identical(join.skip, skip)
+    and identical(join.skip, tally.skip)
     and (every at in 0..branches.size {
       are_over(join.missed, at)
-        == (inherited is some(fact)
+        == (tally.inherited is some(fact)
           and fact.status is not :definitely_set(_)
-          and not are_over(excused, at))
+          and not are_over(tally.excused, at))
     })
     and stand_for(
       join.sources,
-      outcomes.map(outcome => outcome.fact.history)
-        + if inherited is some(fact) { [fact.history] } else { [] },
+      tally.outcomes.map(outcome => outcome.fact.history)
+        + if tally.inherited is some(fact) { [fact.history] } else { [] },
     )
 }
 
@@ -114,44 +111,40 @@ proof fn filing_goes_on<K: Key + Owned, V: Owned, Label: Key + Copy + Owned>(
   claim are_filed(after, ends + [end], key)
 }
 
+proof fn statuses_are_joined<K: Key + Owned, V: Copy + Owned, Label: Key + Copy + Owned>(
+  inherited: Fact<V, Label>?,
+  outcomes: [Outcome<V, Label>],
+  ends: [End<K, V, Label>],
+  key: K,
+) {
+  require have_every_fact(outcomes, ends, key)
+  require (inherited is not none) == any_left_alone(ends, key)
+  require every end in ends {
+    end.touched.has(key)
+      or (inherited is some(fact) and identical(fact.status, status_of(end.facts, key)))
+  }
+
+  claim always_has(ends, key)
+    == (inherited?.status is none | some(:definitely_set(_))
+      and every outcome in outcomes { outcome.fact.status is :definitely_set(_) })
+  claim never_has(ends, key)
+    == (inherited?.status is none | some(:unset)
+      and every outcome in outcomes { outcome.fact.status is :unset })
+}
+
 proof fn blame_is_joined<K: Key + Owned, V: Copy + Owned, Label: Key + Copy + Owned>(
   history: History<Label>,
   first: Int,
   number: Int,
-  skip: Skip<Label>,
   branches: [Frozen<Branch<Label>>],
-  inherited: Fact<V, Label>?,
-  outcomes: [Outcome<V, Label>],
-  excused: [Span],
+  tally: Tally<V, Label>,
   ends: [End<K, V, Label>],
   key: K,
+  is_pass: Bool,
 ) {
-  spec is_pass = skip is not :no_pass
-
-  require is_merger(history, first, number, skip, branches, inherited, outcomes, excused)
-    and have_every_fact(outcomes, ends, key)
-  require every at, end in ends {
-    are_over(excused, at) == (end.touched.has(key) or (is_pass and at == ends.size - 1))
-  }
-
-  require if is_pass {
-    ends_with_skip(ends) and ends.last() is some(last) and match skip {
-      :blamed(branch) => last.is_of(branch) and not was_set_before(last, key)
-      :spared(branch) => last.is_of(branch) and was_set_before(last, key)
-      else => false
-    }
-  }
-
+  require is_merger(history, first, number, branches, tally) and tally.tells(ends, key, is_pass)
   require branches.size == ends.size
   require every at, branch in branches { ends[at].is_of(branch) }
-  require (inherited is not none) == any_left_alone(ends, key)
-  require every end in ends {
-    end.touched.has(key)
-      or (inherited is some(fact)
-        and identical(fact.status, status_of(end.facts, key))
-        and identical(fact.history, history_of(end.facts, key)))
-  }
-
   claim has_joined_blame(history, ends, key, is_pass)
     and is_made_from(history, first, number, ends, key)
   claim identical(history.branches(), branches)

@@ -76,24 +76,3 @@ proof fn trail_has_every_edit<K: Key + Owned, V: Owned, Label: Key + Copy + Owne
   claim every at, end in ends { end.touched.has(key) == trail.is_touched_at(at) }
   claim any_left_alone(ends, key) == (not ends.is_empty() and trail.open_since != 0)
 }
-
-proof fn statuses_are_joined<K: Key + Owned, V: Copy + Owned, Label: Key + Copy + Owned>(
-  inherited: Fact<V, Label>?,
-  outcomes: [Outcome<V, Label>],
-  ends: [End<K, V, Label>],
-  key: K,
-) {
-  require have_every_fact(outcomes, ends, key)
-  require (inherited is not none) == any_left_alone(ends, key)
-  require every end in ends {
-    end.touched.has(key)
-      or (inherited is some(fact) and identical(fact.status, status_of(end.facts, key)))
-  }
-
-  claim always_has(ends, key)
-    == (inherited?.status is none | some(:definitely_set(_))
-      and every outcome in outcomes { outcome.fact.status is :definitely_set(_) })
-  claim never_has(ends, key)
-    == (inherited?.status is none | some(:unset)
-      and every outcome in outcomes { outcome.fact.status is :unset })
-}
