@@ -137,40 +137,59 @@ fn Points.tally(self, at: Size, take before: Fact<V, Label>) -> Tally<V, Label> 
 
   proof trail_has_every_edit(trail, @ends, key)
   inherited = if trail.open_since == 0 { none } else { some(before) }
-  distinct_edits = trail.offers(inherited)
+  distinct_edits = trail.distinct_edits(inherited)
   Tally { inherited, outcomes: trail.outcomes, distinct_edits, excused, skip: :no_pass }
 }
 
 // Returns one outcome for each row of points that saw the same edit. It leaves out a row in which
 // any point left the key alone, since `inherited` offers that value.
-fn Trail.offers<V: Copy + Owned, Label>(
+fn Trail.distinct_edits<V: Copy + Owned, Label>(
   self,
   inherited: Fact<V, Label>?,
 ) -> List<Outcome<V, Label>> {
   claim has_any_value(inherited?.status, result) == has_any_value(inherited?.status, @outcomes)
 
-  kept: Origin = inherited?.origin else :no_value
-  var offers = List<Outcome<V, Label>>(), previous = kept, closed_count = 0
+  var edits = List<Outcome<V, Label>>()
   for at, outcome in @outcomes {
-    invariant has_any_value(inherited?.status, offers)
+    invariant has_any_value(inherited?.status, edits)
       == has_any_value(inherited?.status, @outcomes[..at])
-    invariant previous is :no_value or has_any_value(inherited?.status, offers)
 
-    if outcome.position == 0 or outcome.fact.origin != previous { offers.push(outcome) }
-    previous = outcome.fact.origin
-
-    // If this is the last outcome of a closed span, a point that left the key alone comes next.
-    span = @closed.get(closed_count) else continue
-    if @outcomes.get(at + 1) is some(next) and next.position < span.end { continue }
-    if offers.last() is some(last) and last.position >= span.start and last.fact.origin == kept {
-      _ = offers.pop()
-    }
-
-    previous = kept
-    closed_count += 1
+    if @repeats_edit(at) { continue }
+    is_inherited = inherited?.origin == outcome.fact.origin and @is_row_beside_gap(at)
+    if not is_inherited { edits.push(outcome) }
   }
 
-  offers
+  edits
+}
+
+// Whether the outcome at this position has the edit that the point before it saw, as it does if
+// only a join lay between them.
+fn Trail.repeats_edit(self, at: Size) -> Bool {
+  0 < at < @outcomes.size
+    and @outcomes[at].fact.origin == @outcomes[at - 1].fact.origin
+    and not @has_gap_before(at)
+}
+
+// Whether there's a gap at either end of the outcomes that have this one's edit in a row.
+fn Trail.is_row_beside_gap(self, start: Size) -> Bool {
+  proved require start < @outcomes.size
+
+  var end: Size = start + 1
+  while @repeats_edit(end) {
+    decreases @outcomes.size - end
+
+    end += 1
+  }
+
+  @has_gap_before(start) or @has_gap_before(end)
+}
+
+// A gap is some points that left the key alone. For a position past the last outcome, this returns
+// whether the points end with one.
+fn Trail.has_gap_before(self, at: Size) -> Bool {
+  point = @outcomes.get(at)?.position else return @open_since is none
+  next_span = @closed.get(@closed.partition_point(span => span.start < point))
+  point > 0 and (@open_since == point or next_span?.start == point)
 }
 
 // Whether the key was touched at any of the points.
