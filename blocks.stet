@@ -16,7 +16,7 @@ type Stage = body | handler | cleanup(Destination) | cleaned_up
 
 // Where some ways through a block meet.
 type Meeting<K: Key + Copy + Owned, V: Copy + Owned, Label: Key + Copy + Owned> {
-  ways: List<Frozen<Branch<Label>>>,
+  ways: Frozen<List<Frozen<Branch<Label>>>>,
   // What the keys that they touched come out as.
   joined: Map<K, Fact<V, Label>>,
   // The whole map as it was before the block, and as each way left it.
@@ -167,7 +167,7 @@ pub fn ForkMap.next_handler<K, V, Label, E>(
   var block = @suspend()
   @move_to(@new_branch(label))
   if block.caught is none {
-    caught = @meet(:points(block.failures), rule) catch e {
+    caught = @meet(block.failures, rule) catch e {
       _ = @end_branch()
       fail e
     }
@@ -550,11 +550,11 @@ fn ForkMap.plan_walks<K, V, Label, E>(
       }
     }
 
-    add_walk(edit walks, :jump(depth), @meet(:branches(jumps), rule))
+    add_walk(edit walks, :jump(depth), @meet(jumps, rule))
   }
 
-  add_walk(edit walks, :failure, @meet(:points(block.failures), rule))
-  add_walk(edit walks, :past_block, @meet(:branches(going_on), rule))
+  add_walk(edit walks, :failure, @meet(block.failures, rule))
+  add_walk(edit walks, :past_block, @meet(going_on, rule))
   walks
 }
 
@@ -583,27 +583,29 @@ fn ForkMap.take_finished(edit self) -> Finished<K, V, Label> {
 }
 
 // Joins these ways, and keeps what came of it. It's called with the map as it was before the block.
-fn ForkMap.meet<K, V, Label, E>(
+fn ForkMap.meet<K, V, Label, W: Ways<K, V, Label>, E>(
   edit self,
-  ways: Ways<K, V, Label>,
+  ways: W,
   rule: fn(K, V, V) -> V fails E,
 ) -> Meeting<K, V, Label> fails E {
-  proved require @is_ready_to_meet(ways.start(), ways.ends()) and not ways.is_pass()
+  proved require @is_ready_to_meet(ways.at_start(), ways.at_ends())
   claim if succeeds {
-    every key: K { result.joined.has(key) == ways.has_touched(key) }
+    every key: K {
+      result.joined.has(key) == (ways.key_position(key) is not none)
+    }
   }
 
   claim identical(self, ForkMap { ..old self, join_log: @join_log })
     and @join_log.extends(old @join_log)
-  claim if succeeds { @has_made(result, ways.ends()) }
+  claim if succeeds { @has_made(result, ways.at_ends()) }
 
-  joined = ways.join(@join_log, @known.entries, rule)
-  @record_join(joined, proof_only(ways.ends()))
+  joined = ways.join(@join_log, @known.entries, rule, is_pass: false)
+  @record_join(joined, proof_only(ways.at_ends()))
   Meeting {
     ways: ways.list(),
     joined,
     start: proof_only(@known.saved[@depth() - 1]),
-    ends: proof_only(ways.ends()),
+    ends: proof_only(ways.at_ends()),
   }
 }
 

@@ -211,26 +211,31 @@ fn add_outcomes<K: Key + Copy + Owned, V: Owned, Label: Key + Copy + Owned>(
   }
 }
 
-// Returns the tally for the touched key at this position. Each branch has its own outcome, and
-// offers its own value. If the fork `is_pass`, its last branch skips a loop's body.
-fn Finished.tally(self, at: Size, take before: Fact<V, Label>, is_pass: Bool) -> Tally<V, Label> {
-  proved require at < @outcomes.size
-  spec key = @outcomes.key_at(at)
-  proved require identical(before, fact_of(@start, key))
-  proved require if is_pass { ends_with_skip(@ends) }
-  claim result.tells(@ends, key, is_pass)
-  claim identical(result.values(), values_to_join(status_of(@start, key), @ends, key))
+pub Finished<K, V, Label> is Ways<K, V, Label> {
+  fn list(self) -> Frozen<List<Frozen<Branch<Label>>>> { Frozen.of(@branches) }
+  fn key_count(self) -> Size { @outcomes.size }
+  fn key_at(self, at: Size) -> read K { @outcomes.key_at(at) }
 
-  outcomes = @outcomes.value_at(at)
-  var excused = outcomes.map(outcome => Span.at(outcome.position)), skip: Skip<Label> = :no_pass
-  if is_pass and @branches.last() is some(last) {
-    excused.push(Span.at(@branches.size - 1))
-    skip = if before.was_set_before(last.label) { :spared(last) } else { :blamed(last) }
+  // Each branch that touched the key has its own outcome, and offers its own value.
+  inline fn tally(self, at: Size, before: Fact<V, Label>) -> Tally<V, Label> {
+    spec key = @outcomes.key_at(at)
+    claim result.tells(@ends, key, is_pass: false)
+    claim identical(result.values(), values_to_join(before.status, @ends, key))
+
+    outcomes = @outcomes.value_at(at)
+    proof filing_is_enough(outcomes, @ends, key)
+    Tally {
+      inherited: if outcomes.size < @branches.size { before } else { none },
+      outcomes,
+      distinct_edits: none,
+      excused: outcomes.map(outcome => Span.at(outcome.position)),
+    }
   }
 
-  proof filing_is_enough(outcomes, @ends, key)
-  inherited = if outcomes.size < @branches.size { some(before) } else { none }
-  Tally { inherited, outcomes, distinct_edits: none, excused, skip }
+  spec fn at_start(self) -> Map<K, Fact<V, Label>> { @start }
+  spec fn at_ends(self) -> [End<K, V, Label>] { @ends }
+  spec fn key_position(self, key: K) -> Int? { @outcomes.position(key) }
+  spec fn offers_every_value(self) -> Bool { true }
 }
 
 // Whether any of the branches touched the key.

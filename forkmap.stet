@@ -335,7 +335,7 @@ pub fn ForkMap.join<K, V, Label, E>(edit self, rule: fn(K, V, V) -> V fails E) -
   }
 
   fork = @end_branch()
-  joined = Ways.branches(fork.finished).join(@join_log, @known.entries, rule)
+  joined = fork.finished.join(@join_log, @known.entries, rule, is_pass: false)
   @put_joined(joined, proof_only(fork.finished.ends))
   if fork.finished.is_empty() { @mark_dead() }
   fork.finished.touched_keys()

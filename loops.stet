@@ -81,7 +81,7 @@ pub fn ForkMap.join_pass<K, V: Copy + Owned + Equal, Label, E>(
 
   skip = @new_branch(skipped)
   fork = @end_body(skip)
-  joined = Ways.pass(fork.finished).join(@join_log, @known.entries, rule)
+  joined = fork.finished.join(@join_log, @known.entries, rule, is_pass: true)
   has_changed = @would_change(joined)
   sources = if has_changed { [] } else { @copied_sources(fork) }
   @put_joined(joined, proof_only(fork.finished.ends))

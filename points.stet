@@ -123,29 +123,41 @@ fn add_changes<K: Key + Copy + Owned, V: Owned, Label: Key + Copy + Owned>(
   }
 }
 
-// Returns the tally for the touched key at this position. Points differ from branches in that one
-// outcome stands for several of them, and that those in a row offer an edit only once.
-fn Points.tally(self, at: Size, take before: Fact<V, Label>) -> Tally<V, Label> {
-  proved require at < @trails.size
-  spec key = @trails.key_at(at)
-  proved require identical(before, fact_of(@watch.start, key))
-  claim result.tells(@ends, key, is_pass: false)
+pub Points<K, V, Label> is Ways<K, V, Label> {
+  fn list(self) -> Frozen<List<Frozen<Branch<Label>>>> { Frozen.of(@branches) }
+  fn key_count(self) -> Size { @trails.size }
+  fn key_at(self, at: Size) -> read K { @trails.key_at(at) }
 
-  trail = @trails.value_at(at)
-  var excused = copy trail.closed
-  if trail.open_since is some(start) { excused.push(Span { start, end: @branches.size }) }
+  // Points differ from branches in that one outcome stands for several of them, and that those in a
+  // row offer an edit only once.
+  inline fn tally(self, at: Size, before: Fact<V, Label>) -> Tally<V, Label> {
+    spec key = @trails.key_at(at)
+    claim result.tells(@ends, key, is_pass: false)
 
-  proof trail_has_every_edit(trail, @ends, key)
-  inherited = if trail.open_since == 0 { none } else { some(before) }
-  distinct_edits = trail.distinct_edits(inherited)
-  Tally { inherited, outcomes: trail.outcomes, distinct_edits, excused, skip: :no_pass }
+    trail = @trails.value_at(at)
+    proof trail_has_every_edit(trail, @ends, key)
+    inherited: read Fact<V, Label>? = if trail.open_since == 0 { none } else { before }
+    var excused = copy trail.closed
+    if trail.open_since is some(start) { excused.push(Span { start, end: @branches.size }) }
+    Tally {
+      inherited,
+      outcomes: trail.outcomes,
+      distinct_edits: trail.distinct_edits(inherited),
+      excused,
+    }
+  }
+
+  spec fn at_start(self) -> Map<K, Fact<V, Label>> { @watch.start }
+  spec fn at_ends(self) -> [End<K, V, Label>] { @ends }
+  spec fn key_position(self, key: K) -> Int? { @trails.position(key) }
+  spec fn offers_every_value(self) -> Bool { false }
 }
 
 // Returns one outcome for each row of points that saw the same edit. It leaves out a row in which
 // any point left the key alone, since `inherited` offers that value.
 fn Trail.distinct_edits<V: Copy + Owned, Label>(
   self,
-  inherited: Fact<V, Label>?,
+  inherited: read Fact<V, Label>?,
 ) -> List<Outcome<V, Label>> {
   claim has_any_value(inherited?.status, result) == has_any_value(inherited?.status, @outcomes)
 

@@ -5,77 +5,57 @@
 
 part of finished
 
-pub type Ways<K: Key + Copy + Owned, V: Copy + Owned, Label: Key + Copy + Owned> =
-  | branches(read Finished<K, V, Label>)
-  // The last of its branches skips a loop's body.
-  | pass(read Finished<K, V, Label>)
-  | points(read Points<K, V, Label>)
+internal trait Ways<K: Key + Copy + Owned, V: Copy + Owned, Label: Key + Copy + Owned> {
+  // Returns a copy of the branch or the point that each way is named by.
+  list(self) -> Frozen<List<Frozen<Branch<Label>>>>
+
+  // These three go through the keys that any of the ways touched, by position. `before` is the fact
+  // that the ways started from. Keep each `tally` inline, or a small join takes 5% more work.
+  key_count(self) -> Size
+
+  key_at(self, at: Size) -> read K
+    proved require at < @key_count()
+
+  tally(self, at: Size, before: Fact<V, Label>) -> Tally<V, Label>
+    proved require at < @key_count() and identical(before, fact_of(@at_start(), @key_at(at)))
+
+  // The whole map as it was before the ways parted, and as each of them left it.
+  spec at_start(self) -> Map<K, Fact<V, Label>>
+  spec at_ends(self) -> [End<K, V, Label>]
+  spec key_position(self, key: K) -> Int?
+
+  // Whether the rule is given a value for each way that touched a key, even if they share an edit.
+  spec offers_every_value(self) -> Bool
+}
 
 // What the ways did with one key.
-type Tally<V: Copy + Owned, Label: Key + Copy + Owned> {
+pub type Tally<V: Copy + Owned, Label: Key + Copy + Owned> {
   // The fact that they started from, if any of them left the key alone.
-  inherited: Fact<V, Label>?,
+  inherited: read Fact<V, Label>?,
   outcomes: [Outcome<V, Label>],
   // The outcomes whose values the rule is given, or none if it's given them all.
   distinct_edits: List<Outcome<V, Label>>?,
   // The positions of the ways that aren't to blame for going without the key, since they touched it
   // or `skip` answers for them.
   excused: List<Span>,
-  skip: Skip<Label>,
-}
-
-// Returns the branch or the point that each way is named by.
-pub fn Ways.list(self) -> [Frozen<Branch<Label>>] {
-  match self {
-    :branches(finished) | :pass(finished) => finished.branches
-    :points(points) => points.branches
-  }
-}
-
-// These three go through the keys that any of the ways touched, by position.
-
-fn Ways.key_count(self) -> Size {
-  match self {
-    :branches(finished) | :pass(finished) => finished.outcomes.size
-    :points(points) => points.trails.size
-  }
-}
-
-fn Ways.key_at(self, at: Size) -> read K {
-  proved require at < @key_count()
-
-  match self {
-    :branches(finished) | :pass(finished) => finished.outcomes.key_at(at)
-    :points(points) => points.trails.key_at(at)
-  }
-}
-
-// `before` is the fact that the ways started from.
-fn Ways.tally(self, at: Size, take before: Fact<V, Label>) -> Tally<V, Label> {
-  proved require at < @key_count() and identical(before, fact_of(@start(), @key_at(at)))
-  proved require if @is_pass() { ends_with_skip(@ends()) }
-
-  match self {
-    :branches(finished) => finished.tally(at, before, is_pass: false)
-    :pass(finished) => finished.tally(at, before, is_pass: true)
-    :points(points) => points.tally(at, before)
-  }
+  skip: Skip<Label> = :no_pass,
 }
 
 // Returns what the touched keys come out as. `start` is what the ways started from, and their joins
-// take the log's next numbers.
-internal fn Ways.join<K, V, Label, E>(
+// take the log's next numbers. If it `is_pass`, the last way skips a loop's body.
+internal fn Ways.join<Self, K, V, Label, E>(
   self,
   join_log: JoinLog<K, V, Label>,
   start: Map<K, Fact<V, Label>>,
   rule: fn(K, V, V) -> V fails E,
+  is_pass: Bool,
 ) -> Map<K, Fact<V, Label>> fails E {
-  spec ends = @ends()
-  proved require every key: K { identical(start.get(key), @start().get(key)) }
+  spec ends = @at_ends()
+  proved require every key: K { identical(start.get(key), @at_start().get(key)) }
   proved require every end in ends { join_log.covers(end.facts) }
-  proved require if @is_pass() { ends_with_skip(ends) }
+  proved require if is_pass { ends_with_skip(ends) }
   claim if succeeds {
-    every key: K { result.has(key) == @has_touched(key) }
+    every key: K { result.has(key) == (@key_position(key) is not none) }
   }
 
   claim if succeeds and not ends.is_empty() {
@@ -85,25 +65,25 @@ internal fn Ways.join<K, V, Label, E>(
   }
 
   claim if succeeds {
-    every key, fact in result { has_joined_blame(fact.history, ends, key, @is_pass()) }
+    every key, fact in result { has_joined_blame(fact.history, ends, key, is_pass) }
   }
 
   claim if succeeds { are_made_from(result, join_log.count, ends) }
 
   // The values that points give are only tested.
-  claim if succeeds and self is not :points(_) {
+  claim if succeeds and @offers_every_value() {
     every key, fact in result {
-      has_joined_value(fact.status, status_of(@start(), key), ends, key, rule)
+      has_joined_value(fact.status, status_of(@at_start(), key), ends, key, rule)
     }
   }
 
-  claim if succeeds and self is not :points(_) {
+  claim if succeeds and @offers_every_value() {
     every key, fact in result {
-      keeps_lone_value(fact.status, status_of(@start(), key), ends, key)
+      keeps_lone_value(fact.status, status_of(@at_start(), key), ends, key)
     }
   }
 
-  claim if succeeds and self is not :points(_) and ends.size == 1 {
+  claim if succeeds and @offers_every_value() and ends.size == 1 {
     every key: K {
       identical(
         status_of(if result.has(key) { result } else { start }, key),
@@ -112,66 +92,75 @@ internal fn Ways.join<K, V, Label, E>(
     }
   }
 
-  branches = Frozen.of(copy @list())
+  branches = @list()
   var joined = Map<K, Fact<V, Label>>()
   for at in 0..@key_count() {
     invariant joined.size == at
-    invariant every other: K { joined.has(other) == @is_among_first(at, other) }
-    invariant every other, fact in joined { is_join_of(fact.status, ends, other) }
-    invariant every other, fact in joined {
-      has_joined_blame(fact.history, ends, other, @is_pass())
+    invariant every other: K {
+      joined.has(other) == (@key_position(other) is some(position) and position < at)
     }
 
+    invariant every other, fact in joined { is_join_of(fact.status, ends, other) }
+    invariant every other, fact in joined { has_joined_blame(fact.history, ends, other, is_pass) }
+
     invariant are_made_from(joined, join_log.count, ends)
-    invariant every _, fact in joined { identical(fact.history.branches(), @list()) }
-    invariant self is :points(_) or every other, fact in joined {
+    invariant every _, fact in joined { identical(fact.history.branches(), branches.value) }
+    invariant not @offers_every_value() or every other, fact in joined {
       ends.size != 1 or identical(fact.status, status_of(ends[0].facts, other))
     }
 
-    invariant self is :points(_) or every other, fact in joined {
-      keeps_lone_value(fact.status, status_of(@start(), other), ends, other)
+    invariant not @offers_every_value() or every other, fact in joined {
+      keeps_lone_value(fact.status, status_of(@at_start(), other), ends, other)
     }
 
     key = @key_at(at)
-    joined[key] = @join_key(join_log, at, fact_of(start, key), branches, rule)
+    joined[key] = @join_key(join_log, at, fact_of(start, key), branches, rule, is_pass)
   }
 
   joined
 }
 
 // Joins the key at this position. `branches` is the copy of `list` that all of the keys share.
-fn Ways.join_key<K, V, Label, E>(
+fn Ways.join_key<Self, K, V, Label, E>(
   self,
   join_log: JoinLog<K, V, Label>,
   at: Size,
-  take before: Fact<V, Label>,
+  before: Fact<V, Label>,
   branches: Frozen<List<Frozen<Branch<Label>>>>,
   rule: fn(K, V, V) -> V fails E,
+  is_pass: Bool,
 ) -> Fact<V, Label> fails E {
   proved require at < @key_count()
   spec key = @key_at(at)
-  spec ends = @ends()
-  proved require identical(before, fact_of(@start(), key)) and identical(branches.value, @list())
+  spec ends = @at_ends()
+  proved require identical(before, fact_of(@at_start(), key))
+  proved require branches.value.size == ends.size
+  proved require every position, branch in branches.value { ends[position].is_of(branch) }
   proved require every end in ends { join_log.covers(end.facts) }
-  proved require if @is_pass() { ends_with_skip(ends) }
+  proved require if is_pass { ends_with_skip(ends) }
   claim if succeeds { is_join_of(result.status, ends, key) }
-  claim if succeeds { has_joined_blame(result.history, ends, key, @is_pass()) }
+  claim if succeeds { has_joined_blame(result.history, ends, key, is_pass) }
   claim if succeeds {
     is_made_from(result.history, join_log.count, join_log.count + at, ends, key)
   }
 
-  claim if succeeds { identical(result.history.branches(), @list()) }
-  claim if succeeds and self is not :points(_) {
-    has_joined_value(result.status, status_of(@start(), key), ends, key, rule)
+  claim if succeeds { identical(result.history.branches(), branches.value) }
+  claim if succeeds and @offers_every_value() {
+    has_joined_value(result.status, status_of(@at_start(), key), ends, key, rule)
   }
 
-  claim if succeeds and self is not :points(_) {
-    keeps_lone_value(result.status, status_of(@start(), key), ends, key)
+  claim if succeeds and @offers_every_value() {
+    keeps_lone_value(result.status, status_of(@at_start(), key), ends, key)
       and (ends.size != 1 or identical(result.status, status_of(ends[0].facts, key)))
   }
 
   number = count_up(join_log.count, at)
-  tally = @tally(at, before)
+  var tally = @tally(at, before)
+  if is_pass and branches.value.last() is some(last) {
+    tally.excused.push(Span.at(branches.value.size - 1))
+    tally.skip = if before.was_set_before(last.label) { :spared(last) } else { :blamed(last) }
+  }
+
   spec whole = tally
   proof statuses_are_joined(tally.inherited, tally.outcomes, ends, key)
   proof outcomes_are_listed(tally.outcomes, ends, key, join_log)
@@ -179,8 +168,8 @@ fn Ways.join_key<K, V, Label, E>(
   status = join_statuses(@key_at(at), tally.inherited?.status, tally.outcomes, tally.offers(), rule)
   origin = join_origins(number, tally.inherited, tally.offers())
   history = join_histories(join_log, number, branches, tally)
-  proof blame_is_joined(history, join_log.count, number, @list(), whole, ends, key, @is_pass())
-  proof join_is_explained(status, history, ends, key, @is_pass())
+  proof blame_is_joined(history, join_log.count, number, branches.value, whole, ends, key, is_pass)
+  proof join_is_explained(status, history, ends, key, is_pass)
   Fact { status, history, origin }
 }
 
@@ -254,7 +243,7 @@ fn join_values<K, V: Copy + Owned, Label: Key + Copy + Owned, E>(
 
 fn join_origins<V: Owned, Label: Key + Copy + Owned>(
   number: Size,
-  inherited: Fact<V, Label>?,
+  inherited: read Fact<V, Label>?,
   offers: [Outcome<V, Label>],
 ) -> Origin {
   claim (result is not :no_value) == has_any_value(inherited?.status, offers)
@@ -300,38 +289,6 @@ fn join_histories<K: Key + Copy + Owned, V: Copy + Owned, Label: Key + Copy + Ow
     skip,
     without_repeats(sources, join_log.histories),
   )
-}
-
-// The whole map as it was before the ways parted.
-pub spec fn Ways.start(self) -> Map<K, Fact<V, Label>> {
-  match self {
-    :branches(finished) | :pass(finished) => finished.start
-    :points(points) => points.watch.start
-  }
-}
-
-// The whole map as each way left it.
-pub spec fn Ways.ends(self) -> [End<K, V, Label>] {
-  match self {
-    :branches(finished) | :pass(finished) => finished.ends
-    :points(points) => points.ends
-  }
-}
-
-pub spec fn Ways.has_touched(self, key: K) -> Bool {
-  match self {
-    :branches(finished) | :pass(finished) => finished.has_touched(key)
-    :points(points) => points.has_touched(key)
-  }
-}
-
-pub spec fn Ways.is_pass(self) -> Bool { self is :pass(_) }
-
-spec fn Ways.is_among_first(self, count: Int, key: K) -> Bool {
-  match self {
-    :branches(finished) | :pass(finished) => is_among_first(finished.outcomes, count, key)
-    :points(points) => is_among_first(points.trails, count, key)
-  }
 }
 
 // Whether the tally says as much about the key as looking at every way would.
