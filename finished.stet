@@ -3,11 +3,12 @@
 part points, ways, proofs/finished, proofs/points
 
 import ./counts { count_up }
-import ./ends { End, always_has, any_left_alone, has_joined_value, is_combination, is_join_of }
-import ./ends { is_only_value, keeps_lone_value, listed, never_has, touched_values, values_to_join }
-import ./ends { any_touched, are_made_from, blames, ends_with_skip, has_joined_blame, is_made_from }
-import ./ends { was_set_before }
-import ./history { Branch, History, Join, Role, Skip, first_answerable, stand_for, without_repeats }
+import ./ends {
+  End, always_has, any_left_alone, any_touched, are_made_from, blames, ends_with_skip,
+  has_joined_blame, has_joined_value, is_combination, is_join_of, is_made_from, is_only_value,
+  keeps_lone_value, listed, never_has, touched_values, values_to_join, was_set_before,
+}
+import ./history { Branch, History, Skip, first_answerable, stand_for, without_repeats }
 import ./join_log { JoinLog }
 import ./spans { Span, are_over, gaps }
 import ./status { Status }

@@ -22,8 +22,9 @@ type CopiedSource<K: Owned, Label: Owned> { key: K, before: History<Label> }
 //     }
 //
 // Such a loop ends as long as `rule` only widens a value, and can't widen it forever. Give all of
-// its passes the same `skipped`. That's then only blamed for a key that may be missing before the
-// loop, and not for one that the body unsets or copies to.
+// its passes the same `skipped`, and use another at each place that a loop is walked from. That's
+// then only blamed for a key that may be missing before the loop, and not for one that the body
+// unsets or copies to.
 pub fn ForkMap.join_pass<K, V: Copy + Owned + Equal, Label, E>(
   edit self,
   take skipped: Label,
@@ -164,10 +165,9 @@ fn ForkMap.needs_pass(
 fn ForkMap.first_growth(self, sources: [CopiedSource<K, Label>], edit run: Run<Label>) -> Growth {
   for source in sources {
     // Blame is nothing new to the copies if the key had it before the pass, or they all took it.
-    already_copied: List<History<Label>> = match @copies.only_history_copied(
-      source.key, run.last_pass.first_step,
-    ) {
-      some(taken) => [source.before, taken]
+    taken = @copies.only_history_copied(source.key, run.last_pass.first_step)
+    already_copied: List<History<Label>> = match taken {
+      some(history) => [source.before, history]
       none => [source.before]
     }
 

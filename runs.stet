@@ -62,7 +62,8 @@ fn Pass.follows<Label: Key + Copy + Owned>(self, earlier: Pass<Label>) -> Bool {
   @skipped == earlier.skipped and @first_step == earlier.last_step + 1
 }
 
-// What walking the pass cost, in a search's units.
+// What walking the pass cost, in a search's units. Its steps are always in order, but no claim says
+// so, and `abs` is what shows that this is positive.
 fn Pass.work(self) -> Work { work_per_step * Work((@last_step - @first_step).abs() + 1) }
 
 // A step usually adds a few units to a history: a join, its sources and a label or two. This is a

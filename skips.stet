@@ -1,7 +1,7 @@
 // Keeps a loop's skip from being blamed for a key that was definitely set before the loop.
 //
 // A pass's join spares the skip for such a key. It doesn't blame it, and records that for the next
-// pass, by when the key may be only possibly set. A copy of the key forgets that record, since its
+// pass, which may find the key only possibly set. A copy of the key forgets that record, since its
 // target hasn't been through the loop.
 //
 // A copy in the body can still bring the key the skip's blame from another. The two share their

@@ -29,7 +29,7 @@ internal trait Ways<K: Key + Copy + Owned, V: Copy + Owned, Label: Key + Copy + 
 }
 
 // What the ways did with one key.
-pub type Tally<V: Copy + Owned, Label: Key + Copy + Owned> {
+internal type Tally<V: Copy + Owned, Label: Key + Copy + Owned> {
   // The fact that they started from, if any of them left the key alone.
   inherited: read Fact<V, Label>?,
   outcomes: [Outcome<V, Label>],
