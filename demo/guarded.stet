@@ -1,4 +1,4 @@
-// README.md's three examples of guarded blocks.
+// README.md's example of a guarded block, and the two recipes that it points to.
 import forkmap { ForkMap }
 
 type Known = ForkMap<Text, Int, Text>

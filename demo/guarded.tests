@@ -1,6 +1,6 @@
 import system { FakeStdout }
 
-test "the examples print what README.md says" {
+test "the examples print what their comments say" {
   var stdout = FakeStdout.new()
   with Console = edit stdout { main() }
   expect stdout.out.utf8_lossy().lines() == [
