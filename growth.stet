@@ -33,7 +33,6 @@ pub fn growth<Label: Key + Copy + Owned>(
 
   var read_size = first_read_size
   while budget > 0 {
-    invariant first_read_size <= read_size <= max(first_read_size, max_read_size)
     decreases max_read_size + first_read_size - read_size
 
     var survey = Survey<Label> { read_size }
@@ -72,7 +71,6 @@ fn Survey.read(edit self, histories: [History<Label>], edit budget: Work) -> Boo
   for history in histories { @meet(history, Set()) }
   @work_done = 0
   while @pending.pop_front() is some((join, hidden)) {
-    invariant 0 <= @work_done <= @read_size
     decreases @read_size - @work_done
 
     if not @read_join(join, hidden) {

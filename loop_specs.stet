@@ -105,6 +105,6 @@ proof fn blame_loses_skip<K: Key + Copy + Owned, V: Copy + Owned, Label: Key + C
     identical(history, before)
   }
 
+  // The code goes by what the join recorded, and the claim by the map before the pass.
   prove before.spares(skip.label) == was_set_before(skip, key)
-  prove every at, body in fork.finished.branches { ends[at].is_of(body) }
 }

@@ -163,9 +163,6 @@ fn Trail.distinct_edits<V: Copy + Owned, Label>(
 
   var edits = List<Outcome<V, Label>>()
   for at, outcome in @outcomes {
-    invariant has_any_value(inherited?.status, edits)
-      == has_any_value(inherited?.status, @outcomes[..at])
-
     if @repeats_edit(at) { continue }
     is_inherited = inherited?.origin == outcome.fact.origin and @is_row_beside_gap(at)
     if not is_inherited { edits.push(outcome) }

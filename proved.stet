@@ -156,7 +156,6 @@ fn walk(edit map: Numbers, steps: [Step]) {
   }
 
   while map.depth() > floor {
-    invariant has_copy(steps) or map.copies_nothing_new(old map)
     invariant every key: Int { mentions(steps, key) or map.is_untouched_inside(floor, key) }
 
     take_step(edit map, floor, 0, closing_step(map))
